@@ -1,0 +1,19 @@
+# Notes
+
+## Open questions
+- **Which units?** The spec names none. Sides are whole millimeters, weights whole grams, and
+  deadlines whole days. A card in pounds and inches has to be converted, and a pound isn't a whole
+  number of grams, so it may then differ from the carrier's bill at the very edge of a weight step.
+- **How narrow is "narrowly"?** The caller sets a margin, which is 20 mm and 500 g by default.
+
+## Rules that must always hold
+1. My parcel is never given to a service that would refuse it, or that would deliver it late.
+2. If any service can deliver it in time, I get the cheapest, and of equals the one listed first.
+3. Entering the sides in another order changes nothing.
+4. Every price matches the plain version to the cent, and its items add up to its total.
+5. I'm told that a surcharge was narrow exactly when I pay it, and would not have paid it had the
+   parcel measured less by the margin.
+6. A parcel's answer doesn't depend on the other parcels in its batch.
+
+## Other rules
+- A card that could be read in two ways, such as one that lists a zone twice, is refused whole.
