@@ -1,0 +1,108 @@
+// What callers describe: parcels, and the rate cards that price them. The ranges here are those
+// that let all of the arithmetic be exact in a vector's 32-bit lanes.
+
+// A side or a weight of 0 was never measured, and pricing it would quote too little.
+pub type Side = u16 where it >= 1  // In millimeters.
+pub type Grams = u32 where it >= 1
+
+// A price has to fit in 24 bits, and the largest such number is kept to mean "no price".
+pub const max_cents = (1 << 24) - 2
+pub type Cents = u32 where it <= max_cents
+
+// Hundredths of a percent, so 1_250 is 12.5%.
+pub type BasisPoints = u16 where it <= 10_000
+
+// The cubic centimeters that count as one kilogram, which is also cubic millimeters to the gram.
+pub type Divisor = u16 where it >= 1
+
+pub const max_surcharges = 32  // Each has one bit of a lane.
+pub const max_prices = 65_535  // A zone's weight steps are counted in 16 bits.
+
+pub data Parcel {
+  sides: [Side; 3],  // In any order.
+  grams: Grams,
+  zone: u8,
+  deadline: u8,  // The most days that it may take.
+}
+
+// The most that a parcel may measure, in millimeters or grams. A parcel that measures exactly this
+// much is within the limit. Girth is the distance around the two shorter sides, and weight is the
+// real weight.
+pub type Limit =
+  | longest_side(u32)
+  | middle_side(u32)
+  | shortest_side(u32)
+  | girth(u32)
+  | length_plus_girth(u32)
+  | weight(u32)
+
+// A fee that's charged once if a parcel is over any of the limits.
+pub data Surcharge { name: Text, cents: Cents, over: List<Limit> }
+
+// `prices[0]` is for a billed weight of one step, `prices[1]` is for two steps, and so on. A parcel
+// that's billed at more steps than there are prices is refused.
+pub data ZoneRate { zone: u8, days: u8, prices: List<Cents> }
+
+// A service refuses a parcel that's over any of its limits, or whose zone it doesn't list.
+pub data Service { name: Text, limits: List<Limit> = [], rates: List<ZoneRate> }
+
+// Services that share their weight rules and surcharges. A carrier may have several cards.
+pub data RateCard {
+  carrier: Text,
+  divisor: Divisor?,   // With none, size doesn't affect the billed weight.
+  weight_step: Grams,  // The billed weight is rounded up to a multiple of this.
+  surcharges: List<Surcharge> = [],
+  fuel: BasisPoints = 0,  // Charged on the base price and the surcharges. Half a cent rounds up.
+  services: List<Service>,
+}
+
+// Why the card at this position in the list was refused.
+pub data BadCard { card: Int, carrier: Text, problem: Problem }
+
+pub type Problem =
+  | too_many_surcharges
+  | surcharge_without_limits(Text)
+  | repeated_zone(Text, u8)
+  | too_many_prices(Text, u8)
+
+BadCard is Shown {
+  fn text(self) -> Text {
+    reason = match @problem {
+      :too_many_surcharges => "it has more than {max_surcharges} surcharges"
+      :surcharge_without_limits(name) => "the surcharge {name} has no limit to trigger it"
+      :repeated_zone(name, zone) => "{name} lists zone {zone} twice"
+      :too_many_prices(name, zone) => "{name} has more than {max_prices} prices for zone {zone}"
+    }
+
+    "rate card {@card} ({@carrier}): {reason}"
+  }
+}
+
+// Fails for the first card that can't be used.
+pub fn check(cards: [RateCard]) fails BadCard {
+  for index, card in cards {
+    if problem_with(card) is some(problem) {
+      fail BadCard { card: index, carrier: card.carrier, problem }
+    }
+  }
+}
+
+fn problem_with(card: RateCard) -> Problem? {
+  if card.surcharges.size > max_surcharges { return :too_many_surcharges }
+
+  // Its author may have meant "always" or "never", and a wrong guess would misprice every parcel.
+  if card.surcharges.first_where(surcharge => surcharge.over.is_empty()) is some(surcharge) {
+    return :surcharge_without_limits(surcharge.name)
+  }
+
+  for service in card.services {
+    var is_listed = [false; 256]
+    for rate in service.rates {
+      if is_listed[rate.zone] { return :repeated_zone(service.name, rate.zone) }
+      if rate.prices.size > max_prices { return :too_many_prices(service.name, rate.zone) }
+      is_listed[rate.zone] = true
+    }
+  }
+
+  none
+}

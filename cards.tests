@@ -1,0 +1,39 @@
+fn card_with(take rates: List<ZoneRate>, take surcharges: List<Surcharge> = []) -> RateCard {
+  services: List<Service> = [Service { name: "Ground", rates }]
+  RateCard { carrier: "Heron", divisor: 5_000, weight_step: 500, surcharges, services }
+}
+
+fn rate(zone: u8, steps: Size = 1) -> ZoneRate {
+  ZoneRate { zone, days: 2, prices: List.filled(steps, Cents(500)) }
+}
+
+fn fees(count: Size) -> List<Surcharge> {
+  List.filled(count, Surcharge { name: "Heavy", cents: 100, over: [:weight(20_000)] })
+}
+
+test "a card at every limit is accepted" {
+  check([card_with([rate(0, 65_535), rate(255, 0)], fees(32))])
+}
+
+test "a card that's past a limit is refused" {
+  expect problem_with(card_with([], fees(33))) == :too_many_surcharges
+  expect problem_with(card_with([rate(3, 65_536)])) == :too_many_prices("Ground", 3)
+}
+
+test "a surcharge has to say what triggers it" {
+  card = card_with([], [Surcharge { name: "Peak", cents: 100, over: [] }])
+  expect problem_with(card) == :surcharge_without_limits("Peak")
+}
+
+test "a repeated zone is refused, with a message that says where it is" {
+  var message = ""
+  check([card_with([rate(1)]), card_with([rate(1), rate(2), rate(1)])]) catch e { message = "{e}" }
+  expect message == "rate card 1 (Heron): Ground lists zone 1 twice"
+}
+
+test "numbers outside a range are refused where they come in" {
+  expect Side.of(0) is none and Side.of(65_536) is none and Side.of(65_535) is not none
+  expect Grams.of(0) is none and Grams.of(-1) is none
+  expect Cents.of(16_777_215) is none and Cents.of(16_777_214) is not none
+  expect BasisPoints.of(10_001) is none and Divisor.of(0) is none
+}
