@@ -56,6 +56,9 @@ pub data RateCard {
   services: List<Service>,
 }
 
+// A surcharge is narrow if the parcel would have escaped it with each limit higher by this much.
+pub data Margin { millimeters: u32 = 20, grams: u32 = 500 }
+
 // Why the card at this position in the list was refused.
 pub data BadCard { card: Int, carrier: Text, problem: Problem }
 

@@ -16,5 +16,6 @@ pub type Surcharge = cards.Surcharge
 pub type ZoneRate = cards.ZoneRate
 pub type Service = cards.Service
 pub type RateCard = cards.RateCard
+pub type Margin = cards.Margin
 pub type BadCard = cards.BadCard
 pub type Problem = cards.Problem

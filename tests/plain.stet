@@ -1,0 +1,97 @@
+// The plain version: one parcel and one service at a time, in whole numbers. It shares only its
+// input types with the package, and has to stay that way to be a check on it.
+
+import ../cards { Limit, Margin, Parcel, RateCard, Service }
+
+pub data Charge { name: Text, cents: Int, is_narrow: Bool }
+
+pub data Offer {
+  days: Int,
+  billed_grams: Int,
+  base: Int,
+  surcharges: List<Charge>,
+  fuel: Int,
+  total: Int,
+}
+
+pub data Choice { card: Size, service: Size, offer: Offer }
+
+// A parcel with its sides in order.
+pub data Measured { longest: Int, middle: Int, shortest: Int, grams: Int, zone: Int, deadline: Int }
+
+pub fn measure(parcel: Parcel) -> Measured {
+  (a, b, c) = (Int(parcel.sides[0]), Int(parcel.sides[1]), Int(parcel.sides[2]))
+  longest = max(a, max(b, c))
+  shortest = min(a, min(b, c))
+  Measured {
+    longest,
+    middle: a + b + c - longest - shortest,
+    shortest,
+    grams: parcel.grams,
+    zone: parcel.zone,
+    deadline: parcel.deadline,
+  }
+}
+
+// How far the parcel is over the limit. It's within the limit if this is 0 or less.
+pub fn excess(parcel: Measured, limit: Limit) -> Int {
+  girth = 2 * parcel.middle + 2 * parcel.shortest
+  match limit {
+    :longest_side(most) => parcel.longest - most
+    :middle_side(most) => parcel.middle - most
+    :shortest_side(most) => parcel.shortest - most
+    :girth(most) => girth - most
+    :length_plus_girth(most) => parcel.longest + girth - most
+    :weight(most) => parcel.grams - most
+  }
+}
+
+fn is_within_margin(parcel: Measured, limit: Limit, margin: Margin) -> Bool {
+  excess(parcel, limit) <= if limit is :weight(_) { margin.grams } else { margin.millimeters }
+}
+
+fn charges(card: RateCard, margin: Margin, parcel: Measured) -> List<Charge> {
+  card.surcharges.filter_map(surcharge => {
+    if surcharge.over.all(limit => excess(parcel, limit) <= 0) { return none }
+    is_narrow = surcharge.over.all(limit => is_within_margin(parcel, limit, margin))
+    Charge { name: surcharge.name, cents: surcharge.cents, is_narrow }
+  })
+}
+
+fn billed_steps(card: RateCard, parcel: Measured) -> Int {
+  volume = parcel.longest * parcel.middle * parcel.shortest
+  size_grams = if card.divisor is some(divisor) { volume.ceil_div(divisor) } else { 0 }
+  max(parcel.grams, size_grams).ceil_div(card.weight_step)
+}
+
+// What the service would charge, or none if it would refuse the parcel or deliver it late.
+pub fn offer(card: RateCard, service: Service, margin: Margin, parcel: Measured) -> Offer? {
+  if service.limits.any(limit => excess(parcel, limit) > 0) { return none }
+  rate = try service.rates.first_where(rate => rate.zone == parcel.zone)
+  if rate.days > parcel.deadline { return none }
+
+  steps = billed_steps(card, parcel)
+  base = Int(try rate.prices.get(steps - 1))
+  surcharges = charges(card, margin, parcel)
+  subtotal = base + surcharges.sum(charge => charge.cents)
+  fuel = (subtotal * card.fuel + 5_000) / 10_000
+  billed_grams = steps * card.weight_step
+  Offer { days: rate.days, billed_grams, base, surcharges, fuel, total: subtotal + fuel }
+}
+
+pub fn choose(cards: [RateCard], margin: Margin, parcel: Parcel) -> Choice? {
+  cheapest(cards, margin, measure(parcel))
+}
+
+fn cheapest(cards: [RateCard], margin: Margin, parcel: Measured) -> Choice? {
+  var best: Choice? = none
+  for card in 0..cards.size {
+    for service in 0..cards[card].services.size {
+      found = offer(cards[card], cards[card].services[service], margin, parcel) else continue
+      if best is some(choice) and choice.offer.total <= found.total { continue }
+      best = Choice { card, service, offer: found }
+    }
+  }
+
+  best
+}
