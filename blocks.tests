@@ -1,0 +1,40 @@
+import ./cards { Side }
+import ./tests/plain
+
+fn block_with(parcel: Parcel, lane: Size) -> Block {
+  var parcels = [Parcel { sides: [1, 1, 1], grams: 1, zone: 0, deadline: 0 }; lanes]
+  parcels[lane] = parcel
+  var block = Block {}
+  block.measure(parcels)
+  block
+}
+
+test "a box is measured the same way in every order, and in every lane" {
+  sides: [Side; 3] = each(
+    [500, 300, 200],
+    [500, 200, 300],
+    [300, 500, 200],
+    [300, 200, 500],
+    [200, 500, 300],
+    [200, 300, 500],
+  )
+
+  for lane in 0..lanes {
+    block = block_with(Parcel { sides, grams: 900, zone: 4, deadline: 2 }, lane)
+    expect block.measures.map(row => row[lane]) == [500, 300, 200, 1_000, 1_500, 900]
+    expect block.volume[lane] == 30_000_000.0
+    expect block.zone[lane] == 4 and block.deadline[lane] == 2
+  }
+}
+
+test "the largest box is measured exactly" {
+  block = block_with(Parcel { sides: [65_535; 3], grams: 0xffff_ffff, zone: 0, deadline: 0 }, 0)
+  expect block.volume[0].to_int() == 65_535 * 65_535 * 65_535
+  expect block.is_over(0, Bound(:length_plus_girth(327_674)))
+  expect not block.is_over(0, Bound(:length_plus_girth(327_675)))
+}
+
+test "a parcel is over a limit when the plain version says so" (parcel: Parcel, limit: Limit) {
+  is_over = plain.excess(plain.measure(parcel), limit) > 0
+  expect block_with(parcel, 7).is_over(7, Bound(limit)) == is_over
+}
