@@ -1,0 +1,61 @@
+import ./cards { Cents, Divisor, Grams, Limit, Parcel, ZoneRate }
+
+fn card_with(take services: List<Service>) -> RateCard {
+  RateCard { carrier: "Heron", divisor: 5_000, weight_step: 1_000, services }
+}
+
+fn service(days: u8, take prices: List<Cents>, take limits: List<Limit> = []) -> Service {
+  Service { name: "Ground", limits, rates: [ZoneRate { zone: 2, days, prices }] }
+}
+
+const cube = Parcel { sides: [100, 100, 100], grams: 1_000, zone: 2, deadline: 3 }
+
+// The winning service's position, price and days.
+fn winner(take services: List<Service>, parcel: Parcel = cube) -> (u32, u32, u32)? {
+  var block = Block {}
+  block.measure([parcel; lanes])
+  bases = BaseTable(card_with(services)).cheapest(block)
+  if bases.cell[0] == refused { return none }
+  (bases.service[0], cents_in(bases.cell[0]), days_in(bases.cell[0]))
+}
+
+test "the cheapest service that's in time and accepts the parcel wins" {
+  late = service(4, [100])
+  too_small = service(1, [200], [:girth(399)])
+  exact_fit = service(3, [400], [:girth(400), :weight(1_000)])
+  expect winner([late, too_small, service(1, [500]), exact_fit]) == (3, 400, 3)
+  expect winner([late, too_small]) is none
+}
+
+test "a tie goes to the first service, even if a later one is faster" {
+  expect winner([service(3, [400]), service(1, [400])]) == (0, 400, 3)
+}
+
+test "a zone or a weight without a price is refused" {
+  short = service(1, [100])
+  long = service(1, [300, 400])
+  expect winner([short, long], Parcel { ..cube, grams: 1_001 }) == (1, 400, 1)
+  expect winner([short, long], Parcel { ..cube, grams: each(2_001, 0xffff_ffff) }) is none
+  expect winner([short, long], Parcel { ..cube, zone: each(0, 1, 3, 255) }) is none
+}
+
+test "the highest price and the most days aren't taken for a refusal" {
+  slowest = Parcel { ..cube, deadline: 255 }
+  expect winner([service(255, [16_777_214])], slowest) == (0, 16_777_214, 255)
+  expect winner([service(255, [])], slowest) is none
+}
+
+test "weights round exactly at the edge of a step" (step: Grams, divisor: Divisor, count: u16) {
+  prices = BaseTable(RateCard { ..card_with([]), weight_step: step, divisor })
+  for nudge in -1..=1 {
+    if Grams.of(Int(count) * step + nudge) is some(grams) {
+      expect prices.step_of(grams, 1.0) == Int(grams).ceil_div(step) - 1
+    }
+
+    step_volume = Int(step) * divisor
+    volume = min(Int(count), (1 << 48) / step_volume) * step_volume + nudge
+    if volume >= 1 {
+      expect prices.step_of(1, F64(volume)) == volume.ceil_div(step_volume) - 1
+    }
+  }
+}
