@@ -1,6 +1,6 @@
 // Measures parcels a block at a time, with one parcel in each lane of a vector.
 
-import ./cards { Limit, Parcel }
+import ./cards { Limit, Margin, Parcel }
 
 // A row is two vectors with AVX-512 and four with AVX2. Rows of 16 and of 64 were no faster.
 pub const lanes = 32
@@ -64,4 +64,11 @@ pub fn Bound.new(limit: Limit) -> Bound {
 
 pub inline fn Block.is_over(self, lane: Size, bound: Bound) -> Bool {
   @measures[Int(bound.measure)][lane] > bound.most
+}
+
+// The limit, raised by the margin. No parcel measures more than a u32 holds, so stopping there
+// changes no comparison.
+pub fn Bound.relaxed(self, margin: Margin) -> Bound {
+  extra = if @measure is :weight { margin.grams } else { margin.millimeters }
+  Bound { ..self, most: @most.saturating_add(extra) }
 }

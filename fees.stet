@@ -1,0 +1,63 @@
+// Adds one card's surcharges and fuel to the base prices of a block of parcels.
+
+import ./blocks { Block, Bound, Row, lanes }
+import ./cards { Cents, Margin, RateCard, max_cents, max_surcharges }
+
+pub type FeeTable { fees: List<Fee>, fuel_rate: F64 }
+
+type Fee { bit: u32, cents: Cents, triggers: List<Trigger> }
+
+// A parcel that's over `limit` pays the fee, and one that's over `relaxed` too wasn't close.
+type Trigger { limit: Bound, relaxed: Bound }
+
+// The card has to have passed `cards.check`.
+pub fn FeeTable.new(card: RateCard, margin: Margin) -> FeeTable {
+  fees = List.filled_by(card.surcharges.size, index => {
+    surcharge = card.surcharges[index]
+    triggers = surcharge.over.map(limit => {
+      Trigger { limit: Bound(limit), relaxed: Bound(limit).relaxed(margin) }
+    })
+
+    Fee { bit: u32(1) << index, cents: surcharge.cents, triggers }
+  })
+
+  FeeTable { fees, fuel_rate: F64(card.fuel) / 10_000.0 }
+}
+
+// In `charged` and `narrow`, bit n stands for the card's surcharge n.
+pub data Bills { charged: Row, narrow: Row, fuel: Row, total: Row }
+
+// A base has 24 bits, so with every surcharge this is under 2^30, and with 100% fuel under 2^31.
+// The sums below therefore never wrap, and `+%` only spares them a test in each lane.
+const max_subtotal = (max_cents + 1) * (max_surcharges + 1)
+
+pub inline fn FeeTable.add_to(self, base: Row, block: Block) -> Bills {
+  var subtotal = base, charged: Row = [0; lanes], clear: Row = [0; lanes]
+  for fee in @fees {
+    for trigger in fee.triggers {
+      for k in 0..lanes {
+        charged[k] |= if block.is_over(k, trigger.limit) { fee.bit } else { 0 }
+        clear[k] |= if block.is_over(k, trigger.relaxed) { fee.bit } else { 0 }
+      }
+    }
+
+    for k in 0..lanes {
+      subtotal[k] = subtotal[k] +% (if (charged[k] & fee.bit) != 0 { fee.cents } else { 0 })
+    }
+  }
+
+  var narrow: Row = [0; lanes], fuel: Row = [0; lanes], total: Row = [0; lanes]
+  for k in 0..lanes {
+    narrow[k] = charged[k] & ~clear[k]
+    fuel[k] = @fuel_on(subtotal[k])
+    total[k] = subtotal[k] +% fuel[k]
+  }
+
+  Bills { charged, narrow, fuel, total }
+}
+
+// The exact fuel is a multiple of 0.0001 cents, and the float is within 0.000001 of it. So adding
+// 0.50005 and dropping the fraction rounds just as whole numbers would, with a half going up.
+inline fn FeeTable.fuel_on(self, subtotal: u32) -> u32 {
+  u32((F64(subtotal) * @fuel_rate + 0.50005).to_int_clamped(0, max_subtotal))
+}
