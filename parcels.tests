@@ -1,0 +1,71 @@
+// A card with one service, which takes two days to zone 1 and costs a dollar more for each
+// kilogram.
+fn card(
+  carrier: Str,
+  first: u16,
+  take surcharges: List<Surcharge> = [],
+  fuel: BasisPoints = 0,
+) -> RateCard {
+  prices = List.filled_by(40, step => Cents(first + 100 * step))
+  services: List<Service> = [
+    Service { name: "Ground", rates: [ZoneRate { zone: 1, days: 2, prices }] },
+  ]
+  RateCard { carrier, divisor: 5_000, weight_step: 1_000, surcharges, fuel, services }
+}
+
+const tube = Parcel { sides: [100, 1_210, 100], grams: 900, zone: 1, deadline: 2 }
+const long = Surcharge { name: "Long", cents: 1_000, over: [:longest_side(1_200)] }
+
+fn carrier_for(parcel: Parcel, take rate_cards: List<RateCard>) -> Text? {
+  chooser = Chooser(rate_cards)
+  quotes = chooser.choose([parcel])
+  "{(try quotes.for_parcel(0)).carrier}"
+}
+
+test "a quote names the service and itemizes the price" {
+  heavy = Surcharge { name: "Heavy", cents: 700, over: [:weight(900)] }
+  wide = Surcharge { name: "Wide", cents: 200, over: [:girth(300)] }
+  chooser = Chooser([card("Otter", 5_000), card("Heron", 500, [long, heavy, wide], 1_250)])
+  quotes = chooser.choose([tube])
+  quote = quotes.for_parcel(0) else panic("the parcel was refused")
+
+  expect (quote.card_index, quote.service_index) == (1, 0)
+  expect quote.carrier == "Heron" and quote.service == "Ground"
+  expect (quote.days, quote.billed_grams) == (2, 3_000)
+  expect (quote.base, quote.fuel, quote.total) == (700, 238, 2_138)
+  expect quote.has_narrow_surcharge()
+  expect quote.surcharges() == [
+    Charge { name: "Long", cents: 1_000, is_narrow: true },
+    Charge { name: "Wide", cents: 200, is_narrow: false },
+  ]
+}
+
+test "cards are compared by their totals, and a tie goes to the first" {
+  expect carrier_for(tube, [card("Heron", 500, [long]), card("Otter", 1_499)]) == "Otter"
+  expect carrier_for(tube, [card("Heron", 500, [long]), card("Otter", 1_500)]) == "Heron"
+  expect carrier_for(tube, [card("Otter", 1_500), card("Heron", 500, [long])]) == "Otter"
+  expect carrier_for(tube, [card("Heron", 500, fuel: 1_000), card("Otter", 569)]) == "Otter"
+}
+
+test "a parcel that nobody can deliver in time has no quote" {
+  expect carrier_for(Parcel { ..tube, deadline: 1 }, [card("Heron", 500)]) is none
+  expect carrier_for(tube, []) is none
+  expect carrier_for(tube, [RateCard { ..card("Heron", 500), services: [] }]) is none
+}
+
+test "each parcel gets its own answer, whatever the size of the batch" {
+  size = each(0, 1, 31, 32, 33, 64, 95)
+  chooser = Chooser([card("Heron", 500)])
+  quotes = chooser.choose(List.filled_by(size, n => Parcel {
+    ..tube,
+    grams: Grams(3_000 + n % 37 * 1_000),
+  }))
+
+  expect quotes.size == size
+  for n in 0..size { expect quotes.for_parcel(n)?.total == 700 + n % 37 * 100 }
+}
+
+test "a chooser can't be made from a bad card" {
+  bad = card("Otter", 500, List.filled(33, long))
+  expect Chooser([card("Heron", 500), bad]) fails BadCard { card: 1, .. }
+}
