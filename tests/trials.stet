@@ -1,0 +1,126 @@
+// Makes up cards and parcels, and compares the package's answers with the plain version's.
+
+import random { Rng }
+import ../parcels {
+  BasisPoints, Cents, Chooser, Divisor, Grams, Limit, Margin, Parcel, Quote, RateCard, Service,
+  Side, Surcharge, ZoneRate,
+}
+import ./plain
+
+pub data Trial { cards: List<RateCard>, margin: Margin, batch: List<Parcel> }
+
+// The position of the first parcel whose quote isn't the plain version's in every detail.
+pub fn Trial.first_difference(self) -> Int? {
+  chooser = Chooser(@cards, @margin)
+  quotes = chooser.choose(@batch)
+  for index, parcel in @batch {
+    found = quotes.for_parcel(index).map(quote => as_plain(quote))
+    if found != plain.choose(@cards, @margin, parcel) { return index }
+  }
+
+  none
+}
+
+pub fn as_plain(quote: Quote) -> plain.Choice {
+  surcharges = quote.surcharges().map(charge => {
+    plain.Charge { name: charge.name, cents: charge.cents, is_narrow: charge.is_narrow }
+  })
+
+  offer = plain.Offer {
+    days: quote.days,
+    billed_grams: quote.billed_grams,
+    base: quote.base,
+    surcharges,
+    fuel: quote.fuel,
+    total: quote.total,
+  }
+
+  plain.Choice { card: quote.card_index, service: quote.service_index, offer }
+}
+
+// Independent random numbers would seldom tie or land on a limit. So a trial draws from few values,
+// and its limits are set just around what its own parcels measure.
+pub fn Trial.new(seed: u64) -> Trial {
+  var rng = random.new(seed)
+  scale = one_of(edit rng, scales)
+  batch = List.filled_by(1 + rng.below(100), _ => any_parcel(edit rng, scale))
+  cards = List.filled_by(1 + rng.below(4), _ => any_card(edit rng, scale, batch))
+  margin = Margin { millimeters: u32(rng.below(3)), grams: u32(rng.below(3)) }
+  Trial { cards, margin, batch }
+}
+
+// The most that a trial's numbers can be.
+data Scale { side: Int, grams: Int, cents: Int, zone: Int, days: Int }
+
+const scales = [
+  Scale { side: 4, grams: 8, cents: 3, zone: 1, days: 2 },
+  Scale { side: 900, grams: 30_000, cents: 5_000, zone: 3, days: 6 },
+  Scale { side: 65_535, grams: 0xffff_ffff, cents: 16_777_214, zone: 255, days: 255 },
+]
+
+fn one_of<T: Copy>(edit rng: Rng, choices: [T]) -> T { choices[rng.below(choices.size)] }
+
+fn between(edit rng: Rng, low: Int, high: Int) -> Int {
+  match rng.below(8) {
+    0 => low
+    1 => high
+    else => low + rng.below(high - low + 1)
+  }
+}
+
+fn any_parcel(edit rng: Rng, scale: Scale) -> Parcel {
+  var sides = [Side(1); 3]
+  for edit side in sides { side = Side(between(edit rng, 1, scale.side)) }
+  Parcel {
+    sides,
+    grams: Grams(between(edit rng, 1, scale.grams)),
+    zone: u8(one_of(edit rng, [0, 1, scale.zone - 1, scale.zone])),
+    deadline: u8(between(edit rng, 0, scale.days)),
+  }
+}
+
+fn any_card(edit rng: Rng, scale: Scale, batch: [Parcel]) -> RateCard {
+  surcharges = List.filled_by(one_of(edit rng, [0, 1, 2, 3, 32]), index => {
+    over = List.filled_by(1 + rng.below(3), _ => any_limit(edit rng, batch))
+    Surcharge { name: "fee {index}", cents: Cents(between(edit rng, 0, scale.cents)), over }
+  })
+
+  // Around this divisor, size and weight each decide the billed weight of some of the parcels.
+  even = min(scale.side.pow(3) / scale.grams, 65_535)
+  RateCard {
+    carrier: "Heron",
+    divisor: if rng.below(5) == 0 { none } else { Divisor(between(edit rng, 1 + even / 8, even)) },
+    weight_step: Grams(between(edit rng, max(scale.grams / 30, 1), scale.grams / 3)),
+    surcharges,
+    fuel: BasisPoints(between(edit rng, 0, 10_000)),
+    services: List.filled_by(rng.below(5), _ => any_service(edit rng, scale, batch)),
+  }
+}
+
+fn any_service(edit rng: Rng, scale: Scale, batch: [Parcel]) -> Service {
+  var rates = List<ZoneRate>()
+  for zone in Set.of([0, 1, scale.zone - 1, scale.zone]) {
+    if rng.below(5) == 0 { continue }
+    prices = List.filled_by(rng.below(25), _ => Cents(between(edit rng, 0, scale.cents)))
+    rates.push(ZoneRate { zone: u8(zone), days: u8(between(edit rng, 0, scale.days)), prices })
+  }
+
+  rng.shuffle(edit rates)
+  limits = List.filled_by(rng.below(3), _ => any_limit(edit rng, batch))
+  Service { name: "Ground", limits, rates }
+}
+
+fn any_limit(edit rng: Rng, batch: [Parcel]) -> Limit {
+  box = plain.measure(one_of(edit rng, batch))
+  girth = 2 * (box.middle + box.shortest)
+  match rng.below(6) {
+    0 => :longest_side(near(edit rng, box.longest))
+    1 => :middle_side(near(edit rng, box.middle))
+    2 => :shortest_side(near(edit rng, box.shortest))
+    3 => :girth(near(edit rng, girth))
+    4 => :length_plus_girth(near(edit rng, box.longest + girth))
+    else => :weight(near(edit rng, box.grams))
+  }
+}
+
+fn near(edit rng: Rng, value: Int) -> u32 { u32((value + 1 - rng.below(5)).clamp(0, 0xffff_ffff)) }

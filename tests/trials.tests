@@ -1,0 +1,64 @@
+import arrays
+
+test "every quote matches the plain version" (seed: u64) {
+  expect Trial(seed).first_difference() is none
+}
+
+test "so do those for any cards at all" (trial: Trial) {
+  difference = trial.first_difference() catch _ { return }  // The cards were refused.
+  expect difference is none
+}
+
+fn answers(chooser: Chooser, batch: [Parcel]) -> List<plain.Choice?> {
+  quotes = chooser.choose(batch)
+  List.filled_by(quotes.size, index => quotes.for_parcel(index).map(quote => as_plain(quote)))
+}
+
+test "entering the sides in another order changes nothing" (seed: u64) {
+  trial = Trial(seed)
+  chooser = Chooser(trial.cards, trial.margin)
+  expected = answers(chooser, trial.batch)
+  for order in [[0, 2, 1], [1, 0, 2], [1, 2, 0], [2, 0, 1], [2, 1, 0]] {
+    turned = trial.batch.map(parcel => {
+      Parcel { ..parcel, sides: arrays.map(order, side => parcel.sides[side]) }
+    })
+
+    expect answers(chooser, turned) == expected
+  }
+}
+
+test "a parcel gets the same answer alone as in a batch" (seed: u64) {
+  trial = Trial(seed)
+  chooser = Chooser(trial.cards, trial.margin)
+  expect trial.batch.flat_map(parcel => answers(chooser, [parcel])) == answers(chooser, trial.batch)
+}
+
+test "a price's items add up, and it covers the parcel's real weight" (seed: u64) {
+  trial = Trial(seed)
+  chooser = Chooser(trial.cards, trial.margin)
+  quotes = chooser.choose(trial.batch)
+  for index, parcel in trial.batch {
+    quote = quotes.for_parcel(index) else continue
+    surcharges = quote.surcharges()
+    expect quote.total == quote.base + surcharges.sum(charge => charge.cents) + quote.fuel
+    expect quote.has_narrow_surcharge() == surcharges.any(charge => charge.is_narrow)
+    expect quote.billed_grams >= parcel.grams and quote.days <= parcel.deadline
+  }
+}
+
+// The tests above would pass on trials in which every parcel was refused.
+test "the trials reach refusals, later cards and both kinds of surcharge" {
+  var refused = 0, later = 0, narrow = 0, clear = 0
+  for seed in 0..100 {
+    trial = Trial(u64(seed))
+    for answer in answers(Chooser(trial.cards, trial.margin), trial.batch) {
+      refused += Int(answer is none)
+      choice = answer else continue
+      later += Int(choice.card > 0 and choice.service > 0)
+      narrow += Int(choice.offer.surcharges.any(charge => charge.is_narrow))
+      clear += Int(choice.offer.surcharges.any(charge => not charge.is_narrow))
+    }
+  }
+
+  expect [refused, later, narrow, clear].all(count => count >= 200)
+}
