@@ -1,7 +1,7 @@
 // The plain version: one parcel and one service at a time, in whole numbers. It shares only its
 // input types with the package, and has to stay that way to be a check on it.
 
-import ../cards { Limit, Margin, Parcel, RateCard, Service }
+import ../cards { Grams, Limit, Margin, Parcel, RateCard, Service }
 
 pub data Charge { name: Text, cents: Int, is_narrow: Bool }
 
@@ -16,10 +16,21 @@ pub data Offer {
 
 pub data Choice { card: Size, service: Size, offer: Offer }
 
+type Length = Int where 1 <= it <= 65_535
+
 // A parcel with its sides in order.
-pub data Measured { longest: Int, middle: Int, shortest: Int, grams: Int, zone: Int, deadline: Int }
+pub data Measured {
+  longest: Length,
+  middle: Length,
+  shortest: Length,
+  grams: Grams,
+  zone: u8,
+  deadline: u8,
+}
 
 pub fn measure(parcel: Parcel) -> Measured {
+  claim result.longest >= result.middle >= result.shortest
+
   (a, b, c) = (Int(parcel.sides[0]), Int(parcel.sides[1]), Int(parcel.sides[2]))
   longest = max(a, max(b, c))
   shortest = min(a, min(b, c))
@@ -58,7 +69,17 @@ fn charges(card: RateCard, margin: Margin, parcel: Measured) -> List<Charge> {
   })
 }
 
+spec fn covers(card: RateCard, steps: Int, parcel: Measured) -> Bool {
+  grams = steps * card.weight_step
+  volume = parcel.longest * parcel.middle * parcel.shortest
+  grams >= parcel.grams
+    and if card.divisor is some(divisor) { grams * divisor >= volume } else { true }
+}
+
 fn billed_steps(card: RateCard, parcel: Measured) -> Int {
+  // The steps cover the parcel's weight and its bulk, and nobody pays for a step too many.
+  claim covers(card, result, parcel) and not covers(card, result - 1, parcel)
+
   volume = parcel.longest * parcel.middle * parcel.shortest
   size_grams = if card.divisor is some(divisor) { volume.ceil_div(divisor) } else { 0 }
   max(parcel.grams, size_grams).ceil_div(card.weight_step)
@@ -66,6 +87,13 @@ fn billed_steps(card: RateCard, parcel: Measured) -> Int {
 
 // What the service would charge, or none if it would refuse the parcel or deliver it late.
 pub fn offer(card: RateCard, service: Service, margin: Margin, parcel: Measured) -> Offer? {
+  // A service never offers to take a parcel that it would refuse or deliver late.
+  claim if result is some(found) {
+    found.days <= parcel.deadline
+      and service.rates.any(rate => rate.zone == parcel.zone and rate.days == found.days)
+      and service.limits.all(limit => excess(parcel, limit) <= 0)
+  }
+
   if service.limits.any(limit => excess(parcel, limit) > 0) { return none }
   rate = try service.rates.first_where(rate => rate.zone == parcel.zone)
   if rate.days > parcel.deadline { return none }
@@ -84,9 +112,50 @@ pub fn choose(cards: [RateCard], margin: Margin, parcel: Parcel) -> Choice? {
 }
 
 fn cheapest(cards: [RateCard], margin: Margin, parcel: Measured) -> Choice? {
+  // The choice is a listed service's own offer.
+  claim if result is some(choice) {
+    choice.card < cards.size
+      and choice.service < cards[choice.card].services.size
+      and offer(cards[choice.card], cards[choice.card].services[choice.service], margin, parcel)
+        == choice.offer
+  }
+
+  // If any service makes an offer, there's a choice, which is cheaper or as cheap and no later.
+  claim every card in 0..cards.size {
+    every service in 0..cards[card].services.size {
+      beats(
+        result,
+        card,
+        service,
+        offer(cards[card], cards[card].services[service], margin, parcel),
+      )
+    }
+  }
+
   var best: Choice? = none
   for card in 0..cards.size {
+    invariant if best is some(choice) { choice.card < card }
+    invariant every c in 0..card {
+      every s in 0..cards[c].services.size {
+        beats(best, c, s, offer(cards[c], cards[c].services[s], margin, parcel))
+      }
+    }
+
     for service in 0..cards[card].services.size {
+      invariant if best is some(choice) {
+        choice.card < card or (choice.card == card and choice.service < service)
+      }
+
+      invariant every c in 0..card {
+        every s in 0..cards[c].services.size {
+          beats(best, c, s, offer(cards[c], cards[c].services[s], margin, parcel))
+        }
+      }
+
+      invariant every s in 0..service {
+        beats(best, card, s, offer(cards[card], cards[card].services[s], margin, parcel))
+      }
+
       found = offer(cards[card], cards[card].services[service], margin, parcel) else continue
       if best is some(choice) and choice.offer.total <= found.total { continue }
       best = Choice { card, service, offer: found }
@@ -94,4 +163,21 @@ fn cheapest(cards: [RateCard], margin: Margin, parcel: Measured) -> Choice? {
   }
 
   best
+}
+
+spec fn beats(best: Choice?, card: Int, service: Int, other: Offer?) -> Bool {
+  total = other?.total else return true
+  choice = best else return false
+  is_no_later = choice.card < card or (choice.card == card and choice.service <= service)
+  choice.offer.total < total or (choice.offer.total == total and is_no_later)
+}
+
+// These two swaps lead to all six orders.
+pub proof fn side_order_is_ignored(cards: [RateCard], margin: Margin, parcel: Parcel) {
+  (a, b, c) = (parcel.sides[0], parcel.sides[1], parcel.sides[2])
+
+  claim choose(cards, margin, Parcel { ..parcel, sides: [b, a, c] })
+    == choose(cards, margin, parcel)
+  claim choose(cards, margin, Parcel { ..parcel, sides: [a, c, b] })
+    == choose(cards, margin, parcel)
 }
