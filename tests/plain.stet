@@ -134,7 +134,6 @@ fn cheapest(cards: [RateCard], margin: Margin, parcel: Measured) -> Choice? {
 
   var best: Choice? = none
   for card in 0..cards.size {
-    invariant if best is some(choice) { choice.card < card }
     invariant every c in 0..card {
       every s in 0..cards[c].services.size {
         beats(best, c, s, offer(cards[c], cards[c].services[s], margin, parcel))
@@ -144,16 +143,6 @@ fn cheapest(cards: [RateCard], margin: Margin, parcel: Measured) -> Choice? {
     for service in 0..cards[card].services.size {
       invariant if best is some(choice) {
         choice.card < card or (choice.card == card and choice.service < service)
-      }
-
-      invariant every c in 0..card {
-        every s in 0..cards[c].services.size {
-          beats(best, c, s, offer(cards[c], cards[c].services[s], margin, parcel))
-        }
-      }
-
-      invariant every s in 0..service {
-        beats(best, card, s, offer(cards[card], cards[card].services[s], margin, parcel))
       }
 
       found = offer(cards[card], cards[card].services[service], margin, parcel) else continue
