@@ -4,9 +4,9 @@
 set -e
 
 mkdir -p tmp
-stet build tests/stress.stet -o tmp/stress
-tmp/stress
-stet build tests/stress.stet --no-avx512 -o tmp/stress-narrow
-tmp/stress-narrow
-stet build bench/main.stet -o tmp/bench
-tmp/bench
+for program in tests/stress.stet bench/main.stet; do
+  stet build "$program" -o tmp/compare
+  tmp/compare
+  stet build "$program" --no-avx512 -o tmp/compare
+  tmp/compare
+done

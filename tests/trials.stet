@@ -88,7 +88,7 @@ fn any_card(edit rng: Rng, scale: Scale, batch: [Parcel]) -> RateCard {
   // Around this divisor, size and weight each decide the billed weight of some of the parcels.
   even = min(scale.side.pow(3) / scale.grams, 65_535)
   RateCard {
-    carrier: "Heron",
+    carrier: "carrier {rng.below(1_000)}",
     divisor: if rng.below(5) == 0 { none } else { Divisor(between(edit rng, 1 + even / 8, even)) },
     weight_step: Grams(between(edit rng, max(scale.grams / 30, 1), scale.grams / 3)),
     surcharges,
@@ -107,7 +107,7 @@ fn any_service(edit rng: Rng, scale: Scale, batch: [Parcel]) -> Service {
 
   rng.shuffle(edit rates)
   limits = List.filled_by(rng.below(3), _ => any_limit(edit rng, batch))
-  Service { name: "Ground", limits, rates }
+  Service { name: "service {rng.below(1_000)}", limits, rates }
 }
 
 fn any_limit(edit rng: Rng, batch: [Parcel]) -> Limit {

@@ -1,5 +1,3 @@
-import arrays
-
 test "every quote matches the plain version" (seed: u64) {
   expect Trial(seed).first_difference() is none
 }
@@ -18,9 +16,9 @@ test "entering the sides in another order changes nothing" (seed: u64) {
   trial = Trial(seed)
   chooser = Chooser(trial.cards, trial.margin)
   expected = answers(chooser, trial.batch)
-  for order in [[0, 2, 1], [1, 0, 2], [1, 2, 0], [2, 0, 1], [2, 1, 0]] {
+  for (a, b, c) in [(0, 2, 1), (1, 0, 2), (1, 2, 0), (2, 0, 1), (2, 1, 0)] {
     turned = trial.batch.map(parcel => {
-      Parcel { ..parcel, sides: arrays.map(order, side => parcel.sides[side]) }
+      Parcel { ..parcel, sides: [parcel.sides[a], parcel.sides[b], parcel.sides[c]] }
     })
 
     expect answers(chooser, turned) == expected
@@ -43,6 +41,18 @@ test "a price's items add up, and it covers the parcel's real weight" (seed: u64
     expect quote.total == quote.base + surcharges.sum(charge => charge.cents) + quote.fuel
     expect quote.has_narrow_surcharge() == surcharges.any(charge => charge.is_narrow)
     expect quote.billed_grams >= parcel.grams and quote.days <= parcel.deadline
+  }
+}
+
+test "a quote's names are those of the service that it points to" (seed: u64) {
+  trial = Trial(seed)
+  chooser = Chooser(trial.cards, trial.margin)
+  quotes = chooser.choose(trial.batch)
+  for index in 0..quotes.size {
+    quote = quotes.for_parcel(index) else continue
+    card = trial.cards[quote.card_index]
+    expect quote.carrier == card.carrier
+      and quote.service == card.services[quote.service_index].name
   }
 }
 
