@@ -16,4 +16,8 @@
 6. A parcel's answer doesn't depend on the other parcels in its batch.
 
 ## Other rules
-- A card that could be read in two ways, such as one that lists a zone twice, is refused whole.
+- One bad card fails the whole Chooser, since leaving it out could quietly raise prices.
+- Sides are used as given. They aren't first rounded up to whole centimeters, as some carriers do.
+- A surcharge of 0 cents is still listed when it's triggered.
+- Narrow surcharges are reported for the chosen service only.
+- A parcel with no quote isn't told why: too large, too heavy, too far and too urgent look the same.
