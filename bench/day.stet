@@ -1,0 +1,41 @@
+// Times a large shipper's day of quoting, 100 times over: five cards and a million parcels, mostly
+// in large batches, with every quote read in full. It prints a checksum of all that it read.
+
+import parcels { Chooser, Quotes }
+import ./shipper { Day }
+
+const repeats = 100
+
+// Reads what a caller would put on a label and an invoice.
+fn checksum(quotes: Quotes) -> Int {
+  var sum = 0
+  for index in 0..quotes.size {
+    quote = quotes.for_parcel(index) else continue
+    sum += quote.card_index + quote.service_index + quote.carrier.size + quote.service.size
+    sum += quote.days + quote.billed_grams + quote.base + quote.fuel + quote.total
+    for charge in quote.surcharges() {
+      sum += charge.name.size + charge.cents + Int(charge.is_narrow)
+    }
+  }
+
+  sum
+}
+
+fn main() {
+  day = Day(1)
+  start = Clock.monotonic()
+  chooser = Chooser(day.cards)
+  var sum = 0
+  for _ in 0..repeats {
+    var at = 0
+    for size in day.batch_sizes {
+      sum += checksum(chooser.choose(day.parcels[at..at + size]))
+      at += size
+    }
+  }
+
+  elapsed = Clock.monotonic() - start
+  nanoseconds = 1_000.0 * F64(elapsed.micros()) / F64(repeats * day.parcels.size)
+  Log.line("{elapsed.ms()} ms, or {nanoseconds.to_fixed(2)} ns a parcel")
+  Console.print("checksum {sum}")
+}
