@@ -1,11 +1,14 @@
-// Finds the cheapest of one card's services for a block of parcels, by base price. A card's
-// surcharges and fuel are the same for all of its services, so they can't change which that is.
+// Finds the cheapest of up to eight services of one card for a block of parcels, by base price. A
+// card's surcharges and fuel are the same for all of its services, so they can't change which that
+// is.
 
-import ./blocks { Block, Bound, Row, lanes }
-import ./cards { RateCard, Service, max_prices }
+import ./blocks { Block, Bound, Scale, with_bit_if }
+import ./cards { RateCard, Service }
 
-// A cell has a price in its upper 24 bits and the days in its lower 8, so that one lookup finds
-// both. The lookups are the only work here that's done a lane at a time.
+// A parcel's prices for this many services are fetched by one vector load.
+pub const max_services = 8
+
+// A cell has a price in its upper 24 bits and the days in its lower 8.
 const day_bits = 8
 const day_mask: u32 = 0xff
 pub const refused: u32 = 0xffff_ffff  // The cell with no price. It's dearer than every other.
@@ -14,93 +17,106 @@ pub inline fn cents_in(cell: u32) -> u32 { cell >> day_bits }
 
 pub inline fn days_in(cell: u32) -> u32 { cell & day_mask }
 
-// A card's base prices. Each service has a grid of cells, by zone and then by weight step. All of
-// the grids have one shape, so a parcel's position is worked out once for the card. One more row
-// and one more column, of refusals, stand for every higher zone and every heavier parcel.
+// Base prices, by zone, then by weight step and then by service. The last `max_services` cells are
+// refusals, which stand for every other zone and every heavier parcel.
 pub type BaseTable {
+  scale: Scale,
+  first_zone: u8,
   zones: u16,
   steps: u16,
-  steps_per_gram: F64,
-  steps_per_volume: F64,
-  grids: List<Grid>,
+  services: u8,
+  cells: List<u32>,
+  rules: List<Rule>,
 }
 
-type Grid { limits: List<Bound>, cells: List<u32> }
+// The service that `bit` stands for refuses a parcel that's over the limit.
+type Rule { limit: Bound, bit: u32 }
 
-// The card has to have passed `cards.check`.
-pub fn BaseTable.new(card: RateCard) -> BaseTable {
-  var zones: u16 = 0, steps: u16 = 0
-  for service in card.services {
+// The services are some of the card's, which has to have passed `cards.check`.
+pub fn BaseTable.new(card: RateCard, services: [Service]) -> BaseTable {
+  require services.size <= max_services
+
+  var first_zone: u8 = 255, last_zone: u8 = 0, steps: u16 = 0, rules = List<Rule>()
+  for index, service in services {
+    for limit in service.limits {
+      rules.push(Rule { limit: Bound(limit), bit: u32(1) << index })
+    }
+
     for rate in service.rates {
-      zones = max(zones, u16(rate.zone) + 1)
+      (first_zone, last_zone) = (min(first_zone, rate.zone), max(last_zone, rate.zone))
       steps = max(steps, u16(rate.prices.size))
     }
   }
 
-  step = F64(card.weight_step)
-  BaseTable {
-    zones,
-    steps,
-    steps_per_gram: 1.0 / step,
-    steps_per_volume: if card.divisor is some(divisor) { 1.0 / (step * F64(divisor)) } else { 0.0 },
-    grids: card.services.map(service => Grid.new(service, zones, steps)),
-  }
-}
-
-fn Grid.new(service: Service, zones: Int, steps: Int) -> Grid {
-  var cells = List.filled((zones + 1) * (steps + 1), refused)
-  for rate in service.rates {
-    for step, cents in rate.prices {
-      cells[rate.zone * (steps + 1) + step] = (cents << day_bits) | rate.days
-    }
-  }
-
-  Grid { limits: service.limits.map(limit => Bound(limit)), cells }
-}
-
-// For each lane, the winning service's cell and its position on the card, and the position of the
-// price in its list. The last two mean nothing if the cell is `refused`.
-pub data Bases { cell: Row, service: Row, step: Row }
-
-pub inline fn BaseTable.cheapest(self, block: Block) -> Bases {
-  var step: Row = [0; lanes], position: Row = [0; lanes]
-  for k in 0..lanes { step[k] = @step_of(block.grams(k), block.volume[k]) }
-  for k in 0..lanes {
-    row = u32(min(u16(block.zone[k]), @zones))
-    position[k] = row * (u32(@steps) + 1) + min(step[k], u32(@steps))
-  }
-
-  var best: Row = [refused; lanes], service: Row = [0; lanes]
-  for index, grid in @grids {
-    number = u32(index)
-    cells = grid.cells[..]
-    var cell: Row = [0; lanes]
-    for k in 0..lanes { cell[k] = cells[position[k]] }
-    for limit in grid.limits {
-      for k in 0..lanes {
-        cell[k] = if block.is_over(k, limit) { refused } else { cell[k] }
+  zones = max(Int(last_zone) + 1 - first_zone, 0)
+  var cells = List.filled(zones * steps * services.size + max_services, refused)
+  for index, service in services {
+    for rate in service.rates {
+      for step, cents in rate.prices {
+        position = (Int(rate.zone) - first_zone) * steps + step
+        cells[position * services.size + index] = (cents << day_bits) | rate.days
       }
     }
+  }
 
-    for k in 0..lanes {
+  BaseTable {
+    scale: Scale(card),
+    first_zone,
+    zones: u16(zones),
+    steps,
+    services: u8(services.size),
+    cells,
+    rules,
+  }
+}
+
+// For each lane, the winning service's cell and its position in the table, and the position of the
+// price in its list. The last two mean nothing if the cell is `refused`.
+pub data Bases<n> { cell: [u32; n], service: [u32; n], step: [u32; n] }
+
+pub inline fn BaseTable.cheapest<n>(self, block: Block<n>) -> Bases<n> {
+  var step = [u32(0); n], start = [u32(0); n]
+  for k in 0..n { step[k] = @scale.step_of(block.grams(k), block.volume[k]) }
+  refusals = u32(@cells.size - max_services)
+  for k in 0..n {
+    // A lower zone wraps to one that's too high, and the position of such a zone isn't used.
+    zone = block.zone[k] -% u32(@first_zone)
+    position = (zone *% u32(@steps) +% step[k]) *% u32(@services)
+    start[k] = if (zone < @zones) & (step[k] < @steps) { position } else { refusals }
+  }
+
+  // With fewer than `max_services`, a load runs on into the next step's cells. Those are ruled out.
+  var ruled_out = [u32(0xff) << @services; n]
+  for rule in @rules {
+    for k in 0..n {
+      ruled_out[k] = with_bit_if(ruled_out[k], rule.bit, block.is_over(k, rule.limit))
+    }
+  }
+
+  cells = @cells[..]
+  var loaded = [[u32(0); max_services]; n]
+  for k in 0..n {
+    row = cells[Int(start[k])..Int(start[k]) + max_services]
+    for index in 0..max_services { loaded[k][index] = row[index] }
+  }
+
+  var by_service = [[u32(0); n]; max_services]
+  for index in 0..max_services {
+    for k in 0..n { by_service[index][k] = loaded[k][index] }
+  }
+
+  var best = [refused; n], service = [u32(0); n]
+  for index in 0..max_services {
+    for k in 0..n {
       // The days are masked out of the comparison, so that a tie stays with the earlier service.
-      is_cheaper = (cell[k] | day_mask) < (best[k] | day_mask)
-      wins = is_cheaper & (days_in(cell[k]) <= block.deadline[k])
-      best[k] = if wins { cell[k] } else { best[k] }
-      service[k] = if wins { number } else { service[k] }
+      cell = by_service[index][k]
+      is_cheaper = (cell | day_mask) < (best[k] | day_mask)
+      is_allowed = (ruled_out[k] & (u32(1) << index)) == 0
+      wins = is_cheaper & is_allowed & (days_in(cell) <= block.deadline[k])
+      best[k] = if wins { cell } else { best[k] }
+      service[k] = if wins { u32(index) } else { service[k] }
     }
   }
 
   Bases { cell: best, service, step }
-}
-
-// One less than the number of steps that a parcel is billed at, or `max_prices` if it's that heavy.
-//
-// Vectors can't divide whole numbers, but ceil(n / d) - 1 is floor((n - 0.5) / d). That quotient is
-// at least 0.5 / d from a whole number. For n under 2^48, multiplying by a rounded 1 / d is off by
-// less than 0.07 / d, so the floor is exact.
-inline fn BaseTable.step_of(self, grams: u32, volume: F64) -> u32 {
-  by_weight = (F64(grams) - 0.5) * @steps_per_gram
-  by_size = (volume - 0.5) * @steps_per_volume
-  u32((if by_size > by_weight { by_size } else { by_weight }).to_int_clamped(0, max_prices))
 }

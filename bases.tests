@@ -1,4 +1,4 @@
-import ./cards { Cents, Divisor, Grams, Limit, Parcel, ZoneRate }
+import ./cards { Cents, Limit, Parcel, ZoneRate }
 
 fn card_with(take services: List<Service>) -> RateCard {
   RateCard { carrier: "Heron", divisor: 5_000, weight_step: 1_000, services }
@@ -12,9 +12,10 @@ const cube = Parcel { sides: [100, 100, 100], grams: 1_000, zone: 2, deadline: 3
 
 // The winning service's position, price and days.
 fn winner(take services: List<Service>, parcel: Parcel = cube) -> (u32, u32, u32)? {
-  var block = Block {}
-  block.measure([parcel; lanes])
-  bases = BaseTable(card_with(services)).cheapest(block)
+  var block = Block<4> {}
+  block.load(0, parcel)
+  block.measure()
+  bases = BaseTable(card_with([]), services).cheapest(block)
   if bases.cell[0] == refused { return none }
   (bases.service[0], cents_in(bases.cell[0]), days_in(bases.cell[0]))
 }
@@ -45,17 +46,6 @@ test "the highest price and the most days aren't taken for a refusal" {
   expect winner([service(255, [])], slowest) is none
 }
 
-test "weights round exactly at the edge of a step" (step: Grams, divisor: Divisor, count: u16) {
-  prices = BaseTable(RateCard { ..card_with([]), weight_step: step, divisor })
-  for nudge in -1..=1 {
-    if Grams.of(Int(count) * step + nudge) is some(grams) {
-      expect prices.step_of(grams, 1.0) == Int(grams).ceil_div(step) - 1
-    }
-
-    step_volume = Int(step) * divisor
-    volume = min(Int(count), (1 << 48) / step_volume) * step_volume + nudge
-    if volume >= 1 {
-      expect prices.step_of(1, F64(volume)) == volume.ceil_div(step_volume) - 1
-    }
-  }
+test "a service is never given the price of the next weight step" {
+  expect winner([service(1, [500, 100]), service(1, [400, 200])]) == (1, 400, 1)
 }

@@ -1,52 +1,68 @@
 // Measures parcels a block at a time, with one parcel in each lane of a vector.
 
-import ./cards { Limit, Margin, Parcel }
-
-// A row is two vectors with AVX-512 and four with AVX2. Rows of 16 and of 64 were no faster.
-pub const lanes = 32
-pub type Row = [u32; lanes]
+import ./cards { Limit, Margin, Parcel, RateCard, max_prices }
 
 // What a limit can be on.
 type Measure = longest_side | middle_side | shortest_side | girth | length_plus_girth | weight
 
-pub data Block {
-  measures: [Row; 6] = [[0; lanes]; 6],  // By the position of a Measure.
-  volume: [F64; lanes] = [0.0; lanes],   // In cubic millimeters. It's exact, being under 2^48.
-  zone: [u8; lanes] = [0; lanes],
-  deadline: Row = [0; lanes],
+// A lane that no parcel was loaded into is priced like the others, and its answer is never read.
+pub data Block<n> {
+  sides: [[u16; n]; 3] = [[0; n]; 3],     // As they were entered.
+  measures: [[u32; n]; 6] = [[0; n]; 6],  // By the position of a Measure.
+  volume: [F64; n] = [0.0; n],            // In cubic millimeters. It's exact, being under 2^48.
+  zone: [u32; n] = [0; n],
+  deadline: [u32; n] = [0; n],
 }
 
-// Replaces the block's parcels with these.
-pub inline fn Block.measure(edit self, parcels: [Parcel]) {
-  require parcels.size == lanes
+// Puts a parcel in a lane. Call `measure` after the last.
+pub inline fn Block.load(edit self, lane: Size, parcel: Parcel) {
+  for side in 0..3 { @sides[side][lane] = parcel.sides[side] }
+  @measures[Int(Measure.weight)][lane] = parcel.grams
+  @zone[lane] = parcel.zone
+  @deadline[lane] = parcel.deadline
+}
 
-  var a = [u16(0); lanes], b = [u16(0); lanes], c = [u16(0); lanes]
-  for k in 0..lanes {
-    parcel = parcels[k]
-    a[k] = parcel.sides[0]
-    b[k] = parcel.sides[1]
-    c[k] = parcel.sides[2]
-    @measures[Int(Measure.weight)][k] = parcel.grams
-    @zone[k] = parcel.zone
-    @deadline[k] = parcel.deadline
-  }
-
-  for k in 0..lanes {
-    (low, high) = (min(a[k], b[k]), max(a[k], b[k]))
-    longest = u32(max(high, c[k]))
-    middle = u32(max(low, min(high, c[k])))
-    shortest = u32(min(low, c[k]))
+// Orders each parcel's sides, and works out its other measures.
+pub inline fn Block.measure(edit self) {
+  for k in 0..n {
+    (a, b, c) = (@sides[0][k], @sides[1][k], @sides[2][k])
+    (low, high) = (min(a, b), max(a, b))
+    longest = u32(max(high, c))
+    middle = u32(max(low, min(high, c)))
+    shortest = u32(min(low, c))
     girth = 2 * (middle + shortest)
     @measures[Int(Measure.longest_side)][k] = longest
     @measures[Int(Measure.middle_side)][k] = middle
     @measures[Int(Measure.shortest_side)][k] = shortest
     @measures[Int(Measure.girth)][k] = girth
     @measures[Int(Measure.length_plus_girth)][k] = longest + girth
-    @volume[k] = F64(i32(longest)) * F64(i32(middle)) * F64(i32(shortest))
+    @volume[k] = F64(i32(longest)) * F64(middle * shortest)
   }
 }
 
 pub inline fn Block.grams(self, lane: Size) -> u32 { @measures[Int(Measure.weight)][lane] }
+
+// How a card turns a parcel's weight and volume into weight steps.
+pub type Scale { steps_per_gram: F64, steps_per_volume: F64 }
+
+pub fn Scale.new(card: RateCard) -> Scale {
+  step = F64(card.weight_step)
+  Scale {
+    steps_per_gram: 1.0 / step,
+    steps_per_volume: if card.divisor is some(divisor) { 1.0 / (step * F64(divisor)) } else { 0.0 },
+  }
+}
+
+// One less than the number of steps that a parcel is billed at, or `max_prices` if it's that heavy.
+//
+// Vectors can't divide whole numbers, but ceil(n / d) - 1 is floor((n - 0.5) / d). That quotient is
+// at least 0.5 / d from a whole number. For n under 2^48, multiplying by a rounded 1 / d is off by
+// less than 0.07 / d, so the floor is exact.
+pub inline fn Scale.step_of(self, grams: u32, volume: F64) -> u32 {
+  by_weight = (F64(grams) - 0.5) * @steps_per_gram
+  by_size = (volume - 0.5) * @steps_per_volume
+  u32((if by_size > by_weight { by_size } else { by_weight }).to_int_clamped(0, max_prices))
+}
 
 // A limit, in the form that a row is compared with.
 pub type Bound { measure: Measure, most: u32 }
@@ -71,4 +87,9 @@ pub inline fn Block.is_over(self, lane: Size, bound: Bound) -> Bool {
 pub fn Bound.relaxed(self, margin: Margin) -> Bound {
   extra = if @measure is :weight { margin.grams } else { margin.millimeters }
   Bound { ..self, most: @most.saturating_add(extra) }
+}
+
+// Written this way, it's one masked instruction with AVX-512.
+pub inline fn with_bit_if(bits: u32, bit: u32, is_set: Bool) -> u32 {
+  if is_set { bits | bit } else { bits }
 }

@@ -1,11 +1,12 @@
-import ./cards { Side }
+import ./cards { Divisor, Grams, Side }
 import ./tests/plain
 
-fn block_with(parcel: Parcel, lane: Size) -> Block {
-  var parcels = [Parcel { sides: [1, 1, 1], grams: 1, zone: 0, deadline: 0 }; lanes]
-  parcels[lane] = parcel
-  var block = Block {}
-  block.measure(parcels)
+const lanes = 32
+
+fn block_with(parcel: Parcel, lane: Size) -> Block<lanes> {
+  var block = Block<lanes> {}
+  block.load(lane, parcel)
+  block.measure()
   block
 }
 
@@ -37,4 +38,19 @@ test "the largest box is measured exactly" {
 test "a parcel is over a limit when the plain version says so" (parcel: Parcel, limit: Limit) {
   is_over = plain.excess(plain.measure(parcel), limit) > 0
   expect block_with(parcel, 7).is_over(7, Bound(limit)) == is_over
+}
+
+test "weights round exactly at the edge of a step" (step: Grams, divisor: Divisor, count: u16) {
+  scale = Scale(RateCard { carrier: "Heron", divisor, weight_step: step, services: [] })
+  for nudge in -1..=1 {
+    if Grams.of(Int(count) * step + nudge) is some(grams) {
+      expect scale.step_of(grams, 1.0) == Int(grams).ceil_div(step) - 1
+    }
+
+    step_volume = Int(step) * divisor
+    volume = min(Int(count), (1 << 48) / step_volume) * step_volume + nudge
+    if volume >= 1 {
+      expect scale.step_of(1, F64(volume)) == volume.ceil_div(step_volume) - 1
+    }
+  }
 }

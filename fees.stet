@@ -1,6 +1,6 @@
 // Adds one card's surcharges and fuel to the base prices of a block of parcels.
 
-import ./blocks { Block, Bound, Row, lanes }
+import ./blocks { Block, Bound, with_bit_if }
 import ./cards { Cents, Margin, RateCard, max_cents, max_surcharges }
 
 pub type FeeTable { fees: List<Fee>, fuel_rate: F64 }
@@ -25,29 +25,29 @@ pub fn FeeTable.new(card: RateCard, margin: Margin) -> FeeTable {
 }
 
 // In `charged` and `narrow`, bit n stands for the card's surcharge n.
-pub data Bills { charged: Row, narrow: Row, fuel: Row, total: Row }
+pub data Bills<n> { charged: [u32; n], narrow: [u32; n], fuel: [u32; n], total: [u32; n] }
 
 // A base has 24 bits, so with every surcharge this is under 2^30, and with 100% fuel under 2^31.
 // The sums below therefore never wrap, and `+%` only spares them a test in each lane.
 const max_subtotal = (max_cents + 1) * (max_surcharges + 1)
 
-pub inline fn FeeTable.add_to(self, base: Row, block: Block) -> Bills {
-  var subtotal = base, charged: Row = [0; lanes], clear: Row = [0; lanes]
+pub inline fn FeeTable.add_to<n>(self, base: [u32; n], block: Block<n>) -> Bills<n> {
+  var subtotal = base, charged = [u32(0); n], clear = [u32(0); n]
   for fee in @fees {
     for trigger in fee.triggers {
-      for k in 0..lanes {
-        charged[k] |= if block.is_over(k, trigger.limit) { fee.bit } else { 0 }
-        clear[k] |= if block.is_over(k, trigger.relaxed) { fee.bit } else { 0 }
+      for k in 0..n {
+        charged[k] = with_bit_if(charged[k], fee.bit, block.is_over(k, trigger.limit))
+        clear[k] = with_bit_if(clear[k], fee.bit, block.is_over(k, trigger.relaxed))
       }
     }
 
-    for k in 0..lanes {
-      subtotal[k] = subtotal[k] +% (if (charged[k] & fee.bit) != 0 { fee.cents } else { 0 })
+    for k in 0..n {
+      subtotal[k] = if (charged[k] & fee.bit) != 0 { subtotal[k] +% fee.cents } else { subtotal[k] }
     }
   }
 
-  var narrow: Row = [0; lanes], fuel: Row = [0; lanes], total: Row = [0; lanes]
-  for k in 0..lanes {
+  var narrow = [u32(0); n], fuel = [u32(0); n], total = [u32(0); n]
+  for k in 0..n {
     narrow[k] = charged[k] & ~clear[k]
     fuel[k] = @fuel_on(subtotal[k])
     total[k] = subtotal[k] +% fuel[k]

@@ -3,11 +3,9 @@
 
 pub module
 
-import ./bases { BaseTable }
-import ./blocks { lanes }
+import ./bases
 import ./cards
-import ./fees { FeeTable }
-import ./winners { Tariff, Winners }
+import ./winners { Tariff, Winner }
 
 pub type Side = cards.Side
 pub type Grams = cards.Grams
@@ -25,49 +23,75 @@ pub type BadCard = cards.BadCard
 pub type Problem = cards.Problem
 
 // Rate cards that have been checked and laid out for speed. Make one, and use it for many batches.
-pub type Chooser { rate_cards: List<RateCard>, tariffs: List<Tariff> }
+pub type Chooser { listings: List<Listing>, tariffs: List<Tariff> }
+
+// What a quote says about its service. There's one for each service, in the order they're listed.
+type Listing {
+  card_index: Int,
+  service_index: Int,
+  carrier: Text,
+  service: Text,
+  weight_step: Grams,
+  surcharges: Frozen<List<Surcharge>>,
+}
 
 // Fails if a card can't be used. Services are "listed" card by card, in the order given here.
 pub fn Chooser.new(take rate_cards: List<RateCard>, margin: Margin = Margin {}) -> Chooser
     fails BadCard {
   cards.check(rate_cards)
-  tariffs = rate_cards.map(card => Tariff { bases: BaseTable(card), fees: FeeTable(card, margin) })
-  Chooser { rate_cards, tariffs }
+  Chooser { listings: listings_of(rate_cards), tariffs: winners.tariffs_of(rate_cards, margin) }
+}
+
+fn listings_of(rate_cards: [RateCard]) -> List<Listing> {
+  var listings = List<Listing>()
+  for card_index, card in rate_cards {
+    surcharges = Frozen.of(card.surcharges)
+    for service_index, service in card.services {
+      listings.push(Listing {
+        card_index,
+        service_index,
+        carrier: card.carrier,
+        service: service.name,
+        weight_step: card.weight_step,
+        surcharges,
+      })
+    }
+  }
+
+  listings
 }
 
 // Picks for each parcel the cheapest service that accepts it and meets its deadline. A tie goes to
 // the service that's listed first.
 pub fn Chooser.choose(self, parcels: [Parcel]) -> Quotes {
-  Quotes { rate_cards: @rate_cards, blocks: winners.find(@tariffs, parcels), size: parcels.size }
+  Quotes { listings: @listings, winners: winners.find(@tariffs, parcels), size: parcels.size }
 }
 
 // The answers for a batch, which borrow their names from the Chooser.
-pub type Quotes { rate_cards: [RateCard], blocks: List<Winners>, pub readonly size: Size }
+pub type Quotes { listings: [Listing], winners: List<Winner>, pub readonly size: Size }
 
 // The quote for the parcel at this position in the batch, or none if no service can deliver it in
 // time.
-pub fn Quotes.for_parcel(self, index: Size) -> Quote? {
+pub inline fn Quotes.for_parcel(self, index: Size) -> Quote? {
   require index < @size
 
-  block = @blocks[index / lanes]
-  lane = index % lanes
-  cell = block.cell[lane]
-  if cell == bases.refused { return none }
+  winner = @winners[index]
+  if winner.cell == bases.refused { return none }
 
-  card = @rate_cards[block.card[lane]]
+  listing = @listings[winner.service]
   Quote {
-    card_index: block.card[lane],
-    service_index: block.service[lane],
-    carrier: card.carrier,
-    service: card.services[block.service[lane]].name,
-    days: bases.days_in(cell),
-    billed_grams: (Int(block.step[lane]) + 1) * card.weight_step,
-    base: bases.cents_in(cell),
-    fuel: block.fuel[lane],
-    total: block.total[lane],
-    listed: card.surcharges,
-    charged: block.charged[lane],
-    narrow: block.narrow[lane],
+    card_index: listing.card_index,
+    service_index: listing.service_index,
+    carrier: listing.carrier,
+    service: listing.service,
+    days: bases.days_in(winner.cell),
+    billed_grams: (Int(winner.step) + 1) * listing.weight_step,
+    base: bases.cents_in(winner.cell),
+    fuel: winner.fuel,
+    total: winner.total,
+    listed: listing.surcharges,
+    charged: winner.charged,
+    narrow: winner.narrow,
   }
 }
 

@@ -1,71 +1,93 @@
 // Runs a batch through every card, and keeps each parcel's cheapest offer.
 
-import ./bases { BaseTable, refused }
-import ./blocks { Block, Row, lanes }
-import ./cards { Parcel }
+import ./bases { BaseTable, max_services, refused }
+import ./blocks { Block }
+import ./cards { Margin, Parcel, RateCard }
 import ./fees { FeeTable }
 
-// One card, ready to price with.
-pub data Tariff { bases: BaseTable, fees: FeeTable }
+const lanes = 32
 
-// The best offers for one block. Where `cell` is `refused` there was none, and the rest mean
-// nothing.
-pub data Winners {
-  card: Row = [0; lanes],
-  service: Row = [0; lanes],
-  cell: Row = [refused; lanes],
-  step: Row = [0; lanes],
-  charged: Row = [0; lanes],
-  narrow: Row = [0; lanes],
-  fuel: Row = [0; lanes],
-  total: Row = [0xffff_ffff; lanes],
+// Some services of one card, ready to price with. Services are numbered from 0 across all of the
+// cards, and these are numbered from `first_service`.
+pub type Tariff { first_service: u32, bases: BaseTable, fees: FeeTable }
+
+// The cards have to have passed `cards.check`.
+pub fn tariffs_of(cards: [RateCard], margin: Margin) -> List<Tariff> {
+  var tariffs = List<Tariff>(), count = 0
+  for card in cards {
+    for services in card.services.chunks(max_services) {
+      table = BaseTable(card, services)
+      tariffs.push(Tariff { first_service: u32(count), bases: table, fees: FeeTable(card, margin) })
+      count += services.size
+    }
+  }
+
+  tariffs
 }
 
-// Parcel n's answer is in lane n % lanes of item n / lanes.
-pub fn find(tariffs: [Tariff], parcels: [Parcel]) -> List<Winners> {
-  var found = List<Winners>()
-  found.reserve(parcels.size.ceil_div(lanes))
-  whole = parcels.size - parcels.size % lanes
-  add_blocks(tariffs, parcels[..whole], edit found)
+// A parcel's best offer. If `cell` is `refused` there was none, and the rest mean nothing.
+pub data Winner {
+  service: u32,
+  cell: u32,
+  step: u32,
+  charged: u32,
+  narrow: u32,
+  fuel: u32,
+  total: u32,
+}
 
-  if whole < parcels.size {
-    // The spare lanes repeat a parcel, and their answers are never read.
-    var padded = [parcels[whole]; lanes]
-    padded[..parcels.size - whole].copy_from(parcels[whole..])
-    add_blocks(tariffs, padded, edit found)
+// The best offers so far for one block, with a row for each of a Winner's fields.
+type Winners<n> {
+  service: [u32; n] = [0; n],
+  cell: [u32; n] = [refused; n],
+  step: [u32; n] = [0; n],
+  charged: [u32; n] = [0; n],
+  narrow: [u32; n] = [0; n],
+  fuel: [u32; n] = [0; n],
+  total: [u32; n] = [0xffff_ffff; n],
+}
+
+pub simd fn find(tariffs: [Tariff], parcels: [Parcel]) -> List<Winner> {
+  var found = List<Winner>(), block = Block<lanes> {}
+  found.reserve_exact(parcels.size)
+  for part in parcels.chunks(lanes) {
+    for k, parcel in part { block.load(k, parcel) }
+    block.measure()
+    var winners = Winners<lanes> {}
+    for tariff in tariffs { winners.consider(tariff, block) }
+    for k in 0..part.size { found.push(winners.in_lane(k)) }
   }
 
   found
 }
 
-simd fn add_blocks(tariffs: [Tariff], parcels: [Parcel], edit found: List<Winners>) {
-  require parcels.size % lanes == 0
-
-  var block = Block {}
-  for start in 0..parcels.size by lanes {
-    block.measure(parcels[start..start + lanes])
-    var winners = Winners {}
-    for card, tariff in tariffs { winners.consider(u32(card), tariff, block) }
-    found.push(winners)
-  }
-}
-
-inline fn Winners.consider(edit self, card: u32, tariff: Tariff, block: Block) {
+inline fn Winners.consider(edit self, tariff: Tariff, block: Block<n>) {
   offers = tariff.bases.cheapest(block)
-  var base: Row = [0; lanes]
-  for k in 0..lanes { base[k] = bases.cents_in(offers.cell[k]) }
+  var base = [u32(0); n]
+  for k in 0..n { base[k] = bases.cents_in(offers.cell[k]) }
   bills = tariff.fees.add_to(base, block)
 
-  for k in 0..lanes {
-    // A tie stays with the earlier card.
+  for k in 0..n {
+    // A tie stays with the earlier tariff.
     wins = (offers.cell[k] != refused) & (bills.total[k] < @total[k])
-    @card[k] = if wins { card } else { @card[k] }
-    @service[k] = if wins { offers.service[k] } else { @service[k] }
+    @service[k] = if wins { tariff.first_service +% offers.service[k] } else { @service[k] }
     @cell[k] = if wins { offers.cell[k] } else { @cell[k] }
     @step[k] = if wins { offers.step[k] } else { @step[k] }
     @charged[k] = if wins { bills.charged[k] } else { @charged[k] }
     @narrow[k] = if wins { bills.narrow[k] } else { @narrow[k] }
     @fuel[k] = if wins { bills.fuel[k] } else { @fuel[k] }
     @total[k] = if wins { bills.total[k] } else { @total[k] }
+  }
+}
+
+inline fn Winners.in_lane(self, k: Size) -> Winner {
+  Winner {
+    service: @service[k],
+    cell: @cell[k],
+    step: @step[k],
+    charged: @charged[k],
+    narrow: @narrow[k],
+    fuel: @fuel[k],
+    total: @total[k],
   }
 }

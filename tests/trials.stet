@@ -85,6 +85,9 @@ fn any_card(edit rng: Rng, scale: Scale, batch: [Parcel]) -> RateCard {
     Surcharge { name: "fee {index}", cents: Cents(between(edit rng, 0, scale.cents)), over }
   })
 
+  // Services are priced eight at a time, so some cards have about that many, or twice as many.
+  service_count = rng.below(5) + one_of(edit rng, [0, 0, 0, 0, 6, 14])
+
   // Around this divisor, size and weight each decide the billed weight of some of the parcels.
   even = min(scale.side.pow(3) / scale.grams, 65_535)
   RateCard {
@@ -93,7 +96,7 @@ fn any_card(edit rng: Rng, scale: Scale, batch: [Parcel]) -> RateCard {
     weight_step: Grams(between(edit rng, max(scale.grams / 30, 1), scale.grams / 3)),
     surcharges,
     fuel: BasisPoints(between(edit rng, 0, 10_000)),
-    services: List.filled_by(rng.below(5), _ => any_service(edit rng, scale, batch)),
+    services: List.filled_by(service_count, _ => any_service(edit rng, scale, batch)),
   }
 }
 
