@@ -2,7 +2,7 @@
 // card's surcharges and fuel are the same for all of its services, so they can't change which that
 // is.
 
-import ./blocks { Block, Bound, Scale, with_bit_if }
+import ./blocks { Block, Bound, Scale, Step, with_bit_if }
 import ./cards { RateCard, Service }
 
 // A parcel's prices for this many services are fetched by one vector load.
@@ -72,17 +72,18 @@ pub fn BaseTable.new(card: RateCard, services: [Service]) -> BaseTable {
 
 // For each lane, the winning service's cell and its position in the table, and the position of the
 // price in its list. The last two mean nothing if the cell is `refused`.
-pub data Bases<n> { cell: [u32; n], service: [u32; n], step: [u32; n] }
+pub data Bases<n> { cell: [u32; n], service: [u32; n], step: [Step; n] }
 
 pub inline fn BaseTable.cheapest<n>(self, block: Block<n>) -> Bases<n> {
-  var step = [u32(0); n], start = [u32(0); n]
-  for k in 0..n { step[k] = @scale.step_of(block.grams(k), block.volume[k]) }
+  var step = [Step(0); n], start = [u32(0); n]
+  for k in 0..n { step[k] = @scale.step_of(block.weight[k], block.volume[k]) }
   refusals = u32(@cells.size - max_services)
   for k in 0..n {
-    // A lower zone wraps to one that's too high, and the position of such a zone isn't used.
-    zone = block.zone[k] -% u32(@first_zone)
-    position = (zone *% u32(@steps) +% step[k]) *% u32(@services)
-    start[k] = if (zone < @zones) & (step[k] < @steps) { position } else { refusals }
+    zone = u32(block.zone[k])
+    row = max(zone, u32(@first_zone)) - u32(@first_zone)
+    position = (row * u32(@steps) + u32(step[k])) * u32(@services)
+    is_priced = (zone >= @first_zone) & (row < @zones) & (step[k] < @steps)
+    start[k] = if is_priced { position } else { refusals }
   }
 
   // With fewer than `max_services`, a load runs on into the next step's cells. Those are ruled out.

@@ -3,23 +3,30 @@
 import ./cards { Limit, Margin, Parcel, RateCard, max_prices }
 
 // What a limit can be on.
-type Measure = longest_side | middle_side | shortest_side | girth | length_plus_girth | weight
+pub type Measure = longest_side | middle_side | shortest_side | girth | length_plus_girth | weight
 
 // A lane that no parcel was loaded into is priced like the others, and its answer is never read.
 pub data Block<n> {
   sides: [[u16; n]; 3] = [[0; n]; 3],     // As they were entered.
   measures: [[u32; n]; 6] = [[0; n]; 6],  // By the position of a Measure.
-  volume: [F64; n] = [0.0; n],            // In cubic millimeters. It's exact, being under 2^48.
-  zone: [u32; n] = [0; n],
-  deadline: [u32; n] = [0; n],
+  // In grams and cubic millimeters, each less a half, as `Scale.step_of` needs them.
+  weight: [F64; n] = [0.0; n],
+  volume: [F64; n] = [0.0; n],
+  zone: [u8; n] = [0; n],
+  deadline: [u8; n] = [0; n],
 }
 
 // Puts a parcel in a lane. Call `measure` after the last.
 pub inline fn Block.load(edit self, lane: Size, parcel: Parcel) {
-  for side in 0..3 { @sides[side][lane] = parcel.sides[side] }
-  @measures[Int(Measure.weight)][lane] = parcel.grams
+  @load_box(lane, parcel)
   @zone[lane] = parcel.zone
   @deadline[lane] = parcel.deadline
+}
+
+// Like `load`, but leaves out the zone and the deadline.
+pub inline fn Block.load_box(edit self, lane: Size, parcel: Parcel) {
+  for side in 0..3 { @sides[side][lane] = parcel.sides[side] }
+  @measures[Int(Measure.weight)][lane] = parcel.grams
 }
 
 // Orders each parcel's sides, and works out its other measures.
@@ -36,11 +43,23 @@ pub inline fn Block.measure(edit self) {
     @measures[Int(Measure.shortest_side)][k] = shortest
     @measures[Int(Measure.girth)][k] = girth
     @measures[Int(Measure.length_plus_girth)][k] = longest + girth
-    @volume[k] = F64(i32(longest)) * F64(middle * shortest)
   }
+
+  for k in 0..n {
+    (a, b, c) = (u32(@sides[0][k]), u32(@sides[1][k]), u32(@sides[2][k]))
+    @volume[k] = less_half(u64(a * b) * u64(c))
+  }
+
+  for k in 0..n { @weight[k] = less_half(@measures[Int(Measure.weight)][k]) }
 }
 
-pub inline fn Block.grams(self, lane: Size) -> u32 { @measures[Int(Measure.weight)][lane] }
+// The number less 0.5, exactly, if it's under 2^52. The compiler would do `F64(number)` a lane at a
+// time here, so the number is put in the low bits of 2^52, which is then subtracted.
+inline fn less_half(number: u64) -> F64 {
+  (F64.from_bits(0x4330_0000_0000_0000 | number) - F64(1 << 52)) - 0.5
+}
+
+pub type Step = u32 where it <= max_prices
 
 // How a card turns a parcel's weight and volume into weight steps.
 pub type Scale { steps_per_gram: F64, steps_per_volume: F64 }
@@ -54,18 +73,19 @@ pub fn Scale.new(card: RateCard) -> Scale {
 }
 
 // One less than the number of steps that a parcel is billed at, or `max_prices` if it's that heavy.
+// The weight and the volume are a Block's.
 //
 // Vectors can't divide whole numbers, but ceil(n / d) - 1 is floor((n - 0.5) / d). That quotient is
 // at least 0.5 / d from a whole number. For n under 2^48, multiplying by a rounded 1 / d is off by
 // less than 0.07 / d, so the floor is exact.
-pub inline fn Scale.step_of(self, grams: u32, volume: F64) -> u32 {
-  by_weight = (F64(grams) - 0.5) * @steps_per_gram
-  by_size = (volume - 0.5) * @steps_per_volume
-  u32((if by_size > by_weight { by_size } else { by_weight }).to_int_clamped(0, max_prices))
+pub inline fn Scale.step_of(self, weight: F64, volume: F64) -> Step {
+  by_weight = weight * @steps_per_gram
+  by_size = volume * @steps_per_volume
+  Step((if by_size > by_weight { by_size } else { by_weight }).to_int_clamped(0, max_prices))
 }
 
 // A limit, in the form that a row is compared with.
-pub type Bound { measure: Measure, most: u32 }
+pub data Bound { measure: Measure, most: u32 }
 
 pub fn Bound.new(limit: Limit) -> Bound {
   match limit {

@@ -23,14 +23,14 @@ test "a box is measured the same way in every order, and in every lane" {
   for lane in 0..lanes {
     block = block_with(Parcel { sides, grams: 900, zone: 4, deadline: 2 }, lane)
     expect block.measures.map(row => row[lane]) == [500, 300, 200, 1_000, 1_500, 900]
-    expect block.volume[lane] == 30_000_000.0
+    expect block.volume[lane] == 30_000_000.0 - 0.5
     expect block.zone[lane] == 4 and block.deadline[lane] == 2
   }
 }
 
 test "the largest box is measured exactly" {
   block = block_with(Parcel { sides: [65_535; 3], grams: 0xffff_ffff, zone: 0, deadline: 0 }, 0)
-  expect block.volume[0].to_int() == 65_535 * 65_535 * 65_535
+  expect (block.volume[0] + 0.5).to_int() == 65_535 * 65_535 * 65_535
   expect block.is_over(0, Bound(:length_plus_girth(327_674)))
   expect not block.is_over(0, Bound(:length_plus_girth(327_675)))
 }
@@ -44,13 +44,13 @@ test "weights round exactly at the edge of a step" (step: Grams, divisor: Diviso
   scale = Scale(RateCard { carrier: "Heron", divisor, weight_step: step, services: [] })
   for nudge in -1..=1 {
     if Grams.of(Int(count) * step + nudge) is some(grams) {
-      expect scale.step_of(grams, 1.0) == Int(grams).ceil_div(step) - 1
+      expect scale.step_of(less_half(grams), less_half(1)) == Int(grams).ceil_div(step) - 1
     }
 
     step_volume = Int(step) * divisor
     volume = min(Int(count), (1 << 48) / step_volume) * step_volume + nudge
     if volume >= 1 {
-      expect scale.step_of(1, F64(volume)) == volume.ceil_div(step_volume) - 1
+      expect scale.step_of(less_half(1), less_half(u64(volume))) == volume.ceil_div(step_volume) - 1
     }
   }
 }

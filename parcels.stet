@@ -4,8 +4,11 @@
 pub module
 
 import ./bases
+import ./batches { Answers }
 import ./cards
-import ./winners { Tariff, Winner }
+import ./chart { Chart }
+import ./picks { FuelRemover }
+import ./winners { Tariff }
 
 pub type Side = cards.Side
 pub type Grams = cards.Grams
@@ -23,7 +26,7 @@ pub type BadCard = cards.BadCard
 pub type Problem = cards.Problem
 
 // Rate cards that have been checked and laid out for speed. Make one, and use it for many batches.
-pub type Chooser { listings: List<Listing>, tariffs: List<Tariff> }
+pub type Chooser { listings: List<Listing>, chart: Chart, tariffs: List<Tariff> }
 
 // What a quote says about its service. There's one for each service, in the order they're listed.
 type Listing {
@@ -32,6 +35,7 @@ type Listing {
   carrier: Text,
   service: Text,
   weight_step: Grams,
+  fuel_remover: FuelRemover,
   surcharges: Frozen<List<Surcharge>>,
 }
 
@@ -39,7 +43,11 @@ type Listing {
 pub fn Chooser.new(take rate_cards: List<RateCard>, margin: Margin = Margin {}) -> Chooser
     fails BadCard {
   cards.check(rate_cards)
-  Chooser { listings: listings_of(rate_cards), tariffs: winners.tariffs_of(rate_cards, margin) }
+  Chooser {
+    listings: listings_of(rate_cards),
+    chart: Chart(rate_cards),
+    tariffs: winners.tariffs_of(rate_cards, margin),
+  }
 }
 
 fn listings_of(rate_cards: [RateCard]) -> List<Listing> {
@@ -53,6 +61,7 @@ fn listings_of(rate_cards: [RateCard]) -> List<Listing> {
         carrier: card.carrier,
         service: service.name,
         weight_step: card.weight_step,
+        fuel_remover: FuelRemover(card.fuel),
         surcharges,
       })
     }
@@ -64,18 +73,40 @@ fn listings_of(rate_cards: [RateCard]) -> List<Listing> {
 // Picks for each parcel the cheapest service that accepts it and meets its deadline. A tie goes to
 // the service that's listed first.
 pub fn Chooser.choose(self, parcels: [Parcel]) -> Quotes {
-  Quotes { listings: @listings, winners: winners.find(@tariffs, parcels), size: parcels.size }
+  answers = batches.answer(@chart, @tariffs, parcels)
+  Quotes { listings: @listings, answers, size: parcels.size }
 }
 
 // The answers for a batch, which borrow their names from the Chooser.
-pub type Quotes { listings: [Listing], winners: List<Winner>, pub readonly size: Size }
+pub type Quotes { listings: [Listing], answers: Answers, pub readonly size: Size }
 
 // The quote for the parcel at this position in the batch, or none if no service can deliver it in
 // time.
 pub inline fn Quotes.for_parcel(self, index: Size) -> Quote? {
   require index < @size
 
-  winner = @winners[index]
+  pick = @answers.picks[index]
+  cell = picks.cell_of(pick)
+  if picks.is_whole(cell) {
+    listing = @listings[picks.service_in(cell)]
+    base = listing.fuel_remover.base_in(cell)
+    return Quote {
+      card_index: listing.card_index,
+      service_index: listing.service_index,
+      carrier: listing.carrier,
+      service: listing.service,
+      days: picks.days_in(cell),
+      billed_grams: (picks.step_of(pick) + 1) * listing.weight_step,
+      base,
+      fuel: Int(picks.total_in(cell)) - base,
+      total: picks.total_in(cell),
+      listed: listing.surcharges,
+      charged: 0,
+      narrow: 0,
+    }
+  }
+
+  winner = @answers.winners[try picks.position_of(pick)]
   if winner.cell == bases.refused { return none }
 
   listing = @listings[winner.service]

@@ -1,3 +1,5 @@
+import ./tests/trials { Trial }
+
 // A card with one service, which takes two days to zone 1 and costs a dollar more for each
 // kilogram.
 fn card(
@@ -54,7 +56,7 @@ test "a parcel that nobody can deliver in time has no quote" {
 }
 
 test "each parcel gets its own answer, whatever the size of the batch" {
-  size = each(0, 1, 31, 32, 33, 64, 95)
+  size = each(0, 1, 31, 32, 33, 63, 64, 65, 95, 128)
   chooser = Chooser([card("Heron", 500)])
   quotes = chooser.choose(List.filled_by(size, n => Parcel {
     ..tube,
@@ -68,4 +70,17 @@ test "each parcel gets its own answer, whatever the size of the batch" {
 test "a chooser can't be made from a bad card" {
   bad = card("Otter", 500, List.filled(33, long))
   expect Chooser([card("Heron", 500), bad]) fails BadCard { card: 1, .. }
+}
+
+test "a chart that's short of room changes no quote" (seed: u64, room: u8) {
+  trial = Trial(seed)
+  chooser = Chooser { ..Chooser(trial.cards, trial.margin), chart: Chart(trial.cards, room) }
+  expect trial.first_difference_with(chooser) is none
+}
+
+test "the first of the cheapest wins among more services than the chart can name" {
+  cheapest = each(31, 32, 126, 127, 128, 129)
+  chooser = Chooser(List.filled_by(140, n => card("{n}", if n < cheapest { 501 } else { 500 })))
+  quotes = chooser.choose([tube])
+  expect quotes.for_parcel(0)?.card_index == cheapest
 }

@@ -1,11 +1,9 @@
-// Runs a batch through every card, and keeps each parcel's cheapest offer.
+// Prices a block of parcels in full on every card, and keeps each parcel's cheapest offer.
 
 import ./bases { BaseTable, max_services, refused }
 import ./blocks { Block }
-import ./cards { Margin, Parcel, RateCard }
+import ./cards { Margin, RateCard }
 import ./fees { FeeTable }
-
-const lanes = 32
 
 // Some services of one card, ready to price with. Services are numbered from 0 across all of the
 // cards, and these are numbered from `first_service`.
@@ -47,18 +45,19 @@ type Winners<n> {
   total: [u32; n] = [0xffff_ffff; n],
 }
 
-pub simd fn find(tariffs: [Tariff], parcels: [Parcel]) -> List<Winner> {
-  var found = List<Winner>(), block = Block<lanes> {}
-  found.reserve_exact(parcels.size)
-  for part in parcels.chunks(lanes) {
-    for k, parcel in part { block.load(k, parcel) }
-    block.measure()
-    var winners = Winners<lanes> {}
-    for tariff in tariffs { winners.consider(tariff, block) }
-    for k in 0..part.size { found.push(winners.in_lane(k)) }
-  }
+// Measures the block, and adds a Winner for each of its first `count` lanes.
+pub simd fn add_for<n>(
+  edit block: Block<n>,
+  count: Size,
+  tariffs: [Tariff],
+  edit found: List<Winner>,
+) {
+  require count <= n
 
-  found
+  block.measure()
+  var winners = Winners<n> {}
+  for tariff in tariffs { winners.consider(tariff, block) }
+  for k in 0..count { found.push(winners.in_lane(k)) }
 }
 
 inline fn Winners.consider(edit self, tariff: Tariff, block: Block<n>) {

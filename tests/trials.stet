@@ -10,8 +10,9 @@ import ./plain
 pub data Trial { cards: List<RateCard>, margin: Margin, batch: List<Parcel> }
 
 // The position of the first parcel whose quote isn't the plain version's in every detail.
-pub fn Trial.first_difference(self) -> Int? {
-  chooser = Chooser(@cards, @margin)
+pub fn Trial.first_difference(self) -> Int? { @first_difference_with(Chooser(@cards, @margin)) }
+
+pub fn Trial.first_difference_with(self, chooser: Chooser) -> Int? {
   quotes = chooser.choose(@batch)
   for index, parcel in @batch {
     found = quotes.for_parcel(index).map(quote => as_plain(quote))
@@ -55,6 +56,8 @@ data Scale { side: Int, grams: Int, cents: Int, zone: Int, days: Int }
 const scales = [
   Scale { side: 4, grams: 8, cents: 3, zone: 1, days: 2 },
   Scale { side: 900, grams: 30_000, cents: 5_000, zone: 3, days: 6 },
+  // Around the most cents and days that the chart holds.
+  Scale { side: 900, grams: 30_000, cents: 600_000, zone: 200, days: 64 },
   Scale { side: 65_535, grams: 0xffff_ffff, cents: 16_777_214, zone: 255, days: 255 },
 ]
 

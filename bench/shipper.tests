@@ -1,0 +1,8 @@
+import ../parcels { Margin }
+import ../tests/trials { Trial }
+
+test "a shipper's quotes match the plain version" (seed: u64) {
+  day = Day(seed, 300)
+  expect Trial { cards: day.cards, margin: Margin {}, batch: day.parcels }.first_difference()
+    is none
+}

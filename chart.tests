@@ -1,0 +1,75 @@
+import ./cards { Cents, Grams, Limit, Parcel, Side, Surcharge, ZoneRate }
+import ./tests/trials { Trial }
+
+fn card(days: u8, take prices: List<Cents>, take limits: List<Limit> = []) -> RateCard {
+  RateCard {
+    carrier: "Heron",
+    divisor: none,
+    weight_step: 1_000,
+    surcharges: [Surcharge { name: "Long", cents: 0, over: [:longest_side(1_200)] }],
+    services: [Service { name: "Ground", limits, rates: [ZoneRate { zone: 2, days, prices }] }],
+  }
+}
+
+fn parcel(length: Side, grams: Grams = 900, deadline: u8 = 3) -> Parcel {
+  Parcel { sides: [100, length, 100], grams, zone: 2, deadline }
+}
+
+type Reading = service(u32) | nobody | unsettled
+
+fn reading(chart: Chart, parcel: Parcel) -> Reading {
+  var block = Block<4> {}
+  block.load(0, parcel)
+  block.measure()
+  found = chart.look_up(block, [chart.row_start(parcel.zone, parcel.deadline); 4])
+  cell = picks.cell_of(found.picks[0])
+  if (found.unsettled & 1) != 0 { return :unsettled }
+  if cell == no_offer { :nobody } else { :service(picks.service_in(cell)) }
+}
+
+test "the chart has the first of the cheapest services that are in time" {
+  chart = Chart([card(4, [100]), card(3, [400]), card(1, [400, 500])])
+  expect reading(chart, parcel(100)) == :service(1)
+  expect reading(chart, parcel(100, deadline: 2)) == :service(2)
+  expect reading(chart, parcel(100, deadline: 255)) == :service(0)
+  expect reading(chart, parcel(100, grams: 1_001)) == :service(2)
+}
+
+test "a parcel that's too urgent, too heavy or too far is settled with no offer" {
+  chart = Chart([card(1, [400, 500])])
+  expect reading(chart, parcel(2_000, deadline: 0)) == :nobody
+  expect reading(chart, parcel(2_000, grams: 2_001)) == :nobody
+  expect reading(chart, Parcel { ..parcel(2_000), zone: each(0, 1, 3, 255) }) == :nobody
+}
+
+test "only the limits and surcharges of the chart's own service leave a parcel unsettled" {
+  chart = Chart([card(3, [400], [:weight(950)]), card(1, [500], [:longest_side(99)])])
+  expect reading(chart, parcel(1_200, grams: 950)) == :service(0)
+  expect reading(chart, parcel(1_201)) == :unsettled
+  expect reading(chart, parcel(100, grams: 951)) == :unsettled
+}
+
+test "a step that there was no room for is unsettled" {
+  cards = [card(1, [400, 500])]
+  expect reading(Chart(cards, 4), parcel(100)) == :service(0)
+  expect reading(Chart(cards, 4), parcel(100, grams: 1_001)) == :unsettled
+  expect reading(Chart(cards, 1), parcel(100)) == :unsettled
+}
+
+// The comparisons with the plain version would say nothing of the chart if it settled no parcel.
+test "the trials reach every kind of reading" {
+  var settled = 0, nobody = 0, unsettled = 0
+  for seed in 0..100 {
+    trial = Trial(u64(seed))
+    chart = Chart(trial.cards)
+    for each_parcel in trial.batch {
+      match reading(chart, each_parcel) {
+        :service(_) => settled += 1
+        :nobody => nobody += 1
+        :unsettled => unsettled += 1
+      }
+    }
+  }
+
+  expect [settled, nobody, unsettled].all(count => count >= 200)
+}
