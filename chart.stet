@@ -142,7 +142,7 @@ pub data Readings<n> { picks: [Pick; n], unsettled: u64 }
 
 pub inline fn Chart.look_up<n>(self, block: Block<n>, rows: [Position; n]) -> Readings<n> {
   cells = @cells[..]
-  var best = [no_offer; n], best_step = [u32(0); n], cell = [u32(0); n]
+  var best = [no_offer; n], best_step = [Step(0); n], cell = [u32(0); n]
   for section in @sections {
     var step = [Step(0); n], position = [u32(0); n]
     for k in 0..n {

@@ -3,6 +3,7 @@
 
 pub module
 
+import masks
 import ./bases
 import ./batches { Answers }
 import ./cards
@@ -100,7 +101,7 @@ pub inline fn Quotes.for_parcel(self, index: Size) -> Quote? {
       base,
       fuel: Int(picks.total_in(cell)) - base,
       total: picks.total_in(cell),
-      listed: listing.surcharges,
+      listing,
       charged: 0,
       narrow: 0,
     }
@@ -120,7 +121,7 @@ pub inline fn Quotes.for_parcel(self, index: Size) -> Quote? {
     base: bases.cents_in(winner.cell),
     fuel: winner.fuel,
     total: winner.total,
-    listed: listing.surcharges,
+    listing,
     charged: winner.charged,
     narrow: winner.narrow,
   }
@@ -137,8 +138,8 @@ pub type Quote {
   pub readonly base: Int,
   pub readonly fuel: Int,
   pub readonly total: Int,
-  listed: [Surcharge],
-  charged: u32,  // Bit n of these two stands for `listed[n]`.
+  listing: read Listing,
+  charged: u32,  // Bit n of these two stands for the listing's surcharge n.
   narrow: u32,
 }
 
@@ -146,16 +147,17 @@ pub type Quote {
 pub data Charge { name: Str, cents: Int, is_narrow: Bool }
 
 // The surcharges in this price, in the card's order.
-pub fn Quote.surcharges(self) -> List<Charge> {
-  var charges = List<Charge>()
-  for index, surcharge in @listed {
-    bit = u32(1) << index
-    if (@charged & bit) == 0 { continue }
-    is_narrow = (@narrow & bit) != 0
-    charges.push(Charge { name: surcharge.name, cents: surcharge.cents, is_narrow })
-  }
+pub inline fn Quote.surcharges(self) -> List<Charge> {
+  if @charged == 0 { return [] }
 
-  charges
+  var left = u64(@charged)
+  List.filled_by(@charged.count_ones(), _ => {
+    index = masks.first_set_bit(left)
+    left = masks.clear_first_set_bit(left)
+    surcharge = @listing.surcharges[index]
+    is_narrow = ((@narrow >> index) & 1) != 0
+    Charge { name: surcharge.name, cents: surcharge.cents, is_narrow }
+  })
 }
 
 // Whether any of the surcharges is narrow, so that repacking the parcel may be worthwhile.

@@ -1,5 +1,6 @@
 // How the chart's offers are packed into 32 bits, and a parcel's answer into 64.
 
+import ./blocks { Step }
 import ./cards { BasisPoints, Cents }
 
 // From the top, a cell has the total in cents, the service's number and the days. So the lowest
@@ -52,13 +53,13 @@ pub inline fn FuelRemover.base_in(self, cell: u32) -> Int {
 // that was priced in full, it has the position of the Winner, above the lowest byte of `unknown`.
 pub type Pick = u64
 
-pub inline fn charted(cell: u32, step: u32) -> Pick { (u64(step) << 32) | cell }
+pub inline fn charted(cell: u32, step: Step) -> Pick { (u64(step) << 32) | cell }
 
 pub inline fn priced(position: Size) -> Pick { (u64(position) << 8) | unknown }
 
 pub inline fn cell_of(pick: Pick) -> u32 { u32.wrap(pick) }
 
-pub inline fn step_of(pick: Pick) -> Int { Int(pick >> 32) }
+pub inline fn step_of(pick: Pick) -> Int { u16.wrap(pick >> 32) }
 
 // For a pick whose cell isn't whole, the position of its Winner, or none if there's no offer.
 pub inline fn position_of(pick: Pick) -> Size? {

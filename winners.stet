@@ -1,7 +1,7 @@
 // Prices a block of parcels in full on every card, and keeps each parcel's cheapest offer.
 
 import ./bases { BaseTable, max_services, refused }
-import ./blocks { Block }
+import ./blocks { Block, Step }
 import ./cards { Margin, RateCard }
 import ./fees { FeeTable }
 
@@ -27,7 +27,7 @@ pub fn tariffs_of(cards: [RateCard], margin: Margin) -> List<Tariff> {
 pub data Winner {
   service: u32,
   cell: u32,
-  step: u32,
+  step: Step,
   charged: u32,
   narrow: u32,
   fuel: u32,
@@ -38,7 +38,7 @@ pub data Winner {
 type Winners<n> {
   service: [u32; n] = [0; n],
   cell: [u32; n] = [refused; n],
-  step: [u32; n] = [0; n],
+  step: [Step; n] = [0; n],
   charged: [u32; n] = [0; n],
   narrow: [u32; n] = [0; n],
   fuel: [u32; n] = [0; n],
