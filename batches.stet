@@ -11,10 +11,37 @@ import ./winners { Tariff, Winner }
 const lanes = 64
 const full_lanes = 32
 
+// Up to this many parcels are quicker one at a time than in a block that's mostly empty.
+const max_order = 12
+
 // A pick for each parcel, and the Winners that some of them point to.
 pub data Answers { picks: List<Pick> = [], winners: List<Winner> = [] }
 
-pub simd fn answer(chart: Chart, tariffs: [Tariff], parcels: [Parcel]) -> Answers {
+pub inline fn answer(chart: Chart, tariffs: [Tariff], parcels: [Parcel]) -> Answers {
+  if parcels.size <= max_order {
+    one_by_one(chart, tariffs, parcels)
+  } else {
+    by_blocks(chart, tariffs, parcels)
+  }
+}
+
+simd fn one_by_one(chart: Chart, tariffs: [Tariff], parcels: [Parcel]) -> Answers {
+  var found = List<Winner>()
+  chosen = parcels.map(parcel => {
+    var block = Block<1> {}
+    block.load(0, parcel)
+    block.measure()
+    readings = chart.look_up(block, [chart.row_start(parcel.zone, parcel.deadline)])
+    if readings.unsettled == 0 { return readings.picks[0] }
+
+    winners.add_for(edit block, 1, tariffs, edit found)
+    picks.priced(found.size - 1)
+  })
+
+  Answers { picks: chosen, winners: found }
+}
+
+simd fn by_blocks(chart: Chart, tariffs: [Tariff], parcels: [Parcel]) -> Answers {
   var answers = Answers {}
   answers.picks.reserve_exact(parcels.size)
   var block = Block<lanes> {}, rows = [Position(0); lanes]

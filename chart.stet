@@ -150,7 +150,7 @@ pub inline fn Chart.look_up<n>(self, block: Block<n>, rows: [Position; n]) -> Re
       position[k] = u32(rows[k]) + section.start + step[k]
     }
 
-    fetch(cells, position, edit cell)
+    if n == 1 { cell[0] = cells[position[0]] } else { fetch(cells, position, edit cell) }
     for k in 0..n {
       best_step[k] = if cell[k] < best[k] { step[k] } else { best_step[k] }
       best[k] = min(best[k], cell[k])
