@@ -1,5 +1,6 @@
 // Runs a batch through the chart, and prices in full the parcels that it doesn't settle.
 
+import hint
 import masks
 import ./blocks { Block }
 import ./cards { Parcel }
@@ -48,10 +49,13 @@ simd fn by_blocks(chart: Chart, tariffs: [Tariff], parcels: [Parcel]) -> Answers
   var waiting = Block<full_lanes> {}, waiting_count = 0
   for start in 0..parcels.size by lanes {
     part = parcels[start..].first_items(lanes)
-    for line in 0..lanes / 4 { parcels.prefetch(start + 2 * lanes + 4 * line) }
-    for k, parcel in part {
-      block.load_box(k, parcel)
-      rows[k] = chart.row_start(parcel.zone, parcel.deadline)
+    if part.size == lanes {
+      load_whole(chart, part, edit block, edit rows)
+    } else {
+      for k, parcel in part {
+        block.load(k, parcel)
+        rows[k] = chart.row_start(parcel.zone, parcel.deadline)
+      }
     }
 
     block.measure()
@@ -77,4 +81,19 @@ simd fn by_blocks(chart: Chart, tariffs: [Tariff], parcels: [Parcel]) -> Answers
   }
 
   answers
+}
+
+// Fills one row at a time, since the processor is quicker with stores that are side by side.
+fn load_whole(
+  chart: Chart,
+  part: [Parcel],
+  edit block: Block<lanes>,
+  edit rows: [Position; lanes],
+) {
+  require part.size == lanes
+
+  hint.no_inline()
+
+  block.load_boxes(part)
+  for k in 0..lanes { rows[k] = chart.row_start(part[k].zone, part[k].deadline) }
 }

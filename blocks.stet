@@ -18,15 +18,21 @@ pub data Block<n> {
 
 // Puts a parcel in a lane. Call `measure` after the last.
 pub inline fn Block.load(edit self, lane: Size, parcel: Parcel) {
-  @load_box(lane, parcel)
+  for side in 0..3 { @sides[side][lane] = parcel.sides[side] }
+  @measures[Int(Measure.weight)][lane] = parcel.grams
   @zone[lane] = parcel.zone
   @deadline[lane] = parcel.deadline
 }
 
-// Like `load`, but leaves out the zone and the deadline.
-pub inline fn Block.load_box(edit self, lane: Size, parcel: Parcel) {
-  for side in 0..3 { @sides[side][lane] = parcel.sides[side] }
-  @measures[Int(Measure.weight)][lane] = parcel.grams
+// Like `load` for every lane, but leaves out the zones and the deadlines.
+pub inline fn Block.load_boxes(edit self, parcels: [Parcel]) {
+  require parcels.size == n
+
+  for side in 0..3 {
+    for k in 0..n { @sides[side][k] = parcels[k].sides[side] }
+  }
+
+  for k in 0..n { @measures[Int(Measure.weight)][k] = parcels[k].grams }
 }
 
 // Orders each parcel's sides, and works out its other measures.
