@@ -2,7 +2,7 @@
 // card's surcharges and fuel are the same for all of its services, so they can't change which that
 // is.
 
-import ./blocks { Block, Bound, Scale, Step, with_bit_if }
+import ./blocks { Block, Bound, Ceilings, Scale, Step, with_bit_if }
 import ./cards { RateCard, Service }
 
 // A parcel's prices for this many services are fetched by one vector load.
@@ -17,8 +17,8 @@ pub inline fn cents_in(cell: u32) -> u32 { cell >> day_bits }
 
 pub inline fn days_in(cell: u32) -> u32 { cell & day_mask }
 
-// Base prices, by zone, then by weight step and then by service. The last `max_services` cells are
-// refusals, which stand for every other zone and every heavier parcel.
+// Base prices, by zone, then by weight step and then by service. The cells from `refusals` on
+// stand for every other zone and every heavier parcel.
 pub type BaseTable {
   scale: Scale,
   first_zone: u8,
@@ -26,7 +26,10 @@ pub type BaseTable {
   steps: u16,
   services: u8,
   cells: List<u32>,
+  refusals: u32,
+  // The services' limits, in the forms for a block and for a single parcel.
   rules: List<Rule>,
+  ceilings: Ceilings<max_services>,
 }
 
 // The service that `bit` stands for refuses a parcel that's over the limit.
@@ -48,6 +51,11 @@ pub fn BaseTable.new(card: RateCard, services: [Service]) -> BaseTable {
     }
   }
 
+  // Every parcel is over the limit of a lane that has no service.
+  var ceilings = Ceilings<max_services>()
+  for index, service in services { ceilings.add(index, service.limits) }
+  for index in services.size..max_services { ceilings.add(index, [:weight(0)]) }
+
   zones = max(Int(last_zone) + 1 - first_zone, 0)
   var cells = List.filled(zones * steps * services.size + max_services, refused)
   for index, service in services {
@@ -65,8 +73,10 @@ pub fn BaseTable.new(card: RateCard, services: [Service]) -> BaseTable {
     zones: u16(zones),
     steps,
     services: u8(services.size),
+    refusals: u32(cells.size - max_services),
     cells,
     rules,
+    ceilings,
   }
 }
 
@@ -77,14 +87,7 @@ pub data Bases<n> { cell: [u32; n], service: [u32; n], step: [Step; n] }
 pub inline fn BaseTable.cheapest<n>(self, block: Block<n>) -> Bases<n> {
   var step = [Step(0); n], start = [u32(0); n]
   for k in 0..n { step[k] = @scale.step_of(block.weight[k], block.volume[k]) }
-  refusals = u32(@cells.size - max_services)
-  for k in 0..n {
-    zone = u32(block.zone[k])
-    row = max(zone, u32(@first_zone)) - u32(@first_zone)
-    position = (row * u32(@steps) + u32(step[k])) * u32(@services)
-    is_priced = (zone >= @first_zone) & (row < @zones) & (step[k] < @steps)
-    start[k] = if is_priced { position } else { refusals }
-  }
+  for k in 0..n { start[k] = @start_of(block.zone[k], step[k]) }
 
   // With fewer than `max_services`, a load runs on into the next step's cells. Those are ruled out.
   var ruled_out = [u32(0xff) << @services; n]
@@ -120,4 +123,33 @@ pub inline fn BaseTable.cheapest<n>(self, block: Block<n>) -> Bases<n> {
   }
 
   Bases { cell: best, service, step }
+}
+
+// The position of the first service's cell.
+inline fn BaseTable.start_of(self, zone: u8, step: Step) -> u32 {
+  row = max(u32(zone), u32(@first_zone)) - u32(@first_zone)
+  position = (row * u32(@steps) + u32(step)) * u32(@services)
+  is_priced = (u32(zone) >= @first_zone) & (row < @zones) & (step < @steps)
+  if is_priced { position } else { @refusals }
+}
+
+// Like `cheapest` for a single parcel, with a service in each lane.
+pub inline fn BaseTable.cheapest_alone(self, parcel: Block<1>) -> Bases<1> {
+  step = @scale.step_of(parcel.weight[0], parcel.volume[0])
+  start = Int(@start_of(parcel.zone[0], step))
+  row = @cells[start..start + max_services]
+  excess = @ceilings.excess(parcel)
+
+  // With the service's position in place of the days, the lowest is the first of the cheapest.
+  var ranks = [refused; max_services]
+  for k in 0..max_services {
+    is_allowed = (excess[k] == 0) & (days_in(row[k]) <= parcel.deadline[0])
+    ranks[k] = if is_allowed { (row[k] & ~day_mask) | u32(k) } else { refused }
+  }
+
+  var best = refused
+  for k in 0..max_services { best = min(best, ranks[k]) }
+  service = best % max_services
+  cell = row[service]
+  Bases { cell: [if best == refused { refused } else { cell }], service: [service], step: [step] }
 }

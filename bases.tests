@@ -15,8 +15,15 @@ fn winner(take services: List<Service>, parcel: Parcel = cube) -> (u32, u32, u32
   var block = Block<4> {}
   block.load(0, parcel)
   block.measure()
-  bases = BaseTable(card_with([]), services).cheapest(block)
+  var alone = Block<1> {}
+  alone.load(0, parcel)
+  alone.measure()
+  table = BaseTable(card_with([]), services)
+  bases = table.cheapest(block)
+  single = table.cheapest_alone(alone)
+  expect (single.cell[0] == refused) == (bases.cell[0] == refused)
   if bases.cell[0] == refused { return none }
+  expect (single.service[0], single.cell[0]) == (bases.service[0], bases.cell[0])
   (bases.service[0], cents_in(bases.cell[0]), days_in(bases.cell[0]))
 }
 

@@ -35,7 +35,7 @@ simd fn one_by_one(chart: Chart, tariffs: [Tariff], parcels: [Parcel]) -> Answer
     readings = chart.look_up(block, [chart.row_start(parcel.zone, parcel.deadline)])
     if readings.unsettled == 0 { return readings.picks[0] }
 
-    winners.add_for(edit block, 1, tariffs, edit found)
+    found.push(winners.for_one(block, tariffs))
     picks.priced(found.size - 1)
   })
 

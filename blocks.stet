@@ -3,7 +3,7 @@
 import ./cards { Limit, Margin, Parcel, RateCard, max_prices }
 
 // What a limit can be on.
-pub type Measure = longest_side | middle_side | shortest_side | girth | length_plus_girth | weight
+type Measure = longest_side | middle_side | shortest_side | girth | length_plus_girth | weight
 
 // A lane that no parcel was loaded into is priced like the others, and its answer is never read.
 pub data Block<n> {
@@ -91,7 +91,7 @@ pub inline fn Scale.step_of(self, weight: F64, volume: F64) -> Step {
 }
 
 // A limit, in the form that a row is compared with.
-pub data Bound { measure: Measure, most: u32 }
+pub type Bound { measure: Measure, most: u32 }
 
 pub fn Bound.new(limit: Limit) -> Bound {
   match limit {
@@ -106,6 +106,31 @@ pub fn Bound.new(limit: Limit) -> Bound {
 
 pub inline fn Block.is_over(self, lane: Size, bound: Bound) -> Bool {
   @measures[Int(bound.measure)][lane] > bound.most
+}
+
+// Several sets of limits, with one set in each lane, to compare a single parcel with all at once.
+pub type Ceilings<n> { pub readonly most: [[u32; n]; 6] }  // By the position of a Measure.
+
+pub fn Ceilings.new<n>() -> Ceilings<n> { Ceilings { most: [[0xffff_ffff; n]; 6] } }
+
+pub fn Ceilings.add(edit self, lane: Size, limits: [Limit]) {
+  for limit in limits {
+    bound = Bound(limit)
+    edit most = @most[Int(bound.measure)][lane]
+    most = min(most, bound.most)
+  }
+}
+
+// For each lane, a number that's 0 if the parcel is within all of its limits.
+pub inline fn Ceilings.excess(self, parcel: Block<1>) -> [u32; n] {
+  var excess = [u32(0); n]
+  for measure in 0..6 {
+    for k in 0..n {
+      excess[k] |= parcel.measures[measure][0].saturating_sub(@most[measure][k])
+    }
+  }
+
+  excess
 }
 
 // The limit, raised by the margin. No parcel measures more than a u32 holds, so stopping there

@@ -7,7 +7,7 @@
 // full.
 
 import hint
-import ./blocks { Block, Bound, Scale, Step }
+import ./blocks { Block, Ceilings, Scale, Step }
 import ./cards { RateCard, Service }
 import ./picks { Pick, no_offer }
 
@@ -24,8 +24,8 @@ pub type Chart {
   row_starts: List<[Position; 256]>,  // By a zone's slot and a deadline. Row 0 has no offers.
   sections: List<Section>,
   cells: List<u32>,
-  // By measure and service, the most that a parcel can be without a refusal or a surcharge.
-  ceilings: [[u32; ceiling_count]; 6],
+  // By service, the most that a parcel can be without a refusal or a surcharge.
+  ceilings: Ceilings<ceiling_count>,
 }
 
 // The part of each row that's for the cards with this scale. It has a cell for each step, and the
@@ -68,7 +68,7 @@ pub fn Chart.new(cards: [RateCard], room: Position = max_cells) -> Chart {
     row_starts: [[0; 256]],
     sections,
     cells: first_row.repeat(row_count),
-    ceilings: [[0xffff_ffff; ceiling_count]; 6],
+    ceilings: Ceilings(),
   }
 
   var start = width
@@ -112,7 +112,7 @@ fn Chart.blank(card: RateCard) -> Chart {
     row_starts: [[0; 256]],
     sections: [Section { scale: Scale(card), start: 0, last_step: 0 }],
     cells: [picks.unknown],
-    ceilings: [[0; ceiling_count]; 6],
+    ceilings: Ceilings(),
   }
 }
 
@@ -126,11 +126,8 @@ fn Chart.add(edit self, card: RateCard, service: Service, number: Int) {
     }
   }
 
-  for limit in service.limits + card.surcharges.flat_map(surcharge => surcharge.over) {
-    bound = Bound(limit)
-    edit ceiling = @ceilings[Int(bound.measure)][number % ceiling_count]
-    ceiling = min(ceiling, bound.most)
-  }
+  @ceilings.add(number % ceiling_count, service.limits)
+  for surcharge in card.surcharges { @ceilings.add(number % ceiling_count, surcharge.over) }
 }
 
 pub inline fn Chart.row_start(self, zone: u8, deadline: u8) -> Position {
@@ -160,7 +157,7 @@ pub inline fn Chart.look_up<n>(self, block: Block<n>, rows: [Position; n]) -> Re
   var doubt = [u32(0); n], found = [Pick(0); n]
   for k in 0..n { doubt[k] = u32(not picks.is_whole(best[k])) }
   for measure in 0..6 {
-    ceilings = @ceilings[measure]
+    ceilings = @ceilings.most[measure]
     var ceiling = [u32(0); n]
     for k in 0..n {
       ceiling[k] = ceilings[picks.service_in(best[k]) % ceiling_count]

@@ -1,9 +1,14 @@
 // Adds one card's surcharges and fuel to the base prices of a block of parcels.
 
-import ./blocks { Block, Bound, with_bit_if }
-import ./cards { Cents, Margin, RateCard, max_cents, max_surcharges }
+import ./blocks { Block, Bound, Ceilings, with_bit_if }
+import ./cards { BasisPoints, Cents, Margin, RateCard, max_cents, max_surcharges }
 
-pub type FeeTable { fees: List<Fee>, fuel_rate: F64 }
+// `fees` and `groups` are the same surcharges, in the forms for a block and for a single parcel.
+pub type FeeTable { fees: List<Fee>, groups: List<Group>, fuel: BasisPoints, fuel_rate: F64 }
+
+const group_size = 8
+
+type Group { ceilings: Ceilings<group_size>, cents: [Cents; group_size] }
 
 type Fee { bit: u32, cents: Cents, triggers: List<Trigger> }
 
@@ -21,7 +26,17 @@ pub fn FeeTable.new(card: RateCard, margin: Margin) -> FeeTable {
     Fee { bit: u32(1) << index, cents: surcharge.cents, triggers }
   })
 
-  FeeTable { fees, fuel_rate: F64(card.fuel) / 10_000.0 }
+  groups = card.surcharges.chunks(group_size).map(surcharges => {
+    var group = Group { ceilings: Ceilings(), cents: [0; group_size] }
+    for k, surcharge in surcharges {
+      group.ceilings.add(k, surcharge.over)
+      group.cents[k] = surcharge.cents
+    }
+
+    group
+  })
+
+  FeeTable { fees, groups, fuel: card.fuel, fuel_rate: F64(card.fuel) / 10_000.0 }
 }
 
 // In `charged` and `narrow`, bit n stands for the card's surcharge n.
@@ -54,6 +69,22 @@ pub inline fn FeeTable.add_to<n>(self, base: [u32; n], block: Block<n>) -> Bills
   }
 
   Bills { charged, narrow, fuel, total }
+}
+
+// The total that `add_to` would give a single parcel, worked out with a surcharge in each lane.
+pub inline fn FeeTable.total_alone(self, base: u32, parcel: Block<1>) -> Int {
+  var subtotal = base
+  for group in @groups {
+    excess = group.ceilings.excess(parcel)
+    var sum: u32 = 0
+    for k in 0..group_size {
+      sum = sum +% (if excess[k] != 0 { group.cents[k] } else { 0 })
+    }
+
+    subtotal += sum
+  }
+
+  (Int(subtotal) * (10_000 + Int(@fuel)) + 5_000) / 10_000
 }
 
 // The exact fuel is a multiple of 0.0001 cents, and the float is within 0.000001 of it. So adding

@@ -19,10 +19,11 @@ fn table_of(
 
 // The surcharges that were charged, those that were narrow, and the total.
 fn bill(fees: FeeTable, base: u32, length: Side, grams: Grams) -> (u32, u32, u32) {
-  var block = Block<4> {}
+  var block = Block<1> {}
   block.load(0, Parcel { sides: [100, length, 100], grams, zone: 1, deadline: 1 })
   block.measure()
-  bills = fees.add_to([base; 4], block)
+  bills = fees.add_to([base], block)
+  expect fees.total_alone(base, block) == bills.total[0]
   (bills.charged[0], bills.narrow[0], bills.total[0])
 }
 

@@ -1,6 +1,6 @@
 // Prices a block of parcels in full on every card, and keeps each parcel's cheapest offer.
 
-import ./bases { BaseTable, max_services, refused }
+import ./bases { BaseTable, Bases, max_services, refused }
 import ./blocks { Block, Step }
 import ./cards { Margin, RateCard }
 import ./fees { FeeTable }
@@ -34,6 +34,8 @@ pub data Winner {
   total: u32,
 }
 
+const no_total: u32 = 0xffff_ffff  // Dearer than any offer.
+
 // The best offers so far for one block, with a row for each of a Winner's fields.
 type Winners<n> {
   service: [u32; n] = [0; n],
@@ -42,7 +44,7 @@ type Winners<n> {
   charged: [u32; n] = [0; n],
   narrow: [u32; n] = [0; n],
   fuel: [u32; n] = [0; n],
-  total: [u32; n] = [0xffff_ffff; n],
+  total: [u32; n] = [no_total; n],
 }
 
 // Measures the block, and adds a Winner for each of its first `count` lanes.
@@ -56,12 +58,33 @@ pub simd fn add_for<n>(
 
   block.measure()
   var winners = Winners<n> {}
-  for tariff in tariffs { winners.consider(tariff, block) }
+  for tariff in tariffs {
+    winners.consider(tariff, tariff.bases.cheapest(block), block)
+  }
+
   for k in 0..count { found.push(winners.in_lane(k)) }
 }
 
-inline fn Winners.consider(edit self, tariff: Tariff, block: Block<n>) {
-  offers = tariff.bases.cheapest(block)
+// The Winner for a single parcel that has been measured. Only the cheapest total is itemized.
+pub inline fn for_one(parcel: Block<1>, tariffs: [Tariff]) -> Winner {
+  var lowest: Int = no_total, best: Size = 0
+  for index, tariff in tariffs {
+    cell = tariff.bases.cheapest_alone(parcel).cell[0]
+    total = tariff.fees.total_alone(bases.cents_in(cell), parcel)
+    wins = (cell != refused) & (total < lowest)
+    lowest = if wins { total } else { lowest }
+    best = if wins { index } else { best }
+  }
+
+  var winners = Winners<1> {}
+  if lowest != no_total {
+    winners.consider(tariffs[best], tariffs[best].bases.cheapest_alone(parcel), parcel)
+  }
+
+  winners.in_lane(0)
+}
+
+inline fn Winners.consider(edit self, tariff: Tariff, offers: Bases<n>, block: Block<n>) {
   var base = [u32(0); n]
   for k in 0..n { base[k] = bases.cents_in(offers.cell[k]) }
   bills = tariff.fees.add_to(base, block)

@@ -9,14 +9,17 @@ import ./plain
 
 pub data Trial { cards: List<RateCard>, margin: Margin, batch: List<Parcel> }
 
-// The position of the first parcel whose quote isn't the plain version's in every detail.
+// The position of the first parcel whose quote isn't the plain version's in every detail, either in
+// the batch or by itself.
 pub fn Trial.first_difference(self) -> Int? { @first_difference_with(Chooser(@cards, @margin)) }
 
 pub fn Trial.first_difference_with(self, chooser: Chooser) -> Int? {
   quotes = chooser.choose(@batch)
   for index, parcel in @batch {
-    found = quotes.for_parcel(index).map(quote => as_plain(quote))
-    if found != plain.choose(@cards, @margin, parcel) { return index }
+    expected = plain.choose(@cards, @margin, parcel)
+    alone = chooser.choose([parcel])
+    if quotes.for_parcel(index).map(quote => as_plain(quote)) != expected { return index }
+    if alone.for_parcel(0).map(quote => as_plain(quote)) != expected { return index }
   }
 
   none
