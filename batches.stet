@@ -6,17 +6,16 @@ import ./blocks { Block }
 import ./cards { Parcel }
 import ./chart { Chart, Position }
 import ./picks { Pick }
-import ./winners { Tariff, Winner }
+import ./winners { Queue, Tariff, Winner }
 
-// The chart is read for this many parcels at once, and this many are priced in full at once.
+// The chart is read for this many parcels at once.
 const lanes = 64
-const full_lanes = 32
 
 // Up to this many parcels are quicker one at a time than in a block that's mostly empty.
 const max_order = 12
 
-// A pick for each parcel, and the Winners that some of them point to.
-pub data Answers { picks: List<Pick> = [], winners: List<Winner> = [] }
+// A pick for each parcel, and the Winners that didn't fit in theirs.
+pub data Answers { picks: List<Pick> = [], overflow: List<Winner> = [] }
 
 pub inline fn answer(chart: Chart, tariffs: [Tariff], parcels: [Parcel]) -> Answers {
   if parcels.size <= max_order {
@@ -27,7 +26,7 @@ pub inline fn answer(chart: Chart, tariffs: [Tariff], parcels: [Parcel]) -> Answ
 }
 
 simd fn one_by_one(chart: Chart, tariffs: [Tariff], parcels: [Parcel]) -> Answers {
-  var found = List<Winner>()
+  var overflow = List<Winner>()
   chosen = parcels.map(parcel => {
     var block = Block<1> {}
     block.load(0, parcel)
@@ -35,18 +34,17 @@ simd fn one_by_one(chart: Chart, tariffs: [Tariff], parcels: [Parcel]) -> Answer
     readings = chart.look_up(block, [chart.row_start(parcel.zone, parcel.deadline)])
     if readings.unsettled == 0 { return readings.picks[0] }
 
-    found.push(winners.for_one(block, tariffs))
-    picks.priced(found.size - 1)
+    winners.price_alone(block, tariffs, edit overflow)
   })
 
-  Answers { picks: chosen, winners: found }
+  Answers { picks: chosen, overflow }
 }
 
 simd fn by_blocks(chart: Chart, tariffs: [Tariff], parcels: [Parcel]) -> Answers {
   var answers = Answers {}
   answers.picks.reserve_exact(parcels.size)
   var block = Block<lanes> {}, rows = [Position(0); lanes]
-  var waiting = Block<full_lanes> {}, waiting_count = 0
+  var queue = Queue()
   for start in 0..parcels.size by lanes {
     part = parcels[start..].first_items(lanes)
     if part.size == lanes {
@@ -66,20 +64,14 @@ simd fn by_blocks(chart: Chart, tariffs: [Tariff], parcels: [Parcel]) -> Answers
     while unsettled != 0 {
       k = masks.first_set_bit(unsettled)
       unsettled = masks.clear_first_set_bit(unsettled)
-      answers.picks[start + k] = picks.priced(answers.winners.size + waiting_count)
-      waiting.load(waiting_count, part[k])
-      waiting_count += 1
-      if waiting_count == full_lanes {
-        winners.add_for(edit waiting, full_lanes, tariffs, edit answers.winners)
-        waiting_count = 0
+      queue.push(part[k], start + k)
+      if queue.is_full() {
+        queue.price(tariffs, edit answers.picks, edit answers.overflow)
       }
     }
   }
 
-  if waiting_count > 0 {
-    winners.add_for(edit waiting, waiting_count, tariffs, edit answers.winners)
-  }
-
+  queue.price(tariffs, edit answers.picks, edit answers.overflow)
   answers
 }
 

@@ -9,6 +9,7 @@
 import hint
 import ./blocks { Block, Ceilings, Scale, Step }
 import ./cards { RateCard, Service }
+import ./fees
 import ./picks { Pick, no_offer }
 
 // The chart leaves out the heaviest steps to stay within this many cells, which are 4 MB.
@@ -121,7 +122,7 @@ fn Chart.add(edit self, card: RateCard, service: Service, number: Int) {
   for rate in service.rates {
     start = Int(@row_start(rate.zone, rate.days)) + section.start
     for step, cents in rate.prices.first_items(section.last_step) {
-      cell = picks.cell_for(cents, card.fuel, number, rate.days)
+      cell = picks.cell_for(u32(fees.with_fuel(cents, card.fuel)), u32(number), rate.days)
       @cells[start + step] = min(@cells[start + step], cell)
     }
   }

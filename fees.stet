@@ -78,13 +78,17 @@ pub inline fn FeeTable.total_alone(self, base: u32, parcel: Block<1>) -> Int {
     excess = group.ceilings.excess(parcel)
     var sum: u32 = 0
     for k in 0..group_size {
-      sum = sum +% (if excess[k] != 0 { group.cents[k] } else { 0 })
+      sum += if excess[k] != 0 { group.cents[k] } else { 0 }
     }
 
     subtotal += sum
   }
 
-  (Int(subtotal) * (10_000 + Int(@fuel)) + 5_000) / 10_000
+  with_fuel(subtotal, @fuel)
+}
+
+pub inline fn with_fuel(subtotal: u32, fuel: BasisPoints) -> Int {
+  (Int(subtotal) * (10_000 + Int(fuel)) + 5_000) / 10_000
 }
 
 // The exact fuel is a multiple of 0.0001 cents, and the float is within 0.000001 of it. So adding

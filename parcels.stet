@@ -37,7 +37,20 @@ type Listing {
   service: Text,
   weight_step: Grams,
   fuel_remover: FuelRemover,
-  surcharges: Frozen<List<Surcharge>>,
+  surcharges: Frozen<Surcharges>,
+}
+
+// A card's surcharges. `sums` has the cents for each set of the first eight, by its bits.
+type Surcharges { listed: List<Surcharge>, sums: [u32; 256] }
+
+fn Surcharges.new(card: RateCard) -> Surcharges {
+  var sums = [u32(0); 256]
+  for index, surcharge in card.surcharges.first_items(8) {
+    bit = 1 << index
+    for bits in 0..bit { sums[bit + bits] = sums[bits] + surcharge.cents }
+  }
+
+  Surcharges { listed: card.surcharges, sums }
 }
 
 // Fails if a card can't be used. Services are "listed" card by card, in the order given here.
@@ -54,7 +67,7 @@ pub fn Chooser.new(take rate_cards: List<RateCard>, margin: Margin = Margin {}) 
 fn listings_of(rate_cards: [RateCard]) -> List<Listing> {
   var listings = List<Listing>()
   for card_index, card in rate_cards {
-    surcharges = Frozen.of(card.surcharges)
+    surcharges = Frozen.of(Surcharges(card))
     for service_index, service in card.services {
       listings.push(Listing {
         card_index,
@@ -90,7 +103,7 @@ pub inline fn Quotes.for_parcel(self, index: Size) -> Quote? {
   cell = picks.cell_of(pick)
   if picks.is_whole(cell) {
     listing = @listings[picks.service_in(cell)]
-    base = listing.fuel_remover.base_in(cell)
+    subtotal = listing.fuel_remover.subtotal_in(cell)
     return Quote {
       card_index: listing.card_index,
       service_index: listing.service_index,
@@ -98,18 +111,16 @@ pub inline fn Quotes.for_parcel(self, index: Size) -> Quote? {
       service: listing.service,
       days: picks.days_in(cell),
       billed_grams: (picks.step_of(pick) + 1) * listing.weight_step,
-      base,
-      fuel: Int(picks.total_in(cell)) - base,
+      base: subtotal - listing.surcharges.sums[picks.charged_in(pick)],
+      fuel: Int(picks.total_in(cell)) - subtotal,
       total: picks.total_in(cell),
       listing,
-      charged: 0,
-      narrow: 0,
+      charged: picks.charged_in(pick),
+      narrow: picks.narrow_in(pick),
     }
   }
 
-  winner = @answers.winners[try picks.position_of(pick)]
-  if winner.cell == bases.refused { return none }
-
+  winner = @answers.overflow[try picks.position_of(pick)]
   listing = @listings[winner.service]
   Quote {
     card_index: listing.card_index,
@@ -154,7 +165,7 @@ pub inline fn Quote.surcharges(self) -> List<Charge> {
   List.filled_by(@charged.count_ones(), _ => {
     index = masks.first_set_bit(left)
     left = masks.clear_first_set_bit(left)
-    surcharge = @listing.surcharges[index]
+    surcharge = @listing.surcharges.listed[index]
     is_narrow = ((@narrow >> index) & 1) != 0
     Charge { name: surcharge.name, cents: surcharge.cents, is_narrow }
   })

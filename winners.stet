@@ -2,8 +2,11 @@
 
 import ./bases { BaseTable, Bases, max_services, refused }
 import ./blocks { Block, Step }
-import ./cards { Margin, RateCard }
+import ./cards { Margin, Parcel, RateCard }
 import ./fees { FeeTable }
+import ./picks { Pick }
+
+const lanes = 32
 
 // Some services of one card, ready to price with. Services are numbered from 0 across all of the
 // cards, and these are numbered from `first_service`.
@@ -23,7 +26,7 @@ pub fn tariffs_of(cards: [RateCard], margin: Margin) -> List<Tariff> {
   tariffs
 }
 
-// A parcel's best offer. If `cell` is `refused` there was none, and the rest mean nothing.
+// A parcel's best offer, in a form that holds any. `cell` is one of a BaseTable's.
 pub data Winner {
   service: u32,
   cell: u32,
@@ -47,26 +50,55 @@ type Winners<n> {
   total: [u32; n] = [no_total; n],
 }
 
-// Measures the block, and adds a Winner for each of its first `count` lanes.
-pub simd fn add_for<n>(
-  edit block: Block<n>,
-  count: Size,
-  tariffs: [Tariff],
-  edit found: List<Winner>,
-) {
-  require count <= n
+// Parcels that are waiting to be priced in full, and the places of their picks.
+pub type Queue { block: Block<lanes> = Block {}, places: [Size; lanes] = [0; lanes], size: Int = 0 }
+  where 0 <= size <= lanes
 
-  block.measure()
-  var winners = Winners<n> {}
-  for tariff in tariffs {
-    winners.consider(tariff, tariff.bases.cheapest(block), block)
-  }
+pub fn Queue.new() -> Queue { Queue {} }
 
-  for k in 0..count { found.push(winners.in_lane(k)) }
+pub inline fn Queue.is_full(self) -> Bool { @size == lanes }
+
+pub inline fn Queue.push(edit self, parcel: Parcel, place: Size) {
+  require @size < lanes
+
+  @block.load(@size, parcel)
+  @places[@size] = place
+  @size += 1
 }
 
-// The Winner for a single parcel that has been measured. Only the cheapest total is itemized.
-pub inline fn for_one(parcel: Block<1>, tariffs: [Tariff]) -> Winner {
+// Empties the queue, and sets each parcel's pick. An offer that doesn't fit goes in `overflow`.
+pub simd fn Queue.price(
+  edit self,
+  tariffs: [Tariff],
+  edit chosen: [Pick],
+  edit overflow: List<Winner>,
+) {
+  if @size == 0 { return }
+
+  @block.measure()
+  var winners = Winners<lanes> {}
+  for tariff in tariffs {
+    winners.consider(tariff, tariff.bases.cheapest(@block), @block)
+  }
+
+  packed = winners.packed()
+  for k in 0..@size {
+    chosen[@places[k]] = if packed[k] == picks.unknown {
+      winners.set_aside(k, edit overflow)
+    } else {
+      packed[k]
+    }
+  }
+
+  @size = 0
+}
+
+// Like `Queue.price`, for a single parcel that has been measured. It only itemizes the cheapest.
+pub inline fn price_alone(
+  parcel: Block<1>,
+  tariffs: [Tariff],
+  edit overflow: List<Winner>,
+) -> Pick {
   var lowest: Int = no_total, best: Size = 0
   for index, tariff in tariffs {
     cell = tariff.bases.cheapest_alone(parcel).cell[0]
@@ -76,12 +108,12 @@ pub inline fn for_one(parcel: Block<1>, tariffs: [Tariff]) -> Winner {
     best = if wins { index } else { best }
   }
 
-  var winners = Winners<1> {}
-  if lowest != no_total {
-    winners.consider(tariffs[best], tariffs[best].bases.cheapest_alone(parcel), parcel)
-  }
+  if lowest == no_total { return picks.no_offer }
 
-  winners.in_lane(0)
+  var winners = Winners<1> {}
+  winners.consider(tariffs[best], tariffs[best].bases.cheapest_alone(parcel), parcel)
+  pick = winners.packed()[0]
+  if pick == picks.unknown { winners.set_aside(0, edit overflow) } else { pick }
 }
 
 inline fn Winners.consider(edit self, tariff: Tariff, offers: Bases<n>, block: Block<n>) {
@@ -92,7 +124,7 @@ inline fn Winners.consider(edit self, tariff: Tariff, offers: Bases<n>, block: B
   for k in 0..n {
     // A tie stays with the earlier tariff.
     wins = (offers.cell[k] != refused) & (bills.total[k] < @total[k])
-    @service[k] = if wins { tariff.first_service +% offers.service[k] } else { @service[k] }
+    @service[k] = if wins { tariff.first_service + offers.service[k] } else { @service[k] }
     @cell[k] = if wins { offers.cell[k] } else { @cell[k] }
     @step[k] = if wins { offers.step[k] } else { @step[k] }
     @charged[k] = if wins { bills.charged[k] } else { @charged[k] }
@@ -102,8 +134,24 @@ inline fn Winners.consider(edit self, tariff: Tariff, offers: Bases<n>, block: B
   }
 }
 
-inline fn Winners.in_lane(self, k: Size) -> Winner {
-  Winner {
+// Each lane's pick, which is `unknown` if the offer doesn't fit in one.
+inline fn Winners.packed(self) -> [Pick; n] {
+  var cell = [u32(0); n], packed = [Pick(0); n]
+  for k in 0..n {
+    cell[k] = picks.cell_for(@total[k], @service[k], bases.days_in(@cell[k]))
+  }
+
+  for k in 0..n {
+    pick = picks.priced(cell[k], @step[k], @charged[k], @narrow[k])
+    packed[k] = if @total[k] == no_total { picks.no_offer } else { pick }
+  }
+
+  packed
+}
+
+// Adds the lane's offer to `overflow`, and returns a pick that points to it.
+inline fn Winners.set_aside(self, k: Size, edit overflow: List<Winner>) -> Pick {
+  overflow.push(Winner {
     service: @service[k],
     cell: @cell[k],
     step: @step[k],
@@ -111,5 +159,7 @@ inline fn Winners.in_lane(self, k: Size) -> Winner {
     narrow: @narrow[k],
     fuel: @fuel[k],
     total: @total[k],
-  }
+  })
+
+  picks.pointing_to(overflow.size - 1)
 }

@@ -86,7 +86,7 @@ fn any_parcel(edit rng: Rng, scale: Scale) -> Parcel {
 }
 
 fn any_card(edit rng: Rng, scale: Scale, batch: [Parcel]) -> RateCard {
-  surcharges = List.filled_by(one_of(edit rng, [0, 1, 2, 3, 32]), index => {
+  surcharges = List.filled_by(one_of(edit rng, [0, 1, 2, 3, 8, 9, 32]), index => {
     over = List.filled_by(1 + rng.below(3), _ => any_limit(edit rng, batch))
     Surcharge { name: "fee {index}", cents: Cents(between(edit rng, 0, scale.cents)), over }
   })
