@@ -89,14 +89,14 @@ pub inline fn BaseTable.cheapest<n>(self, block: Block<n>) -> Bases<n> {
   for k in 0..n { step[k] = @scale.step_of(block.weight[k], block.volume[k]) }
   for k in 0..n { start[k] = @start_of(block.zone[k], step[k]) }
 
-  // With fewer than `max_services`, a load runs on into the next step's cells. Those are ruled out.
-  var ruled_out = [u32(0xff) << @services; n]
+  var ruled_out = [u32(0); n]
   for rule in @rules {
     for k in 0..n {
       ruled_out[k] = with_bit_if(ruled_out[k], rule.bit, block.is_over(k, rule.limit))
     }
   }
 
+  // With fewer than `max_services`, a load runs on into the next step's cells, which are skipped.
   cells = @cells[..]
   var loaded = [[u32(0); max_services]; n]
   for k in 0..n {
@@ -111,6 +111,7 @@ pub inline fn BaseTable.cheapest<n>(self, block: Block<n>) -> Bases<n> {
 
   var best = [refused; n], service = [u32(0); n]
   for index in 0..max_services {
+    if index >= @services { continue }
     for k in 0..n {
       // The days are masked out of the comparison, so that a tie stays with the earlier service.
       cell = by_service[index][k]
