@@ -85,7 +85,7 @@ fn listings_of(rate_cards: [RateCard]) -> List<Listing> {
 }
 
 // Picks for each parcel the cheapest service that accepts it and meets its deadline. A tie goes to
-// the service that's listed first.
+// the service that's listed first. A batch of over 1,024 parcels is shared among the idle cores.
 pub fn Chooser.choose(self, parcels: [Parcel]) -> Quotes {
   answers = batches.answer(@chart, @tariffs, parcels)
   Quotes { listings: @listings, answers, size: parcels.size }
@@ -120,7 +120,7 @@ pub inline fn Quotes.for_parcel(self, index: Size) -> Quote? {
     }
   }
 
-  winner = @answers.overflow[try picks.position_of(pick)]
+  winner = try @answers.winner_for(index)
   listing = @listings[winner.service]
   Quote {
     card_index: listing.card_index,

@@ -56,7 +56,7 @@ test "a parcel that nobody can deliver in time has no quote" {
 }
 
 test "each parcel gets its own answer, whatever the size of the batch" {
-  size = each(0, 1, 12, 13, 31, 32, 33, 63, 64, 65, 95, 128)
+  size = each(0, 1, 12, 13, 31, 32, 33, 63, 64, 65, 95, 128, 1_024, 1_025, 2_100)
   chooser = Chooser([card("Heron", 500)])
   quotes = chooser.choose(List.filled_by(size, n => Parcel {
     ..tube,
@@ -83,4 +83,16 @@ test "the first of the cheapest wins among more services than the chart can name
   chooser = Chooser(List.filled_by(140, n => card("{n}", if n < cheapest { 501 } else { 500 })))
   quotes = chooser.choose([tube])
   expect quotes.for_parcel(0)?.card_index == cheapest
+}
+
+test "offers that are too dear for a pick are found again in every part of a large batch" {
+  dear = Surcharge { ..long, cents: 1_000_000 }
+  rate_cards: List<RateCard> = [card("Heron", 500, [dear])]
+  batch = List.filled_by(2_100, n => Parcel {
+    ..tube,
+    sides: [100, Side(1_198 + n % 5), 100],
+    grams: Grams(3_000 + n % 37 * 1_000),
+  })
+
+  expect Trial { cards: rate_cards, margin: Margin {}, batch }.first_difference() is none
 }

@@ -1,8 +1,12 @@
 // Compares the package with the plain version on many trials, and on the largest card that it
 // takes.
 
+import parallel
 import random
-import ../parcels { Cents, Grams, Margin, Parcel, RateCard, Service, Side, Surcharge, ZoneRate }
+import ../bench/shipper { Day }
+import ../parcels {
+  Cents, Chooser, Grams, Margin, Parcel, RateCard, Service, Side, Surcharge, ZoneRate,
+}
 import ./trials { Trial }
 
 // Every zone has the most prices that it may, and the card has the most surcharges.
@@ -47,9 +51,26 @@ fn agrees(name: Str, trial: Trial) -> Bool {
   false
 }
 
+// Several callers use one Chooser at the same time, each for a batch that's shared among cores too.
+fn agrees_when_shared(seed: u64) -> Bool {
+  day = Day(seed, 40_000)
+  chooser = Chooser(day.cards)
+  differences = parallel.map(day.parcels.chunks(5_000).list(), batch => {
+    Trial { cards: day.cards, margin: Margin {}, batch }.first_difference_with(chooser)
+  })
+
+  differences.all(difference => difference is none)
+}
+
 fn main() -> u8 {
   for seed in 0..20_000 {
     if not agrees("{seed}", Trial(u64(seed))) { return 1 }
+  }
+
+  for seed in 0..20 {
+    if agrees_when_shared(u64(seed)) { continue }
+    Log.line("on day {seed}, a parcel differs from the plain version")
+    return 1
   }
 
   if agrees("largest", largest_trial()) { 0 } else { 1 }
