@@ -8,7 +8,8 @@ import ./bases
 import ./batches { Answers }
 import ./cards
 import ./chart { Chart }
-import ./picks { FuelRemover }
+import ./listings { Listing, listings_of }
+import ./picks
 import ./winners { Tariff }
 
 pub type Side = cards.Side
@@ -29,30 +30,6 @@ pub type Problem = cards.Problem
 // Rate cards that have been checked and laid out for speed. Make one, and use it for many batches.
 pub type Chooser { listings: List<Listing>, chart: Chart, tariffs: List<Tariff> }
 
-// What a quote says about its service. There's one for each service, in the order they're listed.
-type Listing {
-  card_index: Int,
-  service_index: Int,
-  carrier: Text,
-  service: Text,
-  weight_step: Grams,
-  fuel_remover: FuelRemover,
-  surcharges: Frozen<Surcharges>,
-}
-
-// A card's surcharges. `sums` has the cents for each set of the first eight, by its bits.
-type Surcharges { listed: List<Surcharge>, sums: [u32; 256] }
-
-fn Surcharges.new(card: RateCard) -> Surcharges {
-  var sums = [u32(0); 256]
-  for index, surcharge in card.surcharges.first_items(8) {
-    bit = 1 << index
-    for bits in 0..bit { sums[bit + bits] = sums[bits] + surcharge.cents }
-  }
-
-  Surcharges { listed: card.surcharges, sums }
-}
-
 // Fails if a card can't be used. Services are "listed" card by card, in the order given here.
 pub fn Chooser.new(take rate_cards: List<RateCard>, margin: Margin = Margin {}) -> Chooser
     fails BadCard {
@@ -62,26 +39,6 @@ pub fn Chooser.new(take rate_cards: List<RateCard>, margin: Margin = Margin {}) 
     chart: Chart(rate_cards),
     tariffs: winners.tariffs_of(rate_cards, margin),
   }
-}
-
-fn listings_of(rate_cards: [RateCard]) -> List<Listing> {
-  var listings = List<Listing>()
-  for card_index, card in rate_cards {
-    surcharges = Frozen.of(Surcharges(card))
-    for service_index, service in card.services {
-      listings.push(Listing {
-        card_index,
-        service_index,
-        carrier: card.carrier,
-        service: service.name,
-        weight_step: card.weight_step,
-        fuel_remover: FuelRemover(card.fuel),
-        surcharges,
-      })
-    }
-  }
-
-  listings
 }
 
 // Picks for each parcel the cheapest service that accepts it and meets its deadline. A tie goes to
@@ -111,7 +68,7 @@ pub inline fn Quotes.for_parcel(self, index: Size) -> Quote? {
       service: listing.service,
       days: picks.days_in(cell),
       billed_grams: (picks.step_of(pick) + 1) * listing.weight_step,
-      base: subtotal - listing.surcharges.sums[picks.charged_in(pick)],
+      base: subtotal - listing.surcharge_sums[picks.charged_in(pick)],
       fuel: Int(picks.total_in(cell)) - subtotal,
       total: picks.total_in(cell),
       listing,
@@ -165,7 +122,7 @@ pub inline fn Quote.surcharges(self) -> List<Charge> {
   List.filled_by(@charged.count_ones(), _ => {
     index = masks.first_set_bit(left)
     left = masks.clear_first_set_bit(left)
-    surcharge = @listing.surcharges.listed[index]
+    surcharge = @listing.surcharges[index]
     is_narrow = ((@narrow >> index) & 1) != 0
     Charge { name: surcharge.name, cents: surcharge.cents, is_narrow }
   })

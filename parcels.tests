@@ -96,3 +96,10 @@ test "offers that are too dear for a pick are found again in every part of a lar
 
   expect Trial { cards: rate_cards, margin: Margin {}, batch }.first_difference() is none
 }
+
+const fixed: Chooser = Chooser([card("Heron", 500, [long])]) catch _ { panic("a bad card") }
+
+test "a chooser can be a constant" {
+  quotes = fixed.choose([tube])
+  expect quotes.for_parcel(0)?.total == 1_700
+}
