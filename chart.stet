@@ -8,7 +8,7 @@
 
 import hint
 import ./blocks { Block, Ceilings, Scale, Step }
-import ./cards { RateCard, Service }
+import ./cards { Divisor, Grams, RateCard }
 import ./fees
 import ./picks { Pick, no_offer }
 
@@ -21,57 +21,96 @@ pub type Position = u32 where it <= max_cells
 const ceiling_count = 32
 
 pub type Chart {
-  zone_slots: [u16; 256],
-  row_starts: List<[Position; 256]>,  // By a zone's slot and a deadline. Row 0 has no offers.
-  sections: List<Section>,
-  cells: List<u32>,
+  zone_slots: [u16; 256] = [0; 256],
+  // By a zone's slot and a deadline. The first row has no offers, and slot 0 always leads to it.
+  row_starts: List<[Position; 256]> = [[0; 256]],
+  sections: List<Section> = [],
+  cells: List<u32> = [],
   // By service, the most that a parcel can be without a refusal or a surcharge.
-  ceilings: Ceilings<ceiling_count>,
+  ceilings: Ceilings<ceiling_count> = Ceilings(),
 }
 
 // The part of each row that's for the cards with this scale. It has a cell for each step, and the
 // one for `last_step` stands for every heavier parcel too.
 type Section { scale: Scale, start: Position, last_step: Step }
 
-// The cards have to have passed `cards.check`.
+// Cards that have the same weight step and divisor share a section.
+data Group { scale: Scale, steps: Int = 0, services: List<Member> = [] }
+
+data Member { card_index: Size, service_index: Size, number: Size }
+
+// The cards have to have passed `cards.check`. With too little room for a cell in each section of
+// each row, the chart is a single cell, which settles no parcel.
 pub fn Chart.new(cards: [RateCard], room: Position = max_cells) -> Chart {
-  // A zone has a row for each number of days that some service takes to reach it.
-  var speeds = Map<u8, Set<u8>>()
-  var scales = List<Scale>(), step_counts = List<Int>()
-  for card in cards {
-    scales.push_unique(Scale(card))
-    step_counts.grow_to(scales.size, 0)
-    section = scales.find(Scale(card)) else panic("the scale was just added")
-    for service in card.services {
-      for rate in service.rates {
-        speeds.get_or_insert(rate.zone, Set()).add(rate.days)
-        step_counts[section] = max(step_counts[section], rate.prices.size)
-      }
+  groups = groups_of(cards)
+  speeds = speeds_of(cards)
+  var row_count = 1
+  for _, days in speeds { row_count += days.size }
+
+  var chart = Chart {}
+  if groups.is_empty() { return chart }
+
+  widest = Int(room) / (row_count * groups.size)
+  if widest == 0 {
+    chart.add_section(groups[0], 0)
+    chart.cells = [picks.unknown]
+    return chart
+  }
+
+  for group in groups { chart.add_section(group, min(group.steps, widest - 1)) }
+  width = chart.cells.size
+  chart.cells = chart.cells.repeat(row_count)
+  chart.assign_rows(speeds, width)
+  for index, group in groups {
+    for member in group.services {
+      chart.add(chart.sections[index], cards[member.card_index], member)
     }
   }
 
-  var row_count = 1
-  for _, days in speeds { row_count += days.size }
-  widest = Int(room) / (row_count * max(scales.size, 1))
-  if widest == 0 { return Chart.blank(cards[0]) }
+  chart.carry_forward(width)
+  chart
+}
 
-  var sections = List<Section>(), first_row = List<u32>()
-  for index, scale in scales {
-    last_step = min(step_counts[index], widest - 1)
-    sections.push(Section { scale, start: Position(first_row.size), last_step: Step(last_step) })
-    first_row.grow_by(last_step, no_offer)
-    first_row.push(if last_step < step_counts[index] { picks.unknown } else { no_offer })
+fn groups_of(cards: [RateCard]) -> List<Group> {
+  var groups = Map<(Grams, Divisor?), Group>(), number = 0
+  for card_index, card in cards {
+    for service_index, service in card.services {
+      edit group =
+        groups.get_or_insert((card.weight_step, card.divisor), Group { scale: Scale(card) })
+      group.services.push(Member { card_index, service_index, number })
+      number += 1
+      for rate in service.rates { group.steps = max(group.steps, rate.prices.size) }
+    }
   }
 
-  width = first_row.size
-  var chart = Chart {
-    zone_slots: [0; 256],
-    row_starts: [[0; 256]],
-    sections,
-    cells: first_row.repeat(row_count),
-    ceilings: Ceilings(),
+  groups.values()
+}
+
+// For each zone, the numbers of days that services take to reach it. Each of those gets a row.
+fn speeds_of(cards: [RateCard]) -> Map<u8, Set<u8>> {
+  var speeds = Map<u8, Set<u8>>()
+  for card in cards {
+    for service in card.services {
+      for rate in service.rates { speeds.get_or_insert(rate.zone, Set()).add(rate.days) }
+    }
   }
 
+  speeds
+}
+
+// Adds a section to the first row, with no offers in it.
+fn Chart.add_section(edit self, group: Group, steps: Int) {
+  @sections.push(Section {
+    scale: group.scale,
+    start: Position(@cells.size),
+    last_step: Step(steps),
+  })
+
+  @cells.grow_by(steps, no_offer)
+  @cells.push(if steps < group.steps { picks.unknown } else { no_offer })
+}
+
+fn Chart.assign_rows(edit self, speeds: Map<u8, Set<u8>>, width: Size) {
   var start = width
   for zone, days in speeds {
     var starts = [Position(0); 256]
@@ -80,55 +119,38 @@ pub fn Chart.new(cards: [RateCard], room: Position = max_cells) -> Chart {
       start += width
     }
 
-    chart.zone_slots[zone] = u16(chart.row_starts.size)
-    chart.row_starts.push(starts)
-  }
-
-  var number = 0
-  for card in cards {
-    for service in card.services {
-      chart.add(card, service, number)
-      number += 1
-    }
-  }
-
-  // What's in time for one deadline is in time for the next.
-  for starts in copy chart.row_starts {
-    for day in 1..256 {
-      (earlier, later) = (Int(starts[day - 1]), Int(starts[day]))
-      if earlier == later { continue }
-      for k in 0..width {
-        chart.cells[later + k] = min(chart.cells[later + k], chart.cells[earlier + k])
-      }
-    }
-  }
-
-  chart
-}
-
-// A chart that settles no parcel, for cards that would need too many cells even for one step.
-fn Chart.blank(card: RateCard) -> Chart {
-  Chart {
-    zone_slots: [0; 256],
-    row_starts: [[0; 256]],
-    sections: [Section { scale: Scale(card), start: 0, last_step: 0 }],
-    cells: [picks.unknown],
-    ceilings: Ceilings(),
+    @zone_slots[zone] = u16(@row_starts.size)
+    @row_starts.push(starts)
   }
 }
 
-fn Chart.add(edit self, card: RateCard, service: Service, number: Int) {
-  section = @sections.first_where(each => each.scale == Scale(card)) else panic("no section")
+// Puts a service's offers in the rows for its own days.
+fn Chart.add(edit self, section: Section, card: RateCard, member: Member) {
+  service = card.services[member.service_index]
   for rate in service.rates {
     start = Int(@row_start(rate.zone, rate.days)) + section.start
     for step, cents in rate.prices.first_items(section.last_step) {
-      cell = picks.cell_for(u32(fees.with_fuel(cents, card.fuel)), u32(number), rate.days)
+      cell = picks.cell_for(u32(fees.with_fuel(cents, card.fuel)), u32(member.number), rate.days)
       @cells[start + step] = min(@cells[start + step], cell)
     }
   }
 
-  @ceilings.add(number % ceiling_count, service.limits)
-  for surcharge in card.surcharges { @ceilings.add(number % ceiling_count, surcharge.over) }
+  lane = member.number % ceiling_count
+  @ceilings.add(lane, service.limits)
+  for surcharge in card.surcharges { @ceilings.add(lane, surcharge.over) }
+}
+
+// An offer that's in time for one deadline is in time for every later one.
+fn Chart.carry_forward(edit self, width: Size) {
+  for starts in @row_starts {
+    for day in 1..256 {
+      (earlier, later) = (Int(starts[day - 1]), Int(starts[day]))
+      if earlier == later { continue }
+      for k in 0..width {
+        @cells[later + k] = min(@cells[later + k], @cells[earlier + k])
+      }
+    }
+  }
 }
 
 pub inline fn Chart.row_start(self, zone: u8, deadline: u8) -> Position {
@@ -171,7 +193,11 @@ pub inline fn Chart.look_up<n>(self, block: Block<n>, rows: [Position; n]) -> Re
 
   var unsettled: u64 = 0
   for k in 0..n {
-    unsettled |= if (doubt[k] != 0) & (best[k] != no_offer) { u64(1) << k } else { 0 }
+    doubt[k] = if best[k] == no_offer { 0 } else { doubt[k] }
+  }
+
+  for k in 0..n {
+    unsettled |= if doubt[k] != 0 { u64(1) << k } else { 0 }
   }
 
   for k in 0..n { found[k] = picks.charted(best[k], best_step[k]) }

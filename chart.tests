@@ -1,4 +1,4 @@
-import ./cards { Cents, Grams, Limit, Parcel, Side, Surcharge, ZoneRate }
+import ./cards { Cents, Limit, Parcel, Service, Side, Surcharge, ZoneRate }
 import ./tests/trials { Trial }
 
 fn card(days: u8, take prices: List<Cents>, take limits: List<Limit> = []) -> RateCard {
