@@ -1,11 +1,10 @@
 // Runs a batch through the chart, and prices in full the parcels that it doesn't settle.
 
-import hint
 import masks
 import parallel
 import ./blocks { Block }
 import ./cards { Parcel }
-import ./chart { Chart, Position }
+import ./chart { Chart, Reader }
 import ./picks { Pick }
 import ./winners { Queue, Tariff, Winner }
 
@@ -13,7 +12,7 @@ import ./winners { Queue, Tariff, Winner }
 const lanes = 64
 
 // Up to this many parcels are quicker one at a time than in a block that's mostly empty.
-const max_order = 12
+const max_order = 8
 
 // The cores share a batch out in parts of this size. Parts of 512 to 1,536 were no faster.
 const part_size = 1_024
@@ -38,11 +37,10 @@ pub inline fn answer(chart: Chart, tariffs: [Tariff], parcels: [Parcel]) -> Answ
 simd fn one_by_one(chart: Chart, tariffs: [Tariff], parcels: [Parcel]) -> Answers {
   var overflow = List<Winner>()
   chosen = parcels.map(parcel => {
-    var block = Block<1> {}
+    var block = Block<1> {}, reader = Reader<1>()
     block.load(0, parcel)
-    block.measure()
-    readings = chart.look_up(block, [chart.row_start(parcel.zone, parcel.deadline)])
-    if readings.unsettled == 0 { return readings.picks[0] }
+    reader.rows[0] = chart.row_start(parcel.zone, parcel.deadline)
+    if reader.look_up(chart, edit block) == 0 { return reader.picks[0] }
 
     winners.price_alone(block, tariffs, edit overflow)
   })
@@ -62,7 +60,7 @@ fn by_parts(chart: Chart, tariffs: [Tariff], parcels: [Parcel]) -> Answers {
 }
 
 // Sets each parcel's pick, and returns the Winners that didn't fit.
-simd fn by_blocks(
+fn by_blocks(
   chart: Chart,
   tariffs: [Tariff],
   parcels: [Parcel],
@@ -70,24 +68,25 @@ simd fn by_blocks(
 ) -> List<Winner> {
   require chosen.size == parcels.size
 
-  var block = Block<lanes> {}, rows = [Position(0); lanes]
+  var block = Block<lanes> {}, reader = Reader<lanes>()
   var queue = Queue(), overflow = List<Winner>()
   for start in 0..parcels.size by lanes {
     group = parcels[start..].first_items(lanes)
     if group.size == lanes {
-      load_whole(chart, group, edit block, edit rows)
+      // The processor is quicker with stores that are side by side, so this fills a row at a time.
+      block.load_boxes(group)
+      for k in 0..lanes {
+        reader.rows[k] = chart.row_start(group[k].zone, group[k].deadline)
+      }
     } else {
       for k, parcel in group {
         block.load(k, parcel)
-        rows[k] = chart.row_start(parcel.zone, parcel.deadline)
+        reader.rows[k] = chart.row_start(parcel.zone, parcel.deadline)
       }
     }
 
-    block.measure()
-    readings = chart.look_up(block, rows)
-    chosen[start..start + group.size].copy_from(readings.picks[..group.size])
-
-    var unsettled = readings.unsettled & (u64.max_value() >> (64 - group.size))
+    var unsettled = reader.look_up(chart, edit block) & (u64.max_value() >> (64 - group.size))
+    chosen[start..start + group.size].copy_from(reader.picks[..group.size])
     while unsettled != 0 {
       k = masks.first_set_bit(unsettled)
       unsettled = masks.clear_first_set_bit(unsettled)
@@ -98,19 +97,4 @@ simd fn by_blocks(
 
   queue.price(tariffs, edit chosen, edit overflow)
   overflow
-}
-
-// Fills one row at a time, since the processor is quicker with stores that are side by side.
-fn load_whole(
-  chart: Chart,
-  group: [Parcel],
-  edit block: Block<lanes>,
-  edit rows: [Position; lanes],
-) {
-  require group.size == lanes
-
-  hint.no_inline()
-
-  block.load_boxes(group)
-  for k in 0..lanes { rows[k] = chart.row_start(group[k].zone, group[k].deadline) }
 }

@@ -6,7 +6,6 @@
 // the chart has no offer, there is none. That settles most parcels, and the rest are priced in
 // full.
 
-import hint
 import ./blocks { Block, Ceilings, Scale, Step }
 import ./cards { Divisor, Grams, RateCard }
 import ./fees
@@ -157,33 +156,70 @@ pub inline fn Chart.row_start(self, zone: u8, deadline: u8) -> Position {
   @row_starts[@zone_slots[zone]][deadline]
 }
 
-// The chart's pick for each lane. Bit k of `unsettled` is set if lane k has to be priced in full.
-pub data Readings<n> { picks: [Pick; n], unsettled: u64 }
+// Reads the chart for a block of parcels. One can be used for many blocks.
+pub type Reader<n> {
+  pub rows: [Position; n] = [0; n],  // Each lane's `row_start`.
+  pub readonly picks: [Pick; n] = [0; n],
+  // The section that's being read, and the lowest cell so far.
+  step: [Step; n] = [0; n],
+  position: [u32; n] = [0; n],
+  cell: [u32; n] = [0; n],
+  best: [u32; n] = [no_offer; n],
+  best_step: [Step; n] = [0; n],
+}
 
-pub inline fn Chart.look_up<n>(self, block: Block<n>, rows: [Position; n]) -> Readings<n> {
-  cells = @cells[..]
-  var best = [no_offer; n], best_step = [Step(0); n], cell = [u32(0); n]
-  for section in @sections {
-    var step = [Step(0); n], position = [u32(0); n]
-    for k in 0..n {
-      step[k] = min(section.scale.step_of(block.weight[k], block.volume[k]), section.last_step)
-      position[k] = u32(rows[k]) + section.start + step[k]
-    }
+pub inline fn Reader.new<n>() -> Reader<n> { Reader {} }
 
-    if n == 1 { cell[0] = cells[position[0]] } else { fetch(cells, position, edit cell) }
-    for k in 0..n {
-      best_step[k] = if cell[k] < best[k] { step[k] } else { best_step[k] }
-      best[k] = min(best[k], cell[k])
-    }
+// Measures the block and sets `picks`. Bit k of the result is set if lane k is unsettled, and has
+// to be priced in full.
+//
+// The lookups are done a lane at a time, and a `simd fn` that had them would get no version for
+// AVX-512. So the vector work is in functions of its own.
+pub inline fn Reader.look_up(edit self, chart: Chart, edit block: Block<n>) -> u64 {
+  @begin(edit block)
+  cells = chart.cells[..]
+  for section in chart.sections {
+    @turn_to(section, block)
+    for k in 0..n { @cell[k] = cells[@position[k]] }
   }
 
-  var doubt = [u32(0); n], found = [Pick(0); n]
-  for k in 0..n { doubt[k] = u32(not picks.is_whole(best[k])) }
+  @finish(chart, block)
+}
+
+simd fn Reader.begin(edit self, edit block: Block<n>) {
+  block.measure()
+  for k in 0..n { (@cell[k], @best[k]) = (no_offer, no_offer) }
+}
+
+simd fn Reader.turn_to(edit self, section: Section, block: Block<n>) {
+  var step = [Step(0); n]
+  for k in 0..n {
+    step[k] = min(section.scale.step_of(block.weight[k], block.volume[k]), section.last_step)
+  }
+
+  for k in 0..n { @position[k] = u32(@rows[k]) + section.start + step[k] }
+  @keep_lowest()
+  for k in 0..n { @step[k] = step[k] }
+}
+
+inline fn Reader.keep_lowest(edit self) {
+  for k in 0..n {
+    @best_step[k] = if @cell[k] < @best[k] { @step[k] } else { @best_step[k] }
+    @best[k] = min(@best[k], @cell[k])
+  }
+}
+
+simd fn Reader.finish(edit self, chart: Chart, block: Block<n>) -> u64 {
+  @keep_lowest()
+  for k in 0..n { @picks[k] = picks.charted(@best[k], @best_step[k]) }
+
+  var doubt = [u32(0); n]
+  for k in 0..n { doubt[k] = u32(not picks.is_whole(@best[k])) }
   for measure in 0..6 {
-    ceilings = @ceilings.most[measure]
+    ceilings = chart.ceilings.most[measure]
     var ceiling = [u32(0); n]
     for k in 0..n {
-      ceiling[k] = ceilings[picks.service_in(best[k]) % ceiling_count]
+      ceiling[k] = ceilings[picks.service_in(@best[k]) % ceiling_count]
     }
 
     for k in 0..n {
@@ -193,20 +229,12 @@ pub inline fn Chart.look_up<n>(self, block: Block<n>, rows: [Position; n]) -> Re
 
   var unsettled: u64 = 0
   for k in 0..n {
-    doubt[k] = if best[k] == no_offer { 0 } else { doubt[k] }
+    doubt[k] = if @best[k] == no_offer { 0 } else { doubt[k] }
   }
 
   for k in 0..n {
     unsettled |= if doubt[k] != 0 { u64(1) << k } else { 0 }
   }
 
-  for k in 0..n { found[k] = picks.charted(best[k], best_step[k]) }
-  Readings { picks: found, unsettled }
-}
-
-// This is the only work that's done a lane at a time. If it were inlined, the compiler would give
-// its caller no version for AVX-512.
-fn fetch<n>(cells: [u32], positions: [u32; n], edit found: [u32; n]) {
-  hint.no_inline()
-  for k in 0..n { found[k] = cells[positions[k]] }
+  unsettled
 }

@@ -18,12 +18,11 @@ fn parcel(length: Side, grams: Grams = 900, deadline: u8 = 3) -> Parcel {
 type Reading = service(u32) | nobody | unsettled
 
 fn reading(chart: Chart, parcel: Parcel) -> Reading {
-  var block = Block<4> {}
+  var block = Block<4> {}, reader = Reader<4>()
   block.load(0, parcel)
-  block.measure()
-  found = chart.look_up(block, [chart.row_start(parcel.zone, parcel.deadline); 4])
-  cell = picks.cell_of(found.picks[0])
-  if (found.unsettled & 1) != 0 { return :unsettled }
+  reader.rows[0] = chart.row_start(parcel.zone, parcel.deadline)
+  if (reader.look_up(chart, edit block) & 1) != 0 { return :unsettled }
+  cell = picks.cell_of(reader.picks[0])
   if cell == no_offer { :nobody } else { :service(picks.service_in(cell)) }
 }
 

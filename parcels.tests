@@ -56,7 +56,7 @@ test "a parcel that nobody can deliver in time has no quote" {
 }
 
 test "each parcel gets its own answer, whatever the size of the batch" {
-  size = each(0, 1, 12, 13, 31, 32, 33, 63, 64, 65, 95, 128, 1_024, 1_025, 2_100)
+  size = each(0, 1, 8, 9, 31, 32, 33, 63, 64, 65, 95, 128, 1_024, 1_025, 2_100)
   chooser = Chooser([card("Heron", 500)])
   quotes = chooser.choose(List.filled_by(size, n => Parcel {
     ..tube,
