@@ -13,7 +13,7 @@
 4. Every price matches the plain version to the cent, and its items add up to its total.
 5. I'm told that a surcharge was narrow exactly when I pay it, and would not have paid it had the
    parcel measured less by the margin.
-6. A parcel's answer doesn't depend on the other parcels in its batch.
+6. A parcel's answer doesn't depend on the other parcels in its batch, or on the number of cores.
 
 ## Other rules
 - One bad card fails the whole Chooser, since leaving it out could quietly raise prices.

@@ -1,6 +1,6 @@
 # parcels
 A Stet package that checks batches of parcels against carriers' size limits and surcharges, and picks
-for each parcel the cheapest service that arrives in time. It works on 32 parcels at once, with SIMD.
+for each parcel the cheapest service that arrives in time. It works on 64 parcels at once, with SIMD.
 
 Add it with `stet add PATH/TO/THIS/FOLDER shipping/parcels`, and then:
 
@@ -80,25 +80,43 @@ like, which return none if it's out of range.
 a zone that one service lists twice, or more than 65,535 prices for a zone.
 
 ## Speed
-bench/main.stet quotes a million parcels against five cards, each with three services and three
-surcharges. On one core of a recent Xeon:
+A Chooser works out in advance a chart of the cheapest offer for each zone, deadline and weight step.
+If that service accepts a parcel and adds no surcharge, nothing can beat it. The other parcels are
+priced in full on every card.
+
+bench/day.stet is a large shipper's day: five cards of three to six services, and a million parcels,
+one in ten with a surcharge and one in twenty in an order of 1 to 4. It reads every quote in full.
+bench/main.stet has larger and heavier parcels, so the chart settles fewer. On a recent Xeon:
 
 | Nanoseconds a parcel | AVX-512 | AVX2 |
 |-|-:|-:|
-| The plain version | 356 | 376 |
-| Batches of 1,000 | 17 | 25 |
-| One batch of a million, and reading every total | 23 | 32 |
-| Batches of 1, which cost as much as 32 | 518 | 781 |
+| The day, on four cores | 14 | 16 |
+| The day, on one core | 17 | 19 |
+| bench/main.stet: the plain version | 430 | 411 |
+| Batches of 1 | 84 | 79 |
+| Batches of 1,000 | 11 | 17 |
+| One batch of a million and reading every total, on four cores | 6 | 7 |
+| The same on one core | 13 | 19 |
 
-Answers take 32 bytes a parcel. Each service takes 4 bytes for each zone number up to its card's
-highest, times the length of that card's longest price list.
+A batch of over 1,024 parcels is shared among the cores that are idle. That changes no answer, but on
+the day above it takes about 1.5 times the CPU time. Run with `STET_CORES=1` to keep to one. The
+runtime for threads adds about 2 MB to the day's memory either way.
+
+Answers take 8 bytes a parcel. An offer takes 28 more, and is always priced in full, if its total is
+over $5,242.86, it takes over 62 days, its service isn't among the first 128, or it has a surcharge
+that isn't among its card's first eight.
+
+Each service takes 1 KB, and 4 bytes for each zone from its card's lowest to its highest, times the
+length of that card's longest price list. The chart is a little over 100 KB for the day's cards, and
+its cells never pass 4 MB. Parcels too heavy for it are priced in full.
 
 ## What's proved, and what's tested
 **The vector code that you call is tested, and not proved.** Its quotes are compared in every detail
-with those of a plain version (tests/plain.stet), on generated cards full of ties and near misses, on the
-largest card allowed and on the benchmark's parcels, with and without AVX-512. Tests also check that
-the order of the sides and the rest of the batch make no difference, and that a price's items add up.
-Its table lookups are bounds-checked as it runs.
+with those of a plain version (tests/plain.stet), both in a batch and for each parcel alone. That's done
+on generated cards full of ties and near misses, on the largest card allowed, on bench/main.stet's
+parcels and on days like the shipper's, with and without AVX-512, and with several threads using one
+Chooser. Tests also check that the order of the sides, the rest of the batch and the size of the chart
+make no difference, and that a price's items add up. Its table lookups are bounds-checked as it runs.
 
 These are proved of the plain version, for every call that returns:
 - A service makes no offer for a parcel that's over one of its limits, outside its zones or due sooner
