@@ -1,7 +1,8 @@
-// The plain version: one parcel and one service at a time, in whole numbers. It shares only its
-// input types with the package, and has to stay that way to be a check on it.
+// The plain version: one parcel and one service at a time, in whole numbers. Its code shares only
+// the input types with the package, and has to stay that way to be a check on it.
 
 import ../cards { Grams, Limit, Margin, Parcel, RateCard, Service }
+import ../rules { Line, Price, Shape, Shipment }
 
 pub data Charge { name: Text, cents: Int, is_narrow: Bool }
 
@@ -12,6 +13,18 @@ pub data Offer {
   surcharges: List<Charge>,
   fuel: Int,
   total: Int,
+}
+
+pub spec fn Offer.price(self) -> Price {
+  Price { days: @days, billed_grams: @billed_grams, base: @base, fuel: @fuel, total: @total }
+}
+
+pub spec fn lines_of(charges: [Charge]) -> [Line] {
+  charges.map(charge => Line {
+    name: charge.name,
+    cents: charge.cents,
+    is_narrow: charge.is_narrow,
+  })
 }
 
 pub data Choice { card: Size, service: Size, offer: Offer }
@@ -28,8 +41,17 @@ pub data Measured {
   deadline: u8,
 }
 
+spec fn Measured.shape(self) -> Shape {
+  Shape { longest: @longest, middle: @middle, shortest: @shortest, grams: @grams }
+}
+
+spec fn Measured.shipment(self) -> Shipment {
+  Shipment { shape: @shape(), zone: @zone, deadline: @deadline }
+}
+
 pub fn measure(parcel: Parcel) -> Measured {
   claim result.longest >= result.middle >= result.shortest
+  claim result.shipment() == rules.shipment_of(parcel)
 
   (a, b, c) = (Int(parcel.sides[0]), Int(parcel.sides[1]), Int(parcel.sides[2]))
   longest = max(a, max(b, c))
@@ -46,6 +68,8 @@ pub fn measure(parcel: Parcel) -> Measured {
 
 // How far the parcel is over the limit. It's within the limit if this is 0 or less.
 pub fn excess(parcel: Measured, limit: Limit) -> Int {
+  claim result == parcel.shape().excess(limit)
+
   girth = 2 * parcel.middle + 2 * parcel.shortest
   match limit {
     :longest_side(most) => parcel.longest - most
@@ -62,6 +86,8 @@ fn is_within_margin(parcel: Measured, limit: Limit, margin: Margin) -> Bool {
 }
 
 fn charges(card: RateCard, margin: Margin, parcel: Measured) -> List<Charge> {
+  claim lines_of(result) == parcel.shape().lines(card.surcharges, margin)
+
   card.surcharges.filter_map(surcharge => {
     if surcharge.over.all(limit => excess(parcel, limit) <= 0) { return none }
     is_narrow = surcharge.over.all(limit => is_within_margin(parcel, limit, margin))
@@ -79,6 +105,7 @@ spec fn covers(card: RateCard, steps: Int, parcel: Measured) -> Bool {
 fn billed_steps(card: RateCard, parcel: Measured) -> Int {
   // The steps cover the parcel's weight and its bulk, and nobody pays for a step too many.
   claim covers(card, result, parcel) and not covers(card, result - 1, parcel)
+  claim result == parcel.shape().steps(card.weight_step, card.divisor)
 
   volume = parcel.longest * parcel.middle * parcel.shortest
   size_grams = if card.divisor is some(divisor) { volume.ceil_div(divisor) } else { 0 }
@@ -92,6 +119,13 @@ pub fn offer(card: RateCard, service: Service, margin: Margin, parcel: Measured)
     found.days <= parcel.deadline
       and service.rates.any(rate => rate.zone == parcel.zone and rate.days == found.days)
       and service.limits.all(limit => excess(parcel, limit) <= 0)
+  }
+
+  // Otherwise it does make an offer, at the price in the rules.
+  claim (result is none) == (rules.price(card, service, parcel.shipment()) is none)
+  claim if result is some(found) {
+    rules.price(card, service, parcel.shipment()) == found.price()
+      and lines_of(found.surcharges) == parcel.shape().lines(card.surcharges, margin)
   }
 
   if service.limits.any(limit => excess(parcel, limit) > 0) { return none }
@@ -108,27 +142,25 @@ pub fn offer(card: RateCard, service: Service, margin: Margin, parcel: Measured)
 }
 
 pub fn choose(cards: [RateCard], margin: Margin, parcel: Parcel) -> Choice? {
+  spec shipment = rules.shipment_of(parcel)
+
+  claim (result is none) == rules.nobody_delivers(cards, shipment)
+  claim if result is some(choice) {
+    rules.is_best(cards, choice.card, choice.service, shipment)
+      and is_offered(cards, margin, shipment, choice)
+  }
+
   cheapest(cards, margin, measure(parcel))
 }
 
 fn cheapest(cards: [RateCard], margin: Margin, parcel: Measured) -> Choice? {
   // The choice is a listed service's own offer.
-  claim if result is some(choice) {
-    choice.card < cards.size
-      and choice.service < cards[choice.card].services.size
-      and offer(cards[choice.card], cards[choice.card].services[choice.service], margin, parcel)
-        == choice.offer
-  }
+  claim if result is some(choice) { is_offered(cards, margin, parcel.shipment(), choice) }
 
-  // If any service makes an offer, there's a choice, which is cheaper or as cheap and no later.
+  // If any service can deliver, there's a choice, which is cheaper or as cheap and no later.
   claim every card in 0..cards.size {
     every service in 0..cards[card].services.size {
-      beats(
-        result,
-        card,
-        service,
-        offer(cards[card], cards[card].services[service], margin, parcel),
-      )
+      beats(result, card, service, rules.price_at(cards, card, service, parcel.shipment()))
     }
   }
 
@@ -136,7 +168,7 @@ fn cheapest(cards: [RateCard], margin: Margin, parcel: Measured) -> Choice? {
   for card in 0..cards.size {
     invariant every c in 0..card {
       every s in 0..cards[c].services.size {
-        beats(best, c, s, offer(cards[c], cards[c].services[s], margin, parcel))
+        beats(best, c, s, rules.price_at(cards, c, s, parcel.shipment()))
       }
     }
 
@@ -154,7 +186,18 @@ fn cheapest(cards: [RateCard], margin: Margin, parcel: Measured) -> Choice? {
   best
 }
 
-spec fn beats(best: Choice?, card: Int, service: Int, other: Offer?) -> Bool {
+pub spec fn is_offered(
+  cards: [RateCard],
+  margin: Margin,
+  shipment: Shipment,
+  choice: Choice,
+) -> Bool {
+  rules.price_at(cards, choice.card, choice.service, shipment) == choice.offer.price()
+    and lines_of(choice.offer.surcharges)
+      == shipment.shape.lines(cards[choice.card].surcharges, margin)
+}
+
+spec fn beats(best: Choice?, card: Int, service: Int, other: Price?) -> Bool {
   total = other?.total else return true
   choice = best else return false
   is_no_later = choice.card < card or (choice.card == card and choice.service <= service)

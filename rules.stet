@@ -1,0 +1,151 @@
+// What a right quote is, in exact numbers. Only claims use this file, and it's never compiled.
+
+import ./cards { Divisor, Grams, Limit, Margin, Parcel, RateCard, Service, Surcharge, ZoneRate }
+
+// A parcel's weight, and its sides in order.
+pub spec data Shape { longest: Int, middle: Int, shortest: Int, grams: Int }
+
+pub spec fn shape_of(a: Int, b: Int, c: Int, grams: Int) -> Shape {
+  claim result.longest >= result.middle >= result.shortest
+  claim result.volume() == a * b * c
+
+  (longest, shortest) = (max(a, max(b, c)), min(a, min(b, c)))
+  Shape { longest, middle: a + b + c - longest - shortest, shortest, grams }
+}
+
+pub spec fn Shape.girth(self) -> Int { 2 * (@middle + @shortest) }
+
+pub spec fn Shape.volume(self) -> Int { @longest * @middle * @shortest }
+
+// All that a quote may depend on. The order in which the sides were entered isn't part of it.
+pub spec data Shipment { shape: Shape, zone: u8, deadline: u8 }
+
+pub spec fn shipment_of(parcel: Parcel) -> Shipment {
+  shape = shape_of(parcel.sides[0], parcel.sides[1], parcel.sides[2], parcel.grams)
+  Shipment { shape, zone: parcel.zone, deadline: parcel.deadline }
+}
+
+// How far the parcel is over the limit. It's within the limit if this is 0 or less.
+pub spec fn Shape.excess(self, limit: Limit) -> Int {
+  match limit {
+    :longest_side(most) => @longest - most
+    :middle_side(most) => @middle - most
+    :shortest_side(most) => @shortest - most
+    :girth(most) => @girth() - most
+    :length_plus_girth(most) => @longest + @girth() - most
+    :weight(most) => @grams - most
+  }
+}
+
+pub spec fn Shape.is_within(self, limits: [Limit]) -> Bool {
+  every limit in limits { @excess(limit) <= 0 }
+}
+
+pub spec fn Shape.pays(self, surcharge: Surcharge) -> Bool { not @is_within(surcharge.over) }
+
+pub spec fn allowance(margin: Margin, limit: Limit) -> Int {
+  if limit is :weight(_) { margin.grams } else { margin.millimeters }
+}
+
+pub spec fn Shape.narrowly_pays(self, surcharge: Surcharge, margin: Margin) -> Bool {
+  @pays(surcharge) and every limit in surcharge.over { @excess(limit) <= allowance(margin, limit) }
+}
+
+// The cents that the parcel pays for these surcharges.
+pub spec fn Shape.extra_cents(self, surcharges: [Surcharge]) -> Int {
+  surcharges.sum(surcharge => if @pays(surcharge) { Int(surcharge.cents) } else { 0 })
+}
+
+// Whether this billed weight covers both the real weight and the size-based one.
+pub spec fn Shape.is_covered_by(self, grams: Int, divisor: Divisor?) -> Bool {
+  grams >= @grams and if divisor is some(bulk) { grams * bulk >= @volume() } else { true }
+}
+
+// The number of weight steps that the parcel is billed at, which is the fewest that cover it.
+pub spec fn Shape.steps(self, weight_step: Grams, divisor: Divisor?) -> Int {
+  opaque
+
+  claim result >= 1 and @is_covered_by(result * weight_step, divisor)
+  claim result == 1 or not @is_covered_by((result - 1) * weight_step, divisor)
+
+  size_grams = if divisor is some(bulk) { @volume().ceil_div(bulk) } else { 0 }
+  max(max(@grams, size_grams).ceil_div(weight_step), 1)
+}
+
+// To the nearest cent, and a half rounds up.
+pub spec fn fuel_on(subtotal: Int, basis_points: Int) -> Int {
+  (subtotal * basis_points + 5_000) / 10_000
+}
+
+// A base price, and the days that the service takes.
+pub spec data Fare { cents: Int, days: Int }
+
+pub spec fn rate_for(service: Service, zone: u8) -> ZoneRate? {
+  service.rates.first_where(rate => rate.zone == zone)
+}
+
+// What the service lists for this zone and number of weight steps.
+pub spec fn listed_fare(service: Service, zone: u8, steps: Int) -> Fare? {
+  rate = try rate_for(service, zone)
+  Fare { cents: try rate.prices.get(steps - 1), days: rate.days }
+}
+
+// The service's fare, or none if it would refuse the parcel or deliver it late.
+pub spec fn fare(card: RateCard, service: Service, shipment: Shipment) -> Fare? {
+  steps = shipment.shape.steps(card.weight_step, card.divisor)
+  found = try listed_fare(service, shipment.zone, steps)
+  is_allowed = found.days <= shipment.deadline and shipment.shape.is_within(service.limits)
+  if is_allowed { found } else { none }
+}
+
+// A service's price for a parcel, with the surcharges added up.
+pub spec data Price { days: Int, billed_grams: Int, base: Int, fuel: Int, total: Int }
+
+pub spec fn price(card: RateCard, service: Service, shipment: Shipment) -> Price? {
+  opaque
+
+  found = try fare(card, service, shipment)
+  subtotal = found.cents + shipment.shape.extra_cents(card.surcharges)
+  fuel = fuel_on(subtotal, card.fuel)
+  billed_grams = shipment.shape.steps(card.weight_step, card.divisor) * card.weight_step
+  Price { days: found.days, billed_grams, base: found.cents, fuel, total: subtotal + fuel }
+}
+
+// The price of the service at this position, or none if there's no such service.
+pub spec fn price_at(cards: [RateCard], card: Int, service: Int, shipment: Shipment) -> Price? {
+  if not (0 <= card < cards.size and 0 <= service < cards[card].services.size) { return none }
+  price(cards[card], cards[card].services[service], shipment)
+}
+
+// Whether this service can deliver the parcel in time, none that can is cheaper, and none that's
+// listed before it is as cheap.
+pub spec fn is_best(cards: [RateCard], card: Int, service: Int, shipment: Shipment) -> Bool {
+  chosen = price_at(cards, card, service, shipment) else return false
+  every c in 0..cards.size {
+    every s in 0..cards[c].services.size {
+      if price_at(cards, c, s, shipment) is some(other) {
+        is_earlier = c < card or (c == card and s < service)
+        if is_earlier { chosen.total < other.total } else { chosen.total <= other.total }
+      }
+    }
+  }
+}
+
+pub spec fn nobody_delivers(cards: [RateCard], shipment: Shipment) -> Bool {
+  every c in 0..cards.size {
+    every s in 0..cards[c].services.size { price_at(cards, c, s, shipment) is none }
+  }
+}
+
+// One of the surcharges in a price.
+pub spec data Line { name: [u8], cents: Int, is_narrow: Bool }
+
+// The surcharges that the parcel pays, in the card's order.
+pub spec fn Shape.lines(self, surcharges: [Surcharge], margin: Margin) -> [Line] {
+  claim result.sum(line => line.cents) == @extra_cents(surcharges)
+
+  last = surcharges.last() else return []
+  earlier = @lines(surcharges[..surcharges.size - 1], margin)
+  line = Line { name: last.name, cents: last.cents, is_narrow: @narrowly_pays(last, margin) }
+  if @pays(last) { earlier + [line] } else { earlier }
+}
