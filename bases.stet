@@ -85,8 +85,10 @@ pub fn BaseTable.new(card: RateCard, services: [Service]) -> BaseTable {
 pub data Bases<n> { cell: [u32; n], service: [u32; n], step: [Step; n] }
 
 pub inline fn BaseTable.cheapest<n>(self, block: Block<n>) -> Bases<n> {
+  proved require block.is_measured()
+
   var step = [Step(0); n], start = [u32(0); n]
-  for k in 0..n { step[k] = @scale.step_of(block.weight[k], block.volume[k]) }
+  for k in 0..n { step[k] = block.step_on(k, @scale) }
   for k in 0..n { start[k] = @start_of(block.zone[k], step[k]) }
 
   var ruled_out = [u32(0); n]
@@ -136,7 +138,9 @@ inline fn BaseTable.start_of(self, zone: u8, step: Step) -> u32 {
 
 // Like `cheapest` for a single parcel, with a service in each lane.
 pub inline fn BaseTable.cheapest_alone(self, parcel: Block<1>) -> Bases<1> {
-  step = @scale.step_of(parcel.weight[0], parcel.volume[0])
+  proved require parcel.is_measured()
+
+  step = parcel.step_on(0, @scale)
   start = Int(@start_of(parcel.zone[0], step))
   row = @cells[start..start + max_services]
   excess = @ceilings.excess(parcel)

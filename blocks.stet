@@ -1,6 +1,9 @@
 // Measures parcels a block at a time, with one parcel in each lane of a vector.
 
-import ./cards { Limit, Margin, Parcel, RateCard, max_prices }
+part proofs/blocks
+
+import ./cards { Divisor, Grams, Limit, Margin, Parcel, RateCard, max_prices }
+import ./rules { Shape, Shipment }
 
 // What a limit can be on.
 type Measure = longest_side | middle_side | shortest_side | girth | length_plus_girth | weight
@@ -16,8 +19,46 @@ pub data Block<n> {
   deadline: [u8; n] = [0; n],
 }
 
+// The shape of the parcel that was loaded into a lane.
+pub spec fn Block.shape(self, lane: Int) -> Shape {
+  require 0 <= lane < n
+
+  grams = @measures[Int(Measure.weight)][lane]
+  rules.shape_of(@sides[0][lane], @sides[1][lane], @sides[2][lane], grams)
+}
+
+pub spec fn Block.shipment(self, lane: Int) -> Shipment {
+  require 0 <= lane < n
+
+  Shipment { shape: @shape(lane), zone: @zone[lane], deadline: @deadline[lane] }
+}
+
+pub spec fn Block.is_measured(self) -> Bool {
+  every k in 0..n {
+    (every measure in 0..6 { @measures[measure][k] == size_by(measure, @shape(k)) })
+      and is_less_half(@weight[k], @shape(k).grams)
+      and is_less_half(@volume[k], @shape(k).volume())
+  }
+}
+
+// What a shape measures, by the position of a Measure.
+pub spec fn size_by(measure: Int, shape: Shape) -> Int {
+  match measure {
+    0 => shape.longest
+    1 => shape.middle
+    2 => shape.shortest
+    3 => shape.girth()
+    4 => shape.longest + shape.girth()
+    else => shape.grams
+  }
+}
+
 // Puts a parcel in a lane. Call `measure` after the last.
 pub inline fn Block.load(edit self, lane: Size, parcel: Parcel) {
+  proved require lane < n
+  claim @shipment(lane) == rules.shipment_of(parcel)
+  claim every k in 0..n { k == lane or @shipment(k) == (old self).shipment(k) }
+
   for side in 0..3 { @sides[side][lane] = parcel.sides[side] }
   @measures[Int(Measure.weight)][lane] = parcel.grams
   @zone[lane] = parcel.zone
@@ -27,6 +68,7 @@ pub inline fn Block.load(edit self, lane: Size, parcel: Parcel) {
 // Like `load` for every lane, but leaves out the zones and the deadlines.
 pub inline fn Block.load_boxes(edit self, parcels: [Parcel]) {
   require parcels.size == n
+  claim every k in 0..n { @shape(k) == rules.shipment_of(parcels[k]).shape }
 
   for side in 0..3 {
     for k in 0..n { @sides[side][k] = parcels[k].sides[side] }
@@ -37,7 +79,16 @@ pub inline fn Block.load_boxes(edit self, parcels: [Parcel]) {
 
 // Orders each parcel's sides, and works out its other measures.
 pub inline fn Block.measure(edit self) {
+  claim @is_measured()
+  claim every k in 0..n { @shipment(k) == (old self).shipment(k) }
+
+  spec before = self
   for k in 0..n {
+    invariant @measures[5] == before.measures[5]
+    invariant every j in 0..k {
+      every measure in 0..5 { @measures[measure][j] == size_by(measure, before.shape(j)) }
+    }
+
     (a, b, c) = (@sides[0][k], @sides[1][k], @sides[2][k])
     (low, high) = (min(a, b), max(a, b))
     longest = u32(max(high, c))
@@ -52,39 +103,81 @@ pub inline fn Block.measure(edit self) {
   }
 
   for k in 0..n {
+    invariant every j in 0..k { is_less_half(@volume[j], before.shape(j).volume()) }
+
     (a, b, c) = (u32(@sides[0][k]), u32(@sides[1][k]), u32(@sides[2][k]))
     @volume[k] = less_half(u64(a * b) * u64(c))
   }
 
-  for k in 0..n { @weight[k] = less_half(@measures[Int(Measure.weight)][k]) }
+  for k in 0..n {
+    invariant every j in 0..k { is_less_half(@weight[j], before.shape(j).grams) }
+
+    @weight[k] = less_half(@measures[Int(Measure.weight)][k])
+  }
 }
 
-// The number less 0.5, exactly, if it's under 2^52. The compiler would do `F64(number)` a lane at a
+// The number less 0.5. The compiler would do `F64(number)` a lane at a
 // time here, so the number is put in the low bits of 2^52, which is then subtracted.
 inline fn less_half(number: u64) -> F64 {
+  proved require number < 1 << 48
+  claim is_less_half(result, number)
+
+  proof low_bits_are_added(number)
+  prove F64((1 << 52) + number) - F64(1 << 52) == F64(number)
   (F64.from_bits(0x4330_0000_0000_0000 | number) - F64(1 << 52)) - 0.5
+}
+
+spec fn is_less_half(float: F64, number: Int) -> Bool {
+  opaque
+
+  0 <= number < 1 << 48 and identical(float, F64(number) - 0.5)
 }
 
 pub type Step = u32 where it <= max_prices
 
 // How a card turns a parcel's weight and volume into weight steps.
-pub type Scale { steps_per_gram: F64, steps_per_volume: F64 }
+pub type Scale {
+  steps_per_gram: F64,
+  steps_per_volume: F64,
+  pub readonly weight_step: ProofOnly<Grams>,
+  pub readonly divisor: ProofOnly<Divisor?>,
+}
+  claim identical(@steps_per_gram, 1.0 / F64(@weight_step))
+  claim identical(
+    @steps_per_volume,
+    if @divisor is some(bulk) { 1.0 / F64(@weight_step * bulk) } else { 0.0 },
+  )
 
 pub fn Scale.new(card: RateCard) -> Scale {
-  step = F64(card.weight_step)
+  claim result.is_for(card)
+
+  step = Int(card.weight_step)
   Scale {
-    steps_per_gram: 1.0 / step,
-    steps_per_volume: if card.divisor is some(divisor) { 1.0 / (step * F64(divisor)) } else { 0.0 },
+    steps_per_gram: 1.0 / F64(step),
+    steps_per_volume: if card.divisor is some(divisor) { 1.0 / F64(step * divisor) } else { 0.0 },
+    weight_step: proof_only(card.weight_step),
+    divisor: proof_only(card.divisor),
   }
 }
 
+pub spec fn Scale.is_for(self, card: RateCard) -> Bool {
+  @weight_step == card.weight_step and @divisor == card.divisor
+}
+
+pub spec fn Scale.steps(self, shape: Shape) -> Int { shape.steps(@weight_step, @divisor) }
+
 // One less than the number of steps that a parcel is billed at, or `max_prices` if it's that heavy.
-// The weight and the volume are a Block's.
-//
+pub inline fn Block.step_on(self, lane: Size, scale: Scale) -> Step {
+  proved require lane < n and @is_measured()
+  claim result == min(scale.steps(@shape(lane)) - 1, max_prices)
+
+  proof step_is_exact(scale, @weight[lane], @volume[lane], @shape(lane))
+  scale.step_of(@weight[lane], @volume[lane])
+}
+
 // Vectors can't divide whole numbers, but ceil(n / d) - 1 is floor((n - 0.5) / d). That quotient is
-// at least 0.5 / d from a whole number. For n under 2^48, multiplying by a rounded 1 / d is off by
-// less than 0.07 / d, so the floor is exact.
-pub inline fn Scale.step_of(self, weight: F64, volume: F64) -> Step {
+// at least 0.5 / d from a whole number, which is more than the floats' error.
+inline fn Scale.step_of(self, weight: F64, volume: F64) -> Step {
   by_weight = weight * @steps_per_gram
   by_size = volume * @steps_per_volume
   Step((if by_size > by_weight { by_size } else { by_weight }).to_int_clamped(0, max_prices))
@@ -93,7 +186,15 @@ pub inline fn Scale.step_of(self, weight: F64, volume: F64) -> Step {
 // A limit, in the form that a row is compared with.
 pub type Bound { measure: Measure, most: u32 }
 
+pub spec fn Bound.excess(self, shape: Shape) -> Int { size_by(Int(@measure), shape) - @most }
+
+pub spec fn Bound.allowance(self, margin: Margin) -> Int {
+  if @measure is :weight { margin.grams } else { margin.millimeters }
+}
+
 pub fn Bound.new(limit: Limit) -> Bound {
+  claim every shape: Shape { result.excess(shape) == shape.excess(limit) }
+
   match limit {
     :longest_side(most) => Bound { measure: :longest_side, most }
     :middle_side(most) => Bound { measure: :middle_side, most }
@@ -105,16 +206,49 @@ pub fn Bound.new(limit: Limit) -> Bound {
 }
 
 pub inline fn Block.is_over(self, lane: Size, bound: Bound) -> Bool {
+  proved require lane < n and @is_measured()
+  claim result == (bound.excess(@shape(lane)) > 0)
+
   @measures[Int(bound.measure)][lane] > bound.most
 }
 
 // Several sets of limits, with one set in each lane, to compare a single parcel with all at once.
 pub type Ceilings<n> { pub readonly most: [[u32; n]; 6] }  // By the position of a Measure.
 
-pub fn Ceilings.new<n>() -> Ceilings<n> { Ceilings { most: [[0xffff_ffff; n]; 6] } }
+pub spec fn Ceilings.admit(self, lane: Int, shape: Shape) -> Bool {
+  require 0 <= lane < n
+
+  every measure in 0..6 { size_by(measure, shape) <= @most[measure][lane] }
+}
+
+// Whether a shape is one that a Block can hold.
+pub spec fn fits_a_lane(shape: Shape) -> Bool {
+  every measure in 0..6 { size_by(measure, shape) <= 0xffff_ffff }
+}
+
+pub fn Ceilings.new<n>() -> Ceilings<n> {
+  claim every k in 0..n {
+    every shape: Shape { result.admit(k, shape) == fits_a_lane(shape) }
+  }
+
+  Ceilings { most: [[0xffff_ffff; n]; 6] }
+}
 
 pub fn Ceilings.add(edit self, lane: Size, limits: [Limit]) {
-  for limit in limits {
+  proved require lane < n
+  claim every shape: Shape {
+    @admit(lane, shape) == ((old self).admit(lane, shape) and shape.is_within(limits))
+  }
+
+  claim every k in 0..n {
+    every shape: Shape { k == lane or @admit(k, shape) == (old self).admit(k, shape) }
+  }
+
+  for at, limit in limits {
+    invariant every shape: Shape {
+      @admit(lane, shape) == ((old self).admit(lane, shape) and shape.is_within(limits[..at]))
+    }
+
     bound = Bound(limit)
     edit most = @most[Int(bound.measure)][lane]
     most = min(most, bound.most)
@@ -123,9 +257,22 @@ pub fn Ceilings.add(edit self, lane: Size, limits: [Limit]) {
 
 // For each lane, a number that's 0 if the parcel is within all of its limits.
 pub inline fn Ceilings.excess(self, parcel: Block<1>) -> [u32; n] {
+  proved require parcel.is_measured()
+  claim every k in 0..n { (result[k] == 0) == @admit(k, parcel.shape(0)) }
+
   var excess = [u32(0); n]
   for measure in 0..6 {
+    invariant every j in 0..n {
+      (excess[j] == 0) == every m in 0..measure { parcel.measures[m][0] <= @most[m][j] }
+    }
+
+    spec before = excess
     for k in 0..n {
+      invariant every j in k..n { excess[j] == before[j] }
+      invariant every j in 0..k {
+        (excess[j] == 0) == (before[j] == 0 and parcel.measures[measure][0] <= @most[measure][j])
+      }
+
       excess[k] |= parcel.measures[measure][0].saturating_sub(@most[measure][k])
     }
   }
@@ -136,6 +283,12 @@ pub inline fn Ceilings.excess(self, parcel: Block<1>) -> [u32; n] {
 // The limit, raised by the margin. No parcel measures more than a u32 holds, so stopping there
 // changes no comparison.
 pub fn Bound.relaxed(self, margin: Margin) -> Bound {
+  claim every shape: Shape {
+    if fits_a_lane(shape) {
+      (result.excess(shape) > 0) == (@excess(shape) > @allowance(margin))
+    }
+  }
+
   extra = if @measure is :weight { margin.grams } else { margin.millimeters }
   Bound { ..self, most: @most.saturating_add(extra) }
 }

@@ -176,6 +176,8 @@ pub inline fn Reader.new<n>() -> Reader<n> { Reader {} }
 // The lookups are done a lane at a time, and a `simd fn` that had them would get no version for
 // AVX-512. So the vector work is in functions of its own.
 pub inline fn Reader.look_up(edit self, chart: Chart, edit block: Block<n>) -> u64 {
+  claim block.is_measured()
+
   @begin(edit block)
   cells = chart.cells[..]
   for section in chart.sections {
@@ -187,14 +189,18 @@ pub inline fn Reader.look_up(edit self, chart: Chart, edit block: Block<n>) -> u
 }
 
 simd fn Reader.begin(edit self, edit block: Block<n>) {
+  claim block.is_measured()
+
   block.measure()
   for k in 0..n { (@cell[k], @best[k]) = (no_offer, no_offer) }
 }
 
 simd fn Reader.turn_to(edit self, section: Section, block: Block<n>) {
+  proved require block.is_measured()
+
   var step = [Step(0); n]
   for k in 0..n {
-    step[k] = min(section.scale.step_of(block.weight[k], block.volume[k]), section.last_step)
+    step[k] = min(block.step_on(k, section.scale), section.last_step)
   }
 
   for k in 0..n { @position[k] = u32(@rows[k]) + section.start + step[k] }

@@ -47,6 +47,8 @@ pub data Bills<n> { charged: [u32; n], narrow: [u32; n], fuel: [u32; n], total: 
 const max_subtotal = (max_cents + 1) * (max_surcharges + 1)
 
 pub inline fn FeeTable.add_to<n>(self, base: [u32; n], block: Block<n>) -> Bills<n> {
+  proved require block.is_measured()
+
   var subtotal = base, charged = [u32(0); n], clear = [u32(0); n]
   for fee in @fees {
     for trigger in fee.triggers {
@@ -73,6 +75,8 @@ pub inline fn FeeTable.add_to<n>(self, base: [u32; n], block: Block<n>) -> Bills
 
 // The total that `add_to` would give a single parcel, worked out with a surcharge in each lane.
 pub inline fn FeeTable.total_alone(self, base: u32, parcel: Block<1>) -> Int {
+  proved require parcel.is_measured()
+
   var subtotal = base
   for group in @groups {
     excess = group.ceilings.excess(parcel)

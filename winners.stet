@@ -99,6 +99,8 @@ pub inline fn price_alone(
   tariffs: [Tariff],
   edit overflow: List<Winner>,
 ) -> Pick {
+  proved require parcel.is_measured()
+
   var lowest: Int = no_total, best: Size = 0
   for index, tariff in tariffs {
     cell = tariff.bases.cheapest_alone(parcel).cell[0]
@@ -117,6 +119,8 @@ pub inline fn price_alone(
 }
 
 inline fn Winners.consider(edit self, tariff: Tariff, offers: Bases<n>, block: Block<n>) {
+  proved require block.is_measured()
+
   var base = [u32(0); n]
   for k in 0..n { base[k] = bases.cents_in(offers.cell[k]) }
   bills = tariff.fees.add_to(base, block)
