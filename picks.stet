@@ -2,6 +2,7 @@
 
 import ./blocks { Step }
 import ./cards { BasisPoints }
+import ./rules
 
 // From the top, a cell has the total in cents, the service's number and the days. So the lowest
 // cell is the cheapest offer, and the first of equals.
@@ -18,8 +19,19 @@ pub const no_offer: u32 = 0xffff_ffff
 // than this, so a parcel whose lowest cell it is has to be priced in full.
 pub const unknown = day_mask
 
+// The highest cell that an offer with this total from this service could have.
+pub spec fn highest_cell(total: Int, service: Int) -> Int {
+  (min(total, max_total) << total_shift) + (min(service, max_service) << day_bits) + day_mask
+}
+
 // The cell for an offer. It isn't whole if one of the numbers doesn't fit.
 pub inline fn cell_for(total: u32, service: u32, days: u32) -> u32 {
+  claim result <= highest_cell(total, service) < no_offer
+  claim is_whole(result) == (total <= 524_286 and service <= 127 and days <= 62)
+  claim if is_whole(result) {
+    total_in(result) == total and service_in(result) == service and days_in(result) == days
+  }
+
   fits = (total <= max_total) & (service <= max_service) & (days < day_mask)
   rank = (min(total, max_total) << service_bits) | min(service, max_service)
   (rank << day_bits) | (if fits { days } else { day_mask })
@@ -33,20 +45,52 @@ pub inline fn service_in(cell: u32) -> u32 { (cell >> day_bits) & max_service }
 
 pub inline fn days_in(cell: u32) -> u32 { cell & day_mask }
 
+// A whole cell that's no higher than an offer's is cheaper, or as cheap and listed no later.
+pub proof fn lower_cell_wins(cell: u32, total: Int, service: Int) {
+  require total >= 0, service >= 0, cell <= highest_cell(total, service)
+  claim total_in(cell) < total or (total_in(cell) == total and service_in(cell) <= service)
+}
+
 // Finds the price before fuel from a whole cell's total, so that the cell needn't hold both.
-pub type FuelRemover { ratio: Ratio }
+pub type FuelRemover { ratio: Ratio, pub readonly fuel: ProofOnly<BasisPoints> }
+  claim @ratio == (10_000 << 40) / (10_000 + @fuel)
 
 type Ratio = Int where 0 <= it <= 1 << 40  // In units of 2^-40.
 
 pub fn FuelRemover.new(fuel: BasisPoints) -> FuelRemover {
-  FuelRemover { ratio: Ratio((10_000 << 40) / (10_000 + Int(fuel))) }
+  claim result.fuel == fuel
+
+  FuelRemover { ratio: Ratio((10_000 << 40) / (10_000 + Int(fuel))), fuel: proof_only(fuel) }
+}
+
+pub inline fn FuelRemover.subtotal_in(self, cell: u32) -> Int {
+  claim every subtotal: u32 {
+    if subtotal + rules.fuel_on(subtotal, @fuel) == total_in(cell) { result == subtotal }
+  } by {
+    fuel_comes_off(total_in(cell), subtotal, @fuel, @ratio)
+  }
+
+  (Int(total_in(cell)) * @ratio + (1 << 39)) >> 40
 }
 
 // The total is within half a cent of subtotal * (1 + fuel). Divided by 1 + fuel, it's the subtotal
 // exactly if there's no fuel, and otherwise within 0.49996 of it. The ratio adds less than
 // 0.000001.
-pub inline fn FuelRemover.subtotal_in(self, cell: u32) -> Int {
-  (Int(total_in(cell)) * @ratio + (1 << 39)) >> 40
+proof fn fuel_comes_off(total: Int, subtotal: Int, fuel: BasisPoints, ratio: Int) {
+  require 0 <= total < 1 << 19, subtotal >= 0, ratio == (10_000 << 40) / (10_000 + fuel)
+  claim if subtotal + rules.fuel_on(subtotal, fuel) == total {
+    (total * ratio + (1 << 39)) >> 40 == subtotal
+  }
+
+  if subtotal + rules.fuel_on(subtotal, fuel) != total or fuel == 0 { return }
+  factor = 10_000 + fuel
+  rounding = total * 10_000 - subtotal * factor
+  shortfall = (10_000 << 40) - ratio * factor
+  error = total * ratio - (subtotal << 40)
+  prove -5_000 < rounding <= 5_000
+  prove 0 <= total * shortfall <= 20_000 << 19
+  prove error * factor == (rounding << 40) - total * shortfall
+  prove -(1 << 39) <= error < 1 << 39
 }
 
 // From the bottom, a pick has a cell, 16 bits for the step, and a byte each for the surcharges that
@@ -54,16 +98,35 @@ pub inline fn FuelRemover.subtotal_in(self, cell: u32) -> Int {
 // pick has the Winner's position, above the lowest byte of `unknown`.
 pub type Pick = u64
 
-pub inline fn charted(cell: u32, step: Step) -> Pick { (u64(step) << 32) | cell }
+pub inline fn charted(cell: u32, step: Step) -> Pick {
+  claim cell_of(result) == cell and step_of(result) == step
+  claim charged_in(result) == 0 and narrow_in(result) == 0
+  claim if cell == no_offer { position_of(result) is none }
+
+  (u64(step) << 32) | cell
+}
 
 // The pick for an offer that was priced in full, or `unknown` if it doesn't fit in one.
 pub inline fn priced(cell: u32, step: Step, charged: u32, narrow: u32) -> Pick {
+  claim (result == unknown) == (not is_whole(cell) or charged > 0xff)
+  claim if result != unknown {
+    cell_of(result) == cell
+      and step_of(result) == step
+      and charged_in(result) == charged
+      and narrow_in(result) == narrow & 0xff
+  }
+
   fits = is_whole(cell) & (charged <= 0xff)
   details = u32(step) | (u32(u8.wrap(charged)) << 16) | (u32(u8.wrap(narrow)) << 24)
   (u64(if fits { details } else { 0 }) << 32) | (if fits { cell } else { unknown })
 }
 
-pub inline fn pointing_to(position: Size) -> Pick { (u64(position) << 8) | unknown }
+pub inline fn pointing_to(position: Size) -> Pick {
+  proved require position < 1 << 56
+  claim not is_whole(cell_of(result)) and position_of(result) == position
+
+  (u64(position) << 8) | unknown
+}
 
 pub inline fn cell_of(pick: Pick) -> u32 { u32.wrap(pick) }
 
