@@ -81,8 +81,29 @@ BadCard is Shown {
   }
 }
 
+pub spec fn Service.is_usable(self) -> Bool {
+  every i, rate in @rates {
+    rate.prices.size <= max_prices and every j in 0..i { @rates[j].zone != rate.zone }
+  }
+}
+
+pub spec fn RateCard.is_usable(self) -> Bool {
+  @surcharges.size <= max_surcharges
+    and (every surcharge in @surcharges { not surcharge.over.is_empty() })
+    and every service in @services { service.is_usable() }
+}
+
+pub spec fn are_usable(cards: [RateCard]) -> Bool {
+  every card in cards { card.is_usable() }
+}
+
 // Fails for the first card that can't be used.
 pub fn check(cards: [RateCard]) fails BadCard {
+  claim succeeds == are_usable(cards)
+  claim if fails bad {
+    are_usable(cards[..bad.card]) and not cards[bad.card].is_usable()
+  }
+
   for index, card in cards {
     if problem_with(card) is some(problem) {
       fail BadCard { card: index, carrier: card.carrier, problem }
@@ -91,6 +112,8 @@ pub fn check(cards: [RateCard]) fails BadCard {
 }
 
 fn problem_with(card: RateCard) -> Problem? {
+  claim (result is none) == card.is_usable()
+
   if card.surcharges.size > max_surcharges { return :too_many_surcharges }
 
   // Its author may have meant "always" or "never", and a wrong guess would misprice every parcel.
@@ -100,7 +123,16 @@ fn problem_with(card: RateCard) -> Problem? {
 
   for service in card.services {
     var is_listed = [false; 256]
-    for rate in service.rates {
+    for at, rate in service.rates {
+      invariant every zone: u8 {
+        is_listed[zone] == any j in 0..at { service.rates[j].zone == zone }
+      }
+
+      invariant every i in 0..at {
+        service.rates[i].prices.size <= max_prices
+          and every j in 0..i { service.rates[j].zone != service.rates[i].zone }
+      }
+
       if is_listed[rate.zone] { return :repeated_zone(service.name, rate.zone) }
       if rate.prices.size > max_prices { return :too_many_prices(service.name, rate.zone) }
       is_listed[rate.zone] = true
