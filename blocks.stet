@@ -21,7 +21,10 @@ pub data Block<n> {
 
 // The shape of the parcel that was loaded into a lane.
 pub spec fn Block.shape(self, lane: Int) -> Shape {
+  opaque
+
   require 0 <= lane < n
+  claim fits_a_lane(result)
 
   grams = @measures[Int(Measure.weight)][lane]
   rules.shape_of(@sides[0][lane], @sides[1][lane], @sides[2][lane], grams)
@@ -34,6 +37,8 @@ pub spec fn Block.shipment(self, lane: Int) -> Shipment {
 }
 
 pub spec fn Block.is_measured(self) -> Bool {
+  opaque
+
   every k in 0..n {
     (every measure in 0..6 { @measures[measure][k] == size_by(measure, @shape(k)) })
       and is_less_half(@weight[k], @shape(k).grams)
@@ -194,6 +199,7 @@ pub spec fn Bound.allowance(self, margin: Margin) -> Int {
 
 pub fn Bound.new(limit: Limit) -> Bound {
   claim every shape: Shape { result.excess(shape) == shape.excess(limit) }
+  claim every margin: Margin { result.allowance(margin) == rules.allowance(margin, limit) }
 
   match limit {
     :longest_side(most) => Bound { measure: :longest_side, most }

@@ -1,10 +1,25 @@
 // Adds one card's surcharges and fuel to the base prices of a block of parcels.
 
-import ./blocks { Block, Bound, Ceilings, with_bit_if }
-import ./cards { BasisPoints, Cents, Margin, RateCard, max_cents, max_surcharges }
+part proofs/fees
+
+import ./blocks { Block, Bound, Ceilings, fits_a_lane, with_bit_if }
+import ./cards { BasisPoints, Cents, Limit, Margin, RateCard, Surcharge, max_cents, max_surcharges }
+import ./rules { Shape }
 
 // `fees` and `groups` are the same surcharges, in the forms for a block and for a single parcel.
-pub type FeeTable { fees: List<Fee>, groups: List<Group>, fuel: BasisPoints, fuel_rate: F64 }
+pub type FeeTable {
+  fees: List<Fee>,
+  groups: List<Group>,
+  fuel: BasisPoints,
+  fuel_rate: F64,
+  pub readonly card: ProofOnly<RateCard>,
+  pub readonly margin: ProofOnly<Margin>,
+}
+  claim @fuel == @card.fuel and identical(@fuel_rate, F64(@fuel) / 10_000.0)
+  claim @fees.size == @card.surcharges.size <= max_surcharges
+  claim every i, fee in @fees { fee.stands_for(@card.surcharges[i], i, @margin) }
+  claim @groups.size == @fees.size.ceil_div(group_size)
+  claim every i, group in @groups { group.stands_for(group_of(@card.surcharges, i)) }
 
 const group_size = 8
 
@@ -15,8 +30,10 @@ type Fee { bit: u32, cents: Cents, triggers: List<Trigger> }
 // A parcel that's over `limit` pays the fee, and one that's over `relaxed` too wasn't close.
 type Trigger { limit: Bound, relaxed: Bound }
 
-// The card has to have passed `cards.check`.
 pub fn FeeTable.new(card: RateCard, margin: Margin) -> FeeTable {
+  proved require card.surcharges.size <= max_surcharges
+  claim result.card == card and result.margin == margin
+
   fees = List.filled_by(card.surcharges.size, index => {
     surcharge = card.surcharges[index]
     triggers = surcharge.over.map(limit => {
@@ -26,17 +43,61 @@ pub fn FeeTable.new(card: RateCard, margin: Margin) -> FeeTable {
     Fee { bit: u32(1) << index, cents: surcharge.cents, triggers }
   })
 
-  groups = card.surcharges.chunks(group_size).map(surcharges => {
-    var group = Group { ceilings: Ceilings(), cents: [0; group_size] }
-    for k, surcharge in surcharges {
-      group.ceilings.add(k, surcharge.over)
-      group.cents[k] = surcharge.cents
-    }
-
-    group
+  groups = List.filled_by(card.surcharges.size.ceil_div(group_size), number => {
+    Group(card.surcharges.chunk_up_to(number, group_size))
   })
 
-  FeeTable { fees, groups, fuel: card.fuel, fuel_rate: F64(card.fuel) / 10_000.0 }
+  FeeTable {
+    fees,
+    groups,
+    fuel: card.fuel,
+    fuel_rate: F64(card.fuel) / 10_000.0,
+    card: proof_only(card),
+    margin: proof_only(margin),
+  }
+}
+
+fn Group.new(surcharges: [Surcharge]) -> Group {
+  proved require surcharges.size <= group_size
+  claim result.stands_for(surcharges)
+
+  var group = Group { ceilings: Ceilings(), cents: [0; group_size] }
+  for k, surcharge in surcharges {
+    invariant every j in 0..group_size {
+      every shape: Shape {
+        if fits_a_lane(shape) {
+          group.ceilings.admit(j, shape) == (j >= k or shape.is_within(surcharges[j].over))
+        }
+      }
+    }
+
+    group.ceilings.add(k, surcharge.over)
+    group.cents[k] = surcharge.cents
+  }
+
+  group
+}
+
+pub spec fn charged_bits(card: RateCard, shape: Shape) -> u32 {
+  opaque
+
+  claim every i in 0..max_surcharges {
+    has_bit(result, i) == (i < card.surcharges.size and shape.pays(card.surcharges[i]))
+  }
+
+  bits_past(shape, card.surcharges, card.surcharges.size, no_margin())
+}
+
+pub spec fn narrow_bits(card: RateCard, margin: Margin, shape: Shape) -> u32 {
+  opaque
+
+  claim result <= charged_bits(card, shape)
+  claim every i in 0..max_surcharges {
+    has_bit(result, i)
+      == (i < card.surcharges.size and shape.narrowly_pays(card.surcharges[i], margin))
+  }
+
+  charged_bits(card, shape) & ~bits_past(shape, card.surcharges, card.surcharges.size, margin)
 }
 
 // In `charged` and `narrow`, bit n stands for the card's surcharge n.
@@ -47,15 +108,34 @@ pub data Bills<n> { charged: [u32; n], narrow: [u32; n], fuel: [u32; n], total: 
 const max_subtotal = (max_cents + 1) * (max_surcharges + 1)
 
 pub inline fn FeeTable.add_to<n>(self, base: [u32; n], block: Block<n>) -> Bills<n> {
-  proved require block.is_measured()
+  proved require block.is_measured() and every k in 0..n { base[k] <= max_cents + 1 }
+  claim every k in 0..n {
+    shape = block.shape(k)
+    result.charged[k] == charged_bits(@card, shape)
+      and result.narrow[k] == narrow_bits(@card, @margin, shape)
+      and result.fuel[k] == rules.fuel_on(base[k] + shape.extra_cents(@card.surcharges), @card.fuel)
+      and result.total[k] == shape.total(@card, base[k]) < 1 << 31
+  }
 
+  spec surcharges = @card.surcharges
   var subtotal = base, charged = [u32(0); n], clear = [u32(0); n]
-  for fee in @fees {
-    for trigger in fee.triggers {
-      for k in 0..n {
-        charged[k] = with_bit_if(charged[k], fee.bit, block.is_over(k, trigger.limit))
-        clear[k] = with_bit_if(clear[k], fee.bit, block.is_over(k, trigger.relaxed))
-      }
+  for index, fee in @fees {
+    invariant every k in 0..n {
+      charged[k] == bits_past(block.shape(k), surcharges, index, no_margin())
+        and clear[k] == bits_past(block.shape(k), surcharges, index, @margin)
+        and subtotal[k] == base[k] + block.shape(k).extra_cents(surcharges[..index])
+        and subtotal[k] <= (max_cents + 1) * (index + 1)
+    }
+
+    fee.mark(block, edit charged, edit clear, proof_only(surcharges[index].over), @margin)
+    prove every k in 0..n {
+      charged[k] == bits_past(block.shape(k), surcharges, index + 1, no_margin())
+        and clear[k] == bits_past(block.shape(k), surcharges, index + 1, @margin)
+    }
+
+    prove every k in 0..n { ((charged[k] & fee.bit) != 0) == has_bit(charged[k], index) }
+    prove every k in 0..n {
+      ((charged[k] & fee.bit) != 0) == block.shape(k).pays(surcharges[index])
     }
 
     for k in 0..n {
@@ -73,15 +153,67 @@ pub inline fn FeeTable.add_to<n>(self, base: [u32; n], block: Block<n>) -> Bills
   Bills { charged, narrow, fuel, total }
 }
 
+// Sets the fee's bit in the lanes that are over one of its limits, and that are clear of the
+// margin.
+inline fn Fee.mark<n>(
+  self,
+  block: Block<n>,
+  edit charged: [u32; n],
+  edit clear: [u32; n],
+  limits: ProofOnly<List<Limit>>,
+  margin: ProofOnly<Margin>,
+) {
+  proved require block.is_measured() and @triggers.size == limits.size
+  proved require every i, trigger in @triggers { trigger.stands_for(limits[i], margin) }
+  claim every k in 0..n {
+    charged[k] == @marked(old charged[k], block.shape(k), limits, limits.size, no_margin())
+      and clear[k] == @marked(old clear[k], block.shape(k), limits, limits.size, margin)
+  }
+
+  for at, trigger in @triggers {
+    invariant every k in 0..n {
+      charged[k] == @marked(old charged[k], block.shape(k), limits, at, no_margin())
+        and clear[k] == @marked(old clear[k], block.shape(k), limits, at, margin)
+    }
+
+    for k in 0..n {
+      invariant every j in 0..n {
+        count = if j < k { at + 1 } else { at }
+        charged[j] == @marked(old charged[j], block.shape(j), limits, count, no_margin())
+          and clear[j] == @marked(old clear[j], block.shape(j), limits, count, margin)
+      }
+
+      spec shape = block.shape(k)
+      prove (trigger.limit.excess(shape) > 0) == (shape.excess(limits[at]) > 0)
+      prove (trigger.relaxed.excess(shape) > 0)
+        == (shape.excess(limits[at]) > rules.allowance(margin, limits[at]))
+      charged[k] = with_bit_if(charged[k], @bit, block.is_over(k, trigger.limit))
+      clear[k] = with_bit_if(clear[k], @bit, block.is_over(k, trigger.relaxed))
+      prove charged[k] == @marked(old charged[k], shape, limits, at + 1, no_margin())
+      prove clear[k] == @marked(old clear[k], shape, limits, at + 1, margin)
+    }
+  }
+}
+
 // The total that `add_to` would give a single parcel, worked out with a surcharge in each lane.
 pub inline fn FeeTable.total_alone(self, base: u32, parcel: Block<1>) -> Int {
-  proved require parcel.is_measured()
+  proved require parcel.is_measured() and base <= max_cents + 1
+  claim result == parcel.shape(0).total(@card, base) < 1 << 31
 
+  spec surcharges = @card.surcharges
   var subtotal = base
-  for group in @groups {
+  for number, group in @groups {
+    invariant subtotal
+      == base + parcel.shape(0).extra_cents(surcharges[..min(number * group_size, surcharges.size)])
+    invariant subtotal <= (max_cents + 1) * (number * group_size + 1)
+
+    spec members = group_of(surcharges, number)
     excess = group.ceilings.excess(parcel)
     var sum: u32 = 0
     for k in 0..group_size {
+      invariant sum == parcel.shape(0).extra_cents(members[..min(k, members.size)])
+      invariant sum <= max_cents * k
+
       sum += if excess[k] != 0 { group.cents[k] } else { 0 }
     }
 
@@ -92,11 +224,16 @@ pub inline fn FeeTable.total_alone(self, base: u32, parcel: Block<1>) -> Int {
 }
 
 pub inline fn with_fuel(subtotal: u32, fuel: BasisPoints) -> Int {
+  claim result == subtotal + rules.fuel_on(subtotal, fuel)
+
   (Int(subtotal) * (10_000 + Int(fuel)) + 5_000) / 10_000
 }
 
 // The exact fuel is a multiple of 0.0001 cents, and the float is within 0.000001 of it. So adding
 // 0.50005 and dropping the fraction rounds just as whole numbers would, with a half going up.
 inline fn FeeTable.fuel_on(self, subtotal: u32) -> u32 {
+  proved require subtotal <= max_subtotal
+  claim result == rules.fuel_on(subtotal, @card.fuel) <= subtotal
+
   u32((F64(subtotal) * @fuel_rate + 0.50005).to_int_clamped(0, max_subtotal))
 }

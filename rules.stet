@@ -27,6 +27,8 @@ pub spec fn shipment_of(parcel: Parcel) -> Shipment {
 
 // How far the parcel is over the limit. It's within the limit if this is 0 or less.
 pub spec fn Shape.excess(self, limit: Limit) -> Int {
+  opaque
+
   match limit {
     :longest_side(most) => @longest - most
     :middle_side(most) => @middle - most
@@ -77,6 +79,12 @@ pub spec fn fuel_on(subtotal: Int, basis_points: Int) -> Int {
   (subtotal * basis_points + 5_000) / 10_000
 }
 
+// What the parcel costs on this card, at this base price.
+pub spec fn Shape.total(self, card: RateCard, base: Int) -> Int {
+  subtotal = base + @extra_cents(card.surcharges)
+  subtotal + fuel_on(subtotal, card.fuel)
+}
+
 // A base price, and the days that the service takes.
 pub spec data Fare { cents: Int, days: Int }
 
@@ -105,10 +113,14 @@ pub spec fn price(card: RateCard, service: Service, shipment: Shipment) -> Price
   opaque
 
   found = try fare(card, service, shipment)
-  subtotal = found.cents + shipment.shape.extra_cents(card.surcharges)
-  fuel = fuel_on(subtotal, card.fuel)
-  billed_grams = shipment.shape.steps(card.weight_step, card.divisor) * card.weight_step
-  Price { days: found.days, billed_grams, base: found.cents, fuel, total: subtotal + fuel }
+  shape = shipment.shape
+  Price {
+    days: found.days,
+    billed_grams: shape.steps(card.weight_step, card.divisor) * card.weight_step,
+    base: found.cents,
+    fuel: fuel_on(found.cents + shape.extra_cents(card.surcharges), card.fuel),
+    total: shape.total(card, found.cents),
+  }
 }
 
 // The price of the service at this position, or none if there's no such service.

@@ -2,7 +2,7 @@
 
 import ./bases { BaseTable, Bases, max_services, refused }
 import ./blocks { Block, Step }
-import ./cards { Margin, Parcel, RateCard }
+import ./cards { Margin, Parcel, RateCard, are_usable }
 import ./fees { FeeTable }
 import ./picks { Pick }
 
@@ -12,8 +12,9 @@ const lanes = 32
 // cards, and these are numbered from `first_service`.
 pub type Tariff { first_service: u32, bases: BaseTable, fees: FeeTable }
 
-// The cards have to have passed `cards.check`.
 pub fn tariffs_of(cards: [RateCard], margin: Margin) -> List<Tariff> {
+  proved require are_usable(cards)
+
   var tariffs = List<Tariff>(), count = 0
   for card in cards {
     for services in card.services.chunks(max_services) {
