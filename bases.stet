@@ -2,158 +2,233 @@
 // card's surcharges and fuel are the same for all of its services, so they can't change which that
 // is.
 
-import ./blocks { Block, Bound, Ceilings, Scale, Step, with_bit_if }
-import ./cards { RateCard, Service }
+part proofs/bases
 
-// A parcel's prices for this many services are fetched by one vector load.
-pub const max_services = 8
+import ./blocks { Block, Bound, Ceilings, Scale, Step, fits_a_lane, with_bit_if }
+import ./cards { RateCard, Service, max_cents, max_prices }
+import ./grids { Grid, cents_in, day_mask, days_in, max_services, refused }
+import ./rules { Shape, Shipment }
 
-// A cell has a price in its upper 24 bits and the days in its lower 8.
-const day_bits = 8
-const day_mask: u32 = 0xff
-pub const refused: u32 = 0xffff_ffff  // The cell with no price. It's dearer than every other.
-
-pub inline fn cents_in(cell: u32) -> u32 { cell >> day_bits }
-
-pub inline fn days_in(cell: u32) -> u32 { cell & day_mask }
-
-// Base prices, by zone, then by weight step and then by service. The cells from `refusals` on
-// stand for every other zone and every heavier parcel.
 pub type BaseTable {
   scale: Scale,
-  first_zone: u8,
-  zones: u16,
-  steps: u16,
-  services: u8,
-  cells: List<u32>,
-  refusals: u32,
+  grid: Grid,
   // The services' limits, in the forms for a block and for a single parcel.
   rules: List<Rule>,
   ceilings: Ceilings<max_services>,
+  pub readonly card: ProofOnly<RateCard>,
+  pub readonly services: ProofOnly<List<Service>>,
 }
+  claim @scale.is_for(@card) and @grid.holds(@services) and @grid.services == @services.size
+  claim are_rules_for(@rules, @services) and are_ceilings_for(@ceilings, @services)
 
 // The service that `bit` stands for refuses a parcel that's over the limit.
 type Rule { limit: Bound, bit: u32 }
 
-// The services are some of the card's, which has to have passed `cards.check`.
+// The services are some of the card's.
 pub fn BaseTable.new(card: RateCard, services: [Service]) -> BaseTable {
   require services.size <= max_services
-
-  var first_zone: u8 = 255, last_zone: u8 = 0, steps: u16 = 0, rules = List<Rule>()
-  for index, service in services {
-    for limit in service.limits {
-      rules.push(Rule { limit: Bound(limit), bit: u32(1) << index })
-    }
-
-    for rate in service.rates {
-      (first_zone, last_zone) = (min(first_zone, rate.zone), max(last_zone, rate.zone))
-      steps = max(steps, u16(rate.prices.size))
-    }
-  }
-
-  // Every parcel is over the limit of a lane that has no service.
-  var ceilings = Ceilings<max_services>()
-  for index, service in services { ceilings.add(index, service.limits) }
-  for index in services.size..max_services { ceilings.add(index, [:weight(0)]) }
-
-  zones = max(Int(last_zone) + 1 - first_zone, 0)
-  var cells = List.filled(zones * steps * services.size + max_services, refused)
-  for index, service in services {
-    for rate in service.rates {
-      for step, cents in rate.prices {
-        position = (Int(rate.zone) - first_zone) * steps + step
-        cells[position * services.size + index] = (cents << day_bits) | rate.days
-      }
-    }
-  }
+  proved require every service in services { service.is_usable() }
+  claim result.card == card and result.services == services
 
   BaseTable {
     scale: Scale(card),
-    first_zone,
-    zones: u16(zones),
-    steps,
-    services: u8(services.size),
-    refusals: u32(cells.size - max_services),
-    cells,
-    rules,
-    ceilings,
+    grid: Grid(services),
+    rules: rules_for(services),
+    ceilings: ceilings_for(services),
+    card: proof_only(card),
+    services: proof_only(services),
   }
+}
+
+fn rules_for(services: [Service]) -> List<Rule> {
+  require services.size <= max_services
+  claim are_rules_for(result, services)
+
+  var list = List<Rule>()
+  for index, service in services {
+    invariant every shape: Shape {
+      every i in 0..max_services {
+        has_bit(refusers(list, shape), i) == (i < index and not shape.is_within(services[i].limits))
+      }
+    }
+
+    for at, limit in service.limits {
+      invariant every shape: Shape {
+        every i in 0..max_services {
+          has_bit(refusers(list, shape), i)
+            == ((i < index and not shape.is_within(services[i].limits))
+              or (i == index and not shape.is_within(service.limits[..at])))
+        }
+      }
+
+      spec before = list
+      list.push(Rule { limit: Bound(limit), bit: u32(1) << index })
+      prove list[..list.size - 1] == before
+      prove every i in 0..max_services { has_bit(list[before.size].bit, i) == (i == index) }
+    }
+  }
+
+  list
+}
+
+fn ceilings_for(services: [Service]) -> Ceilings<max_services> {
+  require services.size <= max_services
+  claim are_ceilings_for(result, services)
+
+  var ceilings = Ceilings<max_services>()
+  for index in 0..max_services {
+    invariant every k in 0..max_services {
+      every shape: Shape {
+        if fits_a_lane(shape) and shape.grams > 0 {
+          ceilings.admit(k, shape)
+            == (k >= index or (k < services.size and shape.is_within(services[k].limits)))
+        }
+      }
+    }
+
+    if index < services.size {
+      ceilings.add(index, services[index].limits)
+    } else {
+      ceilings.add(index, [:weight(0)])  // Every parcel is over this, since there's no service.
+    }
+  }
+
+  ceilings
 }
 
 // For each lane, the winning service's cell and its position in the table, and the position of the
 // price in its list. The last two mean nothing if the cell is `refused`.
 pub data Bases<n> { cell: [u32; n], service: [u32; n], step: [Step; n] }
 
+// The cell of this service's fare, or `refused` if it would refuse the parcel or deliver it late.
+pub spec fn BaseTable.offer(self, index: Int, shipment: Shipment) -> u32 {
+  opaque
+
+  if not 0 <= index < @services.size { return refused }
+  grids.cell_of(rules.fare(@card, @services[index], shipment))
+}
+
+// Whether this is the first of the lowest offers among the first `count` services.
+pub spec fn BaseTable.is_lowest(
+  self,
+  count: Int,
+  shipment: Shipment,
+  cell: u32,
+  service: Int,
+) -> Bool {
+  (cell == refused
+      or (0 <= service < count
+        and cell == @offer(service, shipment)
+        and cents_in(cell) <= max_cents))
+    and every i in 0..count {
+      other = cents_in(@offer(i, shipment))
+      if cell != refused and i < service { cents_in(cell) < other } else { cents_in(cell) <= other }
+    }
+}
+
+pub spec fn BaseTable.is_answered_by<n>(self, bases: Bases<n>, block: Block<n>) -> Bool {
+  every k in 0..n {
+    @is_lowest(@services.size, block.shipment(k), bases.cell[k], bases.service[k])
+      and bases.step[k]
+        == min(block.shape(k).steps(@card.weight_step, @card.divisor) - 1, max_prices)
+  }
+}
+
 pub inline fn BaseTable.cheapest<n>(self, block: Block<n>) -> Bases<n> {
   proved require block.is_measured()
+  claim @is_answered_by(result, block)
 
-  var step = [Step(0); n], start = [u32(0); n]
+  var step = [Step(0); n]
   for k in 0..n { step[k] = block.step_on(k, @scale) }
-  for k in 0..n { start[k] = @start_of(block.zone[k], step[k]) }
-
-  var ruled_out = [u32(0); n]
-  for rule in @rules {
-    for k in 0..n {
-      ruled_out[k] = with_bit_if(ruled_out[k], rule.bit, block.is_over(k, rule.limit))
-    }
-  }
-
-  // With fewer than `max_services`, a load runs on into the next step's cells, which are skipped.
-  cells = @cells[..]
-  var loaded = [[u32(0); max_services]; n]
-  for k in 0..n {
-    row = cells[Int(start[k])..Int(start[k]) + max_services]
-    for index in 0..max_services { loaded[k][index] = row[index] }
-  }
-
-  var by_service = [[u32(0); n]; max_services]
-  for index in 0..max_services {
-    for k in 0..n { by_service[index][k] = loaded[k][index] }
-  }
+  by_service = @grid.fetch(block.zone, step)
+  ruled_out = @ruled_out(block)
 
   var best = [refused; n], service = [u32(0); n]
   for index in 0..max_services {
-    if index >= @services { continue }
+    invariant every k in 0..n {
+      @is_lowest(min(index, @services.size), block.shipment(k), best[k], service[k])
+    }
+
+    if index >= @grid.services { continue }
     for k in 0..n {
+      invariant every j in 0..n {
+        @is_lowest(if j < k { index + 1 } else { index }, block.shipment(j), best[j], service[j])
+      }
+
       // The days are masked out of the comparison, so that a tie stays with the earlier service.
       cell = by_service[index][k]
       is_cheaper = (cell | day_mask) < (best[k] | day_mask)
       is_allowed = (ruled_out[k] & (u32(1) << index)) == 0
       wins = is_cheaper & is_allowed & (days_in(cell) <= block.deadline[k])
+      proof @offer_is_filtered(index, block.shipment(k), step[k])
+      prove is_cheaper == (cents_in(cell) < cents_in(best[k]))
+      prove is_allowed == not has_bit(ruled_out[k], index)
+      prove wins == (cents_in(@offer(index, block.shipment(k))) < cents_in(best[k]))
       best[k] = if wins { cell } else { best[k] }
       service[k] = if wins { u32(index) } else { service[k] }
+      prove @is_lowest(index + 1, block.shipment(k), best[k], service[k])
     }
   }
 
   Bases { cell: best, service, step }
 }
 
-// The position of the first service's cell.
-inline fn BaseTable.start_of(self, zone: u8, step: Step) -> u32 {
-  row = max(u32(zone), u32(@first_zone)) - u32(@first_zone)
-  position = (row * u32(@steps) + u32(step)) * u32(@services)
-  is_priced = (u32(zone) >= @first_zone) & (row < @zones) & (step < @steps)
-  if is_priced { position } else { @refusals }
+// For each lane, a bit for each service whose limits the parcel is over.
+inline fn BaseTable.ruled_out<n>(self, block: Block<n>) -> [u32; n] {
+  proved require block.is_measured()
+  claim every k in 0..n {
+    every i in 0..@services.size {
+      has_bit(result[k], i) == not block.shape(k).is_within(@services[i].limits)
+    }
+  }
+
+  var bits = [u32(0); n]
+  for at, rule in @rules {
+    invariant every k in 0..n { bits[k] == refusers(@rules[..at], block.shape(k)) }
+
+    prove @rules[..at + 1][..at] == @rules[..at]
+    for k in 0..n {
+      invariant every j in 0..k { bits[j] == refusers(@rules[..at + 1], block.shape(j)) }
+      invariant every j in k..n { bits[j] == refusers(@rules[..at], block.shape(j)) }
+
+      bits[k] = with_bit_if(bits[k], rule.bit, block.is_over(k, rule.limit))
+    }
+  }
+
+  bits
 }
 
 // Like `cheapest` for a single parcel, with a service in each lane.
 pub inline fn BaseTable.cheapest_alone(self, parcel: Block<1>) -> Bases<1> {
-  proved require parcel.is_measured()
+  proved require parcel.is_measured() and parcel.shape(0).grams > 0
+  claim @is_answered_by(result, parcel)
 
+  spec shipment = parcel.shipment(0)
   step = parcel.step_on(0, @scale)
-  start = Int(@start_of(parcel.zone[0], step))
-  row = @cells[start..start + max_services]
+  row = @grid.row(parcel.zone[0], step)
   excess = @ceilings.excess(parcel)
 
   // With the service's position in place of the days, the lowest is the first of the cheapest.
   var ranks = [refused; max_services]
   for k in 0..max_services {
+    invariant every j in 0..k { is_rank(ranks[j], j, row[j], @offer(j, shipment)) }
+
     is_allowed = (excess[k] == 0) & (days_in(row[k]) <= parcel.deadline[0])
+    proof if k < @services.size { @offer_is_filtered(k, shipment, step) }
+    prove is_allowed or @offer(k, shipment) == refused
+    prove if is_allowed { @offer(k, shipment) == row[k] }
+    prove ((row[k] & ~day_mask) | u32(k)) == cents_in(row[k]) * 256 + k
     ranks[k] = if is_allowed { (row[k] & ~day_mask) | u32(k) } else { refused }
   }
 
   var best = refused
-  for k in 0..max_services { best = min(best, ranks[k]) }
+  for k in 0..max_services {
+    invariant every j in 0..k { best <= ranks[j] }
+    invariant best == refused or (best % max_services < k and best == ranks[best % max_services])
+
+    best = min(best, ranks[k])
+  }
+
   service = best % max_services
   cell = row[service]
   Bases { cell: [if best == refused { refused } else { cell }], service: [service], step: [step] }

@@ -176,7 +176,7 @@ pub inline fn Reader.new<n>() -> Reader<n> { Reader {} }
 // The lookups are done a lane at a time, and a `simd fn` that had them would get no version for
 // AVX-512. So the vector work is in functions of its own.
 pub inline fn Reader.look_up(edit self, chart: Chart, edit block: Block<n>) -> u64 {
-  claim block.is_measured()
+  claim block.is_measured() and every k in 0..n { block.shipment(k) == (old block).shipment(k) }
 
   @begin(edit block)
   cells = chart.cells[..]
@@ -189,7 +189,7 @@ pub inline fn Reader.look_up(edit self, chart: Chart, edit block: Block<n>) -> u
 }
 
 simd fn Reader.begin(edit self, edit block: Block<n>) {
-  claim block.is_measured()
+  claim block.is_measured() and every k in 0..n { block.shipment(k) == (old block).shipment(k) }
 
   block.measure()
   for k in 0..n { (@cell[k], @best[k]) = (no_offer, no_offer) }

@@ -4,10 +4,10 @@
 pub module
 
 import masks
-import ./bases
 import ./batches { Answers }
 import ./cards
 import ./chart { Chart }
+import ./grids
 import ./listings { Listing, listings_of }
 import ./picks
 import ./winners { Tariff }
@@ -84,9 +84,9 @@ pub inline fn Quotes.for_parcel(self, index: Size) -> Quote? {
     service_index: listing.service_index,
     carrier: listing.carrier,
     service: listing.service,
-    days: bases.days_in(winner.cell),
+    days: grids.days_in(winner.cell),
     billed_grams: (Int(winner.step) + 1) * listing.weight_step,
-    base: bases.cents_in(winner.cell),
+    base: grids.cents_in(winner.cell),
     fuel: winner.fuel,
     total: winner.total,
     listing,

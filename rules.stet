@@ -1,6 +1,8 @@
 // What a right quote is, in exact numbers. Only claims use this file, and it's never compiled.
 
-import ./cards { Divisor, Grams, Limit, Margin, Parcel, RateCard, Service, Surcharge, ZoneRate }
+import ./cards {
+  Cents, Divisor, Grams, Limit, Margin, Parcel, RateCard, Service, Surcharge, ZoneRate,
+}
 
 // A parcel's weight, and its sides in order.
 pub spec data Shape { longest: Int, middle: Int, shortest: Int, grams: Int }
@@ -86,7 +88,7 @@ pub spec fn Shape.total(self, card: RateCard, base: Int) -> Int {
 }
 
 // A base price, and the days that the service takes.
-pub spec data Fare { cents: Int, days: Int }
+pub spec data Fare { cents: Cents, days: u8 }
 
 pub spec fn rate_for(service: Service, zone: u8) -> ZoneRate? {
   service.rates.first_where(rate => rate.zone == zone)

@@ -1,9 +1,10 @@
 // Prices a block of parcels in full on every card, and keeps each parcel's cheapest offer.
 
-import ./bases { BaseTable, Bases, max_services, refused }
+import ./bases { BaseTable, Bases }
 import ./blocks { Block, Step }
 import ./cards { Margin, Parcel, RateCard, are_usable }
 import ./fees { FeeTable }
+import ./grids { max_services, refused }
 import ./picks { Pick }
 
 const lanes = 32
@@ -100,12 +101,12 @@ pub inline fn price_alone(
   tariffs: [Tariff],
   edit overflow: List<Winner>,
 ) -> Pick {
-  proved require parcel.is_measured()
+  proved require parcel.is_measured() and parcel.shape(0).grams > 0
 
   var lowest: Int = no_total, best: Size = 0
   for index, tariff in tariffs {
     cell = tariff.bases.cheapest_alone(parcel).cell[0]
-    total = tariff.fees.total_alone(bases.cents_in(cell), parcel)
+    total = tariff.fees.total_alone(grids.cents_in(cell), parcel)
     wins = (cell != refused) & (total < lowest)
     lowest = if wins { total } else { lowest }
     best = if wins { index } else { best }
@@ -123,7 +124,7 @@ inline fn Winners.consider(edit self, tariff: Tariff, offers: Bases<n>, block: B
   proved require block.is_measured()
 
   var base = [u32(0); n]
-  for k in 0..n { base[k] = bases.cents_in(offers.cell[k]) }
+  for k in 0..n { base[k] = grids.cents_in(offers.cell[k]) }
   bills = tariff.fees.add_to(base, block)
 
   for k in 0..n {
@@ -143,7 +144,7 @@ inline fn Winners.consider(edit self, tariff: Tariff, offers: Bases<n>, block: B
 inline fn Winners.packed(self) -> [Pick; n] {
   var cell = [u32(0); n], packed = [Pick(0); n]
   for k in 0..n {
-    cell[k] = picks.cell_for(@total[k], @service[k], bases.days_in(@cell[k]))
+    cell[k] = picks.cell_for(@total[k], @service[k], grids.days_in(@cell[k]))
   }
 
   for k in 0..n {

@@ -1,0 +1,286 @@
+// The base prices of up to eight services, laid out so that one load fetches a parcel's.
+
+part proofs/grids
+
+import ./blocks { Step }
+import ./cards { Service, max_cents, max_prices }
+import ./rules { Fare }
+
+// A parcel's prices for this many services are fetched by one vector load.
+pub const max_services = 8
+
+// A cell has a price in its upper 24 bits and the days in its lower 8.
+const day_bits = 8
+pub const day_mask: u32 = 0xff
+pub const refused: u32 = 0xffff_ffff  // The cell with no price. It's dearer than every other.
+
+pub inline fn cents_in(cell: u32) -> u32 { cell >> day_bits }
+
+pub inline fn days_in(cell: u32) -> u32 { cell & day_mask }
+
+pub spec fn cell_of(fare: Fare?) -> u32 {
+  opaque
+
+  claim if fare is some(found) {
+    cents_in(result) == found.cents and days_in(result) == found.days and result != refused
+  } else {
+    result == refused
+  }
+
+  found = fare else return refused
+  u32((Int(found.cents) << day_bits) + found.days)
+}
+
+// Cells by zone, then by weight step and then by service. Those from `refusals` on stand for every
+// other zone and every heavier parcel.
+pub type Grid {
+  first_zone: u8,
+  zones: u16,
+  steps: u16,
+  pub readonly services: u8,
+  cells: List<u32>,
+  refusals: u32,
+}
+  claim @zones <= 256 and @services <= max_services
+  claim @refusals == @zones * @steps * @services and @cells.size == @refusals + max_services
+
+pub spec fn Grid.at(self, zone: u8, step: Step, index: Int) -> u32 {
+  opaque
+
+  @cells.get(@start_of(zone, step) + index) else refused
+}
+
+pub spec fn Grid.holds(self, services: [Service]) -> Bool {
+  opaque
+
+  (every service in services { service.is_usable() }) and every i, service in services {
+    every zone: u8 {
+      every step: Step {
+        @at(zone, step, i) == cell_of(rules.listed_fare(service, zone, step + 1))
+      }
+    }
+  }
+}
+
+pub fn Grid.new(services: [Service]) -> Grid {
+  require services.size <= max_services
+  proved require every service in services { service.is_usable() }
+  claim result.services == services.size and result.holds(services)
+
+  var grid = Grid.empty(services)
+  for index, service in services {
+    invariant grid.services == services.size and grid.has_room_for_all(services)
+    invariant every i in 0..services.size {
+      every zone: u8 {
+        every step: Step {
+          grid.at(zone, step, i)
+            == if i < index {
+              cell_of(rules.listed_fare(services[i], zone, step + 1))
+            } else {
+              refused
+            }
+        }
+      }
+    }
+
+    grid.add(index, service)
+  }
+
+  grid
+}
+
+// A grid with room for these services' prices, and none in it yet.
+fn Grid.empty(services: [Service]) -> Grid {
+  require services.size <= max_services
+  proved require every service in services { service.is_usable() }
+  claim result.services == services.size and result.has_room_for_all(services)
+  claim every zone: u8 {
+    every step: Step {
+      every i in 0..services.size { result.at(zone, step, i) == refused }
+    }
+  }
+
+  var first_zone: u8 = 255, last_zone: u8 = 0, steps: u16 = 0
+  for index, service in services {
+    invariant every i in 0..index {
+      every rate in services[i].rates {
+        first_zone <= rate.zone <= last_zone and rate.prices.size <= steps
+      }
+    }
+
+    for at, rate in service.rates {
+      invariant every i in 0..index {
+        every each in services[i].rates {
+          first_zone <= each.zone <= last_zone and each.prices.size <= steps
+        }
+      }
+
+      invariant every j in 0..at {
+        first_zone <= service.rates[j].zone <= last_zone and service.rates[j].prices.size <= steps
+      }
+
+      (first_zone, last_zone) = (min(first_zone, rate.zone), max(last_zone, rate.zone))
+      steps = max(steps, u16(rate.prices.size))
+    }
+  }
+
+  zones = max(Int(last_zone) + 1 - first_zone, 0)
+  refusals = zones * steps * services.size
+  Grid {
+    first_zone,
+    zones: u16(zones),
+    steps,
+    services: u8(services.size),
+    cells: List.filled(refusals + max_services, refused),
+    refusals: u32(refusals),
+  }
+}
+
+fn Grid.add(edit self, index: Size, service: Service) {
+  proved require index < @services and service.is_usable()
+  proved require every rate in service.rates {
+    @first_zone <= rate.zone < @first_zone + @zones and rate.prices.size <= @steps
+  }
+
+  proved require every zone: u8 {
+    every step: Step { @at(zone, step, index) == refused }
+  }
+
+  claim @is_laid_out_like(old self)
+  claim every zone: u8 {
+    every step: Step {
+      every i in 0..Int(@services) {
+        @at(zone, step, i)
+          == if i == index {
+            cell_of(rules.listed_fare(service, zone, step + 1))
+          } else {
+            (old self).at(zone, step, i)
+          }
+      }
+    }
+  }
+
+  for done, rate in service.rates {
+    invariant @is_laid_out_like(old self)
+    invariant every zone: u8 {
+      every step: Step {
+        every i in 0..Int(@services) {
+          is_done = i == index and any j in 0..done { service.rates[j].zone == zone }
+          @at(zone, step, i)
+            == if is_done {
+              cell_of(rules.listed_fare(service, zone, step + 1))
+            } else {
+              (old self).at(zone, step, i)
+            }
+        }
+      }
+    }
+
+    spec before = self
+    prove rules.rate_for(service, rate.zone) == rate
+    for at, cents in rate.prices {
+      invariant @is_laid_out_like(old self)
+      invariant every zone: u8 {
+        every step: Step {
+          every i in 0..Int(@services) {
+            is_done = i == index and zone == rate.zone and step < at
+            @at(zone, step, i)
+              == if is_done {
+                cell_of(rules.listed_fare(service, zone, step + 1))
+              } else {
+                before.at(zone, step, i)
+              }
+          }
+        }
+      }
+
+      cell = (cents << day_bits) | rate.days
+      prove cell == cell_of(Fare { cents, days: rate.days })
+      @set(rate.zone, Step(at), index, cell)
+    }
+  }
+}
+
+inline fn Grid.set(edit self, zone: u8, step: Step, index: Size, cell: u32) {
+  proved require @has_room_for(zone, step) and index < @services
+  claim @is_laid_out_like(old self)
+  claim every z: u8 {
+    every s: Step {
+      every i in 0..Int(@services) {
+        @at(z, s, i)
+          == if z == zone and s == step and i == index { cell } else { (old self).at(z, s, i) }
+      }
+    }
+  }
+
+  prove every z: u8 {
+    every s: Step {
+      every i in 0..Int(@services) {
+        if @start_of(z, s) + i == @start_of(zone, step) + index {
+          z == zone and s == step and i == index
+        }
+      }
+    }
+  } by {
+    @cells_are_apart(zone, step, index, z, s, i)
+  }
+
+  @cells[Int(@start_of(zone, step)) + index] = cell
+}
+
+// The position of the first service's cell.
+inline fn Grid.start_of(self, zone: u8, step: Step) -> u32 {
+  claim if @has_room_for(zone, step) {
+    result + @services <= @refusals
+  } else {
+    result == @refusals
+  }
+
+  row = max(u32(zone), u32(@first_zone)) - u32(@first_zone)
+  position = (row * u32(@steps) + u32(step)) * u32(@services)
+  is_priced = (u32(zone) >= @first_zone) & (row < @zones) & (step < @steps)
+  prove if is_priced { row * @steps + step + 1 <= @zones * @steps }
+  if is_priced { position } else { @refusals }
+}
+
+// A parcel's cell for each service. With fewer than `max_services`, this runs on into the next
+// step's cells, which have to be skipped.
+pub inline fn Grid.row(self, zone: u8, step: Step) -> [u32] {
+  claim result.size == max_services
+    and every i in 0..max_services { result[i] == @at(zone, step, i) }
+
+  start = Int(@start_of(zone, step))
+  @cells[start..start + max_services]
+}
+
+// Like `row` for each lane, but by service and then by lane.
+pub inline fn Grid.fetch<n>(self, zone: [u8; n], step: [Step; n]) -> [[u32; n]; max_services] {
+  claim every i in 0..max_services {
+    every k in 0..n { result[i][k] == @at(zone[k], step[k], i) }
+  }
+
+  var start = [u32(0); n]
+  for k in 0..n { start[k] = @start_of(zone[k], step[k]) }
+
+  cells = @cells[..]
+  var loaded = [[u32(0); max_services]; n]
+  for k in 0..n {
+    invariant every j in 0..k {
+      every i in 0..max_services { loaded[j][i] == @at(zone[j], step[j], i) }
+    }
+
+    row = cells[Int(start[k])..Int(start[k]) + max_services]
+    for index in 0..max_services { loaded[k][index] = row[index] }
+  }
+
+  var by_service = [[u32(0); n]; max_services]
+  for index in 0..max_services {
+    invariant every i in 0..index {
+      every k in 0..n { by_service[i][k] == loaded[k][i] }
+    }
+
+    for k in 0..n { by_service[index][k] = loaded[k][index] }
+  }
+
+  by_service
+}
