@@ -233,3 +233,11 @@ pub inline fn BaseTable.cheapest_alone(self, parcel: Block<1>) -> Bases<1> {
   cell = row[service]
   Bases { cell: [if best == refused { refused } else { cell }], service: [service], step: [step] }
 }
+
+pub proof fn BaseTable.offer_has_a_step(self, index: Int, shipment: Shipment) {
+  claim @offer(index, shipment) == refused
+    or shipment.shape.steps(@card.weight_step, @card.divisor) <= max_prices
+
+  unfold @offer(index, shipment)
+  unfold @grid.holds(@services)
+}

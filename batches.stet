@@ -6,7 +6,7 @@ import ./blocks { Block }
 import ./cards { Parcel }
 import ./chart { Chart, Reader }
 import ./picks { Pick }
-import ./winners { Queue, Tariff, Winner }
+import ./winners { Queue, Tariffs, Winner }
 
 // The chart is read for this many parcels at once.
 const lanes = 64
@@ -26,7 +26,7 @@ pub inline fn Answers.winner_for(self, index: Size) -> read Winner? {
   @overflow[index / part_size][position]
 }
 
-pub inline fn answer(chart: Chart, tariffs: [Tariff], parcels: [Parcel]) -> Answers {
+pub inline fn answer(chart: Chart, tariffs: Tariffs, parcels: [Parcel]) -> Answers {
   if parcels.size <= max_order {
     one_by_one(chart, tariffs, parcels)
   } else {
@@ -34,7 +34,7 @@ pub inline fn answer(chart: Chart, tariffs: [Tariff], parcels: [Parcel]) -> Answ
   }
 }
 
-simd fn one_by_one(chart: Chart, tariffs: [Tariff], parcels: [Parcel]) -> Answers {
+simd fn one_by_one(chart: Chart, tariffs: Tariffs, parcels: [Parcel]) -> Answers {
   var overflow = List<Winner>()
   chosen = parcels.map(parcel => {
     var block = Block<1> {}, reader = Reader<1>()
@@ -48,7 +48,7 @@ simd fn one_by_one(chart: Chart, tariffs: [Tariff], parcels: [Parcel]) -> Answer
   Answers { picks: chosen, overflow: if overflow.is_empty() { [] } else { [overflow] } }
 }
 
-fn by_parts(chart: Chart, tariffs: [Tariff], parcels: [Parcel]) -> Answers {
+fn by_parts(chart: Chart, tariffs: Tariffs, parcels: [Parcel]) -> Answers {
   var chosen = List.filled(parcels.size, Pick(0))
   var overflow = List.filled(parcels.size.ceil_div(part_size), List<Winner>())
   parallel.each_index(overflow.size, number => {
@@ -62,14 +62,14 @@ fn by_parts(chart: Chart, tariffs: [Tariff], parcels: [Parcel]) -> Answers {
 // Sets each parcel's pick, and returns the Winners that didn't fit.
 fn by_blocks(
   chart: Chart,
-  tariffs: [Tariff],
+  tariffs: Tariffs,
   parcels: [Parcel],
   edit chosen: [Pick],
 ) -> List<Winner> {
   require chosen.size == parcels.size
 
   var block = Block<lanes> {}, reader = Reader<lanes>()
-  var queue = Queue(), overflow = List<Winner>()
+  var queue = Queue(proof_only(parcels)), overflow = List<Winner>()
   for start in 0..parcels.size by lanes {
     group = parcels[start..].first_items(lanes)
     if group.size == lanes {

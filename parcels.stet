@@ -10,7 +10,7 @@ import ./chart { Chart }
 import ./grids
 import ./listings { Listing, listings_of }
 import ./picks
-import ./winners { Tariff }
+import ./winners { Tariffs }
 
 pub type Side = cards.Side
 pub type Grams = cards.Grams
@@ -28,7 +28,7 @@ pub type BadCard = cards.BadCard
 pub type Problem = cards.Problem
 
 // Rate cards that have been checked and laid out for speed. Make one, and use it for many batches.
-pub type Chooser { listings: List<Listing>, chart: Chart, tariffs: List<Tariff> }
+pub type Chooser { listings: List<Listing>, chart: Chart, tariffs: Tariffs }
 
 // Fails if a card can't be used. Services are "listed" card by card, in the order given here.
 pub fn Chooser.new(take rate_cards: List<RateCard>, margin: Margin = Margin {}) -> Chooser
@@ -37,7 +37,7 @@ pub fn Chooser.new(take rate_cards: List<RateCard>, margin: Margin = Margin {}) 
   Chooser {
     listings: listings_of(rate_cards),
     chart: Chart(rate_cards),
-    tariffs: winners.tariffs_of(rate_cards, margin),
+    tariffs: Tariffs(rate_cards, margin),
   }
 }
 

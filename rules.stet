@@ -163,3 +163,11 @@ pub spec fn Shape.lines(self, surcharges: [Surcharge], margin: Margin) -> [Line]
   line = Line { name: last.name, cents: last.cents, is_narrow: @narrowly_pays(last, margin) }
   if @pays(last) { earlier + [line] } else { earlier }
 }
+
+// A card's services share its surcharges and fuel, so their base prices decide which is cheapest.
+pub proof fn lower_base_wins(card: RateCard, shape: Shape, base: u32, other: u32) {
+  claim if base < other { shape.total(card, base) < shape.total(card, other) }
+
+  extra = shape.extra_cents(card.surcharges)
+  prove if base < other { (base + extra) * card.fuel <= (other + extra) * card.fuel }
+}

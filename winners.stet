@@ -1,31 +1,64 @@
 // Prices a block of parcels in full on every card, and keeps each parcel's cheapest offer.
 
+part proofs/winners
+
 import ./bases { BaseTable, Bases }
 import ./blocks { Block, Step }
-import ./cards { Margin, Parcel, RateCard, are_usable }
+import ./cards { Margin, Parcel, RateCard, Service, are_usable, max_prices }
 import ./fees { FeeTable }
 import ./grids { max_services, refused }
 import ./picks { Pick }
+import ./rules { Shape, Shipment }
+import ./terms { Offer, Terms }
 
 const lanes = 32
 
 // Some services of one card, ready to price with. Services are numbered from 0 across all of the
 // cards, and these are numbered from `first_service`.
-pub type Tariff { first_service: u32, bases: BaseTable, fees: FeeTable }
+type Tariff { first_service: u32, bases: BaseTable, fees: FeeTable }
 
-pub fn tariffs_of(cards: [RateCard], margin: Margin) -> List<Tariff> {
+// All of the services, in order.
+pub type Tariffs { list: List<Tariff>, pub readonly terms: ProofOnly<Terms> }
+  claim are_in_order(@list, @terms) and end_of(@list, @list.size) == @terms.entries.size
+
+pub fn Tariffs.new(cards: [RateCard], margin: Margin) -> Tariffs {
   proved require are_usable(cards)
+  claim result.terms == Terms { entries: terms.lineup(cards), margin }
+  claim result.terms.entries.size < 1 << 32
 
-  var tariffs = List<Tariff>(), count = 0
-  for card in cards {
-    for services in card.services.chunks(max_services) {
-      table = BaseTable(card, services)
-      tariffs.push(Tariff { first_service: u32(count), bases: table, fees: FeeTable(card, margin) })
-      count += services.size
+  spec all = Terms { entries: terms.lineup(cards), margin }
+  var list = List<Tariff>(), count: u32 = 0
+  for card_index, card in cards {
+    invariant are_in_order(list, all) and end_of(list, list.size) == count
+    invariant count == terms.first_number(cards, card_index)
+
+    for number in 0..card.services.size.ceil_div(max_services) {
+      invariant are_in_order(list, all) and end_of(list, list.size) == count
+      invariant count
+        == terms.first_number(cards, card_index) + min(number * max_services, card.services.size)
+
+      services = card.services.chunk_up_to(number, max_services)
+      tariff = Tariff {
+        first_service: count,
+        bases: BaseTable(card, services),
+        fees: FeeTable(card, margin),
+      }
+
+      prove every i in 0..services.size {
+        count + i < all.entries.size
+          and all.entries[count + i].card == card
+          and all.entries[count + i].service == services[i]
+      } by {
+        terms.find_entry(cards, card_index, number * max_services + i)
+      }
+
+      prove tariff.stands_for(all)
+      list.push(tariff)
+      count = u32.of(Int(count) + services.size) else panic("2^32 services would take over 4 TB")
     }
   }
 
-  tariffs
+  Tariffs { list, terms: proof_only(all) }
 }
 
 // A parcel's best offer, in a form that holds any. `cell` is one of a BaseTable's.
@@ -37,6 +70,53 @@ pub data Winner {
   narrow: u32,
   fuel: u32,
   total: u32,
+}
+
+pub spec fn Winner.offer(self) -> Offer {
+  Offer {
+    service: @service,
+    days: grids.days_in(@cell),
+    step: @step,
+    base: grids.cents_in(@cell),
+    charged: @charged,
+    narrow: @narrow,
+    fuel: @fuel,
+    total: @total,
+  }
+}
+
+// Whether a whole pick has this offer.
+pub spec fn is_packed(pick: Pick, offer: Offer) -> Bool {
+  cell = picks.cell_of(pick)
+  picks.service_in(cell) == offer.service
+    and picks.days_in(cell) == offer.days
+    and picks.total_in(cell) == offer.total
+    and picks.step_of(pick) == offer.step
+    and picks.charged_in(pick) == offer.charged
+    and picks.narrow_in(pick) == offer.narrow
+}
+
+// Whether the pick settles the parcel rightly, with no Winner.
+pub spec fn settles(pick: Pick, all: Terms, shipment: Shipment) -> Bool {
+  opaque
+
+  cell = picks.cell_of(pick)
+  if not picks.is_whole(cell) {
+    return picks.position_of(pick) is none and all.is_answer(none, shipment)
+  }
+
+  all.offer(picks.service_in(cell), shipment) is some(offer)
+    and is_packed(pick, offer)
+    and all.is_answer(offer, shipment)
+}
+
+// Whether the pick, or the Winner that it points to, has the right answer for the parcel.
+pub spec fn is_right(pick: Pick, overflow: [Winner], all: Terms, shipment: Shipment) -> Bool {
+  settles(pick, all, shipment)
+    or (not picks.is_whole(picks.cell_of(pick))
+      and picks.position_of(pick) is some(position)
+      and position < overflow.size
+      and all.is_answer(overflow[position].offer(), shipment))
 }
 
 const no_total: u32 = 0xffff_ffff  // Dearer than any offer.
@@ -53,81 +133,179 @@ type Winners<n> {
 }
 
 // Parcels that are waiting to be priced in full, and the places of their picks.
-pub type Queue { block: Block<lanes> = Block {}, places: [Size; lanes] = [0; lanes], size: Int = 0 }
-  where 0 <= size <= lanes
+pub type Queue {
+  block: Block<lanes> = Block {},
+  places: [Size; lanes] = [0; lanes],
+  pub readonly size: Int = 0,
+  pub readonly parcels: ProofOnly<List<Parcel>>,
+} where 0 <= size <= lanes
+  claim every k in 0..@size {
+    @places[k] < @parcels.size and @block.shipment(k) == rules.shipment_of(@parcels[@places[k]])
+  }
 
-pub fn Queue.new() -> Queue { Queue {} }
+pub fn Queue.new(parcels: ProofOnly<List<Parcel>>) -> Queue {
+  claim result.size == 0 and result.parcels == parcels
+
+  Queue { parcels }
+}
+
+pub spec fn Queue.has(self, place: Int) -> Bool {
+  any k in 0..@size { @places[k] == place }
+}
 
 pub inline fn Queue.is_full(self) -> Bool { @size == lanes }
 
 pub inline fn Queue.push(edit self, parcel: Parcel, place: Size) {
   require @size < lanes
+  proved require place < @parcels.size and parcel == @parcels[place]
+  claim @has(place) and every i in 0..@parcels.size {
+    if (old self).has(i) { @has(i) }
+  }
+
+  claim @size == old @size + 1 and @parcels == old @parcels
 
   @block.load(@size, parcel)
   @places[@size] = place
   @size += 1
+  prove @places[@size - 1] == place
 }
 
 // Empties the queue, and sets each parcel's pick. An offer that doesn't fit goes in `overflow`.
 pub simd fn Queue.price(
   edit self,
-  tariffs: [Tariff],
+  tariffs: Tariffs,
   edit chosen: [Pick],
   edit overflow: List<Winner>,
 ) {
+  spec all = tariffs.terms
+  proved require chosen.size == @parcels.size
+  claim @size == 0 and @parcels == old @parcels and chosen.size == old chosen.size
+  claim every i, parcel in @parcels {
+    if (old self).has(i) or is_right(old chosen[i], old overflow, all, rules.shipment_of(parcel)) {
+      is_right(chosen[i], overflow, all, rules.shipment_of(parcel))
+    }
+  }
+
   if @size == 0 { return }
 
   @block.measure()
   var winners = Winners<lanes> {}
-  for tariff in tariffs {
-    winners.consider(tariff, tariff.bases.cheapest(@block), @block)
+  for index, tariff in tariffs.list {
+    invariant every k in 0..lanes {
+      all.is_best(winners.best(k), end_of(tariffs.list, index), @block.shipment(k))
+    }
+
+    offers = tariff.bases.cheapest(@block)
+    spec before = winners
+    winners.consider(tariff, offers, @block)
+    prove every k in 0..lanes {
+      all.is_best(winners.best(k), tariff.end(), @block.shipment(k))
+    } by {
+      tariff.extends_best(
+        all,
+        @block.shipment(k),
+        before.best(k),
+        offers.cell[k],
+        offers.service[k],
+        offers.step[k],
+      )
+    }
   }
 
   packed = winners.packed()
   for k in 0..@size {
-    chosen[@places[k]] = if packed[k] == picks.unknown {
-      winners.set_aside(k, edit overflow)
-    } else {
-      packed[k]
+    invariant chosen.size == old chosen.size
+    invariant every j in 0..k {
+      is_right(chosen[@places[j]], overflow, all, rules.shipment_of(@parcels[@places[j]]))
     }
+
+    invariant every i, parcel in @parcels {
+      if is_right(old chosen[i], old overflow, all, rules.shipment_of(parcel)) {
+        is_right(chosen[i], overflow, all, rules.shipment_of(parcel))
+      }
+    }
+
+    pick = winners.pick(k, packed[k], edit overflow, tariffs.terms, proof_only(@block.shipment(k)))
+    chosen[@places[k]] = pick
   }
 
   @size = 0
 }
 
 // Like `Queue.price`, for a single parcel that has been measured. It only itemizes the cheapest.
-pub inline fn price_alone(
-  parcel: Block<1>,
-  tariffs: [Tariff],
-  edit overflow: List<Winner>,
-) -> Pick {
+pub inline fn price_alone(parcel: Block<1>, tariffs: Tariffs, edit overflow: List<Winner>) -> Pick {
+  spec all = tariffs.terms
+  spec shipment = parcel.shipment(0)
   proved require parcel.is_measured() and parcel.shape(0).grams > 0
+  claim is_right(result, overflow, all, shipment) and (old overflow).is_prefix_of(overflow)
 
   var lowest: Int = no_total, best: Size = 0
-  for index, tariff in tariffs {
-    cell = tariff.bases.cheapest_alone(parcel).cell[0]
+  spec var leader: Offer? = none
+  for index, tariff in tariffs.list {
+    invariant all.is_best(leader, end_of(tariffs.list, index), shipment)
+    invariant lowest == (leader?.total else no_total) and (leader is none or lowest < no_total)
+    invariant if leader is some(offer) {
+      best < index and tariffs.list[best].leads_with(offer, shipment)
+    }
+
+    offers = tariff.bases.cheapest_alone(parcel)
+    cell = offers.cell[0]
     total = tariff.fees.total_alone(grids.cents_in(cell), parcel)
     wins = (cell != refused) & (total < lowest)
     lowest = if wins { total } else { lowest }
     best = if wins { index } else { best }
+    proof tariff.extends_best(all, shipment, leader, cell, offers.service[0], offers.step[0])
+    spec leader = tariff.better(leader, shipment.shape, cell, offers.service[0], offers.step[0])
+    proof if wins {
+      tariff.leads(shipment, cell, offers.service[0], offers.step[0])
+    }
   }
 
   if lowest == no_total { return picks.no_offer }
 
+  tariff = tariffs.list[best]
+  offers = tariff.bases.cheapest_alone(parcel)
   var winners = Winners<1> {}
-  winners.consider(tariffs[best], tariffs[best].bases.cheapest_alone(parcel), parcel)
-  pick = winners.packed()[0]
-  if pick == picks.unknown { winners.set_aside(0, edit overflow) } else { pick }
+  winners.consider(tariff, offers, parcel)
+  prove winners.best(0) == leader by {
+    if leader is some(offer) { unfold tariff.leads_with(offer, shipment) }
+  }
+
+  winners.pick(0, winners.packed()[0], edit overflow, tariffs.terms, proof_only(shipment))
 }
 
 inline fn Winners.consider(edit self, tariff: Tariff, offers: Bases<n>, block: Block<n>) {
-  proved require block.is_measured()
+  proved require block.is_measured() and tariff.end() <= 1 << 32
+  proved require every k in 0..n {
+    offers.cell[k] == refused or offers.service[k] < tariff.bases.services.size
+  }
+
+  claim every k in 0..n {
+    @best(k) == tariff.better(
+      (old self).best(k),
+      block.shape(k),
+      offers.cell[k],
+      offers.service[k],
+      offers.step[k],
+    )
+  }
 
   var base = [u32(0); n]
   for k in 0..n { base[k] = grids.cents_in(offers.cell[k]) }
   bills = tariff.fees.add_to(base, block)
 
   for k in 0..n {
+    invariant every j in k..n { @lane(j) == (old self).lane(j) }
+    invariant every j in 0..k {
+      @best(j) == tariff.better(
+        (old self).best(j),
+        block.shape(j),
+        offers.cell[j],
+        offers.service[j],
+        offers.step[j],
+      )
+    }
+
     // A tie stays with the earlier tariff.
     wins = (offers.cell[k] != refused) & (bills.total[k] < @total[k])
     @service[k] = if wins { tariff.first_service + offers.service[k] } else { @service[k] }
@@ -142,12 +320,16 @@ inline fn Winners.consider(edit self, tariff: Tariff, offers: Bases<n>, block: B
 
 // Each lane's pick, which is `unknown` if the offer doesn't fit in one.
 inline fn Winners.packed(self) -> [Pick; n] {
+  claim every k in 0..n { is_pick_for(result[k], @lane(k)) }
+
   var cell = [u32(0); n], packed = [Pick(0); n]
   for k in 0..n {
     cell[k] = picks.cell_for(@total[k], @service[k], grids.days_in(@cell[k]))
   }
 
   for k in 0..n {
+    invariant every j in 0..k { is_pick_for(packed[j], @lane(j)) }
+
     pick = picks.priced(cell[k], @step[k], @charged[k], @narrow[k])
     packed[k] = if @total[k] == no_total { picks.no_offer } else { pick }
   }
@@ -155,9 +337,29 @@ inline fn Winners.packed(self) -> [Pick; n] {
   packed
 }
 
-// Adds the lane's offer to `overflow`, and returns a pick that points to it.
-inline fn Winners.set_aside(self, k: Size, edit overflow: List<Winner>) -> Pick {
-  overflow.push(Winner {
+// The lane's packed pick. If that's `unknown`, this adds the offer to `overflow`, and returns a
+// pick that points to it.
+inline fn Winners.pick(
+  self,
+  k: Size,
+  packed: Pick,
+  edit overflow: List<Winner>,
+  all: ProofOnly<Terms>,
+  shipment: ProofOnly<Shipment>,
+) -> Pick {
+  proved require k < n and is_pick_for(packed, @lane(k)) and all.is_answer(@best(k), shipment)
+  claim is_right(result, overflow, all, shipment) and (old overflow).is_prefix_of(overflow)
+
+  proof if packed != picks.unknown { packed_pick_settles(packed, @lane(k), all, shipment) }
+  if packed != picks.unknown { return packed }
+  overflow.push(@lane(k))
+  picks.pointing_to(overflow.size - 1)
+}
+
+inline fn Winners.lane(self, k: Size) -> Winner {
+  proved require k < n
+
+  Winner {
     service: @service[k],
     cell: @cell[k],
     step: @step[k],
@@ -165,7 +367,5 @@ inline fn Winners.set_aside(self, k: Size, edit overflow: List<Winner>) -> Pick 
     narrow: @narrow[k],
     fuel: @fuel[k],
     total: @total[k],
-  })
-
-  picks.pointing_to(overflow.size - 1)
+  }
 }

@@ -1,0 +1,164 @@
+// Why the best offer from each tariff in turn leads to the best of all.
+
+part of winners
+
+spec fn Tariff.end(self) -> Int { @first_service + @bases.services.size }
+
+// The number of services in the first `count` tariffs.
+spec fn end_of(list: [Tariff], count: Int) -> Int {
+  require 0 <= count <= list.size
+
+  if count == 0 { 0 } else { list[count - 1].end() }
+}
+
+spec fn Tariff.stands_for(self, all: Terms) -> Bool {
+  opaque
+
+  @end() <= all.entries.size
+    and @fees.card == @bases.card
+    and @fees.margin == all.margin
+    and every i, service in @bases.services {
+      all.entries[@first_service + i].card == @bases.card
+        and all.entries[@first_service + i].service == service
+    }
+}
+
+spec fn are_in_order(list: [Tariff], all: Terms) -> Bool {
+  every i, tariff in list {
+    tariff.first_service == end_of(list, i) and tariff.end() <= 1 << 32 and tariff.stands_for(all)
+  }
+}
+
+spec fn Winner.best(self) -> Offer? {
+  if @total == no_total { none } else { @offer() }
+}
+
+spec fn Winners.best(self, k: Size) -> Offer? {
+  require k < n
+
+  @lane(k).best()
+}
+
+spec fn Tariff.offer(self, shape: Shape, cell: u32, index: Int, step: Int) -> Offer {
+  (card, base) = (@fees.card, grids.cents_in(cell))
+  Offer {
+    service: @first_service + index,
+    days: grids.days_in(cell),
+    step,
+    base,
+    charged: fees.charged_bits(card, shape),
+    narrow: fees.narrow_bits(card, @fees.margin, shape),
+    fuel: rules.fuel_on(base + shape.extra_cents(card.surcharges), card.fuel),
+    total: shape.total(card, base),
+  }
+}
+
+// This tariff's offer if that's cheaper than the best so far.
+spec fn Tariff.better(
+  self,
+  best: Offer?,
+  shape: Shape,
+  cell: u32,
+  index: Int,
+  step: Int,
+) -> Offer? {
+  offer = @offer(shape, cell, index, step)
+  is_cheaper = if best is some(other) { offer.total < other.total } else { true }
+  if cell != refused and is_cheaper { offer } else { best }
+}
+
+spec fn Tariff.step_for(self, shape: Shape) -> Int {
+  min(shape.steps(@bases.card.weight_step, @bases.card.divisor) - 1, max_prices)
+}
+
+// Whether this is the offer that any search of the tariff finds.
+spec fn Tariff.leads_with(self, offer: Offer, shipment: Shipment) -> Bool {
+  opaque
+
+  every cell: u32 {
+    every index: u32 {
+      if @bases.is_lowest(@bases.services.size, shipment, cell, index) {
+        cell != refused and offer == @offer(shipment.shape, cell, index, @step_for(shipment.shape))
+      }
+    }
+  }
+}
+
+proof fn Tariff.leads(self, shipment: Shipment, cell: u32, index: u32, step: Int) {
+  require @bases.is_lowest(@bases.services.size, shipment, cell, index), cell != refused
+  require step == @step_for(shipment.shape)
+  claim @leads_with(@offer(shipment.shape, cell, index, step), shipment)
+
+  unfold @leads_with(@offer(shipment.shape, cell, index, step), shipment)
+}
+
+// A table's cell stands for the same service's offer in the terms.
+proof fn Tariff.offer_is_listed(self, all: Terms, shipment: Shipment, index: Int) {
+  require @stands_for(all), 0 <= index < @bases.services.size
+
+  spec cell = @bases.offer(index, shipment)
+  claim if cell == refused {
+    all.offer(@first_service + index, shipment) is none
+  } else {
+    all.offer(@first_service + index, shipment)
+        == @offer(shipment.shape, cell, index, @step_for(shipment.shape))
+      and grids.cents_in(cell) <= cards.max_cents
+  }
+
+  unfold @stands_for(all)
+  unfold all.offer(@first_service + index, shipment)
+  unfold @bases.offer(index, shipment)
+  @bases.offer_has_a_step(index, shipment)
+}
+
+proof fn Tariff.extends_best(
+  self,
+  all: Terms,
+  shipment: Shipment,
+  best: Offer?,
+  cell: u32,
+  index: u32,
+  step: Int,
+) {
+  require @stands_for(all), all.is_best(best, @first_service, shipment)
+  require @bases.is_lowest(@bases.services.size, shipment, cell, index),
+    step == @step_for(shipment.shape)
+  claim all.is_best(@better(best, shipment.shape, cell, index, step), @end(), shipment)
+
+  total = shipment.shape.total(@fees.card, grids.cents_in(cell))
+  prove every number in Int(@first_service)..@end() {
+    if all.offer(number, shipment) is some(other) {
+      cell != refused
+        and if number < @first_service + index { total < other.total } else { total <= other.total }
+    }
+  } by {
+    @offer_is_listed(all, shipment, number - @first_service)
+    rules.lower_base_wins(
+      @fees.card,
+      shipment.shape,
+      grids.cents_in(cell),
+      grids.cents_in(@bases.offer(number - @first_service, shipment)),
+    )
+  }
+
+  if cell != refused { @offer_is_listed(all, shipment, index) }
+  unfold all.is_best(best, @first_service, shipment)
+  unfold all.is_best(@better(best, shipment.shape, cell, index, step), @end(), shipment)
+}
+
+spec fn is_pick_for(pick: Pick, winner: Winner) -> Bool {
+  if winner.total == no_total { return pick == picks.no_offer }
+  pick == picks.unknown
+    or (picks.is_whole(picks.cell_of(pick))
+      and winner.charged <= 0xff
+      and is_packed(pick, Offer { ..winner.offer(), narrow: winner.narrow & 0xff }))
+}
+
+proof fn packed_pick_settles(pick: Pick, winner: Winner, all: Terms, shipment: Shipment) {
+  require is_pick_for(pick, winner), pick != picks.unknown, all.is_answer(winner.best(), shipment)
+  claim settles(pick, all, shipment)
+
+  unfold settles(pick, all, shipment)
+  unfold all.is_best(winner.best(), all.entries.size, shipment)
+  unfold all.offer(winner.service, shipment)
+}

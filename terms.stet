@@ -1,0 +1,181 @@
+// The rules again, with the services numbered from 0 across all of the cards, as the tables and the
+// picks have them. Only claims use this file.
+
+import ./cards { Margin, RateCard, Service }
+import ./fees
+import ./rules { Shipment }
+
+pub spec data Entry { card_index: Int, service_index: Int, card: RateCard, service: Service }
+
+// The number of a card's first service.
+pub spec fn first_number(cards: [RateCard], card: Int) -> Int {
+  require 0 <= card <= cards.size
+  claim result >= 0
+  claim every earlier in 0..card {
+    first_number(cards, earlier) + cards[earlier].services.size <= result
+  }
+
+  if card == 0 {
+    0
+  } else {
+    first_number(cards, card - 1) + cards[card - 1].services.size
+  }
+}
+
+spec fn entry_at(cards: [RateCard], card: Int, service: Int) -> Entry {
+  require 0 <= card < cards.size, 0 <= service < cards[card].services.size
+
+  Entry {
+    card_index: card,
+    service_index: service,
+    card: cards[card],
+    service: cards[card].services[service],
+  }
+}
+
+// The services of the first `count` cards.
+spec fn entries_of(cards: [RateCard], count: Int) -> [Entry] {
+  require 0 <= count <= cards.size
+  claim result.size == first_number(cards, count)
+  claim every number, entry in result {
+    0 <= entry.card_index < count
+      and 0 <= entry.service_index < cards[entry.card_index].services.size
+      and number == first_number(cards, entry.card_index) + entry.service_index
+      and entry == entry_at(cards, entry.card_index, entry.service_index)
+  }
+
+  claim every c in 0..count {
+    every s in 0..cards[c].services.size {
+      result[first_number(cards, c) + s] == entry_at(cards, c, s)
+    }
+  }
+
+  if count == 0 { return [] }
+  entries_of(cards, count - 1)
+    + range_list(0, cards[count - 1].services.size).map(s => entry_at(cards, count - 1, s))
+}
+
+// Every service, by its number.
+pub spec fn lineup(cards: [RateCard]) -> [Entry] {
+  opaque
+
+  claim result.size == first_number(cards, cards.size)
+
+  entries_of(cards, cards.size)
+}
+
+pub proof fn find_entry(cards: [RateCard], card: Int, service: Int) {
+  require 0 <= card < cards.size, 0 <= service < cards[card].services.size
+
+  spec number = first_number(cards, card) + service
+  claim number < lineup(cards).size
+  claim lineup(cards)[number] == Entry {
+    card_index: card,
+    service_index: service,
+    card: cards[card],
+    service: cards[card].services[service],
+  }
+
+  unfold lineup(cards)
+}
+
+pub proof fn place_entry(cards: [RateCard], number: Int) {
+  require 0 <= number < lineup(cards).size
+
+  spec entry = lineup(cards)[number]
+  claim 0 <= entry.card_index < cards.size and entry.card == cards[entry.card_index]
+  claim 0 <= entry.service_index < entry.card.services.size
+    and entry.service == entry.card.services[entry.service_index]
+  claim number == first_number(cards, entry.card_index) + entry.service_index
+
+  unfold lineup(cards)
+}
+
+// What a Chooser was made from.
+pub spec data Terms { entries: List<Entry>, margin: Margin }
+
+// A service's offer. `step` is one less than the number of weight steps.
+pub spec data Offer {
+  service: Int,
+  days: Int,
+  step: Int,
+  base: Int,
+  charged: u32,
+  narrow: u32,
+  fuel: Int,
+  total: Int,
+}
+
+pub spec fn Terms.offer(self, service: Int, shipment: Shipment) -> Offer? {
+  opaque
+
+  claim if result is some(offer) { offer.service == service and 0 <= service < @entries.size }
+
+  entry = try @entries.get(service)
+  fare = try rules.fare(entry.card, entry.service, shipment)
+  (card, shape) = (entry.card, shipment.shape)
+  Offer {
+    service,
+    days: fare.days,
+    step: shape.steps(card.weight_step, card.divisor) - 1,
+    base: fare.cents,
+    charged: fees.charged_bits(card, shape),
+    narrow: fees.narrow_bits(card, @margin, shape),
+    fuel: rules.fuel_on(fare.cents + shape.extra_cents(card.surcharges), card.fuel),
+    total: shape.total(card, fare.cents),
+  }
+}
+
+// Whether this is the first of the cheapest offers from the first `count` services, or is none
+// because they make none.
+pub spec fn Terms.is_best(self, best: Offer?, count: Int, shipment: Shipment) -> Bool {
+  opaque
+
+  chosen = best else return every number in 0..count { @offer(number, shipment) is none }
+  chosen.service < count
+    and @offer(chosen.service, shipment) == chosen
+    and every number in 0..count {
+      if @offer(number, shipment) is some(other) {
+        if number < chosen.service {
+          chosen.total < other.total
+        } else {
+          chosen.total <= other.total
+        }
+      }
+    }
+}
+
+pub spec fn Terms.is_answer(self, best: Offer?, shipment: Shipment) -> Bool {
+  @is_best(best, @entries.size, shipment)
+}
+
+// The best by number is the best by card and service.
+pub proof fn answer_keeps_rules(cards: [RateCard], terms: Terms, best: Offer?, shipment: Shipment) {
+  require terms.entries == lineup(cards), terms.is_answer(best, shipment)
+  claim if best is some(offer) {
+    0 <= offer.service < terms.entries.size
+      and rules.is_best(
+        cards,
+        terms.entries[offer.service].card_index,
+        terms.entries[offer.service].service_index,
+        shipment,
+      )
+  } else {
+    rules.nobody_delivers(cards, shipment)
+  }
+
+  unfold terms.is_best(best, terms.entries.size, shipment)
+  prove every c in 0..cards.size {
+    every s in 0..cards[c].services.size {
+      first_number(cards, c) + s < terms.entries.size
+        and rules.price_at(cards, c, s, shipment)?.total
+          == terms.offer(first_number(cards, c) + s, shipment)?.total
+    }
+  } by {
+    find_entry(cards, c, s)
+    unfold terms.offer(first_number(cards, c) + s, shipment)
+    unfold rules.price(cards[c], cards[c].services[s], shipment)
+  }
+
+  if best is some(offer) { place_entry(cards, offer.service) }
+}
