@@ -6,10 +6,15 @@
 // the chart has no offer, there is none. That settles most parcels, and the rest are priced in
 // full.
 
-import ./blocks { Block, Ceilings, Scale, Step }
+part proofs/chart
+
+import ./blocks { Block, Ceilings, Scale, Step, fits_a_lane }
 import ./cards { Divisor, Grams, RateCard }
 import ./fees
 import ./picks { Pick, no_offer }
+import ./rules { Shape, Shipment }
+import ./terms { Entry, Terms }
+import ./winners
 
 // The chart leaves out the heaviest steps to stay within this many cells, which are 4 MB.
 const max_cells = 1 << 20
@@ -156,6 +161,52 @@ pub inline fn Chart.row_start(self, zone: u8, deadline: u8) -> Position {
   @row_starts[@zone_slots[zone]][deadline]
 }
 
+// Whether every lookup is within the chart, and finds a row that's right for these services.
+pub spec fn Chart.is_for(self, entries: [Entry]) -> Bool {
+  opaque
+
+  are_ceilings_for(@ceilings, entries, entries.size) and every zone: u8 {
+    @zone_slots[zone] < @row_starts.size and every deadline: u8 {
+      is_right_row(
+        @cells,
+        @row_starts[@zone_slots[zone]][deadline],
+        @sections,
+        entries,
+        zone,
+        deadline,
+      )
+    }
+  }
+}
+
+// Whether the pick is the lowest cell for this shape in the row, and there's no doubt about it.
+pub spec fn Chart.is_settled(self, row: Position, shape: Shape, pick: Pick) -> Bool {
+  found_in(pick) == lowest_in(@cells, row, @sections, shape)
+    and is_charted(pick)
+    and @is_final(picks.cell_of(pick), shape)
+}
+
+// The argument at the top of this file.
+pub proof fn Chart.settles_rightly(self, all: Terms, shipment: Shipment, pick: Pick) {
+  require @is_for(all.entries), fits_a_lane(shipment.shape)
+  require @is_settled(@row_start(shipment.zone, shipment.deadline), shipment.shape, pick)
+  claim winners.settles(pick, all, shipment)
+
+  unfold @is_for(all.entries)
+  row = @row_start(shipment.zone, shipment.deadline)
+  cell = picks.cell_of(pick)
+  prove every number in 0..all.entries.size {
+    if all.offer(number, shipment) is some(other) {
+      other.total >= 0 and cell <= picks.highest_cell(other.total, number)
+    }
+  } by {
+    lowest_is_a_bound(@cells, row, @sections, all, shipment, number)
+  }
+
+  if cell != no_offer { @lowest_is_an_offer(row, all, shipment, pick) }
+  bound_offer_is_best(all, shipment, pick)
+}
+
 // Reads the chart for a block of parcels. One can be used for many blocks.
 pub type Reader<n> {
   pub rows: [Position; n] = [0; n],  // Each lane's `row_start`.
@@ -168,7 +219,11 @@ pub type Reader<n> {
   best_step: [Step; n] = [0; n],
 }
 
-pub inline fn Reader.new<n>() -> Reader<n> { Reader {} }
+pub inline fn Reader.new<n>() -> Reader<n> {
+  claim every k in 0..n { result.rows[k] == 0 }
+
+  Reader {}
+}
 
 // Measures the block and sets `picks`. Bit k of the result is set if lane k is unsettled, and has
 // to be priced in full.
@@ -177,12 +232,29 @@ pub inline fn Reader.new<n>() -> Reader<n> { Reader {} }
 // AVX-512. So the vector work is in functions of its own.
 pub inline fn Reader.look_up(edit self, chart: Chart, edit block: Block<n>) -> u64 {
   claim block.is_measured() and every k in 0..n { block.shipment(k) == (old block).shipment(k) }
+  claim @rows == old @rows
+  claim every k in 0..n {
+    has_bit(result, k) or chart.is_settled(@rows[k], block.shape(k), @picks[k])
+  }
 
   @begin(edit block)
   cells = chart.cells[..]
-  for section in chart.sections {
+  for index, section in chart.sections {
+    invariant @rows == old @rows
+    invariant every k in 0..n {
+      @lowest(k) == lowest_in(chart.cells, @rows[k], chart.sections[..index], block.shape(k))
+    }
+
     @turn_to(section, block)
-    for k in 0..n { @cell[k] = cells[@position[k]] }
+    for k in 0..n {
+      invariant every j in 0..k { @cell[j] == cells[@position[j]] }
+
+      @cell[k] = cells[@position[k]]
+    }
+
+    prove every k in 0..n {
+      @cell[k] == section.cell_in(chart.cells, @rows[k], block.shape(k))
+    }
   }
 
   @finish(chart, block)
@@ -190,6 +262,7 @@ pub inline fn Reader.look_up(edit self, chart: Chart, edit block: Block<n>) -> u
 
 simd fn Reader.begin(edit self, edit block: Block<n>) {
   claim block.is_measured() and every k in 0..n { block.shipment(k) == (old block).shipment(k) }
+  claim every k in 0..n { @lowest(k) is none }
 
   block.measure()
   for k in 0..n { (@cell[k], @best[k]) = (no_offer, no_offer) }
@@ -197,6 +270,11 @@ simd fn Reader.begin(edit self, edit block: Block<n>) {
 
 simd fn Reader.turn_to(edit self, section: Section, block: Block<n>) {
   proved require block.is_measured()
+  claim every k in 0..n {
+    found(@best[k], @best_step[k]) == (old self).lowest(k)
+      and @step[k] == section.step_for(block.shape(k))
+      and @position[k] == @rows[k] + section.start + @step[k]
+  }
 
   var step = [Step(0); n]
   for k in 0..n {
@@ -209,19 +287,47 @@ simd fn Reader.turn_to(edit self, section: Section, block: Block<n>) {
 }
 
 inline fn Reader.keep_lowest(edit self) {
+  claim every k in 0..n { found(@best[k], @best_step[k]) == (old self).lowest(k) }
+
   for k in 0..n {
+    invariant every j in 0..k { found(@best[j], @best_step[j]) == (old self).lowest(j) }
+    invariant every j in k..n {
+      @best[j] == old @best[j] and @best_step[j] == old @best_step[j]
+    }
+
     @best_step[k] = if @cell[k] < @best[k] { @step[k] } else { @best_step[k] }
     @best[k] = min(@best[k], @cell[k])
   }
 }
 
 simd fn Reader.finish(edit self, chart: Chart, block: Block<n>) -> u64 {
+  proved require block.is_measured()
+  claim every k in 0..n {
+    found_in(@picks[k]) == (old self).lowest(k) and is_charted(@picks[k])
+  }
+
+  claim every k in 0..n {
+    has_bit(result, k) or chart.is_final(picks.cell_of(@picks[k]), block.shape(k))
+  }
+
   @keep_lowest()
-  for k in 0..n { @picks[k] = picks.charted(@best[k], @best_step[k]) }
+  for k in 0..n {
+    invariant every j in 0..k {
+      picks.cell_of(@picks[j]) == @best[j]
+        and picks.step_of(@picks[j]) == @best_step[j]
+        and is_charted(@picks[j])
+    }
+
+    @picks[k] = picks.charted(@best[k], @best_step[k])
+  }
 
   var doubt = [u32(0); n]
   for k in 0..n { doubt[k] = u32(not picks.is_whole(@best[k])) }
   for measure in 0..6 {
+    invariant every k in 0..n {
+      doubt[k] != 0 or chart.is_under(@best[k], block.shape(k), measure)
+    }
+
     ceilings = chart.ceilings.most[measure]
     var ceiling = [u32(0); n]
     for k in 0..n {
@@ -229,16 +335,27 @@ simd fn Reader.finish(edit self, chart: Chart, block: Block<n>) -> u64 {
     }
 
     for k in 0..n {
+      invariant every j in 0..n {
+        doubt[j] != 0
+          or chart.is_under(@best[j], block.shape(j), if j < k { measure + 1 } else { measure })
+      }
+
+      prove block.measures[measure][k] == blocks.size_by(measure, block.shape(k))
       doubt[k] = if block.measures[measure][k] > ceiling[k] { 1 } else { doubt[k] }
     }
   }
 
   var unsettled: u64 = 0
   for k in 0..n {
+    invariant every j in 0..n { doubt[j] != 0 or chart.is_final(@best[j], block.shape(j)) }
+
     doubt[k] = if @best[k] == no_offer { 0 } else { doubt[k] }
   }
 
   for k in 0..n {
+    invariant every j in 0..k { doubt[j] == 0 or has_bit(unsettled, j) }
+
+    proof set_bit_if(unsettled, k, doubt[k] != 0)
     unsettled |= if doubt[k] != 0 { u64(1) << k } else { 0 }
   }
 

@@ -100,6 +100,13 @@ pub spec fn narrow_bits(card: RateCard, margin: Margin, shape: Shape) -> u32 {
   charged_bits(card, shape) & ~bits_past(shape, card.surcharges, card.surcharges.size, margin)
 }
 
+pub proof fn nothing_is_charged(card: RateCard, shape: Shape) {
+  require every surcharge in card.surcharges { not shape.pays(surcharge) }
+  claim charged_bits(card, shape) == 0 and shape.extra_cents(card.surcharges) == 0
+
+  prove every i in 0..max_surcharges { not has_bit(charged_bits(card, shape), i) }
+}
+
 // In `charged` and `narrow`, bit n stands for the card's surcharge n.
 pub data Bills<n> { charged: [u32; n], narrow: [u32; n], fuel: [u32; n], total: [u32; n] }
 

@@ -1,0 +1,260 @@
+// What a right chart holds, and why the parcels that it settles get their best offer.
+
+part of chart
+
+spec fn Section.step_for(self, shape: Shape) -> Int { min(@scale.steps(shape) - 1, @last_step) }
+
+spec fn Section.cell_in(self, cells: [u32], row: Int, shape: Shape) -> u32 {
+  cells.get(row + @start + @step_for(shape)) else no_offer
+}
+
+// A cell that has an offer, and the step that it was found at.
+spec data Found { cell: u32, step: Int }
+
+spec fn found(cell: u32, step: Int) -> Found? {
+  if cell == no_offer { none } else { Found { cell, step } }
+}
+
+spec fn found_in(pick: Pick) -> Found? { found(picks.cell_of(pick), picks.step_of(pick)) }
+
+spec fn is_charted(pick: Pick) -> Bool {
+  picks.charged_in(pick) == 0
+    and picks.narrow_in(pick) == 0
+    and (picks.cell_of(pick) != no_offer or picks.position_of(pick) is none)
+}
+
+// A shape's lowest cell in these sections of a row.
+spec fn lowest_in(cells: [u32], row: Int, sections: [Section], shape: Shape) -> Found? {
+  claim every section in sections {
+    (result?.cell else no_offer) <= section.cell_in(cells, row, shape)
+  }
+
+  claim if result is some(best) {
+    any section in sections {
+      best.cell == section.cell_in(cells, row, shape) and best.step == section.step_for(shape)
+    }
+  }
+
+  last = sections.last() else return none
+  earlier = lowest_in(cells, row, sections[..sections.size - 1], shape)
+  cell = last.cell_in(cells, row, shape)
+  if cell < (earlier?.cell else no_offer) {
+    Found { cell, step: last.step_for(shape) }
+  } else {
+    earlier
+  }
+}
+
+// A lane's lowest cell so far, with that of the section that's being read.
+spec fn Reader.lowest(self, k: Int) -> Found? {
+  require 0 <= k < n
+
+  if @cell[k] < @best[k] { found(@cell[k], @step[k]) } else { found(@best[k], @best_step[k]) }
+}
+
+// Whether the cell is whole, and the shape's first `count` measures are under its service's
+// ceilings.
+spec fn Chart.is_under(self, cell: u32, shape: Shape, count: Int) -> Bool {
+  require 0 <= count <= 6
+
+  picks.is_whole(cell) and every measure in 0..count {
+    blocks.size_by(measure, shape)
+      <= @ceilings.most[measure][picks.service_in(cell) % ceiling_count]
+  }
+}
+
+spec fn Chart.is_final(self, cell: u32, shape: Shape) -> Bool {
+  cell == no_offer or @is_under(cell, shape, 6)
+}
+
+// Whether the service would take this shape, and add no surcharge.
+spec fn is_plain_for(entry: Entry, shape: Shape) -> Bool {
+  shape.is_within(entry.service.limits)
+    and every surcharge in entry.card.surcharges { not shape.pays(surcharge) }
+}
+
+spec fn are_ceilings_for(ceilings: Ceilings<ceiling_count>, entries: [Entry], count: Int) -> Bool {
+  opaque
+
+  require 0 <= count <= entries.size
+
+  every number in 0..count {
+    every shape: Shape {
+      if ceilings.admit(number % ceiling_count, shape) { is_plain_for(entries[number], shape) }
+    }
+  }
+}
+
+// The total with no surcharges.
+spec fn bare_total(entry: Entry, cents: Int) -> Int {
+  cents + rules.fuel_on(cents, entry.card.fuel)
+}
+
+// Whether a whole cell has its service's listed fare for this zone and step, on this scale.
+spec fn is_listed(cell: u32, entries: [Entry], scale: Scale, zone: u8, step: Int) -> Bool {
+  opaque
+
+  entry = entries.get(picks.service_in(cell)) else return false
+  scale.is_for(entry.card)
+    and rules.listed_fare(entry.service, zone, step + 1) is some(fare)
+    and picks.days_in(cell) == fare.days
+    and picks.total_in(cell) == bare_total(entry, fare.cents)
+}
+
+// Whether each whole cell of the row is a real offer that's in time.
+spec fn is_sound(
+  cells: [u32],
+  row: Int,
+  sections: [Section],
+  entries: [Entry],
+  zone: u8,
+  deadline: Int,
+) -> Bool {
+  every section in sections {
+    0 <= row
+      and row + section.start + section.last_step < cells.size
+      and every step in 0..section.last_step + 1 {
+        cell = cells[row + section.start + step]
+        if picks.is_whole(cell) {
+          step < section.last_step
+            and picks.days_in(cell) <= deadline
+            and is_listed(cell, entries, section.scale, zone, step)
+        }
+      }
+  }
+}
+
+// Whether, for every shape, the row has a cell that's no higher than this service's offer.
+spec fn is_bound(
+  cells: [u32],
+  row: Int,
+  sections: [Section],
+  entry: Entry,
+  number: Int,
+  zone: u8,
+  deadline: Int,
+) -> Bool {
+  opaque
+
+  every shape: Shape {
+    steps = shape.steps(entry.card.weight_step, entry.card.divisor)
+    if rules.listed_fare(entry.service, zone, steps) is some(fare) and fare.days <= deadline {
+      any section in sections {
+        section.cell_in(cells, row, shape)
+          <= picks.highest_cell(bare_total(entry, fare.cents), number)
+      }
+    }
+  }
+}
+
+spec fn is_right_row(
+  cells: [u32],
+  row: Int,
+  sections: [Section],
+  entries: [Entry],
+  zone: u8,
+  deadline: Int,
+) -> Bool {
+  opaque
+
+  is_sound(cells, row, sections, entries, zone, deadline) and every number, entry in entries {
+    is_bound(cells, row, sections, entry, number, zone, deadline)
+  }
+}
+
+// A limit can only remove an offer, and a surcharge can only make it dearer.
+proof fn lowest_is_a_bound(
+  cells: [u32],
+  row: Int,
+  sections: [Section],
+  all: Terms,
+  shipment: Shipment,
+  number: Int,
+) {
+  require is_right_row(cells, row, sections, all.entries, shipment.zone, shipment.deadline)
+
+  spec lowest = lowest_in(cells, row, sections, shipment.shape)?.cell else no_offer
+  claim if all.offer(number, shipment) is some(other) {
+    other.total >= 0 and lowest <= picks.highest_cell(other.total, number)
+  }
+
+  unfold is_right_row(cells, row, sections, all.entries, shipment.zone, shipment.deadline)
+  unfold all.offer(number, shipment)
+  if all.offer(number, shipment) is some(other) {
+    entry = all.entries[number]
+    unfold is_bound(cells, row, sections, entry, number, shipment.zone, shipment.deadline)
+    extra = shipment.shape.extra_cents(entry.card.surcharges)
+    prove extra >= 0
+    prove 0 <= other.base * entry.card.fuel <= (other.base + extra) * entry.card.fuel
+    prove 0 <= bare_total(entry, other.base) <= other.total
+    prove lowest <= picks.highest_cell(bare_total(entry, other.base), number)
+  }
+}
+
+// Under its service's ceilings, a whole cell is just what that service offers.
+proof fn Chart.lowest_is_an_offer(self, row: Position, all: Terms, shipment: Shipment, pick: Pick) {
+  require is_right_row(@cells, row, @sections, all.entries, shipment.zone, shipment.deadline)
+  require are_ceilings_for(@ceilings, all.entries, all.entries.size)
+  require @is_settled(row, shipment.shape, pick), picks.cell_of(pick) != no_offer
+  claim all.offer(picks.service_in(picks.cell_of(pick)), shipment) is some(offer)
+    and winners.is_packed(pick, offer)
+
+  (cell, shape) = (picks.cell_of(pick), shipment.shape)
+  number = picks.service_in(cell)
+  unfold is_right_row(@cells, row, @sections, all.entries, shipment.zone, shipment.deadline)
+  if @sections.first_where(
+    section => cell == section.cell_in(@cells, row, shape)
+      and picks.step_of(pick) == section.step_for(shape)
+  ) is some(section) {
+    prove is_listed(cell, all.entries, section.scale, shipment.zone, section.step_for(shape))
+    prove section.step_for(shape) == section.scale.steps(shape) - 1
+      and picks.days_in(cell) <= shipment.deadline
+    unfold is_listed(cell, all.entries, section.scale, shipment.zone, section.step_for(shape))
+    entry = all.entries[number]
+    prove @ceilings.admit(number % ceiling_count, shape)
+    prove is_plain_for(entry, shape) by {
+      unfold are_ceilings_for(@ceilings, all.entries, all.entries.size)
+    }
+
+    fees.nothing_is_charged(entry.card, shape)
+    unfold all.offer(number, shipment)
+  }
+}
+
+proof fn bound_offer_is_best(all: Terms, shipment: Shipment, pick: Pick) {
+  spec cell = picks.cell_of(pick)
+
+  require every number in 0..all.entries.size {
+    if all.offer(number, shipment) is some(other) {
+      other.total >= 0 and cell <= picks.highest_cell(other.total, number)
+    }
+  }
+
+  require if cell == no_offer {
+    picks.position_of(pick) is none
+  } else {
+    picks.is_whole(cell)
+      and all.offer(picks.service_in(cell), shipment) is some(offer)
+      and winners.is_packed(pick, offer)
+  }
+
+  claim winners.settles(pick, all, shipment)
+
+  unfold winners.settles(pick, all, shipment)
+  if cell == no_offer {
+    unfold all.is_best(none, all.entries.size, shipment)
+  } else {
+    prove every number in 0..all.entries.size {
+      if all.offer(number, shipment) is some(other) {
+        picks.total_in(cell) < other.total
+          or (picks.total_in(cell) == other.total and picks.service_in(cell) <= number)
+      }
+    } by {
+      if all.offer(number, shipment) is some(other) {
+        picks.lower_cell_wins(cell, other.total, number)
+      }
+    }
+
+    unfold all.is_best(all.offer(picks.service_in(cell), shipment), all.entries.size, shipment)
+  }
+}
