@@ -6,10 +6,10 @@
 // the chart has no offer, there is none. That settles most parcels, and the rest are priced in
 // full.
 
-part proofs/chart
+part charting, proofs/chart, proofs/charting
 
 import ./blocks { Block, Ceilings, Scale, Step, fits_a_lane }
-import ./cards { Divisor, Grams, RateCard }
+import ./cards { Divisor, Grams, RateCard, Service, ZoneRate, are_usable }
 import ./fees
 import ./picks { Pick, no_offer }
 import ./rules { Shape, Shipment }
@@ -37,125 +37,6 @@ pub type Chart {
 // The part of each row that's for the cards with this scale. It has a cell for each step, and the
 // one for `last_step` stands for every heavier parcel too.
 type Section { scale: Scale, start: Position, last_step: Step }
-
-// Cards that have the same weight step and divisor share a section.
-data Group { scale: Scale, steps: Int = 0, services: List<Member> = [] }
-
-data Member { card_index: Size, service_index: Size, number: Size }
-
-// The cards have to have passed `cards.check`. With too little room for a cell in each section of
-// each row, the chart is a single cell, which settles no parcel.
-pub fn Chart.new(cards: [RateCard], room: Position = max_cells) -> Chart {
-  groups = groups_of(cards)
-  speeds = speeds_of(cards)
-  var row_count = 1
-  for _, days in speeds { row_count += days.size }
-
-  var chart = Chart {}
-  if groups.is_empty() { return chart }
-
-  widest = Int(room) / (row_count * groups.size)
-  if widest == 0 {
-    chart.add_section(groups[0], 0)
-    chart.cells = [picks.unknown]
-    return chart
-  }
-
-  for group in groups { chart.add_section(group, min(group.steps, widest - 1)) }
-  width = chart.cells.size
-  chart.cells = chart.cells.repeat(row_count)
-  chart.assign_rows(speeds, width)
-  for index, group in groups {
-    for member in group.services {
-      chart.add(chart.sections[index], cards[member.card_index], member)
-    }
-  }
-
-  chart.carry_forward(width)
-  chart
-}
-
-fn groups_of(cards: [RateCard]) -> List<Group> {
-  var groups = Map<(Grams, Divisor?), Group>(), number = 0
-  for card_index, card in cards {
-    for service_index, service in card.services {
-      edit group =
-        groups.get_or_insert((card.weight_step, card.divisor), Group { scale: Scale(card) })
-      group.services.push(Member { card_index, service_index, number })
-      number += 1
-      for rate in service.rates { group.steps = max(group.steps, rate.prices.size) }
-    }
-  }
-
-  groups.values()
-}
-
-// For each zone, the numbers of days that services take to reach it. Each of those gets a row.
-fn speeds_of(cards: [RateCard]) -> Map<u8, Set<u8>> {
-  var speeds = Map<u8, Set<u8>>()
-  for card in cards {
-    for service in card.services {
-      for rate in service.rates { speeds.get_or_insert(rate.zone, Set()).add(rate.days) }
-    }
-  }
-
-  speeds
-}
-
-// Adds a section to the first row, with no offers in it.
-fn Chart.add_section(edit self, group: Group, steps: Int) {
-  @sections.push(Section {
-    scale: group.scale,
-    start: Position(@cells.size),
-    last_step: Step(steps),
-  })
-
-  @cells.grow_by(steps, no_offer)
-  @cells.push(if steps < group.steps { picks.unknown } else { no_offer })
-}
-
-fn Chart.assign_rows(edit self, speeds: Map<u8, Set<u8>>, width: Size) {
-  var start = width
-  for zone, days in speeds {
-    var starts = [Position(0); 256]
-    for day in days.keys().sorted() {
-      starts[day..].fill(Position(start))
-      start += width
-    }
-
-    @zone_slots[zone] = u16(@row_starts.size)
-    @row_starts.push(starts)
-  }
-}
-
-// Puts a service's offers in the rows for its own days.
-fn Chart.add(edit self, section: Section, card: RateCard, member: Member) {
-  service = card.services[member.service_index]
-  for rate in service.rates {
-    start = Int(@row_start(rate.zone, rate.days)) + section.start
-    for step, cents in rate.prices.first_items(section.last_step) {
-      cell = picks.cell_for(u32(fees.with_fuel(cents, card.fuel)), u32(member.number), rate.days)
-      @cells[start + step] = min(@cells[start + step], cell)
-    }
-  }
-
-  lane = member.number % ceiling_count
-  @ceilings.add(lane, service.limits)
-  for surcharge in card.surcharges { @ceilings.add(lane, surcharge.over) }
-}
-
-// An offer that's in time for one deadline is in time for every later one.
-fn Chart.carry_forward(edit self, width: Size) {
-  for starts in @row_starts {
-    for day in 1..256 {
-      (earlier, later) = (Int(starts[day - 1]), Int(starts[day]))
-      if earlier == later { continue }
-      for k in 0..width {
-        @cells[later + k] = min(@cells[later + k], @cells[earlier + k])
-      }
-    }
-  }
-}
 
 pub inline fn Chart.row_start(self, zone: u8, deadline: u8) -> Position {
   @row_starts[@zone_slots[zone]][deadline]

@@ -34,11 +34,8 @@ pub type Chooser { listings: List<Listing>, chart: Chart, tariffs: Tariffs }
 pub fn Chooser.new(take rate_cards: List<RateCard>, margin: Margin = Margin {}) -> Chooser
     fails BadCard {
   cards.check(rate_cards)
-  Chooser {
-    listings: listings_of(rate_cards),
-    chart: Chart(rate_cards),
-    tariffs: Tariffs(rate_cards, margin),
-  }
+  tariffs = Tariffs(rate_cards, margin)
+  Chooser { listings: listings_of(rate_cards), chart: Chart(rate_cards), tariffs }
 }
 
 // Picks for each parcel the cheapest service that accepts it and meets its deadline. A tie goes to

@@ -87,6 +87,8 @@ spec fn are_ceilings_for(ceilings: Ceilings<ceiling_count>, entries: [Entry], co
 
 // The total with no surcharges.
 spec fn bare_total(entry: Entry, cents: Int) -> Int {
+  claim if cents >= 0 { result >= 0 }
+
   cents + rules.fuel_on(cents, entry.card.fuel)
 }
 

@@ -1,0 +1,342 @@
+// Works a chart out from the rate cards, a row at a time.
+
+part of chart
+
+// Cards that have the same weight step and divisor share a section.
+data Group { scale: Scale, steps: Step = 0 }
+
+// A service, and the position of its card's group.
+data Member { card: read RateCard, service: read Service, group: Size }
+
+// What all of the rows share. `blank` is a row with no offers.
+type Plan {
+  members: [Member],
+  sections: List<Section>,
+  blank: List<u32>,
+  entries: ProofOnly<List<Entry>>,
+}
+  claim are_members(@members, @entries) and are_laid_out(@sections, @blank)
+  claim every member in @members {
+    member.group < @sections.size and @sections[member.group].suits(member, @blank)
+  }
+
+// With too little room for a cell in each section of each row, the chart is a single cell, which
+// settles no parcel.
+pub fn Chart.new(cards: [RateCard], room: Position = max_cells) -> Chart {
+  spec entries = terms.lineup(cards)
+  proved require are_usable(cards) and entries.size < 1 << 32
+  claim result.is_for(entries)
+
+  var groups = List<Group>()
+  members = members_of(cards, edit groups)
+  speeds = speeds_of(members)
+  row_count = 1 + speeds.sum(days => row_count_of(days))
+  var chart = Chart { ceilings: ceilings_for(members, proof_only(entries)) }
+  if groups.is_empty() { return chart }
+
+  widest = Int(room) / row_count / groups.size
+  if widest == 0 {
+    chart.sections = [Section { scale: groups[0].scale, start: 0, last_step: 0 }]
+    chart.cells = [picks.unknown]
+    proof unknown_row_is_right(chart.cells, chart.sections, entries)
+    return chart
+  }
+
+  prove widest * groups.size <= room / row_count
+  plan = Plan(members, groups, widest, proof_only(entries))
+  prove plan.blank.size * row_count <= max_cells
+  chart.sections = plan.sections
+  chart.cells = plan.blank
+  chart.cells.reserve(plan.blank.size * row_count)
+  for zone, days in speeds {
+    invariant chart.cells.size
+      == plan.blank.size * (1 + speeds[..zone].sum(each => row_count_of(each)))
+    invariant plan.blank.is_prefix_of(chart.cells) and 1 <= chart.row_starts.size <= zone + 1
+    invariant chart.row_starts[0] == [Position(0); 256]
+    invariant every z: u8 {
+      chart.zone_slots[z] < chart.row_starts.size and (z < zone or chart.zone_slots[z] == 0)
+    }
+
+    invariant every z: u8 {
+      z >= zone or plan.is_charted(chart.cells, z, chart.row_starts[chart.zone_slots[z]])
+    }
+
+    prove 1 + speeds[..zone].sum(each => row_count_of(each)) + row_count_of(days) <= row_count
+    prove chart.cells.size + plan.blank.size * row_count_of(days) <= plan.blank.size * row_count
+    if not days.has(true) {
+      proof plan.blank_rows_are_right(chart.cells, u8(zone), days)
+      continue
+    }
+
+    spec before = chart.cells
+    starts = plan.add_rows(edit chart.cells, u8(zone), days)
+    proof plan.zones_are_kept(before, chart.cells)
+    chart.zone_slots[zone] = u16(chart.row_starts.size)
+    chart.row_starts.push(starts)
+  }
+
+  chart
+}
+
+// Lists the services by number, and adds their cards' groups to `groups`.
+fn members_of(cards: [RateCard], edit groups: List<Group>) -> List<Member> {
+  from cards
+
+  proved require are_usable(cards)
+  claim are_members(result, terms.lineup(cards))
+  claim every member in result { member.is_in(groups) }
+
+  spec entries = terms.lineup(cards)
+  var members = List<Member>(), positions = Map<(Grams, Divisor?), Size>()
+  for card_index, card in cards {
+    invariant members.size == terms.first_number(cards, card_index) <= entries.size
+    invariant are_members(members, entries[..members.size])
+    invariant every member in members { member.is_in(groups) }
+    invariant every key, at in positions {
+      at < groups.size
+        and groups[at].scale.weight_step == key.0
+        and groups[at].scale.divisor == key.1
+    }
+
+    for service_index, service in card.services {
+      invariant members.size
+        == terms.first_number(cards, card_index) + service_index
+        <= entries.size
+      invariant are_members(members, entries[..members.size])
+      invariant every member in members { member.is_in(groups) }
+      invariant every key, at in positions {
+        at < groups.size
+          and groups[at].scale.weight_step == key.0
+          and groups[at].scale.divisor == key.1
+      }
+
+      proof terms.find_entry(cards, card_index, service_index)
+      group = positions.get_or_insert((card.weight_step, card.divisor), groups.size)
+      if group == groups.size { groups.push(Group { scale: Scale(card) }) }
+      groups[group].steps = max(groups[group].steps, most_prices(service))
+      members.push(Member { card, service, group })
+    }
+  }
+
+  members
+}
+
+fn most_prices(service: Service) -> Step {
+  proved require service.is_usable()
+  claim every rate in service.rates { rate.prices.size <= result }
+
+  var most: Step = 0
+  for rate in service.rates { most = max(most, Step(rate.prices.size)) }
+  most
+}
+
+// For each zone, whether any service takes each number of days to reach it. Each that does gets a
+// row.
+fn speeds_of(members: [Member]) -> List<[Bool; 256]> {
+  claim result.size == 256
+  claim every member in members {
+    every rate in member.service.rates { result[rate.zone][rate.days] }
+  }
+
+  var speeds = List.filled(256, [false; 256])
+  for done, member in members {
+    invariant every i in 0..done {
+      every rate in members[i].service.rates { speeds[rate.zone][rate.days] }
+    }
+
+    for at, rate in member.service.rates {
+      invariant every i in 0..done {
+        every each in members[i].service.rates { speeds[each.zone][each.days] }
+      }
+
+      invariant every j in 0..at {
+        speeds[member.service.rates[j].zone][member.service.rates[j].days]
+      }
+
+      speeds[rate.zone][rate.days] = true
+    }
+  }
+
+  speeds
+}
+
+fn row_count_of(days: [Bool; 256]) -> Int {
+  claim 0 <= result <= 256
+
+  days.count(has_row => has_row)
+}
+
+fn ceilings_for(members: [Member], entries: ProofOnly<List<Entry>>) -> Ceilings<ceiling_count> {
+  proved require are_members(members, entries)
+  claim are_ceilings_for(result, entries, entries.size)
+
+  var ceilings = Ceilings<ceiling_count>()
+  for number, member in members {
+    invariant are_ceilings_for(ceilings, entries, number)
+
+    lane = number % ceiling_count
+    spec before = ceilings
+    ceilings.add(lane, member.service.limits)
+    for at, surcharge in member.card.surcharges {
+      invariant every k in 0..ceiling_count {
+        every shape: Shape {
+          if ceilings.admit(k, shape) { before.admit(k, shape) }
+        }
+      }
+
+      invariant every shape: Shape {
+        if ceilings.admit(lane, shape) {
+          shape.is_within(member.service.limits)
+            and every j in 0..at { not shape.pays(member.card.surcharges[j]) }
+        }
+      }
+
+      ceilings.add(lane, surcharge.over)
+    }
+
+    proof unfold are_ceilings_for(before, entries, number)
+    proof unfold are_ceilings_for(ceilings, entries, number + 1)
+  }
+
+  ceilings
+}
+
+// Gives each group a section of at most `widest` cells.
+fn Plan.new(
+  members: [Member],
+  groups: [Group],
+  widest: Int,
+  entries: ProofOnly<List<Entry>>,
+) -> Plan {
+  from members
+
+  proved require are_members(members, entries) and every member in members { member.is_in(groups) }
+  proved require widest >= 1 and widest * groups.size <= max_cells
+  claim result.entries == entries and result.blank.size <= widest * groups.size
+
+  var sections = List<Section>(), blank = List<u32>()
+  for index, group in groups {
+    invariant sections.size == index
+      and blank.size <= widest * index
+      and are_laid_out(sections, blank)
+    invariant every i, section in sections {
+      identical(section.scale, groups[i].scale)
+        and (section.last_step == groups[i].steps
+          or blank[section.start + section.last_step] == picks.unknown)
+    }
+
+    prove widest * (index + 1) <= widest * groups.size
+    last_step = Step(min(Int(group.steps), widest - 1))
+    sections.push(Section { scale: group.scale, start: Position(blank.size), last_step })
+    blank.grow_by(last_step, no_offer)
+    blank.push(if last_step < group.steps { picks.unknown } else { no_offer })
+  }
+
+  Plan { members, sections, blank, entries }
+}
+
+// Adds a zone's rows to the cells, and returns where the row for each deadline starts. An offer
+// that's in time for one deadline is in time for every later one, so each row builds on the last.
+fn Plan.add_rows(self, edit cells: List<u32>, zone: u8, days: [Bool; 256]) -> [Position; 256] {
+  proved require @blank.is_prefix_of(cells) and @has_only(zone, days)
+  proved require cells.size + @blank.size * row_count_of(days) <= max_cells
+  claim cells.size == old cells.size + @blank.size * row_count_of(days)
+  claim (old cells).is_prefix_of(cells) and @is_charted(cells, zone, result)
+
+  rates = @members.map(member => member.service.rates.find_where(rate => rate.zone == zone))
+  var row = copy @blank, start = Position(0), starts = [Position(0); 256]
+  proof @blank_row_is_right(row, zone, -1)
+  proof @blank_row_is_right(cells, zone, -1)
+  for day in 0..256 {
+    invariant cells.size == old cells.size + @blank.size * days[..day].count(has_row => has_row)
+    invariant (old cells).is_prefix_of(cells) and is_lowered(row, @blank)
+    invariant @is_right(row, 0, zone, day - 1) and @is_right(cells, start, zone, day - 1)
+    invariant every earlier in 0..day { @is_right(cells, starts[earlier], zone, earlier) }
+
+    if days[day] {
+      prove days[..day + 1].count(has_row => has_row)
+        == days[..day].count(has_row => has_row) + 1
+        <= row_count_of(days)
+      prove @blank.size * (days[..day].count(has_row => has_row) + 1)
+        <= @blank.size * row_count_of(days)
+      @add_offers(edit row, rates, proof_only(zone), u8(day))
+      spec before = cells
+      start = Position(cells.size)
+      cells.extend(row)
+      proof rows_move(before, cells, 0, @sections, @entries)
+      proof rows_move(row, cells, start, @sections, @entries)
+    } else {
+      proof @row_lasts(row, 0, zone, day)
+      proof @row_lasts(cells, start, zone, day)
+    }
+
+    starts[day] = start
+  }
+
+  starts
+}
+
+// Puts in the row the offers that take just this many days. `rates` has the position of each
+// service's rate for the zone.
+fn Plan.add_offers(self, edit row: List<u32>, rates: [Int?], zone: ProofOnly<u8>, days: u8) {
+  proved require rates.size == @entries.size
+  proved require every number, entry in @entries {
+    rates[number] == entry.service.rates.find_where(rate => rate.zone == zone)
+  }
+
+  proved require is_lowered(row, @blank) and @is_right(row, 0, zone, days - 1)
+  claim is_lowered(row, @blank) and @is_right(row, 0, zone, days)
+
+  proof unfold is_right_row(row, 0, @sections, @entries, zone, days - 1)
+  for number, position in rates {
+    invariant is_lowered(row, @blank) and is_sound(row, 0, @sections, @entries, zone, days)
+    invariant every i, entry in @entries {
+      is_bound(row, 0, @sections, entry, i, zone, if i < number { days } else { days - 1 })
+    }
+
+    service = @members[number].service
+    if position is some(at) and service.rates[at].days == days {
+      spec before = row
+      @add_offer(edit row, number, service.rates[at])
+      proof bounds_are_kept(before, row, @sections, @entries, zone)
+    } else {
+      proof bound_lasts(row, 0, @sections, @entries[number], number, zone, days)
+    }
+  }
+
+  proof unfold is_right_row(row, 0, @sections, @entries, zone, days)
+}
+
+fn Plan.add_offer(self, edit row: List<u32>, number: Size, rate: ZoneRate) {
+  proved require number < @entries.size
+    and rules.rate_for(@entries[number].service, rate.zone) == rate
+  proved require is_lowered(row, @blank)
+    and is_sound(row, 0, @sections, @entries, rate.zone, rate.days)
+  claim is_lowered(row, old row) and is_sound(row, 0, @sections, @entries, rate.zone, rate.days)
+  claim is_bound(row, 0, @sections, @entries[number], number, rate.zone, rate.days)
+
+  member = @members[number]
+  section = @sections[member.group]
+  for step, cents in rate.prices.first_items(section.last_step) {
+    invariant is_lowered(row, old row)
+      and is_sound(row, 0, @sections, @entries, rate.zone, rate.days)
+    invariant every earlier in 0..step {
+      row[section.start + earlier]
+        <= picks.highest_cell(bare_total(@entries[number], rate.prices[earlier]), number)
+    }
+
+    cell = picks.cell_for(u32(fees.with_fuel(cents, member.card.fuel)), u32(number), rate.days)
+    prove if picks.is_whole(cell) { is_listed(cell, @entries, section.scale, rate.zone, step) }
+    proof @row_stays_sound(
+      row,
+      member.group,
+      step,
+      min(row[section.start + step], cell),
+      rate.zone,
+      rate.days,
+    )
+    row[section.start + step] = min(row[section.start + step], cell)
+  }
+
+  proof @prices_make_a_bound(row, number, rate)
+}

@@ -1,0 +1,275 @@
+// Why each row that a Plan makes is right.
+
+part of chart
+
+spec fn are_members(members: [Member], entries: [Entry]) -> Bool {
+  members.size == entries.size and every number, member in members {
+    member.card == entries[number].card and member.service == entries[number].service
+  }
+}
+
+spec fn Member.is_in(self, groups: [Group]) -> Bool {
+  @group < groups.size
+    and groups[@group].scale.is_for(@card)
+    and every rate in @service.rates { rate.prices.size <= groups[@group].steps }
+}
+
+// Whether the sections are side by side in a row that has no offers.
+spec fn are_laid_out(sections: [Section], blank: [u32]) -> Bool {
+  (every cell in blank { cell == no_offer or cell == picks.unknown })
+    and every i, section in sections {
+      section.start + section.last_step < blank.size
+        and every j in 0..i { sections[j].start + sections[j].last_step < section.start }
+    }
+}
+
+// Whether the section has the member's scale, and either room for its prices or a last cell that
+// leaves the heavier parcels unsettled.
+spec fn Section.suits(self, member: Member, blank: [u32]) -> Bool {
+  @scale.is_for(member.card) and every rate in member.service.rates {
+    rate.prices.size <= @last_step or blank.get(@start + @last_step) == picks.unknown
+  }
+}
+
+spec fn is_lowered(row: [u32], before: [u32]) -> Bool {
+  row.size == before.size and every i, cell in row { cell <= before[i] }
+}
+
+spec fn Plan.is_right(self, cells: [u32], row: Int, zone: u8, deadline: Int) -> Bool {
+  is_right_row(cells, row, @sections, @entries, zone, deadline)
+}
+
+spec fn Plan.is_charted(self, cells: [u32], zone: u8, starts: [Position; 256]) -> Bool {
+  every deadline in 0..256 { @is_right(cells, starts[deadline], zone, deadline) }
+}
+
+// Whether every service that goes to the zone takes one of these numbers of days.
+spec fn Plan.has_only(self, zone: u8, days: [Bool; 256]) -> Bool {
+  every entry in @entries {
+    if rules.rate_for(entry.service, zone) is some(rate) { days[rate.days] }
+  }
+}
+
+proof fn unknown_row_is_right(cells: [u32], sections: [Section], entries: [Entry]) {
+  require cells == [picks.unknown],
+    sections.size == 1,
+    sections[0].start == 0,
+    sections[0].last_step == 0
+  claim every zone: u8 {
+    every deadline: u8 { is_right_row(cells, 0, sections, entries, zone, deadline) }
+  } by {
+    prove every shape: Shape { sections[0].cell_in(cells, 0, shape) == picks.unknown }
+    prove every number, entry in entries {
+      is_bound(cells, 0, sections, entry, number, zone, deadline)
+    }
+  }
+}
+
+proof fn Plan.blank_row_is_right(self, cells: [u32], zone: u8, deadline: Int) {
+  require @blank.is_prefix_of(cells)
+  require every entry in @entries {
+    if rules.rate_for(entry.service, zone) is some(rate) { rate.days > deadline }
+  }
+
+  claim @is_right(cells, 0, zone, deadline)
+
+  prove is_sound(cells, 0, @sections, @entries, zone, deadline)
+  prove every number, entry in @entries {
+    is_bound(cells, 0, @sections, entry, number, zone, deadline)
+  }
+}
+
+proof fn Plan.blank_rows_are_right(self, cells: [u32], zone: u8, days: [Bool; 256]) {
+  require @blank.is_prefix_of(cells), @has_only(zone, days), not days.has(true)
+  claim every deadline in 0..256 { @is_right(cells, 0, zone, deadline) } by {
+    @blank_row_is_right(cells, zone, deadline)
+  }
+
+  claim row_count_of(days) == 0
+}
+
+// A right row is still right where its cells are copied.
+proof fn rows_move(
+  cells: [u32],
+  copied: [u32],
+  offset: Int,
+  sections: [Section],
+  entries: [Entry],
+) {
+  require 0 <= offset,
+    offset + cells.size <= copied.size,
+    every i, cell in cells { copied[offset + i] == cell }
+  claim every row: Position {
+    every zone: u8 {
+      every deadline in -1..256 {
+        if is_right_row(cells, row, sections, entries, zone, deadline) {
+          is_right_row(copied, offset + row, sections, entries, zone, deadline)
+        }
+      }
+    }
+  } by {
+    row_moves(cells, row, copied, offset, sections, entries, zone, deadline)
+  }
+}
+
+proof fn row_moves(
+  cells: [u32],
+  row: Int,
+  copied: [u32],
+  offset: Int,
+  sections: [Section],
+  entries: [Entry],
+  zone: u8,
+  deadline: Int,
+) {
+  require 0 <= offset,
+    offset + cells.size <= copied.size,
+    every i, cell in cells { copied[offset + i] == cell }
+  claim if is_right_row(cells, row, sections, entries, zone, deadline) {
+    is_right_row(copied, offset + row, sections, entries, zone, deadline)
+  }
+
+  if not is_right_row(cells, row, sections, entries, zone, deadline) { return }
+  unfold is_right_row(cells, row, sections, entries, zone, deadline)
+  prove every section in sections {
+    every step in 0..section.last_step + 1 {
+      copied[offset + row + section.start + step] == cells[row + section.start + step]
+    }
+  }
+
+  prove is_sound(copied, offset + row, sections, entries, zone, deadline)
+  prove every section in sections {
+    every shape: Shape {
+      section.cell_in(copied, offset + row, shape) == section.cell_in(cells, row, shape)
+    }
+  }
+
+  prove every number, entry in entries {
+    is_bound(copied, offset + row, sections, entry, number, zone, deadline)
+  } by {
+    unfold is_bound(cells, row, sections, entry, number, zone, deadline)
+    unfold is_bound(copied, offset + row, sections, entry, number, zone, deadline)
+  }
+}
+
+proof fn Plan.zones_are_kept(self, cells: [u32], longer: [u32]) {
+  require cells.is_prefix_of(longer)
+  claim every zone: u8 {
+    every starts: [Position; 256] {
+      if @is_charted(cells, zone, starts) { @is_charted(longer, zone, starts) }
+    }
+  }
+
+  rows_move(cells, longer, 0, @sections, @entries)
+}
+
+proof fn bound_lasts(
+  cells: [u32],
+  row: Int,
+  sections: [Section],
+  entry: Entry,
+  number: Int,
+  zone: u8,
+  day: Int,
+) {
+  require is_bound(cells, row, sections, entry, number, zone, day - 1)
+  require if rules.rate_for(entry.service, zone) is some(rate) { rate.days != day }
+  claim is_bound(cells, row, sections, entry, number, zone, day)
+
+  unfold is_bound(cells, row, sections, entry, number, zone, day - 1)
+  unfold is_bound(cells, row, sections, entry, number, zone, day)
+}
+
+// A row will do for the next deadline too, if no service takes just that long.
+proof fn Plan.row_lasts(self, cells: [u32], row: Int, zone: u8, day: Int) {
+  require @is_right(cells, row, zone, day - 1)
+  require every entry in @entries {
+    if rules.rate_for(entry.service, zone) is some(rate) { rate.days != day }
+  }
+
+  claim @is_right(cells, row, zone, day)
+
+  unfold is_right_row(cells, row, @sections, @entries, zone, day - 1)
+  prove every number, entry in @entries {
+    is_bound(cells, row, @sections, entry, number, zone, day)
+  } by {
+    bound_lasts(cells, row, @sections, entry, number, zone, day)
+  }
+}
+
+proof fn bounds_are_kept(
+  before: [u32],
+  row: [u32],
+  sections: [Section],
+  entries: [Entry],
+  zone: u8,
+) {
+  require is_lowered(row, before)
+  claim every number, entry in entries {
+    every deadline in -1..256 {
+      if is_bound(before, 0, sections, entry, number, zone, deadline) {
+        is_bound(row, 0, sections, entry, number, zone, deadline)
+      }
+    }
+  } by {
+    prove every section in sections {
+      every shape: Shape {
+        section.cell_in(row, 0, shape) <= section.cell_in(before, 0, shape)
+      }
+    }
+
+    unfold is_bound(before, 0, sections, entry, number, zone, deadline)
+    unfold is_bound(row, 0, sections, entry, number, zone, deadline)
+  }
+}
+
+proof fn Plan.row_stays_sound(
+  self,
+  row: [u32],
+  group: Int,
+  step: Int,
+  cell: u32,
+  zone: u8,
+  deadline: Int,
+) {
+  require 0 <= group < @sections.size, 0 <= step < @sections[group].last_step
+  require is_sound(row, 0, @sections, @entries, zone, deadline)
+  require if picks.is_whole(cell) {
+    picks.days_in(cell) <= deadline
+      and is_listed(cell, @entries, @sections[group].scale, zone, step)
+  }
+
+  claim is_sound(
+    row.with_item_at(@sections[group].start + step, cell),
+    0,
+    @sections,
+    @entries,
+    zone,
+    deadline,
+  )
+}
+
+proof fn Plan.prices_make_a_bound(self, row: [u32], number: Int, rate: ZoneRate) {
+  require 0 <= number < @entries.size, is_lowered(row, @blank)
+
+  spec entry = @entries[number]
+  spec section = @sections[@members[number].group]
+
+  require rules.rate_for(entry.service, rate.zone) == rate
+  require every step in 0..min(rate.prices.size, section.last_step) {
+    row[section.start + step] <= picks.highest_cell(bare_total(entry, rate.prices[step]), number)
+  }
+
+  claim is_bound(row, 0, @sections, entry, number, rate.zone, rate.days)
+
+  prove section.suits(@members[number], @blank)
+  prove rate.prices.size <= section.last_step
+    or row[section.start + section.last_step] <= picks.unknown
+  prove every shape: Shape {
+    if rules.listed_fare(entry.service, rate.zone, section.scale.steps(shape)) is some(fare) {
+      section.cell_in(row, 0, shape) <= picks.highest_cell(bare_total(entry, fare.cents), number)
+    }
+  }
+
+  unfold is_bound(row, 0, @sections, entry, number, rate.zone, rate.days)
+}
