@@ -6,7 +6,9 @@ import ./blocks { Block }
 import ./cards { Parcel }
 import ./chart { Chart, Reader }
 import ./picks { Pick }
-import ./winners { Queue, Tariffs, Winner }
+import ./rules { shipment_of }
+import ./terms { Terms }
+import ./winners { Queue, Tariffs, Winner, is_right }
 
 // The chart is read for this many parcels at once.
 const lanes = 64
@@ -20,13 +22,35 @@ const part_size = 1_024
 // A pick for each parcel, and for each part of the batch, the Winners that didn't fit in theirs.
 pub type Answers { pub readonly picks: List<Pick>, overflow: List<List<Winner>> }
 
+// The Winners of the part that this parcel is in.
+pub spec fn Answers.overflow_for(self, index: Int) -> [Winner] {
+  @overflow.get(index / part_size) else []
+}
+
+pub spec fn Answers.are_right(self, all: Terms, parcels: [Parcel]) -> Bool {
+  @picks.size == parcels.size and every i, parcel in parcels {
+    is_right(@picks[i], @overflow_for(i), all, shipment_of(parcel))
+  }
+}
+
 // For a parcel whose pick isn't whole, its offer, or none if it has none.
 pub inline fn Answers.winner_for(self, index: Size) -> read Winner? {
+  proved require index < @picks.size
+  proved require if picks.position_of(@picks[index]) is some(at) { at < @overflow_for(index).size }
+  claim if picks.position_of(@picks[index]) is some(at) {
+    result == @overflow_for(index)[at]
+  } else {
+    result is none
+  }
+
   position = try picks.position_of(@picks[index])
   @overflow[index / part_size][position]
 }
 
 pub inline fn answer(chart: Chart, tariffs: Tariffs, parcels: [Parcel]) -> Answers {
+  proved require chart.is_for(tariffs.terms.entries)
+  claim result.are_right(tariffs.terms, parcels)
+
   if parcels.size <= max_order {
     one_by_one(chart, tariffs, parcels)
   } else {
@@ -35,23 +59,56 @@ pub inline fn answer(chart: Chart, tariffs: Tariffs, parcels: [Parcel]) -> Answe
 }
 
 simd fn one_by_one(chart: Chart, tariffs: Tariffs, parcels: [Parcel]) -> Answers {
-  var overflow = List<Winner>()
-  chosen = parcels.map(parcel => {
-    var block = Block<1> {}, reader = Reader<1>()
-    block.load(0, parcel)
-    reader.rows[0] = chart.row_start(parcel.zone, parcel.deadline)
-    if reader.look_up(chart, edit block) == 0 { return reader.picks[0] }
+  proved require parcels.size <= part_size
+  proved require chart.is_for(tariffs.terms.entries)
+  claim result.are_right(tariffs.terms, parcels)
 
-    winners.price_alone(block, tariffs, edit overflow)
-  })
+  var chosen = List<Pick>(), overflow = List<Winner>()
+  chosen.reserve(parcels.size)
+  for index, parcel in parcels {
+    invariant chosen.size == index
+    invariant every i in 0..index {
+      is_right(chosen[i], overflow, tariffs.terms, shipment_of(parcels[i]))
+    }
+
+    chosen.push(alone(chart, tariffs, parcel, edit overflow))
+  }
 
   Answers { picks: chosen, overflow: if overflow.is_empty() { [] } else { [overflow] } }
 }
 
+inline fn alone(
+  chart: Chart,
+  tariffs: Tariffs,
+  parcel: Parcel,
+  edit overflow: List<Winner>,
+) -> Pick {
+  proved require chart.is_for(tariffs.terms.entries)
+  claim is_right(result, overflow, tariffs.terms, shipment_of(parcel))
+  claim (old overflow).is_prefix_of(overflow)
+
+  var block = Block<1> {}, reader = Reader<1>()
+  block.load(0, parcel)
+  reader.rows[0] = chart.row_start(parcel.zone, parcel.deadline)
+  if reader.look_up(chart, edit block) != 0 {
+    return winners.price_alone(block, tariffs, edit overflow)
+  }
+
+  proof chart.settles_rightly(tariffs.terms, block.shipment(0), reader.picks[0])
+  reader.picks[0]
+}
+
 fn by_parts(chart: Chart, tariffs: Tariffs, parcels: [Parcel]) -> Answers {
+  proved require chart.is_for(tariffs.terms.entries)
+  claim result.are_right(tariffs.terms, parcels)
+
   var chosen = List.filled(parcels.size, Pick(0))
   var overflow = List.filled(parcels.size.ceil_div(part_size), List<Winner>())
   parallel.each_index(overflow.size, number => {
+    invariant every i in 0..min(number * part_size, parcels.size) {
+      is_right(chosen[i], overflow[i / part_size], tariffs.terms, shipment_of(parcels[i]))
+    }
+
     part = parcels.chunk_up_to(number, part_size)
     overflow[number] = by_blocks(chart, tariffs, part, edit chosen.chunk_up_to(number, part_size))
   })
@@ -67,27 +124,33 @@ fn by_blocks(
   edit chosen: [Pick],
 ) -> List<Winner> {
   require chosen.size == parcels.size
+  proved require chart.is_for(tariffs.terms.entries)
+  claim every i, parcel in parcels {
+    is_right(chosen[i], result, tariffs.terms, shipment_of(parcel))
+  }
 
+  spec all = tariffs.terms
   var block = Block<lanes> {}, reader = Reader<lanes>()
   var queue = Queue(proof_only(parcels)), overflow = List<Winner>()
-  for start in 0..parcels.size by lanes {
-    group = parcels[start..].first_items(lanes)
-    if group.size == lanes {
-      // The processor is quicker with stores that are side by side, so this fills a row at a time.
-      block.load_boxes(group)
-      for k in 0..lanes {
-        reader.rows[k] = chart.row_start(group[k].zone, group[k].deadline)
-      }
-    } else {
-      for k, parcel in group {
-        block.load(k, parcel)
-        reader.rows[k] = chart.row_start(parcel.zone, parcel.deadline)
-      }
+  for number in 0..parcels.size.ceil_div(lanes) {
+    invariant queue.parcels == parcels and not queue.is_full()
+    invariant every i in 0..min(number * lanes, parcels.size) {
+      queue.has(i) or is_right(chosen[i], overflow, all, shipment_of(parcels[i]))
     }
 
-    var unsettled = reader.look_up(chart, edit block) & (u64.max_value() >> (64 - group.size))
+    start = number * lanes
+    group = parcels[start..].first_items(lanes)
+    var unsettled = read_chart(chart, group, edit block, edit reader, tariffs.terms)
     chosen[start..start + group.size].copy_from(reader.picks[..group.size])
     while unsettled != 0 {
+      invariant queue.parcels == parcels and not queue.is_full()
+      invariant every k in group.size..lanes { not has_bit(unsettled, k) }
+      invariant every i in 0..start + group.size {
+        has_bit(unsettled, i - start)
+          or queue.has(i)
+          or is_right(chosen[i], overflow, all, shipment_of(parcels[i]))
+      }
+
       k = masks.first_set_bit(unsettled)
       unsettled = masks.clear_first_set_bit(unsettled)
       queue.push(group[k], start + k)
@@ -97,4 +160,65 @@ fn by_blocks(
 
   queue.price(tariffs, edit chosen, edit overflow)
   overflow
+}
+
+// Sets the reader's picks for up to a block of parcels, and returns a bit for each that's
+// unsettled.
+inline fn read_chart(
+  chart: Chart,
+  group: [Parcel],
+  edit block: Block<lanes>,
+  edit reader: Reader<lanes>,
+  all: ProofOnly<Terms>,
+) -> u64 {
+  proved require 1 <= group.size <= lanes and chart.is_for(all.entries)
+  claim every k in group.size..lanes { not has_bit(result, k) }
+  claim every k, parcel in group {
+    has_bit(result, k) or winners.settles(reader.picks[k], all, shipment_of(parcel))
+  }
+
+  if group.size == lanes {
+    // The processor is quicker with stores that are side by side, so this fills a row at a time.
+    block.load_boxes(group)
+    for k in 0..lanes {
+      invariant every j in 0..k {
+        reader.rows[j] == chart.row_start(group[j].zone, group[j].deadline)
+      }
+
+      reader.rows[k] = chart.row_start(group[k].zone, group[k].deadline)
+    }
+  } else {
+    for k, parcel in group {
+      invariant every j in 0..k {
+        reader.rows[j] == chart.row_start(group[j].zone, group[j].deadline)
+      }
+
+      invariant every j in 0..k { block.shipment(j) == shipment_of(group[j]) }
+
+      block.load(k, parcel)
+      reader.rows[k] = chart.row_start(parcel.zone, parcel.deadline)
+    }
+  }
+
+  prove every k, parcel in group { block.shape(k) == shipment_of(parcel).shape }
+  spec loaded = block
+  unsettled = reader.look_up(chart, edit block)
+  prove every k, parcel in group {
+    block.shipment(k) == loaded.shipment(k) and block.shape(k) == shipment_of(parcel).shape
+  }
+
+  prove every k, parcel in group {
+    has_bit(unsettled, k) or winners.settles(reader.picks[k], all, shipment_of(parcel))
+  } by {
+    if not has_bit(unsettled, k) {
+      chart.settles_rightly(all, shipment_of(parcel), reader.picks[k])
+    }
+  }
+
+  in_group = unsettled & (u64.max_value() >> (64 - group.size))
+  prove every k in 0..64 {
+    has_bit(in_group, k) == (k < group.size and has_bit(unsettled, k))
+  }
+
+  in_group
 }

@@ -10,6 +10,8 @@ import ./chart { Chart }
 import ./grids
 import ./listings { Listing, listings_of }
 import ./picks
+import ./rules
+import ./terms { Terms }
 import ./winners { Tariffs }
 
 pub type Side = cards.Side
@@ -29,6 +31,7 @@ pub type Problem = cards.Problem
 
 // Rate cards that have been checked and laid out for speed. Make one, and use it for many batches.
 pub type Chooser { listings: List<Listing>, chart: Chart, tariffs: Tariffs }
+  claim @chart.is_for(@tariffs.terms.entries)
 
 // Fails if a card can't be used. Services are "listed" card by card, in the order given here.
 pub fn Chooser.new(take rate_cards: List<RateCard>, margin: Margin = Margin {}) -> Chooser
@@ -42,11 +45,24 @@ pub fn Chooser.new(take rate_cards: List<RateCard>, margin: Margin = Margin {}) 
 // the service that's listed first. A batch of over 1,024 parcels is shared among the idle cores.
 pub fn Chooser.choose(self, parcels: [Parcel]) -> Quotes {
   answers = batches.answer(@chart, @tariffs, parcels)
-  Quotes { listings: @listings, answers, size: parcels.size }
+  Quotes {
+    listings: @listings,
+    answers,
+    size: parcels.size,
+    terms: @tariffs.terms,
+    parcels: proof_only(parcels),
+  }
 }
 
 // The answers for a batch, which borrow their names from the Chooser.
-pub type Quotes { listings: [Listing], answers: Answers, pub readonly size: Size }
+pub type Quotes {
+  listings: [Listing],
+  answers: Answers,
+  pub readonly size: Size,
+  terms: ProofOnly<Terms>,
+  pub readonly parcels: ProofOnly<List<Parcel>>,
+}
+  claim @size == @parcels.size and @answers.are_right(@terms, @parcels)
 
 // The quote for the parcel at this position in the batch, or none if no service can deliver it in
 // time.
