@@ -1,7 +1,12 @@
 // What's kept of the rate cards to turn a parcel's pick into its quote.
 
-import ./cards { Cents, Grams, RateCard }
+part proofs/listings
+
+import ./cards { Cents, Grams, Margin, RateCard, Surcharge, max_cents, max_surcharges }
+import ./fees
 import ./picks { FuelRemover }
+import ./rules { Line, Shape }
+import ./terms { Entry }
 
 // Each service has its own copy of its card's details. A second lookup would slow every quote, and
 // a Frozen would stop a caller from keeping its Chooser in a constant.
@@ -18,12 +23,53 @@ pub data Listing {
 
 pub data Item { name: Text, cents: Cents }
 
+pub spec fn Listing.stands_for(self, entry: Entry) -> Bool {
+  opaque
+
+  @card_index == entry.card_index
+    and @service_index == entry.service_index
+    and @carrier == entry.card.carrier
+    and @service == entry.service.name
+    and @weight_step == entry.card.weight_step
+    and @fuel_remover.fuel == entry.card.fuel
+    and are_items_for(@surcharges, entry.card.surcharges)
+    and are_sums_for(@surcharge_sums, @surcharges)
+}
+
+pub spec fn are_listings_for(listings: [Listing], entries: [Entry]) -> Bool {
+  listings.size == entries.size
+    and every number, listing in listings { listing.stands_for(entries[number]) }
+}
+
+// The lines for those of the first `count` items whose bits are set in `charged`.
+pub spec fn marked_lines(items: [Item], charged: u32, narrow: u32, count: Int) -> [Line] {
+  require 0 <= count <= items.size
+
+  if count == 0 { return [] }
+  earlier = marked_lines(items, charged, narrow, count - 1)
+  item = items[count - 1]
+  line = Line { name: item.name, cents: item.cents, is_narrow: has_bit(narrow, count - 1) }
+  if has_bit(charged, count - 1) { earlier + [line] } else { earlier }
+}
+
 // A Listing for each service, by its number.
 pub fn listings_of(cards: [RateCard]) -> List<Listing> {
+  claim are_listings_for(result, terms.lineup(cards))
+
+  spec entries = terms.lineup(cards)
   var listings = List<Listing>()
   for card_index, card in cards {
+    invariant listings.size == terms.first_number(cards, card_index) <= entries.size
+    invariant every number, listing in listings { listing.stands_for(entries[number]) }
+
     surcharges = card.surcharges.map(each => Item { name: each.name, cents: each.cents })
     for service_index, service in card.services {
+      invariant listings.size
+        == terms.first_number(cards, card_index) + service_index
+        <= entries.size
+      invariant every number, listing in listings { listing.stands_for(entries[number]) }
+
+      proof terms.find_entry(cards, card_index, service_index)
       listings.push(Listing {
         card_index,
         service_index,
@@ -41,11 +87,50 @@ pub fn listings_of(cards: [RateCard]) -> List<Listing> {
 }
 
 fn sums_of(surcharges: [Item]) -> [u32; 256] {
+  claim are_sums_for(result, surcharges)
+
   var sums = [u32(0); 256]
   for index, item in surcharges.first_items(8) {
+    invariant every bits in 0..1 << index {
+      sums[bits] == marked_cents(surcharges, bits, index) <= max_cents * index
+    }
+
     bit = 1 << index
-    for bits in 0..bit { sums[bit + bits] = sums[bits] + item.cents }
+    spec before = sums
+    for bits in 0..bit {
+      invariant every low in 0..bit { sums[low] == before[low] }
+      invariant every high in bit..bit + bits { sums[high] == before[high - bit] + item.cents }
+
+      sums[bit + bits] = sums[bits] + item.cents
+    }
+
+    prove every bits in 0..2 * bit { sums[bits] == marked_cents(surcharges, bits, index + 1) } by {
+      top_bit_adds_its_item(surcharges, bits, index)
+    }
   }
 
   sums
+}
+
+// A parcel's bits stand for just the surcharges that it pays.
+pub proof fn Listing.itemizes(self, entry: Entry, margin: Margin, shape: Shape) {
+  require @stands_for(entry), entry.card.surcharges.size <= max_surcharges
+
+  spec charged = fees.charged_bits(entry.card, shape)
+  spec narrow = fees.narrow_bits(entry.card, margin, shape)
+  claim marked_lines(@surcharges, charged, narrow, @surcharges.size)
+    == shape.lines(entry.card.surcharges, margin)
+  claim if charged <= 0xff {
+    @surcharge_sums[charged] == shape.extra_cents(entry.card.surcharges)
+  }
+
+  unfold @stands_for(entry)
+  size = @surcharges.size
+  marks_match(@surcharges, entry.card, margin, shape, size)
+  prove entry.card.surcharges[..size] == entry.card.surcharges
+  if charged <= 0xff {
+    prove every i in min(size, 8)..32 { not has_bit(charged, i) }
+    no_higher_bits(u8(charged), min(size, 8))
+    clear_bits_add_nothing(@surcharges, charged, min(size, 8), size)
+  }
 }

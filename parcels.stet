@@ -3,16 +3,26 @@
 
 pub module
 
+part proofs/parcels
+
 import masks
 import ./batches { Answers }
 import ./cards
 import ./chart { Chart }
 import ./grids
-import ./listings { Listing, listings_of }
+import ./listings { Listing, are_listings_for, listings_of, marked_lines }
 import ./picks
 import ./rules
-import ./terms { Terms }
+import ./terms { Offer, Terms }
 import ./winners { Tariffs }
+
+pub type Shape = rules.Shape
+
+pub type Shipment = rules.Shipment
+
+pub type Line = rules.Line
+
+pub type Price = rules.Price
 
 pub type Side = cards.Side
 pub type Grams = cards.Grams
@@ -30,26 +40,46 @@ pub type BadCard = cards.BadCard
 pub type Problem = cards.Problem
 
 // Rate cards that have been checked and laid out for speed. Make one, and use it for many batches.
-pub type Chooser { listings: List<Listing>, chart: Chart, tariffs: Tariffs }
-  claim @chart.is_for(@tariffs.terms.entries)
+pub type Chooser {
+  listings: List<Listing>,
+  chart: Chart,
+  tariffs: Tariffs,
+  pub readonly cards: ProofOnly<List<RateCard>>,
+  pub readonly margin: ProofOnly<Margin>,
+}
+  claim cards.are_usable(@cards) and @tariffs.terms == terms_of(@cards, @margin)
+  claim @chart.is_for(terms.lineup(@cards)) and are_listings_for(@listings, terms.lineup(@cards))
 
 // Fails if a card can't be used. Services are "listed" card by card, in the order given here.
 pub fn Chooser.new(take rate_cards: List<RateCard>, margin: Margin = Margin {}) -> Chooser
     fails BadCard {
+  claim succeeds == cards.are_usable(old rate_cards)
+  claim if succeeds { result.cards == old rate_cards and result.margin == margin }
+
   cards.check(rate_cards)
   tariffs = Tariffs(rate_cards, margin)
-  Chooser { listings: listings_of(rate_cards), chart: Chart(rate_cards), tariffs }
+  Chooser {
+    listings: listings_of(rate_cards),
+    chart: Chart(rate_cards),
+    tariffs,
+    cards: proof_only(rate_cards),
+    margin: proof_only(margin),
+  }
 }
 
 // Picks for each parcel the cheapest service that accepts it and meets its deadline. A tie goes to
 // the service that's listed first. A batch of over 1,024 parcels is shared among the idle cores.
 pub fn Chooser.choose(self, parcels: [Parcel]) -> Quotes {
+  claim result.size == parcels.size and result.parcels == parcels
+  claim result.cards == @cards and result.margin == @margin
+
   answers = batches.answer(@chart, @tariffs, parcels)
   Quotes {
     listings: @listings,
     answers,
     size: parcels.size,
-    terms: @tariffs.terms,
+    cards: @cards,
+    margin: @margin,
     parcels: proof_only(parcels),
   }
 }
@@ -59,21 +89,36 @@ pub type Quotes {
   listings: [Listing],
   answers: Answers,
   pub readonly size: Size,
-  terms: ProofOnly<Terms>,
+  pub readonly cards: ProofOnly<List<RateCard>>,
+  pub readonly margin: ProofOnly<Margin>,
   pub readonly parcels: ProofOnly<List<Parcel>>,
 }
-  claim @size == @parcels.size and @answers.are_right(@terms, @parcels)
+  claim @size == @parcels.size and @answers.are_right(terms_of(@cards, @margin), @parcels)
+  claim cards.are_usable(@cards) and are_listings_for(@listings, terms.lineup(@cards))
 
 // The quote for the parcel at this position in the batch, or none if no service can deliver it in
 // time.
 pub inline fn Quotes.for_parcel(self, index: Size) -> Quote? {
   require index < @size
+  spec shipment = rules.shipment_of(@parcels[index])
 
+  // There's a quote if any service can deliver the parcel in time, and it's the best one's.
+  claim (result is none) == rules.nobody_delivers(@cards, shipment)
+  claim if result is some(quote) {
+    rules.is_best(@cards, quote.card_index, quote.service_index, shipment)
+      and quote.is_offered(@cards, @margin, shipment)
+  }
+
+  spec all = terms_of(@cards, @margin)
   pick = @answers.picks[index]
   cell = picks.cell_of(pick)
+  proof @pick_is_best(index)
   if picks.is_whole(cell) {
     listing = @listings[picks.service_in(cell)]
     subtotal = listing.fuel_remover.subtotal_in(cell)
+    spec offer = all.offer(picks.service_in(cell), shipment) else never
+    proof offer_is_quoted(@cards, @margin, listing, offer, shipment)
+    prove subtotal == offer.total - offer.fuel
     return Quote {
       card_index: listing.card_index,
       service_index: listing.service_index,
@@ -92,6 +137,7 @@ pub inline fn Quotes.for_parcel(self, index: Size) -> Quote? {
 
   winner = try @answers.winner_for(index)
   listing = @listings[winner.service]
+  proof offer_is_quoted(@cards, @margin, listing, winner.offer(), shipment)
   Quote {
     card_index: listing.card_index,
     service_index: listing.service_index,
@@ -123,23 +169,78 @@ pub type Quote {
   charged: u32,  // Bit n of these two stands for the listing's surcharge n.
   narrow: u32,
 }
+  claim are_marks(@charged, @narrow, @listing.surcharges.size)
+
+pub spec fn Quote.price(self) -> Price {
+  Price { days: @days, billed_grams: @billed_grams, base: @base, fuel: @fuel, total: @total }
+}
+
+pub spec fn Quote.lines(self) -> [Line] {
+  marked_lines(@listing.surcharges, @charged, @narrow, @listing.surcharges.size)
+}
+
+// Whether the quote has its service's names, and the price and surcharges that the rules give.
+pub spec fn Quote.is_offered(
+  self,
+  rate_cards: [RateCard],
+  margin: Margin,
+  shipment: Shipment,
+) -> Bool {
+  if rules.price_at(rate_cards, @card_index, @service_index, shipment) != @price() { return false }
+  card = rate_cards[@card_index]
+  @carrier == card.carrier
+    and @service == card.services[@service_index].name
+    and @lines() == shipment.shape.lines(card.surcharges, margin)
+}
 
 // A surcharge that a parcel pays. It's narrow if the parcel was over by no more than the Margin.
 pub data Charge { name: Str, cents: Int, is_narrow: Bool }
 
+pub spec fn lines_of(charges: [Charge]) -> [Line] {
+  charges.map(charge => Line {
+    name: charge.name,
+    cents: charge.cents,
+    is_narrow: charge.is_narrow,
+  })
+}
+
 // The surcharges in this price, in the card's order.
 pub inline fn Quote.surcharges(self) -> List<Charge> {
+  claim lines_of(result) == @lines()
+
+  spec items = @listing.surcharges
+  proof if @charged == 0 {
+    listings.clear_bits_add_no_lines(items, @charged, @narrow, 0, items.size)
+  }
+
   if @charged == 0 { return [] }
 
-  var left = u64(@charged)
-  List.filled_by(@charged.count_ones(), _ => {
+  var charges = List<Charge>(), left = u64(@charged)
+  charges.reserve(@charged.count_ones())
+  spec var done = 0
+  while left != 0 {
+    invariant 0 <= done <= items.size
+      and lines_of(charges) == marked_lines(items, @charged, @narrow, done)
+    invariant every i in 0..64 { has_bit(left, i) == (i >= done and has_bit(@charged, i)) }
+
     index = masks.first_set_bit(left)
     left = masks.clear_first_set_bit(left)
     surcharge = @listing.surcharges[index]
     is_narrow = ((@narrow >> index) & 1) != 0
-    Charge { name: surcharge.name, cents: surcharge.cents, is_narrow }
-  })
+    charges.push(Charge { name: surcharge.name, cents: surcharge.cents, is_narrow })
+    proof listings.clear_bits_add_no_lines(items, @charged, @narrow, done, index)
+    spec done = index + 1
+  }
+
+  proof listings.clear_bits_add_no_lines(items, @charged, @narrow, done, items.size)
+  charges
 }
 
 // Whether any of the surcharges is narrow, so that repacking the parcel may be worthwhile.
-pub fn Quote.has_narrow_surcharge(self) -> Bool { @narrow != 0 }
+pub fn Quote.has_narrow_surcharge(self) -> Bool {
+  claim result == @lines().any(line => line.is_narrow)
+
+  proof narrow_bits_are_listed(@listing.surcharges, @charged, @narrow, @listing.surcharges.size)
+  proof if @narrow != 0 { prove has_bit(@narrow, masks.first_set_bit(@narrow)) }
+  @narrow != 0
+}

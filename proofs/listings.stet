@@ -1,0 +1,85 @@
+// Why a set of bits, and the table of their sums, give the surcharges that a parcel pays.
+
+part of listings
+
+spec fn are_items_for(items: [Item], surcharges: [Surcharge]) -> Bool {
+  items.size == surcharges.size and every i, item in items {
+    item.name == surcharges[i].name and item.cents == surcharges[i].cents
+  }
+}
+
+// The cents for those of the first `count` items whose bits are set.
+spec fn marked_cents(items: [Item], bits: Int, count: Int) -> Int {
+  require 0 <= count <= items.size, 0 <= bits < 1 << 32
+
+  if count == 0 { return 0 }
+  marked_cents(items, bits, count - 1)
+    + if has_bit(u64(bits), count - 1) { Int(items[count - 1].cents) } else { 0 }
+}
+
+spec fn are_sums_for(sums: [u32; 256], items: [Item]) -> Bool {
+  count = min(items.size, 8)
+  every bits in 0..1 << count { sums[bits] == marked_cents(items, bits, count) }
+}
+
+proof fn top_bit_adds_its_item(items: [Item], bits: Int, index: Int) {
+  require 0 <= index < min(items.size, 8), 0 <= bits < 2 << index
+  claim marked_cents(items, bits, index + 1)
+    == if bits < 1 << index {
+      marked_cents(items, bits, index)
+    } else {
+      marked_cents(items, bits - (1 << index), index) + items[index].cents
+    }
+
+  prove has_bit(u64(bits), index) == (bits >= 1 << index)
+
+  if bits >= 1 << index {
+    prove every i in 0..index {
+      has_bit(u64(bits), i) == has_bit(u64(bits - (1 << index)), i)
+    }
+
+    same_bits_cost_the_same(items, bits, bits - (1 << index), index)
+  }
+}
+
+proof fn same_bits_cost_the_same(items: [Item], bits: Int, other: Int, count: Int) {
+  require 0 <= count <= items.size, 0 <= bits < 1 << 32, 0 <= other < 1 << 32
+  require every i in 0..count { has_bit(u64(bits), i) == has_bit(u64(other), i) }
+  claim marked_cents(items, bits, count) == marked_cents(items, other, count)
+}
+
+proof fn clear_bits_add_nothing(items: [Item], bits: u32, start: Int, count: Int) {
+  require 0 <= start <= count <= items.size, every i in start..count { not has_bit(bits, i) }
+  claim marked_cents(items, bits, count) == marked_cents(items, bits, start)
+}
+
+proof fn no_higher_bits(bits: u8, count: Int) {
+  require 0 <= count <= 8, every i in 0..8 { i < count or not has_bit(bits, i) }
+  claim bits < 1 << count
+}
+
+proof fn marks_match(items: [Item], card: RateCard, margin: Margin, shape: Shape, count: Int) {
+  require are_items_for(items, card.surcharges), 0 <= count <= items.size <= max_surcharges
+
+  spec charged = fees.charged_bits(card, shape)
+  claim marked_lines(items, charged, fees.narrow_bits(card, margin, shape), count)
+    == shape.lines(card.surcharges[..count], margin)
+  claim marked_cents(items, charged, count) == shape.extra_cents(card.surcharges[..count])
+
+  if count > 0 {
+    marks_match(items, card, margin, shape, count - 1)
+    prove card.surcharges[..count][..count - 1] == card.surcharges[..count - 1]
+  }
+}
+
+// Bits that aren't set add no lines.
+pub proof fn clear_bits_add_no_lines(
+  items: [Item],
+  charged: u32,
+  narrow: u32,
+  start: Int,
+  count: Int,
+) {
+  require 0 <= start <= count <= items.size, every i in start..count { not has_bit(charged, i) }
+  claim marked_lines(items, charged, narrow, count) == marked_lines(items, charged, narrow, start)
+}

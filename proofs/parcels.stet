@@ -1,0 +1,90 @@
+// Why a right pick and its Listing make the right quote.
+
+part of parcels
+
+spec fn terms_of(rate_cards: [RateCard], margin: Margin) -> Terms {
+  Terms { entries: terms.lineup(rate_cards), margin }
+}
+
+// Whether each charged bit is one of the card's surcharges, and each narrow one is charged.
+spec fn are_marks(charged: u32, narrow: u32, count: Int) -> Bool {
+  every i in 0..32 {
+    (i < count or not has_bit(charged, i)) and (has_bit(charged, i) or not has_bit(narrow, i))
+  }
+}
+
+proof fn Quotes.pick_is_best(self, index: Int) {
+  require 0 <= index < @size
+
+  spec all = terms_of(@cards, @margin)
+  spec shipment = rules.shipment_of(@parcels[index])
+  spec pick = @answers.picks[index]
+  spec cell = picks.cell_of(pick)
+  claim if picks.is_whole(cell) {
+    all.offer(picks.service_in(cell), shipment) is some(offer)
+      and winners.is_packed(pick, offer)
+      and all.is_answer(offer, shipment)
+  } else if picks.position_of(pick) is some(at) {
+    at < @answers.overflow_for(index).size
+      and all.is_answer(@answers.overflow_for(index)[at].offer(), shipment)
+      and @answers.overflow_for(index)[at].service < all.entries.size
+  } else {
+    rules.nobody_delivers(@cards, shipment)
+  }
+
+  prove winners.is_right(pick, @answers.overflow_for(index), all, shipment)
+  unfold winners.settles(pick, all, shipment)
+  if all.is_answer(none, shipment) { terms.answer_keeps_rules(@cards, all, none, shipment) }
+}
+
+proof fn offer_is_quoted(
+  rate_cards: [RateCard],
+  margin: Margin,
+  listing: Listing,
+  offer: Offer,
+  shipment: Shipment,
+) {
+  spec all = terms_of(rate_cards, margin)
+
+  require cards.are_usable(rate_cards), all.is_answer(offer, shipment)
+  require 0 <= offer.service < all.entries.size, listing.stands_for(all.entries[offer.service])
+
+  spec card = all.entries[offer.service].card
+  spec items = listing.surcharges
+  claim rules.is_best(rate_cards, listing.card_index, listing.service_index, shipment)
+  claim not rules.nobody_delivers(rate_cards, shipment)
+  claim rules.price_at(rate_cards, listing.card_index, listing.service_index, shipment) == Price {
+    days: offer.days,
+    billed_grams: (offer.step + 1) * listing.weight_step,
+    base: offer.base,
+    fuel: offer.fuel,
+    total: offer.total,
+  }
+
+  claim card == rate_cards[listing.card_index] and listing.carrier == card.carrier
+  claim listing.service == card.services[listing.service_index].name
+  claim are_marks(offer.charged, offer.narrow, items.size)
+  claim marked_lines(items, offer.charged, offer.narrow, items.size)
+    == shipment.shape.lines(card.surcharges, margin)
+  claim offer.total >= offer.fuel >= 0
+    and offer.fuel == rules.fuel_on(offer.total - offer.fuel, listing.fuel_remover.fuel)
+  claim if offer.charged <= 0xff {
+    offer.base + listing.surcharge_sums[offer.charged] + offer.fuel == offer.total
+  }
+
+  entry = all.entries[offer.service]
+  terms.place_entry(rate_cards, offer.service)
+  terms.answer_keeps_rules(rate_cards, all, offer, shipment)
+  listing.itemizes(entry, margin, shipment.shape)
+  unfold listing.stands_for(entry)
+  unfold all.is_best(offer, all.entries.size, shipment)
+  unfold all.offer(offer.service, shipment)
+  unfold rules.price(card, entry.service, shipment)
+  prove shipment.shape.extra_cents(card.surcharges) >= 0
+}
+
+proof fn narrow_bits_are_listed(items: [listings.Item], charged: u32, narrow: u32, count: Int) {
+  require 0 <= count <= items.size
+  claim marked_lines(items, charged, narrow, count).any(line => line.is_narrow)
+    == any i in 0..count { has_bit(charged, i) and has_bit(narrow, i) }
+}
