@@ -157,6 +157,7 @@ pub spec data Line { name: [u8], cents: Int, is_narrow: Bool }
 // The surcharges that the parcel pays, in the card's order.
 pub spec fn Shape.lines(self, surcharges: [Surcharge], margin: Margin) -> [Line] {
   claim result.sum(line => line.cents) == @extra_cents(surcharges)
+  claim result.is_empty() == every surcharge in surcharges { not @pays(surcharge) }
 
   last = surcharges.last() else return []
   earlier = @lines(surcharges[..surcharges.size - 1], margin)

@@ -26,6 +26,10 @@ pub fn Trial.first_difference_with(self, chooser: Chooser) -> Int? {
 }
 
 pub fn as_plain(quote: Quote) -> plain.Choice {
+  claim result.card == quote.card_index and result.service == quote.service_index
+  claim result.offer.price() == quote.price()
+    and plain.lines_of(result.offer.surcharges) == quote.lines()
+
   surcharges = quote.surcharges().map(charge => {
     plain.Charge { name: charge.name, cents: charge.cents, is_narrow: charge.is_narrow }
   })

@@ -1,0 +1,163 @@
+// What's proved of whole uses of the package, from the cards to the quote. Nothing calls these.
+
+import ../parcels { Chooser, Limit, Margin, Parcel, Quote, RateCard, Side }
+import ../rules { Shipment }
+import ./plain { Choice }
+import ./trials { as_plain }
+
+// All that the package says about one parcel of a batch.
+pub fn answer(cards: [RateCard], margin: Margin, batch: [Parcel], index: Size) -> Choice? {
+  require index < batch.size
+  claim if succeeds {
+    is_right(result, cards, margin, rules.shipment_of(batch[index]))
+  }
+
+  chooser = Chooser(cards, margin)
+  quotes = chooser.choose(batch)
+  as_plain(try quotes.for_parcel(index))
+}
+
+spec fn is_right(answer: Choice?, cards: [RateCard], margin: Margin, shipment: Shipment) -> Bool {
+  choice = answer else return rules.nobody_delivers(cards, shipment)
+  rules.is_best(cards, choice.card, choice.service, shipment)
+    and plain.is_offered(cards, margin, shipment, choice)
+}
+
+proof fn only_one_is_right(
+  a: Choice?,
+  b: Choice?,
+  cards: [RateCard],
+  margin: Margin,
+  shipment: Shipment,
+) {
+  require is_right(a, cards, margin, shipment), is_right(b, cards, margin, shipment)
+  claim a == b
+
+  if a is some(first) and b is some(second) {
+    prove first.card == second.card and first.service == second.service
+    (ours, theirs) = (first.offer.surcharges, second.offer.surcharges)
+    prove plain.lines_of(ours) == plain.lines_of(theirs)
+    prove every i in 0..ours.size {
+      plain.lines_of(ours)[i] == plain.lines_of(theirs)[i] and ours[i] == theirs[i]
+    }
+
+    prove ours == theirs
+  }
+}
+
+// The service, each item of its price and each narrow mark are the plain version's.
+pub fn matches_plain(cards: [RateCard], margin: Margin, batch: [Parcel], index: Size) -> Bool {
+  require index < batch.size
+  claim if succeeds { result }
+
+  ours = answer(cards, margin, batch, index)
+  theirs = plain.choose(cards, margin, batch[index])
+  proof only_one_is_right(ours, theirs, cards, margin, rules.shipment_of(batch[index]))
+  ours == theirs
+}
+
+spec fn is_turned(parcel: Parcel, other: Parcel) -> Bool {
+  (a, b, c) = (parcel.sides[0], parcel.sides[1], parcel.sides[2])
+  orders = [[a, b, c], [a, c, b], [b, a, c], [b, c, a], [c, a, b], [c, b, a]]
+  any sides in orders { other == Parcel { ..parcel, sides } }
+}
+
+// A parcel gets the same answer with its sides in any order, and at any place in any batch.
+pub fn ignores_order_and_batch(
+  cards: [RateCard],
+  margin: Margin,
+  batch: [Parcel],
+  index: Size,
+  other_batch: [Parcel],
+  other_index: Size,
+) -> Bool {
+  require index < batch.size, other_index < other_batch.size
+  claim if succeeds and is_turned(batch[index], other_batch[other_index]) { result }
+
+  first = answer(cards, margin, batch, index)
+  second = answer(cards, margin, other_batch, other_index)
+  proof if is_turned(batch[index], other_batch[other_index]) {
+    prove rules.shipment_of(batch[index]) == rules.shipment_of(other_batch[other_index])
+    only_one_is_right(first, second, cards, margin, rules.shipment_of(batch[index]))
+  }
+
+  first == second
+}
+
+// What a carrier would find with a tape and a scale. This doesn't use rules.stet, or sort the
+// sides, so that a slip there can't hide here.
+spec fn passes(parcel: Parcel, limit: Limit) -> Bool {
+  (a, b, c) = (Int(parcel.sides[0]), Int(parcel.sides[1]), Int(parcel.sides[2]))
+  match limit {
+    :longest_side(most) => a <= most and b <= most and c <= most
+    :middle_side(most) => Int(a <= most) + Int(b <= most) + Int(c <= most) >= 2
+    :shortest_side(most) => a <= most or b <= most or c <= most
+    :girth(most) => 2 * min(a + b, min(a + c, b + c)) <= most
+    :length_plus_girth(most) => 2 * (a + b + c) - max(a, max(b, c)) <= most
+    :weight(most) => parcel.grams <= most
+  }
+}
+
+proof fn tape_agrees(parcel: Parcel) {
+  claim every limit: Limit {
+    passes(parcel, limit) == (rules.shipment_of(parcel).shape.excess(limit) <= 0)
+  }
+}
+
+proof fn items_add_up(cards: [RateCard], margin: Margin, shipment: Shipment, choice: Choice) {
+  require plain.is_offered(cards, margin, shipment, choice)
+
+  spec subtotal = choice.offer.base + choice.offer.surcharges.sum(charge => charge.cents)
+  claim choice.offer.total == subtotal + choice.offer.fuel
+  claim (choice.offer.fuel * 10_000 - subtotal * cards[choice.card].fuel).abs() <= 5_000
+
+  card = cards[choice.card]
+  prove plain.lines_of(choice.offer.surcharges).sum(line => line.cents)
+    == choice.offer.surcharges.sum(charge => charge.cents)
+  prove shipment.shape.extra_cents(card.surcharges) >= 0
+  unfold rules.price(card, card.services[choice.service], shipment)
+  prove subtotal * card.fuel >= 0
+}
+
+// The harms that a quote must never do, in the shipper's terms.
+pub fn does_no_harm(cards: [RateCard], margin: Margin, batch: [Parcel], index: Size) -> Choice? {
+  require index < batch.size
+  spec parcel = batch[index]
+
+  // The carrier won't turn the parcel away, deliver it late, or find that it's heavier than billed.
+  claim if succeeds and result is some(choice) {
+    service = cards[choice.card].services[choice.service]
+    (every limit in service.limits { passes(parcel, limit) })
+      and choice.offer.days <= parcel.deadline
+      and choice.offer.billed_grams >= parcel.grams
+      and any rate in service.rates {
+        rate.zone == parcel.zone
+          and rate.days == choice.offer.days
+          and rate.prices.any(cents => cents == choice.offer.base)
+      }
+  }
+
+  // The items add up, and the fuel is within half a cent of its percentage.
+  claim if succeeds and result is some(choice) {
+    subtotal = choice.offer.base + choice.offer.surcharges.sum(charge => charge.cents)
+    choice.offer.total == subtotal + choice.offer.fuel
+      and (choice.offer.fuel * 10_000 - subtotal * cards[choice.card].fuel).abs() <= 5_000
+  }
+
+  // A parcel that passes all of a card's limits pays none of its surcharges.
+  claim if succeeds and result is some(choice) {
+    if every surcharge in cards[choice.card].surcharges {
+      every limit in surcharge.over { passes(parcel, limit) }
+    } {
+      choice.offer.surcharges.is_empty()
+    }
+  }
+
+  proof tape_agrees(batch[index])
+  found = answer(cards, margin, batch, index)
+  proof if found is some(choice) {
+    items_add_up(cards, margin, rules.shipment_of(batch[index]), choice)
+  }
+
+  found
+}
