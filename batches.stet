@@ -133,6 +133,7 @@ fn by_blocks(
   var block = Block<lanes> {}, reader = Reader<lanes>()
   var queue = Queue(proof_only(parcels)), overflow = List<Winner>()
   for number in 0..parcels.size.ceil_div(lanes) {
+    invariant every k in 0..lanes { chart.has_row(reader.rows[k]) }
     invariant queue.parcels == parcels and not queue.is_full()
     invariant every i in 0..min(number * lanes, parcels.size) {
       queue.has(i) or is_right(chosen[i], overflow, all, shipment_of(parcels[i]))
@@ -172,6 +173,8 @@ inline fn read_chart(
   all: ProofOnly<Terms>,
 ) -> u64 {
   proved require 1 <= group.size <= lanes and chart.is_for(all.entries)
+  proved require every k in 0..lanes { chart.has_row(reader.rows[k]) }
+  claim every k in 0..lanes { chart.has_row(reader.rows[k]) }
   claim every k in group.size..lanes { not has_bit(result, k) }
   claim every k, parcel in group {
     has_bit(result, k) or winners.settles(reader.picks[k], all, shipment_of(parcel))

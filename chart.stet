@@ -33,16 +33,21 @@ pub type Chart {
   // By service, the most that a parcel can be without a refusal or a surcharge.
   ceilings: Ceilings<ceiling_count> = Ceilings(),
 }
+  claim are_in_bounds(@zone_slots, @row_starts, @sections, @cells.size)
+
+pub spec fn Chart.has_row(self, row: Position) -> Bool { row_fits(row, @sections, @cells.size) }
 
 // The part of each row that's for the cards with this scale. It has a cell for each step, and the
 // one for `last_step` stands for every heavier parcel too.
 type Section { scale: Scale, start: Position, last_step: Step }
 
 pub inline fn Chart.row_start(self, zone: u8, deadline: u8) -> Position {
+  claim @has_row(result) and @has_row(0)
+
   @row_starts[@zone_slots[zone]][deadline]
 }
 
-// Whether every lookup is within the chart, and finds a row that's right for these services.
+// Whether every lookup finds a row that's right for these services.
 pub spec fn Chart.is_for(self, entries: [Entry]) -> Bool {
   opaque
 
@@ -112,6 +117,7 @@ pub inline fn Reader.new<n>() -> Reader<n> {
 // The lookups are done a lane at a time, and a `simd fn` that had them would get no version for
 // AVX-512. So the vector work is in functions of its own.
 pub inline fn Reader.look_up(edit self, chart: Chart, edit block: Block<n>) -> u64 {
+  proved require every k in 0..n { chart.has_row(@rows[k]) }
   claim block.is_measured() and every k in 0..n { block.shipment(k) == (old block).shipment(k) }
   claim @rows == old @rows
   claim every k in 0..n {

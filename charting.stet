@@ -15,6 +15,7 @@ type Plan {
   blank: List<u32>,
   entries: ProofOnly<List<Entry>>,
 }
+  claim @entries.size < 1 << 32
   claim are_members(@members, @entries) and are_laid_out(@sections, @blank)
   claim every member in @members {
     member.group < @sections.size and @sections[member.group].suits(member, @blank)
@@ -73,6 +74,21 @@ pub fn Chart.new(cards: [RateCard], room: Position = max_cells) -> Chart {
     proof plan.zones_are_kept(before, chart.cells)
     chart.zone_slots[zone] = u16(chart.row_starts.size)
     chart.row_starts.push(starts)
+  }
+
+  prove every zone: u8 {
+    every deadline: u8 {
+      row_fits(chart.row_starts[chart.zone_slots[zone]][deadline], chart.sections, chart.cells.size)
+    }
+  } by {
+    unfold is_right_row(
+      chart.cells,
+      chart.row_starts[chart.zone_slots[zone]][deadline],
+      plan.sections,
+      entries,
+      zone,
+      deadline,
+    )
   }
 
   chart
@@ -211,7 +227,7 @@ fn Plan.new(
   from members
 
   proved require are_members(members, entries) and every member in members { member.is_in(groups) }
-  proved require widest >= 1 and widest * groups.size <= max_cells
+  proved require widest >= 1 and widest * groups.size <= max_cells and entries.size < 1 << 32
   claim result.entries == entries and result.blank.size <= widest * groups.size
 
   var sections = List<Section>(), blank = List<u32>()

@@ -3,6 +3,9 @@
 
 pub module
 
+// This covers every module below, so each index, sum and conversion has to be proved safe.
+must only panic explicitly
+
 part proofs/parcels
 
 import masks

@@ -2,6 +2,23 @@
 
 part of chart
 
+spec fn row_fits(row: Int, sections: [Section], size: Int) -> Bool {
+  every section in sections { row + section.start + section.last_step < size }
+}
+
+spec fn are_in_bounds(
+  zone_slots: [u16; 256],
+  row_starts: [[Position; 256]],
+  sections: [Section],
+  size: Int,
+) -> Bool {
+  row_fits(0, sections, size) and every zone: u8 {
+    zone_slots[zone] < row_starts.size and every deadline: u8 {
+      row_fits(row_starts[zone_slots[zone]][deadline], sections, size)
+    }
+  }
+}
+
 spec fn Section.step_for(self, shape: Shape) -> Int { min(@scale.steps(shape) - 1, @last_step) }
 
 spec fn Section.cell_in(self, cells: [u32], row: Int, shape: Shape) -> u32 {
