@@ -26,7 +26,7 @@ type Plan {
 pub fn Chart.new(cards: [RateCard], room: Position = max_cells) -> Chart {
   spec entries = terms.lineup(cards)
   proved require are_usable(cards) and entries.size < 1 << 32
-  claim result.is_for(entries)
+  claim result.is_for(entries) and result.cells.size <= max_cells
 
   var groups = List<Group>()
   members = members_of(cards, edit groups)

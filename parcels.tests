@@ -97,6 +97,18 @@ test "offers that are too dear for a pick are found again in every part of a lar
   expect Trial { cards: rate_cards, margin: Margin {}, batch }.first_difference() is none
 }
 
+// The generated cards' surcharges overlap, so they seldom show that one of many was overlooked.
+test "any one of 32 surcharges is charged when it's the only one" {
+  position = each(0..32)
+  unmet = Surcharge { name: "Heavy", cents: 7, over: [:weight(900)] }
+  surcharges = List.filled_by(32, n => if n == position { long } else { unmet })
+  chooser = Chooser([card("Heron", 500, surcharges)])
+  quotes = chooser.choose(List.filled(each(1, 64), tube))
+  quote = quotes.for_parcel(0) else panic("the parcel was refused")
+  expect (quote.base, quote.total) == (700, 1_700)
+  expect quote.surcharges() == [Charge { name: "Long", cents: 1_000, is_narrow: true }]
+}
+
 const fixed: Chooser = Chooser([card("Heron", 500, [long])]) catch _ { panic("a bad card") }
 
 test "a chooser can be a constant" {

@@ -1,6 +1,6 @@
 #!/bin/sh
-# The other tests run vector code a lane at a time. This compares the processor's real instructions
-# with the plain version, with and without AVX-512.
+# The other tests run vector code a lane at a time, and the proofs are about the source. This compares
+# the processor's real instructions with the plain version, with and without AVX-512.
 set -e
 
 mkdir -p tmp

@@ -63,6 +63,26 @@ test "girth goes around the two shorter sides" {
   expect excess(box, :length_plus_girth(1_099)) == 1
 }
 
+test "a parcel that's exactly at a limit is within it, and one that's a unit over is refused" {
+  (exact, tighter) = each(
+    (Limit.longest_side(500), Limit.longest_side(499)),
+    (Limit.middle_side(200), Limit.middle_side(199)),
+    (Limit.shortest_side(100), Limit.shortest_side(99)),
+    (Limit.girth(600), Limit.girth(599)),
+    (Limit.length_plus_girth(1_100), Limit.length_plus_girth(1_099)),
+    (Limit.weight(900), Limit.weight(899)),
+  )
+
+  services: List<Service> = [service(3, 100, [tighter]), service(3, 500, [exact])]
+  expect choose([card(services)], Margin {}, parcel([200, 500, 100], 900))?.service == 1
+}
+
+test "with no divisor, only the real weight is billed" {
+  by_weight = RateCard { ..card([service(3, 500)]), divisor: none }
+  choice = choose([by_weight], Margin {}, parcel([1_000, 1_000, 1_000], 900))
+  expect choice?.offer.billed_grams == 1_000
+}
+
 test "the first of the cheapest wins, once late and refusing services are left out" {
   first = card([service(4, 100), service(1, 200, [:middle_side(99)]), service(1, 600)])
   second = card([service(3, 500), service(1, 500)])
