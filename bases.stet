@@ -46,12 +46,6 @@ fn rules_for(services: [Service]) -> List<Rule> {
 
   var list = List<Rule>()
   for index, service in services {
-    invariant every shape: Shape {
-      every i in 0..max_services {
-        has_bit(refusers(list, shape), i) == (i < index and not shape.is_within(services[i].limits))
-      }
-    }
-
     for at, limit in service.limits {
       invariant every shape: Shape {
         every i in 0..max_services {
@@ -61,10 +55,7 @@ fn rules_for(services: [Service]) -> List<Rule> {
         }
       }
 
-      spec before = list
       list.push(Rule { limit: Bound(limit), bit: u32(1) << index })
-      prove list[..list.size - 1] == before
-      prove every i in 0..max_services { has_bit(list[before.size].bit, i) == (i == index) }
     }
   }
 
@@ -162,11 +153,8 @@ pub inline fn BaseTable.cheapest<n>(self, block: Block<n>) -> Bases<n> {
       wins = is_cheaper & is_allowed & (days_in(cell) <= block.deadline[k])
       proof @offer_is_filtered(index, block.shipment(k), step[k])
       prove is_cheaper == (cents_in(cell) < cents_in(best[k]))
-      prove is_allowed == not has_bit(ruled_out[k], index)
-      prove wins == (cents_in(@offer(index, block.shipment(k))) < cents_in(best[k]))
       best[k] = if wins { cell } else { best[k] }
       service[k] = if wins { u32(index) } else { service[k] }
-      prove @is_lowest(index + 1, block.shipment(k), best[k], service[k])
     }
   }
 
@@ -186,11 +174,7 @@ inline fn BaseTable.ruled_out<n>(self, block: Block<n>) -> [u32; n] {
   for at, rule in @rules {
     invariant every k in 0..n { bits[k] == refusers(@rules[..at], block.shape(k)) }
 
-    prove @rules[..at + 1][..at] == @rules[..at]
     for k in 0..n {
-      invariant every j in 0..k { bits[j] == refusers(@rules[..at + 1], block.shape(j)) }
-      invariant every j in k..n { bits[j] == refusers(@rules[..at], block.shape(j)) }
-
       bits[k] = with_bit_if(bits[k], rule.bit, block.is_over(k, rule.limit))
     }
   }
@@ -232,12 +216,4 @@ pub inline fn BaseTable.cheapest_alone(self, parcel: Block<1>) -> Bases<1> {
   service = best % max_services
   cell = row[service]
   Bases { cell: [if best == refused { refused } else { cell }], service: [service], step: [step] }
-}
-
-pub proof fn BaseTable.offer_has_a_step(self, index: Int, shipment: Shipment) {
-  claim @offer(index, shipment) == refused
-    or shipment.shape.steps(@card.weight_step, @card.divisor) <= max_prices
-
-  unfold @offer(index, shipment)
-  unfold @grid.holds(@services)
 }

@@ -105,10 +105,6 @@ fn by_parts(chart: Chart, tariffs: Tariffs, parcels: [Parcel]) -> Answers {
   var chosen = List.filled(parcels.size, Pick(0))
   var overflow = List.filled(parcels.size.ceil_div(part_size), List<Winner>())
   parallel.each_index(overflow.size, number => {
-    invariant every i in 0..min(number * part_size, parcels.size) {
-      is_right(chosen[i], overflow[i / part_size], tariffs.terms, shipment_of(parcels[i]))
-    }
-
     part = parcels.chunk_up_to(number, part_size)
     overflow[number] = by_blocks(chart, tariffs, part, edit chosen.chunk_up_to(number, part_size))
   })
@@ -133,8 +129,6 @@ fn by_blocks(
   var block = Block<lanes> {}, reader = Reader<lanes>()
   var queue = Queue(proof_only(parcels)), overflow = List<Winner>()
   for number in 0..parcels.size.ceil_div(lanes) {
-    invariant every k in 0..lanes { chart.has_row(reader.rows[k]) }
-    invariant queue.parcels == parcels and not queue.is_full()
     invariant every i in 0..min(number * lanes, parcels.size) {
       queue.has(i) or is_right(chosen[i], overflow, all, shipment_of(parcels[i]))
     }
@@ -144,8 +138,6 @@ fn by_blocks(
     var unsettled = read_chart(chart, group, edit block, edit reader, tariffs.terms)
     chosen[start..start + group.size].copy_from(reader.picks[..group.size])
     while unsettled != 0 {
-      invariant queue.parcels == parcels and not queue.is_full()
-      invariant every k in group.size..lanes { not has_bit(unsettled, k) }
       invariant every i in 0..start + group.size {
         has_bit(unsettled, i - start)
           or queue.has(i)
@@ -184,18 +176,10 @@ inline fn read_chart(
     // The processor is quicker with stores that are side by side, so this fills a row at a time.
     block.load_boxes(group)
     for k in 0..lanes {
-      invariant every j in 0..k {
-        reader.rows[j] == chart.row_start(group[j].zone, group[j].deadline)
-      }
-
       reader.rows[k] = chart.row_start(group[k].zone, group[k].deadline)
     }
   } else {
     for k, parcel in group {
-      invariant every j in 0..k {
-        reader.rows[j] == chart.row_start(group[j].zone, group[j].deadline)
-      }
-
       invariant every j in 0..k { block.shipment(j) == shipment_of(group[j]) }
 
       block.load(k, parcel)
@@ -203,12 +187,7 @@ inline fn read_chart(
     }
   }
 
-  prove every k, parcel in group { block.shape(k) == shipment_of(parcel).shape }
-  spec loaded = block
   unsettled = reader.look_up(chart, edit block)
-  prove every k, parcel in group {
-    block.shipment(k) == loaded.shipment(k) and block.shape(k) == shipment_of(parcel).shape
-  }
 
   prove every k, parcel in group {
     has_bit(unsettled, k) or winners.settles(reader.picks[k], all, shipment_of(parcel))
@@ -218,10 +197,5 @@ inline fn read_chart(
     }
   }
 
-  in_group = unsettled & (u64.max_value() >> (64 - group.size))
-  prove every k in 0..64 {
-    has_bit(in_group, k) == (k < group.size and has_bit(unsettled, k))
-  }
-
-  in_group
+  unsettled & (u64.max_value() >> (64 - group.size))
 }

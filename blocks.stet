@@ -250,11 +250,7 @@ pub fn Ceilings.add(edit self, lane: Size, limits: [Limit]) {
     every shape: Shape { k == lane or @admit(k, shape) == (old self).admit(k, shape) }
   }
 
-  for at, limit in limits {
-    invariant every shape: Shape {
-      @admit(lane, shape) == ((old self).admit(lane, shape) and shape.is_within(limits[..at]))
-    }
-
+  for limit in limits {
     bound = Bound(limit)
     edit most = @most[Int(bound.measure)][lane]
     most = min(most, bound.most)
@@ -272,13 +268,7 @@ pub inline fn Ceilings.excess(self, parcel: Block<1>) -> [u32; n] {
       (excess[j] == 0) == every m in 0..measure { parcel.measures[m][0] <= @most[m][j] }
     }
 
-    spec before = excess
     for k in 0..n {
-      invariant every j in k..n { excess[j] == before[j] }
-      invariant every j in 0..k {
-        (excess[j] == 0) == (before[j] == 0 and parcel.measures[measure][0] <= @most[measure][j])
-      }
-
       excess[k] |= parcel.measures[measure][0].saturating_sub(@most[measure][k])
     }
   }

@@ -123,16 +123,7 @@ fn problem_with(card: RateCard) -> Problem? {
 
   for service in card.services {
     var is_listed = [false; 256]
-    for at, rate in service.rates {
-      invariant every zone: u8 {
-        is_listed[zone] == any j in 0..at { service.rates[j].zone == zone }
-      }
-
-      invariant every i in 0..at {
-        service.rates[i].prices.size <= max_prices
-          and every j in 0..i { service.rates[j].zone != service.rates[i].zone }
-      }
-
+    for rate in service.rates {
       if is_listed[rate.zone] { return :repeated_zone(service.name, rate.zone) }
       if rate.prices.size > max_prices { return :too_many_prices(service.name, rate.zone) }
       is_listed[rate.zone] = true

@@ -78,7 +78,6 @@ pub proof fn Chart.settles_rightly(self, all: Terms, shipment: Shipment, pick: P
   require @is_settled(@row_start(shipment.zone, shipment.deadline), shipment.shape, pick)
   claim winners.settles(pick, all, shipment)
 
-  unfold @is_for(all.entries)
   row = @row_start(shipment.zone, shipment.deadline)
   cell = picks.cell_of(pick)
   prove every number in 0..all.entries.size {
@@ -90,7 +89,15 @@ pub proof fn Chart.settles_rightly(self, all: Terms, shipment: Shipment, pick: P
   }
 
   if cell != no_offer { @lowest_is_an_offer(row, all, shipment, pick) }
-  bound_offer_is_best(all, shipment, pick)
+
+  // So the cell is a real offer, and no other offer's cell is lower.
+  prove every number in 0..all.entries.size {
+    if all.offer(number, shipment) is some(other) { picks.total_in(cell) <= other.total }
+  } by {
+    if all.offer(number, shipment) is some(other) {
+      picks.lower_cell_wins(cell, other.total, number)
+    }
+  }
 }
 
 // Reads the chart for a block of parcels. One can be used for many blocks.
@@ -127,21 +134,12 @@ pub inline fn Reader.look_up(edit self, chart: Chart, edit block: Block<n>) -> u
   @begin(edit block)
   cells = chart.cells[..]
   for index, section in chart.sections {
-    invariant @rows == old @rows
     invariant every k in 0..n {
       @lowest(k) == lowest_in(chart.cells, @rows[k], chart.sections[..index], block.shape(k))
     }
 
     @turn_to(section, block)
-    for k in 0..n {
-      invariant every j in 0..k { @cell[j] == cells[@position[j]] }
-
-      @cell[k] = cells[@position[k]]
-    }
-
-    prove every k in 0..n {
-      @cell[k] == section.cell_in(chart.cells, @rows[k], block.shape(k))
-    }
+    for k in 0..n { @cell[k] = cells[@position[k]] }
   }
 
   @finish(chart, block)
@@ -177,11 +175,6 @@ inline fn Reader.keep_lowest(edit self) {
   claim every k in 0..n { found(@best[k], @best_step[k]) == (old self).lowest(k) }
 
   for k in 0..n {
-    invariant every j in 0..k { found(@best[j], @best_step[j]) == (old self).lowest(j) }
-    invariant every j in k..n {
-      @best[j] == old @best[j] and @best_step[j] == old @best_step[j]
-    }
-
     @best_step[k] = if @cell[k] < @best[k] { @step[k] } else { @best_step[k] }
     @best[k] = min(@best[k], @cell[k])
   }
@@ -198,15 +191,7 @@ simd fn Reader.finish(edit self, chart: Chart, block: Block<n>) -> u64 {
   }
 
   @keep_lowest()
-  for k in 0..n {
-    invariant every j in 0..k {
-      picks.cell_of(@picks[j]) == @best[j]
-        and picks.step_of(@picks[j]) == @best_step[j]
-        and is_charted(@picks[j])
-    }
-
-    @picks[k] = picks.charted(@best[k], @best_step[k])
-  }
+  for k in 0..n { @picks[k] = picks.charted(@best[k], @best_step[k]) }
 
   var doubt = [u32(0); n]
   for k in 0..n { doubt[k] = u32(not picks.is_whole(@best[k])) }
@@ -222,27 +207,18 @@ simd fn Reader.finish(edit self, chart: Chart, block: Block<n>) -> u64 {
     }
 
     for k in 0..n {
-      invariant every j in 0..n {
-        doubt[j] != 0
-          or chart.is_under(@best[j], block.shape(j), if j < k { measure + 1 } else { measure })
-      }
-
-      prove block.measures[measure][k] == blocks.size_by(measure, block.shape(k))
       doubt[k] = if block.measures[measure][k] > ceiling[k] { 1 } else { doubt[k] }
     }
   }
 
   var unsettled: u64 = 0
   for k in 0..n {
-    invariant every j in 0..n { doubt[j] != 0 or chart.is_final(@best[j], block.shape(j)) }
-
     doubt[k] = if @best[k] == no_offer { 0 } else { doubt[k] }
   }
 
   for k in 0..n {
     invariant every j in 0..k { doubt[j] == 0 or has_bit(unsettled, j) }
 
-    proof set_bit_if(unsettled, k, doubt[k] != 0)
     unsettled |= if doubt[k] != 0 { u64(1) << k } else { 0 }
   }
 

@@ -106,8 +106,6 @@ fn members_of(cards: [RateCard], edit groups: List<Group>) -> List<Member> {
   var members = List<Member>(), positions = Map<(Grams, Divisor?), Size>()
   for card_index, card in cards {
     invariant members.size == terms.first_number(cards, card_index) <= entries.size
-    invariant are_members(members, entries[..members.size])
-    invariant every member in members { member.is_in(groups) }
     invariant every key, at in positions {
       at < groups.size
         and groups[at].scale.weight_step == key.0
@@ -126,7 +124,6 @@ fn members_of(cards: [RateCard], edit groups: List<Group>) -> List<Member> {
           and groups[at].scale.divisor == key.1
       }
 
-      proof terms.find_entry(cards, card_index, service_index)
       group = positions.get_or_insert((card.weight_step, card.divisor), groups.size)
       if group == groups.size { groups.push(Group { scale: Scale(card) }) }
       groups[group].steps = max(groups[group].steps, most_prices(service))
@@ -155,22 +152,8 @@ fn speeds_of(members: [Member]) -> List<[Bool; 256]> {
   }
 
   var speeds = List.filled(256, [false; 256])
-  for done, member in members {
-    invariant every i in 0..done {
-      every rate in members[i].service.rates { speeds[rate.zone][rate.days] }
-    }
-
-    for at, rate in member.service.rates {
-      invariant every i in 0..done {
-        every each in members[i].service.rates { speeds[each.zone][each.days] }
-      }
-
-      invariant every j in 0..at {
-        speeds[member.service.rates[j].zone][member.service.rates[j].days]
-      }
-
-      speeds[rate.zone][rate.days] = true
-    }
+  for member in members {
+    for rate in member.service.rates { speeds[rate.zone][rate.days] = true }
   }
 
   speeds
@@ -188,8 +171,6 @@ fn ceilings_for(members: [Member], entries: ProofOnly<List<Entry>>) -> Ceilings<
 
   var ceilings = Ceilings<ceiling_count>()
   for number, member in members {
-    invariant are_ceilings_for(ceilings, entries, number)
-
     lane = number % ceiling_count
     spec before = ceilings
     ceilings.add(lane, member.service.limits)
@@ -209,9 +190,6 @@ fn ceilings_for(members: [Member], entries: ProofOnly<List<Entry>>) -> Ceilings<
 
       ceilings.add(lane, surcharge.over)
     }
-
-    proof unfold are_ceilings_for(before, entries, number)
-    proof unfold are_ceilings_for(ceilings, entries, number + 1)
   }
 
   ceilings
@@ -241,7 +219,6 @@ fn Plan.new(
           or blank[section.start + section.last_step] == picks.unknown)
     }
 
-    prove widest * (index + 1) <= widest * groups.size
     last_step = Step(min(Int(group.steps), widest - 1))
     sections.push(Section { scale: group.scale, start: Position(blank.size), last_step })
     blank.grow_by(last_step, no_offer)
@@ -261,20 +238,12 @@ fn Plan.add_rows(self, edit cells: List<u32>, zone: u8, days: [Bool; 256]) -> [P
 
   rates = @members.map(member => member.service.rates.find_where(rate => rate.zone == zone))
   var row = copy @blank, start = Position(0), starts = [Position(0); 256]
-  proof @blank_row_is_right(row, zone, -1)
-  proof @blank_row_is_right(cells, zone, -1)
   for day in 0..256 {
     invariant cells.size == old cells.size + @blank.size * days[..day].count(has_row => has_row)
     invariant (old cells).is_prefix_of(cells) and is_lowered(row, @blank)
     invariant @is_right(row, 0, zone, day - 1) and @is_right(cells, start, zone, day - 1)
-    invariant every earlier in 0..day { @is_right(cells, starts[earlier], zone, earlier) }
 
     if days[day] {
-      prove days[..day + 1].count(has_row => has_row)
-        == days[..day].count(has_row => has_row) + 1
-        <= row_count_of(days)
-      prove @blank.size * (days[..day].count(has_row => has_row) + 1)
-        <= @blank.size * row_count_of(days)
       @add_offers(edit row, rates, proof_only(zone), u8(day))
       spec before = cells
       start = Position(cells.size)
@@ -283,7 +252,6 @@ fn Plan.add_rows(self, edit cells: List<u32>, zone: u8, days: [Bool; 256]) -> [P
       proof rows_move(row, cells, start, @sections, @entries)
     } else {
       proof @row_lasts(row, 0, zone, day)
-      proof @row_lasts(cells, start, zone, day)
     }
 
     starts[day] = start
@@ -303,7 +271,6 @@ fn Plan.add_offers(self, edit row: List<u32>, rates: [Int?], zone: ProofOnly<u8>
   proved require is_lowered(row, @blank) and @is_right(row, 0, zone, days - 1)
   claim is_lowered(row, @blank) and @is_right(row, 0, zone, days)
 
-  proof unfold is_right_row(row, 0, @sections, @entries, zone, days - 1)
   for number, position in rates {
     invariant is_lowered(row, @blank) and is_sound(row, 0, @sections, @entries, zone, days)
     invariant every i, entry in @entries {
@@ -312,15 +279,9 @@ fn Plan.add_offers(self, edit row: List<u32>, rates: [Int?], zone: ProofOnly<u8>
 
     service = @members[number].service
     if position is some(at) and service.rates[at].days == days {
-      spec before = row
       @add_offer(edit row, number, service.rates[at])
-      proof bounds_are_kept(before, row, @sections, @entries, zone)
-    } else {
-      proof bound_lasts(row, 0, @sections, @entries[number], number, zone, days)
     }
   }
-
-  proof unfold is_right_row(row, 0, @sections, @entries, zone, days)
 }
 
 fn Plan.add_offer(self, edit row: List<u32>, number: Size, rate: ZoneRate) {
@@ -334,23 +295,7 @@ fn Plan.add_offer(self, edit row: List<u32>, number: Size, rate: ZoneRate) {
   member = @members[number]
   section = @sections[member.group]
   for step, cents in rate.prices.first_items(section.last_step) {
-    invariant is_lowered(row, old row)
-      and is_sound(row, 0, @sections, @entries, rate.zone, rate.days)
-    invariant every earlier in 0..step {
-      row[section.start + earlier]
-        <= picks.highest_cell(bare_total(@entries[number], rate.prices[earlier]), number)
-    }
-
     cell = picks.cell_for(u32(fees.with_fuel(cents, member.card.fuel)), u32(number), rate.days)
-    prove if picks.is_whole(cell) { is_listed(cell, @entries, section.scale, rate.zone, step) }
-    proof @row_stays_sound(
-      row,
-      member.group,
-      step,
-      min(row[section.start + step], cell),
-      rate.zone,
-      rate.days,
-    )
     row[section.start + step] = min(row[section.start + step], cell)
   }
 

@@ -103,8 +103,6 @@ pub spec fn narrow_bits(card: RateCard, margin: Margin, shape: Shape) -> u32 {
 pub proof fn nothing_is_charged(card: RateCard, shape: Shape) {
   require every surcharge in card.surcharges { not shape.pays(surcharge) }
   claim charged_bits(card, shape) == 0 and shape.extra_cents(card.surcharges) == 0
-
-  prove every i in 0..max_surcharges { not has_bit(charged_bits(card, shape), i) }
 }
 
 // In `charged` and `narrow`, bit n stands for the card's surcharge n.
@@ -135,10 +133,6 @@ pub inline fn FeeTable.add_to<n>(self, base: [u32; n], block: Block<n>) -> Bills
     }
 
     fee.mark(block, edit charged, edit clear, proof_only(surcharges[index].over), @margin)
-    prove every k in 0..n {
-      charged[k] == bits_past(block.shape(k), surcharges, index + 1, no_margin())
-        and clear[k] == bits_past(block.shape(k), surcharges, index + 1, @margin)
-    }
 
     prove every k in 0..n { ((charged[k] & fee.bit) != 0) == has_bit(charged[k], index) }
     prove every k in 0..n {
@@ -196,8 +190,6 @@ inline fn Fee.mark<n>(
         == (shape.excess(limits[at]) > rules.allowance(margin, limits[at]))
       charged[k] = with_bit_if(charged[k], @bit, block.is_over(k, trigger.limit))
       clear[k] = with_bit_if(clear[k], @bit, block.is_over(k, trigger.relaxed))
-      prove charged[k] == @marked(old charged[k], shape, limits, at + 1, no_margin())
-      prove clear[k] == @marked(old clear[k], shape, limits, at + 1, margin)
     }
   }
 }
@@ -212,14 +204,12 @@ pub inline fn FeeTable.total_alone(self, base: u32, parcel: Block<1>) -> Int {
   for number, group in @groups {
     invariant subtotal
       == base + parcel.shape(0).extra_cents(surcharges[..min(number * group_size, surcharges.size)])
-    invariant subtotal <= (max_cents + 1) * (number * group_size + 1)
 
     spec members = group_of(surcharges, number)
     excess = group.ceilings.excess(parcel)
     var sum: u32 = 0
     for k in 0..group_size {
       invariant sum == parcel.shape(0).extra_cents(members[..min(k, members.size)])
-      invariant sum <= max_cents * k
 
       sum += if excess[k] != 0 { group.cents[k] } else { 0 }
     }

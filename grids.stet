@@ -69,7 +69,6 @@ pub fn Grid.new(services: [Service]) -> Grid {
 
   var grid = Grid.empty(services)
   for index, service in services {
-    invariant grid.services == services.size and grid.has_room_for_all(services)
     invariant every i in 0..services.size {
       every zone: u8 {
         every step: Step {
@@ -101,24 +100,8 @@ fn Grid.empty(services: [Service]) -> Grid {
   }
 
   var first_zone: u8 = 255, last_zone: u8 = 0, steps: u16 = 0
-  for index, service in services {
-    invariant every i in 0..index {
-      every rate in services[i].rates {
-        first_zone <= rate.zone <= last_zone and rate.prices.size <= steps
-      }
-    }
-
-    for at, rate in service.rates {
-      invariant every i in 0..index {
-        every each in services[i].rates {
-          first_zone <= each.zone <= last_zone and each.prices.size <= steps
-        }
-      }
-
-      invariant every j in 0..at {
-        first_zone <= service.rates[j].zone <= last_zone and service.rates[j].prices.size <= steps
-      }
-
+  for service in services {
+    for rate in service.rates {
       (first_zone, last_zone) = (min(first_zone, rate.zone), max(last_zone, rate.zone))
       steps = max(steps, u16(rate.prices.size))
     }
@@ -161,7 +144,6 @@ fn Grid.add(edit self, index: Size, service: Service) {
   }
 
   for done, rate in service.rates {
-    invariant @is_laid_out_like(old self)
     invariant every zone: u8 {
       every step: Step {
         every i in 0..Int(@services) {
@@ -177,9 +159,7 @@ fn Grid.add(edit self, index: Size, service: Service) {
     }
 
     spec before = self
-    prove rules.rate_for(service, rate.zone) == rate
     for at, cents in rate.prices {
-      invariant @is_laid_out_like(old self)
       invariant every zone: u8 {
         every step: Step {
           every i in 0..Int(@services) {
@@ -213,18 +193,6 @@ inline fn Grid.set(edit self, zone: u8, step: Step, index: Size, cell: u32) {
     }
   }
 
-  prove every z: u8 {
-    every s: Step {
-      every i in 0..Int(@services) {
-        if @start_of(z, s) + i == @start_of(zone, step) + index {
-          z == zone and s == step and i == index
-        }
-      }
-    }
-  } by {
-    @cells_are_apart(zone, step, index, z, s, i)
-  }
-
   @cells[Int(@start_of(zone, step)) + index] = cell
 }
 
@@ -239,7 +207,6 @@ inline fn Grid.start_of(self, zone: u8, step: Step) -> u32 {
   row = max(u32(zone), u32(@first_zone)) - u32(@first_zone)
   position = (row * u32(@steps) + u32(step)) * u32(@services)
   is_priced = (u32(zone) >= @first_zone) & (row < @zones) & (step < @steps)
-  prove if is_priced { row * @steps + step + 1 <= @zones * @steps }
   if is_priced { position } else { @refusals }
 }
 

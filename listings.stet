@@ -60,7 +60,6 @@ pub fn listings_of(cards: [RateCard]) -> List<Listing> {
   var listings = List<Listing>()
   for card_index, card in cards {
     invariant listings.size == terms.first_number(cards, card_index) <= entries.size
-    invariant every number, listing in listings { listing.stands_for(entries[number]) }
 
     surcharges = card.surcharges.map(each => Item { name: each.name, cents: each.cents })
     for service_index, service in card.services {
@@ -69,7 +68,6 @@ pub fn listings_of(cards: [RateCard]) -> List<Listing> {
         <= entries.size
       invariant every number, listing in listings { listing.stands_for(entries[number]) }
 
-      proof terms.find_entry(cards, card_index, service_index)
       listings.push(Listing {
         card_index,
         service_index,
@@ -96,13 +94,7 @@ fn sums_of(surcharges: [Item]) -> [u32; 256] {
     }
 
     bit = 1 << index
-    spec before = sums
-    for bits in 0..bit {
-      invariant every low in 0..bit { sums[low] == before[low] }
-      invariant every high in bit..bit + bits { sums[high] == before[high - bit] + item.cents }
-
-      sums[bit + bits] = sums[bits] + item.cents
-    }
+    for bits in 0..bit { sums[bit + bits] = sums[bits] + item.cents }
 
     prove every bits in 0..2 * bit { sums[bits] == marked_cents(surcharges, bits, index + 1) } by {
       top_bit_adds_its_item(surcharges, bits, index)
@@ -127,10 +119,7 @@ pub proof fn Listing.itemizes(self, entry: Entry, margin: Margin, shape: Shape) 
   unfold @stands_for(entry)
   size = @surcharges.size
   marks_match(@surcharges, entry.card, margin, shape, size)
-  prove entry.card.surcharges[..size] == entry.card.surcharges
   if charged <= 0xff {
-    prove every i in min(size, 8)..32 { not has_bit(charged, i) }
-    no_higher_bits(u8(charged), min(size, 8))
     clear_bits_add_nothing(@surcharges, charged, min(size, 8), size)
   }
 }

@@ -121,7 +121,6 @@ pub inline fn Quotes.for_parcel(self, index: Size) -> Quote? {
     subtotal = listing.fuel_remover.subtotal_in(cell)
     spec offer = all.offer(picks.service_in(cell), shipment) else never
     proof offer_is_quoted(@cards, @margin, listing, offer, shipment)
-    prove subtotal == offer.total - offer.fuel
     return Quote {
       card_index: listing.card_index,
       service_index: listing.service_index,
@@ -244,6 +243,5 @@ pub fn Quote.has_narrow_surcharge(self) -> Bool {
   claim result == @lines().any(line => line.is_narrow)
 
   proof narrow_bits_are_listed(@listing.surcharges, @charged, @narrow, @listing.surcharges.size)
-  proof if @narrow != 0 { prove has_bit(@narrow, masks.first_set_bit(@narrow)) }
   @narrow != 0
 }

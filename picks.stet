@@ -87,9 +87,10 @@ proof fn fuel_comes_off(total: Int, subtotal: Int, fuel: BasisPoints, ratio: Int
   rounding = total * 10_000 - subtotal * factor
   shortfall = (10_000 << 40) - ratio * factor
   error = total * ratio - (subtotal << 40)
-  prove -5_000 < rounding <= 5_000
-  prove 0 <= total * shortfall <= 20_000 << 19
+
+  // The error comes from rounding the fuel to a cent, and from rounding the ratio down.
   prove error * factor == (rounding << 40) - total * shortfall
+  prove 0 <= total * shortfall <= 20_000 << 19
   prove -(1 << 39) <= error < 1 << 39
 }
 

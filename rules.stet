@@ -168,7 +168,4 @@ pub spec fn Shape.lines(self, surcharges: [Surcharge], margin: Margin) -> [Line]
 // A card's services share its surcharges and fuel, so their base prices decide which is cheapest.
 pub proof fn lower_base_wins(card: RateCard, shape: Shape, base: u32, other: u32) {
   claim if base < other { shape.total(card, base) < shape.total(card, other) }
-
-  extra = shape.extra_cents(card.surcharges)
-  prove if base < other { (base + extra) * card.fuel <= (other + extra) * card.fuel }
 }

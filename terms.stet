@@ -64,21 +64,6 @@ pub spec fn lineup(cards: [RateCard]) -> [Entry] {
   entries_of(cards, cards.size)
 }
 
-pub proof fn find_entry(cards: [RateCard], card: Int, service: Int) {
-  require 0 <= card < cards.size, 0 <= service < cards[card].services.size
-
-  spec number = first_number(cards, card) + service
-  claim number < lineup(cards).size
-  claim lineup(cards)[number] == Entry {
-    card_index: card,
-    service_index: service,
-    card: cards[card],
-    service: cards[card].services[service],
-  }
-
-  unfold lineup(cards)
-}
-
 pub proof fn place_entry(cards: [RateCard], number: Int) {
   require 0 <= number < lineup(cards).size
 
@@ -87,8 +72,6 @@ pub proof fn place_entry(cards: [RateCard], number: Int) {
   claim 0 <= entry.service_index < entry.card.services.size
     and entry.service == entry.card.services[entry.service_index]
   claim number == first_number(cards, entry.card_index) + entry.service_index
-
-  unfold lineup(cards)
 }
 
 // What a Chooser was made from.
@@ -164,18 +147,11 @@ pub proof fn answer_keeps_rules(cards: [RateCard], terms: Terms, best: Offer?, s
     rules.nobody_delivers(cards, shipment)
   }
 
-  unfold terms.is_best(best, terms.entries.size, shipment)
   prove every c in 0..cards.size {
     every s in 0..cards[c].services.size {
       first_number(cards, c) + s < terms.entries.size
         and rules.price_at(cards, c, s, shipment)?.total
           == terms.offer(first_number(cards, c) + s, shipment)?.total
     }
-  } by {
-    find_entry(cards, c, s)
-    unfold terms.offer(first_number(cards, c) + s, shipment)
-    unfold rules.price(cards[c], cards[c].services[s], shipment)
   }
-
-  if best is some(offer) { place_entry(cards, offer.service) }
 }

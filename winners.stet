@@ -44,15 +44,6 @@ pub fn Tariffs.new(cards: [RateCard], margin: Margin) -> Tariffs {
         fees: FeeTable(card, margin),
       }
 
-      prove every i in 0..services.size {
-        count + i < all.entries.size
-          and all.entries[count + i].card == card
-          and all.entries[count + i].service == services[i]
-      } by {
-        terms.find_entry(cards, card_index, number * max_services + i)
-      }
-
-      prove tariff.stands_for(all)
       list.push(tariff)
       count = u32.of(Int(count) + services.size) else panic("2^32 services would take over 4 TB")
     }
@@ -167,7 +158,6 @@ pub inline fn Queue.push(edit self, parcel: Parcel, place: Size) {
   @block.load(@size, parcel)
   @places[@size] = place
   @size += 1
-  prove @places[@size - 1] == place
 }
 
 // Empties the queue, and sets each parcel's pick. An offer that doesn't fit goes in `overflow`.
@@ -214,15 +204,8 @@ pub simd fn Queue.price(
 
   packed = winners.packed()
   for k in 0..@size {
-    invariant chosen.size == old chosen.size
     invariant every j in 0..k {
       is_right(chosen[@places[j]], overflow, all, rules.shipment_of(@parcels[@places[j]]))
-    }
-
-    invariant every i, parcel in @parcels {
-      if is_right(old chosen[i], old overflow, all, rules.shipment_of(parcel)) {
-        is_right(chosen[i], overflow, all, rules.shipment_of(parcel))
-      }
     }
 
     pick = winners.pick(k, packed[k], edit overflow, tariffs.terms, proof_only(@block.shipment(k)))
@@ -267,9 +250,6 @@ pub inline fn price_alone(parcel: Block<1>, tariffs: Tariffs, edit overflow: Lis
   offers = tariff.bases.cheapest_alone(parcel)
   var winners = Winners<1> {}
   winners.consider(tariff, offers, parcel)
-  prove winners.best(0) == leader by {
-    if leader is some(offer) { unfold tariff.leads_with(offer, shipment) }
-  }
 
   winners.pick(0, winners.packed()[0], edit overflow, tariffs.terms, proof_only(shipment))
 }
@@ -328,8 +308,6 @@ inline fn Winners.packed(self) -> [Pick; n] {
   }
 
   for k in 0..n {
-    invariant every j in 0..k { is_pick_for(packed[j], @lane(j)) }
-
     pick = picks.priced(cell[k], @step[k], @charged[k], @narrow[k])
     packed[k] = if @total[k] == no_total { picks.no_offer } else { pick }
   }
@@ -350,7 +328,6 @@ inline fn Winners.pick(
   proved require k < n and is_pick_for(packed, @lane(k)) and all.is_answer(@best(k), shipment)
   claim is_right(result, overflow, all, shipment) and (old overflow).is_prefix_of(overflow)
 
-  proof if packed != picks.unknown { packed_pick_settles(packed, @lane(k), all, shipment) }
   if packed != picks.unknown { return packed }
   overflow.push(@lane(k))
   picks.pointing_to(overflow.size - 1)

@@ -41,9 +41,6 @@ proof fn BaseTable.offer_is_filtered(self, index: Int, shipment: Shipment, step:
     shipment.shape.is_within(@services[index].limits) and days_in(cell) <= shipment.deadline
   claim @offer(index, shipment) == if is_allowed { cell } else { refused }
   claim cell == refused or cents_in(cell) <= max_cents
-
-  unfold @offer(index, shipment)
-  unfold @grid.holds(@services)
 }
 
 spec fn is_rank(rank: u32, index: Int, cell: u32, offer: u32) -> Bool {

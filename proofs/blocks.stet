@@ -10,7 +10,6 @@ proof fn low_bits_are_added(number: u64) {
 
   bits_from_below(number)
   bits_from_above(number)
-  prove (0x4330_0000_0000_0000 | number) == 0x4330_0000_0000_0000 + number
 }
 
 proof fn bits_from_below(number: Int) {
@@ -43,13 +42,6 @@ proof fn quotient_is_close(number: Int, unit: Int, count: Int) {
   claim if count * unit >= number { quotient < F64(count) }
 }
 
-proof fn truncates_to(float: F64, step: Int) {
-  require 0 <= step <= max_prices
-  require step == 0 or F64(step) <= float
-  require step == max_prices or float < F64(step + 1)
-  claim float.to_int_clamped(0, max_prices) == step
-}
-
 // The greater of the two quotients is below a count just when that many steps cover the parcel.
 proof fn count_is_compared(scale: Scale, weight: F64, volume: F64, shape: Shape, count: Int) {
   require is_less_half(weight, shape.grams), is_less_half(volume, shape.volume())
@@ -59,24 +51,11 @@ proof fn count_is_compared(scale: Scale, weight: F64, volume: F64, shape: Shape,
   spec greater = if by_size > by_weight { by_size } else { by_weight }
   claim if count < scale.steps(shape) { F64(count) <= greater } else { greater < F64(count) }
 
-  unfold is_less_half(weight, shape.grams)
-  unfold is_less_half(volume, shape.volume())
-  grams = count * scale.weight_step
-  more_steps_cover(shape, scale.weight_step, scale.divisor, count)
   quotient_is_close(shape.grams, scale.weight_step, count)
   if scale.divisor is some(bulk) {
     unit = scale.weight_step * bulk
     quotient_is_close(shape.volume(), unit, count)
-    prove count * unit == grams * bulk
-  } else {
-    prove by_size < F64(count)
   }
-}
-
-proof fn more_steps_cover(shape: Shape, weight_step: Grams, divisor: Divisor?, count: Int) {
-  require count >= 1
-  claim shape.is_covered_by(count * weight_step, divisor)
-    == (count >= shape.steps(weight_step, divisor))
 }
 
 proof fn step_is_exact(scale: Scale, weight: F64, volume: F64, shape: Shape) {
@@ -86,6 +65,4 @@ proof fn step_is_exact(scale: Scale, weight: F64, volume: F64, shape: Shape) {
   step = min(scale.steps(shape) - 1, max_prices)
   if step > 0 { count_is_compared(scale, weight, volume, shape, step) }
   count_is_compared(scale, weight, volume, shape, step + 1)
-  (by_weight, by_size) = (weight * scale.steps_per_gram, volume * scale.steps_per_volume)
-  truncates_to(if by_size > by_weight { by_size } else { by_weight }, step)
 }

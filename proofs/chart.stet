@@ -197,16 +197,9 @@ proof fn lowest_is_a_bound(
     other.total >= 0 and lowest <= picks.highest_cell(other.total, number)
   }
 
-  unfold is_right_row(cells, row, sections, all.entries, shipment.zone, shipment.deadline)
-  unfold all.offer(number, shipment)
   if all.offer(number, shipment) is some(other) {
     entry = all.entries[number]
     unfold is_bound(cells, row, sections, entry, number, shipment.zone, shipment.deadline)
-    extra = shipment.shape.extra_cents(entry.card.surcharges)
-    prove extra >= 0
-    prove 0 <= other.base * entry.card.fuel <= (other.base + extra) * entry.card.fuel
-    prove 0 <= bare_total(entry, other.base) <= other.total
-    prove lowest <= picks.highest_cell(bare_total(entry, other.base), number)
   }
 }
 
@@ -220,60 +213,15 @@ proof fn Chart.lowest_is_an_offer(self, row: Position, all: Terms, shipment: Shi
 
   (cell, shape) = (picks.cell_of(pick), shipment.shape)
   number = picks.service_in(cell)
-  unfold is_right_row(@cells, row, @sections, all.entries, shipment.zone, shipment.deadline)
   if @sections.first_where(
     section => cell == section.cell_in(@cells, row, shape)
       and picks.step_of(pick) == section.step_for(shape)
   ) is some(section) {
     prove is_listed(cell, all.entries, section.scale, shipment.zone, section.step_for(shape))
-    prove section.step_for(shape) == section.scale.steps(shape) - 1
-      and picks.days_in(cell) <= shipment.deadline
-    unfold is_listed(cell, all.entries, section.scale, shipment.zone, section.step_for(shape))
     entry = all.entries[number]
     prove @ceilings.admit(number % ceiling_count, shape)
-    prove is_plain_for(entry, shape) by {
-      unfold are_ceilings_for(@ceilings, all.entries, all.entries.size)
-    }
+    prove is_plain_for(entry, shape)
 
     fees.nothing_is_charged(entry.card, shape)
-    unfold all.offer(number, shipment)
-  }
-}
-
-proof fn bound_offer_is_best(all: Terms, shipment: Shipment, pick: Pick) {
-  spec cell = picks.cell_of(pick)
-
-  require every number in 0..all.entries.size {
-    if all.offer(number, shipment) is some(other) {
-      other.total >= 0 and cell <= picks.highest_cell(other.total, number)
-    }
-  }
-
-  require if cell == no_offer {
-    picks.position_of(pick) is none
-  } else {
-    picks.is_whole(cell)
-      and all.offer(picks.service_in(cell), shipment) is some(offer)
-      and winners.is_packed(pick, offer)
-  }
-
-  claim winners.settles(pick, all, shipment)
-
-  unfold winners.settles(pick, all, shipment)
-  if cell == no_offer {
-    unfold all.is_best(none, all.entries.size, shipment)
-  } else {
-    prove every number in 0..all.entries.size {
-      if all.offer(number, shipment) is some(other) {
-        picks.total_in(cell) < other.total
-          or (picks.total_in(cell) == other.total and picks.service_in(cell) <= number)
-      }
-    } by {
-      if all.offer(number, shipment) is some(other) {
-        picks.lower_cell_wins(cell, other.total, number)
-      }
-    }
-
-    unfold all.is_best(all.offer(picks.service_in(cell), shipment), all.entries.size, shipment)
   }
 }

@@ -57,33 +57,12 @@ proof fn unknown_row_is_right(cells: [u32], sections: [Section], entries: [Entry
     sections[0].last_step == 0
   claim every zone: u8 {
     every deadline: u8 { is_right_row(cells, 0, sections, entries, zone, deadline) }
-  } by {
-    prove every shape: Shape { sections[0].cell_in(cells, 0, shape) == picks.unknown }
-    prove every number, entry in entries {
-      is_bound(cells, 0, sections, entry, number, zone, deadline)
-    }
-  }
-}
-
-proof fn Plan.blank_row_is_right(self, cells: [u32], zone: u8, deadline: Int) {
-  require @blank.is_prefix_of(cells)
-  require every entry in @entries {
-    if rules.rate_for(entry.service, zone) is some(rate) { rate.days > deadline }
-  }
-
-  claim @is_right(cells, 0, zone, deadline)
-
-  prove is_sound(cells, 0, @sections, @entries, zone, deadline)
-  prove every number, entry in @entries {
-    is_bound(cells, 0, @sections, entry, number, zone, deadline)
   }
 }
 
 proof fn Plan.blank_rows_are_right(self, cells: [u32], zone: u8, days: [Bool; 256]) {
   require @blank.is_prefix_of(cells), @has_only(zone, days), not days.has(true)
-  claim every deadline in 0..256 { @is_right(cells, 0, zone, deadline) } by {
-    @blank_row_is_right(cells, zone, deadline)
-  }
+  claim every deadline in 0..256 { @is_right(cells, 0, zone, deadline) }
 
   claim row_count_of(days) == 0
 }
@@ -107,48 +86,6 @@ proof fn rows_move(
         }
       }
     }
-  } by {
-    row_moves(cells, row, copied, offset, sections, entries, zone, deadline)
-  }
-}
-
-proof fn row_moves(
-  cells: [u32],
-  row: Int,
-  copied: [u32],
-  offset: Int,
-  sections: [Section],
-  entries: [Entry],
-  zone: u8,
-  deadline: Int,
-) {
-  require 0 <= offset,
-    offset + cells.size <= copied.size,
-    every i, cell in cells { copied[offset + i] == cell }
-  claim if is_right_row(cells, row, sections, entries, zone, deadline) {
-    is_right_row(copied, offset + row, sections, entries, zone, deadline)
-  }
-
-  if not is_right_row(cells, row, sections, entries, zone, deadline) { return }
-  unfold is_right_row(cells, row, sections, entries, zone, deadline)
-  prove every section in sections {
-    every step in 0..section.last_step + 1 {
-      copied[offset + row + section.start + step] == cells[row + section.start + step]
-    }
-  }
-
-  prove is_sound(copied, offset + row, sections, entries, zone, deadline)
-  prove every section in sections {
-    every shape: Shape {
-      section.cell_in(copied, offset + row, shape) == section.cell_in(cells, row, shape)
-    }
-  }
-
-  prove every number, entry in entries {
-    is_bound(copied, offset + row, sections, entry, number, zone, deadline)
-  } by {
-    unfold is_bound(cells, row, sections, entry, number, zone, deadline)
-    unfold is_bound(copied, offset + row, sections, entry, number, zone, deadline)
   }
 }
 
@@ -163,23 +100,6 @@ proof fn Plan.zones_are_kept(self, cells: [u32], longer: [u32]) {
   rows_move(cells, longer, 0, @sections, @entries)
 }
 
-proof fn bound_lasts(
-  cells: [u32],
-  row: Int,
-  sections: [Section],
-  entry: Entry,
-  number: Int,
-  zone: u8,
-  day: Int,
-) {
-  require is_bound(cells, row, sections, entry, number, zone, day - 1)
-  require if rules.rate_for(entry.service, zone) is some(rate) { rate.days != day }
-  claim is_bound(cells, row, sections, entry, number, zone, day)
-
-  unfold is_bound(cells, row, sections, entry, number, zone, day - 1)
-  unfold is_bound(cells, row, sections, entry, number, zone, day)
-}
-
 // A row will do for the next deadline too, if no service takes just that long.
 proof fn Plan.row_lasts(self, cells: [u32], row: Int, zone: u8, day: Int) {
   require @is_right(cells, row, zone, day - 1)
@@ -188,65 +108,6 @@ proof fn Plan.row_lasts(self, cells: [u32], row: Int, zone: u8, day: Int) {
   }
 
   claim @is_right(cells, row, zone, day)
-
-  unfold is_right_row(cells, row, @sections, @entries, zone, day - 1)
-  prove every number, entry in @entries {
-    is_bound(cells, row, @sections, entry, number, zone, day)
-  } by {
-    bound_lasts(cells, row, @sections, entry, number, zone, day)
-  }
-}
-
-proof fn bounds_are_kept(
-  before: [u32],
-  row: [u32],
-  sections: [Section],
-  entries: [Entry],
-  zone: u8,
-) {
-  require is_lowered(row, before)
-  claim every number, entry in entries {
-    every deadline in -1..256 {
-      if is_bound(before, 0, sections, entry, number, zone, deadline) {
-        is_bound(row, 0, sections, entry, number, zone, deadline)
-      }
-    }
-  } by {
-    prove every section in sections {
-      every shape: Shape {
-        section.cell_in(row, 0, shape) <= section.cell_in(before, 0, shape)
-      }
-    }
-
-    unfold is_bound(before, 0, sections, entry, number, zone, deadline)
-    unfold is_bound(row, 0, sections, entry, number, zone, deadline)
-  }
-}
-
-proof fn Plan.row_stays_sound(
-  self,
-  row: [u32],
-  group: Int,
-  step: Int,
-  cell: u32,
-  zone: u8,
-  deadline: Int,
-) {
-  require 0 <= group < @sections.size, 0 <= step < @sections[group].last_step
-  require is_sound(row, 0, @sections, @entries, zone, deadline)
-  require if picks.is_whole(cell) {
-    picks.days_in(cell) <= deadline
-      and is_listed(cell, @entries, @sections[group].scale, zone, step)
-  }
-
-  claim is_sound(
-    row.with_item_at(@sections[group].start + step, cell),
-    0,
-    @sections,
-    @entries,
-    zone,
-    deadline,
-  )
 }
 
 proof fn Plan.prices_make_a_bound(self, row: [u32], number: Int, rate: ZoneRate) {
@@ -261,15 +122,4 @@ proof fn Plan.prices_make_a_bound(self, row: [u32], number: Int, rate: ZoneRate)
   }
 
   claim is_bound(row, 0, @sections, entry, number, rate.zone, rate.days)
-
-  prove section.suits(@members[number], @blank)
-  prove rate.prices.size <= section.last_step
-    or row[section.start + section.last_step] <= picks.unknown
-  prove every shape: Shape {
-    if rules.listed_fare(entry.service, rate.zone, section.scale.steps(shape)) is some(fare) {
-      section.cell_in(row, 0, shape) <= picks.highest_cell(bare_total(entry, fare.cents), number)
-    }
-  }
-
-  unfold is_bound(row, 0, @sections, entry, number, rate.zone, rate.days)
 }

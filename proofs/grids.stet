@@ -1,4 +1,4 @@
-// Why each price has a cell of its own in a Grid.
+// What a Grid has room for, while it's being filled.
 
 part of grids
 
@@ -19,28 +19,4 @@ spec fn Grid.is_laid_out_like(self, other: Grid) -> Bool {
     and @zones == other.zones
     and @steps == other.steps
     and @services == other.services
-}
-
-proof fn Grid.cells_are_apart(self, zone: u8, step: Step, index: Int, z: u8, s: Step, i: Int) {
-  require @has_room_for(zone, step), 0 <= index < @services, 0 <= i < @services
-  claim if @start_of(z, s) + i == @start_of(zone, step) + index {
-    z == zone and s == step and i == index
-  }
-
-  digits_are_unique(
-    (zone - @first_zone) * @steps + step,
-    index,
-    (z - @first_zone) * @steps + s,
-    i,
-    @services,
-  )
-  digits_are_unique(zone - @first_zone, step, z - @first_zone, s, @steps)
-}
-
-proof fn digits_are_unique(high: Int, low: Int, other_high: Int, other_low: Int, radix: Int) {
-  claim if 0 <= low < radix
-      and 0 <= other_low < radix
-      and high * radix + low == other_high * radix + other_low {
-    high == other_high and low == other_low
-  }
 }

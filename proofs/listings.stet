@@ -31,13 +31,7 @@ proof fn top_bit_adds_its_item(items: [Item], bits: Int, index: Int) {
       marked_cents(items, bits - (1 << index), index) + items[index].cents
     }
 
-  prove has_bit(u64(bits), index) == (bits >= 1 << index)
-
   if bits >= 1 << index {
-    prove every i in 0..index {
-      has_bit(u64(bits), i) == has_bit(u64(bits - (1 << index)), i)
-    }
-
     same_bits_cost_the_same(items, bits, bits - (1 << index), index)
   }
 }
@@ -53,11 +47,6 @@ proof fn clear_bits_add_nothing(items: [Item], bits: u32, start: Int, count: Int
   claim marked_cents(items, bits, count) == marked_cents(items, bits, start)
 }
 
-proof fn no_higher_bits(bits: u8, count: Int) {
-  require 0 <= count <= 8, every i in 0..8 { i < count or not has_bit(bits, i) }
-  claim bits < 1 << count
-}
-
 proof fn marks_match(items: [Item], card: RateCard, margin: Margin, shape: Shape, count: Int) {
   require are_items_for(items, card.surcharges), 0 <= count <= items.size <= max_surcharges
 
@@ -66,10 +55,7 @@ proof fn marks_match(items: [Item], card: RateCard, margin: Margin, shape: Shape
     == shape.lines(card.surcharges[..count], margin)
   claim marked_cents(items, charged, count) == shape.extra_cents(card.surcharges[..count])
 
-  if count > 0 {
-    marks_match(items, card, margin, shape, count - 1)
-    prove card.surcharges[..count][..count - 1] == card.surcharges[..count - 1]
-  }
+  if count > 0 { marks_match(items, card, margin, shape, count - 1) }
 }
 
 // Bits that aren't set add no lines.

@@ -32,8 +32,6 @@ proof fn Quotes.pick_is_best(self, index: Int) {
     rules.nobody_delivers(@cards, shipment)
   }
 
-  prove winners.is_right(pick, @answers.overflow_for(index), all, shipment)
-  unfold winners.settles(pick, all, shipment)
   if all.is_answer(none, shipment) { terms.answer_keeps_rules(@cards, all, none, shipment) }
 }
 
@@ -76,10 +74,8 @@ proof fn offer_is_quoted(
   terms.place_entry(rate_cards, offer.service)
   terms.answer_keeps_rules(rate_cards, all, offer, shipment)
   listing.itemizes(entry, margin, shipment.shape)
-  unfold listing.stands_for(entry)
   unfold all.is_best(offer, all.entries.size, shipment)
   unfold all.offer(offer.service, shipment)
-  unfold rules.price(card, entry.service, shipment)
   prove shipment.shape.extra_cents(card.surcharges) >= 0
 }
 

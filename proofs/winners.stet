@@ -88,8 +88,6 @@ proof fn Tariff.leads(self, shipment: Shipment, cell: u32, index: u32, step: Int
   require @bases.is_lowest(@bases.services.size, shipment, cell, index), cell != refused
   require step == @step_for(shipment.shape)
   claim @leads_with(@offer(shipment.shape, cell, index, step), shipment)
-
-  unfold @leads_with(@offer(shipment.shape, cell, index, step), shipment)
 }
 
 // A table's cell stands for the same service's offer in the terms.
@@ -105,10 +103,7 @@ proof fn Tariff.offer_is_listed(self, all: Terms, shipment: Shipment, index: Int
       and grids.cents_in(cell) <= cards.max_cents
   }
 
-  unfold @stands_for(all)
-  unfold all.offer(@first_service + index, shipment)
   unfold @bases.offer(index, shipment)
-  @bases.offer_has_a_step(index, shipment)
 }
 
 proof fn Tariff.extends_best(
@@ -133,6 +128,8 @@ proof fn Tariff.extends_best(
     }
   } by {
     @offer_is_listed(all, shipment, number - @first_service)
+
+    // The table compared base prices, and that's the order of the totals too.
     rules.lower_base_wins(
       @fees.card,
       shipment.shape,
@@ -142,8 +139,6 @@ proof fn Tariff.extends_best(
   }
 
   if cell != refused { @offer_is_listed(all, shipment, index) }
-  unfold all.is_best(best, @first_service, shipment)
-  unfold all.is_best(@better(best, shipment.shape, cell, index, step), @end(), shipment)
 }
 
 spec fn is_pick_for(pick: Pick, winner: Winner) -> Bool {
@@ -152,13 +147,4 @@ spec fn is_pick_for(pick: Pick, winner: Winner) -> Bool {
     or (picks.is_whole(picks.cell_of(pick))
       and winner.charged <= 0xff
       and is_packed(pick, Offer { ..winner.offer(), narrow: winner.narrow & 0xff }))
-}
-
-proof fn packed_pick_settles(pick: Pick, winner: Winner, all: Terms, shipment: Shipment) {
-  require is_pick_for(pick, winner), pick != picks.unknown, all.is_answer(winner.best(), shipment)
-  claim settles(pick, all, shipment)
-
-  unfold settles(pick, all, shipment)
-  unfold all.is_best(winner.best(), all.entries.size, shipment)
-  unfold all.offer(winner.service, shipment)
 }

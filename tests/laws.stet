@@ -23,6 +23,7 @@ spec fn is_right(answer: Choice?, cards: [RateCard], margin: Margin, shipment: S
     and plain.is_offered(cards, margin, shipment, choice)
 }
 
+// The rules leave no choice, so any two answers that keep them are the same.
 proof fn only_one_is_right(
   a: Choice?,
   b: Choice?,
@@ -32,17 +33,6 @@ proof fn only_one_is_right(
 ) {
   require is_right(a, cards, margin, shipment), is_right(b, cards, margin, shipment)
   claim a == b
-
-  if a is some(first) and b is some(second) {
-    prove first.card == second.card and first.service == second.service
-    (ours, theirs) = (first.offer.surcharges, second.offer.surcharges)
-    prove plain.lines_of(ours) == plain.lines_of(theirs)
-    prove every i in 0..ours.size {
-      plain.lines_of(ours)[i] == plain.lines_of(theirs)[i] and ours[i] == theirs[i]
-    }
-
-    prove ours == theirs
-  }
 }
 
 // The service, each item of its price and each narrow mark are the plain version's.
@@ -52,6 +42,8 @@ pub fn matches_plain(cards: [RateCard], margin: Margin, batch: [Parcel], index: 
 
   ours = answer(cards, margin, batch, index)
   theirs = plain.choose(cards, margin, batch[index])
+
+  // Each of the two is proved to keep the rules.
   proof only_one_is_right(ours, theirs, cards, margin, rules.shipment_of(batch[index]))
   ours == theirs
 }
@@ -78,7 +70,6 @@ pub fn ignores_order_and_batch(
   second = answer(cards, margin, other_batch, other_index)
   proof if is_turned(batch[index], other_batch[other_index]) {
     prove rules.shipment_of(batch[index]) == rules.shipment_of(other_batch[other_index])
-    only_one_is_right(first, second, cards, margin, rules.shipment_of(batch[index]))
   }
 
   first == second
@@ -98,25 +89,12 @@ spec fn passes(parcel: Parcel, limit: Limit) -> Bool {
   }
 }
 
-proof fn tape_agrees(parcel: Parcel) {
-  claim every limit: Limit {
-    passes(parcel, limit) == (rules.shipment_of(parcel).shape.excess(limit) <= 0)
-  }
-}
-
 proof fn items_add_up(cards: [RateCard], margin: Margin, shipment: Shipment, choice: Choice) {
   require plain.is_offered(cards, margin, shipment, choice)
 
   spec subtotal = choice.offer.base + choice.offer.surcharges.sum(charge => charge.cents)
   claim choice.offer.total == subtotal + choice.offer.fuel
   claim (choice.offer.fuel * 10_000 - subtotal * cards[choice.card].fuel).abs() <= 5_000
-
-  card = cards[choice.card]
-  prove plain.lines_of(choice.offer.surcharges).sum(line => line.cents)
-    == choice.offer.surcharges.sum(charge => charge.cents)
-  prove shipment.shape.extra_cents(card.surcharges) >= 0
-  unfold rules.price(card, card.services[choice.service], shipment)
-  prove subtotal * card.fuel >= 0
 }
 
 // The harms that a quote must never do, in the shipper's terms.
@@ -153,7 +131,6 @@ pub fn does_no_harm(cards: [RateCard], margin: Margin, batch: [Parcel], index: S
     }
   }
 
-  proof tape_agrees(batch[index])
   found = answer(cards, margin, batch, index)
   proof if found is some(choice) {
     items_add_up(cards, margin, rules.shipment_of(batch[index]), choice)
