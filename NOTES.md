@@ -4,7 +4,9 @@
 - **Which units?** The spec names none. Sides are whole millimeters, weights whole grams, and
   deadlines whole days. A card in pounds and inches has to be converted, and a pound isn't a whole
   number of grams, so it may then differ from the carrier's bill at the very edge of a weight step.
-- **How narrow is "narrowly"?** The caller sets a margin, which is 20 mm and 500 g by default.
+- **How narrow is "narrowly"?** The caller sets a margin, which is 20 mm and 500 g by default. It applies
+  to whatever a limit measures, so a girth has to be within 20 mm of its limit, although taking 20 mm off
+  each side would take 80 mm off the girth.
 
 ## Rules that must always hold
 1. My parcel is never given to a service that would refuse it, or that would deliver it late.

@@ -111,19 +111,38 @@ length of that card's longest price list. The chart is a little over 100 KB for 
 its cells never pass 4 MB. Parcels too heavy for it are priced in full.
 
 ## What's proved, and what's tested
-**The vector code that you call is tested, and not proved.** Its quotes are compared in every detail
-with those of a plain version (tests/plain.stet), both in a batch and for each parcel alone. That's done
-on generated cards full of ties and near misses, on the largest card allowed, on bench/main.stet's
-parcels and on days like the shipper's, with and without AVX-512, and with several threads using one
-Chooser. Tests also check that the order of the sides, the rest of the batch and the size of the chart
-make no difference, and that a price's items add up. Its table lookups are bounds-checked as it runs.
+rules.stet says in exact numbers what a right quote is. The proofs tie the code to it, so it's the file
+to read, and to change first.
 
-These are proved of the plain version, for every call that returns:
-- A service makes no offer for a parcel that's over one of its limits, outside its zones or due sooner
-  than it delivers.
-- If any service makes an offer, the choice is the cheapest offer, and the first of equals.
-- Entering the sides in another order changes nothing.
-- It counts the fewest weight steps that cover both the real and the size-based weight.
+### Proved
+These hold of the code that you call, for all cards, margins and batches, on every call that returns:
+- **The choice.** A parcel has a quote exactly when some service accepts it and is in time. The quote
+  is from the cheapest of those, and the first of equals.
+- **The price.** The carrier's and service's names, the days, billed weight, base price, surcharges,
+  narrow marks, fuel and total are those of "How a parcel is priced". The items add up to the total.
+- **The plain version** (tests/plain.stet) picks the same service, with the same items to the cent.
+- **The order of the sides changes nothing,** and nor do the other parcels in the batch.
+- **Bad cards.** `Chooser(…)` fails exactly when a card has one of the four faults under "Ranges".
+- **The chart's cells** never pass 4 MB.
+- **No index, sum or conversion in the package can panic.** Two things still can, and are checked as it
+  runs: giving `for_parcel` an index that isn't in the batch, and a Chooser with 2^32 services or more.
 
-How it measures a parcel against a limit, that a service which can deliver does make an offer, what
-that offer costs and which surcharges are narrow are only tested, against answers worked out by hand.
+That includes the chart, the floats and the packing of answers into bits. The main claim is on
+`Quotes.for_parcel`, and tests/laws.stet has those about whole uses of the package. It also proves, in
+terms that don't use rules.stet, that a quoted parcel is within its service's limits, isn't late, and
+isn't billed at less than it weighs.
+
+### Where the proofs stop
+- They're about the source, and trust Stet's compiler and standard library. They take the parts of a
+  large batch in order, and rely on Stet for the cores giving that same result.
+- They say nothing about time, or about memory other than the chart's cells.
+- They can't show that rules.stet is what a carrier means. NOTES.md has the open questions.
+
+### Only tested
+- **That rules.stet is right,** by prices and limits that were worked out by hand.
+- **The real vector instructions and threads.** Built programs are compared with the plain version, with
+  and without AVX-512, on one core, three and all of them, and with several threads using one Chooser.
+  They run generated cards full of ties and near misses, the largest card allowed and days like the
+  shipper's.
+- **That the chart settles most parcels,** which is what makes the package fast.
+- **Which fault a `BadCard` names,** and its message. That it points to the first bad card is proved.

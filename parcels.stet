@@ -57,6 +57,10 @@ pub type Chooser {
 pub fn Chooser.new(take rate_cards: List<RateCard>, margin: Margin = Margin {}) -> Chooser
     fails BadCard {
   claim succeeds == cards.are_usable(old rate_cards)
+  claim if fails bad {
+    cards.are_usable((old rate_cards)[..bad.card]) and not (old rate_cards)[bad.card].is_usable()
+  }
+
   claim if succeeds { result.cards == old rate_cards and result.margin == margin }
 
   cards.check(rate_cards)
