@@ -1,7 +1,7 @@
 // The plain version: one parcel and one service at a time, in whole numbers. Its code shares only
 // the input types with the package, and has to stay that way to be a check on it.
 
-import ../cards { Grams, Limit, Margin, Parcel, RateCard, Service }
+import ../cards { Grams, Limit, Margin, Parcel, RateCard, Service, Surcharge }
 import ../rules { Line, Price, Shape, Shipment }
 
 pub data Charge { name: Text, cents: Int, is_narrow: Bool }
@@ -88,11 +88,20 @@ fn is_within_margin(parcel: Measured, limit: Limit, margin: Margin) -> Bool {
 fn charges(card: RateCard, margin: Margin, parcel: Measured) -> List<Charge> {
   claim lines_of(result) == parcel.shape().lines(card.surcharges, margin)
 
-  card.surcharges.filter_map(surcharge => {
-    if surcharge.over.all(limit => excess(parcel, limit) <= 0) { return none }
-    is_narrow = surcharge.over.all(limit => is_within_margin(parcel, limit, margin))
-    Charge { name: surcharge.name, cents: surcharge.cents, is_narrow }
-  })
+  card.surcharges.filter_map(surcharge => charge_for(surcharge, margin, parcel))
+}
+
+fn charge_for(surcharge: Surcharge, margin: Margin, parcel: Measured) -> Charge? {
+  claim (result is not none) == parcel.shape().pays(surcharge)
+  claim if result is some(charge) {
+    charge.name == surcharge.name
+      and charge.cents == surcharge.cents
+      and charge.is_narrow == parcel.shape().narrowly_pays(surcharge, margin)
+  }
+
+  if surcharge.over.all(limit => excess(parcel, limit) <= 0) { return none }
+  is_narrow = surcharge.over.all(limit => is_within_margin(parcel, limit, margin))
+  Charge { name: surcharge.name, cents: surcharge.cents, is_narrow }
 }
 
 spec fn covers(card: RateCard, steps: Int, parcel: Measured) -> Bool {
