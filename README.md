@@ -114,6 +114,9 @@ its cells never pass 4 MB. Parcels too heavy for it are priced in full.
 rules.stet says in exact numbers what a right quote is. The proofs tie the code to it, so it's the file
 to read, and to change first.
 
+A program that imports the package proves some of these claims again, which adds about half a minute
+to its first `stet prove`.
+
 ### Proved
 These hold of the code that you call, for all cards, margins and batches, on every call that returns:
 - **The choice.** A parcel has a quote exactly when some service accepts it and is in time. The quote
