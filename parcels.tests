@@ -109,6 +109,33 @@ test "any one of 32 surcharges is charged when it's the only one" {
   expect quote.surcharges() == [Charge { name: "Long", cents: 1_000, is_narrow: true }]
 }
 
+// A surcharge has to have a limit, so a flat fee is written with one that every parcel is over.
+test "a surcharge is narrow only if the smallest parcel would escape it" {
+  (limit, is_narrow) = each(
+    (Limit.weight(0), false),
+    (Limit.weight(1), true),
+    (Limit.longest_side(0), false),
+    (Limit.longest_side(1), true),
+    (Limit.middle_side(0), false),
+    (Limit.middle_side(1), true),
+    (Limit.shortest_side(0), false),
+    (Limit.shortest_side(1), true),
+    (Limit.girth(3), false),
+    (Limit.girth(4), true),
+    (Limit.length_plus_girth(4), false),
+    (Limit.length_plus_girth(5), true),
+  )
+
+  peak = Surcharge { name: "Peak", cents: 150, over: [:longest_side(1_200), limit] }
+  chooser = Chooser([card("Heron", 500, [peak])])
+  bead = Parcel { ..tube, sides: [4, 3, 2], grams: 300 }
+  quotes = chooser.choose(List.filled(each(1, 64), bead))
+  quote = quotes.for_parcel(0) else panic("the parcel was refused")
+  expect quote.total == 650
+  expect quote.surcharges() == [Charge { name: "Peak", cents: 150, is_narrow }]
+  expect quote.has_narrow_surcharge() == is_narrow
+}
+
 const fixed: Chooser = Chooser([card("Heron", 500, [long])]) catch _ { panic("a bad card") }
 
 test "a chooser can be a constant" {
