@@ -1,6 +1,7 @@
 // What's proved of whole uses of the package, from the cards to the quote. Nothing calls these.
 
-import ../parcels { Chooser, Limit, Margin, Parcel, Quote, RateCard, Side }
+import arrays
+import ../parcels { Chooser, Grams, Limit, Margin, Parcel, Quote, RateCard, Side, Surcharge }
 import ../rules { Shipment }
 import ./plain { Choice }
 import ./trials { as_plain }
@@ -134,6 +135,65 @@ pub fn does_no_harm(cards: [RateCard], margin: Margin, batch: [Parcel], index: S
   found = answer(cards, margin, batch, index)
   proof if found is some(choice) {
     items_add_up(cards, margin, rules.shipment_of(batch[index]), choice)
+  }
+
+  found
+}
+
+// The parcel with the margin taken off each side and off its weight, as far as a real one can go.
+spec fn repacked(parcel: Parcel, margin: Margin) -> Parcel {
+  trimmed = arrays.map(parcel.sides, side => Side(max(Int(side) - margin.millimeters, 1)))
+  Parcel { ..parcel, sides: trimmed, grams: Grams(max(Int(parcel.grams) - margin.grams, 1)) }
+}
+
+// Whether the parcel is over one of this surcharge's limits, and would pass them all if repacked.
+spec fn repacking_saves(parcel: Parcel, margin: Margin, surcharge: Surcharge) -> Bool {
+  (any limit in surcharge.over { not passes(parcel, limit) })
+    and every limit in surcharge.over { passes(repacked(parcel, margin), limit) }
+}
+
+proof fn narrow_lines_can_be_saved(parcel: Parcel, margin: Margin, surcharges: [Surcharge]) {
+  spec shape = rules.shipment_of(parcel).shape
+  claim every line in shape.lines(surcharges, margin) {
+    if line.is_narrow {
+      any surcharge in surcharges {
+        surcharge.name == line.name and repacking_saves(parcel, margin, surcharge)
+      }
+    }
+  }
+
+  last = surcharges.last() else return
+  narrow_lines_can_be_saved(parcel, margin, surcharges[..surcharges.size - 1])
+  narrow_can_be_saved(parcel, margin, last)
+}
+
+proof fn narrow_can_be_saved(parcel: Parcel, margin: Margin, surcharge: Surcharge) {
+  claim if rules.shipment_of(parcel).shape.narrowly_pays(surcharge, margin) {
+    repacking_saves(parcel, margin, surcharge)
+  }
+}
+
+// Nobody is sent to repack a parcel for a surcharge that they'd still have to pay.
+pub fn gives_no_false_hope(
+  cards: [RateCard],
+  margin: Margin,
+  batch: [Parcel],
+  index: Size,
+) -> Choice? {
+  require index < batch.size
+  claim if succeeds and result is some(choice) {
+    every charge in choice.offer.surcharges {
+      if charge.is_narrow {
+        any surcharge in cards[choice.card].surcharges {
+          surcharge.name == charge.name and repacking_saves(batch[index], margin, surcharge)
+        }
+      }
+    }
+  }
+
+  found = answer(cards, margin, batch, index)
+  proof if found is some(choice) {
+    narrow_lines_can_be_saved(batch[index], margin, cards[choice.card].surcharges)
   }
 
   found
