@@ -13,8 +13,8 @@
 2. If any service can deliver it in time, I get the cheapest, and of equals the one listed first.
 3. Entering the sides in another order changes nothing.
 4. Every price matches the plain version to the cent, and its items add up to its total.
-5. I'm told that a surcharge was narrow exactly when I pay it, and would not have paid it had the
-   parcel measured less by the margin.
+5. I'm told that a surcharge was narrow exactly when I pay it, am over none of its limits by more than
+   the margin, and could escape it with a smaller or lighter parcel.
 6. A parcel's answer doesn't depend on the other parcels in its batch, or on the number of cores.
 
 ## Other rules

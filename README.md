@@ -57,6 +57,7 @@ Lengths are in millimeters, weights in grams, prices in cents and deadlines in d
 - **A surcharge** is charged once if the parcel is over any of its limits. It's **narrow** if the parcel
   is over none of them by more than the margin. That's 20 mm and 500 g, unless you pass another, as in
   `Chooser(cards, Margin { millimeters: 5, grams: 100 })`.
+- **A flat fee** is a surcharge that's over `:weight(0)`. One that every parcel pays is never narrow.
 - **Fuel** is a percentage of the base price and the surcharges, to the nearest cent. A half rounds up.
 - **The lowest total wins.** A tie goes to the earlier card, and then to the earlier service on it.
 
@@ -133,7 +134,8 @@ These hold of the code that you call, for all cards, margins and batches, on eve
 That includes the chart, the floats and the packing of answers into bits. The main claim is on
 `Quotes.for_parcel`, and tests/laws.stet has those about whole uses of the package. It also proves, in
 terms that don't use rules.stet, that a quoted parcel is within its service's limits, isn't late, and
-isn't billed at less than it weighs.
+isn't billed at less than it weighs, and that taking the margin off its sides and weight would escape
+each narrow surcharge.
 
 ### Where the proofs stop
 - They're about the source, and trust Stet's compiler and standard library. They take the parts of a

@@ -8,6 +8,13 @@ import ./rules { Shape, Shipment }
 // What a limit can be on.
 type Measure = longest_side | middle_side | shortest_side | girth | length_plus_girth | weight
 
+// What the smallest parcel measures, which is 1 mm each way and weighs a gram.
+table least(measure: Measure) -> u32 {
+  :girth             => 4
+  :length_plus_girth => 5
+  else               => 1
+}
+
 // A lane that no parcel was loaded into is priced like the others, and its answer is never read.
 pub data Block<n> {
   sides: [[u16; n]; 3] = [[0; n]; 3],     // As they were entered.
@@ -194,6 +201,7 @@ pub type Bound { measure: Measure, most: u32 }
 pub spec fn Bound.excess(self, shape: Shape) -> Int { size_by(Int(@measure), shape) - @most }
 
 pub spec fn Bound.allowance(self, margin: Margin) -> Int {
+  if @excess(rules.smallest()) > 0 { return 0 }
   if @measure is :weight { margin.grams } else { margin.millimeters }
 }
 
@@ -285,6 +293,7 @@ pub fn Bound.relaxed(self, margin: Margin) -> Bound {
     }
   }
 
+  if @most < least(@measure) { return self }  // No parcel can meet it, so none comes close.
   extra = if @measure is :weight { margin.grams } else { margin.millimeters }
   Bound { ..self, most: @most.saturating_add(extra) }
 }

@@ -36,7 +36,8 @@ pub type Limit =
   | length_plus_girth(u32)
   | weight(u32)
 
-// A fee that's charged once if a parcel is over any of the limits.
+// A fee that's charged once if a parcel is over any of the limits. For one that every parcel pays,
+// use `:weight(0)`.
 pub data Surcharge { name: Text, cents: Cents, over: List<Limit> }
 
 // `prices[0]` is for a billed weight of one step, `prices[1]` is for two steps, and so on. A parcel
@@ -57,6 +58,7 @@ pub data RateCard {
 }
 
 // A surcharge is narrow if the parcel would have escaped it with each limit higher by this much.
+// One that every parcel pays is never narrow.
 pub data Margin { millimeters: u32 = 20, grams: u32 = 500 }
 
 // Why the card at this position in the list was refused.

@@ -53,9 +53,9 @@ test "no surcharge is narrow with no margin, and all are with the widest" {
 }
 
 test "the dearest possible bill doesn't wrap" {
-  dearest = Surcharge { name: "Any", cents: max_cents, over: [:weight(0)] }
+  dearest = Surcharge { name: "Any", cents: max_cents, over: [:weight(1)] }
   fees = table_of(List.filled(max_surcharges, dearest), 10_000)
-  expect bill(fees, max_cents, 1, 1) == (0xffff_ffff, 0xffff_ffff, 2 * 33 * 16_777_214)
+  expect bill(fees, max_cents, 1, 2) == (0xffff_ffff, 0xffff_ffff, 2 * 33 * 16_777_214)
 }
 
 // The fraction of a cent repeats every 10,000 subtotals, and the float's error is greatest at the

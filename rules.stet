@@ -47,7 +47,12 @@ pub spec fn Shape.is_within(self, limits: [Limit]) -> Bool {
 
 pub spec fn Shape.pays(self, surcharge: Surcharge) -> Bool { not @is_within(surcharge.over) }
 
+pub spec fn smallest() -> Shape { Shape { longest: 1, middle: 1, shortest: 1, grams: 1 } }
+
+// How far over the limit a parcel can be and still have come close. None comes close to a limit
+// that every parcel is over, such as a flat fee's.
 pub spec fn allowance(margin: Margin, limit: Limit) -> Int {
+  if smallest().excess(limit) > 0 { return 0 }
   if limit is :weight(_) { margin.grams } else { margin.millimeters }
 }
 

@@ -81,8 +81,11 @@ pub fn excess(parcel: Measured, limit: Limit) -> Int {
   }
 }
 
+// Whether some parcel could meet the limit, and this one is over it by no more than the margin.
 fn is_within_margin(parcel: Measured, limit: Limit, margin: Margin) -> Bool {
-  excess(parcel, limit) <= if limit is :weight(_) { margin.grams } else { margin.millimeters }
+  speck = Measured { ..parcel, longest: 1, middle: 1, shortest: 1, grams: 1 }
+  allowed = if limit is :weight(_) { margin.grams } else { margin.millimeters }
+  excess(speck, limit) <= 0 and excess(parcel, limit) <= allowed
 }
 
 fn charges(card: RateCard, margin: Margin, parcel: Measured) -> List<Charge> {
