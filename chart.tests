@@ -1,3 +1,4 @@
+import sim
 import ./bench/shipper { Day }
 import ./cards { Cents, Limit, Parcel, Service, Side, Surcharge, ZoneRate }
 import ./tests/trials { Trial }
@@ -54,6 +55,14 @@ test "a step that there was no room for is unsettled" {
   expect reading(Chart(cards, 4), parcel(100)) == :service(0)
   expect reading(Chart(cards, 4), parcel(100, grams: 1_001)) == :unsettled
   expect reading(Chart(cards, 1), parcel(100)) == :unsettled
+}
+
+// The claims count the cells that are in use, and can't see a list's spare room.
+test "a full chart holds 4 MB for its cells, and no room for more" {
+  longest = card(1, List.filled(65_535, Cents(400)))
+  var chart = Chart(List.filled_by(8, n => RateCard { ..longest, weight_step: Grams(n + 1) }))
+  expect 4 * chart.cells.size == 4 << 20
+  expect sim.bytes_allocated(() => chart.cells.push(no_offer)) > 0
 }
 
 // The comparisons with the plain version would say nothing of the chart if it settled no parcel.
