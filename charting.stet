@@ -48,7 +48,7 @@ pub fn Chart.new(cards: [RateCard], room: Position = max_cells) -> Chart {
   prove plan.blank.size * row_count <= max_cells
   chart.sections = plan.sections
   chart.cells = plan.blank
-  chart.cells.reserve(plan.blank.size * row_count)
+  chart.cells.reserve_exact(plan.blank.size * (row_count - 1))
   for zone, days in speeds {
     invariant chart.cells.size
       == plan.blank.size * (1 + speeds[..zone].sum(each => row_count_of(each)))
