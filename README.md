@@ -150,4 +150,5 @@ each narrow surcharge.
   They run generated cards full of ties and near misses, the largest card allowed and days like the
   shipper's.
 - **That the chart settles most parcels,** which is what makes the package fast.
-- **Which fault a `BadCard` names,** and its message. That it points to the first bad card is proved.
+- **Which fault a `BadCard` names,** and its message. That it points to the first bad card, and names
+  that card's carrier, is proved.

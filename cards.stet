@@ -103,7 +103,9 @@ pub spec fn are_usable(cards: [RateCard]) -> Bool {
 pub fn check(cards: [RateCard]) fails BadCard {
   claim succeeds == are_usable(cards)
   claim if fails bad {
-    are_usable(cards[..bad.card]) and not cards[bad.card].is_usable()
+    are_usable(cards[..bad.card])
+      and not cards[bad.card].is_usable()
+      and bad.carrier == cards[bad.card].carrier
   }
 
   for index, card in cards {

@@ -37,6 +37,8 @@ pub type Chart {
 
 pub spec fn Chart.has_row(self, row: Position) -> Bool { row_fits(row, @sections, @cells.size) }
 
+pub spec fn Chart.cell_bytes(self) -> Int { 4 * @cells.size }
+
 // The part of each row that's for the cards with this scale. It has a cell for each step, and the
 // one for `last_step` stands for every heavier parcel too.
 type Section { scale: Scale, start: Position, last_step: Step }

@@ -1,5 +1,4 @@
 import sim
-import ./bench/shipper { Day }
 import ./cards { Cents, Limit, Parcel, Service, Side, Surcharge, ZoneRate }
 import ./tests/trials { Trial }
 
@@ -81,11 +80,4 @@ test "the trials reach every kind of reading" {
   }
 
   expect [settled, nobody, unsettled].all(count => count >= 200)
-}
-
-// A chart that settled nothing would keep every claim, and only be slow.
-test "the chart settles most of a shipper's day" {
-  day = Day(1, 2_000)
-  chart = Chart(day.cards)
-  expect day.parcels.count(each_parcel => reading(chart, each_parcel) is :unsettled) <= 300
 }

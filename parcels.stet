@@ -52,13 +52,16 @@ pub type Chooser {
 }
   claim cards.are_usable(@cards) and @tariffs.terms == terms_of(@cards, @margin)
   claim @chart.is_for(terms.lineup(@cards)) and are_listings_for(@listings, terms.lineup(@cards))
+  claim @chart.cell_bytes() <= 4 << 20  // The README's figure, and not the chart's own constant.
 
 // Fails if a card can't be used. Services are "listed" card by card, in the order given here.
 pub fn Chooser.new(take rate_cards: List<RateCard>, margin: Margin = Margin {}) -> Chooser
     fails BadCard {
   claim succeeds == cards.are_usable(old rate_cards)
   claim if fails bad {
-    cards.are_usable((old rate_cards)[..bad.card]) and not (old rate_cards)[bad.card].is_usable()
+    cards.are_usable((old rate_cards)[..bad.card])
+      and not (old rate_cards)[bad.card].is_usable()
+      and bad.carrier == (old rate_cards)[bad.card].carrier
   }
 
   claim if succeeds { result.cards == old rate_cards and result.margin == margin }

@@ -1,3 +1,6 @@
+import ./bench/shipper { Day }
+import ./blocks { Block }
+import ./chart { Reader }
 import ./tests/trials { Trial }
 
 // A card with one service, which takes two days to zone 1 and costs a dollar more for each
@@ -76,6 +79,20 @@ test "a chart that's short of room changes no quote" (seed: u64, room: u8) {
   trial = Trial(seed)
   chooser = Chooser { ..Chooser(trial.cards, trial.margin), chart: Chart(trial.cards, room) }
   expect trial.first_difference_with(chooser) is none
+}
+
+// A chart that settled nothing would keep every claim, and only be slow.
+test "a chooser's chart settles most of a shipper's day" {
+  day = Day(1, 2_000)
+  chooser = Chooser(day.cards)
+  var block = Block<1> {}, reader = Reader<1>(), unsettled = 0
+  for parcel in day.parcels {
+    block.load(0, parcel)
+    reader.rows[0] = chooser.chart.row_start(parcel.zone, parcel.deadline)
+    unsettled += Int(reader.look_up(chooser.chart, edit block) != 0)
+  }
+
+  expect unsettled <= 300
 }
 
 test "the first of the cheapest wins among more services than the chart can name" {
