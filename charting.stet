@@ -240,7 +240,6 @@ fn Plan.add_rows(self, edit cells: List<u32>, zone: u8, days: [Bool; 256]) -> [P
   var row = copy @blank, start = Position(0), starts = [Position(0); 256]
   for day in 0..256 {
     invariant cells.size == old cells.size + @blank.size * days[..day].count(has_row => has_row)
-    invariant (old cells).is_prefix_of(cells) and is_lowered(row, @blank)
     invariant @is_right(row, 0, zone, day - 1) and @is_right(cells, start, zone, day - 1)
 
     if days[day] {

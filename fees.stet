@@ -178,12 +178,6 @@ inline fn Fee.mark<n>(
     }
 
     for k in 0..n {
-      invariant every j in 0..n {
-        count = if j < k { at + 1 } else { at }
-        charged[j] == @marked(old charged[j], block.shape(j), limits, count, no_margin())
-          and clear[j] == @marked(old clear[j], block.shape(j), limits, count, margin)
-      }
-
       spec shape = block.shape(k)
       prove (trigger.limit.excess(shape) > 0) == (shape.excess(limits[at]) > 0)
       prove (trigger.relaxed.excess(shape) > 0)

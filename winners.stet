@@ -239,9 +239,6 @@ pub inline fn price_alone(parcel: Block<1>, tariffs: Tariffs, edit overflow: Lis
     best = if wins { index } else { best }
     proof tariff.extends_best(all, shipment, leader, cell, offers.service[0], offers.step[0])
     spec leader = tariff.better(leader, shipment.shape, cell, offers.service[0], offers.step[0])
-    proof if wins {
-      tariff.leads(shipment, cell, offers.service[0], offers.step[0])
-    }
   }
 
   if lowest == no_total { return picks.no_offer }

@@ -74,7 +74,6 @@ proof fn offer_is_quoted(
   terms.place_entry(rate_cards, offer.service)
   terms.answer_keeps_rules(rate_cards, all, offer, shipment)
   listing.itemizes(entry, margin, shipment.shape)
-  unfold all.is_best(offer, all.entries.size, shipment)
   unfold all.offer(offer.service, shipment)
   prove shipment.shape.extra_cents(card.surcharges) >= 0
 }

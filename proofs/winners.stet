@@ -84,12 +84,6 @@ spec fn Tariff.leads_with(self, offer: Offer, shipment: Shipment) -> Bool {
   }
 }
 
-proof fn Tariff.leads(self, shipment: Shipment, cell: u32, index: u32, step: Int) {
-  require @bases.is_lowest(@bases.services.size, shipment, cell, index), cell != refused
-  require step == @step_for(shipment.shape)
-  claim @leads_with(@offer(shipment.shape, cell, index, step), shipment)
-}
-
 // A table's cell stands for the same service's offer in the terms.
 proof fn Tariff.offer_is_listed(self, all: Terms, shipment: Shipment, index: Int) {
   require @stands_for(all), 0 <= index < @bases.services.size
@@ -102,8 +96,6 @@ proof fn Tariff.offer_is_listed(self, all: Terms, shipment: Shipment, index: Int
         == @offer(shipment.shape, cell, index, @step_for(shipment.shape))
       and grids.cents_in(cell) <= cards.max_cents
   }
-
-  unfold @bases.offer(index, shipment)
 }
 
 proof fn Tariff.extends_best(
@@ -127,6 +119,7 @@ proof fn Tariff.extends_best(
         and if number < @first_service + index { total < other.total } else { total <= other.total }
     }
   } by {
+    // Each of this tariff's offers is one of the table's cells.
     @offer_is_listed(all, shipment, number - @first_service)
 
     // The table compared base prices, and that's the order of the totals too.
