@@ -57,6 +57,7 @@ Lengths are in millimeters, weights in grams, prices in cents and deadlines in d
 - **A surcharge** is charged once if the parcel is over any of its limits. It's **narrow** if the parcel
   is over none of them by more than the margin. That's 20 mm and 500 g, unless you pass another, as in
   `Chooser(cards, Margin { millimeters: 5, grams: 100 })`.
+  A quote only has the chosen service's surcharges.
 - **A flat fee** is a surcharge that's over `:weight(0)`. One that every parcel pays is never narrow.
 - **Fuel** is a percentage of the base price and the surcharges, to the nearest cent. A half rounds up.
 - **The lowest total wins.** A tie goes to the earlier card, and then to the earlier service on it.
@@ -140,7 +141,7 @@ each narrow surcharge.
 ### Where the proofs stop
 - They're about the source, and trust Stet's compiler and standard library. They take the parts of a
   large batch in order, and rely on Stet for the cores giving that same result.
-- They say nothing about time, or about memory other than the chart's cells.
+- They say nothing about time, or about memory other than the cells that the chart uses.
 - They can't show that rules.stet is what a carrier means. NOTES.md has the open questions.
 
 ### Only tested
@@ -149,6 +150,8 @@ each narrow surcharge.
   and without AVX-512, on one core, three and all of them, and with several threads using one Chooser.
   They run generated cards full of ties and near misses, the largest card allowed and days like the
   shipper's.
-- **That the chart settles most parcels,** which is what makes the package fast.
+- **That the chart settles most parcels,** which is what makes the package fast, and that it holds no
+  spare room for more cells.
+- **That the default margin** is 20 mm and 500 g.
 - **Which fault a `BadCard` names,** and its message. That it points to the first bad card, and names
   that card's carrier, is proved.
