@@ -1,6 +1,5 @@
 // What's proved of whole uses of the package, from the cards to the quote. Nothing calls these.
 
-import arrays
 import ../parcels { Chooser, Grams, Limit, Margin, Parcel, Quote, RateCard, Side, Surcharge }
 import ../rules { Shipment }
 import ./plain { Choice }
@@ -142,9 +141,12 @@ pub fn does_no_harm(cards: [RateCard], margin: Margin, batch: [Parcel], index: S
 
 // The parcel with the margin taken off each side and off its weight, as far as a real one can go.
 spec fn repacked(parcel: Parcel, margin: Margin) -> Parcel {
-  trimmed = arrays.map(parcel.sides, side => Side(max(Int(side) - margin.millimeters, 1)))
-  Parcel { ..parcel, sides: trimmed, grams: Grams(max(Int(parcel.grams) - margin.grams, 1)) }
+  (a, b, c) = (parcel.sides[0], parcel.sides[1], parcel.sides[2])
+  sides = [trimmed(a, margin), trimmed(b, margin), trimmed(c, margin)]
+  Parcel { ..parcel, sides, grams: Grams(max(Int(parcel.grams) - margin.grams, 1)) }
 }
+
+spec fn trimmed(side: Side, margin: Margin) -> Side { Side(max(Int(side) - margin.millimeters, 1)) }
 
 // Whether the parcel is over one of this surcharge's limits, and would pass them all if repacked.
 spec fn repacking_saves(parcel: Parcel, margin: Margin, surcharge: Surcharge) -> Bool {
