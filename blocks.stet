@@ -8,13 +8,6 @@ import ./rules { Shape, Shipment }
 // What a limit can be on.
 type Measure = longest_side | middle_side | shortest_side | girth | length_plus_girth | weight
 
-// What the smallest parcel measures, which is 1 mm each way and weighs a gram.
-table least(measure: Measure) -> u32 {
-  :girth             => 4
-  :length_plus_girth => 5
-  else               => 1
-}
-
 // A lane that no parcel was loaded into is priced like the others, and its answer is never read.
 pub data Block<n> {
   sides: [[u16; n]; 3] = [[0; n]; 3],     // As they were entered.
@@ -128,6 +121,27 @@ pub inline fn Block.measure(edit self) {
   }
 }
 
+// The same parcels with the margin taken off, measured again.
+pub inline fn Block.trimmed(self, margin: Margin) -> Block<n> {
+  claim result.is_measured() and every k in 0..n { result.shape(k) == @shape(k).trimmed(margin) }
+
+  var block = Block<n> {}
+  for side in 0..3 {
+    for k in 0..n {
+      block.sides[side][k] = u16(trim(@sides[side][k], margin.millimeters))
+    }
+  }
+
+  for k in 0..n {
+    block.measures[Int(Measure.weight)][k] = trim(@measures[Int(Measure.weight)][k], margin.grams)
+  }
+
+  block.measure()
+  block
+}
+
+inline fn trim(size: u32, margin: u32) -> u32 { max(size.saturating_sub(margin), 1) }
+
 // The number less 0.5. The compiler would do `F64(number)` a lane at a
 // time here, so the number is put in the low bits of 2^52, which is then subtracted.
 inline fn less_half(number: u64) -> F64 {
@@ -200,14 +214,8 @@ pub type Bound { measure: Measure, most: u32 }
 
 pub spec fn Bound.excess(self, shape: Shape) -> Int { size_by(Int(@measure), shape) - @most }
 
-pub spec fn Bound.allowance(self, margin: Margin) -> Int {
-  if @excess(rules.smallest()) > 0 { return 0 }
-  if @measure is :weight { margin.grams } else { margin.millimeters }
-}
-
 pub fn Bound.new(limit: Limit) -> Bound {
   claim every shape: Shape { result.excess(shape) == shape.excess(limit) }
-  claim every margin: Margin { result.allowance(margin) == rules.allowance(margin, limit) }
 
   match limit {
     :longest_side(most) => Bound { measure: :longest_side, most }
@@ -282,20 +290,6 @@ pub inline fn Ceilings.excess(self, parcel: Block<1>) -> [u32; n] {
   }
 
   excess
-}
-
-// The limit, raised by the margin. No parcel measures more than a u32 holds, so stopping there
-// changes no comparison.
-pub fn Bound.relaxed(self, margin: Margin) -> Bound {
-  claim every shape: Shape {
-    if fits_a_lane(shape) {
-      (result.excess(shape) > 0) == (@excess(shape) > @allowance(margin))
-    }
-  }
-
-  if @most < least(@measure) { return self }  // No parcel can meet it, so none comes close.
-  extra = if @measure is :weight { margin.grams } else { margin.millimeters }
-  Bound { ..self, most: @most.saturating_add(extra) }
 }
 
 // Written this way, it's one masked instruction with AVX-512.

@@ -57,8 +57,8 @@ pub data RateCard {
   services: List<Service>,
 }
 
-// A surcharge is narrow if the parcel would have escaped it with each limit higher by this much.
-// One that every parcel pays is never narrow.
+// A surcharge is narrow if the parcel would escape it with this much taken off each side and off
+// its weight, stopping at 1 mm and 1 g. So one that every parcel pays is never narrow.
 pub data Margin { millimeters: u32 = 20, grams: u32 = 500 }
 
 // Why the card at this position in the list was refused.

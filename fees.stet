@@ -13,11 +13,10 @@ pub type FeeTable {
   fuel: BasisPoints,
   fuel_rate: F64,
   pub readonly card: ProofOnly<RateCard>,
-  pub readonly margin: ProofOnly<Margin>,
 }
   claim @fuel == @card.fuel and identical(@fuel_rate, F64(@fuel) / 10_000.0)
   claim @fees.size == @card.surcharges.size <= max_surcharges
-  claim every i, fee in @fees { fee.stands_for(@card.surcharges[i], i, @margin) }
+  claim every i, fee in @fees { fee.stands_for(@card.surcharges[i], i) }
   claim @groups.size == @fees.size.ceil_div(group_size)
   claim every i, group in @groups { group.stands_for(group_of(@card.surcharges, i)) }
 
@@ -25,21 +24,15 @@ const group_size = 8
 
 type Group { ceilings: Ceilings<group_size>, cents: [Cents; group_size] }
 
-type Fee { bit: u32, cents: Cents, triggers: List<Trigger> }
+type Fee { bit: u32, cents: Cents, triggers: List<Bound> }
 
-// A parcel that's over `limit` pays the fee, and one that's over `relaxed` too wasn't close.
-type Trigger { limit: Bound, relaxed: Bound }
-
-pub fn FeeTable.new(card: RateCard, margin: Margin) -> FeeTable {
+pub fn FeeTable.new(card: RateCard) -> FeeTable {
   proved require card.surcharges.size <= max_surcharges
-  claim result.card == card and result.margin == margin
+  claim result.card == card
 
   fees = List.filled_by(card.surcharges.size, index => {
     surcharge = card.surcharges[index]
-    triggers = surcharge.over.map(limit => {
-      Trigger { limit: Bound(limit), relaxed: Bound(limit).relaxed(margin) }
-    })
-
+    triggers = surcharge.over.map(limit => Bound(limit))
     Fee { bit: u32(1) << index, cents: surcharge.cents, triggers }
   })
 
@@ -53,7 +46,6 @@ pub fn FeeTable.new(card: RateCard, margin: Margin) -> FeeTable {
     fuel: card.fuel,
     fuel_rate: F64(card.fuel) / 10_000.0,
     card: proof_only(card),
-    margin: proof_only(margin),
   }
 }
 
@@ -85,7 +77,7 @@ pub spec fn charged_bits(card: RateCard, shape: Shape) -> u32 {
     has_bit(result, i) == (i < card.surcharges.size and shape.pays(card.surcharges[i]))
   }
 
-  bits_past(shape, card.surcharges, card.surcharges.size, no_margin())
+  bits_past(shape, card.surcharges, card.surcharges.size)
 }
 
 pub spec fn narrow_bits(card: RateCard, margin: Margin, shape: Shape) -> u32 {
@@ -97,7 +89,7 @@ pub spec fn narrow_bits(card: RateCard, margin: Margin, shape: Shape) -> u32 {
       == (i < card.surcharges.size and shape.narrowly_pays(card.surcharges[i], margin))
   }
 
-  charged_bits(card, shape) & ~bits_past(shape, card.surcharges, card.surcharges.size, margin)
+  charged_bits(card, shape) & ~charged_bits(card, shape.trimmed(margin))
 }
 
 pub proof fn nothing_is_charged(card: RateCard, shape: Shape) {
@@ -112,12 +104,19 @@ pub data Bills<n> { charged: [u32; n], narrow: [u32; n], fuel: [u32; n], total: 
 // The sums below therefore never wrap, and `+%` only spares them a test in each lane.
 const max_subtotal = (max_cents + 1) * (max_surcharges + 1)
 
-pub inline fn FeeTable.add_to<n>(self, base: [u32; n], block: Block<n>) -> Bills<n> {
-  proved require block.is_measured() and every k in 0..n { base[k] <= max_cents + 1 }
+// `trimmed` has the block's parcels with the margin taken off.
+pub inline fn FeeTable.add_to<n>(
+  self,
+  base: [u32; n],
+  block: Block<n>,
+  trimmed: Block<n>,
+) -> Bills<n> {
+  proved require block.is_measured() and trimmed.is_measured()
+  proved require every k in 0..n { base[k] <= max_cents + 1 }
   claim every k in 0..n {
     shape = block.shape(k)
     result.charged[k] == charged_bits(@card, shape)
-      and result.narrow[k] == narrow_bits(@card, @margin, shape)
+      and result.narrow[k] == charged_bits(@card, shape) & ~charged_bits(@card, trimmed.shape(k))
       and result.fuel[k] == rules.fuel_on(base[k] + shape.extra_cents(@card.surcharges), @card.fuel)
       and result.total[k] == shape.total(@card, base[k]) < 1 << 31
   }
@@ -126,13 +125,13 @@ pub inline fn FeeTable.add_to<n>(self, base: [u32; n], block: Block<n>) -> Bills
   var subtotal = base, charged = [u32(0); n], clear = [u32(0); n]
   for index, fee in @fees {
     invariant every k in 0..n {
-      charged[k] == bits_past(block.shape(k), surcharges, index, no_margin())
-        and clear[k] == bits_past(block.shape(k), surcharges, index, @margin)
+      charged[k] == bits_past(block.shape(k), surcharges, index)
+        and clear[k] == bits_past(trimmed.shape(k), surcharges, index)
         and subtotal[k] == base[k] + block.shape(k).extra_cents(surcharges[..index])
         and subtotal[k] <= (max_cents + 1) * (index + 1)
     }
 
-    fee.mark(block, edit charged, edit clear, proof_only(surcharges[index].over), @margin)
+    fee.mark(block, trimmed, edit charged, edit clear, proof_only(surcharges[index].over))
 
     prove every k in 0..n { ((charged[k] & fee.bit) != 0) == has_bit(charged[k], index) }
     prove every k in 0..n {
@@ -154,36 +153,32 @@ pub inline fn FeeTable.add_to<n>(self, base: [u32; n], block: Block<n>) -> Bills
   Bills { charged, narrow, fuel, total }
 }
 
-// Sets the fee's bit in the lanes that are over one of its limits, and that are clear of the
-// margin.
+// Sets the fee's bit in `charged` for the lanes that are over one of its limits, and in `clear` for
+// those that still are when they're trimmed.
 inline fn Fee.mark<n>(
   self,
   block: Block<n>,
+  trimmed: Block<n>,
   edit charged: [u32; n],
   edit clear: [u32; n],
   limits: ProofOnly<List<Limit>>,
-  margin: ProofOnly<Margin>,
 ) {
-  proved require block.is_measured() and @triggers.size == limits.size
-  proved require every i, trigger in @triggers { trigger.stands_for(limits[i], margin) }
+  proved require block.is_measured() and trimmed.is_measured() and @triggers.size == limits.size
+  proved require every i, trigger in @triggers { is_bound_for(trigger, limits[i]) }
   claim every k in 0..n {
-    charged[k] == @marked(old charged[k], block.shape(k), limits, limits.size, no_margin())
-      and clear[k] == @marked(old clear[k], block.shape(k), limits, limits.size, margin)
+    charged[k] == @marked(old charged[k], block.shape(k), limits, limits.size)
+      and clear[k] == @marked(old clear[k], trimmed.shape(k), limits, limits.size)
   }
 
   for at, trigger in @triggers {
     invariant every k in 0..n {
-      charged[k] == @marked(old charged[k], block.shape(k), limits, at, no_margin())
-        and clear[k] == @marked(old clear[k], block.shape(k), limits, at, margin)
+      charged[k] == @marked(old charged[k], block.shape(k), limits, at)
+        and clear[k] == @marked(old clear[k], trimmed.shape(k), limits, at)
     }
 
     for k in 0..n {
-      spec shape = block.shape(k)
-      prove (trigger.limit.excess(shape) > 0) == (shape.excess(limits[at]) > 0)
-      prove (trigger.relaxed.excess(shape) > 0)
-        == (shape.excess(limits[at]) > rules.allowance(margin, limits[at]))
-      charged[k] = with_bit_if(charged[k], @bit, block.is_over(k, trigger.limit))
-      clear[k] = with_bit_if(clear[k], @bit, block.is_over(k, trigger.relaxed))
+      charged[k] = with_bit_if(charged[k], @bit, block.is_over(k, trigger))
+      clear[k] = with_bit_if(clear[k], @bit, trimmed.is_over(k, trigger))
     }
   }
 }

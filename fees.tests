@@ -1,10 +1,6 @@
 import ./cards { BasisPoints, Grams, Parcel, Side, Surcharge }
 
-fn table_of(
-  take surcharges: List<Surcharge>,
-  fuel: BasisPoints,
-  margin: Margin = Margin {},
-) -> FeeTable {
+fn table_of(take surcharges: List<Surcharge>, fuel: BasisPoints) -> FeeTable {
   card = RateCard {
     carrier: "Heron",
     divisor: none,
@@ -14,15 +10,21 @@ fn table_of(
     services: [],
   }
 
-  FeeTable(card, margin)
+  FeeTable(card)
 }
 
 // The surcharges that were charged, those that were narrow, and the total.
-fn bill(fees: FeeTable, base: u32, length: Side, grams: Grams) -> (u32, u32, u32) {
+fn bill(
+  fees: FeeTable,
+  base: u32,
+  length: Side,
+  grams: Grams,
+  margin: Margin = Margin {},
+) -> (u32, u32, u32) {
   var block = Block<1> {}
   block.load(0, Parcel { sides: [100, length, 100], grams, zone: 1, deadline: 1 })
   block.measure()
-  bills = fees.add_to([base], block)
+  bills = fees.add_to([base], block, block.trimmed(margin))
   expect fees.total_alone(base, block) == bills.total[0]
   (bills.charged[0], bills.narrow[0], bills.total[0])
 }
@@ -48,8 +50,8 @@ test "a surcharge starts just over its limit, and is narrow up to the margin" {
 test "no surcharge is narrow with no margin, and all are with the widest" {
   no_margin = Margin { millimeters: 0, grams: 0 }
   widest = Margin { millimeters: 0xffff_ffff, grams: 0xffff_ffff }
-  expect bill(table_of([handling], 0, no_margin), 0, 1_201, 1) == (1, 0, 1_000)
-  expect bill(table_of([handling], 0, widest), 0, 65_535, 0xffff_ffff) == (1, 1, 1_000)
+  expect bill(table_of([handling], 0), 0, 1_201, 1, no_margin) == (1, 0, 1_000)
+  expect bill(table_of([handling], 0), 0, 65_535, 0xffff_ffff, widest) == (1, 1, 1_000)
 }
 
 test "the dearest possible bill doesn't wrap" {

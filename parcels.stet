@@ -202,7 +202,7 @@ pub spec fn Quote.is_offered(
     and @lines() == shipment.shape.lines(card.surcharges, margin)
 }
 
-// A surcharge that a parcel pays. It's narrow if the parcel was over by no more than the Margin.
+// A surcharge that a parcel pays. It's narrow if taking the Margin off the parcel would escape it.
 pub data Charge { name: Str, cents: Int, is_narrow: Bool }
 
 pub spec fn lines_of(charges: [Charge]) -> [Line] {

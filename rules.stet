@@ -47,17 +47,18 @@ pub spec fn Shape.is_within(self, limits: [Limit]) -> Bool {
 
 pub spec fn Shape.pays(self, surcharge: Surcharge) -> Bool { not @is_within(surcharge.over) }
 
-pub spec fn smallest() -> Shape { Shape { longest: 1, middle: 1, shortest: 1, grams: 1 } }
-
-// How far over the limit a parcel can be and still have come close. None comes close to a limit
-// that every parcel is over, such as a flat fee's.
-pub spec fn allowance(margin: Margin, limit: Limit) -> Int {
-  if smallest().excess(limit) > 0 { return 0 }
-  if limit is :weight(_) { margin.grams } else { margin.millimeters }
+// The parcel with the margin taken off each side and off its weight, as far as a real one can go.
+pub spec fn Shape.trimmed(self, margin: Margin) -> Shape {
+  Shape {
+    longest: max(@longest - margin.millimeters, 1),
+    middle: max(@middle - margin.millimeters, 1),
+    shortest: max(@shortest - margin.millimeters, 1),
+    grams: max(@grams - margin.grams, 1),
+  }
 }
 
 pub spec fn Shape.narrowly_pays(self, surcharge: Surcharge, margin: Margin) -> Bool {
-  @pays(surcharge) and every limit in surcharge.over { @excess(limit) <= allowance(margin, limit) }
+  @pays(surcharge) and not @trimmed(margin).pays(surcharge)
 }
 
 // The cents that the parcel pays for these surcharges.

@@ -15,11 +15,12 @@ const lanes = 32
 
 // Some services of one card, ready to price with. Services are numbered from 0 across all of the
 // cards, and these are numbered from `first_service`.
-type Tariff { first_service: u32, bases: BaseTable, fees: FeeTable }
+type Tariff { first_service: u32, bases: BaseTable, fees: FeeTable, margin: ProofOnly<Margin> }
 
 // All of the services, in order.
-pub type Tariffs { list: List<Tariff>, pub readonly terms: ProofOnly<Terms> }
+pub type Tariffs { list: List<Tariff>, margin: Margin, pub readonly terms: ProofOnly<Terms> }
   claim are_in_order(@list, @terms) and end_of(@list, @list.size) == @terms.entries.size
+  claim @margin == @terms.margin
 
 pub fn Tariffs.new(cards: [RateCard], margin: Margin) -> Tariffs {
   proved require are_usable(cards)
@@ -41,7 +42,8 @@ pub fn Tariffs.new(cards: [RateCard], margin: Margin) -> Tariffs {
       tariff = Tariff {
         first_service: count,
         bases: BaseTable(card, services),
-        fees: FeeTable(card, margin),
+        fees: FeeTable(card),
+        margin: proof_only(margin),
       }
 
       list.push(tariff)
@@ -49,7 +51,7 @@ pub fn Tariffs.new(cards: [RateCard], margin: Margin) -> Tariffs {
     }
   }
 
-  Tariffs { list, terms: proof_only(all) }
+  Tariffs { list, margin, terms: proof_only(all) }
 }
 
 // A parcel's best offer, in a form that holds any. `cell` is one of a BaseTable's.
@@ -179,6 +181,7 @@ pub simd fn Queue.price(
   if @size == 0 { return }
 
   @block.measure()
+  trimmed = @block.trimmed(tariffs.margin)
   var winners = Winners<lanes> {}
   for index, tariff in tariffs.list {
     invariant every k in 0..lanes {
@@ -187,7 +190,7 @@ pub simd fn Queue.price(
 
     offers = tariff.bases.cheapest(@block)
     spec before = winners
-    winners.consider(tariff, offers, @block)
+    winners.consider(tariff, offers, @block, trimmed)
     prove every k in 0..lanes {
       all.is_best(winners.best(k), tariff.end(), @block.shipment(k))
     } by {
@@ -246,13 +249,20 @@ pub inline fn price_alone(parcel: Block<1>, tariffs: Tariffs, edit overflow: Lis
   tariff = tariffs.list[best]
   offers = tariff.bases.cheapest_alone(parcel)
   var winners = Winners<1> {}
-  winners.consider(tariff, offers, parcel)
+  winners.consider(tariff, offers, parcel, parcel.trimmed(tariffs.margin))
 
   winners.pick(0, winners.packed()[0], edit overflow, tariffs.terms, proof_only(shipment))
 }
 
-inline fn Winners.consider(edit self, tariff: Tariff, offers: Bases<n>, block: Block<n>) {
-  proved require block.is_measured() and tariff.end() <= 1 << 32
+inline fn Winners.consider(
+  edit self,
+  tariff: Tariff,
+  offers: Bases<n>,
+  block: Block<n>,
+  trimmed: Block<n>,
+) {
+  proved require block.is_measured() and trimmed.is_measured() and tariff.end() <= 1 << 32
+  proved require every k in 0..n { trimmed.shape(k) == block.shape(k).trimmed(tariff.margin) }
   proved require every k in 0..n {
     offers.cell[k] == refused or offers.service[k] < tariff.bases.services.size
   }
@@ -269,7 +279,7 @@ inline fn Winners.consider(edit self, tariff: Tariff, offers: Bases<n>, block: B
 
   var base = [u32(0); n]
   for k in 0..n { base[k] = grids.cents_in(offers.cell[k]) }
-  bills = tariff.fees.add_to(base, block)
+  bills = tariff.fees.add_to(base, block, trimmed)
 
   for k in 0..n {
     invariant every j in k..n { @lane(j) == (old self).lane(j) }

@@ -2,23 +2,18 @@
 
 part of fees
 
-spec fn Fee.stands_for(self, surcharge: Surcharge, index: Int, margin: Margin) -> Bool {
+spec fn Fee.stands_for(self, surcharge: Surcharge, index: Int) -> Bool {
   0 <= index < max_surcharges
     and @bit == 1 << index
     and @cents == surcharge.cents
     and @triggers.size == surcharge.over.size
-    and every i, trigger in @triggers { trigger.stands_for(surcharge.over[i], margin) }
+    and every i, trigger in @triggers { is_bound_for(trigger, surcharge.over[i]) }
 }
 
-spec fn Trigger.stands_for(self, limit: Limit, margin: Margin) -> Bool {
+spec fn is_bound_for(bound: Bound, limit: Limit) -> Bool {
   opaque
 
-  every shape: Shape {
-    if fits_a_lane(shape) {
-      @limit.excess(shape) == shape.excess(limit)
-        and (@relaxed.excess(shape) > 0) == (shape.excess(limit) > rules.allowance(margin, limit))
-    }
-  }
+  every shape: Shape { bound.excess(shape) == shape.excess(limit) }
 }
 
 spec fn group_of(surcharges: [Surcharge], number: Int) -> [Surcharge] {
@@ -43,47 +38,34 @@ spec fn Group.stands_for(self, surcharges: [Surcharge]) -> Bool {
   }
 }
 
-spec fn no_margin() -> Margin { Margin { millimeters: 0, grams: 0 } }
-
-spec fn is_past(shape: Shape, limits: [Limit], count: Int, margin: Margin) -> Bool {
+spec fn is_past(shape: Shape, limits: [Limit], count: Int) -> Bool {
   require 0 <= count <= limits.size
 
-  any i in 0..count { shape.excess(limits[i]) > rules.allowance(margin, limits[i]) }
+  any i in 0..count { shape.excess(limits[i]) > 0 }
 }
 
-spec fn Fee.marked(
-  self,
-  bits: u32,
-  shape: Shape,
-  limits: [Limit],
-  count: Int,
-  margin: Margin,
-) -> u32 {
+spec fn Fee.marked(self, bits: u32, shape: Shape, limits: [Limit], count: Int) -> u32 {
   require 0 <= count <= limits.size
-  claim result == if is_past(shape, limits, count, margin) { bits | @bit } else { bits }
+  claim result == if is_past(shape, limits, count) { bits | @bit } else { bits }
 
   if count == 0 { return bits }
-  earlier = @marked(bits, shape, limits, count - 1, margin)
+  earlier = @marked(bits, shape, limits, count - 1)
   limit = limits[count - 1]
   prove (bits | @bit) | @bit == bits | @bit
-  if shape.excess(limit) > rules.allowance(margin, limit) { earlier | @bit } else { earlier }
+  if shape.excess(limit) > 0 { earlier | @bit } else { earlier }
 }
 
-// A bit for each of the first `count` surcharges that the parcel is over by more than the margin.
-spec fn bits_past(shape: Shape, surcharges: [Surcharge], count: Int, margin: Margin) -> u32 {
+// A bit for each of the first `count` surcharges that the parcel pays.
+spec fn bits_past(shape: Shape, surcharges: [Surcharge], count: Int) -> u32 {
   require 0 <= count <= surcharges.size
   claim every i in 0..max_surcharges {
     has_bit(result, i)
-      == (i < count and is_past(shape, surcharges[i].over, surcharges[i].over.size, margin))
+      == (i < count and is_past(shape, surcharges[i].over, surcharges[i].over.size))
   }
 
   if count == 0 { return 0 }
-  earlier = bits_past(shape, surcharges, count - 1, margin)
+  earlier = bits_past(shape, surcharges, count - 1)
   if count > max_surcharges { return earlier }
   limits = surcharges[count - 1].over
-  if is_past(shape, limits, limits.size, margin) {
-    earlier | (u32(1) << (count - 1))
-  } else {
-    earlier
-  }
+  if is_past(shape, limits, limits.size) { earlier | (u32(1) << (count - 1)) } else { earlier }
 }

@@ -16,7 +16,7 @@ spec fn Tariff.stands_for(self, all: Terms) -> Bool {
 
   @end() <= all.entries.size
     and @fees.card == @bases.card
-    and @fees.margin == all.margin
+    and @margin == all.margin
     and every i, service in @bases.services {
       all.entries[@first_service + i].card == @bases.card
         and all.entries[@first_service + i].service == service
@@ -47,7 +47,7 @@ spec fn Tariff.offer(self, shape: Shape, cell: u32, index: Int, step: Int) -> Of
     step,
     base,
     charged: fees.charged_bits(card, shape),
-    narrow: fees.narrow_bits(card, @fees.margin, shape),
+    narrow: fees.narrow_bits(card, @margin, shape),
     fuel: rules.fuel_on(base + shape.extra_cents(card.surcharges), card.fuel),
     total: shape.total(card, base),
   }

@@ -81,11 +81,17 @@ pub fn excess(parcel: Measured, limit: Limit) -> Int {
   }
 }
 
-// Whether some parcel could meet the limit, and this one is over it by no more than the margin.
-fn is_within_margin(parcel: Measured, limit: Limit, margin: Margin) -> Bool {
-  speck = Measured { ..parcel, longest: 1, middle: 1, shortest: 1, grams: 1 }
-  allowed = if limit is :weight(_) { margin.grams } else { margin.millimeters }
-  excess(speck, limit) <= 0 and excess(parcel, limit) <= allowed
+// Taking the same amount off each side leaves them in order.
+fn trimmed(parcel: Measured, margin: Margin) -> Measured {
+  claim result.shape() == parcel.shape().trimmed(margin)
+
+  Measured {
+    ..parcel,
+    longest: max(parcel.longest - margin.millimeters, 1),
+    middle: max(parcel.middle - margin.millimeters, 1),
+    shortest: max(parcel.shortest - margin.millimeters, 1),
+    grams: Grams(max(Int(parcel.grams) - margin.grams, 1)),
+  }
 }
 
 fn charges(card: RateCard, margin: Margin, parcel: Measured) -> List<Charge> {
@@ -103,7 +109,7 @@ fn charge_for(surcharge: Surcharge, margin: Margin, parcel: Measured) -> Charge?
   }
 
   if surcharge.over.all(limit => excess(parcel, limit) <= 0) { return none }
-  is_narrow = surcharge.over.all(limit => is_within_margin(parcel, limit, margin))
+  is_narrow = surcharge.over.all(limit => excess(trimmed(parcel, margin), limit) <= 0)
   Charge { name: surcharge.name, cents: surcharge.cents, is_narrow }
 }
 
