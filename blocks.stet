@@ -121,6 +121,13 @@ pub inline fn Block.measure(edit self) {
   }
 }
 
+pub inline fn Block.longest_side(self, lane: Size) -> u32 {
+  proved require lane < n and @is_measured()
+  claim result == @shape(lane).longest
+
+  @measures[Int(Measure.longest_side)][lane]
+}
+
 // The same parcels with the margin taken off, measured again.
 pub inline fn Block.trimmed(self, margin: Margin) -> Block<n> {
   claim result.is_measured() and every k in 0..n { result.shape(k) == @shape(k).trimmed(margin) }

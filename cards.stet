@@ -15,6 +15,7 @@ pub type BasisPoints = u16 where it <= 10_000
 // The cubic centimeters that count as one kilogram, which is also cubic millimeters to the gram.
 pub type Divisor = u16 where it >= 1
 
+pub const max_side = 65_535    // A side has 16 bits, even after a card has rounded it up.
 pub const max_surcharges = 32  // Each has one bit of a lane.
 pub const max_prices = 65_535  // A zone's weight steps are counted in 16 bits.
 

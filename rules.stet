@@ -1,7 +1,7 @@
 // What a right quote is, in exact numbers. Only claims use this file, and it's never compiled.
 
 import ./cards {
-  Cents, Divisor, Grams, Limit, Margin, Parcel, RateCard, Service, Surcharge, ZoneRate,
+  Cents, Divisor, Grams, Limit, Margin, Parcel, RateCard, Service, Side, Surcharge, ZoneRate,
 }
 
 // A parcel's weight, and its sides in order.
@@ -18,6 +18,25 @@ pub spec fn shape_of(a: Int, b: Int, c: Int, grams: Int) -> Shape {
 pub spec fn Shape.girth(self) -> Int { 2 * (@middle + @shortest) }
 
 pub spec fn Shape.volume(self) -> Int { @longest * @middle * @shortest }
+
+// The least multiple of the step that's at least this long.
+pub spec fn round_up(side: Int, step: Side) -> Int {
+  opaque
+
+  claim side <= result < side + step
+
+  side.ceil_div(step) * step
+}
+
+// The parcel as a card with this side step measures it. Rounding leaves the sides in order.
+pub spec fn Shape.rounded(self, side_step: Side) -> Shape {
+  Shape {
+    longest: round_up(@longest, side_step),
+    middle: round_up(@middle, side_step),
+    shortest: round_up(@shortest, side_step),
+    grams: @grams,
+  }
+}
 
 // All that a quote may depend on. The order in which the sides were entered isn't part of it.
 pub spec data Shipment { shape: Shape, zone: u8, deadline: u8 }
