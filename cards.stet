@@ -48,18 +48,20 @@ pub data ZoneRate { zone: u8, days: u8, prices: List<Cents> }
 // A service refuses a parcel that's over any of its limits, or whose zone it doesn't list.
 pub data Service { name: Text, limits: List<Limit> = [], rates: List<ZoneRate> }
 
-// Services that share their weight rules and surcharges. A carrier may have several cards.
+// Services that share their way of measuring and surcharges. A carrier may have several cards.
 pub data RateCard {
   carrier: Text,
-  divisor: Divisor?,   // With none, size doesn't affect the billed weight.
-  weight_step: Grams,  // The billed weight is rounded up to a multiple of this.
+  divisor: Divisor?,    // With none, size doesn't affect the billed weight.
+  weight_step: Grams,   // The billed weight is rounded up to a multiple of this.
+  side_step: Side = 1,  // And each side to a multiple of this, for volume, limits and surcharges.
   surcharges: List<Surcharge> = [],
   fuel: BasisPoints = 0,  // Charged on the base price and the surcharges. Half a cent rounds up.
   services: List<Service>,
 }
 
 // A surcharge is narrow if the parcel would escape it with this much taken off each side and off
-// its weight, stopping at 1 mm and 1 g. So one that every parcel pays is never narrow.
+// its weight, stopping at 1 mm and 1 g, before the card rounds its sides. So one that every parcel
+// pays is never narrow.
 pub data Margin { millimeters: u32 = 20, grams: u32 = 500 }
 
 // Why the card at this position in the list was refused.

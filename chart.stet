@@ -9,9 +9,10 @@
 part charting, proofs/chart, proofs/charting
 
 import ./blocks { Block, Ceilings, Scale, Step, fits_a_lane }
-import ./cards { Divisor, Grams, RateCard, Service, ZoneRate, are_usable }
+import ./cards { Divisor, Grams, RateCard, Service, Side, ZoneRate, are_usable }
 import ./fees
 import ./picks { Pick, no_offer }
+import ./rulers { Ruler }
 import ./rules { Shape, Shipment }
 import ./terms { Entry, Terms }
 import ./winners
@@ -30,7 +31,7 @@ pub type Chart {
   row_starts: List<[Position; 256]> = [[0; 256]],
   sections: List<Section> = [],
   cells: List<u32> = [],
-  // By service, the most that a parcel can be without a refusal or a surcharge.
+  // By service, the most that a parcel as entered can be, and be sure of no refusal or surcharge.
   ceilings: Ceilings<ceiling_count> = Ceilings(),
 }
   claim are_in_bounds(@zone_slots, @row_starts, @sections, @cells.size)
@@ -39,9 +40,9 @@ pub spec fn Chart.has_row(self, row: Position) -> Bool { row_fits(row, @sections
 
 pub spec fn Chart.cell_bytes(self) -> Int { 4 * @cells.size }
 
-// The part of each row that's for the cards with this scale. It has a cell for each step, and the
-// one for `last_step` stands for every heavier parcel too.
-type Section { scale: Scale, start: Position, last_step: Step }
+// The part of each row that's for the cards with this ruler and scale. It has a cell for each step,
+// and the one for `last_step` stands for every heavier parcel too.
+type Section { ruler: Ruler, scale: Scale, start: Position, last_step: Step }
 
 pub inline fn Chart.row_start(self, zone: u8, deadline: u8) -> Position {
   claim @has_row(result) and @has_row(0)
@@ -76,7 +77,7 @@ pub spec fn Chart.is_settled(self, row: Position, shape: Shape, pick: Pick) -> B
 
 // The argument at the top of this file.
 pub proof fn Chart.settles_rightly(self, all: Terms, shipment: Shipment, pick: Pick) {
-  require @is_for(all.entries), fits_a_lane(shipment.shape)
+  require @is_for(all.entries), fits_a_lane(shipment.shape), shipment.shape.is_in_order()
   require @is_settled(@row_start(shipment.zone, shipment.deadline), shipment.shape, pick)
   claim winners.settles(pick, all, shipment)
 
@@ -163,9 +164,10 @@ simd fn Reader.turn_to(edit self, section: Section, block: Block<n>) {
       and @position[k] == @rows[k] + section.start + @step[k]
   }
 
+  measured = if section.ruler.step == 1 { block } else { section.ruler.measure(block) }
   var step = [Step(0); n]
   for k in 0..n {
-    step[k] = min(block.step_on(k, section.scale), section.last_step)
+    step[k] = min(measured.step_on(k, section.scale), section.last_step)
   }
 
   for k in 0..n { @position[k] = u32(@rows[k]) + section.start + step[k] }

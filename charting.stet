@@ -2,8 +2,8 @@
 
 part of chart
 
-// Cards that have the same weight step and divisor share a section.
-data Group { scale: Scale, steps: Step = 0 }
+// Cards that have the same side step, weight step and divisor share a section.
+data Group { ruler: Ruler, scale: Scale, steps: Step = 0 }
 
 // A service, and the position of its card's group.
 data Member { card: read RateCard, service: read Service, group: Size }
@@ -37,7 +37,9 @@ pub fn Chart.new(cards: [RateCard], room: Position = max_cells) -> Chart {
 
   widest = Int(room) / row_count / groups.size
   if widest == 0 {
-    chart.sections = [Section { scale: groups[0].scale, start: 0, last_step: 0 }]
+    chart.sections = [
+      Section { ruler: groups[0].ruler, scale: groups[0].scale, start: 0, last_step: 0 },
+    ]
     chart.cells = [picks.unknown]
     proof unknown_row_is_right(chart.cells, chart.sections, entries)
     return chart
@@ -103,13 +105,14 @@ fn members_of(cards: [RateCard], edit groups: List<Group>) -> List<Member> {
   claim every member in result { member.is_in(groups) }
 
   spec entries = terms.lineup(cards)
-  var members = List<Member>(), positions = Map<(Grams, Divisor?), Size>()
+  var members = List<Member>(), positions = Map<(Grams, Divisor?, Side), Size>()
   for card_index, card in cards {
     invariant members.size == terms.first_number(cards, card_index) <= entries.size
     invariant every key, at in positions {
       at < groups.size
         and groups[at].scale.weight_step == key.0
         and groups[at].scale.divisor == key.1
+        and groups[at].ruler.step == key.2
     }
 
     for service_index, service in card.services {
@@ -122,10 +125,14 @@ fn members_of(cards: [RateCard], edit groups: List<Group>) -> List<Member> {
         at < groups.size
           and groups[at].scale.weight_step == key.0
           and groups[at].scale.divisor == key.1
+          and groups[at].ruler.step == key.2
       }
 
-      group = positions.get_or_insert((card.weight_step, card.divisor), groups.size)
-      if group == groups.size { groups.push(Group { scale: Scale(card) }) }
+      group = positions.get_or_insert((card.weight_step, card.divisor, card.side_step), groups.size)
+      if group == groups.size {
+        groups.push(Group { ruler: Ruler(card.side_step), scale: Scale(card) })
+      }
+
       groups[group].steps = max(groups[group].steps, most_prices(service))
       members.push(Member { card, service, group })
     }
@@ -173,7 +180,8 @@ fn ceilings_for(members: [Member], entries: ProofOnly<List<Entry>>) -> Ceilings<
   for number, member in members {
     lane = number % ceiling_count
     spec before = ceilings
-    ceilings.add(lane, member.service.limits)
+    ruler = Ruler(member.card.side_step)
+    ceilings.add(lane, ruler.safe_limits(member.service.limits))
     for at, surcharge in member.card.surcharges {
       invariant every k in 0..ceiling_count {
         every shape: Shape {
@@ -182,13 +190,15 @@ fn ceilings_for(members: [Member], entries: ProofOnly<List<Entry>>) -> Ceilings<
       }
 
       invariant every shape: Shape {
-        if ceilings.admit(lane, shape) {
-          shape.is_within(member.service.limits)
-            and every j in 0..at { not shape.pays(member.card.surcharges[j]) }
+        if shape.is_in_order() and ceilings.admit(lane, shape) {
+          rounded = shape.rounded(ruler.step)
+          ruler.can_measure(shape)
+            and rounded.is_within(member.service.limits)
+            and every j in 0..at { not rounded.pays(member.card.surcharges[j]) }
         }
       }
 
-      ceilings.add(lane, surcharge.over)
+      ceilings.add(lane, ruler.safe_limits(surcharge.over))
     }
   }
 
@@ -214,13 +224,20 @@ fn Plan.new(
       and blank.size <= widest * index
       and are_laid_out(sections, blank)
     invariant every i, section in sections {
-      identical(section.scale, groups[i].scale)
+      section.ruler.step == groups[i].ruler.step
+        and identical(section.scale, groups[i].scale)
         and (section.last_step == groups[i].steps
           or blank[section.start + section.last_step] == picks.unknown)
     }
 
     last_step = Step(min(Int(group.steps), widest - 1))
-    sections.push(Section { scale: group.scale, start: Position(blank.size), last_step })
+    sections.push(Section {
+      ruler: group.ruler,
+      scale: group.scale,
+      start: Position(blank.size),
+      last_step,
+    })
+
     blank.grow_by(last_step, no_offer)
     blank.push(if last_step < group.steps { picks.unknown } else { no_offer })
   }

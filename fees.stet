@@ -70,6 +70,7 @@ fn Group.new(surcharges: [Surcharge]) -> Group {
   group
 }
 
+// For a shape that the card has measured.
 pub spec fn charged_bits(card: RateCard, shape: Shape) -> u32 {
   opaque
 
@@ -80,16 +81,19 @@ pub spec fn charged_bits(card: RateCard, shape: Shape) -> u32 {
   bits_past(shape, card.surcharges, card.surcharges.size)
 }
 
+// For a shape as it was entered.
 pub spec fn narrow_bits(card: RateCard, margin: Margin, shape: Shape) -> u32 {
   opaque
 
-  claim result <= charged_bits(card, shape)
+  claim result <= charged_bits(card, shape.rounded(card.side_step))
   claim every i in 0..max_surcharges {
     has_bit(result, i)
-      == (i < card.surcharges.size and shape.narrowly_pays(card.surcharges[i], margin))
+      == (i < card.surcharges.size
+        and shape.narrowly_pays(card.surcharges[i], card.side_step, margin))
   }
 
-  charged_bits(card, shape) & ~charged_bits(card, shape.trimmed(margin))
+  charged_bits(card, shape.rounded(card.side_step))
+    & ~charged_bits(card, shape.trimmed(margin).rounded(card.side_step))
 }
 
 pub proof fn nothing_is_charged(card: RateCard, shape: Shape) {
@@ -104,7 +108,7 @@ pub data Bills<n> { charged: [u32; n], narrow: [u32; n], fuel: [u32; n], total: 
 // The sums below therefore never wrap, and `+%` only spares them a test in each lane.
 const max_subtotal = (max_cents + 1) * (max_surcharges + 1)
 
-// `trimmed` has the block's parcels with the margin taken off.
+// `trimmed` has the block's parcels with the margin taken off. The card has measured both.
 pub inline fn FeeTable.add_to<n>(
   self,
   base: [u32; n],

@@ -108,12 +108,13 @@ fn sums_of(surcharges: [Item]) -> [u32; 256] {
 pub proof fn Listing.itemizes(self, entry: Entry, margin: Margin, shape: Shape) {
   require @stands_for(entry), entry.card.surcharges.size <= max_surcharges
 
-  spec charged = fees.charged_bits(entry.card, shape)
+  spec rounded = shape.rounded(entry.card.side_step)
+  spec charged = fees.charged_bits(entry.card, rounded)
   spec narrow = fees.narrow_bits(entry.card, margin, shape)
   claim marked_lines(@surcharges, charged, narrow, @surcharges.size)
-    == shape.lines(entry.card.surcharges, margin)
+    == shape.lines(entry.card.surcharges, entry.card.side_step, margin)
   claim if charged <= 0xff {
-    @surcharge_sums[charged] == shape.extra_cents(entry.card.surcharges)
+    @surcharge_sums[charged] == rounded.extra_cents(entry.card.surcharges)
   }
 
   unfold @stands_for(entry)

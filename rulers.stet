@@ -1,7 +1,7 @@
 // Measures a block of parcels as a card does, with each side rounded up to the card's side step.
 
 import ./blocks { Block }
-import ./cards { Side, max_side }
+import ./cards { Limit, Side, max_side }
 import ./rules { Shape }
 
 // `reach` is the longest side that doesn't round to over `max_side`.
@@ -42,9 +42,13 @@ pub inline fn Ruler.measure<n>(self, entered: Block<n>) -> Block<n> {
 }
 
 // Whether none of the parcel's sides rounds to over `max_side`.
+pub spec fn Ruler.can_measure(self, shape: Shape) -> Bool {
+  shape.rounded(@step).longest <= max_side
+}
+
 pub inline fn Ruler.reaches<n>(self, entered: Block<n>, lane: Size) -> Bool {
   proved require lane < n and entered.is_measured()
-  claim result == (entered.shape(lane).rounded(@step).longest <= max_side)
+  claim result == @can_measure(entered.shape(lane))
 
   entered.longest_side(lane) <= @reach
 }
@@ -57,4 +61,33 @@ inline fn Ruler.round_up(self, side: u16) -> u16 {
   low = u16((u32(side) * u32(@reciprocal)) >> 16) * @step
   next = if low < side { low.saturating_add(@step) } else { low }
   if next < side { next.saturating_add(@step) } else { next }
+}
+
+// Limits on a parcel as entered, within which it's sure to be in reach, and within these limits
+// once it's rounded. So the chart can compare one set of measures with the limits of any card.
+pub fn Ruler.safe_limits(self, limits: [Limit]) -> List<Limit> {
+  claim every shape: Shape {
+    if shape.is_in_order() and shape.is_within(result) {
+      @can_measure(shape) and shape.rounded(@step).is_within(limits)
+    }
+  }
+
+  limits.map(limit => @safe_limit(limit)) + [Limit.longest_side(@reach)]
+}
+
+// That's exact for one side. A sum of sides has to allow for the most that each could gain.
+fn Ruler.safe_limit(self, limit: Limit) -> Limit {
+  claim every shape: Shape {
+    if shape.is_in_order() and shape.excess(result) <= 0 { shape.rounded(@step).excess(limit) <= 0 }
+  }
+
+  gain = u32(@step) - 1
+  match limit {
+    :longest_side(most) => :longest_side(most / @step * @step)
+    :middle_side(most) => :middle_side(most / @step * @step)
+    :shortest_side(most) => :shortest_side(most / @step * @step)
+    :girth(most) => :girth(most.saturating_sub(4 * gain))
+    :length_plus_girth(most) => :length_plus_girth(most.saturating_sub(5 * gain))
+    :weight(_) => limit
+  }
 }

@@ -2,6 +2,7 @@
 
 import ./cards {
   Cents, Divisor, Grams, Limit, Margin, Parcel, RateCard, Service, Side, Surcharge, ZoneRate,
+  max_side,
 }
 
 // A parcel's weight, and its sides in order.
@@ -14,6 +15,8 @@ pub spec fn shape_of(a: Int, b: Int, c: Int, grams: Int) -> Shape {
   (longest, shortest) = (max(a, max(b, c)), min(a, min(b, c)))
   Shape { longest, middle: a + b + c - longest - shortest, shortest, grams }
 }
+
+pub spec fn Shape.is_in_order(self) -> Bool { @longest >= @middle >= @shortest >= 0 }
 
 pub spec fn Shape.girth(self) -> Int { 2 * (@middle + @shortest) }
 
@@ -46,6 +49,13 @@ pub spec fn shipment_of(parcel: Parcel) -> Shipment {
   Shipment { shape, zone: parcel.zone, deadline: parcel.deadline }
 }
 
+// The parcel with its sides rounded up, or none if the card refuses it for one that's then too
+// long.
+pub spec fn Shipment.measured_by(self, card: RateCard) -> Shipment? {
+  shape = @shape.rounded(card.side_step)
+  if shape.longest <= max_side { Shipment { ..self, shape } } else { none }
+}
+
 // How far the parcel is over the limit. It's within the limit if this is 0 or less.
 pub spec fn Shape.excess(self, limit: Limit) -> Int {
   opaque
@@ -76,8 +86,14 @@ pub spec fn Shape.trimmed(self, margin: Margin) -> Shape {
   }
 }
 
-pub spec fn Shape.narrowly_pays(self, surcharge: Surcharge, margin: Margin) -> Bool {
-  @pays(surcharge) and not @trimmed(margin).pays(surcharge)
+// This is for the shape as it was entered, since the margin comes off before the card rounds it.
+pub spec fn Shape.narrowly_pays(
+  self,
+  surcharge: Surcharge,
+  side_step: Side,
+  margin: Margin,
+) -> Bool {
+  @rounded(side_step).pays(surcharge) and not @trimmed(margin).rounded(side_step).pays(surcharge)
 }
 
 // The cents that the parcel pays for these surcharges.
@@ -125,7 +141,8 @@ pub spec fn listed_fare(service: Service, zone: u8, steps: Int) -> Fare? {
   Fare { cents: try rate.prices.get(steps - 1), days: rate.days }
 }
 
-// The service's fare, or none if it would refuse the parcel or deliver it late.
+// The service's fare for a parcel that its card has measured, or none if it would refuse the parcel
+// or deliver it late.
 pub spec fn fare(card: RateCard, service: Service, shipment: Shipment) -> Fare? {
   steps = shipment.shape.steps(card.weight_step, card.divisor)
   found = try listed_fare(service, shipment.zone, steps)
@@ -139,8 +156,9 @@ pub spec data Price { days: Int, billed_grams: Int, base: Int, fuel: Int, total:
 pub spec fn price(card: RateCard, service: Service, shipment: Shipment) -> Price? {
   opaque
 
-  found = try fare(card, service, shipment)
-  shape = shipment.shape
+  measured = try shipment.measured_by(card)
+  found = try fare(card, service, measured)
+  shape = measured.shape
   Price {
     days: found.days,
     billed_grams: shape.steps(card.weight_step, card.divisor) * card.weight_step,
@@ -179,15 +197,21 @@ pub spec fn nobody_delivers(cards: [RateCard], shipment: Shipment) -> Bool {
 // One of the surcharges in a price.
 pub spec data Line { name: [u8], cents: Int, is_narrow: Bool }
 
-// The surcharges that the parcel pays, in the card's order.
-pub spec fn Shape.lines(self, surcharges: [Surcharge], margin: Margin) -> [Line] {
-  claim result.sum(line => line.cents) == @extra_cents(surcharges)
-  claim result.is_empty() == every surcharge in surcharges { not @pays(surcharge) }
+// The surcharges that the parcel pays once its sides are rounded up, in the card's order.
+pub spec fn Shape.lines(self, surcharges: [Surcharge], side_step: Side, margin: Margin) -> [Line] {
+  claim result.sum(line => line.cents) == @rounded(side_step).extra_cents(surcharges)
+  claim result.is_empty()
+    == every surcharge in surcharges { not @rounded(side_step).pays(surcharge) }
 
   last = surcharges.last() else return []
-  earlier = @lines(surcharges[..surcharges.size - 1], margin)
-  line = Line { name: last.name, cents: last.cents, is_narrow: @narrowly_pays(last, margin) }
-  if @pays(last) { earlier + [line] } else { earlier }
+  earlier = @lines(surcharges[..surcharges.size - 1], side_step, margin)
+  line = Line {
+    name: last.name,
+    cents: last.cents,
+    is_narrow: @narrowly_pays(last, side_step, margin),
+  }
+
+  if @rounded(side_step).pays(last) { earlier + [line] } else { earlier }
 }
 
 // A card's services share its surcharges and fuel, so their base prices decide which is cheapest.

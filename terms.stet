@@ -95,15 +95,16 @@ pub spec fn Terms.offer(self, service: Int, shipment: Shipment) -> Offer? {
   claim if result is some(offer) { offer.service == service and 0 <= service < @entries.size }
 
   entry = try @entries.get(service)
-  fare = try rules.fare(entry.card, entry.service, shipment)
-  (card, shape) = (entry.card, shipment.shape)
+  measured = try shipment.measured_by(entry.card)
+  fare = try rules.fare(entry.card, entry.service, measured)
+  (card, shape) = (entry.card, measured.shape)
   Offer {
     service,
     days: fare.days,
     step: shape.steps(card.weight_step, card.divisor) - 1,
     base: fare.cents,
     charged: fees.charged_bits(card, shape),
-    narrow: fees.narrow_bits(card, @margin, shape),
+    narrow: fees.narrow_bits(card, @margin, shipment.shape),
     fuel: rules.fuel_on(fare.cents + shape.extra_cents(card.surcharges), card.fuel),
     total: shape.total(card, fare.cents),
   }

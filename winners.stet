@@ -8,6 +8,7 @@ import ./cards { Margin, Parcel, RateCard, Service, are_usable, max_prices }
 import ./fees { FeeTable }
 import ./grids { max_services, refused }
 import ./picks { Pick }
+import ./rulers { Ruler }
 import ./rules { Shape, Shipment }
 import ./terms { Offer, Terms }
 
@@ -15,7 +16,13 @@ const lanes = 32
 
 // Some services of one card, ready to price with. Services are numbered from 0 across all of the
 // cards, and these are numbered from `first_service`.
-type Tariff { first_service: u32, bases: BaseTable, fees: FeeTable, margin: ProofOnly<Margin> }
+type Tariff {
+  first_service: u32,
+  ruler: Ruler,
+  bases: BaseTable,
+  fees: FeeTable,
+  margin: ProofOnly<Margin>,
+}
 
 // All of the services, in order.
 pub type Tariffs { list: List<Tariff>, margin: Margin, pub readonly terms: ProofOnly<Terms> }
@@ -41,6 +48,7 @@ pub fn Tariffs.new(cards: [RateCard], margin: Margin) -> Tariffs {
       services = card.services.chunk_up_to(number, max_services)
       tariff = Tariff {
         first_service: count,
+        ruler: Ruler(card.side_step),
         bases: BaseTable(card, services),
         fees: FeeTable(card),
         margin: proof_only(margin),
@@ -188,9 +196,11 @@ pub simd fn Queue.price(
       all.is_best(winners.best(k), end_of(tariffs.list, index), @block.shipment(k))
     }
 
-    offers = tariff.bases.cheapest(@block)
+    block = if tariff.ruler.step == 1 { @block } else { tariff.ruler.measure(@block) }
+    repacked = if tariff.ruler.step == 1 { trimmed } else { tariff.ruler.measure(trimmed) }
+    offers = tariff.bases.cheapest(block)
     spec before = winners
-    winners.consider(tariff, offers, @block, trimmed)
+    winners.consider(tariff, offers, @block, block, repacked)
     prove every k in 0..lanes {
       all.is_best(winners.best(k), tariff.end(), @block.shipment(k))
     } by {
@@ -234,10 +244,11 @@ pub inline fn price_alone(parcel: Block<1>, tariffs: Tariffs, edit overflow: Lis
       best < index and tariffs.list[best].leads_with(offer, shipment)
     }
 
-    offers = tariff.bases.cheapest_alone(parcel)
+    block = if tariff.ruler.step == 1 { parcel } else { tariff.ruler.measure(parcel) }
+    offers = tariff.bases.cheapest_alone(block)
     cell = offers.cell[0]
-    total = tariff.fees.total_alone(grids.cents_in(cell), parcel)
-    wins = (cell != refused) & (total < lowest)
+    total = tariff.fees.total_alone(grids.cents_in(cell), block)
+    wins = (cell != refused) & tariff.ruler.reaches(parcel, 0) & (total < lowest)
     lowest = if wins { total } else { lowest }
     best = if wins { index } else { best }
     proof tariff.extends_best(all, shipment, leader, cell, offers.service[0], offers.step[0])
@@ -247,9 +258,12 @@ pub inline fn price_alone(parcel: Block<1>, tariffs: Tariffs, edit overflow: Lis
   if lowest == no_total { return picks.no_offer }
 
   tariff = tariffs.list[best]
-  offers = tariff.bases.cheapest_alone(parcel)
+  block = if tariff.ruler.step == 1 { parcel } else { tariff.ruler.measure(parcel) }
+  trimmed = parcel.trimmed(tariffs.margin)
+  repacked = if tariff.ruler.step == 1 { trimmed } else { tariff.ruler.measure(trimmed) }
+  offers = tariff.bases.cheapest_alone(block)
   var winners = Winners<1> {}
-  winners.consider(tariff, offers, parcel, parcel.trimmed(tariffs.margin))
+  winners.consider(tariff, offers, parcel, block, repacked)
 
   winners.pick(0, winners.packed()[0], edit overflow, tariffs.terms, proof_only(shipment))
 }
@@ -258,11 +272,16 @@ inline fn Winners.consider(
   edit self,
   tariff: Tariff,
   offers: Bases<n>,
+  entered: Block<n>,
   block: Block<n>,
   trimmed: Block<n>,
 ) {
   proved require block.is_measured() and trimmed.is_measured() and tariff.end() <= 1 << 32
-  proved require every k in 0..n { trimmed.shape(k) == block.shape(k).trimmed(tariff.margin) }
+  proved require entered.is_measured() and every k in 0..n {
+    block.shape(k) == tariff.ruler.reading(entered.shape(k))
+      and trimmed.shape(k) == tariff.ruler.reading(entered.shape(k).trimmed(tariff.margin))
+  }
+
   proved require every k in 0..n {
     offers.cell[k] == refused or offers.service[k] < tariff.bases.services.size
   }
@@ -270,7 +289,7 @@ inline fn Winners.consider(
   claim every k in 0..n {
     @best(k) == tariff.better(
       (old self).best(k),
-      block.shape(k),
+      entered.shape(k),
       offers.cell[k],
       offers.service[k],
       offers.step[k],
@@ -286,7 +305,7 @@ inline fn Winners.consider(
     invariant every j in 0..k {
       @best(j) == tariff.better(
         (old self).best(j),
-        block.shape(j),
+        entered.shape(j),
         offers.cell[j],
         offers.service[j],
         offers.step[j],
@@ -294,7 +313,8 @@ inline fn Winners.consider(
     }
 
     // A tie stays with the earlier tariff.
-    wins = (offers.cell[k] != refused) & (bills.total[k] < @total[k])
+    is_offered = (offers.cell[k] != refused) & tariff.ruler.reaches(entered, k)
+    wins = is_offered & (bills.total[k] < @total[k])
     @service[k] = if wins { tariff.first_service + offers.service[k] } else { @service[k] }
     @cell[k] = if wins { offers.cell[k] } else { @cell[k] }
     @step[k] = if wins { offers.step[k] } else { @step[k] }

@@ -19,7 +19,13 @@ spec fn are_in_bounds(
   }
 }
 
-spec fn Section.step_for(self, shape: Shape) -> Int { min(@scale.steps(shape) - 1, @last_step) }
+spec fn Section.is_for(self, card: RateCard) -> Bool {
+  @ruler.step == card.side_step and @scale.is_for(card)
+}
+
+spec fn Section.step_for(self, shape: Shape) -> Int {
+  min(@scale.steps(@ruler.reading(shape)) - 1, @last_step)
+}
 
 spec fn Section.cell_in(self, cells: [u32], row: Int, shape: Shape) -> u32 {
   cells.get(row + @start + @step_for(shape)) else no_offer
@@ -86,8 +92,10 @@ spec fn Chart.is_final(self, cell: u32, shape: Shape) -> Bool {
 
 // Whether the service would take this shape, and add no surcharge.
 spec fn is_plain_for(entry: Entry, shape: Shape) -> Bool {
-  shape.is_within(entry.service.limits)
-    and every surcharge in entry.card.surcharges { not shape.pays(surcharge) }
+  rounded = shape.rounded(entry.card.side_step)
+  rounded.longest <= cards.max_side
+    and rounded.is_within(entry.service.limits)
+    and every surcharge in entry.card.surcharges { not rounded.pays(surcharge) }
 }
 
 spec fn are_ceilings_for(ceilings: Ceilings<ceiling_count>, entries: [Entry], count: Int) -> Bool {
@@ -97,7 +105,9 @@ spec fn are_ceilings_for(ceilings: Ceilings<ceiling_count>, entries: [Entry], co
 
   every number in 0..count {
     every shape: Shape {
-      if ceilings.admit(number % ceiling_count, shape) { is_plain_for(entries[number], shape) }
+      if shape.is_in_order() and ceilings.admit(number % ceiling_count, shape) {
+        is_plain_for(entries[number], shape)
+      }
     }
   }
 }
@@ -109,12 +119,12 @@ spec fn bare_total(entry: Entry, cents: Int) -> Int {
   cents + rules.fuel_on(cents, entry.card.fuel)
 }
 
-// Whether a whole cell has its service's listed fare for this zone and step, on this scale.
-spec fn is_listed(cell: u32, entries: [Entry], scale: Scale, zone: u8, step: Int) -> Bool {
+// Whether a whole cell has its service's listed fare for this zone and step, in this section.
+spec fn is_listed(cell: u32, entries: [Entry], section: Section, zone: u8, step: Int) -> Bool {
   opaque
 
   entry = entries.get(picks.service_in(cell)) else return false
-  scale.is_for(entry.card)
+  section.is_for(entry.card)
     and rules.listed_fare(entry.service, zone, step + 1) is some(fare)
     and picks.days_in(cell) == fare.days
     and picks.total_in(cell) == bare_total(entry, fare.cents)
@@ -137,7 +147,7 @@ spec fn is_sound(
         if picks.is_whole(cell) {
           step < section.last_step
             and picks.days_in(cell) <= deadline
-            and is_listed(cell, entries, section.scale, zone, step)
+            and is_listed(cell, entries, section, zone, step)
         }
       }
   }
@@ -156,8 +166,12 @@ spec fn is_bound(
   opaque
 
   every shape: Shape {
-    steps = shape.steps(entry.card.weight_step, entry.card.divisor)
-    if rules.listed_fare(entry.service, zone, steps) is some(fare) and fare.days <= deadline {
+    rounded = shape.rounded(entry.card.side_step)
+    steps = rounded.steps(entry.card.weight_step, entry.card.divisor)
+    fits = shape.is_in_order() and rounded.longest <= cards.max_side
+    if fits
+        and rules.listed_fare(entry.service, zone, steps) is some(fare)
+        and fare.days <= deadline {
       any section in sections {
         section.cell_in(cells, row, shape)
           <= picks.highest_cell(bare_total(entry, fare.cents), number)
@@ -191,6 +205,7 @@ proof fn lowest_is_a_bound(
   number: Int,
 ) {
   require is_right_row(cells, row, sections, all.entries, shipment.zone, shipment.deadline)
+  require shipment.shape.is_in_order()
 
   spec lowest = lowest_in(cells, row, sections, shipment.shape)?.cell else no_offer
   claim if all.offer(number, shipment) is some(other) {
@@ -208,6 +223,7 @@ proof fn Chart.lowest_is_an_offer(self, row: Position, all: Terms, shipment: Shi
   require is_right_row(@cells, row, @sections, all.entries, shipment.zone, shipment.deadline)
   require are_ceilings_for(@ceilings, all.entries, all.entries.size)
   require @is_settled(row, shipment.shape, pick), picks.cell_of(pick) != no_offer
+  require shipment.shape.is_in_order()
   claim all.offer(picks.service_in(picks.cell_of(pick)), shipment) is some(offer)
     and winners.is_packed(pick, offer)
 
@@ -217,11 +233,11 @@ proof fn Chart.lowest_is_an_offer(self, row: Position, all: Terms, shipment: Shi
     section => cell == section.cell_in(@cells, row, shape)
       and picks.step_of(pick) == section.step_for(shape)
   ) is some(section) {
-    prove is_listed(cell, all.entries, section.scale, shipment.zone, section.step_for(shape))
+    prove is_listed(cell, all.entries, section, shipment.zone, section.step_for(shape))
     entry = all.entries[number]
     prove @ceilings.admit(number % ceiling_count, shape)
     prove is_plain_for(entry, shape)
 
-    fees.nothing_is_charged(entry.card, shape)
+    fees.nothing_is_charged(entry.card, shape.rounded(entry.card.side_step))
   }
 }

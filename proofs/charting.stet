@@ -10,6 +10,7 @@ spec fn are_members(members: [Member], entries: [Entry]) -> Bool {
 
 spec fn Member.is_in(self, groups: [Group]) -> Bool {
   @group < groups.size
+    and groups[@group].ruler.step == @card.side_step
     and groups[@group].scale.is_for(@card)
     and every rate in @service.rates { rate.prices.size <= groups[@group].steps }
 }
@@ -23,10 +24,10 @@ spec fn are_laid_out(sections: [Section], blank: [u32]) -> Bool {
     }
 }
 
-// Whether the section has the member's scale, and either room for its prices or a last cell that
-// leaves the heavier parcels unsettled.
+// Whether the section is for the member's card, and has either room for its prices or a last cell
+// that leaves the heavier parcels unsettled.
 spec fn Section.suits(self, member: Member, blank: [u32]) -> Bool {
-  @scale.is_for(member.card) and every rate in member.service.rates {
+  @is_for(member.card) and every rate in member.service.rates {
     rate.prices.size <= @last_step or blank.get(@start + @last_step) == picks.unknown
   }
 }

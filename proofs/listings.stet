@@ -50,10 +50,11 @@ proof fn clear_bits_add_nothing(items: [Item], bits: u32, start: Int, count: Int
 proof fn marks_match(items: [Item], card: RateCard, margin: Margin, shape: Shape, count: Int) {
   require are_items_for(items, card.surcharges), 0 <= count <= items.size <= max_surcharges
 
-  spec charged = fees.charged_bits(card, shape)
+  spec rounded = shape.rounded(card.side_step)
+  spec charged = fees.charged_bits(card, rounded)
   claim marked_lines(items, charged, fees.narrow_bits(card, margin, shape), count)
-    == shape.lines(card.surcharges[..count], margin)
-  claim marked_cents(items, charged, count) == shape.extra_cents(card.surcharges[..count])
+    == shape.lines(card.surcharges[..count], card.side_step, margin)
+  claim marked_cents(items, charged, count) == rounded.extra_cents(card.surcharges[..count])
 
   if count > 0 { marks_match(items, card, margin, shape, count - 1) }
 }

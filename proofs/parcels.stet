@@ -63,7 +63,7 @@ proof fn offer_is_quoted(
   claim listing.service == card.services[listing.service_index].name
   claim are_marks(offer.charged, offer.narrow, items.size)
   claim marked_lines(items, offer.charged, offer.narrow, items.size)
-    == shipment.shape.lines(card.surcharges, margin)
+    == shipment.shape.lines(card.surcharges, card.side_step, margin)
   claim offer.total >= offer.fuel >= 0
     and offer.fuel == rules.fuel_on(offer.total - offer.fuel, listing.fuel_remover.fuel)
   claim if offer.charged <= 0xff {
@@ -75,7 +75,7 @@ proof fn offer_is_quoted(
   terms.answer_keeps_rules(rate_cards, all, offer, shipment)
   listing.itemizes(entry, margin, shipment.shape)
   unfold all.offer(offer.service, shipment)
-  prove shipment.shape.extra_cents(card.surcharges) >= 0
+  prove shipment.shape.rounded(card.side_step).extra_cents(card.surcharges) >= 0
 }
 
 proof fn narrow_bits_are_listed(items: [listings.Item], charged: u32, narrow: u32, count: Int) {

@@ -16,6 +16,7 @@ spec fn Tariff.stands_for(self, all: Terms) -> Bool {
 
   @end() <= all.entries.size
     and @fees.card == @bases.card
+    and @ruler.step == @bases.card.side_step
     and @margin == all.margin
     and every i, service in @bases.services {
       all.entries[@first_service + i].card == @bases.card
@@ -41,15 +42,16 @@ spec fn Winners.best(self, k: Size) -> Offer? {
 
 spec fn Tariff.offer(self, shape: Shape, cell: u32, index: Int, step: Int) -> Offer {
   (card, base) = (@fees.card, grids.cents_in(cell))
+  (rounded, trimmed) = (@ruler.reading(shape), @ruler.reading(shape.trimmed(@margin)))
   Offer {
     service: @first_service + index,
     days: grids.days_in(cell),
     step,
     base,
-    charged: fees.charged_bits(card, shape),
-    narrow: fees.narrow_bits(card, @margin, shape),
-    fuel: rules.fuel_on(base + shape.extra_cents(card.surcharges), card.fuel),
-    total: shape.total(card, base),
+    charged: fees.charged_bits(card, rounded),
+    narrow: fees.charged_bits(card, rounded) & ~fees.charged_bits(card, trimmed),
+    fuel: rules.fuel_on(base + rounded.extra_cents(card.surcharges), card.fuel),
+    total: rounded.total(card, base),
   }
 }
 
@@ -64,20 +66,28 @@ spec fn Tariff.better(
 ) -> Offer? {
   offer = @offer(shape, cell, index, step)
   is_cheaper = if best is some(other) { offer.total < other.total } else { true }
-  if cell != refused and is_cheaper { offer } else { best }
+  if cell != refused and @ruler.can_measure(shape) and is_cheaper { offer } else { best }
 }
 
 spec fn Tariff.step_for(self, shape: Shape) -> Int {
-  min(shape.steps(@bases.card.weight_step, @bases.card.divisor) - 1, max_prices)
+  min(@ruler.reading(shape).steps(@bases.card.weight_step, @bases.card.divisor) - 1, max_prices)
+}
+
+spec fn Tariff.is_lowest(self, shipment: Shipment, cell: u32, index: Int) -> Bool {
+  @bases.is_lowest(@bases.services.size, @measured(shipment), cell, index)
+}
+
+spec fn Tariff.measured(self, shipment: Shipment) -> Shipment {
+  Shipment { ..shipment, shape: @ruler.reading(shipment.shape) }
 }
 
 // Whether this is the offer that any search of the tariff finds.
 spec fn Tariff.leads_with(self, offer: Offer, shipment: Shipment) -> Bool {
   opaque
 
-  every cell: u32 {
+  @ruler.can_measure(shipment.shape) and every cell: u32 {
     every index: u32 {
-      if @bases.is_lowest(@bases.services.size, shipment, cell, index) {
+      if @is_lowest(shipment, cell, index) {
         cell != refused and offer == @offer(shipment.shape, cell, index, @step_for(shipment.shape))
       }
     }
@@ -88,8 +98,8 @@ spec fn Tariff.leads_with(self, offer: Offer, shipment: Shipment) -> Bool {
 proof fn Tariff.offer_is_listed(self, all: Terms, shipment: Shipment, index: Int) {
   require @stands_for(all), 0 <= index < @bases.services.size
 
-  spec cell = @bases.offer(index, shipment)
-  claim if cell == refused {
+  spec cell = @bases.offer(index, @measured(shipment))
+  claim if cell == refused or not @ruler.can_measure(shipment.shape) {
     all.offer(@first_service + index, shipment) is none
   } else {
     all.offer(@first_service + index, shipment)
@@ -108,14 +118,15 @@ proof fn Tariff.extends_best(
   step: Int,
 ) {
   require @stands_for(all), all.is_best(best, @first_service, shipment)
-  require @bases.is_lowest(@bases.services.size, shipment, cell, index),
-    step == @step_for(shipment.shape)
+  require @is_lowest(shipment, cell, index), step == @step_for(shipment.shape)
   claim all.is_best(@better(best, shipment.shape, cell, index, step), @end(), shipment)
 
-  total = shipment.shape.total(@fees.card, grids.cents_in(cell))
+  measured = @measured(shipment)
+  total = measured.shape.total(@fees.card, grids.cents_in(cell))
   prove every number in Int(@first_service)..@end() {
     if all.offer(number, shipment) is some(other) {
       cell != refused
+        and @ruler.can_measure(shipment.shape)
         and if number < @first_service + index { total < other.total } else { total <= other.total }
     }
   } by {
@@ -125,9 +136,9 @@ proof fn Tariff.extends_best(
     // The table compared base prices, and that's the order of the totals too.
     rules.lower_base_wins(
       @fees.card,
-      shipment.shape,
+      measured.shape,
       grids.cents_in(cell),
-      grids.cents_in(@bases.offer(number - @first_service, shipment)),
+      grids.cents_in(@bases.offer(number - @first_service, measured)),
     )
   }
 

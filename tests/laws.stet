@@ -75,10 +75,16 @@ pub fn ignores_order_and_batch(
   first == second
 }
 
+// The sides, as a tape shows them that's only marked at each step.
+spec fn taped(parcel: Parcel, step: Side) -> (Int, Int, Int) {
+  (a, b, c) = (Int(parcel.sides[0]), Int(parcel.sides[1]), Int(parcel.sides[2]))
+  (a.round_up(step), b.round_up(step), c.round_up(step))
+}
+
 // What a carrier would find with a tape and a scale. This doesn't use rules.stet, or sort the
 // sides, so that a slip there can't hide here.
-spec fn passes(parcel: Parcel, limit: Limit) -> Bool {
-  (a, b, c) = (Int(parcel.sides[0]), Int(parcel.sides[1]), Int(parcel.sides[2]))
+spec fn passes(parcel: Parcel, step: Side, limit: Limit) -> Bool {
+  (a, b, c) = taped(parcel, step)
   match limit {
     :longest_side(most) => a <= most and b <= most and c <= most
     :middle_side(most) => Int(a <= most) + Int(b <= most) + Int(c <= most) >= 2
@@ -105,7 +111,7 @@ pub fn does_no_harm(cards: [RateCard], margin: Margin, batch: [Parcel], index: S
   // The carrier won't turn the parcel away, deliver it late, or find that it's heavier than billed.
   claim if succeeds and result is some(choice) {
     service = cards[choice.card].services[choice.service]
-    (every limit in service.limits { passes(parcel, limit) })
+    (every limit in service.limits { passes(parcel, cards[choice.card].side_step, limit) })
       and choice.offer.days <= parcel.deadline
       and choice.offer.billed_grams >= parcel.grams
       and any rate in service.rates {
@@ -125,7 +131,7 @@ pub fn does_no_harm(cards: [RateCard], margin: Margin, batch: [Parcel], index: S
   // A parcel that passes all of a card's limits pays none of its surcharges.
   claim if succeeds and result is some(choice) {
     if every surcharge in cards[choice.card].surcharges {
-      every limit in surcharge.over { passes(parcel, limit) }
+      every limit in surcharge.over { passes(parcel, cards[choice.card].side_step, limit) }
     } {
       choice.offer.surcharges.is_empty()
     }
@@ -149,29 +155,34 @@ spec fn repacked(parcel: Parcel, margin: Margin) -> Parcel {
 spec fn trimmed(side: Side, margin: Margin) -> Side { Side(max(Int(side) - margin.millimeters, 1)) }
 
 // Whether the parcel is over one of this surcharge's limits, and would pass them all if repacked.
-spec fn repacking_saves(parcel: Parcel, margin: Margin, surcharge: Surcharge) -> Bool {
-  (any limit in surcharge.over { not passes(parcel, limit) })
-    and every limit in surcharge.over { passes(repacked(parcel, margin), limit) }
+spec fn repacking_saves(parcel: Parcel, step: Side, margin: Margin, surcharge: Surcharge) -> Bool {
+  (any limit in surcharge.over { not passes(parcel, step, limit) })
+    and every limit in surcharge.over { passes(repacked(parcel, margin), step, limit) }
 }
 
-proof fn narrow_lines_can_be_saved(parcel: Parcel, margin: Margin, surcharges: [Surcharge]) {
+proof fn narrow_lines_can_be_saved(
+  parcel: Parcel,
+  step: Side,
+  margin: Margin,
+  surcharges: [Surcharge],
+) {
   spec shape = rules.shipment_of(parcel).shape
-  claim every line in shape.lines(surcharges, margin) {
+  claim every line in shape.lines(surcharges, step, margin) {
     if line.is_narrow {
       any surcharge in surcharges {
-        surcharge.name == line.name and repacking_saves(parcel, margin, surcharge)
+        surcharge.name == line.name and repacking_saves(parcel, step, margin, surcharge)
       }
     }
   }
 
   last = surcharges.last() else return
-  narrow_lines_can_be_saved(parcel, margin, surcharges[..surcharges.size - 1])
-  narrow_can_be_saved(parcel, margin, last)
+  narrow_lines_can_be_saved(parcel, step, margin, surcharges[..surcharges.size - 1])
+  narrow_can_be_saved(parcel, step, margin, last)
 }
 
-proof fn narrow_can_be_saved(parcel: Parcel, margin: Margin, surcharge: Surcharge) {
-  claim if rules.shipment_of(parcel).shape.narrowly_pays(surcharge, margin) {
-    repacking_saves(parcel, margin, surcharge)
+proof fn narrow_can_be_saved(parcel: Parcel, step: Side, margin: Margin, surcharge: Surcharge) {
+  claim if rules.shipment_of(parcel).shape.narrowly_pays(surcharge, step, margin) {
+    repacking_saves(parcel, step, margin, surcharge)
   }
 }
 
@@ -187,7 +198,8 @@ pub fn gives_no_false_hope(
     every charge in choice.offer.surcharges {
       if charge.is_narrow {
         any surcharge in cards[choice.card].surcharges {
-          surcharge.name == charge.name and repacking_saves(batch[index], margin, surcharge)
+          surcharge.name == charge.name
+            and repacking_saves(batch[index], cards[choice.card].side_step, margin, surcharge)
         }
       }
     }
@@ -195,7 +207,12 @@ pub fn gives_no_false_hope(
 
   found = answer(cards, margin, batch, index)
   proof if found is some(choice) {
-    narrow_lines_can_be_saved(batch[index], margin, cards[choice.card].surcharges)
+    narrow_lines_can_be_saved(
+      batch[index],
+      cards[choice.card].side_step,
+      margin,
+      cards[choice.card].surcharges,
+    )
   }
 
   found

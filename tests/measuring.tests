@@ -17,6 +17,8 @@ fn card_charging_over(limit: Limit) -> RateCard {
   RateCard { ..card(), surcharges: [Surcharge { name: "Large", cents: 900, over: [limit] }] }
 }
 
+fn in_centimeters(take exact: RateCard) -> RateCard { RateCard { ..exact, side_step: 10 } }
+
 // The answer for a box, which has to be the same alone, in a large batch and in the plain version.
 fn answer(take cards: List<RateCard>, sides: [Side; 3], margin: Margin = Margin {}) -> Choice? {
   parcel = Parcel { sides, grams: 1_000, zone: 1, deadline: 1 }
@@ -30,6 +32,56 @@ fn marks(choice: Choice?) -> (Int, List<Bool>)? {
   (offer.total, offer.surcharges.map(charge => charge.is_narrow))
 }
 
+// The card, the billed grams and the total.
+fn bill(choice: Choice?) -> (Int, Int, Int)? {
+  found = try choice
+  (found.card, found.offer.billed_grams, found.offer.total)
+}
+
+test "a card bills the volume of the rounded sides" {
+  expect bill(answer([card()], [401, 301, 201])) == (0, 5_000, 1_000)
+  expect bill(answer([in_centimeters(card())], [401, 301, 201])) == (0, 6_000, 1_100)
+  expect bill(answer([in_centimeters(card())], [400, 300, 200])) == (0, 5_000, 1_000)
+}
+
+test "cards with the same divisor and weight step each keep their own side step" {
+  (rounding, exact) = (in_centimeters(card()), card(650))
+  expect bill(answer([rounding, exact], [401, 301, 201])) == (1, 5_000, 1_050)
+  expect bill(answer([rounding, exact], [400, 300, 200])) == (0, 5_000, 1_000)
+  expect bill(answer([exact, rounding], [401, 301, 201])) == (0, 5_000, 1_050)
+  expect bill(answer([exact, rounding], [400, 300, 200])) == (1, 5_000, 1_000)
+}
+
+test "a service's limits are on the rounded sides" {
+  limited = card(limits: [:length_plus_girth(3_000)])
+  expect answer([limited], [1_796, 301, 301])?.offer.total == 3_800
+  expect answer([in_centimeters(limited)], [1_796, 301, 301]) is none
+  expect bill(answer([in_centimeters(limited)], [1_796, 300, 291])) == (0, 33_000, 3_800)
+}
+
+test "a limit isn't rounded, even if every side gains all that it can" {
+  (exact, tighter) = each(
+    (Limit.longest_side(410), Limit.longest_side(409)),
+    (Limit.middle_side(310), Limit.middle_side(309)),
+    (Limit.shortest_side(210), Limit.shortest_side(209)),
+    (Limit.girth(1_040), Limit.girth(1_039)),
+    (Limit.length_plus_girth(1_450), Limit.length_plus_girth(1_449)),
+    (Limit.weight(1_000), Limit.weight(999)),
+  )
+
+  box: [Side; 3] = [401, 301, 201]
+  expect marks(answer([in_centimeters(card_charging_over(exact))], box)) == (1_100, [])
+  expect marks(answer([in_centimeters(card_charging_over(tighter))], box)) == (2_000, [true])
+}
+
+test "a side that rounds to over 65,535 mm is refused by that card alone" {
+  rounding = in_centimeters(RateCard { ..card(), divisor: none })
+  exact = RateCard { ..card(650), divisor: none }
+  expect bill(answer([rounding], [65_530, 1, 1])) == (0, 1_000, 600)
+  expect answer([rounding], [65_531, 1, 1]) is none
+  expect bill(answer([rounding, exact], [65_531, 1, 1])) == (1, 1_000, 650)
+}
+
 test "the margin comes off each side, so five times off the length plus girth" {
   large = card_charging_over(:length_plus_girth(3_000))
   expect marks(answer([large], [1_805, 305, 305])) == (4_800, [true])
@@ -41,4 +93,18 @@ test "a side isn't trimmed to less than a millimeter" {
   bulky = card_charging_over(:girth(1_000))
   expect marks(answer([bulky], [600, 519, 10])) == (1_500, [true])
   expect marks(answer([bulky], [600, 520, 10])) == (1_500, [false])
+}
+
+test "the margin comes off before the card rounds" {
+  long = in_centimeters(card_charging_over(:longest_side(1_205)))
+  margin = Margin { millimeters: 5, grams: 0 }
+  expect marks(answer([long], [1_200, 100, 100], margin)) == (800, [])
+  expect marks(answer([long], [1_201, 100, 100], margin)) == (1_700, [true])
+  expect marks(answer([long], [1_205, 100, 100], margin)) == (1_700, [true])
+  expect marks(answer([long], [1_206, 100, 100], margin)) == (1_700, [false])
+}
+
+test "a surcharge that rounding makes every parcel pay is never narrow" {
+  flat = in_centimeters(card_charging_over(:shortest_side(9)))
+  expect marks(answer([flat], [100, 100, 5])) == (1_500, [false])
 }

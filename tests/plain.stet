@@ -1,7 +1,7 @@
 // The plain version: one parcel and one service at a time, in whole numbers. Its code shares only
 // the input types with the package, and has to stay that way to be a check on it.
 
-import ../cards { Grams, Limit, Margin, Parcel, RateCard, Service, Surcharge }
+import ../cards { Grams, Limit, Margin, Parcel, RateCard, Service, Side, Surcharge }
 import ../rules { Line, Price, Shape, Shipment }
 
 pub data Charge { name: Text, cents: Int, is_narrow: Bool }
@@ -29,7 +29,8 @@ pub spec fn lines_of(charges: [Charge]) -> [Line] {
 
 pub data Choice { card: Size, service: Size, offer: Offer }
 
-type Length = Int where 1 <= it <= 65_535
+// Rounding up adds less than a step, which is no longer than the longest side.
+type Length = Int where 1 <= it <= 2 * 65_535
 
 // A parcel with its sides in order.
 pub data Measured {
@@ -81,6 +82,18 @@ pub fn excess(parcel: Measured, limit: Limit) -> Int {
   }
 }
 
+// The parcel as a card with this side step measures it.
+pub fn rounded(parcel: Measured, side_step: Side) -> Measured {
+  claim result.shape() == parcel.shape().rounded(side_step)
+
+  Measured {
+    ..parcel,
+    longest: parcel.longest.round_up(side_step),
+    middle: parcel.middle.round_up(side_step),
+    shortest: parcel.shortest.round_up(side_step),
+  }
+}
+
 // Taking the same amount off each side leaves them in order.
 fn trimmed(parcel: Measured, margin: Margin) -> Measured {
   claim result.shape() == parcel.shape().trimmed(margin)
@@ -95,21 +108,23 @@ fn trimmed(parcel: Measured, margin: Margin) -> Measured {
 }
 
 fn charges(card: RateCard, margin: Margin, parcel: Measured) -> List<Charge> {
-  claim lines_of(result) == parcel.shape().lines(card.surcharges, margin)
+  claim lines_of(result) == parcel.shape().lines(card.surcharges, card.side_step, margin)
 
-  card.surcharges.filter_map(surcharge => charge_for(surcharge, margin, parcel))
+  card.surcharges.filter_map(surcharge => charge_for(surcharge, card.side_step, margin, parcel))
 }
 
-fn charge_for(surcharge: Surcharge, margin: Margin, parcel: Measured) -> Charge? {
-  claim (result is not none) == parcel.shape().pays(surcharge)
+fn charge_for(surcharge: Surcharge, side_step: Side, margin: Margin, parcel: Measured) -> Charge? {
+  claim (result is not none) == parcel.shape().rounded(side_step).pays(surcharge)
   claim if result is some(charge) {
     charge.name == surcharge.name
       and charge.cents == surcharge.cents
-      and charge.is_narrow == parcel.shape().narrowly_pays(surcharge, margin)
+      and charge.is_narrow == parcel.shape().narrowly_pays(surcharge, side_step, margin)
   }
 
-  if surcharge.over.all(limit => excess(parcel, limit) <= 0) { return none }
-  is_narrow = surcharge.over.all(limit => excess(trimmed(parcel, margin), limit) <= 0)
+  box = rounded(parcel, side_step)
+  if surcharge.over.all(limit => excess(box, limit) <= 0) { return none }
+  repacked = rounded(trimmed(parcel, margin), side_step)
+  is_narrow = surcharge.over.all(limit => excess(repacked, limit) <= 0)
   Charge { name: surcharge.name, cents: surcharge.cents, is_narrow }
 }
 
@@ -136,21 +151,24 @@ pub fn offer(card: RateCard, service: Service, margin: Margin, parcel: Measured)
   claim if result is some(found) {
     found.days <= parcel.deadline
       and service.rates.any(rate => rate.zone == parcel.zone and rate.days == found.days)
-      and service.limits.all(limit => excess(parcel, limit) <= 0)
+      and service.limits.all(limit => excess(rounded(parcel, card.side_step), limit) <= 0)
   }
 
   // Otherwise it does make an offer, at the price in the rules.
   claim (result is none) == (rules.price(card, service, parcel.shipment()) is none)
   claim if result is some(found) {
     rules.price(card, service, parcel.shipment()) == found.price()
-      and lines_of(found.surcharges) == parcel.shape().lines(card.surcharges, margin)
+      and lines_of(found.surcharges)
+        == parcel.shape().lines(card.surcharges, card.side_step, margin)
   }
 
-  if service.limits.any(limit => excess(parcel, limit) > 0) { return none }
+  box = rounded(parcel, card.side_step)
+  if box.longest > 65_535 { return none }
+  if service.limits.any(limit => excess(box, limit) > 0) { return none }
   rate = try service.rates.first_where(rate => rate.zone == parcel.zone)
   if rate.days > parcel.deadline { return none }
 
-  steps = billed_steps(card, parcel)
+  steps = billed_steps(card, box)
   base = Int(try rate.prices.get(steps - 1))
   surcharges = charges(card, margin, parcel)
   subtotal = base + surcharges.sum(charge => charge.cents)
@@ -212,7 +230,7 @@ pub spec fn is_offered(
 ) -> Bool {
   rules.price_at(cards, choice.card, choice.service, shipment) == choice.offer.price()
     and lines_of(choice.offer.surcharges)
-      == shipment.shape.lines(cards[choice.card].surcharges, margin)
+      == shipment.shape.lines(cards[choice.card].surcharges, cards[choice.card].side_step, margin)
 }
 
 spec fn beats(best: Choice?, card: Int, service: Int, other: Price?) -> Bool {

@@ -53,7 +53,10 @@ pub fn Trial.new(seed: u64) -> Trial {
   scale = one_of(edit rng, scales)
   batch = List.filled_by(1 + rng.below(100), _ => any_parcel(edit rng, scale))
   cards = List.filled_by(1 + rng.below(4), _ => any_card(edit rng, scale, batch))
-  margin = Margin { millimeters: u32(rng.below(3)), grams: u32(rng.below(3)) }
+
+  // A margin of a millimeter or two is seldom left once a card has rounded the sides.
+  millimeters = one_of(edit rng, [0, 1, 2, 10, between(edit rng, 1, scale.side)])
+  margin = Margin { millimeters: u32(millimeters), grams: u32(rng.below(3)) }
   Trial { cards, margin, batch }
 }
 
@@ -90,8 +93,9 @@ fn any_parcel(edit rng: Rng, scale: Scale) -> Parcel {
 }
 
 fn any_card(edit rng: Rng, scale: Scale, batch: [Parcel]) -> RateCard {
+  side_step = Side(one_of(edit rng, [1, 1, 1, 2, 10, between(edit rng, 1, scale.side)]))
   surcharges = List.filled_by(one_of(edit rng, [0, 1, 2, 3, 8, 9, 32]), index => {
-    over = List.filled_by(1 + rng.below(3), _ => any_limit(edit rng, batch))
+    over = List.filled_by(1 + rng.below(3), _ => any_limit(edit rng, batch, side_step))
     Surcharge { name: "fee {index}", cents: Cents(between(edit rng, 0, scale.cents)), over }
   })
 
@@ -104,13 +108,14 @@ fn any_card(edit rng: Rng, scale: Scale, batch: [Parcel]) -> RateCard {
     carrier: "carrier {rng.below(1_000)}",
     divisor: if rng.below(5) == 0 { none } else { Divisor(between(edit rng, 1 + even / 8, even)) },
     weight_step: Grams(between(edit rng, max(scale.grams / 30, 1), scale.grams / 3)),
+    side_step,
     surcharges,
     fuel: BasisPoints(between(edit rng, 0, 10_000)),
-    services: List.filled_by(service_count, _ => any_service(edit rng, scale, batch)),
+    services: List.filled_by(service_count, _ => any_service(edit rng, scale, batch, side_step)),
   }
 }
 
-fn any_service(edit rng: Rng, scale: Scale, batch: [Parcel]) -> Service {
+fn any_service(edit rng: Rng, scale: Scale, batch: [Parcel], side_step: Side) -> Service {
   var rates = List<ZoneRate>()
   for zone in Set.of([0, 1, scale.zone - 1, scale.zone]) {
     if rng.below(5) == 0 { continue }
@@ -119,12 +124,12 @@ fn any_service(edit rng: Rng, scale: Scale, batch: [Parcel]) -> Service {
   }
 
   rng.shuffle(edit rates)
-  limits = List.filled_by(rng.below(3), _ => any_limit(edit rng, batch))
+  limits = List.filled_by(rng.below(3), _ => any_limit(edit rng, batch, side_step))
   Service { name: "service {rng.below(1_000)}", limits, rates }
 }
 
-fn any_limit(edit rng: Rng, batch: [Parcel]) -> Limit {
-  box = plain.measure(one_of(edit rng, batch))
+fn any_limit(edit rng: Rng, batch: [Parcel], side_step: Side) -> Limit {
+  box = plain.rounded(plain.measure(one_of(edit rng, batch)), side_step)
   girth = 2 * (box.middle + box.shortest)
   match rng.below(6) {
     0 => :longest_side(near(edit rng, box.longest))
