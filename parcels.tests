@@ -83,7 +83,7 @@ test "a chart that's short of room changes no quote" (seed: u64, room: u8) {
 
 // A chart that settled nothing would keep every claim, and only be slow.
 test "a chooser's chart settles most of a shipper's day" {
-  day = Day(1, 2_000)
+  day = Day(1, 2_000, rounding: each(0, 2, 5))
   chooser = Chooser(day.cards)
   var block = Block<1> {}, reader = Reader<1>(), unsettled = 0
   for parcel in day.parcels {

@@ -1,5 +1,6 @@
 // Times a large shipper's day of quoting, 100 times over: five cards and a million parcels, mostly
 // in large batches, with every quote read in full. It prints a checksum of all that it read.
+// With --rounding, two of the cards have a side step of 10 mm.
 
 import parcels { Chooser, Quotes }
 import ./shipper { Day }
@@ -22,7 +23,7 @@ fn checksum(quotes: Quotes) -> Int {
 }
 
 fn main() {
-  day = Day(1)
+  day = Day(1, rounding: if Env.args() is ["--rounding"] { 2 } else { 0 })
   start = Clock.monotonic()
   chooser = Chooser(day.cards)
   var sum = 0

@@ -8,10 +8,11 @@ import parcels {
 // The parcels arrive in order, in batches of these sizes.
 pub data Day { cards: List<RateCard>, parcels: List<Parcel>, batch_sizes: List<Size> }
 
-pub fn Day.new(seed: u64, count: Size = 1_000_000) -> Day {
+// The first `rounding` of the five cards round sides up to whole centimeters.
+pub fn Day.new(seed: u64, count: Size = 1_000_000, rounding: Int = 0) -> Day {
   var rng = random.new(seed)
   Day {
-    cards: List.filled_by(5, number => any_card(edit rng, number)),
+    cards: List.filled_by(5, number => any_card(edit rng, number, number < rounding)),
     parcels: List.filled_by(count, _ => any_parcel(edit rng)),
     batch_sizes: batch_sizes(edit rng, count),
   }
@@ -59,12 +60,13 @@ fn any_surcharges(edit rng: Rng) -> List<Surcharge> {
 
 const divisors: [Divisor?; 5] = [5_000, 6_000, 4_000, 5_020, none]
 
-fn any_card(edit rng: Rng, number: Int) -> RateCard {
+fn any_card(edit rng: Rng, number: Int, rounds: Bool) -> RateCard {
   count = between(edit rng, 3, 6)
   RateCard {
     carrier: "Carrier {number}",
     divisor: divisors[number],
     weight_step: 500,
+    side_step: if rounds { 10 } else { 1 },
     surcharges: any_surcharges(edit rng),
     fuel: BasisPoints(between(edit rng, 800, 1_800)),
     services: List.filled_by(count, index => any_service(edit rng, 100 * index / (count - 1))),

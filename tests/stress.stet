@@ -10,7 +10,7 @@ import ../parcels {
 import ./trials { Trial }
 
 // Every zone has the most prices that it may, and the card has the most surcharges.
-fn largest_trial() -> Trial {
+fn largest_trial(side_step: Side) -> Trial {
   rates = List.filled_by(256, zone => {
     prices = List.filled_by(65_535, step => Cents(16_777_214 - 256 * step - zone))
     ZoneRate { zone: u8(zone), days: u8(zone), prices }
@@ -24,6 +24,7 @@ fn largest_trial() -> Trial {
     carrier: "Heron",
     divisor: 65_535,
     weight_step: 65_536,
+    side_step,
     surcharges,
     fuel: 10_000,
     services: [Service { name: "Freight", rates }],
@@ -52,8 +53,8 @@ fn agrees(name: Str, trial: Trial) -> Bool {
 }
 
 // Several callers use one Chooser at the same time, each for a batch that's shared among cores too.
-fn agrees_when_shared(seed: u64) -> Bool {
-  day = Day(seed, 40_000)
+fn agrees_when_shared(seed: u64, rounding: Int) -> Bool {
+  day = Day(seed, 40_000, rounding)
   chooser = Chooser(day.cards)
   differences = parallel.map(day.parcels.chunks(5_000).list(), batch => {
     Trial { cards: day.cards, margin: Margin {}, batch }.first_difference_with(chooser)
@@ -68,10 +69,14 @@ fn main() -> u8 {
   }
 
   for seed in 0..20 {
-    if agrees_when_shared(u64(seed)) { continue }
+    if agrees_when_shared(u64(seed), 0) and agrees_when_shared(u64(seed), 2) { continue }
     Log.line("on day {seed}, a parcel differs from the plain version")
     return 1
   }
 
-  if agrees("largest", largest_trial()) { 0 } else { 1 }
+  for side_step in [1, 10, 65_534] {
+    if not agrees("largest at {side_step} mm", largest_trial(Side(side_step))) { return 1 }
+  }
+
+  0
 }
