@@ -30,6 +30,13 @@ pub spec fn Block.shape(self, lane: Int) -> Shape {
   rules.shape_of(@sides[0][lane], @sides[1][lane], @sides[2][lane], grams)
 }
 
+// The shape that it would have with these sides.
+pub spec fn Block.shape_with(self, sides: [[u16; n]; 3], lane: Int) -> Shape {
+  require 0 <= lane < n
+
+  rules.shape_of(sides[0][lane], sides[1][lane], sides[2][lane], @shape(lane).grams)
+}
+
 pub spec fn Block.shipment(self, lane: Int) -> Shipment {
   require 0 <= lane < n
 
@@ -110,8 +117,7 @@ pub inline fn Block.measure(edit self) {
   for k in 0..n {
     invariant every j in 0..k { is_less_half(@volume[j], before.shape(j).volume()) }
 
-    (a, b, c) = (u32(@sides[0][k]), u32(@sides[1][k]), u32(@sides[2][k]))
-    @volume[k] = less_half(u64(a * b) * u64(c))
+    @volume[k] = volume_less_half(@sides[0][k], @sides[1][k], @sides[2][k])
   }
 
   for k in 0..n {
@@ -128,17 +134,29 @@ pub inline fn Block.longest_side(self, lane: Size) -> u32 {
   @measures[Int(Measure.longest_side)][lane]
 }
 
+// The same parcels with these sides, measured again.
+pub inline fn Block.with_sides(self, sides: [[u16; n]; 3]) -> Block<n> {
+  claim result.is_measured() and result.zone == @zone and result.deadline == @deadline
+  claim every k in 0..n { result.shape(k) == @shape_with(sides, k) }
+
+  var block = Block<n> { sides, zone: @zone, deadline: @deadline }
+  block.measures[Int(Measure.weight)] = @measures[Int(Measure.weight)]
+  block.measure()
+  block
+}
+
 // The same parcels with the margin taken off, measured again.
 pub inline fn Block.trimmed(self, margin: Margin) -> Block<n> {
   claim result.is_measured() and every k in 0..n { result.shape(k) == @shape(k).trimmed(margin) }
 
-  var block = Block<n> {}
+  var sides = [[u16(0); n]; 3]
   for side in 0..3 {
     for k in 0..n {
-      block.sides[side][k] = u16(trim(@sides[side][k], margin.millimeters))
+      sides[side][k] = u16(trim(@sides[side][k], margin.millimeters))
     }
   }
 
+  var block = Block<n> { sides }
   for k in 0..n {
     block.measures[Int(Measure.weight)][k] = trim(@measures[Int(Measure.weight)][k], margin.grams)
   }
@@ -148,6 +166,12 @@ pub inline fn Block.trimmed(self, margin: Margin) -> Block<n> {
 }
 
 inline fn trim(size: u32, margin: u32) -> u32 { max(size.saturating_sub(margin), 1) }
+
+inline fn volume_less_half(a: u16, b: u16, c: u16) -> F64 {
+  claim is_less_half(result, a * b * c)
+
+  less_half(u64(u32(a) * u32(b)) * u64(c))
+}
 
 // The number less 0.5. The compiler would do `F64(number)` a lane at a
 // time here, so the number is put in the low bits of 2^52, which is then subtracted.
@@ -206,6 +230,26 @@ pub inline fn Block.step_on(self, lane: Size, scale: Scale) -> Step {
 
   proof step_is_exact(scale, @weight[lane], @volume[lane], @shape(lane))
   scale.step_of(@weight[lane], @volume[lane])
+}
+
+// Like `step_on` for every lane, if the parcels had these sides.
+pub inline fn Block.steps_with(self, sides: [[u16; n]; 3], scale: Scale) -> [Step; n] {
+  proved require @is_measured()
+  claim every k in 0..n {
+    result[k] == min(scale.steps(@shape_with(sides, k)) - 1, max_prices)
+  }
+
+  var volume = [0.0; n], step = [Step(0); n]
+  for k in 0..n {
+    volume[k] = volume_less_half(sides[0][k], sides[1][k], sides[2][k])
+  }
+
+  for k in 0..n {
+    proof step_is_exact(scale, @weight[k], volume[k], @shape_with(sides, k))
+    step[k] = scale.step_of(@weight[k], volume[k])
+  }
+
+  step
 }
 
 // Vectors can't divide whole numbers, but ceil(n / d) - 1 is floor((n - 0.5) / d). That quotient is

@@ -164,12 +164,14 @@ simd fn Reader.turn_to(edit self, section: Section, block: Block<n>) {
       and @position[k] == @rows[k] + section.start + @step[k]
   }
 
-  measured = if section.ruler.step == 1 { block } else { section.ruler.measure(block) }
   var step = [Step(0); n]
-  for k in 0..n {
-    step[k] = min(measured.step_on(k, section.scale), section.last_step)
+  if section.ruler.step == 1 {
+    for k in 0..n { step[k] = block.step_on(k, section.scale) }
+  } else {
+    step = block.steps_with(section.ruler.sides_of(block), section.scale)
   }
 
+  for k in 0..n { step[k] = min(step[k], section.last_step) }
   for k in 0..n { @position[k] = u32(@rows[k]) + section.start + step[k] }
   @keep_lowest()
   for k in 0..n { @step[k] = step[k] }

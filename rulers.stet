@@ -27,18 +27,24 @@ pub spec fn Ruler.reading(self, shape: Shape) -> Shape {
   }
 }
 
+// Each parcel's sides, rounded up.
+pub inline fn Ruler.sides_of<n>(self, entered: Block<n>) -> [[u16; n]; 3] {
+  claim every k in 0..n { entered.shape_with(result, k) == @reading(entered.shape(k)) }
+
+  var sides = [[u16(0); n]; 3]
+  for side in 0..3 {
+    for k in 0..n { sides[side][k] = @round_up(entered.sides[side][k]) }
+  }
+
+  sides
+}
+
 // The same parcels with their sides rounded up, measured again.
 pub inline fn Ruler.measure<n>(self, entered: Block<n>) -> Block<n> {
   claim result.is_measured() and result.zone == entered.zone and result.deadline == entered.deadline
   claim every k in 0..n { result.shape(k) == @reading(entered.shape(k)) }
 
-  var block = copy entered
-  for side in 0..3 {
-    for k in 0..n { block.sides[side][k] = @round_up(entered.sides[side][k]) }
-  }
-
-  block.measure()
-  block
+  entered.with_sides(@sides_of(entered))
 }
 
 // Whether none of the parcel's sides rounds to over `max_side`.
@@ -50,7 +56,7 @@ pub inline fn Ruler.reaches<n>(self, entered: Block<n>, lane: Size) -> Bool {
   proved require lane < n and entered.is_measured()
   claim result == @can_measure(entered.shape(lane))
 
-  entered.longest_side(lane) <= @reach
+  @step == 1 or entered.longest_side(lane) <= @reach
 }
 
 // Vectors can't divide whole numbers. The reciprocal, in units of 2^-16, gives a quotient that's
@@ -58,9 +64,10 @@ pub inline fn Ruler.reaches<n>(self, entered: Block<n>, lane: Size) -> Bool {
 inline fn Ruler.round_up(self, side: u16) -> u16 {
   claim result == min(rules.round_up(side, @step), max_side)
 
-  low = u16((u32(side) * u32(@reciprocal)) >> 16) * @step
-  next = if low < side { low.saturating_add(@step) } else { low }
-  if next < side { next.saturating_add(@step) } else { next }
+  // It never wraps, and `*%` spares a test.
+  low = u16((u32(side) * u32(@reciprocal)) >> 16) *% @step
+  next = low.saturating_add(if low < side { @step } else { 0 })
+  next.saturating_add(if next < side { @step } else { 0 })
 }
 
 // Limits on a parcel as entered, within which it's sure to be in reach, and within these limits

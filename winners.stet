@@ -196,22 +196,12 @@ pub simd fn Queue.price(
       all.is_best(winners.best(k), end_of(tariffs.list, index), @block.shipment(k))
     }
 
-    block = if tariff.ruler.step == 1 { @block } else { tariff.ruler.measure(@block) }
-    repacked = if tariff.ruler.step == 1 { trimmed } else { tariff.ruler.measure(trimmed) }
-    offers = tariff.bases.cheapest(block)
-    spec before = winners
-    winners.consider(tariff, offers, @block, block, repacked)
-    prove every k in 0..lanes {
-      all.is_best(winners.best(k), tariff.end(), @block.shipment(k))
-    } by {
-      tariff.extends_best(
-        all,
-        @block.shipment(k),
-        before.best(k),
-        offers.cell[k],
-        offers.service[k],
-        offers.step[k],
-      )
+    // Each branch gets its own copy of the code, so that a card that doesn't round isn't slowed.
+    ruler = tariff.ruler
+    if ruler.step == 1 {
+      winners.search(tariff, @block, @block, trimmed, tariffs.terms)
+    } else {
+      winners.search(tariff, @block, ruler.measure(@block), ruler.measure(trimmed), tariffs.terms)
     }
   }
 
@@ -244,11 +234,14 @@ pub inline fn price_alone(parcel: Block<1>, tariffs: Tariffs, edit overflow: Lis
       best < index and tariffs.list[best].leads_with(offer, shipment)
     }
 
-    block = if tariff.ruler.step == 1 { parcel } else { tariff.ruler.measure(parcel) }
-    offers = tariff.bases.cheapest_alone(block)
-    cell = offers.cell[0]
-    total = tariff.fees.total_alone(grids.cents_in(cell), block)
-    wins = (cell != refused) & tariff.ruler.reaches(parcel, 0) & (total < lowest)
+    (offers, total) = if tariff.ruler.step == 1 {
+      tariff.search_alone(parcel, parcel)
+    } else {
+      tariff.search_alone(parcel, tariff.ruler.measure(parcel))
+    }
+
+    spec cell = offers.cell[0]
+    wins = total < lowest
     lowest = if wins { total } else { lowest }
     best = if wins { index } else { best }
     proof tariff.extends_best(all, shipment, leader, cell, offers.service[0], offers.step[0])
@@ -268,6 +261,48 @@ pub inline fn price_alone(parcel: Block<1>, tariffs: Tariffs, edit overflow: Lis
   winners.pick(0, winners.packed()[0], edit overflow, tariffs.terms, proof_only(shipment))
 }
 
+// The cheapest of the services for a single parcel, and its total, which is `no_total` if there's
+// none.
+inline fn Tariff.search_alone(self, entered: Block<1>, block: Block<1>) -> (Bases<1>, Int) {
+  proved require entered.is_measured() and block.is_measured() and block.shape(0).grams > 0
+
+  offers = @bases.cheapest_alone(block)
+  total = @fees.total_alone(grids.cents_in(offers.cell[0]), block)
+  (offers, if (offers.cell[0] != refused) & @ruler.reaches(entered, 0) { total } else { no_total })
+}
+
+inline fn Winners.search(
+  edit self,
+  tariff: Tariff,
+  entered: Block<n>,
+  block: Block<n>,
+  trimmed: Block<n>,
+  all: ProofOnly<Terms>,
+) {
+  proved require tariff.stands_for(all)
+    and tariff.end() <= 1 << 32
+    and tariff.has_measured(entered, block, trimmed)
+  proved require every k in 0..n {
+    all.is_best(@best(k), tariff.first_service, entered.shipment(k))
+  }
+
+  claim every k in 0..n { all.is_best(@best(k), tariff.end(), entered.shipment(k)) }
+
+  offers = tariff.bases.cheapest(block)
+  spec before = self
+  @consider(tariff, offers, entered, block, trimmed)
+  prove every k in 0..n { all.is_best(@best(k), tariff.end(), entered.shipment(k)) } by {
+    tariff.extends_best(
+      all,
+      entered.shipment(k),
+      before.best(k),
+      offers.cell[k],
+      offers.service[k],
+      offers.step[k],
+    )
+  }
+}
+
 inline fn Winners.consider(
   edit self,
   tariff: Tariff,
@@ -276,12 +311,7 @@ inline fn Winners.consider(
   block: Block<n>,
   trimmed: Block<n>,
 ) {
-  proved require block.is_measured() and trimmed.is_measured() and tariff.end() <= 1 << 32
-  proved require entered.is_measured() and every k in 0..n {
-    block.shape(k) == tariff.ruler.reading(entered.shape(k))
-      and trimmed.shape(k) == tariff.ruler.reading(entered.shape(k).trimmed(tariff.margin))
-  }
-
+  proved require tariff.has_measured(entered, block, trimmed) and tariff.end() <= 1 << 32
   proved require every k in 0..n {
     offers.cell[k] == refused or offers.service[k] < tariff.bases.services.size
   }

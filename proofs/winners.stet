@@ -81,6 +81,20 @@ spec fn Tariff.measured(self, shipment: Shipment) -> Shipment {
   Shipment { ..shipment, shape: @ruler.reading(shipment.shape) }
 }
 
+// Whether the last two are the entered parcels as this tariff measures them, without and with the
+// margin taken off.
+spec fn Tariff.has_measured<n>(
+  self,
+  entered: Block<n>,
+  block: Block<n>,
+  trimmed: Block<n>,
+) -> Bool {
+  entered.is_measured() and block.is_measured() and trimmed.is_measured() and every k in 0..n {
+    block.shipment(k) == @measured(entered.shipment(k))
+      and trimmed.shape(k) == @ruler.reading(entered.shape(k).trimmed(@margin))
+  }
+}
+
 // Whether this is the offer that any search of the tariff finds.
 spec fn Tariff.leads_with(self, offer: Offer, shipment: Shipment) -> Bool {
   opaque
