@@ -2,7 +2,7 @@
 
 part proofs/blocks
 
-import ./cards { Divisor, Grams, Limit, Margin, Parcel, RateCard, max_prices }
+import ./cards { Divisor, Grams, Limit, Margin, Parcel, RateCard, max_prices, max_side }
 import ./rules { Shape, Shipment }
 
 // What a limit can be on.
@@ -24,7 +24,7 @@ pub spec fn Block.shape(self, lane: Int) -> Shape {
   opaque
 
   require 0 <= lane < n
-  claim fits_a_lane(result)
+  claim fits_a_lane(result) and result.is_in_order() and result.longest <= max_side
 
   grams = @measures[Int(Measure.weight)][lane]
   rules.shape_of(@sides[0][lane], @sides[1][lane], @sides[2][lane], grams)
@@ -151,6 +151,10 @@ pub inline fn Block.trimmed(self, margin: Margin) -> Block<n> {
 
   var sides = [[u16(0); n]; 3]
   for side in 0..3 {
+    invariant every s in 0..side {
+      every k in 0..n { sides[s][k] == max(@sides[s][k] - margin.millimeters, 1) }
+    }
+
     for k in 0..n {
       sides[side][k] = u16(trim(@sides[side][k], margin.millimeters))
     }
@@ -159,6 +163,10 @@ pub inline fn Block.trimmed(self, margin: Margin) -> Block<n> {
   var block = Block<n> { sides }
   for k in 0..n {
     block.measures[Int(Measure.weight)][k] = trim(@measures[Int(Measure.weight)][k], margin.grams)
+  }
+
+  prove every k in 0..n { block.shape(k) == @shape(k).trimmed(margin) } by {
+    trimming_keeps_order(@sides[0][k], @sides[1][k], @sides[2][k], @shape(k).grams, margin)
   }
 
   block.measure()

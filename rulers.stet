@@ -1,7 +1,9 @@
 // Measures a block of parcels as a card does, with each side rounded up to the card's side step.
 
+part proofs/rulers
+
 import ./blocks { Block }
-import ./cards { Limit, Side, max_side }
+import ./cards { Limit, Margin, Side, max_side }
 import ./rules { Shape }
 
 // `reach` is the longest side that doesn't round to over `max_side`.
@@ -33,7 +35,21 @@ pub inline fn Ruler.sides_of<n>(self, entered: Block<n>) -> [[u16; n]; 3] {
 
   var sides = [[u16(0); n]; 3]
   for side in 0..3 {
+    invariant every s in 0..side {
+      every k in 0..n { sides[s][k] == @side_reading(entered.sides[s][k]) }
+    }
+
     for k in 0..n { sides[side][k] = @round_up(entered.sides[side][k]) }
+  }
+
+  prove every k in 0..n { entered.shape_with(sides, k) == @reading(entered.shape(k)) } by {
+    unfold entered.shape(k)
+    @order_is_kept(
+      entered.sides[0][k],
+      entered.sides[1][k],
+      entered.sides[2][k],
+      entered.shape(k).grams,
+    )
   }
 
   sides
@@ -65,6 +81,10 @@ inline fn Ruler.round_up(self, side: u16) -> u16 {
   claim result == min(rules.round_up(side, @step), max_side)
 
   // It never wraps, and `*%` spares a test.
+  proof @quotient_is_close(side)
+  proof multiple_is_near(side, (Int(side) * @reciprocal) >> 16, @step)
+
+  // This never wraps, and `*%` only spares it a test in each lane.
   low = u16((u32(side) * u32(@reciprocal)) >> 16) *% @step
   next = low.saturating_add(if low < side { @step } else { 0 })
   next.saturating_add(if next < side { @step } else { 0 })

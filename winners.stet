@@ -196,12 +196,20 @@ pub simd fn Queue.price(
       all.is_best(winners.best(k), end_of(tariffs.list, index), @block.shipment(k))
     }
 
+    prove tariff.stands_for(all) and tariff.end() <= 1 << 32
+    prove tariff.first_service == end_of(tariffs.list, index)
+    prove tariff.margin == tariffs.margin
+
     // Each branch gets its own copy of the code, so that a card that doesn't round isn't slowed.
     ruler = tariff.ruler
     if ruler.step == 1 {
+      prove tariff.has_measured(@block, @block, trimmed)
       winners.search(tariff, @block, @block, trimmed, tariffs.terms)
     } else {
-      winners.search(tariff, @block, ruler.measure(@block), ruler.measure(trimmed), tariffs.terms)
+      rounded = ruler.measure(@block)
+      repacked = ruler.measure(trimmed)
+      prove tariff.has_measured(@block, rounded, repacked)
+      winners.search(tariff, @block, rounded, repacked, tariffs.terms)
     }
   }
 
@@ -251,6 +259,7 @@ pub inline fn price_alone(parcel: Block<1>, tariffs: Tariffs, edit overflow: Lis
   if lowest == no_total { return picks.no_offer }
 
   tariff = tariffs.list[best]
+  prove tariff.margin == tariffs.margin by { unfold tariff.stands_for(all) }
   block = if tariff.ruler.step == 1 { parcel } else { tariff.ruler.measure(parcel) }
   trimmed = parcel.trimmed(tariffs.margin)
   repacked = if tariff.ruler.step == 1 { trimmed } else { tariff.ruler.measure(trimmed) }
@@ -265,6 +274,14 @@ pub inline fn price_alone(parcel: Block<1>, tariffs: Tariffs, edit overflow: Lis
 // none.
 inline fn Tariff.search_alone(self, entered: Block<1>, block: Block<1>) -> (Bases<1>, Int) {
   proved require entered.is_measured() and block.is_measured() and block.shape(0).grams > 0
+  proved require block.shipment(0) == @measured(entered.shipment(0))
+  claim @is_lowest(entered.shipment(0), result.0.cell[0], result.0.service[0])
+  claim result.0.step[0] == @step_for(entered.shape(0))
+  claim if result.0.cell[0] != refused and @ruler.can_measure(entered.shape(0)) {
+    result.1 == block.shape(0).total(@fees.card, grids.cents_in(result.0.cell[0])) < no_total
+  } else {
+    result.1 == no_total
+  }
 
   offers = @bases.cheapest_alone(block)
   total = @fees.total_alone(grids.cents_in(offers.cell[0]), block)

@@ -1,4 +1,5 @@
-// Why the floats in blocks.stet give exactly the weight steps that whole numbers would.
+// Why the floats in blocks.stet give exactly the weight steps that whole numbers would, and why
+// sides can be trimmed before they're ordered.
 
 part of blocks
 
@@ -65,4 +66,14 @@ proof fn step_is_exact(scale: Scale, weight: F64, volume: F64, shape: Shape) {
   step = min(scale.steps(shape) - 1, max_prices)
   if step > 0 { count_is_compared(scale, weight, volume, shape, step) }
   count_is_compared(scale, weight, volume, shape, step + 1)
+}
+
+proof fn trimming_keeps_order(a: Int, b: Int, c: Int, grams: Int, margin: Margin) {
+  spec cut = margin.millimeters
+  claim rules.shape_of(a, b, c, grams).trimmed(margin) == rules.shape_of(
+    max(a - cut, 1),
+    max(b - cut, 1),
+    max(c - cut, 1),
+    max(grams - margin.grams, 1),
+  )
 }

@@ -110,7 +110,7 @@ spec fn Tariff.leads_with(self, offer: Offer, shipment: Shipment) -> Bool {
 
 // A table's cell stands for the same service's offer in the terms.
 proof fn Tariff.offer_is_listed(self, all: Terms, shipment: Shipment, index: Int) {
-  require @stands_for(all), 0 <= index < @bases.services.size
+  require @stands_for(all), 0 <= index < @bases.services.size, shipment.shape.is_in_order()
 
   spec cell = @bases.offer(index, @measured(shipment))
   claim if cell == refused or not @ruler.can_measure(shipment.shape) {
@@ -120,6 +120,9 @@ proof fn Tariff.offer_is_listed(self, all: Terms, shipment: Shipment, index: Int
         == @offer(shipment.shape, cell, index, @step_for(shipment.shape))
       and grids.cents_in(cell) <= cards.max_cents
   }
+
+  if @ruler.can_measure(shipment.shape) { @ruler.readings_are_exact(shipment.shape, @margin) }
+  unfold fees.narrow_bits(@fees.card, @margin, shipment.shape)
 }
 
 proof fn Tariff.extends_best(
@@ -131,7 +134,9 @@ proof fn Tariff.extends_best(
   index: u32,
   step: Int,
 ) {
-  require @stands_for(all), all.is_best(best, @first_service, shipment)
+  require @stands_for(all),
+    all.is_best(best, @first_service, shipment),
+    shipment.shape.is_in_order()
   require @is_lowest(shipment, cell, index), step == @step_for(shipment.shape)
   claim all.is_best(@better(best, shipment.shape, cell, index, step), @end(), shipment)
 

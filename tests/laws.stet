@@ -1,6 +1,7 @@
 // What's proved of whole uses of the package, from the cards to the quote. Nothing calls these.
 
 import ../parcels { Chooser, Grams, Limit, Margin, Parcel, Quote, RateCard, Side, Surcharge }
+import ../rulers
 import ../rules { Shipment }
 import ./plain { Choice }
 import ./trials { as_plain }
@@ -77,6 +78,8 @@ pub fn ignores_order_and_batch(
 
 // The sides, as a tape shows them that's only marked at each step.
 spec fn taped(parcel: Parcel, step: Side) -> (Int, Int, Int) {
+  opaque
+
   (a, b, c) = (Int(parcel.sides[0]), Int(parcel.sides[1]), Int(parcel.sides[2]))
   (a.round_up(step), b.round_up(step), c.round_up(step))
 }
@@ -93,6 +96,28 @@ spec fn passes(parcel: Parcel, step: Side, limit: Limit) -> Bool {
     :length_plus_girth(most) => 2 * (a + b + c) - max(a, max(b, c)) <= most
     :weight(most) => parcel.grams <= most
   }
+}
+
+proof fn tape_shows_rounded_shape(parcel: Parcel, step: Side) {
+  spec sides = taped(parcel, step)
+  claim rules.shipment_of(parcel).shape.rounded(step)
+    == rules.shape_of(sides.0, sides.1, sides.2, parcel.grams)
+
+  (a, b, c) = sides
+  (x, y, z) = (parcel.sides[0], parcel.sides[1], parcel.sides[2])
+  prove a == rules.round_up(x, step)
+    and b == rules.round_up(y, step)
+    and c == rules.round_up(z, step)
+  rulers.rounding_keeps_order(x, y, step)
+  rulers.rounding_keeps_order(x, z, step)
+  rulers.rounding_keeps_order(y, z, step)
+}
+
+proof fn tape_agrees(parcel: Parcel, step: Side) {
+  spec shape = rules.shipment_of(parcel).shape.rounded(step)
+  claim every limit: Limit { passes(parcel, step, limit) == (shape.excess(limit) <= 0) }
+
+  tape_shows_rounded_shape(parcel, step)
 }
 
 proof fn items_add_up(cards: [RateCard], margin: Margin, shipment: Shipment, choice: Choice) {
@@ -140,6 +165,7 @@ pub fn does_no_harm(cards: [RateCard], margin: Margin, batch: [Parcel], index: S
   found = answer(cards, margin, batch, index)
   proof if found is some(choice) {
     items_add_up(cards, margin, rules.shipment_of(batch[index]), choice)
+    tape_agrees(parcel, cards[choice.card].side_step)
   }
 
   found
@@ -184,6 +210,12 @@ proof fn narrow_can_be_saved(parcel: Parcel, step: Side, margin: Margin, surchar
   claim if rules.shipment_of(parcel).shape.narrowly_pays(surcharge, step, margin) {
     repacking_saves(parcel, step, margin, surcharge)
   }
+
+  prove rules.shipment_of(repacked(parcel, margin)).shape
+    == rules.shipment_of(parcel).shape.trimmed(margin)
+
+  tape_agrees(parcel, step)
+  tape_agrees(repacked(parcel, margin), step)
 }
 
 // Nobody is sent to repack a parcel for a surcharge that they'd still have to pay.
