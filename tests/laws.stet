@@ -2,7 +2,7 @@
 
 import ../parcels { Chooser, Grams, Limit, Margin, Parcel, Quote, RateCard, Side, Surcharge }
 import ../rulers
-import ../rules { Shipment }
+import ../rules { Line, Price, Shipment }
 import ./plain { Choice }
 import ./trials { as_plain }
 
@@ -76,6 +76,26 @@ pub fn ignores_order_and_batch(
   first == second
 }
 
+// All of an answer but its list of surcharges, which has the narrow marks.
+spec fn deal(answer: Choice?) -> (Int, Int, Price)? {
+  choice = try answer
+  (choice.card, choice.service, choice.offer.price())
+}
+
+// The margin changes no price or choice.
+pub fn ignores_margin(
+  cards: [RateCard],
+  margin: Margin,
+  other: Margin,
+  batch: [Parcel],
+  index: Size,
+) -> (Choice?, Choice?) {
+  require index < batch.size
+  claim if succeeds { deal(result.0) == deal(result.1) }
+
+  (answer(cards, margin, batch, index), answer(cards, other, batch, index))
+}
+
 // The sides, as a tape shows them that's only marked at each step.
 spec fn taped(parcel: Parcel, step: Side) -> (Int, Int, Int) {
   opaque
@@ -146,6 +166,18 @@ pub fn does_no_harm(cards: [RateCard], margin: Margin, batch: [Parcel], index: S
       }
   }
 
+  // Nor will its own tape show a side that's too long, or more bulk than was billed.
+  claim if succeeds and result is some(choice) {
+    card = cards[choice.card]
+    (a, b, c) = taped(parcel, card.side_step)
+    max(a, max(b, c)) <= 65_535
+      and if card.divisor is some(bulk) {
+        choice.offer.billed_grams * bulk >= a * b * c
+      } else {
+        true
+      }
+  }
+
   // The items add up, and the fuel is within half a cent of its percentage.
   claim if succeeds and result is some(choice) {
     subtotal = choice.offer.base + choice.offer.surcharges.sum(charge => charge.cents)
@@ -165,6 +197,7 @@ pub fn does_no_harm(cards: [RateCard], margin: Margin, batch: [Parcel], index: S
   found = answer(cards, margin, batch, index)
   proof if found is some(choice) {
     items_add_up(cards, margin, rules.shipment_of(batch[index]), choice)
+    tape_shows_rounded_shape(parcel, cards[choice.card].side_step)
     tape_agrees(parcel, cards[choice.card].side_step)
   }
 
@@ -207,9 +240,8 @@ proof fn narrow_lines_can_be_saved(
 }
 
 proof fn narrow_can_be_saved(parcel: Parcel, step: Side, margin: Margin, surcharge: Surcharge) {
-  claim if rules.shipment_of(parcel).shape.narrowly_pays(surcharge, step, margin) {
-    repacking_saves(parcel, step, margin, surcharge)
-  }
+  claim rules.shipment_of(parcel).shape.narrowly_pays(surcharge, step, margin)
+    == repacking_saves(parcel, step, margin, surcharge)
 
   prove rules.shipment_of(repacked(parcel, margin)).shape
     == rules.shipment_of(parcel).shape.trimmed(margin)
@@ -245,6 +277,49 @@ pub fn gives_no_false_hope(
       margin,
       cards[choice.card].surcharges,
     )
+  }
+
+  found
+}
+
+// The surcharges that the carrier's tape would find, each marked if repacking would save it.
+spec fn taped_lines(parcel: Parcel, step: Side, margin: Margin, surcharges: [Surcharge]) -> [Line] {
+  last = surcharges.last() else return []
+  earlier = taped_lines(parcel, step, margin, surcharges[..surcharges.size - 1])
+  if every limit in last.over { passes(parcel, step, limit) } { return earlier }
+  is_narrow = repacking_saves(parcel, step, margin, last)
+  earlier + [Line { name: last.name, cents: last.cents, is_narrow }]
+}
+
+proof fn lines_are_taped(parcel: Parcel, step: Side, margin: Margin, surcharges: [Surcharge]) {
+  claim rules.shipment_of(parcel).shape.lines(surcharges, step, margin)
+    == taped_lines(parcel, step, margin, surcharges)
+
+  last = surcharges.last() else return
+  lines_are_taped(parcel, step, margin, surcharges[..surcharges.size - 1])
+  tape_agrees(parcel, step)
+  narrow_can_be_saved(parcel, step, margin, last)
+}
+
+// A quote lists just the surcharges that the parcel pays, and marks just those that repacking
+// saves.
+pub fn misses_no_saving(
+  cards: [RateCard],
+  margin: Margin,
+  batch: [Parcel],
+  index: Size,
+) -> Choice? {
+  require index < batch.size
+  claim if succeeds and result is some(choice) {
+    card = cards[choice.card]
+    plain.lines_of(choice.offer.surcharges)
+      == taped_lines(batch[index], card.side_step, margin, card.surcharges)
+  }
+
+  found = answer(cards, margin, batch, index)
+  proof if found is some(choice) {
+    card = cards[choice.card]
+    lines_are_taped(batch[index], card.side_step, margin, card.surcharges)
   }
 
   found
