@@ -98,6 +98,7 @@ pub proof fn Chart.settles_rightly(self, all: Terms, shipment: Shipment, pick: P
     if all.offer(number, shipment) is some(other) { picks.total_in(cell) <= other.total }
   } by {
     if all.offer(number, shipment) is some(other) {
+      // A cell has the total in its top bits, so a lower cell is no dearer.
       picks.lower_cell_wins(cell, other.total, number)
     }
   }

@@ -117,11 +117,10 @@ pub proof fn Listing.itemizes(self, entry: Entry, margin: Margin, shape: Shape) 
     @surcharge_sums[charged] == rounded.extra_cents(entry.card.surcharges)
   }
 
-  unfold @stands_for(entry)
   size = @surcharges.size
   marks_match(@surcharges, entry.card, margin, shape, size)
   if charged <= 0xff {
-    prove charged < 1 << min(size, 8) by { cases min(size, 8) }
+    prove charged < 1 << min(size, 8)
     clear_bits_add_nothing(@surcharges, charged, min(size, 8), size)
   }
 }

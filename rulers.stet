@@ -43,7 +43,6 @@ pub inline fn Ruler.sides_of<n>(self, entered: Block<n>) -> [[u16; n]; 3] {
   }
 
   prove every k in 0..n { entered.shape_with(sides, k) == @reading(entered.shape(k)) } by {
-    unfold entered.shape(k)
     @order_is_kept(
       entered.sides[0][k],
       entered.sides[1][k],
@@ -80,9 +79,7 @@ pub inline fn Ruler.reaches<n>(self, entered: Block<n>, lane: Size) -> Bool {
 inline fn Ruler.round_up(self, side: u16) -> u16 {
   claim result == min(rules.round_up(side, @step), max_side)
 
-  // It never wraps, and `*%` spares a test.
   proof @quotient_is_close(side)
-  proof multiple_is_near(side, (Int(side) * @reciprocal) >> 16, @step)
 
   // This never wraps, and `*%` only spares it a test in each lane.
   low = u16((u32(side) * u32(@reciprocal)) >> 16) *% @step

@@ -197,18 +197,15 @@ pub simd fn Queue.price(
     }
 
     prove tariff.stands_for(all) and tariff.end() <= 1 << 32
-    prove tariff.first_service == end_of(tariffs.list, index)
     prove tariff.margin == tariffs.margin
 
     // Each branch gets its own copy of the code, so that a card that doesn't round isn't slowed.
     ruler = tariff.ruler
     if ruler.step == 1 {
-      prove tariff.has_measured(@block, @block, trimmed)
       winners.search(tariff, @block, @block, trimmed, tariffs.terms)
     } else {
       rounded = ruler.measure(@block)
       repacked = ruler.measure(trimmed)
-      prove tariff.has_measured(@block, rounded, repacked)
       winners.search(tariff, @block, rounded, repacked, tariffs.terms)
     }
   }
@@ -259,7 +256,7 @@ pub inline fn price_alone(parcel: Block<1>, tariffs: Tariffs, edit overflow: Lis
   if lowest == no_total { return picks.no_offer }
 
   tariff = tariffs.list[best]
-  prove tariff.margin == tariffs.margin by { unfold tariff.stands_for(all) }
+  prove tariff.margin == tariffs.margin
   block = if tariff.ruler.step == 1 { parcel } else { tariff.ruler.measure(parcel) }
   trimmed = parcel.trimmed(tariffs.margin)
   repacked = if tariff.ruler.step == 1 { trimmed } else { tariff.ruler.measure(trimmed) }

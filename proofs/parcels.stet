@@ -75,7 +75,6 @@ proof fn offer_is_quoted(
   terms.answer_keeps_rules(rate_cards, all, offer, shipment)
   listing.itemizes(entry, margin, shipment.shape)
   unfold all.offer(offer.service, shipment)
-  prove shipment.shape.rounded(card.side_step).extra_cents(card.surcharges) >= 0
 }
 
 proof fn narrow_bits_are_listed(items: [listings.Item], charged: u32, narrow: u32, count: Int) {

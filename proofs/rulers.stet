@@ -24,13 +24,6 @@ pub proof fn Ruler.readings_are_exact(self, shape: Shape, margin: Margin) {
   require shape.is_in_order(), @can_measure(shape)
   claim @reading(shape) == shape.rounded(@step)
   claim @reading(shape.trimmed(margin)) == shape.trimmed(margin).rounded(@step)
-
-  (longest, trimmed) = (max(shape.longest, 1), shape.trimmed(margin))
-  rounding_keeps_order(shape.middle, longest, @step)
-  rounding_keeps_order(shape.shortest, longest, @step)
-  rounding_keeps_order(trimmed.longest, longest, @step)
-  rounding_keeps_order(trimmed.middle, longest, @step)
-  rounding_keeps_order(trimmed.shortest, longest, @step)
 }
 
 proof fn Ruler.quotient_is_close(self, side: u16) {
@@ -39,15 +32,4 @@ proof fn Ruler.quotient_is_close(self, side: u16) {
 
   // The reach is within a step of 2^16, and the shift drops less than one more.
   prove side * (65_536 - @step) <= Int(side) * @reach <= Int(side) * 65_536
-  prove low * 65_536 <= Int(side) * @reach < (low + @step) * 65_536
-  prove Int(side) * @step <= 65_536 * @step
-}
-
-proof fn multiple_is_near(side: Int, count: Int, step: Side) {
-  spec low = count * step
-
-  require low <= side < low + 2 * step
-
-  claim rules.round_up(side, step)
-    == if side == low { low } else if side <= low + step { low + step } else { low + 2 * step }
 }

@@ -243,9 +243,6 @@ proof fn narrow_can_be_saved(parcel: Parcel, step: Side, margin: Margin, surchar
   claim rules.shipment_of(parcel).shape.narrowly_pays(surcharge, step, margin)
     == repacking_saves(parcel, step, margin, surcharge)
 
-  prove rules.shipment_of(repacked(parcel, margin)).shape
-    == rules.shipment_of(parcel).shape.trimmed(margin)
-
   tape_agrees(parcel, step)
   tape_agrees(repacked(parcel, margin), step)
 }
