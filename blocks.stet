@@ -10,7 +10,7 @@ type Measure = longest_side | middle_side | shortest_side | girth | length_plus_
 
 // A lane that no parcel was loaded into is priced like the others, and its answer is never read.
 pub data Block<n> {
-  sides: [[u16; n]; 3] = [[0; n]; 3],     // As they were entered.
+  sides: [[u16; n]; 3] = [[0; n]; 3],     // In any order.
   measures: [[u32; n]; 6] = [[0; n]; 6],  // By the position of a Measure.
   // In grams and cubic millimeters, each less a half, as `Scale.step_of` needs them.
   weight: [F64; n] = [0.0; n],

@@ -48,7 +48,7 @@ pub data ZoneRate { zone: u8, days: u8, prices: List<Cents> }
 // A service refuses a parcel that's over any of its limits, or whose zone it doesn't list.
 pub data Service { name: Text, limits: List<Limit> = [], rates: List<ZoneRate> }
 
-// Services that share their way of measuring and surcharges. A carrier may have several cards.
+// Services that share their surcharges and way of measuring. A carrier may have several cards.
 pub data RateCard {
   carrier: Text,
   divisor: Divisor?,    // With none, size doesn't affect the billed weight.

@@ -285,6 +285,8 @@ inline fn Tariff.search_alone(self, entered: Block<1>, block: Block<1>) -> (Base
   (offers, if (offers.cell[0] != refused) & @ruler.reaches(entered, 0) { total } else { no_total })
 }
 
+// Keeps the tariff's offer in each lane where it's the cheapest so far. `block` has the entered
+// parcels as its card measures them, and `trimmed` has the same with the margin taken off first.
 inline fn Winners.search(
   edit self,
   tariff: Tariff,
