@@ -15,7 +15,6 @@ None.
 6. A parcel's answer doesn't depend on the other parcels in its batch, or on the number of cores.
 
 ## Other rules
-- A card refuses a parcel with a side that it rounds to over 65,535 mm. Other cards may still take it.
 - One bad card fails the whole Chooser, since leaving it out could quietly raise prices.
 - A surcharge of 0 cents is still listed when it's triggered, and can be narrow.
 - A parcel with no quote isn't told why: too large, too heavy, too far and too urgent look the same.

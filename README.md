@@ -46,8 +46,13 @@ A quote also has `base`, `fuel`, `days`, `billed_grams`, `card_index` and `servi
 example, see demo/main.stet, which `stet build demo/main.stet -o tmp/demo && tmp/demo` runs.
 
 ## How a parcel is priced
-Lengths are in millimeters, weights in grams, prices in cents and deadlines in days.
+Lengths are in millimeters, weights in grams, prices in cents and deadlines in days, all in whole numbers.
+So a card in pounds or inches is only approximated, and can be a step out near a step's edge.
 
+- **Each side is rounded up** to a multiple of the card's `side_step`. That's 1 mm unless you give
+  another, as in `side_step: 10` for whole centimeters. The card uses the rounded sides for volume,
+  girth, its services' limits and its surcharges, and refuses a parcel if one is over 65,535 mm. Limits
+  and the real weight aren't rounded.
 - **Limits** can be on `:longest_side`, `:middle_side`, `:shortest_side`, `:girth` (the distance around
   the two shorter sides), `:length_plus_girth` or the real `:weight`. Exactly at a limit is within it.
 - **The billed weight** is the greater of the real weight and the volume over the card's `divisor`,
@@ -55,14 +60,15 @@ Lengths are in millimeters, weights in grams, prices in cents and deadlines in d
 - **A service accepts a parcel** that's within all of its limits, if it has a price for that zone and
   billed weight. It's in time if its `days` are no more than the `deadline`.
 - **A surcharge** is charged once if the parcel is over any of its limits. It's **narrow** if the parcel
-  is over none of them by more than the margin. That's 20 mm and 500 g, unless you pass another, as in
-  `Chooser(cards, Margin { millimeters: 5, grams: 100 })`.
+  pays it, and wouldn't with the margin taken off each side and off its weight, stopping at 1 mm and 1 g.
+  The margin comes off the sides as entered, and the card then rounds them. It's 20 mm and 500 g, unless
+  you pass another, as in `Chooser(cards, Margin { millimeters: 5, grams: 100 })`.
   A quote only has the chosen service's surcharges.
 - **A flat fee** is a surcharge that's over `:weight(0)`. One that every parcel pays is never narrow.
 - **Fuel** is a percentage of the base price and the surcharges, to the nearest cent. A half rounds up.
 - **The lowest total wins.** A tie goes to the earlier card, and then to the earlier service on it.
 
-A card's services share its divisor, step, surcharges and fuel. If a carrier's services differ in
+A card's services share its divisor, steps, surcharges and fuel. If a carrier's services differ in
 those, give it a card for each.
 
 ## Ranges
@@ -71,7 +77,7 @@ like, which return none if it's out of range.
 
 | Type | Range |
 |-|-|
-| `Side` | 1 to 65,535 mm |
+| `Side`, for a side or a side step | 1 to 65,535 mm |
 | `Grams` | 1 to 4,294,967,295 |
 | `Cents`, for one price or surcharge | 0 to 16,777,214 |
 | `Divisor` | 1 to 65,535 |
@@ -100,6 +106,18 @@ bench/main.stet has larger and heavier parcels, so the chart settles fewer. On a
 | One batch of a million and reading every total, on four cores | 6 | 7 |
 | The same on one core | 13 | 19 |
 
+With `--rounding`, bench/day.stet gives two of its five cards a side step of 10 mm. These times are from
+a slower, shared Xeon, so compare them only with each other. Each is the median of seven runs:
+
+| Nanoseconds a parcel | AVX-512 | AVX2 |
+|-|-:|-:|
+| The day with no rounding, on four cores | 26 | 30 |
+| The day with two cards at 10 mm, on four cores | 30 | 34 |
+
+On one core, rounding adds about 15% to the CPU time, or 18% with AVX2. If the chart's service is on a
+card that rounds, a parcel is also priced in full when it's within about four side steps of a limit on
+girth, or five of one on length plus girth.
+
 A batch of over 1,024 parcels is shared among the cores that are idle. That changes no answer, but on
 the day above it takes about 1.5 times the CPU time. Run with `STET_CORES=1` to keep to one. The
 runtime for threads adds about 2 MB to the day's memory either way.
@@ -109,24 +127,28 @@ over $5,242.86, it takes over 62 days, its service isn't among the first 128, or
 that isn't among its card's first eight.
 
 Each service takes 1 KB, and 4 bytes for each zone from its card's lowest to its highest, times the
-length of that card's longest price list. The chart is a little over 100 KB for the day's cards, and
-its cells never pass 4 MB. Parcels too heavy for it are priced in full.
+length of that card's longest price list. So number your zones close together: eight services with
+30,000 prices take 230 MB for zones 1 and 250, and under 13 MB for zones 1 and 2. The chart is a little
+over 100 KB for the day's cards, and its cells never pass 4 MB. Parcels too heavy for it are priced in
+full.
 
 ## What's proved, and what's tested
 rules.stet says in exact numbers what a right quote is. The proofs tie the code to it, so it's the file
 to read, and to change first.
 
-A program that imports the package proves some of these claims again, which adds about half a minute
+A program that imports the package proves some of these claims again, which adds up to a minute
 to its first `stet prove`.
 
 ### Proved
-These hold of the code that you call, for all cards, margins and batches, on every call that returns:
+These hold of the code that you call, for all cards, side steps, margins and batches, on every call that
+returns:
 - **The choice.** A parcel has a quote exactly when some service accepts it and is in time. The quote
   is from the cheapest of those, and the first of equals.
 - **The price.** The carrier's and service's names, the days, billed weight, base price, surcharges,
   narrow marks, fuel and total are those of "How a parcel is priced". The items add up to the total.
 - **The plain version** (tests/plain.stet) picks the same service, with the same items to the cent.
 - **The order of the sides changes nothing,** and nor do the other parcels in the batch.
+- **The margin changes no price or choice.**
 - **Bad cards.** `Chooser(…)` fails exactly when a card has one of the four faults under "Ranges".
 - **The chart's cells** never pass 4 MB.
 - **No index, sum or conversion in the package can panic.** Two things still can, and are checked as it
@@ -134,15 +156,15 @@ These hold of the code that you call, for all cards, margins and batches, on eve
 
 That includes the chart, the floats and the packing of answers into bits. The main claim is on
 `Quotes.for_parcel`, and tests/laws.stet has those about whole uses of the package. It also proves, in
-terms that don't use rules.stet, that a quoted parcel is within its service's limits, isn't late, and
-isn't billed at less than it weighs, and that taking the margin off its sides and weight would escape
-each narrow surcharge.
+terms that don't use rules.stet and with the sides as the card rounds them, that a quoted parcel is
+within its service's limits, isn't late, and isn't billed at less than its weight or its bulk, and that
+a surcharge is narrow exactly when the parcel pays it and taking the margin off would escape it.
 
 ### Where the proofs stop
 - They're about the source, and trust Stet's compiler and standard library. They take the parts of a
   large batch in order, and rely on Stet for the cores giving that same result.
 - They say nothing about time, or about memory other than the cells that the chart uses.
-- They can't show that rules.stet is what a carrier means. NOTES.md has the open questions.
+- They can't show that rules.stet is what a carrier means.
 
 ### Only tested
 - **That rules.stet is right,** by prices and limits that were worked out by hand.
@@ -152,6 +174,6 @@ each narrow surcharge.
   shipper's.
 - **That the chart settles most parcels,** which is what makes the package fast, and that it holds no
   spare room for more cells.
-- **That the default margin** is 20 mm and 500 g.
+- **That the default margin** is 20 mm and 500 g, and the default side step 1 mm.
 - **Which fault a `BadCard` names,** and its message. That it points to the first bad card, and names
   that card's carrier, is proved.
