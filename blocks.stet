@@ -2,7 +2,7 @@
 
 part proofs/blocks
 
-import ./cards { Divisor, Grams, Limit, Margin, Parcel, RateCard, max_prices, max_side }
+import ./cards { Address, Divisor, Grams, Limit, Margin, Parcel, RateCard, max_prices, max_side }
 import ./rules { Shape, Shipment }
 
 // What a limit can be on.
@@ -17,6 +17,7 @@ pub data Block<n> {
   volume: [F64; n] = [0.0; n],
   zone: [u8; n] = [0; n],
   deadline: [u8; n] = [0; n],
+  to_home: [Bool; n] = [false; n],
 }
 
 // The shape of the parcel that was loaded into a lane.
@@ -40,7 +41,22 @@ pub spec fn Block.shape_with(self, sides: [[u16; n]; 3], lane: Int) -> Shape {
 pub spec fn Block.shipment(self, lane: Int) -> Shipment {
   require 0 <= lane < n
 
-  Shipment { shape: @shape(lane), zone: @zone[lane], deadline: @deadline[lane] }
+  Shipment {
+    shape: @shape(lane),
+    zone: @zone[lane],
+    deadline: @deadline[lane],
+    to_home: @to_home[lane],
+  }
+}
+
+pub spec fn Block.address(self, lane: Int) -> Address {
+  require 0 <= lane < n
+
+  Address { zone: @zone[lane], is_home: @to_home[lane] }
+}
+
+pub spec fn Block.is_addressed_like(self, other: Block<n>) -> Bool {
+  @zone == other.zone and @deadline == other.deadline and @to_home == other.to_home
 }
 
 pub spec fn Block.is_measured(self) -> Bool {
@@ -75,9 +91,10 @@ pub inline fn Block.load(edit self, lane: Size, parcel: Parcel) {
   @measures[Int(Measure.weight)][lane] = parcel.grams
   @zone[lane] = parcel.zone
   @deadline[lane] = parcel.deadline
+  @to_home[lane] = parcel.to_home
 }
 
-// Like `load` for every lane, but leaves out the zones and the deadlines.
+// Like `load` for every lane, but leaves out the addresses and the deadlines.
 pub inline fn Block.load_boxes(edit self, parcels: [Parcel]) {
   require parcels.size == n
   claim every k in 0..n { @shape(k) == rules.shipment_of(parcels[k]).shape }
@@ -136,10 +153,10 @@ pub inline fn Block.longest_side(self, lane: Size) -> u32 {
 
 // The same parcels with these sides, measured again.
 pub inline fn Block.with_sides(self, sides: [[u16; n]; 3]) -> Block<n> {
-  claim result.is_measured() and result.zone == @zone and result.deadline == @deadline
+  claim result.is_measured() and result.is_addressed_like(self)
   claim every k in 0..n { result.shape(k) == @shape_with(sides, k) }
 
-  var block = Block<n> { sides, zone: @zone, deadline: @deadline }
+  var block = Block<n> { sides, zone: @zone, deadline: @deadline, to_home: @to_home }
   block.measures[Int(Measure.weight)] = @measures[Int(Measure.weight)]
   block.measure()
   block

@@ -24,7 +24,13 @@ pub data Parcel {
   grams: Grams,
   zone: u8,
   deadline: u8,  // The most days that it may take.
+  to_home: Bool = false,
 }
+
+// All that a surcharge asks about where a parcel is going.
+pub data Address { zone: u8, is_home: Bool }
+
+pub inline fn Parcel.address(self) -> Address { Address { zone: @zone, is_home: @to_home } }
 
 // The most that a parcel may measure, in millimeters or grams. A parcel that measures exactly this
 // much is within the limit. Girth is the distance around the two shorter sides, and weight is the
@@ -39,7 +45,12 @@ pub type Limit =
 
 // A fee that's charged once if a parcel is over any of the limits. For one that every parcel pays,
 // use `:weight(0)`.
-pub data Surcharge { name: Text, cents: Cents, over: List<Limit> }
+pub data Surcharge {
+  name: Text,
+  cents: Cents,
+  over: List<Limit>,
+  homes_only: Bool = false,  // If so, only a parcel that goes to a home can trigger it.
+}
 
 // `prices[0]` is for a billed weight of one step, `prices[1]` is for two steps, and so on. A parcel
 // that's billed at more steps than there are prices is refused.

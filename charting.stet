@@ -194,7 +194,7 @@ fn ceilings_for(members: [Member], entries: ProofOnly<List<Entry>>) -> Ceilings<
           rounded = shape.rounded(ruler.step)
           ruler.can_measure(shape)
             and rounded.is_within(member.service.limits)
-            and every j in 0..at { not rounded.pays(member.card.surcharges[j]) }
+            and every j in 0..at { rounded.is_within(member.card.surcharges[j].over) }
         }
       }
 

@@ -1,22 +1,29 @@
-// Adds one card's surcharges and fuel to the base prices of a block of parcels.
+// Works out one card's surcharges and fuel for a block of parcels.
 
 part proofs/fees
 
 import ./blocks { Block, Bound, Ceilings, fits_a_lane, with_bit_if }
-import ./cards { BasisPoints, Cents, Limit, Margin, RateCard, Surcharge, max_cents, max_surcharges }
+import ./cards {
+  Address, BasisPoints, Cents, Limit, Margin, RateCard, Surcharge, max_cents, max_surcharges,
+}
 import ./rules { Shape }
 
 // `fees` and `groups` are the same surcharges, in the forms for a block and for a single parcel.
+// The second only serves a card whose surcharges have no terms but their limits.
 pub type FeeTable {
   fees: List<Fee>,
   groups: List<Group>,
-  fuel: BasisPoints,
+  home_bits: u32,  // The fees that are for homes only.
+  has_terms: Bool,
+  pub readonly fuel: BasisPoints,
   fuel_rate: F64,
   pub readonly card: ProofOnly<RateCard>,
 }
   claim @fuel == @card.fuel and identical(@fuel_rate, F64(@fuel) / 10_000.0)
   claim @fees.size == @card.surcharges.size <= max_surcharges
   claim every i, fee in @fees { fee.stands_for(@card.surcharges[i], i) }
+  claim are_home_bits(@home_bits, @card.surcharges, @fees.size)
+  claim @has_terms or every surcharge in @card.surcharges { not has_terms(surcharge) }
   claim @groups.size == @fees.size.ceil_div(group_size)
   claim every i, group in @groups { group.stands_for(group_of(@card.surcharges, i)) }
 
@@ -40,14 +47,25 @@ pub fn FeeTable.new(card: RateCard) -> FeeTable {
     Group(card.surcharges.chunk_up_to(number, group_size))
   })
 
+  var home_bits: u32 = 0
+  for index, surcharge in card.surcharges {
+    invariant are_home_bits(home_bits, card.surcharges, index)
+
+    home_bits = with_bit_if(home_bits, u32(1) << index, surcharge.homes_only)
+  }
+
   FeeTable {
     fees,
     groups,
+    home_bits,
+    has_terms: card.surcharges.any(surcharge => has_terms(surcharge)),
     fuel: card.fuel,
     fuel_rate: F64(card.fuel) / 10_000.0,
     card: proof_only(card),
   }
 }
+
+fn has_terms(surcharge: Surcharge) -> Bool { surcharge.homes_only }
 
 fn Group.new(surcharges: [Surcharge]) -> Group {
   proved require surcharges.size <= group_size
@@ -70,147 +88,144 @@ fn Group.new(surcharges: [Surcharge]) -> Group {
   group
 }
 
-// For a shape that the card has measured.
-pub spec fn charged_bits(card: RateCard, shape: Shape) -> u32 {
+// The surcharges that a shape is over a limit of, once the card has measured it.
+pub spec fn over_bits(card: RateCard, shape: Shape) -> u32 {
   opaque
 
   claim every i in 0..max_surcharges {
-    has_bit(result, i) == (i < card.surcharges.size and shape.pays(card.surcharges[i]))
+    has_bit(result, i)
+      == (i < card.surcharges.size and not shape.is_within(card.surcharges[i].over))
   }
 
   bits_past(shape, card.surcharges, card.surcharges.size)
 }
 
-// For a shape as it was entered.
-pub spec fn narrow_bits(card: RateCard, margin: Margin, shape: Shape) -> u32 {
+// The surcharges that it pays.
+pub spec fn charged_bits(card: RateCard, shape: Shape, address: Address) -> u32 {
   opaque
 
-  claim result <= charged_bits(card, shape.rounded(card.side_step))
   claim every i in 0..max_surcharges {
-    has_bit(result, i)
-      == (i < card.surcharges.size
-        and shape.narrowly_pays(card.surcharges[i], card.side_step, margin))
+    has_bit(result, i) == (i < card.surcharges.size and shape.triggers(card.surcharges[i], address))
   }
 
-  charged_bits(card, shape.rounded(card.side_step))
-    & ~charged_bits(card, shape.trimmed(margin).rounded(card.side_step))
+  bits_paid(shape, card.surcharges, address, card.surcharges.size)
 }
 
-pub proof fn nothing_is_charged(card: RateCard, shape: Shape) {
-  require every surcharge in card.surcharges { not shape.pays(surcharge) }
-  claim charged_bits(card, shape) == 0 and shape.extra_cents(card.surcharges) == 0
+// For a shape as it was entered.
+pub spec fn narrow_bits(card: RateCard, margin: Margin, shape: Shape, address: Address) -> u32 {
+  charged_bits(card, shape.rounded(card.side_step), address)
+    & ~over_bits(card, shape.trimmed(margin).rounded(card.side_step))
 }
 
-// In `charged` and `narrow`, bit n stands for the card's surcharge n.
-pub data Bills<n> { charged: [u32; n], narrow: [u32; n], fuel: [u32; n], total: [u32; n] }
+pub proof fn nothing_is_charged(card: RateCard, shape: Shape, address: Address) {
+  require every surcharge in card.surcharges { shape.is_within(surcharge.over) }
+  claim charged_bits(card, shape, address) == 0 and shape.extra_cents(card.surcharges, address) == 0
+}
 
-// A base has 24 bits, so with every surcharge this is under 2^30, and with 100% fuel under 2^31.
-// The sums below therefore never wrap, and `+%` only spares them a test in each lane.
+// What a card's surcharges come to. In `charged` and `narrow`, bit n stands for surcharge n.
+pub data Extras<n> { charged: [u32; n], narrow: [u32; n], cents: [u32; n] }
+
+// A price has 24 bits, so with every surcharge a subtotal is under 2^30, and with 100% fuel under
+// 2^31. The sums of them therefore never wrap, and `+%` only spares them a test in each lane.
+pub const max_extra = max_cents * max_surcharges
 const max_subtotal = (max_cents + 1) * (max_surcharges + 1)
 
-// `trimmed` has the block's parcels with the margin taken off. The card has measured both.
-pub inline fn FeeTable.add_to<n>(
-  self,
-  base: [u32; n],
-  block: Block<n>,
-  trimmed: Block<n>,
-) -> Bills<n> {
-  proved require block.is_measured() and trimmed.is_measured()
-  proved require every k in 0..n { base[k] <= max_cents + 1 }
-  claim every k in 0..n {
-    shape = block.shape(k)
-    result.charged[k] == charged_bits(@card, shape)
-      and result.narrow[k] == charged_bits(@card, shape) & ~charged_bits(@card, trimmed.shape(k))
-      and result.fuel[k] == rules.fuel_on(base[k] + shape.extra_cents(@card.surcharges), @card.fuel)
-      and result.total[k] == shape.total(@card, base[k]) < 1 << 31
+pub spec fn Extras.are_for(self, card: RateCard, block: Block<n>, trimmed: Block<n>) -> Bool {
+  every k in 0..n {
+    (shape, address) = (block.shape(k), block.address(k))
+    @charged[k] == charged_bits(card, shape, address)
+      and @narrow[k] == charged_bits(card, shape, address) & ~over_bits(card, trimmed.shape(k))
+      and @cents[k] == shape.extra_cents(card.surcharges, address) <= max_extra
   }
-
-  spec surcharges = @card.surcharges
-  var subtotal = base, charged = [u32(0); n], clear = [u32(0); n]
-  for index, fee in @fees {
-    invariant every k in 0..n {
-      charged[k] == bits_past(block.shape(k), surcharges, index)
-        and clear[k] == bits_past(trimmed.shape(k), surcharges, index)
-        and subtotal[k] == base[k] + block.shape(k).extra_cents(surcharges[..index])
-        and subtotal[k] <= (max_cents + 1) * (index + 1)
-    }
-
-    fee.mark(block, trimmed, edit charged, edit clear, proof_only(surcharges[index].over))
-
-    prove every k in 0..n { ((charged[k] & fee.bit) != 0) == has_bit(charged[k], index) }
-    prove every k in 0..n {
-      ((charged[k] & fee.bit) != 0) == block.shape(k).pays(surcharges[index])
-    }
-
-    for k in 0..n {
-      subtotal[k] = if (charged[k] & fee.bit) != 0 { subtotal[k] +% fee.cents } else { subtotal[k] }
-    }
-  }
-
-  var narrow = [u32(0); n], fuel = [u32(0); n], total = [u32(0); n]
-  for k in 0..n {
-    narrow[k] = charged[k] & ~clear[k]
-    fuel[k] = @fuel_on(subtotal[k])
-    total[k] = subtotal[k] +% fuel[k]
-  }
-
-  Bills { charged, narrow, fuel, total }
 }
 
-// Sets the fee's bit in `charged` for the lanes that are over one of its limits, and in `clear` for
+// `trimmed` has the block's parcels with the margin taken off. The card has measured both.
+pub inline fn FeeTable.extras<n>(self, block: Block<n>, trimmed: Block<n>) -> Extras<n> {
+  proved require block.is_measured() and trimmed.is_measured()
+  claim result.are_for(@card, block, trimmed)
+
+  spec surcharges = @card.surcharges
+  var over = [u32(0); n], clear = [u32(0); n]
+  for index, fee in @fees {
+    invariant every k in 0..n {
+      over[k] == bits_past(block.shape(k), surcharges, index)
+        and clear[k] == bits_past(trimmed.shape(k), surcharges, index)
+    }
+
+    fee.mark(block, trimmed, edit over, edit clear, proof_only(surcharges[index].over))
+  }
+
+  var charged = [u32(0); n], cents = [u32(0); n], narrow = [u32(0); n]
+  for k in 0..n {
+    charged[k] = if block.to_home[k] { over[k] } else { over[k] & ~@home_bits }
+  }
+
+  for fee in @fees {
+    for k in 0..n {
+      cents[k] = if (charged[k] & fee.bit) != 0 { cents[k] +% fee.cents } else { cents[k] }
+    }
+  }
+
+  for k in 0..n { narrow[k] = charged[k] & ~clear[k] }
+  Extras { charged, narrow, cents }
+}
+
+// Sets the fee's bit in `over` for the lanes that are over one of its limits, and in `clear` for
 // those that still are when they're trimmed.
 inline fn Fee.mark<n>(
   self,
   block: Block<n>,
   trimmed: Block<n>,
-  edit charged: [u32; n],
+  edit over: [u32; n],
   edit clear: [u32; n],
   limits: ProofOnly<List<Limit>>,
 ) {
   proved require block.is_measured() and trimmed.is_measured() and @triggers.size == limits.size
   proved require every i, trigger in @triggers { is_bound_for(trigger, limits[i]) }
   claim every k in 0..n {
-    charged[k] == @marked(old charged[k], block.shape(k), limits, limits.size)
+    over[k] == @marked(old over[k], block.shape(k), limits, limits.size)
       and clear[k] == @marked(old clear[k], trimmed.shape(k), limits, limits.size)
   }
 
   for at, trigger in @triggers {
     invariant every k in 0..n {
-      charged[k] == @marked(old charged[k], block.shape(k), limits, at)
+      over[k] == @marked(old over[k], block.shape(k), limits, at)
         and clear[k] == @marked(old clear[k], trimmed.shape(k), limits, at)
     }
 
     for k in 0..n {
-      charged[k] = with_bit_if(charged[k], @bit, block.is_over(k, trigger))
+      over[k] = with_bit_if(over[k], @bit, block.is_over(k, trigger))
       clear[k] = with_bit_if(clear[k], @bit, trimmed.is_over(k, trigger))
     }
   }
 }
 
-// The total that `add_to` would give a single parcel, worked out with a surcharge in each lane.
-pub inline fn FeeTable.total_alone(self, base: u32, parcel: Block<1>) -> Int {
-  proved require parcel.is_measured() and base <= max_cents + 1
-  claim result == parcel.shape(0).total(@card, base) < 1 << 31
+// The cents that `extras` would give a single parcel. If it can, it puts a surcharge in each lane.
+pub inline fn FeeTable.cents_alone(self, parcel: Block<1>) -> u32 {
+  proved require parcel.is_measured()
+  claim result == parcel.shape(0).extra_cents(@card.surcharges, parcel.address(0)) <= max_extra
 
-  spec surcharges = @card.surcharges
-  var subtotal = base
+  if @has_terms { return @extras(parcel, parcel).cents[0] }
+
+  spec (surcharges, shape, address) = (@card.surcharges, parcel.shape(0), parcel.address(0))
+  var cents: u32 = 0
   for number, group in @groups {
-    invariant subtotal
-      == base + parcel.shape(0).extra_cents(surcharges[..min(number * group_size, surcharges.size)])
+    invariant cents
+      == shape.extra_cents(surcharges[..min(number * group_size, surcharges.size)], address)
 
     spec members = group_of(surcharges, number)
     excess = group.ceilings.excess(parcel)
     var sum: u32 = 0
     for k in 0..group_size {
-      invariant sum == parcel.shape(0).extra_cents(members[..min(k, members.size)])
+      invariant sum == shape.extra_cents(members[..min(k, members.size)], address)
 
       sum += if excess[k] != 0 { group.cents[k] } else { 0 }
     }
 
-    subtotal += sum
+    cents += sum
   }
 
-  with_fuel(subtotal, @fuel)
+  cents
 }
 
 pub inline fn with_fuel(subtotal: u32, fuel: BasisPoints) -> Int {
@@ -221,7 +236,7 @@ pub inline fn with_fuel(subtotal: u32, fuel: BasisPoints) -> Int {
 
 // The exact fuel is a multiple of 0.0001 cents, and the float is within 0.000001 of it. So adding
 // 0.50005 and dropping the fraction rounds just as whole numbers would, with a half going up.
-inline fn FeeTable.fuel_on(self, subtotal: u32) -> u32 {
+pub inline fn FeeTable.fuel_on(self, subtotal: u32) -> u32 {
   proved require subtotal <= max_subtotal
   claim result == rules.fuel_on(subtotal, @card.fuel) <= subtotal
 

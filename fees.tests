@@ -24,9 +24,12 @@ fn bill(
   var block = Block<1> {}
   block.load(0, Parcel { sides: [100, length, 100], grams, zone: 1, deadline: 1 })
   block.measure()
-  bills = fees.add_to([base], block, block.trimmed(margin))
-  expect fees.total_alone(base, block) == bills.total[0]
-  (bills.charged[0], bills.narrow[0], bills.total[0])
+  extras = fees.extras(block, block.trimmed(margin))
+  expect fees.cents_alone(block) == extras.cents[0]
+  subtotal = base + extras.cents[0]
+  total = subtotal + fees.fuel_on(subtotal)
+  expect with_fuel(subtotal, fees.fuel) == total
+  (extras.charged[0], extras.narrow[0], total)
 }
 
 const handling = Surcharge {

@@ -2,7 +2,7 @@
 
 part proofs/listings
 
-import ./cards { Cents, Grams, Margin, RateCard, Surcharge, max_cents, max_surcharges }
+import ./cards { Address, Cents, Grams, Margin, RateCard, Surcharge, max_cents, max_surcharges }
 import ./fees
 import ./picks { FuelRemover }
 import ./rules { Line, Shape }
@@ -105,20 +105,20 @@ fn sums_of(surcharges: [Item]) -> [u32; 256] {
 }
 
 // A parcel's bits stand for just the surcharges that it pays.
-pub proof fn Listing.itemizes(self, entry: Entry, margin: Margin, shape: Shape) {
+pub proof fn Listing.itemizes(self, entry: Entry, margin: Margin, shape: Shape, address: Address) {
   require @stands_for(entry), entry.card.surcharges.size <= max_surcharges
 
   spec rounded = shape.rounded(entry.card.side_step)
-  spec charged = fees.charged_bits(entry.card, rounded)
-  spec narrow = fees.narrow_bits(entry.card, margin, shape)
+  spec charged = fees.charged_bits(entry.card, rounded, address)
+  spec narrow = fees.narrow_bits(entry.card, margin, shape, address)
   claim marked_lines(@surcharges, charged, narrow, @surcharges.size)
-    == shape.lines(entry.card.surcharges, entry.card.side_step, margin)
+    == shape.lines(entry.card.surcharges, address, entry.card.side_step, margin)
   claim if charged <= 0xff {
-    @surcharge_sums[charged] == rounded.extra_cents(entry.card.surcharges)
+    @surcharge_sums[charged] == rounded.extra_cents(entry.card.surcharges, address)
   }
 
   size = @surcharges.size
-  marks_match(@surcharges, entry.card, margin, shape, size)
+  marks_match(@surcharges, entry.card, margin, shape, address, size)
   if charged <= 0xff {
     prove charged < 1 << min(size, 8)
     clear_bits_add_nothing(@surcharges, charged, min(size, 8), size)

@@ -19,6 +19,8 @@ import ./rules
 import ./terms { Offer, Terms }
 import ./winners { Tariffs }
 
+pub type Address = cards.Address
+
 pub type Shape = rules.Shape
 
 pub type Shipment = rules.Shipment
@@ -199,7 +201,8 @@ pub spec fn Quote.is_offered(
   card = rate_cards[@card_index]
   @carrier == card.carrier
     and @service == card.services[@service_index].name
-    and @lines() == shipment.shape.lines(card.surcharges, card.side_step, margin)
+    and @lines()
+      == shipment.shape.lines(card.surcharges, shipment.address(), card.side_step, margin)
 }
 
 // A surcharge that a parcel pays. It's narrow if taking the Margin off the parcel would escape it.

@@ -56,7 +56,7 @@ pub inline fn Ruler.sides_of<n>(self, entered: Block<n>) -> [[u16; n]; 3] {
 
 // The same parcels with their sides rounded up, measured again.
 pub inline fn Ruler.measure<n>(self, entered: Block<n>) -> Block<n> {
-  claim result.is_measured() and result.zone == entered.zone and result.deadline == entered.deadline
+  claim result.is_measured() and result.is_addressed_like(entered)
   claim every k in 0..n { result.shape(k) == @reading(entered.shape(k)) }
 
   entered.with_sides(@sides_of(entered))

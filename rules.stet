@@ -1,8 +1,8 @@
 // What a right quote is, in exact numbers. Only claims use this file, and it's never compiled.
 
 import ./cards {
-  Cents, Divisor, Grams, Limit, Margin, Parcel, RateCard, Service, Side, Surcharge, ZoneRate,
-  max_side,
+  Address, Cents, Divisor, Grams, Limit, Margin, Parcel, RateCard, Service, Side, Surcharge,
+  ZoneRate, max_side,
 }
 
 // A parcel's weight, and its sides in order.
@@ -42,11 +42,13 @@ pub spec fn Shape.rounded(self, side_step: Side) -> Shape {
 }
 
 // All that a quote may depend on. The order in which the sides were entered isn't part of it.
-pub spec data Shipment { shape: Shape, zone: u8, deadline: u8 }
+pub spec data Shipment { shape: Shape, zone: u8, deadline: u8, to_home: Bool = false }
+
+pub spec fn Shipment.address(self) -> Address { Address { zone: @zone, is_home: @to_home } }
 
 pub spec fn shipment_of(parcel: Parcel) -> Shipment {
   shape = shape_of(parcel.sides[0], parcel.sides[1], parcel.sides[2], parcel.grams)
-  Shipment { shape, zone: parcel.zone, deadline: parcel.deadline }
+  Shipment { shape, zone: parcel.zone, deadline: parcel.deadline, to_home: parcel.to_home }
 }
 
 // The parcel with its sides rounded up, or none if the card refuses it for one that's then too
@@ -74,7 +76,9 @@ pub spec fn Shape.is_within(self, limits: [Limit]) -> Bool {
   every limit in limits { @excess(limit) <= 0 }
 }
 
-pub spec fn Shape.pays(self, surcharge: Surcharge) -> Bool { not @is_within(surcharge.over) }
+pub spec fn Shape.triggers(self, surcharge: Surcharge, address: Address) -> Bool {
+  not @is_within(surcharge.over) and (address.is_home or not surcharge.homes_only)
+}
 
 // The parcel with the margin taken off each side and off its weight, as far as a real one can go.
 pub spec fn Shape.trimmed(self, margin: Margin) -> Shape {
@@ -90,15 +94,17 @@ pub spec fn Shape.trimmed(self, margin: Margin) -> Shape {
 pub spec fn Shape.narrowly_pays(
   self,
   surcharge: Surcharge,
+  address: Address,
   side_step: Side,
   margin: Margin,
 ) -> Bool {
-  @rounded(side_step).pays(surcharge) and not @trimmed(margin).rounded(side_step).pays(surcharge)
+  @rounded(side_step).triggers(surcharge, address)
+    and not @trimmed(margin).rounded(side_step).triggers(surcharge, address)
 }
 
 // The cents that the parcel pays for these surcharges.
-pub spec fn Shape.extra_cents(self, surcharges: [Surcharge]) -> Int {
-  surcharges.sum(surcharge => if @pays(surcharge) { Int(surcharge.cents) } else { 0 })
+pub spec fn Shape.extra_cents(self, surcharges: [Surcharge], address: Address) -> Int {
+  surcharges.sum(surcharge => if @triggers(surcharge, address) { Int(surcharge.cents) } else { 0 })
 }
 
 // Whether this billed weight covers both the real weight and the size-based one.
@@ -123,8 +129,8 @@ pub spec fn fuel_on(subtotal: Int, basis_points: Int) -> Int {
 }
 
 // What the parcel costs on this card, at this base price.
-pub spec fn Shape.total(self, card: RateCard, base: Int) -> Int {
-  subtotal = base + @extra_cents(card.surcharges)
+pub spec fn Shape.total(self, card: RateCard, address: Address, base: Int) -> Int {
+  subtotal = base + @extra_cents(card.surcharges, address)
   subtotal + fuel_on(subtotal, card.fuel)
 }
 
@@ -158,13 +164,13 @@ pub spec fn price(card: RateCard, service: Service, shipment: Shipment) -> Price
 
   measured = try shipment.measured_by(card)
   found = try fare(card, service, measured)
-  shape = measured.shape
+  (shape, address) = (measured.shape, shipment.address())
   Price {
     days: found.days,
     billed_grams: shape.steps(card.weight_step, card.divisor) * card.weight_step,
     base: found.cents,
-    fuel: fuel_on(found.cents + shape.extra_cents(card.surcharges), card.fuel),
-    total: shape.total(card, found.cents),
+    fuel: fuel_on(found.cents + shape.extra_cents(card.surcharges, address), card.fuel),
+    total: shape.total(card, address, found.cents),
   }
 }
 
@@ -198,23 +204,37 @@ pub spec fn nobody_delivers(cards: [RateCard], shipment: Shipment) -> Bool {
 pub spec data Line { name: [u8], cents: Int, is_narrow: Bool }
 
 // The surcharges that the parcel pays once its sides are rounded up, in the card's order.
-pub spec fn Shape.lines(self, surcharges: [Surcharge], side_step: Side, margin: Margin) -> [Line] {
-  claim result.sum(line => line.cents) == @rounded(side_step).extra_cents(surcharges)
+pub spec fn Shape.lines(
+  self,
+  surcharges: [Surcharge],
+  address: Address,
+  side_step: Side,
+  margin: Margin,
+) -> [Line] {
+  claim result.sum(line => line.cents) == @rounded(side_step).extra_cents(surcharges, address)
   claim result.is_empty()
-    == every surcharge in surcharges { not @rounded(side_step).pays(surcharge) }
+    == every surcharge in surcharges { not @rounded(side_step).triggers(surcharge, address) }
 
   last = surcharges.last() else return []
-  earlier = @lines(surcharges[..surcharges.size - 1], side_step, margin)
+  earlier = @lines(surcharges[..surcharges.size - 1], address, side_step, margin)
   line = Line {
     name: last.name,
     cents: last.cents,
-    is_narrow: @narrowly_pays(last, side_step, margin),
+    is_narrow: @narrowly_pays(last, address, side_step, margin),
   }
 
-  if @rounded(side_step).pays(last) { earlier + [line] } else { earlier }
+  if @rounded(side_step).triggers(last, address) { earlier + [line] } else { earlier }
 }
 
 // A card's services share its surcharges and fuel, so their base prices decide which is cheapest.
-pub proof fn lower_base_wins(card: RateCard, shape: Shape, base: u32, other: u32) {
-  claim if base < other { shape.total(card, base) < shape.total(card, other) }
+pub proof fn lower_base_wins(
+  card: RateCard,
+  shape: Shape,
+  address: Address,
+  base: u32,
+  other: u32,
+) {
+  claim if base < other {
+    shape.total(card, address, base) < shape.total(card, address, other)
+  }
 }

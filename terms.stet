@@ -97,16 +97,16 @@ pub spec fn Terms.offer(self, service: Int, shipment: Shipment) -> Offer? {
   entry = try @entries.get(service)
   measured = try shipment.measured_by(entry.card)
   fare = try rules.fare(entry.card, entry.service, measured)
-  (card, shape) = (entry.card, measured.shape)
+  (card, shape, address) = (entry.card, measured.shape, shipment.address())
   Offer {
     service,
     days: fare.days,
     step: shape.steps(card.weight_step, card.divisor) - 1,
     base: fare.cents,
-    charged: fees.charged_bits(card, shape),
-    narrow: fees.narrow_bits(card, @margin, shipment.shape),
-    fuel: rules.fuel_on(fare.cents + shape.extra_cents(card.surcharges), card.fuel),
-    total: shape.total(card, fare.cents),
+    charged: fees.charged_bits(card, shape, address),
+    narrow: fees.narrow_bits(card, @margin, shipment.shape, address),
+    fuel: rules.fuel_on(fare.cents + shape.extra_cents(card.surcharges, address), card.fuel),
+    total: shape.total(card, address, fare.cents),
   }
 }
 

@@ -250,7 +250,7 @@ pub inline fn price_alone(parcel: Block<1>, tariffs: Tariffs, edit overflow: Lis
     lowest = if wins { total } else { lowest }
     best = if wins { index } else { best }
     proof tariff.extends_best(all, shipment, leader, cell, offers.service[0], offers.step[0])
-    spec leader = tariff.better(leader, shipment.shape, cell, offers.service[0], offers.step[0])
+    spec leader = tariff.better(leader, shipment, cell, offers.service[0], offers.step[0])
   }
 
   if lowest == no_total { return picks.no_offer }
@@ -275,13 +275,15 @@ inline fn Tariff.search_alone(self, entered: Block<1>, block: Block<1>) -> (Base
   claim @is_lowest(entered.shipment(0), result.0.cell[0], result.0.service[0])
   claim result.0.step[0] == @step_for(entered.shape(0))
   claim if result.0.cell[0] != refused and @ruler.can_measure(entered.shape(0)) {
-    result.1 == block.shape(0).total(@fees.card, grids.cents_in(result.0.cell[0])) < no_total
+    result.1
+      == block.shape(0).total(@fees.card, block.address(0), grids.cents_in(result.0.cell[0]))
+      < no_total
   } else {
     result.1 == no_total
   }
 
   offers = @bases.cheapest_alone(block)
-  total = @fees.total_alone(grids.cents_in(offers.cell[0]), block)
+  total = fees.with_fuel(grids.cents_in(offers.cell[0]) + @fees.cents_alone(block), @fees.fuel)
   (offers, if (offers.cell[0] != refused) & @ruler.reaches(entered, 0) { total } else { no_total })
 }
 
@@ -335,23 +337,27 @@ inline fn Winners.consider(
   claim every k in 0..n {
     @best(k) == tariff.better(
       (old self).best(k),
-      entered.shape(k),
+      entered.shipment(k),
       offers.cell[k],
       offers.service[k],
       offers.step[k],
     )
   }
 
-  var base = [u32(0); n]
-  for k in 0..n { base[k] = grids.cents_in(offers.cell[k]) }
-  bills = tariff.fees.add_to(base, block, trimmed)
+  extras = tariff.fees.extras(block, trimmed)
+  var fuel = [u32(0); n], total = [u32(0); n]
+  for k in 0..n {
+    subtotal = grids.cents_in(offers.cell[k]) +% extras.cents[k]
+    fuel[k] = tariff.fees.fuel_on(subtotal)
+    total[k] = subtotal +% fuel[k]
+  }
 
   for k in 0..n {
     invariant every j in k..n { @lane(j) == (old self).lane(j) }
     invariant every j in 0..k {
       @best(j) == tariff.better(
         (old self).best(j),
-        entered.shape(j),
+        entered.shipment(j),
         offers.cell[j],
         offers.service[j],
         offers.step[j],
@@ -360,14 +366,14 @@ inline fn Winners.consider(
 
     // A tie stays with the earlier tariff.
     is_offered = (offers.cell[k] != refused) & tariff.ruler.reaches(entered, k)
-    wins = is_offered & (bills.total[k] < @total[k])
+    wins = is_offered & (total[k] < @total[k])
     @service[k] = if wins { tariff.first_service + offers.service[k] } else { @service[k] }
     @cell[k] = if wins { offers.cell[k] } else { @cell[k] }
     @step[k] = if wins { offers.step[k] } else { @step[k] }
-    @charged[k] = if wins { bills.charged[k] } else { @charged[k] }
-    @narrow[k] = if wins { bills.narrow[k] } else { @narrow[k] }
-    @fuel[k] = if wins { bills.fuel[k] } else { @fuel[k] }
-    @total[k] = if wins { bills.total[k] } else { @total[k] }
+    @charged[k] = if wins { extras.charged[k] } else { @charged[k] }
+    @narrow[k] = if wins { extras.narrow[k] } else { @narrow[k] }
+    @fuel[k] = if wins { fuel[k] } else { @fuel[k] }
+    @total[k] = if wins { total[k] } else { @total[k] }
   }
 }
 

@@ -95,7 +95,7 @@ spec fn is_plain_for(entry: Entry, shape: Shape) -> Bool {
   rounded = shape.rounded(entry.card.side_step)
   rounded.longest <= cards.max_side
     and rounded.is_within(entry.service.limits)
-    and every surcharge in entry.card.surcharges { not rounded.pays(surcharge) }
+    and every surcharge in entry.card.surcharges { rounded.is_within(surcharge.over) }
 }
 
 spec fn are_ceilings_for(ceilings: Ceilings<ceiling_count>, entries: [Entry], count: Int) -> Bool {
@@ -238,6 +238,6 @@ proof fn Chart.lowest_is_an_offer(self, row: Position, all: Terms, shipment: Shi
     prove @ceilings.admit(number % ceiling_count, shape)
     prove is_plain_for(entry, shape)
 
-    fees.nothing_is_charged(entry.card, shape.rounded(entry.card.side_step))
+    fees.nothing_is_charged(entry.card, shape.rounded(entry.card.side_step), shipment.address())
   }
 }

@@ -55,7 +55,7 @@ spec fn Fee.marked(self, bits: u32, shape: Shape, limits: [Limit], count: Int) -
   if shape.excess(limit) > 0 { earlier | @bit } else { earlier }
 }
 
-// A bit for each of the first `count` surcharges that the parcel pays.
+// A bit for each of the first `count` surcharges that the parcel is over a limit of.
 spec fn bits_past(shape: Shape, surcharges: [Surcharge], count: Int) -> u32 {
   require 0 <= count <= surcharges.size
   claim every i in 0..max_surcharges {
@@ -68,4 +68,27 @@ spec fn bits_past(shape: Shape, surcharges: [Surcharge], count: Int) -> u32 {
   if count > max_surcharges { return earlier }
   limits = surcharges[count - 1].over
   if is_past(shape, limits, limits.size) { earlier | (u32(1) << (count - 1)) } else { earlier }
+}
+
+// A bit for each of the first `count` surcharges that the parcel pays.
+spec fn bits_paid(shape: Shape, surcharges: [Surcharge], address: Address, count: Int) -> u32 {
+  require 0 <= count <= surcharges.size
+  claim every i in 0..max_surcharges {
+    has_bit(result, i) == (i < count and shape.triggers(surcharges[i], address))
+  }
+
+  if count == 0 { return 0 }
+  earlier = bits_paid(shape, surcharges, address, count - 1)
+  if count > max_surcharges { return earlier }
+  if shape.triggers(surcharges[count - 1], address) {
+    earlier | (u32(1) << (count - 1))
+  } else {
+    earlier
+  }
+}
+
+spec fn are_home_bits(bits: u32, surcharges: [Surcharge], count: Int) -> Bool {
+  require 0 <= count <= surcharges.size
+
+  every i in 0..max_surcharges { has_bit(bits, i) == (i < count and surcharges[i].homes_only) }
 }

@@ -47,16 +47,24 @@ proof fn clear_bits_add_nothing(items: [Item], bits: u32, start: Int, count: Int
   claim marked_cents(items, bits, count) == marked_cents(items, bits, start)
 }
 
-proof fn marks_match(items: [Item], card: RateCard, margin: Margin, shape: Shape, count: Int) {
+proof fn marks_match(
+  items: [Item],
+  card: RateCard,
+  margin: Margin,
+  shape: Shape,
+  address: Address,
+  count: Int,
+) {
   require are_items_for(items, card.surcharges), 0 <= count <= items.size <= max_surcharges
 
   spec rounded = shape.rounded(card.side_step)
-  spec charged = fees.charged_bits(card, rounded)
-  claim marked_lines(items, charged, fees.narrow_bits(card, margin, shape), count)
-    == shape.lines(card.surcharges[..count], card.side_step, margin)
-  claim marked_cents(items, charged, count) == rounded.extra_cents(card.surcharges[..count])
+  spec charged = fees.charged_bits(card, rounded, address)
+  claim marked_lines(items, charged, fees.narrow_bits(card, margin, shape, address), count)
+    == shape.lines(card.surcharges[..count], address, card.side_step, margin)
+  claim marked_cents(items, charged, count)
+    == rounded.extra_cents(card.surcharges[..count], address)
 
-  if count > 0 { marks_match(items, card, margin, shape, count - 1) }
+  if count > 0 { marks_match(items, card, margin, shape, address, count - 1) }
 }
 
 // Bits that aren't set add no lines.

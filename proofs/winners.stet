@@ -40,18 +40,19 @@ spec fn Winners.best(self, k: Size) -> Offer? {
   @lane(k).best()
 }
 
-spec fn Tariff.offer(self, shape: Shape, cell: u32, index: Int, step: Int) -> Offer {
+spec fn Tariff.offer(self, shipment: Shipment, cell: u32, index: Int, step: Int) -> Offer {
   (card, base) = (@fees.card, grids.cents_in(cell))
+  (shape, address) = (shipment.shape, shipment.address())
   (rounded, trimmed) = (@ruler.reading(shape), @ruler.reading(shape.trimmed(@margin)))
   Offer {
     service: @first_service + index,
     days: grids.days_in(cell),
     step,
     base,
-    charged: fees.charged_bits(card, rounded),
-    narrow: fees.charged_bits(card, rounded) & ~fees.charged_bits(card, trimmed),
-    fuel: rules.fuel_on(base + rounded.extra_cents(card.surcharges), card.fuel),
-    total: rounded.total(card, base),
+    charged: fees.charged_bits(card, rounded, address),
+    narrow: fees.charged_bits(card, rounded, address) & ~fees.over_bits(card, trimmed),
+    fuel: rules.fuel_on(base + rounded.extra_cents(card.surcharges, address), card.fuel),
+    total: rounded.total(card, address, base),
   }
 }
 
@@ -59,14 +60,14 @@ spec fn Tariff.offer(self, shape: Shape, cell: u32, index: Int, step: Int) -> Of
 spec fn Tariff.better(
   self,
   best: Offer?,
-  shape: Shape,
+  shipment: Shipment,
   cell: u32,
   index: Int,
   step: Int,
 ) -> Offer? {
-  offer = @offer(shape, cell, index, step)
+  offer = @offer(shipment, cell, index, step)
   is_cheaper = if best is some(other) { offer.total < other.total } else { true }
-  if cell != refused and @ruler.can_measure(shape) and is_cheaper { offer } else { best }
+  if cell != refused and @ruler.can_measure(shipment.shape) and is_cheaper { offer } else { best }
 }
 
 spec fn Tariff.step_for(self, shape: Shape) -> Int {
@@ -102,7 +103,7 @@ spec fn Tariff.leads_with(self, offer: Offer, shipment: Shipment) -> Bool {
   @ruler.can_measure(shipment.shape) and every cell: u32 {
     every index: u32 {
       if @is_lowest(shipment, cell, index) {
-        cell != refused and offer == @offer(shipment.shape, cell, index, @step_for(shipment.shape))
+        cell != refused and offer == @offer(shipment, cell, index, @step_for(shipment.shape))
       }
     }
   }
@@ -117,12 +118,11 @@ proof fn Tariff.offer_is_listed(self, all: Terms, shipment: Shipment, index: Int
     all.offer(@first_service + index, shipment) is none
   } else {
     all.offer(@first_service + index, shipment)
-        == @offer(shipment.shape, cell, index, @step_for(shipment.shape))
+        == @offer(shipment, cell, index, @step_for(shipment.shape))
       and grids.cents_in(cell) <= cards.max_cents
   }
 
   if @ruler.can_measure(shipment.shape) { @ruler.readings_are_exact(shipment.shape, @margin) }
-  unfold fees.narrow_bits(@fees.card, @margin, shipment.shape)
 }
 
 proof fn Tariff.extends_best(
@@ -138,10 +138,10 @@ proof fn Tariff.extends_best(
     all.is_best(best, @first_service, shipment),
     shipment.shape.is_in_order()
   require @is_lowest(shipment, cell, index), step == @step_for(shipment.shape)
-  claim all.is_best(@better(best, shipment.shape, cell, index, step), @end(), shipment)
+  claim all.is_best(@better(best, shipment, cell, index, step), @end(), shipment)
 
   measured = @measured(shipment)
-  total = measured.shape.total(@fees.card, grids.cents_in(cell))
+  total = measured.shape.total(@fees.card, shipment.address(), grids.cents_in(cell))
   prove every number in Int(@first_service)..@end() {
     if all.offer(number, shipment) is some(other) {
       cell != refused
@@ -156,6 +156,7 @@ proof fn Tariff.extends_best(
     rules.lower_base_wins(
       @fees.card,
       measured.shape,
+      shipment.address(),
       grids.cents_in(cell),
       grids.cents_in(@bases.offer(number - @first_service, measured)),
     )

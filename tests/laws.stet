@@ -213,10 +213,15 @@ spec fn repacked(parcel: Parcel, margin: Margin) -> Parcel {
 
 spec fn trimmed(side: Side, margin: Margin) -> Side { Side(max(Int(side) - margin.millimeters, 1)) }
 
-// Whether the parcel is over one of this surcharge's limits, and would pass them all if repacked.
+// Whether the carrier would find that the parcel triggers this surcharge.
+spec fn sets_off(parcel: Parcel, step: Side, surcharge: Surcharge) -> Bool {
+  (parcel.to_home or not surcharge.homes_only)
+    and any limit in surcharge.over { not passes(parcel, step, limit) }
+}
+
+// Whether the parcel triggers this surcharge, and wouldn't if it were repacked.
 spec fn repacking_saves(parcel: Parcel, step: Side, margin: Margin, surcharge: Surcharge) -> Bool {
-  (any limit in surcharge.over { not passes(parcel, step, limit) })
-    and every limit in surcharge.over { passes(repacked(parcel, margin), step, limit) }
+  sets_off(parcel, step, surcharge) and not sets_off(repacked(parcel, margin), step, surcharge)
 }
 
 proof fn narrow_lines_can_be_saved(
@@ -226,7 +231,7 @@ proof fn narrow_lines_can_be_saved(
   surcharges: [Surcharge],
 ) {
   spec shape = rules.shipment_of(parcel).shape
-  claim every line in shape.lines(surcharges, step, margin) {
+  claim every line in shape.lines(surcharges, parcel.address(), step, margin) {
     if line.is_narrow {
       any surcharge in surcharges {
         surcharge.name == line.name and repacking_saves(parcel, step, margin, surcharge)
@@ -240,7 +245,7 @@ proof fn narrow_lines_can_be_saved(
 }
 
 proof fn narrow_can_be_saved(parcel: Parcel, step: Side, margin: Margin, surcharge: Surcharge) {
-  claim rules.shipment_of(parcel).shape.narrowly_pays(surcharge, step, margin)
+  claim rules.shipment_of(parcel).shape.narrowly_pays(surcharge, parcel.address(), step, margin)
     == repacking_saves(parcel, step, margin, surcharge)
 
   tape_agrees(parcel, step)
@@ -283,13 +288,13 @@ pub fn gives_no_false_hope(
 spec fn taped_lines(parcel: Parcel, step: Side, margin: Margin, surcharges: [Surcharge]) -> [Line] {
   last = surcharges.last() else return []
   earlier = taped_lines(parcel, step, margin, surcharges[..surcharges.size - 1])
-  if every limit in last.over { passes(parcel, step, limit) } { return earlier }
+  if not sets_off(parcel, step, last) { return earlier }
   is_narrow = repacking_saves(parcel, step, margin, last)
   earlier + [Line { name: last.name, cents: last.cents, is_narrow }]
 }
 
 proof fn lines_are_taped(parcel: Parcel, step: Side, margin: Margin, surcharges: [Surcharge]) {
-  claim rules.shipment_of(parcel).shape.lines(surcharges, step, margin)
+  claim rules.shipment_of(parcel).shape.lines(surcharges, parcel.address(), step, margin)
     == taped_lines(parcel, step, margin, surcharges)
 
   last = surcharges.last() else return

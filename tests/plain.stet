@@ -1,7 +1,7 @@
 // The plain version: one parcel and one service at a time, in whole numbers. Its code shares only
 // the input types with the package, and has to stay that way to be a check on it.
 
-import ../cards { Grams, Limit, Margin, Parcel, RateCard, Service, Side, Surcharge }
+import ../cards { Address, Grams, Limit, Margin, Parcel, RateCard, Service, Side, Surcharge }
 import ../rules { Line, Price, Shape, Shipment }
 
 pub data Charge { name: Text, cents: Int, is_narrow: Bool }
@@ -40,6 +40,7 @@ pub data Measured {
   grams: Grams,
   zone: u8,
   deadline: u8,
+  to_home: Bool,
 }
 
 spec fn Measured.shape(self) -> Shape {
@@ -47,8 +48,10 @@ spec fn Measured.shape(self) -> Shape {
 }
 
 spec fn Measured.shipment(self) -> Shipment {
-  Shipment { shape: @shape(), zone: @zone, deadline: @deadline }
+  Shipment { shape: @shape(), zone: @zone, deadline: @deadline, to_home: @to_home }
 }
+
+spec fn Measured.address(self) -> Address { @shipment().address() }
 
 pub fn measure(parcel: Parcel) -> Measured {
   claim result.longest >= result.middle >= result.shortest
@@ -64,6 +67,7 @@ pub fn measure(parcel: Parcel) -> Measured {
     grams: parcel.grams,
     zone: parcel.zone,
     deadline: parcel.deadline,
+    to_home: parcel.to_home,
   }
 }
 
@@ -84,7 +88,7 @@ pub fn excess(parcel: Measured, limit: Limit) -> Int {
 
 // The parcel as a card with this side step measures it.
 pub fn rounded(parcel: Measured, side_step: Side) -> Measured {
-  claim result.shape() == parcel.shape().rounded(side_step)
+  claim result.shape() == parcel.shape().rounded(side_step) and result.address() == parcel.address()
 
   Measured {
     ..parcel,
@@ -96,7 +100,7 @@ pub fn rounded(parcel: Measured, side_step: Side) -> Measured {
 
 // Taking the same amount off each side leaves them in order.
 fn trimmed(parcel: Measured, margin: Margin) -> Measured {
-  claim result.shape() == parcel.shape().trimmed(margin)
+  claim result.shape() == parcel.shape().trimmed(margin) and result.address() == parcel.address()
 
   Measured {
     ..parcel,
@@ -107,24 +111,32 @@ fn trimmed(parcel: Measured, margin: Margin) -> Measured {
   }
 }
 
+fn triggers(box: Measured, surcharge: Surcharge) -> Bool {
+  claim result == box.shape().triggers(surcharge, box.address())
+
+  if surcharge.homes_only and not box.to_home { return false }
+  surcharge.over.any(limit => excess(box, limit) > 0)
+}
+
 fn charges(card: RateCard, margin: Margin, parcel: Measured) -> List<Charge> {
-  claim lines_of(result) == parcel.shape().lines(card.surcharges, card.side_step, margin)
+  claim lines_of(result)
+    == parcel.shape().lines(card.surcharges, parcel.address(), card.side_step, margin)
 
   card.surcharges.filter_map(surcharge => charge_for(surcharge, card.side_step, margin, parcel))
 }
 
 fn charge_for(surcharge: Surcharge, side_step: Side, margin: Margin, parcel: Measured) -> Charge? {
-  claim (result is not none) == parcel.shape().rounded(side_step).pays(surcharge)
+  claim (result is not none)
+    == parcel.shape().rounded(side_step).triggers(surcharge, parcel.address())
   claim if result is some(charge) {
     charge.name == surcharge.name
       and charge.cents == surcharge.cents
-      and charge.is_narrow == parcel.shape().narrowly_pays(surcharge, side_step, margin)
+      and charge.is_narrow
+        == parcel.shape().narrowly_pays(surcharge, parcel.address(), side_step, margin)
   }
 
-  box = rounded(parcel, side_step)
-  if surcharge.over.all(limit => excess(box, limit) <= 0) { return none }
-  repacked = rounded(trimmed(parcel, margin), side_step)
-  is_narrow = surcharge.over.all(limit => excess(repacked, limit) <= 0)
+  if not triggers(rounded(parcel, side_step), surcharge) { return none }
+  is_narrow = not triggers(rounded(trimmed(parcel, margin), side_step), surcharge)
   Charge { name: surcharge.name, cents: surcharge.cents, is_narrow }
 }
 
@@ -159,7 +171,7 @@ pub fn offer(card: RateCard, service: Service, margin: Margin, parcel: Measured)
   claim if result is some(found) {
     rules.price(card, service, parcel.shipment()) == found.price()
       and lines_of(found.surcharges)
-        == parcel.shape().lines(card.surcharges, card.side_step, margin)
+        == parcel.shape().lines(card.surcharges, parcel.address(), card.side_step, margin)
   }
 
   box = rounded(parcel, card.side_step)
@@ -229,8 +241,12 @@ pub spec fn is_offered(
   choice: Choice,
 ) -> Bool {
   rules.price_at(cards, choice.card, choice.service, shipment) == choice.offer.price()
-    and lines_of(choice.offer.surcharges)
-      == shipment.shape.lines(cards[choice.card].surcharges, cards[choice.card].side_step, margin)
+    and lines_of(choice.offer.surcharges) == shipment.shape.lines(
+      cards[choice.card].surcharges,
+      shipment.address(),
+      cards[choice.card].side_step,
+      margin,
+    )
 }
 
 spec fn beats(best: Choice?, card: Int, service: Int, other: Price?) -> Bool {

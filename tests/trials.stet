@@ -89,14 +89,18 @@ fn any_parcel(edit rng: Rng, scale: Scale) -> Parcel {
     grams: Grams(between(edit rng, 1, scale.grams)),
     zone: u8(one_of(edit rng, [0, 1, scale.zone - 1, scale.zone])),
     deadline: u8(between(edit rng, 0, scale.days)),
+    to_home: rng.below(2) == 0,
   }
 }
 
 fn any_card(edit rng: Rng, scale: Scale, batch: [Parcel]) -> RateCard {
   side_step = Side(one_of(edit rng, [1, 1, 1, 2, 10, between(edit rng, 1, scale.side)]))
+  has_terms = rng.below(2) == 0
   surcharges = List.filled_by(one_of(edit rng, [0, 1, 2, 3, 8, 9, 32]), index => {
     over = List.filled_by(1 + rng.below(3), _ => any_limit(edit rng, batch, side_step))
-    Surcharge { name: "fee {index}", cents: Cents(between(edit rng, 0, scale.cents)), over }
+    cents = Cents(between(edit rng, 0, scale.cents))
+    surcharge = Surcharge { name: "fee {index}", cents, over }
+    if has_terms { with_any_terms(edit rng, surcharge) } else { surcharge }
   })
 
   // Services are priced eight at a time, so some cards have about that many, or twice as many.
@@ -113,6 +117,12 @@ fn any_card(edit rng: Rng, scale: Scale, batch: [Parcel]) -> RateCard {
     fuel: BasisPoints(between(edit rng, 0, 10_000)),
     services: List.filled_by(service_count, _ => any_service(edit rng, scale, batch, side_step)),
   }
+}
+
+fn with_any_terms(edit rng: Rng, take surcharge: Surcharge) -> Surcharge {
+  if rng.below(4) == 0 { surcharge.over.push(:weight(0)) }
+  surcharge.homes_only = rng.below(3) == 0
+  surcharge
 }
 
 fn any_service(edit rng: Rng, scale: Scale, batch: [Parcel], side_step: Side) -> Service {

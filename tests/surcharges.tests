@@ -1,0 +1,71 @@
+// Surcharges on a carrier's own terms. The answers were worked out by hand.
+
+import ../parcels {
+  Cents, Chooser, Grams, Margin, Parcel, RateCard, Service, Side, Surcharge, ZoneRate,
+}
+import ./plain { Charge, Choice }
+import ./trials { Trial }
+
+// Its one service costs `first` for a kilogram and a dollar for each further one, up to 60 kg.
+fn card(take surcharges: List<Surcharge>, first: u16 = 600) -> RateCard {
+  prices = List.filled_by(60, step => Cents(first + 100 * step))
+  rates = List.filled_by(3, n => ZoneRate { zone: u8(n + 1), days: 1, prices })
+  services: List<Service> = [Service { name: "Ground", rates }]
+  RateCard { carrier: "Heron", divisor: 5_000, weight_step: 1_000, surcharges, services }
+}
+
+fn box(length: Side, grams: Grams = 1_000, zone: u8 = 1, to_home: Bool = false) -> Parcel {
+  Parcel { sides: [length, 100, 100], grams, zone, deadline: 1, to_home }
+}
+
+const cube = 100
+const pole = 1_210
+const home = Surcharge { name: "Home", cents: 300, over: [:weight(0)], homes_only: true }
+const long = Surcharge { name: "Long", cents: 900, over: [:longest_side(1_200)] }
+
+// The answer, which has to be the same alone, in a large mixed batch and in the plain version.
+fn answer(take cards: List<RateCard>, parcel: Parcel) -> Choice? {
+  batch = List.filled_by(1_100, n => {
+    other = box(Side(1_100 + n % 201), Grams(1 + 23 * n), u8(n % 5), n % 7 < 4)
+    if n % 3 == 0 { parcel } else { other }
+  })
+
+  expect Trial { cards, margin: Margin {}, batch }.first_difference() is none
+  plain.choose(cards, Margin {}, parcel)
+}
+
+fn winner(take cards: List<RateCard>, parcel: Parcel) -> (Int, Int)? {
+  choice = try answer(cards, parcel)
+  (choice.card, choice.offer.total)
+}
+
+// The total and the surcharges, as in "1700: Long 900 narrow".
+fn invoice(take only: RateCard, parcel: Parcel) -> Text {
+  offer = answer([only], parcel)?.offer else return "no quote"
+  lines = offer.surcharges.map(charge => line(charge))
+  "{offer.total}: {lines.join(", ")}"
+}
+
+fn line(charge: Charge) -> Text {
+  "{charge.name} {charge.cents}{if charge.is_narrow { " narrow" } else { "" }}"
+}
+
+test "a home fee is paid only for a home, and can change the choice" {
+  cards: List<RateCard> = [card([home]), card([], 800)]
+  expect winner(cards, box(cube)) == (0, 600)
+  expect winner(cards, box(cube, to_home: true)) == (1, 800)
+  with_fuel = RateCard { ..card([home]), fuel: 1_000 }
+  expect invoice(with_fuel, box(cube, to_home: true)) == "990: Home 300"
+}
+
+test "a parcel doesn't go to a home unless it says so" {
+  unmarked = Parcel { sides: [100; 3], grams: 1_000, zone: 1, deadline: 1 }
+  expect invoice(card([home]), unmarked) == "600: "
+}
+
+test "a surcharge for homes still needs the parcel to be over a limit" {
+  for_homes = card([Surcharge { ..long, homes_only: true }])
+  expect invoice(for_homes, box(pole, to_home: true)) == "1700: Long 900 narrow"
+  expect invoice(for_homes, box(1_200, to_home: true)) == "800: "
+  expect invoice(for_homes, box(pole)) == "800: "
+}
