@@ -49,8 +49,11 @@ pub data Surcharge {
   name: Text,
   cents: Cents,
   over: List<Limit>,
-  homes_only: Bool = false,  // If so, only a parcel that goes to a home can trigger it.
+  homes_only: Bool = false,             // If so, only a parcel that goes to a home can trigger it.
+  zone_amounts: List<ZoneAmount> = [],  // Other zones pay `cents`.
 }
+
+pub data ZoneAmount { zone: u8, cents: Cents }
 
 // `prices[0]` is for a billed weight of one step, `prices[1]` is for two steps, and so on. A parcel
 // that's billed at more steps than there are prices is refused.
@@ -81,7 +84,7 @@ pub data BadCard { card: Int, carrier: Text, problem: Problem }
 pub type Problem =
   | too_many_surcharges
   | surcharge_without_limits(Text)
-  | repeated_zone(Text, u8)
+  | repeated_zone(Text, u8)  // With the name of the service or the surcharge that lists it twice.
   | too_many_prices(Text, u8)
 
 BadCard is Shown {
@@ -97,6 +100,12 @@ BadCard is Shown {
   }
 }
 
+pub spec fn Surcharge.is_usable(self) -> Bool {
+  not @over.is_empty() and every i, amount in @zone_amounts {
+    every j in 0..i { @zone_amounts[j].zone != amount.zone }
+  }
+}
+
 pub spec fn Service.is_usable(self) -> Bool {
   every i, rate in @rates {
     rate.prices.size <= max_prices and every j in 0..i { @rates[j].zone != rate.zone }
@@ -105,7 +114,7 @@ pub spec fn Service.is_usable(self) -> Bool {
 
 pub spec fn RateCard.is_usable(self) -> Bool {
   @surcharges.size <= max_surcharges
-    and (every surcharge in @surcharges { not surcharge.over.is_empty() })
+    and (every surcharge in @surcharges { surcharge.is_usable() })
     and every service in @services { service.is_usable() }
 }
 
@@ -137,6 +146,14 @@ fn problem_with(card: RateCard) -> Problem? {
   // Its author may have meant "always" or "never", and a wrong guess would misprice every parcel.
   if card.surcharges.first_where(surcharge => surcharge.over.is_empty()) is some(surcharge) {
     return :surcharge_without_limits(surcharge.name)
+  }
+
+  for surcharge in card.surcharges {
+    var is_listed = [false; 256]
+    for amount in surcharge.zone_amounts {
+      if is_listed[amount.zone] { return :repeated_zone(surcharge.name, amount.zone) }
+      is_listed[amount.zone] = true
+    }
   }
 
   for service in card.services {

@@ -37,3 +37,14 @@ test "numbers outside a range are refused where they come in" {
   expect Cents.of(16_777_215) is none and Cents.of(16_777_214) is not none
   expect BasisPoints.of(10_001) is none and Divisor.of(0) is none
 }
+
+test "a surcharge may list every zone, but none twice" {
+  zone_amounts = List.filled_by(256, zone => ZoneAmount { zone: u8(zone), cents: 5 })
+  var remote = Surcharge { name: "Remote", cents: 100, over: [:weight(0)], zone_amounts }
+  check([card_with([rate(1)], [remote, remote])])
+
+  var message = ""
+  remote.zone_amounts.push(ZoneAmount { zone: 200, cents: 5 })
+  check([card_with([rate(1)], [remote])]) catch e { message = "{e}" }
+  expect message == "rate card 0 (Heron): Remote lists zone 200 twice"
+}

@@ -7,6 +7,7 @@ import ./cards {
   Address, BasisPoints, Cents, Limit, Margin, RateCard, Surcharge, max_cents, max_surcharges,
 }
 import ./rules { Shape }
+import ./zones { ByZone }
 
 // `fees` and `groups` are the same surcharges, in the forms for a block and for a single parcel.
 // The second only serves a card whose surcharges have no terms but their limits.
@@ -31,7 +32,7 @@ const group_size = 8
 
 type Group { ceilings: Ceilings<group_size>, cents: [Cents; group_size] }
 
-type Fee { bit: u32, cents: Cents, triggers: List<Bound> }
+type Fee { bit: u32, cents: ByZone<Cents>, triggers: List<Bound> }
 
 pub fn FeeTable.new(card: RateCard) -> FeeTable {
   proved require card.surcharges.size <= max_surcharges
@@ -40,7 +41,7 @@ pub fn FeeTable.new(card: RateCard) -> FeeTable {
   fees = List.filled_by(card.surcharges.size, index => {
     surcharge = card.surcharges[index]
     triggers = surcharge.over.map(limit => Bound(limit))
-    Fee { bit: u32(1) << index, cents: surcharge.cents, triggers }
+    Fee { bit: u32(1) << index, cents: zones.amounts_of(surcharge), triggers }
   })
 
   groups = List.filled_by(card.surcharges.size.ceil_div(group_size), number => {
@@ -65,7 +66,9 @@ pub fn FeeTable.new(card: RateCard) -> FeeTable {
   }
 }
 
-fn has_terms(surcharge: Surcharge) -> Bool { surcharge.homes_only }
+fn has_terms(surcharge: Surcharge) -> Bool {
+  surcharge.homes_only or not surcharge.zone_amounts.is_empty()
+}
 
 fn Group.new(surcharges: [Surcharge]) -> Group {
   proved require surcharges.size <= group_size
@@ -161,8 +164,9 @@ pub inline fn FeeTable.extras<n>(self, block: Block<n>, trimmed: Block<n>) -> Ex
   }
 
   for fee in @fees {
+    amount = fee.cents.fetch(block.zone)
     for k in 0..n {
-      cents[k] = if (charged[k] & fee.bit) != 0 { cents[k] +% fee.cents } else { cents[k] }
+      cents[k] = if (charged[k] & fee.bit) != 0 { cents[k] +% amount[k] } else { cents[k] }
     }
   }
 

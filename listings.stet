@@ -2,11 +2,13 @@
 
 part proofs/listings
 
+import masks
 import ./cards { Address, Cents, Grams, Margin, RateCard, Surcharge, max_cents, max_surcharges }
 import ./fees
 import ./picks { FuelRemover }
 import ./rules { Line, Shape }
 import ./terms { Entry }
+import ./zones { ByZone }
 
 // Each service has its own copy of its card's details. A second lookup would slow every quote, and
 // a Frozen would stop a caller from keeping its Chooser in a constant.
@@ -18,10 +20,10 @@ pub data Listing {
   weight_step: Grams,
   fuel_remover: FuelRemover,
   surcharges: List<Item>,
-  surcharge_sums: [u32; 256],  // The cents for each set of the first eight, by its bits.
+  surcharge_sums: [u32; 256],  // The cents in zone 0 for each set of the first eight, by its bits.
 }
 
-pub data Item { name: Text, cents: Cents }
+pub data Item { name: Text, cents: ByZone<Cents> }
 
 pub spec fn Listing.stands_for(self, entry: Entry) -> Bool {
   opaque
@@ -42,14 +44,19 @@ pub spec fn are_listings_for(listings: [Listing], entries: [Entry]) -> Bool {
 }
 
 // The lines for those of the first `count` items whose bits are set in `charged`.
-pub spec fn marked_lines(items: [Item], charged: u32, narrow: u32, count: Int) -> [Line] {
+pub spec fn marked_lines(items: [Item], charged: u32, narrow: u32, zone: u8, count: Int) -> [Line] {
   require 0 <= count <= items.size
 
   if count == 0 { return [] }
-  earlier = marked_lines(items, charged, narrow, count - 1)
+  earlier = marked_lines(items, charged, narrow, zone, count - 1)
   item = items[count - 1]
-  line = Line { name: item.name, cents: item.cents, is_narrow: has_bit(narrow, count - 1) }
+  line = Line { name: item.name, cents: item.cents.at(zone), is_narrow: has_bit(narrow, count - 1) }
   if has_bit(charged, count - 1) { earlier + [line] } else { earlier }
+}
+
+// Whether a quote from this card can't be itemized without its parcel's address.
+pub fn needs_address(card: RateCard) -> Bool {
+  card.surcharges.any(surcharge => not surcharge.zone_amounts.is_empty())
 }
 
 // A Listing for each service, by its number.
@@ -61,7 +68,8 @@ pub fn listings_of(cards: [RateCard]) -> List<Listing> {
   for card_index, card in cards {
     invariant listings.size == terms.first_number(cards, card_index) <= entries.size
 
-    surcharges = card.surcharges.map(each => Item { name: each.name, cents: each.cents })
+    surcharges =
+      card.surcharges.map(each => Item { name: each.name, cents: zones.amounts_of(each) })
     for service_index, service in card.services {
       invariant listings.size
         == terms.first_number(cards, card_index) + service_index
@@ -90,18 +98,34 @@ fn sums_of(surcharges: [Item]) -> [u32; 256] {
   var sums = [u32(0); 256]
   for index, item in surcharges.first_items(8) {
     invariant every bits in 0..1 << index {
-      sums[bits] == marked_cents(surcharges, bits, index) <= max_cents * index
+      sums[bits] == marked_cents(surcharges, bits, 0, index) <= max_cents * index
     }
 
     bit = 1 << index
-    for bits in 0..bit { sums[bit + bits] = sums[bits] + item.cents }
+    for bits in 0..bit { sums[bit + bits] = sums[bits] + item.cents.at(0) }
 
-    prove every bits in 0..2 * bit { sums[bits] == marked_cents(surcharges, bits, index + 1) } by {
+    prove every bits in 0..2 * bit {
+      sums[bits] == marked_cents(surcharges, bits, 0, index + 1)
+    } by {
       top_bit_adds_its_item(surcharges, bits, index)
     }
   }
 
   sums
+}
+
+// The cents in this zone for the surcharges whose bits are set.
+pub inline fn Listing.cents_for(self, charged: u8, zone: u8) -> Int {
+  proved require every i in @surcharges.size..8 { not has_bit(charged, i) }
+  claim result == marked_cents(@surcharges, charged, zone, @surcharges.size)
+
+  var cents = 0, left = u64(charged)
+  while left != 0 {
+    cents += @surcharges[masks.first_set_bit(left)].cents.at(zone)
+    left = masks.clear_first_set_bit(left)
+  }
+
+  cents
 }
 
 // A parcel's bits stand for just the surcharges that it pays.
@@ -111,9 +135,11 @@ pub proof fn Listing.itemizes(self, entry: Entry, margin: Margin, shape: Shape, 
   spec rounded = shape.rounded(entry.card.side_step)
   spec charged = fees.charged_bits(entry.card, rounded, address)
   spec narrow = fees.narrow_bits(entry.card, margin, shape, address)
-  claim marked_lines(@surcharges, charged, narrow, @surcharges.size)
+  claim marked_lines(@surcharges, charged, narrow, address.zone, @surcharges.size)
     == shape.lines(entry.card.surcharges, address, entry.card.side_step, margin)
-  claim if charged <= 0xff {
+  claim marked_cents(@surcharges, charged, address.zone, @surcharges.size)
+    == rounded.extra_cents(entry.card.surcharges, address)
+  claim if charged <= 0xff and address.zone == 0 {
     @surcharge_sums[charged] == rounded.extra_cents(entry.card.surcharges, address)
   }
 
@@ -121,6 +147,6 @@ pub proof fn Listing.itemizes(self, entry: Entry, margin: Margin, shape: Shape, 
   marks_match(@surcharges, entry.card, margin, shape, address, size)
   if charged <= 0xff {
     prove charged < 1 << min(size, 8)
-    clear_bits_add_nothing(@surcharges, charged, min(size, 8), size)
+    clear_bits_add_nothing(@surcharges, charged, 0, min(size, 8), size)
   }
 }

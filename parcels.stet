@@ -37,6 +37,7 @@ pub type Divisor = cards.Divisor
 pub type Parcel = cards.Parcel
 pub type Limit = cards.Limit
 pub type Surcharge = cards.Surcharge
+pub type ZoneAmount = cards.ZoneAmount
 pub type ZoneRate = cards.ZoneRate
 pub type Service = cards.Service
 pub type RateCard = cards.RateCard
@@ -49,6 +50,7 @@ pub type Chooser {
   listings: List<Listing>,
   chart: Chart,
   tariffs: Tariffs,
+  needs_addresses: Bool,
   pub readonly cards: ProofOnly<List<RateCard>>,
   pub readonly margin: ProofOnly<Margin>,
 }
@@ -74,6 +76,7 @@ pub fn Chooser.new(take rate_cards: List<RateCard>, margin: Margin = Margin {}) 
     listings: listings_of(rate_cards),
     chart: Chart(rate_cards),
     tariffs,
+    needs_addresses: rate_cards.any(card => listings.needs_address(card)),
     cards: proof_only(rate_cards),
     margin: proof_only(margin),
   }
@@ -89,6 +92,7 @@ pub fn Chooser.choose(self, parcels: [Parcel]) -> Quotes {
   Quotes {
     listings: @listings,
     answers,
+    addresses: if @needs_addresses { parcels.map(parcel => parcel.address()) } else { [] },
     size: parcels.size,
     cards: @cards,
     margin: @margin,
@@ -100,6 +104,7 @@ pub fn Chooser.choose(self, parcels: [Parcel]) -> Quotes {
 pub type Quotes {
   listings: [Listing],
   answers: Answers,
+  addresses: List<Address>,  // A pick has no room for one. This is empty if no Listing needs them.
   pub readonly size: Size,
   pub readonly cards: ProofOnly<List<RateCard>>,
   pub readonly margin: ProofOnly<Margin>,
@@ -107,6 +112,9 @@ pub type Quotes {
 }
   claim @size == @parcels.size and @answers.are_right(terms_of(@cards, @margin), @parcels)
   claim cards.are_usable(@cards) and are_listings_for(@listings, terms.lineup(@cards))
+
+// Any address will do if no card needs it.
+const nowhere = Address { zone: 0, is_home: false }
 
 // The quote for the parcel at this position in the batch, or none if no service can deliver it in
 // time.
@@ -124,12 +132,20 @@ pub inline fn Quotes.for_parcel(self, index: Size) -> Quote? {
   spec all = terms_of(@cards, @margin)
   pick = @answers.picks[index]
   cell = picks.cell_of(pick)
+  address = if @addresses.is_empty() { nowhere } else { @addresses[index] }
   proof @pick_is_best(index)
   if picks.is_whole(cell) {
     listing = @listings[picks.service_in(cell)]
     subtotal = listing.fuel_remover.subtotal_in(cell)
     spec offer = all.offer(picks.service_in(cell), shipment) else never
     proof offer_is_quoted(@cards, @margin, listing, offer, shipment)
+    charged = picks.charged_in(pick)
+    extra = if @addresses.is_empty() {
+      Int(listing.surcharge_sums[charged])
+    } else {
+      listing.cents_for(charged, address.zone)
+    }
+
     return Quote {
       card_index: listing.card_index,
       service_index: listing.service_index,
@@ -137,12 +153,13 @@ pub inline fn Quotes.for_parcel(self, index: Size) -> Quote? {
       service: listing.service,
       days: picks.days_in(cell),
       billed_grams: (picks.step_of(pick) + 1) * listing.weight_step,
-      base: subtotal - listing.surcharge_sums[picks.charged_in(pick)],
+      base: subtotal - extra,
       fuel: Int(picks.total_in(cell)) - subtotal,
       total: picks.total_in(cell),
       listing,
-      charged: picks.charged_in(pick),
+      charged,
       narrow: picks.narrow_in(pick),
+      zone: address.zone,
     }
   }
 
@@ -162,6 +179,7 @@ pub inline fn Quotes.for_parcel(self, index: Size) -> Quote? {
     listing,
     charged: winner.charged,
     narrow: winner.narrow,
+    zone: address.zone,
   }
 }
 
@@ -179,6 +197,7 @@ pub type Quote {
   listing: read Listing,
   charged: u32,  // Bit n of these two stands for the listing's surcharge n.
   narrow: u32,
+  zone: u8,  // The one to look their amounts up by.
 }
   claim are_marks(@charged, @narrow, @listing.surcharges.size)
 
@@ -187,7 +206,7 @@ pub spec fn Quote.price(self) -> Price {
 }
 
 pub spec fn Quote.lines(self) -> [Line] {
-  marked_lines(@listing.surcharges, @charged, @narrow, @listing.surcharges.size)
+  marked_lines(@listing.surcharges, @charged, @narrow, @zone, @listing.surcharges.size)
 }
 
 // Whether the quote has its service's names, and the price and surcharges that the rules give.
@@ -222,7 +241,7 @@ pub inline fn Quote.surcharges(self) -> List<Charge> {
 
   spec items = @listing.surcharges
   proof if @charged == 0 {
-    listings.clear_bits_add_no_lines(items, @charged, @narrow, 0, items.size)
+    listings.clear_bits_add_no_lines(items, @charged, @narrow, @zone, 0, items.size)
   }
 
   if @charged == 0 { return [] }
@@ -232,19 +251,19 @@ pub inline fn Quote.surcharges(self) -> List<Charge> {
   spec var done = 0
   while left != 0 {
     invariant 0 <= done <= items.size
-      and lines_of(charges) == marked_lines(items, @charged, @narrow, done)
+      and lines_of(charges) == marked_lines(items, @charged, @narrow, @zone, done)
     invariant every i in 0..64 { has_bit(left, i) == (i >= done and has_bit(@charged, i)) }
 
     index = masks.first_set_bit(left)
     left = masks.clear_first_set_bit(left)
     surcharge = @listing.surcharges[index]
     is_narrow = ((@narrow >> index) & 1) != 0
-    charges.push(Charge { name: surcharge.name, cents: surcharge.cents, is_narrow })
-    proof listings.clear_bits_add_no_lines(items, @charged, @narrow, done, index)
+    charges.push(Charge { name: surcharge.name, cents: surcharge.cents.at(@zone), is_narrow })
+    proof listings.clear_bits_add_no_lines(items, @charged, @narrow, @zone, done, index)
     spec done = index + 1
   }
 
-  proof listings.clear_bits_add_no_lines(items, @charged, @narrow, done, items.size)
+  proof listings.clear_bits_add_no_lines(items, @charged, @narrow, @zone, done, items.size)
   charges
 }
 
@@ -252,6 +271,8 @@ pub inline fn Quote.surcharges(self) -> List<Charge> {
 pub fn Quote.has_narrow_surcharge(self) -> Bool {
   claim result == @lines().any(line => line.is_narrow)
 
-  proof narrow_bits_are_listed(@listing.surcharges, @charged, @narrow, @listing.surcharges.size)
+  proof narrow_bits_are_listed(
+    @listing.surcharges, @charged, @narrow, @zone, @listing.surcharges.size,
+  )
   @narrow != 0
 }

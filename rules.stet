@@ -102,9 +102,21 @@ pub spec fn Shape.narrowly_pays(
     and not @trimmed(margin).rounded(side_step).triggers(surcharge, address)
 }
 
+pub spec fn amount_in(surcharge: Surcharge, zone: u8) -> Cents {
+  opaque
+
+  claim if surcharge.zone_amounts.is_empty() { result == surcharge.cents }
+
+  surcharge.zone_amounts.first_where(amount => amount.zone == zone)?.cents else surcharge.cents
+}
+
 // The cents that the parcel pays for these surcharges.
 pub spec fn Shape.extra_cents(self, surcharges: [Surcharge], address: Address) -> Int {
-  surcharges.sum(surcharge => if @triggers(surcharge, address) { Int(surcharge.cents) } else { 0 })
+  surcharges.sum(surcharge => if @triggers(surcharge, address) {
+    Int(amount_in(surcharge, address.zone))
+  } else {
+    0
+  })
 }
 
 // Whether this billed weight covers both the real weight and the size-based one.
@@ -219,7 +231,7 @@ pub spec fn Shape.lines(
   earlier = @lines(surcharges[..surcharges.size - 1], address, side_step, margin)
   line = Line {
     name: last.name,
-    cents: last.cents,
+    cents: amount_in(last, address.zone),
     is_narrow: @narrowly_pays(last, address, side_step, margin),
   }
 

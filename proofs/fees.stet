@@ -5,7 +5,7 @@ part of fees
 spec fn Fee.stands_for(self, surcharge: Surcharge, index: Int) -> Bool {
   0 <= index < max_surcharges
     and @bit == 1 << index
-    and @cents == surcharge.cents
+    and (every zone: u8 { @cents.at(zone) == rules.amount_in(surcharge, zone) })
     and @triggers.size == surcharge.over.size
     and every i, trigger in @triggers { is_bound_for(trigger, surcharge.over[i]) }
 }

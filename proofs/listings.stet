@@ -4,31 +4,32 @@ part of listings
 
 spec fn are_items_for(items: [Item], surcharges: [Surcharge]) -> Bool {
   items.size == surcharges.size and every i, item in items {
-    item.name == surcharges[i].name and item.cents == surcharges[i].cents
+    item.name == surcharges[i].name
+      and every zone: u8 { item.cents.at(zone) == rules.amount_in(surcharges[i], zone) }
   }
 }
 
 // The cents for those of the first `count` items whose bits are set.
-spec fn marked_cents(items: [Item], bits: Int, count: Int) -> Int {
+pub spec fn marked_cents(items: [Item], bits: Int, zone: u8, count: Int) -> Int {
   require 0 <= count <= items.size, 0 <= bits < 1 << 32
 
   if count == 0 { return 0 }
-  marked_cents(items, bits, count - 1)
-    + if has_bit(u64(bits), count - 1) { Int(items[count - 1].cents) } else { 0 }
+  marked_cents(items, bits, zone, count - 1)
+    + if has_bit(u64(bits), count - 1) { Int(items[count - 1].cents.at(zone)) } else { 0 }
 }
 
 spec fn are_sums_for(sums: [u32; 256], items: [Item]) -> Bool {
   count = min(items.size, 8)
-  every bits in 0..1 << count { sums[bits] == marked_cents(items, bits, count) }
+  every bits in 0..1 << count { sums[bits] == marked_cents(items, bits, 0, count) }
 }
 
 proof fn top_bit_adds_its_item(items: [Item], bits: Int, index: Int) {
   require 0 <= index < min(items.size, 8), 0 <= bits < 2 << index
-  claim marked_cents(items, bits, index + 1)
+  claim marked_cents(items, bits, 0, index + 1)
     == if bits < 1 << index {
-      marked_cents(items, bits, index)
+      marked_cents(items, bits, 0, index)
     } else {
-      marked_cents(items, bits - (1 << index), index) + items[index].cents
+      marked_cents(items, bits - (1 << index), 0, index) + items[index].cents.at(0)
     }
 
   if bits >= 1 << index {
@@ -39,12 +40,12 @@ proof fn top_bit_adds_its_item(items: [Item], bits: Int, index: Int) {
 proof fn same_bits_cost_the_same(items: [Item], bits: Int, other: Int, count: Int) {
   require 0 <= count <= items.size, 0 <= bits < 1 << 32, 0 <= other < 1 << 32
   require every i in 0..count { has_bit(u64(bits), i) == has_bit(u64(other), i) }
-  claim marked_cents(items, bits, count) == marked_cents(items, other, count)
+  claim marked_cents(items, bits, 0, count) == marked_cents(items, other, 0, count)
 }
 
-proof fn clear_bits_add_nothing(items: [Item], bits: u32, start: Int, count: Int) {
+proof fn clear_bits_add_nothing(items: [Item], bits: u32, zone: u8, start: Int, count: Int) {
   require 0 <= start <= count <= items.size, every i in start..count { not has_bit(bits, i) }
-  claim marked_cents(items, bits, count) == marked_cents(items, bits, start)
+  claim marked_cents(items, bits, zone, count) == marked_cents(items, bits, zone, start)
 }
 
 proof fn marks_match(
@@ -59,9 +60,14 @@ proof fn marks_match(
 
   spec rounded = shape.rounded(card.side_step)
   spec charged = fees.charged_bits(card, rounded, address)
-  claim marked_lines(items, charged, fees.narrow_bits(card, margin, shape, address), count)
-    == shape.lines(card.surcharges[..count], address, card.side_step, margin)
-  claim marked_cents(items, charged, count)
+  claim marked_lines(
+    items,
+    charged,
+    fees.narrow_bits(card, margin, shape, address),
+    address.zone,
+    count,
+  ) == shape.lines(card.surcharges[..count], address, card.side_step, margin)
+  claim marked_cents(items, charged, address.zone, count)
     == rounded.extra_cents(card.surcharges[..count], address)
 
   if count > 0 { marks_match(items, card, margin, shape, address, count - 1) }
@@ -72,9 +78,11 @@ pub proof fn clear_bits_add_no_lines(
   items: [Item],
   charged: u32,
   narrow: u32,
+  zone: u8,
   start: Int,
   count: Int,
 ) {
   require 0 <= start <= count <= items.size, every i in start..count { not has_bit(charged, i) }
-  claim marked_lines(items, charged, narrow, count) == marked_lines(items, charged, narrow, start)
+  claim marked_lines(items, charged, narrow, zone, count)
+    == marked_lines(items, charged, narrow, zone, start)
 }

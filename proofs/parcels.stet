@@ -62,7 +62,7 @@ proof fn offer_is_quoted(
   claim card == rate_cards[listing.card_index] and listing.carrier == card.carrier
   claim listing.service == card.services[listing.service_index].name
   claim are_marks(offer.charged, offer.narrow, items.size)
-  claim marked_lines(items, offer.charged, offer.narrow, items.size)
+  claim marked_lines(items, offer.charged, offer.narrow, shipment.zone, items.size)
     == shipment.shape.lines(card.surcharges, shipment.address(), card.side_step, margin)
   claim offer.total >= offer.fuel >= 0
     and offer.fuel == rules.fuel_on(offer.total - offer.fuel, listing.fuel_remover.fuel)
@@ -77,8 +77,14 @@ proof fn offer_is_quoted(
   unfold all.offer(offer.service, shipment)
 }
 
-proof fn narrow_bits_are_listed(items: [listings.Item], charged: u32, narrow: u32, count: Int) {
+proof fn narrow_bits_are_listed(
+  items: [listings.Item],
+  charged: u32,
+  narrow: u32,
+  zone: u8,
+  count: Int,
+) {
   require 0 <= count <= items.size
-  claim marked_lines(items, charged, narrow, count).any(line => line.is_narrow)
+  claim marked_lines(items, charged, narrow, zone, count).any(line => line.is_narrow)
     == any i in 0..count { has_bit(charged, i) and has_bit(narrow, i) }
 }

@@ -118,6 +118,13 @@ fn triggers(box: Measured, surcharge: Surcharge) -> Bool {
   surcharge.over.any(limit => excess(box, limit) > 0)
 }
 
+fn amount(surcharge: Surcharge, zone: u8) -> Int {
+  claim result == rules.amount_in(surcharge, zone)
+
+  listed = surcharge.zone_amounts.first_where(each => each.zone == zone) else return surcharge.cents
+  listed.cents
+}
+
 fn charges(card: RateCard, margin: Margin, parcel: Measured) -> List<Charge> {
   claim lines_of(result)
     == parcel.shape().lines(card.surcharges, parcel.address(), card.side_step, margin)
@@ -130,14 +137,14 @@ fn charge_for(surcharge: Surcharge, side_step: Side, margin: Margin, parcel: Mea
     == parcel.shape().rounded(side_step).triggers(surcharge, parcel.address())
   claim if result is some(charge) {
     charge.name == surcharge.name
-      and charge.cents == surcharge.cents
+      and charge.cents == rules.amount_in(surcharge, parcel.zone)
       and charge.is_narrow
         == parcel.shape().narrowly_pays(surcharge, parcel.address(), side_step, margin)
   }
 
   if not triggers(rounded(parcel, side_step), surcharge) { return none }
   is_narrow = not triggers(rounded(trimmed(parcel, margin), side_step), surcharge)
-  Charge { name: surcharge.name, cents: surcharge.cents, is_narrow }
+  Charge { name: surcharge.name, cents: amount(surcharge, parcel.zone), is_narrow }
 }
 
 spec fn covers(card: RateCard, steps: Int, parcel: Measured) -> Bool {

@@ -1,7 +1,8 @@
 // Surcharges on a carrier's own terms. The answers were worked out by hand.
 
 import ../parcels {
-  Cents, Chooser, Grams, Margin, Parcel, RateCard, Service, Side, Surcharge, ZoneRate,
+  BadCard, Cents, Chooser, Grams, Margin, Parcel, RateCard, Service, Side, Surcharge, ZoneAmount,
+  ZoneRate,
 }
 import ./plain { Charge, Choice }
 import ./trials { Trial }
@@ -22,6 +23,13 @@ const cube = 100
 const pole = 1_210
 const home = Surcharge { name: "Home", cents: 300, over: [:weight(0)], homes_only: true }
 const long = Surcharge { name: "Long", cents: 900, over: [:longest_side(1_200)] }
+
+fn by_zone(take surcharge: Surcharge, amounts: [(u8, Cents)]) -> Surcharge {
+  Surcharge {
+    ..surcharge,
+    zone_amounts: amounts.map(((zone, cents)) => ZoneAmount { zone, cents }),
+  }
+}
 
 // The answer, which has to be the same alone, in a large mixed batch and in the plain version.
 fn answer(take cards: List<RateCard>, parcel: Parcel) -> Choice? {
@@ -68,4 +76,20 @@ test "a surcharge for homes still needs the parcel to be over a limit" {
   expect invoice(for_homes, box(pole, to_home: true)) == "1700: Long 900 narrow"
   expect invoice(for_homes, box(1_200, to_home: true)) == "800: "
   expect invoice(for_homes, box(pole)) == "800: "
+}
+
+test "a zone pays its own amount if it has one, and is told of it even if that's 0" {
+  zoned = card([by_zone(long, [(2, 1_400), (3, 0), (255, 7)])])
+  expect invoice(zoned, box(pole)) == "1700: Long 900 narrow"
+  expect invoice(zoned, box(pole, zone: 2)) == "2200: Long 1400 narrow"
+  expect invoice(zoned, box(pole, zone: 3)) == "800: Long 0 narrow"
+}
+
+test "a surcharge that lists a zone twice makes a bad card, even at the same amount" {
+  twice = card([by_zone(long, [(2, 1_400), (3, 0), (2, 1_400)])])
+  expect Chooser([card([]), twice]) fails BadCard {
+    card: 1,
+    problem: :repeated_zone("Long", 2),
+    ..,
+  }
 }

@@ -3,7 +3,7 @@
 import random { Rng }
 import ../parcels {
   BasisPoints, Cents, Chooser, Divisor, Grams, Limit, Margin, Parcel, Quote, RateCard, Service,
-  Side, Surcharge, ZoneRate,
+  Side, Surcharge, ZoneAmount, ZoneRate,
 }
 import ./plain
 
@@ -100,7 +100,7 @@ fn any_card(edit rng: Rng, scale: Scale, batch: [Parcel]) -> RateCard {
     over = List.filled_by(1 + rng.below(3), _ => any_limit(edit rng, batch, side_step))
     cents = Cents(between(edit rng, 0, scale.cents))
     surcharge = Surcharge { name: "fee {index}", cents, over }
-    if has_terms { with_any_terms(edit rng, surcharge) } else { surcharge }
+    if has_terms { with_any_terms(edit rng, scale, surcharge) } else { surcharge }
   })
 
   // Services are priced eight at a time, so some cards have about that many, or twice as many.
@@ -119,9 +119,20 @@ fn any_card(edit rng: Rng, scale: Scale, batch: [Parcel]) -> RateCard {
   }
 }
 
-fn with_any_terms(edit rng: Rng, take surcharge: Surcharge) -> Surcharge {
+fn with_any_terms(edit rng: Rng, scale: Scale, take surcharge: Surcharge) -> Surcharge {
   if rng.below(4) == 0 { surcharge.over.push(:weight(0)) }
   surcharge.homes_only = rng.below(3) == 0
+  if rng.below(2) == 0 {
+    for zone in Set.of([0, 1, 2, scale.zone - 1, scale.zone]) {
+      cents = Cents(between(edit rng, 0, scale.cents))
+      if rng.below(2) == 0 {
+        surcharge.zone_amounts.push(ZoneAmount { zone: u8(zone), cents })
+      }
+    }
+
+    rng.shuffle(edit surcharge.zone_amounts)
+  }
+
   surcharge
 }
 
