@@ -43,7 +43,7 @@ pub type Limit =
   | length_plus_girth(u32)
   | weight(u32)
 
-// A fee that's charged once if a parcel is over any of the limits. For one that every parcel pays,
+// A fee that's triggered, and charged once, if a parcel is over any of the limits. For a flat fee,
 // use `:weight(0)`.
 pub data Surcharge {
   name: Text,
@@ -51,6 +51,8 @@ pub data Surcharge {
   over: List<Limit>,
   homes_only: Bool = false,             // If so, only a parcel that goes to a home can trigger it.
   zone_amounts: List<ZoneAmount> = [],  // Other zones pay `cents`.
+  // Of the card's triggered surcharges in one group, only the first of the dearest is paid.
+  group: Text? = none,
 }
 
 pub data ZoneAmount { zone: u8, cents: Cents }

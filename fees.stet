@@ -6,14 +6,15 @@ import ./blocks { Block, Bound, Ceilings, fits_a_lane, with_bit_if }
 import ./cards {
   Address, BasisPoints, Cents, Limit, Margin, RateCard, Surcharge, max_cents, max_surcharges,
 }
+import ./groups
 import ./rules { Shape }
 import ./zones { ByZone }
 
-// `fees` and `groups` are the same surcharges, in the forms for a block and for a single parcel.
+// `fees` and `bundles` are the same surcharges, in the forms for a block and for a single parcel.
 // The second only serves a card whose surcharges have no terms but their limits.
 pub type FeeTable {
   fees: List<Fee>,
-  groups: List<Group>,
+  bundles: List<Bundle>,
   home_bits: u32,  // The fees that are for homes only.
   has_terms: Bool,
   pub readonly fuel: BasisPoints,
@@ -22,30 +23,33 @@ pub type FeeTable {
 }
   claim @fuel == @card.fuel and identical(@fuel_rate, F64(@fuel) / 10_000.0)
   claim @fees.size == @card.surcharges.size <= max_surcharges
-  claim every i, fee in @fees { fee.stands_for(@card.surcharges[i], i) }
+  claim every i, fee in @fees { fee.stands_for(@card.surcharges, i) }
   claim are_home_bits(@home_bits, @card.surcharges, @fees.size)
   claim @has_terms or every surcharge in @card.surcharges { not has_terms(surcharge) }
-  claim @groups.size == @fees.size.ceil_div(group_size)
-  claim every i, group in @groups { group.stands_for(group_of(@card.surcharges, i)) }
+  claim @bundles.size == @fees.size.ceil_div(bundle_size)
+  claim every i, bundle in @bundles { bundle.stands_for(bundle_of(@card.surcharges, i)) }
 
-const group_size = 8
+const bundle_size = 8
 
-type Group { ceilings: Ceilings<group_size>, cents: [Cents; group_size] }
+type Bundle { ceilings: Ceilings<bundle_size>, cents: [Cents; bundle_size] }
 
-type Fee { bit: u32, cents: ByZone<Cents>, triggers: List<Bound> }
+// `rivals` has the bits of the fees that would be paid in its place.
+type Fee { bit: u32, cents: ByZone<Cents>, rivals: ByZone<u32>, triggers: List<Bound> }
 
 pub fn FeeTable.new(card: RateCard) -> FeeTable {
   proved require card.surcharges.size <= max_surcharges
   claim result.card == card
 
-  fees = List.filled_by(card.surcharges.size, index => {
-    surcharge = card.surcharges[index]
-    triggers = surcharge.over.map(limit => Bound(limit))
-    Fee { bit: u32(1) << index, cents: zones.amounts_of(surcharge), triggers }
+  amounts = card.surcharges.map(surcharge => zones.amounts_of(surcharge))
+  fees = List.filled_by(card.surcharges.size, index => Fee {
+    bit: u32(1) << index,
+    cents: amounts[index],
+    rivals: groups.rivals_of(card.surcharges, amounts, index),
+    triggers: card.surcharges[index].over.map(limit => Bound(limit)),
   })
 
-  groups = List.filled_by(card.surcharges.size.ceil_div(group_size), number => {
-    Group(card.surcharges.chunk_up_to(number, group_size))
+  bundles = List.filled_by(card.surcharges.size.ceil_div(bundle_size), number => {
+    Bundle(card.surcharges.chunk_up_to(number, bundle_size))
   })
 
   var home_bits: u32 = 0
@@ -57,7 +61,7 @@ pub fn FeeTable.new(card: RateCard) -> FeeTable {
 
   FeeTable {
     fees,
-    groups,
+    bundles,
     home_bits,
     has_terms: card.surcharges.any(surcharge => has_terms(surcharge)),
     fuel: card.fuel,
@@ -67,28 +71,28 @@ pub fn FeeTable.new(card: RateCard) -> FeeTable {
 }
 
 fn has_terms(surcharge: Surcharge) -> Bool {
-  surcharge.homes_only or not surcharge.zone_amounts.is_empty()
+  surcharge.homes_only or not surcharge.zone_amounts.is_empty() or surcharge.group is not none
 }
 
-fn Group.new(surcharges: [Surcharge]) -> Group {
-  proved require surcharges.size <= group_size
+fn Bundle.new(surcharges: [Surcharge]) -> Bundle {
+  proved require surcharges.size <= bundle_size
   claim result.stands_for(surcharges)
 
-  var group = Group { ceilings: Ceilings(), cents: [0; group_size] }
+  var bundle = Bundle { ceilings: Ceilings(), cents: [0; bundle_size] }
   for k, surcharge in surcharges {
-    invariant every j in 0..group_size {
+    invariant every j in 0..bundle_size {
       every shape: Shape {
         if fits_a_lane(shape) {
-          group.ceilings.admit(j, shape) == (j >= k or shape.is_within(surcharges[j].over))
+          bundle.ceilings.admit(j, shape) == (j >= k or shape.is_within(surcharges[j].over))
         }
       }
     }
 
-    group.ceilings.add(k, surcharge.over)
-    group.cents[k] = surcharge.cents
+    bundle.ceilings.add(k, surcharge.over)
+    bundle.cents[k] = surcharge.cents
   }
 
-  group
+  bundle
 }
 
 // The surcharges that a shape is over a limit of, once the card has measured it.
@@ -108,7 +112,7 @@ pub spec fn charged_bits(card: RateCard, shape: Shape, address: Address) -> u32 
   opaque
 
   claim every i in 0..max_surcharges {
-    has_bit(result, i) == (i < card.surcharges.size and shape.triggers(card.surcharges[i], address))
+    has_bit(result, i) == (i < card.surcharges.size and shape.pays(card.surcharges, i, address))
   }
 
   bits_paid(shape, card.surcharges, address, card.surcharges.size)
@@ -158,18 +162,27 @@ pub inline fn FeeTable.extras<n>(self, block: Block<n>, trimmed: Block<n>) -> Ex
     fee.mark(block, trimmed, edit over, edit clear, proof_only(surcharges[index].over))
   }
 
-  var charged = [u32(0); n], cents = [u32(0); n], narrow = [u32(0); n]
+  var triggered = [u32(0); n]
   for k in 0..n {
-    charged[k] = if block.to_home[k] { over[k] } else { over[k] & ~@home_bits }
+    triggered[k] = if block.to_home[k] { over[k] } else { over[k] & ~@home_bits }
   }
 
-  for fee in @fees {
-    amount = fee.cents.fetch(block.zone)
+  var charged = [u32(0); n], cents = [u32(0); n], narrow = [u32(0); n]
+  for index, fee in @fees {
+    invariant every k in 0..n {
+      charged[k] == bits_paid(block.shape(k), surcharges, block.address(k), index)
+        and cents[k] == block.shape(k).first_cents(surcharges, block.address(k), index)
+    }
+
+    (amount, rivals) = (fee.cents.fetch(block.zone), fee.rivals.fetch(block.zone))
     for k in 0..n {
-      cents[k] = if (charged[k] & fee.bit) != 0 { cents[k] +% amount[k] } else { cents[k] }
+      is_paid = (triggered[k] & (rivals[k] | fee.bit)) == fee.bit
+      charged[k] = with_bit_if(charged[k], fee.bit, is_paid)
+      cents[k] = if is_paid { cents[k] +% amount[k] } else { cents[k] }
     }
   }
 
+  // Trimming triggers no new rival, so a fee that's paid is escaped only by passing its limits.
   for k in 0..n { narrow[k] = charged[k] & ~clear[k] }
   Extras { charged, narrow, cents }
 }
@@ -213,22 +226,22 @@ pub inline fn FeeTable.cents_alone(self, parcel: Block<1>) -> u32 {
 
   spec (surcharges, shape, address) = (@card.surcharges, parcel.shape(0), parcel.address(0))
   var cents: u32 = 0
-  for number, group in @groups {
-    invariant cents
-      == shape.extra_cents(surcharges[..min(number * group_size, surcharges.size)], address)
+  for number, bundle in @bundles {
+    invariant cents == plain_cents(shape, surcharges[..min(number * bundle_size, surcharges.size)])
 
-    spec members = group_of(surcharges, number)
-    excess = group.ceilings.excess(parcel)
+    spec members = bundle_of(surcharges, number)
+    excess = bundle.ceilings.excess(parcel)
     var sum: u32 = 0
-    for k in 0..group_size {
-      invariant sum == shape.extra_cents(members[..min(k, members.size)], address)
+    for k in 0..bundle_size {
+      invariant sum == plain_cents(shape, members[..min(k, members.size)])
 
-      sum += if excess[k] != 0 { group.cents[k] } else { 0 }
+      sum += if excess[k] != 0 { bundle.cents[k] } else { 0 }
     }
 
     cents += sum
   }
 
+  proof plain_fees_add_up(shape, surcharges, address, surcharges.size)
   cents
 }
 

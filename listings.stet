@@ -3,10 +3,10 @@
 part proofs/listings
 
 import masks
-import ./cards { Address, Cents, Grams, Margin, RateCard, Surcharge, max_cents, max_surcharges }
+import ./cards { Cents, Grams, Margin, RateCard, Surcharge, max_cents, max_surcharges }
 import ./fees
 import ./picks { FuelRemover }
-import ./rules { Line, Shape }
+import ./rules { Line, Shipment }
 import ./terms { Entry }
 import ./zones { ByZone }
 
@@ -129,22 +129,20 @@ pub inline fn Listing.cents_for(self, charged: u8, zone: u8) -> Int {
 }
 
 // A parcel's bits stand for just the surcharges that it pays.
-pub proof fn Listing.itemizes(self, entry: Entry, margin: Margin, shape: Shape, address: Address) {
+pub proof fn Listing.itemizes(self, entry: Entry, margin: Margin, shipment: Shipment) {
   require @stands_for(entry), entry.card.surcharges.size <= max_surcharges
 
+  spec (shape, address, size) = (shipment.shape, shipment.address(), @surcharges.size)
   spec rounded = shape.rounded(entry.card.side_step)
   spec charged = fees.charged_bits(entry.card, rounded, address)
   spec narrow = fees.narrow_bits(entry.card, margin, shape, address)
-  claim marked_lines(@surcharges, charged, narrow, address.zone, @surcharges.size)
-    == shape.lines(entry.card.surcharges, address, entry.card.side_step, margin)
-  claim marked_cents(@surcharges, charged, address.zone, @surcharges.size)
-    == rounded.extra_cents(entry.card.surcharges, address)
-  claim if charged <= 0xff and address.zone == 0 {
-    @surcharge_sums[charged] == rounded.extra_cents(entry.card.surcharges, address)
-  }
+  spec cents = rounded.extra_cents(entry.card.surcharges, address)
+  claim marked_lines(@surcharges, charged, narrow, address.zone, size)
+    == shipment.lines(entry.card, margin)
+  claim marked_cents(@surcharges, charged, address.zone, size) == cents
+  claim if charged <= 0xff and address.zone == 0 { @surcharge_sums[charged] == cents }
 
-  size = @surcharges.size
-  marks_match(@surcharges, entry.card, margin, shape, address, size)
+  marks_match(@surcharges, entry.card, margin, shipment, size)
   if charged <= 0xff {
     prove charged < 1 << min(size, 8)
     clear_bits_add_nothing(@surcharges, charged, 0, min(size, 8), size)

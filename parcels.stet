@@ -220,8 +220,7 @@ pub spec fn Quote.is_offered(
   card = rate_cards[@card_index]
   @carrier == card.carrier
     and @service == card.services[@service_index].name
-    and @lines()
-      == shipment.shape.lines(card.surcharges, shipment.address(), card.side_step, margin)
+    and @lines() == shipment.lines(card, margin)
 }
 
 // A surcharge that a parcel pays. It's narrow if taking the Margin off the parcel would escape it.

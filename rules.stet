@@ -2,7 +2,7 @@
 
 import ./cards {
   Address, Cents, Divisor, Grams, Limit, Margin, Parcel, RateCard, Service, Side, Surcharge,
-  ZoneRate, max_side,
+  ZoneRate, max_cents, max_side,
 }
 
 // A parcel's weight, and its sides in order.
@@ -80,6 +80,36 @@ pub spec fn Shape.triggers(self, surcharge: Surcharge, address: Address) -> Bool
   not @is_within(surcharge.over) and (address.is_home or not surcharge.homes_only)
 }
 
+pub spec fn amount_in(surcharge: Surcharge, zone: u8) -> Cents {
+  opaque
+
+  claim if surcharge.zone_amounts.is_empty() { result == surcharge.cents }
+
+  surcharge.zone_amounts.first_where(amount => amount.zone == zone)?.cents else surcharge.cents
+}
+
+// Whether the rival is in the same group, and is dearer in this zone, or as dear and listed first.
+pub spec fn outranks(surcharges: [Surcharge], rival: Int, index: Int, zone: u8) -> Bool {
+  require 0 <= rival < surcharges.size, 0 <= index < surcharges.size
+
+  (theirs, ours) = (amount_in(surcharges[rival], zone), amount_in(surcharges[index], zone))
+  surcharges[index].group is not none
+    and surcharges[rival].group == surcharges[index].group
+    and (theirs > ours or (theirs == ours and rival < index))
+}
+
+// Whether the parcel pays the surcharge at this position in its card's list.
+pub spec fn Shape.pays(self, surcharges: [Surcharge], index: Int, address: Address) -> Bool {
+  opaque
+
+  require 0 <= index < surcharges.size
+  claim if result { @triggers(surcharges[index], address) }
+
+  @triggers(surcharges[index], address) and every rival, surcharge in surcharges {
+    not (@triggers(surcharge, address) and outranks(surcharges, rival, index, address.zone))
+  }
+}
+
 // The parcel with the margin taken off each side and off its weight, as far as a real one can go.
 pub spec fn Shape.trimmed(self, margin: Margin) -> Shape {
   Shape {
@@ -93,30 +123,31 @@ pub spec fn Shape.trimmed(self, margin: Margin) -> Shape {
 // This is for the shape as it was entered, since the margin comes off before the card rounds it.
 pub spec fn Shape.narrowly_pays(
   self,
-  surcharge: Surcharge,
+  surcharges: [Surcharge],
+  index: Int,
   address: Address,
   side_step: Side,
   margin: Margin,
 ) -> Bool {
-  @rounded(side_step).triggers(surcharge, address)
-    and not @trimmed(margin).rounded(side_step).triggers(surcharge, address)
+  require 0 <= index < surcharges.size
+
+  @rounded(side_step).pays(surcharges, index, address)
+    and not @trimmed(margin).rounded(side_step).pays(surcharges, index, address)
 }
 
-pub spec fn amount_in(surcharge: Surcharge, zone: u8) -> Cents {
-  opaque
+// The cents that the parcel pays for the first `count` of a card's surcharges.
+pub spec fn Shape.first_cents(self, surcharges: [Surcharge], address: Address, count: Int) -> Int {
+  require 0 <= count <= surcharges.size
+  claim 0 <= result <= count * max_cents
 
-  claim if surcharge.zone_amounts.is_empty() { result == surcharge.cents }
-
-  surcharge.zone_amounts.first_where(amount => amount.zone == zone)?.cents else surcharge.cents
+  if count == 0 { return 0 }
+  earlier = @first_cents(surcharges, address, count - 1)
+  amount = amount_in(surcharges[count - 1], address.zone)
+  if @pays(surcharges, count - 1, address) { earlier + amount } else { earlier }
 }
 
-// The cents that the parcel pays for these surcharges.
 pub spec fn Shape.extra_cents(self, surcharges: [Surcharge], address: Address) -> Int {
-  surcharges.sum(surcharge => if @triggers(surcharge, address) {
-    Int(amount_in(surcharge, address.zone))
-  } else {
-    0
-  })
+  @first_cents(surcharges, address, surcharges.size)
 }
 
 // Whether this billed weight covers both the real weight and the size-based one.
@@ -215,27 +246,27 @@ pub spec fn nobody_delivers(cards: [RateCard], shipment: Shipment) -> Bool {
 // One of the surcharges in a price.
 pub spec data Line { name: [u8], cents: Int, is_narrow: Bool }
 
-// The surcharges that the parcel pays once its sides are rounded up, in the card's order.
-pub spec fn Shape.lines(
-  self,
-  surcharges: [Surcharge],
-  address: Address,
-  side_step: Side,
-  margin: Margin,
-) -> [Line] {
-  claim result.sum(line => line.cents) == @rounded(side_step).extra_cents(surcharges, address)
-  claim result.is_empty()
-    == every surcharge in surcharges { not @rounded(side_step).triggers(surcharge, address) }
+// Those of the first `count` surcharges that the parcel pays once its sides are rounded up.
+pub spec fn Shipment.first_lines(self, card: RateCard, margin: Margin, count: Int) -> [Line] {
+  require 0 <= count <= card.surcharges.size
+  claim result.sum(line => line.cents)
+    == @shape.rounded(card.side_step).first_cents(card.surcharges, @address(), count)
 
-  last = surcharges.last() else return []
-  earlier = @lines(surcharges[..surcharges.size - 1], address, side_step, margin)
+  if count == 0 { return [] }
+  (earlier, index) = (@first_lines(card, margin, count - 1), count - 1)
   line = Line {
-    name: last.name,
-    cents: amount_in(last, address.zone),
-    is_narrow: @narrowly_pays(last, address, side_step, margin),
+    name: card.surcharges[index].name,
+    cents: amount_in(card.surcharges[index], @zone),
+    is_narrow: @shape.narrowly_pays(card.surcharges, index, @address(), card.side_step, margin),
   }
 
-  if @rounded(side_step).triggers(last, address) { earlier + [line] } else { earlier }
+  is_paid = @shape.rounded(card.side_step).pays(card.surcharges, index, @address())
+  if is_paid { earlier + [line] } else { earlier }
+}
+
+// The surcharges that the parcel pays, in the card's order.
+pub spec fn Shipment.lines(self, card: RateCard, margin: Margin) -> [Line] {
+  @first_lines(card, margin, card.surcharges.size)
 }
 
 // A card's services share its surcharges and fuel, so their base prices decide which is cheapest.

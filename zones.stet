@@ -29,9 +29,13 @@ pub inline fn ByZone.fetch<T: Plain, n>(self, zones: [u8; n]) -> [T; n] {
   found
 }
 
+pub spec fn are_amounts(amounts: ByZone<Cents>, surcharge: Surcharge) -> Bool {
+  every zone: u8 { amounts.at(zone) == rules.amount_in(surcharge, zone) }
+}
+
 // What the surcharge costs in each zone.
 pub fn amounts_of(surcharge: Surcharge) -> ByZone<Cents> {
-  claim every zone: u8 { result.at(zone) == rules.amount_in(surcharge, zone) }
+  claim are_amounts(result, surcharge)
 
   ByZone(List.filled_by(count_for([surcharge]), zone => {
     surcharge.zone_amounts.first_where(amount => amount.zone == zone)?.cents else surcharge.cents

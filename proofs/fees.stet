@@ -2,12 +2,13 @@
 
 part of fees
 
-spec fn Fee.stands_for(self, surcharge: Surcharge, index: Int) -> Bool {
-  0 <= index < max_surcharges
+spec fn Fee.stands_for(self, surcharges: [Surcharge], index: Int) -> Bool {
+  0 <= index < surcharges.size <= max_surcharges
     and @bit == 1 << index
-    and (every zone: u8 { @cents.at(zone) == rules.amount_in(surcharge, zone) })
-    and @triggers.size == surcharge.over.size
-    and every i, trigger in @triggers { is_bound_for(trigger, surcharge.over[i]) }
+    and zones.are_amounts(@cents, surcharges[index])
+    and (every zone: u8 { groups.are_rivals(@rivals.at(zone), surcharges, index, zone) })
+    and @triggers.size == surcharges[index].over.size
+    and every i, trigger in @triggers { is_bound_for(trigger, surcharges[index].over[i]) }
 }
 
 spec fn is_bound_for(bound: Bound, limit: Limit) -> Bool {
@@ -16,16 +17,16 @@ spec fn is_bound_for(bound: Bound, limit: Limit) -> Bool {
   every shape: Shape { bound.excess(shape) == shape.excess(limit) }
 }
 
-spec fn group_of(surcharges: [Surcharge], number: Int) -> [Surcharge] {
-  require 0 <= number * group_size <= surcharges.size
+spec fn bundle_of(surcharges: [Surcharge], number: Int) -> [Surcharge] {
+  require 0 <= number * bundle_size <= surcharges.size
 
-  surcharges[number * group_size..min((number + 1) * group_size, surcharges.size)]
+  surcharges[number * bundle_size..min((number + 1) * bundle_size, surcharges.size)]
 }
 
-spec fn Group.stands_for(self, surcharges: [Surcharge]) -> Bool {
+spec fn Bundle.stands_for(self, surcharges: [Surcharge]) -> Bool {
   opaque
 
-  every k in 0..group_size {
+  every k in 0..bundle_size {
     if k < surcharges.size {
       @cents[k] == surcharges[k].cents and every shape: Shape {
         if fits_a_lane(shape) {
@@ -74,13 +75,13 @@ spec fn bits_past(shape: Shape, surcharges: [Surcharge], count: Int) -> u32 {
 spec fn bits_paid(shape: Shape, surcharges: [Surcharge], address: Address, count: Int) -> u32 {
   require 0 <= count <= surcharges.size
   claim every i in 0..max_surcharges {
-    has_bit(result, i) == (i < count and shape.triggers(surcharges[i], address))
+    has_bit(result, i) == (i < count and shape.pays(surcharges, i, address))
   }
 
   if count == 0 { return 0 }
   earlier = bits_paid(shape, surcharges, address, count - 1)
   if count > max_surcharges { return earlier }
-  if shape.triggers(surcharges[count - 1], address) {
+  if shape.pays(surcharges, count - 1, address) {
     earlier | (u32(1) << (count - 1))
   } else {
     earlier
@@ -91,4 +92,20 @@ spec fn are_home_bits(bits: u32, surcharges: [Surcharge], count: Int) -> Bool {
   require 0 <= count <= surcharges.size
 
   every i in 0..max_surcharges { has_bit(bits, i) == (i < count and surcharges[i].homes_only) }
+}
+
+// What the parcel pays if the surcharges have no terms but their limits.
+spec fn plain_cents(shape: Shape, surcharges: [Surcharge]) -> Int {
+  surcharges.sum(surcharge => if shape.is_within(surcharge.over) {
+    0
+  } else {
+    Int(surcharge.cents)
+  })
+}
+
+proof fn plain_fees_add_up(shape: Shape, surcharges: [Surcharge], address: Address, count: Int) {
+  require 0 <= count <= surcharges.size, every surcharge in surcharges { not has_terms(surcharge) }
+  claim shape.first_cents(surcharges, address, count) == plain_cents(shape, surcharges[..count])
+
+  if count > 0 { plain_fees_add_up(shape, surcharges, address, count - 1) }
 }

@@ -52,25 +52,20 @@ proof fn marks_match(
   items: [Item],
   card: RateCard,
   margin: Margin,
-  shape: Shape,
-  address: Address,
+  shipment: Shipment,
   count: Int,
 ) {
   require are_items_for(items, card.surcharges), 0 <= count <= items.size <= max_surcharges
 
-  spec rounded = shape.rounded(card.side_step)
+  spec (rounded, address) = (shipment.shape.rounded(card.side_step), shipment.address())
   spec charged = fees.charged_bits(card, rounded, address)
-  claim marked_lines(
-    items,
-    charged,
-    fees.narrow_bits(card, margin, shape, address),
-    address.zone,
-    count,
-  ) == shape.lines(card.surcharges[..count], address, card.side_step, margin)
+  spec narrow = fees.narrow_bits(card, margin, shipment.shape, address)
+  claim marked_lines(items, charged, narrow, address.zone, count)
+    == shipment.first_lines(card, margin, count)
   claim marked_cents(items, charged, address.zone, count)
-    == rounded.extra_cents(card.surcharges[..count], address)
+    == rounded.first_cents(card.surcharges, address, count)
 
-  if count > 0 { marks_match(items, card, margin, shape, address, count - 1) }
+  if count > 0 { marks_match(items, card, margin, shipment, count - 1) }
 }
 
 // Bits that aren't set add no lines.

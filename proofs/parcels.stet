@@ -63,7 +63,7 @@ proof fn offer_is_quoted(
   claim listing.service == card.services[listing.service_index].name
   claim are_marks(offer.charged, offer.narrow, items.size)
   claim marked_lines(items, offer.charged, offer.narrow, shipment.zone, items.size)
-    == shipment.shape.lines(card.surcharges, shipment.address(), card.side_step, margin)
+    == shipment.lines(card, margin)
   claim offer.total >= offer.fuel >= 0
     and offer.fuel == rules.fuel_on(offer.total - offer.fuel, listing.fuel_remover.fuel)
   claim if offer.charged <= 0xff {
@@ -73,7 +73,7 @@ proof fn offer_is_quoted(
   entry = all.entries[offer.service]
   terms.place_entry(rate_cards, offer.service)
   terms.answer_keeps_rules(rate_cards, all, offer, shipment)
-  listing.itemizes(entry, margin, shipment.shape, shipment.address())
+  listing.itemizes(entry, margin, shipment)
   unfold all.offer(offer.service, shipment)
 }
 

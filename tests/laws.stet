@@ -219,37 +219,73 @@ spec fn sets_off(parcel: Parcel, step: Side, surcharge: Surcharge) -> Bool {
     and any limit in surcharge.over { not passes(parcel, step, limit) }
 }
 
-// Whether the parcel triggers this surcharge, and wouldn't if it were repacked.
-spec fn repacking_saves(parcel: Parcel, step: Side, margin: Margin, surcharge: Surcharge) -> Bool {
-  sets_off(parcel, step, surcharge) and not sets_off(repacked(parcel, margin), step, surcharge)
+// What the carrier would charge for a surcharge in the parcel's zone.
+spec fn cost(parcel: Parcel, surcharge: Surcharge) -> Int {
+  listed = surcharge.zone_amounts.first_where(amount => amount.zone == parcel.zone)
+  listed?.cents else surcharge.cents
 }
 
-proof fn narrow_lines_can_be_saved(
-  parcel: Parcel,
-  step: Side,
-  margin: Margin,
-  surcharges: [Surcharge],
-) {
-  spec shape = rules.shipment_of(parcel).shape
-  claim every line in shape.lines(surcharges, parcel.address(), step, margin) {
-    if line.is_narrow {
-      any surcharge in surcharges {
-        surcharge.name == line.name and repacking_saves(parcel, step, margin, surcharge)
+// Whether the carrier would put the card's surcharge at this position on its invoice.
+spec fn is_invoiced(parcel: Parcel, card: RateCard, index: Int) -> Bool {
+  opaque
+
+  ours = card.surcharges.get(index) else return false
+  sets_off(parcel, card.side_step, ours) and every at, other in card.surcharges {
+    if ours.group is not none
+        and other.group == ours.group
+        and sets_off(parcel, card.side_step, other) {
+      if at < index {
+        cost(parcel, other) < cost(parcel, ours)
+      } else {
+        cost(parcel, other) <= cost(parcel, ours)
       }
     }
   }
-
-  last = surcharges.last() else return
-  narrow_lines_can_be_saved(parcel, step, margin, surcharges[..surcharges.size - 1])
-  narrow_can_be_saved(parcel, step, margin, last)
 }
 
-proof fn narrow_can_be_saved(parcel: Parcel, step: Side, margin: Margin, surcharge: Surcharge) {
-  claim rules.shipment_of(parcel).shape.narrowly_pays(surcharge, parcel.address(), step, margin)
-    == repacking_saves(parcel, step, margin, surcharge)
+// Whether the parcel pays this surcharge, and wouldn't if it were repacked.
+spec fn repacking_saves(parcel: Parcel, card: RateCard, margin: Margin, index: Int) -> Bool {
+  is_invoiced(parcel, card, index) and not is_invoiced(repacked(parcel, margin), card, index)
+}
 
-  tape_agrees(parcel, step)
-  tape_agrees(repacked(parcel, margin), step)
+proof fn invoice_agrees(parcel: Parcel, card: RateCard, index: Int) {
+  require 0 <= index < card.surcharges.size
+
+  spec shape = rules.shipment_of(parcel).shape.rounded(card.side_step)
+  claim is_invoiced(parcel, card, index) == shape.pays(card.surcharges, index, parcel.address())
+  claim cost(parcel, card.surcharges[index]) == rules.amount_in(card.surcharges[index], parcel.zone)
+
+  tape_agrees(parcel, card.side_step)
+}
+
+// Those of the first `count` surcharges that the carrier would invoice, each marked if repacking
+// would save it.
+spec fn taped_lines(parcel: Parcel, card: RateCard, margin: Margin, count: Int) -> [Line] {
+  require 0 <= count <= card.surcharges.size
+  claim every line in result {
+    any index in 0..count {
+      is_invoiced(parcel, card, index)
+        and card.surcharges[index].name == line.name
+        and line.is_narrow == repacking_saves(parcel, card, margin, index)
+    }
+  }
+
+  if count == 0 { return [] }
+  (earlier, last) = (taped_lines(parcel, card, margin, count - 1), card.surcharges[count - 1])
+  if not is_invoiced(parcel, card, count - 1) { return earlier }
+  is_narrow = repacking_saves(parcel, card, margin, count - 1)
+  earlier + [Line { name: last.name, cents: cost(parcel, last), is_narrow }]
+}
+
+proof fn lines_are_taped(parcel: Parcel, card: RateCard, margin: Margin, count: Int) {
+  require 0 <= count <= card.surcharges.size
+  claim rules.shipment_of(parcel).first_lines(card, margin, count)
+    == taped_lines(parcel, card, margin, count)
+
+  if count == 0 { return }
+  lines_are_taped(parcel, card, margin, count - 1)
+  invoice_agrees(parcel, card, count - 1)
+  invoice_agrees(repacked(parcel, margin), card, count - 1)
 }
 
 // Nobody is sent to repack a parcel for a surcharge that they'd still have to pay.
@@ -263,44 +299,15 @@ pub fn gives_no_false_hope(
   claim if succeeds and result is some(choice) {
     every charge in choice.offer.surcharges {
       if charge.is_narrow {
-        any surcharge in cards[choice.card].surcharges {
+        any at, surcharge in cards[choice.card].surcharges {
           surcharge.name == charge.name
-            and repacking_saves(batch[index], cards[choice.card].side_step, margin, surcharge)
+            and repacking_saves(batch[index], cards[choice.card], margin, at)
         }
       }
     }
   }
 
-  found = answer(cards, margin, batch, index)
-  proof if found is some(choice) {
-    narrow_lines_can_be_saved(
-      batch[index],
-      cards[choice.card].side_step,
-      margin,
-      cards[choice.card].surcharges,
-    )
-  }
-
-  found
-}
-
-// The surcharges that the carrier's tape would find, each marked if repacking would save it.
-spec fn taped_lines(parcel: Parcel, step: Side, margin: Margin, surcharges: [Surcharge]) -> [Line] {
-  last = surcharges.last() else return []
-  earlier = taped_lines(parcel, step, margin, surcharges[..surcharges.size - 1])
-  if not sets_off(parcel, step, last) { return earlier }
-  is_narrow = repacking_saves(parcel, step, margin, last)
-  earlier + [Line { name: last.name, cents: last.cents, is_narrow }]
-}
-
-proof fn lines_are_taped(parcel: Parcel, step: Side, margin: Margin, surcharges: [Surcharge]) {
-  claim rules.shipment_of(parcel).shape.lines(surcharges, parcel.address(), step, margin)
-    == taped_lines(parcel, step, margin, surcharges)
-
-  last = surcharges.last() else return
-  lines_are_taped(parcel, step, margin, surcharges[..surcharges.size - 1])
-  tape_agrees(parcel, step)
-  narrow_can_be_saved(parcel, step, margin, last)
+  misses_no_saving(cards, margin, batch, index)
 }
 
 // A quote lists just the surcharges that the parcel pays, and marks just those that repacking
@@ -315,13 +322,13 @@ pub fn misses_no_saving(
   claim if succeeds and result is some(choice) {
     card = cards[choice.card]
     plain.lines_of(choice.offer.surcharges)
-      == taped_lines(batch[index], card.side_step, margin, card.surcharges)
+      == taped_lines(batch[index], card, margin, card.surcharges.size)
   }
 
   found = answer(cards, margin, batch, index)
   proof if found is some(choice) {
     card = cards[choice.card]
-    lines_are_taped(batch[index], card.side_step, margin, card.surcharges)
+    lines_are_taped(batch[index], card, margin, card.surcharges.size)
   }
 
   found

@@ -125,26 +125,37 @@ fn amount(surcharge: Surcharge, zone: u8) -> Int {
   listed.cents
 }
 
-fn charges(card: RateCard, margin: Margin, parcel: Measured) -> List<Charge> {
-  claim lines_of(result)
-    == parcel.shape().lines(card.surcharges, parcel.address(), card.side_step, margin)
+fn pays(box: Measured, surcharges: [Surcharge], index: Size) -> Bool {
+  require index < surcharges.size
+  claim result == box.shape().pays(surcharges, index, box.address())
 
-  card.surcharges.filter_map(surcharge => charge_for(surcharge, card.side_step, margin, parcel))
-}
-
-fn charge_for(surcharge: Surcharge, side_step: Side, margin: Margin, parcel: Measured) -> Charge? {
-  claim (result is not none)
-    == parcel.shape().rounded(side_step).triggers(surcharge, parcel.address())
-  claim if result is some(charge) {
-    charge.name == surcharge.name
-      and charge.cents == rules.amount_in(surcharge, parcel.zone)
-      and charge.is_narrow
-        == parcel.shape().narrowly_pays(surcharge, parcel.address(), side_step, margin)
+  ours = surcharges[index]
+  if not triggers(box, ours) { return false }
+  if ours.group is none { return true }
+  for at, other in surcharges {
+    if other.group != ours.group or not triggers(box, other) { continue }
+    if amount(other, box.zone) > amount(ours, box.zone) { return false }
+    if amount(other, box.zone) == amount(ours, box.zone) and at < index { return false }
   }
 
-  if not triggers(rounded(parcel, side_step), surcharge) { return none }
-  is_narrow = not triggers(rounded(trimmed(parcel, margin), side_step), surcharge)
-  Charge { name: surcharge.name, cents: amount(surcharge, parcel.zone), is_narrow }
+  true
+}
+
+fn charges(card: RateCard, margin: Margin, parcel: Measured) -> List<Charge> {
+  claim lines_of(result) == parcel.shipment().lines(card, margin)
+
+  box = rounded(parcel, card.side_step)
+  repacked = rounded(trimmed(parcel, margin), card.side_step)
+  var paid = List<Charge>()
+  for index, surcharge in card.surcharges {
+    invariant lines_of(paid) == parcel.shipment().first_lines(card, margin, index)
+
+    if not pays(box, card.surcharges, index) { continue }
+    is_narrow = not pays(repacked, card.surcharges, index)
+    paid.push(Charge { name: surcharge.name, cents: amount(surcharge, parcel.zone), is_narrow })
+  }
+
+  paid
 }
 
 spec fn covers(card: RateCard, steps: Int, parcel: Measured) -> Bool {
@@ -177,8 +188,7 @@ pub fn offer(card: RateCard, service: Service, margin: Margin, parcel: Measured)
   claim (result is none) == (rules.price(card, service, parcel.shipment()) is none)
   claim if result is some(found) {
     rules.price(card, service, parcel.shipment()) == found.price()
-      and lines_of(found.surcharges)
-        == parcel.shape().lines(card.surcharges, parcel.address(), card.side_step, margin)
+      and lines_of(found.surcharges) == parcel.shipment().lines(card, margin)
   }
 
   box = rounded(parcel, card.side_step)
@@ -248,12 +258,7 @@ pub spec fn is_offered(
   choice: Choice,
 ) -> Bool {
   rules.price_at(cards, choice.card, choice.service, shipment) == choice.offer.price()
-    and lines_of(choice.offer.surcharges) == shipment.shape.lines(
-      cards[choice.card].surcharges,
-      shipment.address(),
-      cards[choice.card].side_step,
-      margin,
-    )
+    and lines_of(choice.offer.surcharges) == shipment.lines(cards[choice.card], margin)
 }
 
 spec fn beats(best: Choice?, card: Int, service: Int, other: Price?) -> Bool {

@@ -23,6 +23,11 @@ const cube = 100
 const pole = 1_210
 const home = Surcharge { name: "Home", cents: 300, over: [:weight(0)], homes_only: true }
 const long = Surcharge { name: "Long", cents: 900, over: [:longest_side(1_200)] }
+const heavy = Surcharge { name: "Heavy", cents: 1_500, over: [:weight(20_000)] }
+
+fn grouped(take surcharge: Surcharge, group: Str = "Handling") -> Surcharge {
+  Surcharge { ..surcharge, group }
+}
 
 fn by_zone(take surcharge: Surcharge, amounts: [(u8, Cents)]) -> Surcharge {
   Surcharge {
@@ -92,4 +97,30 @@ test "a surcharge that lists a zone twice makes a bad card, even at the same amo
     problem: :repeated_zone("Long", 2),
     ..,
   }
+}
+
+test "only the dearest of a group is paid, and it's narrow even if another would take its place" {
+  parcel = box(pole, 20_400)
+  both = "5000: Long 900 narrow, Heavy 1500 narrow"
+  expect invoice(card([grouped(long), grouped(heavy)]), parcel) == "4100: Heavy 1500 narrow"
+  expect invoice(card([grouped(long), grouped(heavy, "handling")]), parcel) == both
+  expect invoice(card([grouped(long, ""), heavy]), parcel) == both
+  expect invoice(card([long, heavy]), parcel) == both
+}
+
+test "the dearest of a group depends on the zone, and a tie goes to the first" {
+  zoned = card([grouped(by_zone(long, [(2, 1_500), (3, 1_600)])), grouped(heavy)])
+  expect invoice(zoned, box(1_300, 20_400)) == "4100: Heavy 1500 narrow"
+  expect invoice(zoned, box(1_300, 20_400, zone: 2)) == "4100: Long 1500"
+  expect invoice(zoned, box(1_300, 20_400, zone: 3)) == "4200: Long 1600"
+}
+
+test "a surcharge that isn't triggered doesn't stand in for its group" {
+  for_homes = card([grouped(long), grouped(Surcharge { ..heavy, homes_only: true })])
+  expect invoice(for_homes, box(pole, 20_400)) == "3500: Long 900 narrow"
+  expect invoice(for_homes, box(pole, to_home: true)) == "1700: Long 900 narrow"
+}
+
+test "a group reaches no further than its card" {
+  expect winner([card([grouped(heavy)]), card([grouped(long)])], box(pole, 20_400)) == (1, 3_500)
 }

@@ -121,6 +121,7 @@ fn any_card(edit rng: Rng, scale: Scale, batch: [Parcel]) -> RateCard {
 
 fn with_any_terms(edit rng: Rng, scale: Scale, take surcharge: Surcharge) -> Surcharge {
   if rng.below(4) == 0 { surcharge.over.push(:weight(0)) }
+  if rng.below(3) > 0 { surcharge.group = "group {rng.below(2)}" }
   surcharge.homes_only = rng.below(3) == 0
   if rng.below(2) == 0 {
     for zone in Set.of([0, 1, 2, scale.zone - 1, scale.zone]) {
