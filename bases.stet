@@ -4,13 +4,12 @@
 
 part proofs/bases
 
-import ./blocks { Block, Bound, Ceilings, Scale, Step, fits_a_lane, with_bit_if }
+import ./blocks { Block, Bound, Ceilings, Step, fits_a_lane, with_bit_if }
 import ./cards { RateCard, Service, max_cents, max_prices }
 import ./grids { Grid, cents_in, day_mask, days_in, max_services, refused }
 import ./rules { Shape, Shipment }
 
 pub type BaseTable {
-  scale: Scale,
   grid: Grid,
   // The services' limits, in the forms for a block and for a single parcel.
   rules: List<Rule>,
@@ -18,7 +17,7 @@ pub type BaseTable {
   pub readonly card: ProofOnly<RateCard>,
   pub readonly services: ProofOnly<List<Service>>,
 }
-  claim @scale.is_for(@card) and @grid.holds(@services) and @grid.services == @services.size
+  claim @grid.holds(@services) and @grid.services == @services.size
   claim are_rules_for(@rules, @services) and are_ceilings_for(@ceilings, @services)
 
 // The service that `bit` stands for refuses a parcel that's over the limit.
@@ -31,7 +30,6 @@ pub fn BaseTable.new(card: RateCard, services: [Service]) -> BaseTable {
   claim result.card == card and result.services == services
 
   BaseTable {
-    scale: Scale(card),
     grid: Grid(services),
     rules: rules_for(services),
     ceilings: ceilings_for(services),
@@ -87,9 +85,9 @@ fn ceilings_for(services: [Service]) -> Ceilings<max_services> {
   ceilings
 }
 
-// For each lane, the winning service's cell and its position in the table, and the position of the
-// price in its list. The last two mean nothing if the cell is `refused`.
-pub data Bases<n> { cell: [u32; n], service: [u32; n], step: [Step; n] }
+// For each lane, the winning service's cell and its position in the table, which means nothing if
+// the cell is `refused`.
+pub data Bases<n> { cell: [u32; n], service: [u32; n] }
 
 // The cell of this service's fare, or `refused` if it would refuse the parcel or deliver it late.
 pub spec fn BaseTable.offer(self, index: Int, shipment: Shipment) -> u32 {
@@ -120,17 +118,18 @@ pub spec fn BaseTable.is_lowest(
 pub spec fn BaseTable.is_answered_by<n>(self, bases: Bases<n>, block: Block<n>) -> Bool {
   every k in 0..n {
     @is_lowest(@services.size, block.shipment(k), bases.cell[k], bases.service[k])
-      and bases.step[k]
-        == min(block.shape(k).steps(@card.weight_step, @card.divisor) - 1, max_prices)
   }
 }
 
-pub inline fn BaseTable.cheapest<n>(self, block: Block<n>) -> Bases<n> {
-  proved require block.is_measured()
+// The position of the parcel's price in a list, or `max_prices` if it's that heavy.
+pub spec fn BaseTable.step_for(self, shipment: Shipment) -> Int {
+  min(shipment.shape.billed_steps(@card, shipment.address()) - 1, max_prices)
+}
+
+pub inline fn BaseTable.cheapest<n>(self, block: Block<n>, step: [Step; n]) -> Bases<n> {
+  proved require block.is_measured() and every k in 0..n { step[k] == @step_for(block.shipment(k)) }
   claim @is_answered_by(result, block)
 
-  var step = [Step(0); n]
-  for k in 0..n { step[k] = block.step_on(k, @scale) }
   by_service = @grid.fetch(block.zone, step)
   ruled_out = @ruled_out(block)
 
@@ -158,7 +157,7 @@ pub inline fn BaseTable.cheapest<n>(self, block: Block<n>) -> Bases<n> {
     }
   }
 
-  Bases { cell: best, service, step }
+  Bases { cell: best, service }
 }
 
 // For each lane, a bit for each service whose limits the parcel is over.
@@ -183,12 +182,12 @@ inline fn BaseTable.ruled_out<n>(self, block: Block<n>) -> [u32; n] {
 }
 
 // Like `cheapest` for a single parcel, with a service in each lane.
-pub inline fn BaseTable.cheapest_alone(self, parcel: Block<1>) -> Bases<1> {
+pub inline fn BaseTable.cheapest_alone(self, parcel: Block<1>, step: Step) -> Bases<1> {
+  proved require step == @step_for(parcel.shipment(0))
   proved require parcel.is_measured() and parcel.shape(0).grams > 0
   claim @is_answered_by(result, parcel)
 
   spec shipment = parcel.shipment(0)
-  step = parcel.step_on(0, @scale)
   row = @grid.row(parcel.zone[0], step)
   excess = @ceilings.excess(parcel)
 
@@ -215,5 +214,5 @@ pub inline fn BaseTable.cheapest_alone(self, parcel: Block<1>) -> Bases<1> {
 
   service = best % max_services
   cell = row[service]
-  Bases { cell: [if best == refused { refused } else { cell }], service: [service], step: [step] }
+  Bases { cell: [if best == refused { refused } else { cell }], service: [service] }
 }

@@ -19,8 +19,9 @@ fn winner(take services: List<Service>, parcel: Parcel = cube) -> (u32, u32, u32
   alone.load(0, parcel)
   alone.measure()
   table = BaseTable(card_with([]), services)
-  bases = table.cheapest(block)
-  single = table.cheapest_alone(alone)
+  step = block.step_on(0, blocks.Scale(card_with([])))
+  bases = table.cheapest(block, [step; 4])
+  single = table.cheapest_alone(alone, step)
   expect (single.cell[0] == refused) == (bases.cell[0] == refused)
   if bases.cell[0] == refused { return none }
   expect (single.service[0], single.cell[0]) == (bases.service[0], bases.cell[0])

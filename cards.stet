@@ -53,6 +53,8 @@ pub data Surcharge {
   zone_amounts: List<ZoneAmount> = [],  // Other zones pay `cents`.
   // Of the card's triggered surcharges in one group, only the first of the dearest is paid.
   group: Text? = none,
+  // A parcel that triggers it is billed at no less, even if it pays another of the group instead.
+  minimum_grams: u32 = 0,
 }
 
 pub data ZoneAmount { zone: u8, cents: Cents }

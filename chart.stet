@@ -5,6 +5,9 @@
 // service accepts a parcel and adds no surcharge, nothing can beat it or tie ahead of it. And if
 // the chart has no offer, there is none. That settles most parcels, and the rest are priced in
 // full.
+//
+// A surcharge's minimum weight is the exception, since a heavier step may have a lower price. Where
+// one does, the chart has that price for the lighter steps, in a cell that settles nothing.
 
 part charting, proofs/chart, proofs/charting
 
@@ -15,6 +18,7 @@ import ./picks { Pick, no_offer }
 import ./rulers { Ruler }
 import ./rules { Shape, Shipment }
 import ./terms { Entry, Terms }
+import ./weights
 import ./winners
 
 // The chart leaves out the heaviest steps to stay within this many cells, which are 4 MB.

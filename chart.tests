@@ -49,6 +49,15 @@ test "only the limits and surcharges of the chart's own service leave a parcel u
   expect reading(chart, parcel(100, grams: 951)) == :unsettled
 }
 
+test "a minimum weight unsettles only the lighter steps that it could make cheaper" {
+  var with_minimum = card(1, [300, 400, 500, 400, 600])
+  with_minimum.surcharges[0].minimum_grams = 3_001
+  chart = Chart([card(1, [450, 450, 450, 450, 450]), with_minimum])
+  expect reading(chart, parcel(100, grams: each(1_000, 2_000, 4_000))) == :service(1)
+  expect reading(chart, parcel(100, grams: 3_000)) == :unsettled
+  expect reading(chart, parcel(100, grams: 5_000)) == :service(0)
+}
+
 test "a step that there was no room for is unsettled" {
   cards = [card(1, [400, 500])]
   expect reading(Chart(cards, 4), parcel(100)) == :service(0)

@@ -315,5 +315,16 @@ fn Plan.add_offer(self, edit row: List<u32>, number: Size, rate: ZoneRate) {
     row[section.start + step] = min(row[section.start + step], cell)
   }
 
+  for surcharge in member.card.surcharges {
+    least = weights.step_for(surcharge.minimum_grams, member.card.weight_step)
+    cents = rate.prices.get(least) else continue
+    cell = picks.bound_for(u32(fees.with_fuel(cents, member.card.fuel)), u32(number))
+    for step in 0..min(least, section.last_step) {
+      if cents < rate.prices[step] {
+        row[section.start + step] = min(row[section.start + step], cell)
+      }
+    }
+  }
+
   proof @prices_make_a_bound(row, number, rate)
 }

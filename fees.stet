@@ -1,13 +1,15 @@
-// Works out one card's surcharges and fuel for a block of parcels.
+// Works out one card's surcharges, billed weights and fuel for a block of parcels.
 
 part proofs/fees
 
-import ./blocks { Block, Bound, Ceilings, fits_a_lane, with_bit_if }
+import ./blocks { Block, Bound, Ceilings, Step, fits_a_lane, with_bit_if }
 import ./cards {
-  Address, BasisPoints, Cents, Limit, Margin, RateCard, Surcharge, max_cents, max_surcharges,
+  Address, BasisPoints, Cents, Limit, Margin, RateCard, Surcharge, max_cents, max_prices,
+  max_surcharges,
 }
 import ./groups
 import ./rules { Shape }
+import ./weights { Raiser, Weigher }
 import ./zones { ByZone }
 
 // `fees` and `bundles` are the same surcharges, in the forms for a block and for a single parcel.
@@ -15,6 +17,7 @@ import ./zones { ByZone }
 pub type FeeTable {
   fees: List<Fee>,
   bundles: List<Bundle>,
+  weigher: Weigher,
   home_bits: u32,  // The fees that are for homes only.
   has_terms: Bool,
   pub readonly fuel: BasisPoints,
@@ -24,7 +27,7 @@ pub type FeeTable {
   claim @fuel == @card.fuel and identical(@fuel_rate, F64(@fuel) / 10_000.0)
   claim @fees.size == @card.surcharges.size <= max_surcharges
   claim every i, fee in @fees { fee.stands_for(@card.surcharges, i) }
-  claim are_home_bits(@home_bits, @card.surcharges, @fees.size)
+  claim @weigher.card == @card and are_home_bits(@home_bits, @card.surcharges, @fees.size)
   claim @has_terms or every surcharge in @card.surcharges { not has_terms(surcharge) }
   claim @bundles.size == @fees.size.ceil_div(bundle_size)
   claim every i, bundle in @bundles { bundle.stands_for(bundle_of(@card.surcharges, i)) }
@@ -62,6 +65,7 @@ pub fn FeeTable.new(card: RateCard) -> FeeTable {
   FeeTable {
     fees,
     bundles,
+    weigher: Weigher(card),
     home_bits,
     has_terms: card.surcharges.any(surcharge => has_terms(surcharge)),
     fuel: card.fuel,
@@ -71,7 +75,10 @@ pub fn FeeTable.new(card: RateCard) -> FeeTable {
 }
 
 fn has_terms(surcharge: Surcharge) -> Bool {
-  surcharge.homes_only or not surcharge.zone_amounts.is_empty() or surcharge.group is not none
+  surcharge.homes_only
+    or not surcharge.zone_amounts.is_empty()
+    or surcharge.group is not none
+    or surcharge.minimum_grams > 0
 }
 
 fn Bundle.new(surcharges: [Surcharge]) -> Bundle {
@@ -129,27 +136,43 @@ pub proof fn nothing_is_charged(card: RateCard, shape: Shape, address: Address) 
   claim charged_bits(card, shape, address) == 0 and shape.extra_cents(card.surcharges, address) == 0
 }
 
-// What a card's surcharges come to. In `charged` and `narrow`, bit n stands for surcharge n.
-pub data Extras<n> { charged: [u32; n], narrow: [u32; n], cents: [u32; n] }
+// What a card's surcharges come to, and the weight that they leave to be billed.
+// In `charged` and `narrow`, bit n stands for surcharge n.
+pub data Extras<n> {
+  charged: [u32; n],
+  narrow: [u32; n],
+  cents: [u32; n],
+  step: [Step; n],
+  raised_by: [Raiser; n],
+}
 
 // A price has 24 bits, so with every surcharge a subtotal is under 2^30, and with 100% fuel under
 // 2^31. The sums of them therefore never wrap, and `+%` only spares them a test in each lane.
 pub const max_extra = max_cents * max_surcharges
 const max_subtotal = (max_cents + 1) * (max_surcharges + 1)
 
-pub spec fn Extras.are_for(self, card: RateCard, block: Block<n>, trimmed: Block<n>) -> Bool {
-  every k in 0..n {
-    (shape, address) = (block.shape(k), block.address(k))
-    @charged[k] == charged_bits(card, shape, address)
-      and @narrow[k] == charged_bits(card, shape, address) & ~over_bits(card, trimmed.shape(k))
-      and @cents[k] == shape.extra_cents(card.surcharges, address) <= max_extra
-  }
+pub spec fn Extras.is_right(
+  self,
+  k: Int,
+  card: RateCard,
+  shape: Shape,
+  trimmed: Shape,
+  address: Address,
+) -> Bool {
+  require 0 <= k < n
+
+  @charged[k] == charged_bits(card, shape, address)
+    and @narrow[k] == charged_bits(card, shape, address) & ~over_bits(card, trimmed)
+    and @cents[k] == shape.extra_cents(card.surcharges, address) <= max_extra
+    and weights.are_billed(@step[k], @raised_by[k], card, shape, address)
 }
 
 // `trimmed` has the block's parcels with the margin taken off. The card has measured both.
 pub inline fn FeeTable.extras<n>(self, block: Block<n>, trimmed: Block<n>) -> Extras<n> {
   proved require block.is_measured() and trimmed.is_measured()
-  claim result.are_for(@card, block, trimmed)
+  claim every k in 0..n {
+    result.is_right(k, @card, block.shape(k), trimmed.shape(k), block.address(k))
+  }
 
   spec surcharges = @card.surcharges
   var over = [u32(0); n], clear = [u32(0); n]
@@ -184,7 +207,8 @@ pub inline fn FeeTable.extras<n>(self, block: Block<n>, trimmed: Block<n>) -> Ex
 
   // Trimming triggers no new rival, so a fee that's paid is escaped only by passing its limits.
   for k in 0..n { narrow[k] = charged[k] & ~clear[k] }
-  Extras { charged, narrow, cents }
+  billed = @weigher.weigh(block, triggered)
+  Extras { charged, narrow, cents, step: billed.step, raised_by: billed.raised_by }
 }
 
 // Sets the fee's bit in `over` for the lanes that are over one of its limits, and in `clear` for
@@ -217,12 +241,23 @@ inline fn Fee.mark<n>(
   }
 }
 
-// The cents that `extras` would give a single parcel. If it can, it puts a surcharge in each lane.
-pub inline fn FeeTable.cents_alone(self, parcel: Block<1>) -> u32 {
+// The step and the cents that `extras` would give a single parcel.
+pub inline fn FeeTable.extras_alone(self, parcel: Block<1>) -> (Step, u32) {
+  spec shape = parcel.shape(0)
+  spec address = parcel.address(0)
   proved require parcel.is_measured()
-  claim result == parcel.shape(0).extra_cents(@card.surcharges, parcel.address(0)) <= max_extra
+  claim result.0 == min(shape.billed_steps(@card, address) - 1, max_prices)
+  claim result.1 == shape.extra_cents(@card.surcharges, address) <= max_extra
 
-  if @has_terms { return @extras(parcel, parcel).cents[0] }
+  if not @has_terms { return (@weigher.step_alone(parcel), @cents_alone(parcel)) }
+  extras = @extras(parcel, parcel)
+  (extras.step[0], extras.cents[0])
+}
+
+// This has a surcharge in each lane.
+inline fn FeeTable.cents_alone(self, parcel: Block<1>) -> u32 {
+  proved require parcel.is_measured() and not @has_terms
+  claim result == parcel.shape(0).extra_cents(@card.surcharges, parcel.address(0)) <= max_extra
 
   spec (surcharges, shape, address) = (@card.surcharges, parcel.shape(0), parcel.address(0))
   var cents: u32 = 0

@@ -25,7 +25,7 @@ fn bill(
   block.load(0, Parcel { sides: [100, length, 100], grams, zone: 1, deadline: 1 })
   block.measure()
   extras = fees.extras(block, block.trimmed(margin))
-  expect fees.cents_alone(block) == extras.cents[0]
+  expect fees.extras_alone(block) == (extras.step[0], extras.cents[0])
   subtotal = base + extras.cents[0]
   total = subtotal + fees.fuel_on(subtotal)
   expect with_fuel(subtotal, fees.fuel) == total

@@ -54,6 +54,8 @@ pub spec fn marked_lines(items: [Item], charged: u32, narrow: u32, zone: u8, cou
   if has_bit(charged, count - 1) { earlier + [line] } else { earlier }
 }
 
+pub spec fn name_at(items: [Item], position: Int?) -> [u8]? { (try items.get(try position)).name }
+
 // Whether a quote from this card can't be itemized without its parcel's address.
 pub fn needs_address(card: RateCard) -> Bool {
   card.surcharges.any(surcharge => not surcharge.zone_amounts.is_empty())

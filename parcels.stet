@@ -17,6 +17,7 @@ import ./listings { Listing, are_listings_for, listings_of, marked_lines }
 import ./picks
 import ./rules
 import ./terms { Offer, Terms }
+import ./weights { not_raised }
 import ./winners { Tariffs }
 
 pub type Address = cards.Address
@@ -160,6 +161,7 @@ pub inline fn Quotes.for_parcel(self, index: Size) -> Quote? {
       charged,
       narrow: picks.narrow_in(pick),
       zone: address.zone,
+      raised_by: u8(not_raised),
     }
   }
 
@@ -180,6 +182,7 @@ pub inline fn Quotes.for_parcel(self, index: Size) -> Quote? {
     charged: winner.charged,
     narrow: winner.narrow,
     zone: address.zone,
+    raised_by: winner.raised_by,
   }
 }
 
@@ -198,11 +201,20 @@ pub type Quote {
   charged: u32,  // Bit n of these two stands for the listing's surcharge n.
   narrow: u32,
   zone: u8,  // The one to look their amounts up by.
+  raised_by: u8,
 }
   claim are_marks(@charged, @narrow, @listing.surcharges.size)
+  claim @raised_by == not_raised or @raised_by < @listing.surcharges.size
 
 pub spec fn Quote.price(self) -> Price {
-  Price { days: @days, billed_grams: @billed_grams, base: @base, fuel: @fuel, total: @total }
+  Price {
+    days: @days,
+    billed_grams: @billed_grams,
+    minimum_from: listings.name_at(@listing.surcharges, weights.position_of(@raised_by)),
+    base: @base,
+    fuel: @fuel,
+    total: @total,
+  }
 }
 
 pub spec fn Quote.lines(self) -> [Line] {
@@ -221,6 +233,19 @@ pub spec fn Quote.is_offered(
   @carrier == card.carrier
     and @service == card.services[@service_index].name
     and @lines() == shipment.lines(card, margin)
+}
+
+// The name of the surcharge whose minimum made `billed_grams` greater than it would have been, or
+// none. It isn't among `surcharges()` if the parcel pays another of its group instead.
+pub inline fn Quote.minimum_from(self) -> Str? {
+  claim if result is some(name) {
+    @price().minimum_from == name.bytes
+  } else {
+    @price().minimum_from is none
+  }
+
+  if @raised_by == not_raised { return none }
+  @listing.surcharges[@raised_by].name
 }
 
 // A surcharge that a parcel pays. It's narrow if taking the Margin off the parcel would escape it.

@@ -37,6 +37,13 @@ pub inline fn cell_for(total: u32, service: u32, days: u32) -> u32 {
   (rank << day_bits) | (if fits { days } else { day_mask })
 }
 
+// The cell that only says that an offer from this service costs at least this much.
+pub inline fn bound_for(total: u32, service: u32) -> u32 {
+  claim result <= highest_cell(total, service) and not is_whole(result)
+
+  cell_for(total, service, day_mask)
+}
+
 pub inline fn is_whole(cell: u32) -> Bool { days_in(cell) != day_mask }
 
 pub inline fn total_in(cell: u32) -> u32 { cell >> total_shift }

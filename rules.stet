@@ -155,7 +155,7 @@ pub spec fn Shape.is_covered_by(self, grams: Int, divisor: Divisor?) -> Bool {
   grams >= @grams and if divisor is some(bulk) { grams * bulk >= @volume() } else { true }
 }
 
-// The number of weight steps that the parcel is billed at, which is the fewest that cover it.
+// The fewest weight steps that cover the parcel.
 pub spec fn Shape.steps(self, weight_step: Grams, divisor: Divisor?) -> Int {
   opaque
 
@@ -164,6 +164,51 @@ pub spec fn Shape.steps(self, weight_step: Grams, divisor: Divisor?) -> Int {
 
   size_grams = if divisor is some(bulk) { @volume().ceil_div(bulk) } else { 0 }
   max(max(@grams, size_grams).ceil_div(weight_step), 1)
+}
+
+// Of the first `count` surcharges, the position of the triggered one with the greatest minimum
+// weight, and the first of equals. It's none if no triggered one has a minimum.
+pub spec fn Shape.strictest(self, surcharges: [Surcharge], address: Address, count: Int) -> Int? {
+  require 0 <= count <= surcharges.size
+  claim if result is some(at) {
+    0 <= at < count and @triggers(surcharges[at], address) and surcharges[at].minimum_grams > 0
+  }
+
+  claim every i in 0..count {
+    if @triggers(surcharges[i], address) {
+      surcharges[i].minimum_grams <= minimum_at(surcharges, result)
+    }
+  }
+
+  if count == 0 { return none }
+  (earlier, last) = (@strictest(surcharges, address, count - 1), surcharges[count - 1])
+  is_stricter = @triggers(last, address) and last.minimum_grams > minimum_at(surcharges, earlier)
+  if is_stricter { count - 1 } else { earlier }
+}
+
+pub spec fn minimum_at(surcharges: [Surcharge], position: Int?) -> Int {
+  at = position else return 0
+  surcharges.get(at)?.minimum_grams else 0
+}
+
+// The number of weight steps that the parcel is billed at.
+pub spec fn Shape.billed_steps(self, card: RateCard, address: Address) -> Int {
+  opaque
+
+  claim result >= @steps(card.weight_step, card.divisor)
+
+  minimum = minimum_at(card.surcharges, @strictest(card.surcharges, address, card.surcharges.size))
+  max(@steps(card.weight_step, card.divisor), minimum.ceil_div(card.weight_step))
+}
+
+// The position of the surcharge whose minimum made the billed weight greater, if one did.
+pub spec fn Shape.raised_by(self, card: RateCard, address: Address) -> Int? {
+  opaque
+
+  claim if result is some(at) { 0 <= at < card.surcharges.size }
+
+  if @billed_steps(card, address) == @steps(card.weight_step, card.divisor) { return none }
+  @strictest(card.surcharges, address, card.surcharges.size)
 }
 
 // To the nearest cent, and a half rounds up.
@@ -193,14 +238,25 @@ pub spec fn listed_fare(service: Service, zone: u8, steps: Int) -> Fare? {
 // The service's fare for a parcel that its card has measured, or none if it would refuse the parcel
 // or deliver it late.
 pub spec fn fare(card: RateCard, service: Service, shipment: Shipment) -> Fare? {
-  steps = shipment.shape.steps(card.weight_step, card.divisor)
+  steps = shipment.shape.billed_steps(card, shipment.address())
   found = try listed_fare(service, shipment.zone, steps)
   is_allowed = found.days <= shipment.deadline and shipment.shape.is_within(service.limits)
   if is_allowed { found } else { none }
 }
 
 // A service's price for a parcel, with the surcharges added up.
-pub spec data Price { days: Int, billed_grams: Int, base: Int, fuel: Int, total: Int }
+pub spec data Price {
+  days: Int,
+  billed_grams: Int,
+  minimum_from: [u8]? = none,  // The name of the surcharge that raised the billed weight.
+  base: Int,
+  fuel: Int,
+  total: Int,
+}
+
+pub spec fn name_at(surcharges: [Surcharge], position: Int?) -> [u8]? {
+  (try surcharges.get(try position)).name
+}
 
 pub spec fn price(card: RateCard, service: Service, shipment: Shipment) -> Price? {
   opaque
@@ -210,7 +266,8 @@ pub spec fn price(card: RateCard, service: Service, shipment: Shipment) -> Price
   (shape, address) = (measured.shape, shipment.address())
   Price {
     days: found.days,
-    billed_grams: shape.steps(card.weight_step, card.divisor) * card.weight_step,
+    billed_grams: shape.billed_steps(card, address) * card.weight_step,
+    minimum_from: name_at(card.surcharges, shape.raised_by(card, address)),
     base: found.cents,
     fuel: fuel_on(found.cents + shape.extra_cents(card.surcharges, address), card.fuel),
     total: shape.total(card, address, found.cents),

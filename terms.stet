@@ -82,6 +82,7 @@ pub spec data Offer {
   service: Int,
   days: Int,
   step: Int,
+  raised_by: Int?,
   base: Int,
   charged: u32,
   narrow: u32,
@@ -101,7 +102,8 @@ pub spec fn Terms.offer(self, service: Int, shipment: Shipment) -> Offer? {
   Offer {
     service,
     days: fare.days,
-    step: shape.steps(card.weight_step, card.divisor) - 1,
+    step: shape.billed_steps(card, address) - 1,
+    raised_by: shape.raised_by(card, address),
     base: fare.cents,
     charged: fees.charged_bits(card, shape, address),
     narrow: fees.narrow_bits(card, @margin, shipment.shape, address),

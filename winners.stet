@@ -5,12 +5,13 @@ part proofs/winners
 import ./bases { BaseTable, Bases }
 import ./blocks { Block, Step }
 import ./cards { Margin, Parcel, RateCard, Service, are_usable, max_prices }
-import ./fees { FeeTable }
+import ./fees { Extras, FeeTable }
 import ./grids { max_services, refused }
 import ./picks { Pick }
 import ./rulers { Ruler }
 import ./rules { Shape, Shipment }
 import ./terms { Offer, Terms }
+import ./weights { Raiser, not_raised }
 
 const lanes = 32
 
@@ -66,7 +67,8 @@ pub fn Tariffs.new(cards: [RateCard], margin: Margin) -> Tariffs {
 pub data Winner {
   service: u32,
   cell: u32,
-  step: Step,
+  step: u16,
+  raised_by: u8,  // A Raiser.
   charged: u32,
   narrow: u32,
   fuel: u32,
@@ -78,6 +80,7 @@ pub spec fn Winner.offer(self) -> Offer {
     service: @service,
     days: grids.days_in(@cell),
     step: @step,
+    raised_by: weights.position_of(@raised_by),
     base: grids.cents_in(@cell),
     charged: @charged,
     narrow: @narrow,
@@ -93,6 +96,7 @@ pub spec fn is_packed(pick: Pick, offer: Offer) -> Bool {
     and picks.days_in(cell) == offer.days
     and picks.total_in(cell) == offer.total
     and picks.step_of(pick) == offer.step
+    and offer.raised_by is none
     and picks.charged_in(pick) == offer.charged
     and picks.narrow_in(pick) == offer.narrow
 }
@@ -127,6 +131,7 @@ type Winners<n> {
   service: [u32; n] = [0; n],
   cell: [u32; n] = [refused; n],
   step: [Step; n] = [0; n],
+  raised_by: [Raiser; n] = [not_raised; n],
   charged: [u32; n] = [0; n],
   narrow: [u32; n] = [0; n],
   fuel: [u32; n] = [0; n],
@@ -249,8 +254,8 @@ pub inline fn price_alone(parcel: Block<1>, tariffs: Tariffs, edit overflow: Lis
     wins = total < lowest
     lowest = if wins { total } else { lowest }
     best = if wins { index } else { best }
-    proof tariff.extends_best(all, shipment, leader, cell, offers.service[0], offers.step[0])
-    spec leader = tariff.better(leader, shipment, cell, offers.service[0], offers.step[0])
+    proof tariff.extends_best(all, shipment, leader, cell, offers.service[0])
+    spec leader = tariff.better(leader, shipment, cell, offers.service[0])
   }
 
   if lowest == no_total { return picks.no_offer }
@@ -260,9 +265,10 @@ pub inline fn price_alone(parcel: Block<1>, tariffs: Tariffs, edit overflow: Lis
   block = if tariff.ruler.step == 1 { parcel } else { tariff.ruler.measure(parcel) }
   trimmed = parcel.trimmed(tariffs.margin)
   repacked = if tariff.ruler.step == 1 { trimmed } else { tariff.ruler.measure(trimmed) }
-  offers = tariff.bases.cheapest_alone(block)
+  extras = tariff.fees.extras(block, repacked)
+  offers = tariff.bases.cheapest_alone(block, extras.step[0])
   var winners = Winners<1> {}
-  winners.consider(tariff, offers, parcel, block, repacked)
+  winners.consider(tariff, offers, extras, parcel)
 
   winners.pick(0, winners.packed()[0], edit overflow, tariffs.terms, proof_only(shipment))
 }
@@ -273,7 +279,6 @@ inline fn Tariff.search_alone(self, entered: Block<1>, block: Block<1>) -> (Base
   proved require entered.is_measured() and block.is_measured() and block.shape(0).grams > 0
   proved require block.shipment(0) == @measured(entered.shipment(0))
   claim @is_lowest(entered.shipment(0), result.0.cell[0], result.0.service[0])
-  claim result.0.step[0] == @step_for(entered.shape(0))
   claim if result.0.cell[0] != refused and @ruler.can_measure(entered.shape(0)) {
     result.1
       == block.shape(0).total(@fees.card, block.address(0), grids.cents_in(result.0.cell[0]))
@@ -282,8 +287,9 @@ inline fn Tariff.search_alone(self, entered: Block<1>, block: Block<1>) -> (Base
     result.1 == no_total
   }
 
-  offers = @bases.cheapest_alone(block)
-  total = fees.with_fuel(grids.cents_in(offers.cell[0]) + @fees.cents_alone(block), @fees.fuel)
+  (step, cents) = @fees.extras_alone(block)
+  offers = @bases.cheapest_alone(block, step)
+  total = fees.with_fuel(grids.cents_in(offers.cell[0]) + cents, @fees.fuel)
   (offers, if (offers.cell[0] != refused) & @ruler.reaches(entered, 0) { total } else { no_total })
 }
 
@@ -306,18 +312,12 @@ inline fn Winners.search(
 
   claim every k in 0..n { all.is_best(@best(k), tariff.end(), entered.shipment(k)) }
 
-  offers = tariff.bases.cheapest(block)
+  extras = tariff.fees.extras(block, trimmed)
+  offers = tariff.bases.cheapest(block, extras.step)
   spec before = self
-  @consider(tariff, offers, entered, block, trimmed)
+  @consider(tariff, offers, extras, entered)
   prove every k in 0..n { all.is_best(@best(k), tariff.end(), entered.shipment(k)) } by {
-    tariff.extends_best(
-      all,
-      entered.shipment(k),
-      before.best(k),
-      offers.cell[k],
-      offers.service[k],
-      offers.step[k],
-    )
+    tariff.extends_best(all, entered.shipment(k), before.best(k), offers.cell[k], offers.service[k])
   }
 }
 
@@ -325,26 +325,21 @@ inline fn Winners.consider(
   edit self,
   tariff: Tariff,
   offers: Bases<n>,
+  extras: Extras<n>,
   entered: Block<n>,
-  block: Block<n>,
-  trimmed: Block<n>,
 ) {
-  proved require tariff.has_measured(entered, block, trimmed) and tariff.end() <= 1 << 32
+  proved require entered.is_measured()
+    and tariff.has_found(extras, entered)
+    and tariff.end() <= 1 << 32
   proved require every k in 0..n {
     offers.cell[k] == refused or offers.service[k] < tariff.bases.services.size
   }
 
   claim every k in 0..n {
-    @best(k) == tariff.better(
-      (old self).best(k),
-      entered.shipment(k),
-      offers.cell[k],
-      offers.service[k],
-      offers.step[k],
-    )
+    @best(k)
+      == tariff.better((old self).best(k), entered.shipment(k), offers.cell[k], offers.service[k])
   }
 
-  extras = tariff.fees.extras(block, trimmed)
   var fuel = [u32(0); n], total = [u32(0); n]
   for k in 0..n {
     subtotal = grids.cents_in(offers.cell[k]) +% extras.cents[k]
@@ -355,13 +350,8 @@ inline fn Winners.consider(
   for k in 0..n {
     invariant every j in k..n { @lane(j) == (old self).lane(j) }
     invariant every j in 0..k {
-      @best(j) == tariff.better(
-        (old self).best(j),
-        entered.shipment(j),
-        offers.cell[j],
-        offers.service[j],
-        offers.step[j],
-      )
+      @best(j)
+        == tariff.better((old self).best(j), entered.shipment(j), offers.cell[j], offers.service[j])
     }
 
     // A tie stays with the earlier tariff.
@@ -369,7 +359,8 @@ inline fn Winners.consider(
     wins = is_offered & (total[k] < @total[k])
     @service[k] = if wins { tariff.first_service + offers.service[k] } else { @service[k] }
     @cell[k] = if wins { offers.cell[k] } else { @cell[k] }
-    @step[k] = if wins { offers.step[k] } else { @step[k] }
+    @step[k] = if wins { extras.step[k] } else { @step[k] }
+    @raised_by[k] = if wins { extras.raised_by[k] } else { @raised_by[k] }
     @charged[k] = if wins { extras.charged[k] } else { @charged[k] }
     @narrow[k] = if wins { extras.narrow[k] } else { @narrow[k] }
     @fuel[k] = if wins { fuel[k] } else { @fuel[k] }
@@ -383,7 +374,9 @@ inline fn Winners.packed(self) -> [Pick; n] {
 
   var cell = [u32(0); n], packed = [Pick(0); n]
   for k in 0..n {
-    cell[k] = picks.cell_for(@total[k], @service[k], grids.days_in(@cell[k]))
+    // A pick has no room to say which surcharge raised the billed weight.
+    offer = picks.cell_for(@total[k], @service[k], grids.days_in(@cell[k]))
+    cell[k] = if @raised_by[k] == not_raised { offer } else { picks.unknown }
   }
 
   for k in 0..n {
@@ -418,7 +411,8 @@ inline fn Winners.lane(self, k: Size) -> Winner {
   Winner {
     service: @service[k],
     cell: @cell[k],
-    step: @step[k],
+    step: u16(@step[k]),
+    raised_by: u8(@raised_by[k]),
     charged: @charged[k],
     narrow: @narrow[k],
     fuel: @fuel[k],

@@ -34,7 +34,7 @@ spec fn are_ceilings_for(ceilings: Ceilings<max_services>, services: [Service]) 
 // An offer is the grid's cell, unless the parcel is over a limit or due sooner.
 proof fn BaseTable.offer_is_filtered(self, index: Int, shipment: Shipment, step: Step) {
   require 0 <= index < @services.size
-  require step == min(shipment.shape.steps(@card.weight_step, @card.divisor) - 1, max_prices)
+  require step == @step_for(shipment)
 
   spec cell = @grid.at(shipment.zone, step, index)
   spec is_allowed =

@@ -54,11 +54,13 @@ proof fn offer_is_quoted(
   claim rules.price_at(rate_cards, listing.card_index, listing.service_index, shipment) == Price {
     days: offer.days,
     billed_grams: (offer.step + 1) * listing.weight_step,
+    minimum_from: listings.name_at(items, offer.raised_by),
     base: offer.base,
     fuel: offer.fuel,
     total: offer.total,
   }
 
+  claim if offer.raised_by is some(at) { 0 <= at < items.size }
   claim card == rate_cards[listing.card_index] and listing.carrier == card.carrier
   claim listing.service == card.services[listing.service_index].name
   claim are_marks(offer.charged, offer.narrow, items.size)

@@ -40,14 +40,15 @@ spec fn Winners.best(self, k: Size) -> Offer? {
   @lane(k).best()
 }
 
-spec fn Tariff.offer(self, shipment: Shipment, cell: u32, index: Int, step: Int) -> Offer {
+spec fn Tariff.offer(self, shipment: Shipment, cell: u32, index: Int) -> Offer {
   (card, base) = (@fees.card, grids.cents_in(cell))
   (shape, address) = (shipment.shape, shipment.address())
   (rounded, trimmed) = (@ruler.reading(shape), @ruler.reading(shape.trimmed(@margin)))
   Offer {
     service: @first_service + index,
     days: grids.days_in(cell),
-    step,
+    step: rounded.billed_steps(card, address) - 1,
+    raised_by: rounded.raised_by(card, address),
     base,
     charged: fees.charged_bits(card, rounded, address),
     narrow: fees.charged_bits(card, rounded, address) & ~fees.over_bits(card, trimmed),
@@ -57,21 +58,19 @@ spec fn Tariff.offer(self, shipment: Shipment, cell: u32, index: Int, step: Int)
 }
 
 // This tariff's offer if that's cheaper than the best so far.
-spec fn Tariff.better(
-  self,
-  best: Offer?,
-  shipment: Shipment,
-  cell: u32,
-  index: Int,
-  step: Int,
-) -> Offer? {
-  offer = @offer(shipment, cell, index, step)
+spec fn Tariff.better(self, best: Offer?, shipment: Shipment, cell: u32, index: Int) -> Offer? {
+  offer = @offer(shipment, cell, index)
   is_cheaper = if best is some(other) { offer.total < other.total } else { true }
   if cell != refused and @ruler.can_measure(shipment.shape) and is_cheaper { offer } else { best }
 }
 
-spec fn Tariff.step_for(self, shape: Shape) -> Int {
-  min(@ruler.reading(shape).steps(@bases.card.weight_step, @bases.card.divisor) - 1, max_prices)
+// Whether these are the extras for the entered parcels, as this tariff measures them.
+spec fn Tariff.has_found<n>(self, extras: Extras<n>, entered: Block<n>) -> Bool {
+  every k in 0..n {
+    shape = entered.shape(k)
+    (rounded, trimmed) = (@ruler.reading(shape), @ruler.reading(shape.trimmed(@margin)))
+    extras.is_right(k, @fees.card, rounded, trimmed, entered.address(k))
+  }
 }
 
 spec fn Tariff.is_lowest(self, shipment: Shipment, cell: u32, index: Int) -> Bool {
@@ -103,7 +102,7 @@ spec fn Tariff.leads_with(self, offer: Offer, shipment: Shipment) -> Bool {
   @ruler.can_measure(shipment.shape) and every cell: u32 {
     every index: u32 {
       if @is_lowest(shipment, cell, index) {
-        cell != refused and offer == @offer(shipment, cell, index, @step_for(shipment.shape))
+        cell != refused and offer == @offer(shipment, cell, index)
       }
     }
   }
@@ -117,8 +116,7 @@ proof fn Tariff.offer_is_listed(self, all: Terms, shipment: Shipment, index: Int
   claim if cell == refused or not @ruler.can_measure(shipment.shape) {
     all.offer(@first_service + index, shipment) is none
   } else {
-    all.offer(@first_service + index, shipment)
-        == @offer(shipment, cell, index, @step_for(shipment.shape))
+    all.offer(@first_service + index, shipment) == @offer(shipment, cell, index)
       and grids.cents_in(cell) <= cards.max_cents
   }
 
@@ -132,13 +130,12 @@ proof fn Tariff.extends_best(
   best: Offer?,
   cell: u32,
   index: u32,
-  step: Int,
 ) {
   require @stands_for(all),
     all.is_best(best, @first_service, shipment),
     shipment.shape.is_in_order()
-  require @is_lowest(shipment, cell, index), step == @step_for(shipment.shape)
-  claim all.is_best(@better(best, shipment, cell, index, step), @end(), shipment)
+  require @is_lowest(shipment, cell, index)
+  claim all.is_best(@better(best, shipment, cell, index), @end(), shipment)
 
   measured = @measured(shipment)
   total = measured.shape.total(@fees.card, shipment.address(), grids.cents_in(cell))

@@ -9,6 +9,7 @@ pub data Charge { name: Text, cents: Int, is_narrow: Bool }
 pub data Offer {
   days: Int,
   billed_grams: Int,
+  minimum_from: Text? = none,
   base: Int,
   surcharges: List<Charge>,
   fuel: Int,
@@ -16,7 +17,14 @@ pub data Offer {
 }
 
 pub spec fn Offer.price(self) -> Price {
-  Price { days: @days, billed_grams: @billed_grams, base: @base, fuel: @fuel, total: @total }
+  Price {
+    days: @days,
+    billed_grams: @billed_grams,
+    minimum_from: @minimum_from.map(name => name.bytes),
+    base: @base,
+    fuel: @fuel,
+    total: @total,
+  }
 }
 
 pub spec fn lines_of(charges: [Charge]) -> [Line] {
@@ -165,7 +173,7 @@ spec fn covers(card: RateCard, steps: Int, parcel: Measured) -> Bool {
     and if card.divisor is some(divisor) { grams * divisor >= volume } else { true }
 }
 
-fn billed_steps(card: RateCard, parcel: Measured) -> Int {
+fn covering_steps(card: RateCard, parcel: Measured) -> Int {
   // The steps cover the parcel's weight and its bulk, and nobody pays for a step too many.
   claim covers(card, result, parcel) and not covers(card, result - 1, parcel)
   claim result == parcel.shape().steps(card.weight_step, card.divisor)
@@ -173,6 +181,35 @@ fn billed_steps(card: RateCard, parcel: Measured) -> Int {
   volume = parcel.longest * parcel.middle * parcel.shortest
   size_grams = if card.divisor is some(divisor) { volume.ceil_div(divisor) } else { 0 }
   max(parcel.grams, size_grams).ceil_div(card.weight_step)
+}
+
+// The position of the triggered surcharge with the greatest minimum, and the first of equals.
+fn strictest(card: RateCard, box: Measured) -> Size? {
+  claim result == box.shape().strictest(card.surcharges, box.address(), card.surcharges.size)
+
+  var found: Size? = none, greatest = 0
+  for index, surcharge in card.surcharges {
+    invariant found == box.shape().strictest(card.surcharges, box.address(), index)
+    invariant greatest == rules.minimum_at(card.surcharges, found)
+
+    if triggers(box, surcharge) and surcharge.minimum_grams > greatest {
+      (found, greatest) = (index, surcharge.minimum_grams)
+    }
+  }
+
+  found
+}
+
+// The number of steps that are billed, and the name of the surcharge that raised it, if one did.
+fn billed_steps(card: RateCard, box: Measured) -> (Int, Text?) {
+  claim result.0 == box.shape().billed_steps(card, box.address())
+  claim result.1.map(name => name.bytes)
+    == rules.name_at(card.surcharges, box.shape().raised_by(card, box.address()))
+
+  steps = covering_steps(card, box)
+  index = strictest(card, box) else return (steps, none)
+  least = Int(card.surcharges[index].minimum_grams).ceil_div(card.weight_step)
+  if least > steps { (least, card.surcharges[index].name) } else { (steps, none) }
 }
 
 // What the service would charge, or none if it would refuse the parcel or deliver it late.
@@ -197,13 +234,21 @@ pub fn offer(card: RateCard, service: Service, margin: Margin, parcel: Measured)
   rate = try service.rates.first_where(rate => rate.zone == parcel.zone)
   if rate.days > parcel.deadline { return none }
 
-  steps = billed_steps(card, box)
+  (steps, minimum_from) = billed_steps(card, box)
   base = Int(try rate.prices.get(steps - 1))
   surcharges = charges(card, margin, parcel)
   subtotal = base + surcharges.sum(charge => charge.cents)
   fuel = (subtotal * card.fuel + 5_000) / 10_000
   billed_grams = steps * card.weight_step
-  Offer { days: rate.days, billed_grams, base, surcharges, fuel, total: subtotal + fuel }
+  Offer {
+    days: rate.days,
+    billed_grams,
+    minimum_from,
+    base,
+    surcharges,
+    fuel,
+    total: subtotal + fuel,
+  }
 }
 
 pub fn choose(cards: [RateCard], margin: Margin, parcel: Parcel) -> Choice? {

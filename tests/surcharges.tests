@@ -29,6 +29,10 @@ fn grouped(take surcharge: Surcharge, group: Str = "Handling") -> Surcharge {
   Surcharge { ..surcharge, group }
 }
 
+fn at_least(take surcharge: Surcharge, minimum_grams: u32) -> Surcharge {
+  Surcharge { ..surcharge, minimum_grams }
+}
+
 fn by_zone(take surcharge: Surcharge, amounts: [(u8, Cents)]) -> Surcharge {
   Surcharge {
     ..surcharge,
@@ -57,6 +61,16 @@ fn invoice(take only: RateCard, parcel: Parcel) -> Text {
   offer = answer([only], parcel)?.offer else return "no quote"
   lines = offer.surcharges.map(charge => line(charge))
   "{offer.total}: {lines.join(", ")}"
+}
+
+// The billed grams, and the surcharge that's named for them.
+fn weight(take only: RateCard, parcel: Parcel) -> Text {
+  offer = answer([only], parcel)?.offer else return "no quote"
+  if offer.minimum_from is some(name) {
+    "{offer.billed_grams} by {name}"
+  } else {
+    "{offer.billed_grams}"
+  }
 }
 
 fn line(charge: Charge) -> Text {
@@ -123,4 +137,50 @@ test "a surcharge that isn't triggered doesn't stand in for its group" {
 
 test "a group reaches no further than its card" {
   expect winner([card([grouped(heavy)]), card([grouped(long)])], box(pole, 20_400)) == (1, 3_500)
+}
+
+test "a minimum raises the billed weight, but limits and surcharges go by the real one" {
+  var limited = card([at_least(long, 24_500), heavy])
+  limited.services[0].limits = [:weight(24_400)]
+  expect invoice(limited, box(pole)) == "3900: Long 900 narrow"
+  expect weight(limited, box(pole)) == "25000 by Long"
+  expect invoice(limited, box(pole, 24_100)) == "5400: Long 900 narrow, Heavy 1500"
+  expect weight(limited, box(pole, 24_100)) == "25000"
+  expect invoice(limited, box(cube)) == "600: "
+}
+
+test "a minimum counts even if another of its group is paid" {
+  parcel = box(pole, 20_400)
+  heavy_minimum: u32 = each(0, 30_000)
+  both = card([grouped(at_least(long, 30_000)), grouped(at_least(heavy, heavy_minimum))])
+  expect invoice(both, parcel) == "5000: Heavy 1500 narrow"
+  expect weight(both, parcel) == "30000 by Long"
+}
+
+test "the greatest minimum is named, even if a lesser one rounds to the same step" {
+  both = card([at_least(long, 29_001), at_least(heavy, 29_002)])
+  expect weight(both, box(pole, 20_400)) == "30000 by Heavy"
+}
+
+test "a service with no price for the minimum refuses the parcel" {
+  past_the_list = card([grouped(at_least(long, each(60_001, 0xffff_ffff))), grouped(heavy)])
+  expect invoice(past_the_list, box(pole, 20_400)) == "no quote"
+  expect winner([past_the_list, card([], 5_000)], box(pole)) == (1, 5_200)
+  expect weight(card([at_least(long, 60_000)]), box(pole)) == "60000 by Long"
+}
+
+test "a minimum's price counts even if it's lower" {
+  var cut = card([at_least(Surcharge { ..long, cents: 0 }, 18_000)])
+  for edit rate in cut.services[0].rates { rate.prices[17] = 500 }
+  expect winner([cut, card([], 550)], box(pole)) == (0, 500)
+  expect winner([cut, card([], 550)], box(cube)) == (1, 550)
+}
+
+test "the terms work together, on the sides as the card rounds them" {
+  for_homes = Surcharge { ..at_least(long, 18_000), over: [:longest_side(1_205)], homes_only: true }
+  rounding = RateCard { ..card([grouped(for_homes), grouped(heavy)]), side_step: 10 }
+  expect invoice(rounding, box(1_201, to_home: true)) == "3200: Long 900 narrow"
+  expect weight(rounding, box(1_201, to_home: true)) == "18000 by Long"
+  expect invoice(rounding, box(1_201)) == "800: " and weight(rounding, box(1_201)) == "3000"
+  expect invoice(rounding, box(1_200, to_home: true)) == "800: "
 }

@@ -37,6 +37,7 @@ pub fn as_plain(quote: Quote) -> plain.Choice {
   offer = plain.Offer {
     days: quote.days,
     billed_grams: quote.billed_grams,
+    minimum_from: quote.minimum_from().map(name => copy name),
     base: quote.base,
     surcharges,
     fuel: quote.fuel,
@@ -122,6 +123,10 @@ fn any_card(edit rng: Rng, scale: Scale, batch: [Parcel]) -> RateCard {
 fn with_any_terms(edit rng: Rng, scale: Scale, take surcharge: Surcharge) -> Surcharge {
   if rng.below(4) == 0 { surcharge.over.push(:weight(0)) }
   if rng.below(3) > 0 { surcharge.group = "group {rng.below(2)}" }
+  if rng.below(3) == 0 {
+    surcharge.minimum_grams = near(edit rng, scale.grams / (1 + rng.below(4)))
+  }
+
   surcharge.homes_only = rng.below(3) == 0
   if rng.below(2) == 0 {
     for zone in Set.of([0, 1, 2, scale.zone - 1, scale.zone]) {
