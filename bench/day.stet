@@ -1,6 +1,7 @@
 // Times a large shipper's day of quoting, 100 times over: five cards and a million parcels, mostly
 // in large batches, with every quote read in full. It prints a checksum of all that it read.
-// With --rounding, two of the cards have a side step of 10 mm.
+// With --rounding, two of the cards have a side step of 10 mm. With --terms, every card has a home
+// fee, amounts by zone, a group and minimum weights, and 70% of the parcels go to homes.
 
 import parcels { Chooser, Quotes }
 import ./shipper { Day }
@@ -14,6 +15,7 @@ fn checksum(quotes: Quotes) -> Int {
     quote = quotes.for_parcel(index) else continue
     sum += quote.card_index + quote.service_index + quote.carrier.size + quote.service.size
     sum += quote.days + quote.billed_grams + quote.base + quote.fuel + quote.total
+    sum += quote.minimum_from()?.size else 0
     for charge in quote.surcharges() {
       sum += charge.name.size + charge.cents + Int(charge.is_narrow)
     }
@@ -23,7 +25,8 @@ fn checksum(quotes: Quotes) -> Int {
 }
 
 fn main() {
-  day = Day(1, rounding: if Env.args() is ["--rounding"] { 2 } else { 0 })
+  var day = Day(1, rounding: if Env.args() is ["--rounding"] { 2 } else { 0 })
+  if Env.args() is ["--terms"] { day = day.with_terms() }
   start = Clock.monotonic()
   chooser = Chooser(day.cards)
   var sum = 0

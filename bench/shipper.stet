@@ -2,7 +2,8 @@
 
 import random { Rng }
 import parcels {
-  BasisPoints, Cents, Divisor, Grams, Limit, Parcel, RateCard, Service, Side, Surcharge, ZoneRate,
+  BasisPoints, Cents, Divisor, Grams, Limit, Parcel, RateCard, Service, Side, Surcharge, ZoneAmount,
+  ZoneRate,
 }
 
 // The parcels arrive in order, in batches of these sizes.
@@ -16,6 +17,42 @@ pub fn Day.new(seed: u64, count: Size = 1_000_000, rounding: Int = 0) -> Day {
     parcels: List.filled_by(count, _ => any_parcel(edit rng)),
     batch_sizes: batch_sizes(edit rng, count),
   }
+}
+
+// The same day on the carriers' own terms, with seven parcels in ten going to homes.
+pub fn Day.with_terms(take self) -> Day {
+  var rng = random.new(7)
+  for edit card in @cards { add_terms(edit rng, edit card.surcharges) }
+  for edit parcel in @parcels { parcel.to_home = rng.below(10) < 7 }
+  self
+}
+
+// Each card gets a home fee and a group of handling fees, all of which rise with the distance. A
+// long or a large parcel has a minimum weight.
+fn add_terms(edit rng: Rng, edit surcharges: List<Surcharge>) {
+  for edit surcharge in surcharges {
+    if surcharge.name == "Long" { surcharge.minimum_grams = 18_000 }
+    if surcharge.name == "Large" { surcharge.minimum_grams = 40_000 }
+    if surcharge.name is "Long" | "Heavy" | "Large" {
+      surcharge.group = "Handling"
+      surcharge.zone_amounts = rising_from(surcharge.cents)
+    }
+  }
+
+  cents = Cents(between(edit rng, 200, 600))
+  zone_amounts = rising_from(cents)
+  surcharges.push(Surcharge {
+    name: "Home",
+    cents,
+    over: [:weight(0)],
+    homes_only: true,
+    zone_amounts,
+  })
+}
+
+// Zones 3 to 8 pay 10% to 60% more.
+fn rising_from(cents: Cents) -> List<ZoneAmount> {
+  List.filled_by(6, n => ZoneAmount { zone: u8(n + 3), cents: Cents(Int(cents) * (11 + n) / 10) })
 }
 
 fn between(edit rng: Rng, low: Int, high: Int) -> Int { low + rng.below(high - low + 1) }

@@ -5,7 +5,7 @@ import parallel
 import random
 import ../bench/shipper { Day }
 import ../parcels {
-  Cents, Chooser, Grams, Margin, Parcel, RateCard, Service, Side, Surcharge, ZoneRate,
+  Cents, Chooser, Grams, Margin, Parcel, RateCard, Service, Side, Surcharge, ZoneAmount, ZoneRate,
 }
 import ./trials { Trial }
 
@@ -46,6 +46,23 @@ fn largest_trial(side_step: Side) -> Trial {
   Trial { cards: [card], margin: Margin { grams: 1 << 26 }, batch }
 }
 
+// The same with every term on every surcharge, and an amount for every zone. Its prices fall as the
+// weight rises, so each minimum undercuts every lighter step.
+fn with_terms(take trial: Trial) -> Trial {
+  for index in 0..32 {
+    edit surcharge = trial.cards[0].surcharges[index]
+    surcharge.homes_only = index % 3 == 0
+    surcharge.group = "group {index % 5}"
+    surcharge.minimum_grams = u32(index + 1) * 134_000_000
+    surcharge.zone_amounts = List.filled_by(256, zone => {
+      ZoneAmount { zone: u8(zone), cents: Cents(16_777_214 - (zone + 1) * index % 7) }
+    })
+  }
+
+  for edit parcel in trial.batch { parcel.to_home = parcel.sides[0] % 2 == 0 }
+  trial
+}
+
 fn agrees(name: Str, trial: Trial) -> Bool {
   index = trial.first_difference() else return true
   Log.line("in trial {name}, parcel {index} differs from the plain version")
@@ -53,8 +70,7 @@ fn agrees(name: Str, trial: Trial) -> Bool {
 }
 
 // Several callers use one Chooser at the same time, each for a batch that's shared among cores too.
-fn agrees_when_shared(seed: u64, rounding: Int) -> Bool {
-  day = Day(seed, 40_000, rounding)
+fn agrees_when_shared(day: Day) -> Bool {
   chooser = Chooser(day.cards)
   differences = parallel.map(day.parcels.chunks(5_000).list(), batch => {
     Trial { cards: day.cards, margin: Margin {}, batch }.first_difference_with(chooser)
@@ -69,7 +85,11 @@ fn main() -> u8 {
   }
 
   for seed in 0..20 {
-    if agrees_when_shared(u64(seed), 0) and agrees_when_shared(u64(seed), 2) { continue }
+    days = [0, 2].map(rounding => Day(u64(seed), 40_000, rounding))
+    if days.all(day => agrees_when_shared(day) and agrees_when_shared(day.with_terms())) {
+      continue
+    }
+
     Log.line("on day {seed}, a parcel differs from the plain version")
     return 1
   }
@@ -78,5 +98,6 @@ fn main() -> u8 {
     if not agrees("largest at {side_step} mm", largest_trial(Side(side_step))) { return 1 }
   }
 
+  if not agrees("largest with terms", with_terms(largest_trial(10))) { return 1 }
   0
 }
