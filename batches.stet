@@ -89,7 +89,7 @@ inline fn alone(
 
   var block = Block<1> {}, reader = Reader<1>()
   block.load(0, parcel)
-  reader.rows[0] = chart.row_start(parcel.zone, parcel.deadline)
+  reader.rows[0] = chart.row_start(parcel.address(), parcel.deadline)
   if reader.look_up(chart, edit block) != 0 {
     return winners.price_alone(block, tariffs, edit overflow)
   }
@@ -176,14 +176,14 @@ inline fn read_chart(
     // The processor is quicker with stores that are side by side, so this fills a row at a time.
     block.load_boxes(group)
     for k in 0..lanes {
-      reader.rows[k] = chart.row_start(group[k].zone, group[k].deadline)
+      reader.rows[k] = chart.row_start(group[k].address(), group[k].deadline)
     }
   } else {
     for k, parcel in group {
       invariant every j in 0..k { block.shipment(j) == shipment_of(group[j]) }
 
       block.load(k, parcel)
-      reader.rows[k] = chart.row_start(parcel.zone, parcel.deadline)
+      reader.rows[k] = chart.row_start(parcel.address(), parcel.deadline)
     }
   }
 

@@ -1,10 +1,10 @@
-// A chart of the cheapest offer for each zone, deadline and weight step, worked out in advance as
-// if there were no limits and no surcharges.
+// A chart of the cheapest offer for each address, deadline and weight step, worked out in advance
+// as if there were no limits, and no surcharges but the flat fees.
 //
-// A limit can only remove an offer, and a surcharge can only make it dearer. So if the chart's
-// service accepts a parcel and adds no surcharge, nothing can beat it or tie ahead of it. And if
-// the chart has no offer, there is none. That settles most parcels, and the rest are priced in
-// full.
+// A limit can only remove an offer, and another surcharge can only make it dearer. So if the
+// chart's service accepts a parcel that triggers no other, nothing can beat it or tie ahead of it.
+// And if the chart has no offer, there is none. That settles most parcels, and the rest are priced
+// in full.
 //
 // A surcharge's minimum weight is the exception, since a heavier step may have a lower price. Where
 // one does, the chart has that price for the lighter steps, in a cell that settles nothing.
@@ -12,8 +12,9 @@
 part charting, proofs/chart, proofs/charting
 
 import ./blocks { Block, Ceilings, Scale, Step, fits_a_lane }
-import ./cards { Divisor, Grams, RateCard, Service, Side, ZoneRate, are_usable }
+import ./cards { Address, Divisor, Grams, RateCard, Service, Side, ZoneRate, are_usable }
 import ./fees
+import ./flats { Flats }
 import ./picks { Pick, no_offer }
 import ./rulers { Ruler }
 import ./rules { Shape, Shipment }
@@ -29,16 +30,29 @@ pub type Position = u32 where it <= max_cells
 // One shuffle can read a table of this size. Services that are this far apart share an entry.
 const ceiling_count = 32
 
+// The zones come first for other addresses, and then for homes.
+const address_count = 512
+
+inline fn number_of(address: Address) -> Int { Int(address.zone) + 256 * Int(address.is_home) }
+
+inline fn address_at(number: Int) -> Address {
+  require 0 <= number < address_count
+
+  Address { zone: u8(number % 256), is_home: number >= 256 }
+}
+
 pub type Chart {
-  zone_slots: [u16; 256] = [0; 256],
-  // By a zone's slot and a deadline. The first row has no offers, and slot 0 always leads to it.
+  slots: [u16; address_count] = [0; address_count],  // By an address's number.
+  // By an address's slot and a deadline. The first row has no offers, and slot 0 always leads to
+  // it.
   row_starts: List<[Position; 256]> = [[0; 256]],
   sections: List<Section> = [],
   cells: List<u32> = [],
-  // By service, the most that a parcel as entered can be, and be sure of no refusal or surcharge.
+  // By service, the most that a parcel as entered can be, and be sure of no refusal, and of no
+  // surcharge but the flat fees.
   ceilings: Ceilings<ceiling_count> = Ceilings(),
 }
-  claim are_in_bounds(@zone_slots, @row_starts, @sections, @cells.size)
+  claim are_in_bounds(@slots, @row_starts, @sections, @cells.size)
 
 pub spec fn Chart.has_row(self, row: Position) -> Bool { row_fits(row, @sections, @cells.size) }
 
@@ -48,24 +62,24 @@ pub spec fn Chart.cell_bytes(self) -> Int { 4 * @cells.size }
 // and the one for `last_step` stands for every heavier parcel too.
 type Section { ruler: Ruler, scale: Scale, start: Position, last_step: Step }
 
-pub inline fn Chart.row_start(self, zone: u8, deadline: u8) -> Position {
+pub inline fn Chart.row_start(self, address: Address, deadline: u8) -> Position {
   claim @has_row(result) and @has_row(0)
 
-  @row_starts[@zone_slots[zone]][deadline]
+  @row_starts[@slots[number_of(address)]][deadline]
 }
 
 // Whether every lookup finds a row that's right for these services.
 pub spec fn Chart.is_for(self, entries: [Entry]) -> Bool {
   opaque
 
-  are_ceilings_for(@ceilings, entries, entries.size) and every zone: u8 {
-    @zone_slots[zone] < @row_starts.size and every deadline: u8 {
+  are_ceilings_for(@ceilings, entries, entries.size) and every address: Address {
+    @slots[number_of(address)] < @row_starts.size and every deadline: u8 {
       is_right_row(
         @cells,
-        @row_starts[@zone_slots[zone]][deadline],
+        @row_starts[@slots[number_of(address)]][deadline],
         @sections,
         entries,
-        zone,
+        address,
         deadline,
       )
     }
@@ -82,10 +96,10 @@ pub spec fn Chart.is_settled(self, row: Position, shape: Shape, pick: Pick) -> B
 // The argument at the top of this file.
 pub proof fn Chart.settles_rightly(self, all: Terms, shipment: Shipment, pick: Pick) {
   require @is_for(all.entries), fits_a_lane(shipment.shape), shipment.shape.is_in_order()
-  require @is_settled(@row_start(shipment.zone, shipment.deadline), shipment.shape, pick)
+  require @is_settled(@row_start(shipment.address(), shipment.deadline), shipment.shape, pick)
   claim winners.settles(pick, all, shipment)
 
-  row = @row_start(shipment.zone, shipment.deadline)
+  row = @row_start(shipment.address(), shipment.deadline)
   cell = picks.cell_of(pick)
   prove every number in 0..all.entries.size {
     if all.offer(number, shipment) is some(other) {

@@ -21,7 +21,7 @@ type Reading = service(u32) | nobody | unsettled
 fn reading(chart: Chart, parcel: Parcel) -> Reading {
   var block = Block<4> {}, reader = Reader<4>()
   block.load(0, parcel)
-  reader.rows[0] = chart.row_start(parcel.zone, parcel.deadline)
+  reader.rows[0] = chart.row_start(parcel.address(), parcel.deadline)
   if (reader.look_up(chart, edit block) & 1) != 0 { return :unsettled }
   cell = picks.cell_of(reader.picks[0])
   if cell == no_offer { :nobody } else { :service(picks.service_in(cell)) }
@@ -56,6 +56,31 @@ test "a minimum weight unsettles only the lighter steps that it could make cheap
   expect reading(chart, parcel(100, grams: each(1_000, 2_000, 4_000))) == :service(1)
   expect reading(chart, parcel(100, grams: 3_000)) == :unsettled
   expect reading(chart, parcel(100, grams: 5_000)) == :service(0)
+}
+
+const home = Surcharge { name: "Home", cents: 300, over: [:weight(0)], homes_only: true }
+
+test "a flat fee is in the chart, for just the addresses that pay it" {
+  var with_fee = card(1, [400])
+  with_fee.surcharges = List.filled(each(0, 31), with_fee.surcharges[0]) + [home]
+  chart = Chart([with_fee, card(1, [600])])
+  expect reading(chart, parcel(100)) == :service(0)
+  expect reading(chart, Parcel { ..parcel(100), to_home: true }) == :service(1)
+  expect reading(Chart([with_fee]), Parcel { ..parcel(100), to_home: true }) == :service(0)
+}
+
+test "a flat fee's minimum unsettles only the parcels that it raises" {
+  surcharges: List<Surcharge> = [Surcharge { ..home, minimum_grams: 2_000 }]
+  chart = Chart([RateCard { ..card(1, [400, 500]), surcharges }])
+  expect reading(chart, parcel(100)) == :service(0)
+  expect reading(chart, Parcel { ..parcel(100), to_home: true }) == :unsettled
+  expect reading(chart, Parcel { ..parcel(100, grams: 1_001), to_home: true }) == :service(0)
+}
+
+test "homes have rows of their own only if a card has a flat fee for them" {
+  plain = card(1, [400, 500])
+  expect Chart([plain]).cells.size == 6
+  expect Chart([RateCard { ..plain, surcharges: [home] }]).cells.size == 9
 }
 
 test "a step that there was no room for is unsettled" {

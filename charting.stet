@@ -6,7 +6,7 @@ part of chart
 data Group { ruler: Ruler, scale: Scale, steps: Step = 0 }
 
 // A service, and the position of its card's group.
-data Member { card: read RateCard, service: read Service, group: Size }
+data Member { card: read RateCard, service: read Service, flat_fees: Flats, group: Size }
 
 // What all of the rows share. `blank` is a row with no offers.
 type Plan {
@@ -30,7 +30,8 @@ pub fn Chart.new(cards: [RateCard], room: Position = max_cells) -> Chart {
 
   var groups = List<Group>()
   members = members_of(cards, edit groups)
-  speeds = speeds_of(members)
+  has_home_rows = cards.any(card => has_home_fee(card))
+  speeds = if has_home_rows { speeds_of(members) + speeds_of(members) } else { speeds_of(members) }
   row_count = 1 + speeds.sum(days => row_count_of(days))
   var chart = Chart { ceilings: ceilings_for(members, proof_only(entries)) }
   if groups.is_empty() { return chart }
@@ -51,49 +52,43 @@ pub fn Chart.new(cards: [RateCard], room: Position = max_cells) -> Chart {
   chart.sections = plan.sections
   chart.cells = plan.blank
   chart.cells.reserve_exact(plan.blank.size * (row_count - 1))
-  for zone, days in speeds {
+  for number, days in speeds {
     invariant chart.cells.size
-      == plan.blank.size * (1 + speeds[..zone].sum(each => row_count_of(each)))
-    invariant plan.blank.is_prefix_of(chart.cells) and 1 <= chart.row_starts.size <= zone + 1
+      == plan.blank.size * (1 + speeds[..number].sum(each => row_count_of(each)))
+    invariant plan.blank.is_prefix_of(chart.cells) and 1 <= chart.row_starts.size <= number + 1
     invariant chart.row_starts[0] == [Position(0); 256]
-    invariant every z: u8 {
-      chart.zone_slots[z] < chart.row_starts.size and (z < zone or chart.zone_slots[z] == 0)
+    invariant every n in 0..address_count {
+      chart.slots[n] < chart.row_starts.size and (n < number or chart.slots[n] == 0)
     }
 
-    invariant every z: u8 {
-      z >= zone or plan.is_charted(chart.cells, z, chart.row_starts[chart.zone_slots[z]])
+    invariant every n in 0..number {
+      plan.is_charted(chart.cells, address_at(n), chart.row_starts[chart.slots[n]])
     }
 
-    prove 1 + speeds[..zone].sum(each => row_count_of(each)) + row_count_of(days) <= row_count
+    prove 1 + speeds[..number].sum(each => row_count_of(each)) + row_count_of(days) <= row_count
     prove chart.cells.size + plan.blank.size * row_count_of(days) <= plan.blank.size * row_count
     if not days.has(true) {
-      proof plan.blank_rows_are_right(chart.cells, u8(zone), days)
+      proof plan.blank_rows_are_right(chart.cells, address_at(number), days)
       continue
     }
 
     spec before = chart.cells
-    starts = plan.add_rows(edit chart.cells, u8(zone), days)
+    starts = plan.add_rows(edit chart.cells, address_at(number), days)
     proof plan.zones_are_kept(before, chart.cells)
-    chart.zone_slots[zone] = u16(chart.row_starts.size)
+    chart.slots[number] = u16(chart.row_starts.size)
     chart.row_starts.push(starts)
   }
 
-  prove every zone: u8 {
-    every deadline: u8 {
-      row_fits(chart.row_starts[chart.zone_slots[zone]][deadline], chart.sections, chart.cells.size)
-    }
-  } by {
-    unfold is_right_row(
-      chart.cells,
-      chart.row_starts[chart.zone_slots[zone]][deadline],
-      plan.sections,
-      entries,
-      zone,
-      deadline,
-    )
+  if not has_home_rows {
+    for zone in 0..256 { chart.slots[256 + zone] = chart.slots[zone] }
   }
 
   chart
+}
+
+// Homes need rows of their own only if a card has a flat fee for them.
+fn has_home_fee(card: RateCard) -> Bool {
+  card.surcharges.any(surcharge => surcharge.homes_only and flats.is_flat(surcharge))
 }
 
 // Lists the services by number, and adds their cards' groups to `groups`.
@@ -115,6 +110,7 @@ fn members_of(cards: [RateCard], edit groups: List<Group>) -> List<Member> {
         and groups[at].ruler.step == key.2
     }
 
+    flat_fees = Flats(card)
     for service_index, service in card.services {
       invariant members.size
         == terms.first_number(cards, card_index) + service_index
@@ -134,7 +130,7 @@ fn members_of(cards: [RateCard], edit groups: List<Group>) -> List<Member> {
       }
 
       groups[group].steps = max(groups[group].steps, most_prices(service))
-      members.push(Member { card, service, group })
+      members.push(Member { card, service, flat_fees, group })
     }
   }
 
@@ -194,11 +190,11 @@ fn ceilings_for(members: [Member], entries: ProofOnly<List<Entry>>) -> Ceilings<
           rounded = shape.rounded(ruler.step)
           ruler.can_measure(shape)
             and rounded.is_within(member.service.limits)
-            and every j in 0..at { rounded.is_within(member.card.surcharges[j].over) }
+            and every j in 0..at { is_foreseen(member.card.surcharges[j], rounded) }
         }
       }
 
-      ceilings.add(lane, ruler.safe_limits(surcharge.over))
+      if not flats.is_flat(surcharge) { ceilings.add(lane, ruler.safe_limits(surcharge.over)) }
     }
   }
 
@@ -245,29 +241,34 @@ fn Plan.new(
   Plan { members, sections, blank, entries }
 }
 
-// Adds a zone's rows to the cells, and returns where the row for each deadline starts. An offer
+// Adds an address's rows to the cells, and returns where the row for each deadline starts. An offer
 // that's in time for one deadline is in time for every later one, so each row builds on the last.
-fn Plan.add_rows(self, edit cells: List<u32>, zone: u8, days: [Bool; 256]) -> [Position; 256] {
-  proved require @blank.is_prefix_of(cells) and @has_only(zone, days)
+fn Plan.add_rows(
+  self,
+  edit cells: List<u32>,
+  address: Address,
+  days: [Bool; 256],
+) -> [Position; 256] {
+  proved require @blank.is_prefix_of(cells) and @has_only(address.zone, days)
   proved require cells.size + @blank.size * row_count_of(days) <= max_cells
   claim cells.size == old cells.size + @blank.size * row_count_of(days)
-  claim (old cells).is_prefix_of(cells) and @is_charted(cells, zone, result)
+  claim (old cells).is_prefix_of(cells) and @is_charted(cells, address, result)
 
-  rates = @members.map(member => member.service.rates.find_where(rate => rate.zone == zone))
+  rates = @members.map(member => member.service.rates.find_where(rate => rate.zone == address.zone))
   var row = copy @blank, start = Position(0), starts = [Position(0); 256]
   for day in 0..256 {
     invariant cells.size == old cells.size + @blank.size * days[..day].count(has_row => has_row)
-    invariant @is_right(row, 0, zone, day - 1) and @is_right(cells, start, zone, day - 1)
+    invariant @is_right(row, 0, address, day - 1) and @is_right(cells, start, address, day - 1)
 
     if days[day] {
-      @add_offers(edit row, rates, proof_only(zone), u8(day))
+      @add_offers(edit row, rates, address, u8(day))
       spec before = cells
       start = Position(cells.size)
       cells.extend(row)
       proof rows_move(before, cells, 0, @sections, @entries)
       proof rows_move(row, cells, start, @sections, @entries)
     } else {
-      proof @row_lasts(row, 0, zone, day)
+      proof @row_lasts(row, 0, address, day)
     }
 
     starts[day] = start
@@ -278,47 +279,56 @@ fn Plan.add_rows(self, edit cells: List<u32>, zone: u8, days: [Bool; 256]) -> [P
 
 // Puts in the row the offers that take just this many days. `rates` has the position of each
 // service's rate for the zone.
-fn Plan.add_offers(self, edit row: List<u32>, rates: [Int?], zone: ProofOnly<u8>, days: u8) {
+fn Plan.add_offers(self, edit row: List<u32>, rates: [Int?], address: Address, days: u8) {
   proved require rates.size == @entries.size
   proved require every number, entry in @entries {
-    rates[number] == entry.service.rates.find_where(rate => rate.zone == zone)
+    rates[number] == entry.service.rates.find_where(rate => rate.zone == address.zone)
   }
 
-  proved require is_lowered(row, @blank) and @is_right(row, 0, zone, days - 1)
-  claim is_lowered(row, @blank) and @is_right(row, 0, zone, days)
+  proved require is_lowered(row, @blank) and @is_right(row, 0, address, days - 1)
+  claim is_lowered(row, @blank) and @is_right(row, 0, address, days)
 
   for number, position in rates {
-    invariant is_lowered(row, @blank) and is_sound(row, 0, @sections, @entries, zone, days)
+    invariant is_lowered(row, @blank) and is_sound(row, 0, @sections, @entries, address, days)
     invariant every i, entry in @entries {
-      is_bound(row, 0, @sections, entry, i, zone, if i < number { days } else { days - 1 })
+      is_bound(row, 0, @sections, entry, i, address, if i < number { days } else { days - 1 })
     }
 
     service = @members[number].service
     if position is some(at) and service.rates[at].days == days {
-      @add_offer(edit row, number, service.rates[at])
+      @add_offer(edit row, number, address, service.rates[at])
     }
   }
 }
 
-fn Plan.add_offer(self, edit row: List<u32>, number: Size, rate: ZoneRate) {
+fn Plan.add_offer(self, edit row: List<u32>, number: Size, address: Address, rate: ZoneRate) {
   proved require number < @entries.size
-    and rules.rate_for(@entries[number].service, rate.zone) == rate
+    and rules.rate_for(@entries[number].service, address.zone) == rate
   proved require is_lowered(row, @blank)
-    and is_sound(row, 0, @sections, @entries, rate.zone, rate.days)
-  claim is_lowered(row, old row) and is_sound(row, 0, @sections, @entries, rate.zone, rate.days)
-  claim is_bound(row, 0, @sections, @entries[number], number, rate.zone, rate.days)
+    and is_sound(row, 0, @sections, @entries, address, rate.days)
+  claim is_lowered(row, old row) and is_sound(row, 0, @sections, @entries, address, rate.days)
+  claim is_bound(row, 0, @sections, @entries[number], number, address, rate.days)
 
   member = @members[number]
   section = @sections[member.group]
+  flat = member.flat_fees.at(address)
   for step, cents in rate.prices.first_items(section.last_step) {
-    cell = picks.cell_for(u32(fees.with_fuel(cents, member.card.fuel)), u32(number), rate.days)
+    total = u32(fees.with_fuel(cents + flat.cents, member.card.fuel))
+
+    // A parcel that a flat fee's minimum raises isn't billed at this step.
+    cell = if step < flat.step {
+      picks.bound_for(total, u32(number))
+    } else {
+      picks.cell_for(total, u32(number), rate.days)
+    }
+
     row[section.start + step] = min(row[section.start + step], cell)
   }
 
   for surcharge in member.card.surcharges {
     least = weights.step_for(surcharge.minimum_grams, member.card.weight_step)
     cents = rate.prices.get(least) else continue
-    cell = picks.bound_for(u32(fees.with_fuel(cents, member.card.fuel)), u32(number))
+    cell = picks.bound_for(u32(fees.with_fuel(cents + flat.cents, member.card.fuel)), u32(number))
     for step in 0..min(least, section.last_step) {
       if cents < rate.prices[step] {
         row[section.start + step] = min(row[section.start + step], cell)
@@ -326,5 +336,5 @@ fn Plan.add_offer(self, edit row: List<u32>, number: Size, rate: ZoneRate) {
     }
   }
 
-  proof @prices_make_a_bound(row, number, rate)
+  proof @prices_make_a_bound(row, number, address, rate)
 }

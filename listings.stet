@@ -3,8 +3,9 @@
 part proofs/listings
 
 import masks
-import ./cards { Cents, Grams, Margin, RateCard, Surcharge, max_cents, max_surcharges }
+import ./cards { Cents, Grams, Margin, RateCard, Surcharge, are_usable, max_cents, max_surcharges }
 import ./fees
+import ./flats { Flats }
 import ./picks { FuelRemover }
 import ./rules { Line, Shipment }
 import ./terms { Entry }
@@ -20,6 +21,7 @@ pub data Listing {
   weight_step: Grams,
   fuel_remover: FuelRemover,
   surcharges: List<Item>,
+  flat_fees: Flats,
   surcharge_sums: [u32; 256],  // The cents in zone 0 for each set of the first eight, by its bits.
 }
 
@@ -35,6 +37,7 @@ pub spec fn Listing.stands_for(self, entry: Entry) -> Bool {
     and @weight_step == entry.card.weight_step
     and @fuel_remover.fuel == entry.card.fuel
     and are_items_for(@surcharges, entry.card.surcharges)
+    and @flat_fees.are_for(entry.card)
     and are_sums_for(@surcharge_sums, @surcharges)
 }
 
@@ -58,11 +61,14 @@ pub spec fn name_at(items: [Item], position: Int?) -> [u8]? { (try items.get(try
 
 // Whether a quote from this card can't be itemized without its parcel's address.
 pub fn needs_address(card: RateCard) -> Bool {
-  card.surcharges.any(surcharge => not surcharge.zone_amounts.is_empty())
+  card.surcharges.any(
+    surcharge => flats.is_flat(surcharge) or not surcharge.zone_amounts.is_empty()
+  )
 }
 
 // A Listing for each service, by its number.
 pub fn listings_of(cards: [RateCard]) -> List<Listing> {
+  proved require are_usable(cards)
   claim are_listings_for(result, terms.lineup(cards))
 
   spec entries = terms.lineup(cards)
@@ -72,6 +78,7 @@ pub fn listings_of(cards: [RateCard]) -> List<Listing> {
 
     surcharges =
       card.surcharges.map(each => Item { name: each.name, cents: zones.amounts_of(each) })
+    flat_fees = Flats(card)
     for service_index, service in card.services {
       invariant listings.size
         == terms.first_number(cards, card_index) + service_index
@@ -86,6 +93,7 @@ pub fn listings_of(cards: [RateCard]) -> List<Listing> {
         weight_step: card.weight_step,
         fuel_remover: FuelRemover(card.fuel),
         surcharges,
+        flat_fees,
         surcharge_sums: sums_of(surcharges),
       })
     }

@@ -140,11 +140,14 @@ pub inline fn Quotes.for_parcel(self, index: Size) -> Quote? {
     subtotal = listing.fuel_remover.subtotal_in(cell)
     spec offer = all.offer(picks.service_in(cell), shipment) else never
     proof offer_is_quoted(@cards, @margin, listing, offer, shipment)
-    charged = picks.charged_in(pick)
-    extra = if @addresses.is_empty() {
-      Int(listing.surcharge_sums[charged])
+    bits = picks.charged_in(pick)
+    (charged, extra) = if @addresses.is_empty() {
+      (u32(bits), Int(listing.surcharge_sums[bits]))
+    } else if bits == 0 {
+      flat = listing.flat_fees.at(address)
+      (flat.charged, Int(flat.cents))
     } else {
-      listing.cents_for(charged, address.zone)
+      (u32(bits), listing.cents_for(bits, address.zone))
     }
 
     return Quote {

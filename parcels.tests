@@ -83,12 +83,13 @@ test "a chart that's short of room changes no quote" (seed: u64, room: u8) {
 
 // A chart that settled nothing would keep every claim, and only be slow.
 test "a chooser's chart settles most of a shipper's day" {
-  day = Day(1, 2_000, rounding: each(0, 2, 5))
+  var day = Day(1, 2_000, rounding: each(0, 2, 5))
+  if each(false, true) { day = day.with_terms() }
   chooser = Chooser(day.cards)
   var block = Block<1> {}, reader = Reader<1>(), unsettled = 0
   for parcel in day.parcels {
     block.load(0, parcel)
-    reader.rows[0] = chooser.chart.row_start(parcel.zone, parcel.deadline)
+    reader.rows[0] = chooser.chart.row_start(parcel.address(), parcel.deadline)
     unsettled += Int(reader.look_up(chooser.chart, edit block) != 0)
   }
 

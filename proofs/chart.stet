@@ -7,14 +7,14 @@ spec fn row_fits(row: Int, sections: [Section], size: Int) -> Bool {
 }
 
 spec fn are_in_bounds(
-  zone_slots: [u16; 256],
+  slots: [u16; address_count],
   row_starts: [[Position; 256]],
   sections: [Section],
   size: Int,
 ) -> Bool {
-  row_fits(0, sections, size) and every zone: u8 {
-    zone_slots[zone] < row_starts.size and every deadline: u8 {
-      row_fits(row_starts[zone_slots[zone]][deadline], sections, size)
+  row_fits(0, sections, size) and every number in 0..address_count {
+    slots[number] < row_starts.size and every deadline: u8 {
+      row_fits(row_starts[slots[number]][deadline], sections, size)
     }
   }
 }
@@ -90,12 +90,17 @@ spec fn Chart.is_final(self, cell: u32, shape: Shape) -> Bool {
   cell == no_offer or @is_under(cell, shape, 6)
 }
 
-// Whether the service would take this shape, and add no surcharge.
+// Whether the surcharge is a flat fee, or this shape is within its limits.
+spec fn is_foreseen(surcharge: cards.Surcharge, shape: Shape) -> Bool {
+  not flats.smallest().is_within(surcharge.over) or shape.is_within(surcharge.over)
+}
+
+// Whether the service would take this shape, and add no surcharge but the flat fees.
 spec fn is_plain_for(entry: Entry, shape: Shape) -> Bool {
   rounded = shape.rounded(entry.card.side_step)
   rounded.longest <= cards.max_side
     and rounded.is_within(entry.service.limits)
-    and every surcharge in entry.card.surcharges { rounded.is_within(surcharge.over) }
+    and every surcharge in entry.card.surcharges { is_foreseen(surcharge, rounded) }
 }
 
 spec fn are_ceilings_for(ceilings: Ceilings<ceiling_count>, entries: [Entry], count: Int) -> Bool {
@@ -112,22 +117,29 @@ spec fn are_ceilings_for(ceilings: Ceilings<ceiling_count>, entries: [Entry], co
   }
 }
 
-// The total with no surcharges.
-spec fn bare_total(entry: Entry, cents: Int) -> Int {
+// The total with no surcharges but the flat fees.
+spec fn bare_total(entry: Entry, address: Address, cents: Int) -> Int {
   claim if cents >= 0 { result >= 0 }
 
-  cents + rules.fuel_on(cents, entry.card.fuel)
+  flats.smallest().total(entry.card, address, cents)
 }
 
 // Whether a whole cell has its service's listed fare for this zone and step, in this section.
-spec fn is_listed(cell: u32, entries: [Entry], section: Section, zone: u8, step: Int) -> Bool {
+spec fn is_listed(
+  cell: u32,
+  entries: [Entry],
+  section: Section,
+  address: Address,
+  step: Int,
+) -> Bool {
   opaque
 
   entry = entries.get(picks.service_in(cell)) else return false
   section.is_for(entry.card)
-    and rules.listed_fare(entry.service, zone, step + 1) is some(fare)
+    and rules.listed_fare(entry.service, address.zone, step + 1) is some(fare)
+    and flats.smallest().billed_steps(entry.card, address) <= step + 1
     and picks.days_in(cell) == fare.days
-    and picks.total_in(cell) == bare_total(entry, fare.cents)
+    and picks.total_in(cell) == bare_total(entry, address, fare.cents)
 }
 
 // Whether each whole cell of the row is a real offer that's in time.
@@ -136,7 +148,7 @@ spec fn is_sound(
   row: Int,
   sections: [Section],
   entries: [Entry],
-  zone: u8,
+  address: Address,
   deadline: Int,
 ) -> Bool {
   every section in sections {
@@ -147,7 +159,7 @@ spec fn is_sound(
         if picks.is_whole(cell) {
           step < section.last_step
             and picks.days_in(cell) <= deadline
-            and is_listed(cell, entries, section, zone, step)
+            and is_listed(cell, entries, section, address, step)
         }
       }
   }
@@ -160,7 +172,7 @@ spec fn is_bound(
   sections: [Section],
   entry: Entry,
   number: Int,
-  zone: u8,
+  address: Address,
   deadline: Int,
 ) -> Bool {
   opaque
@@ -170,11 +182,11 @@ spec fn is_bound(
     steps = rounded.steps(entry.card.weight_step, entry.card.divisor)
     fits = shape.is_in_order() and rounded.longest <= cards.max_side
     if fits
-        and rules.listed_fare(entry.service, zone, steps) is some(fare)
+        and rules.listed_fare(entry.service, address.zone, steps) is some(fare)
         and fare.days <= deadline {
       any section in sections {
         section.cell_in(cells, row, shape)
-          <= picks.highest_cell(bare_total(entry, fare.cents), number)
+          <= picks.highest_cell(bare_total(entry, address, fare.cents), number)
       }
     }
   }
@@ -185,13 +197,13 @@ spec fn is_right_row(
   row: Int,
   sections: [Section],
   entries: [Entry],
-  zone: u8,
+  address: Address,
   deadline: Int,
 ) -> Bool {
   opaque
 
-  is_sound(cells, row, sections, entries, zone, deadline) and every number, entry in entries {
-    is_bound(cells, row, sections, entry, number, zone, deadline)
+  is_sound(cells, row, sections, entries, address, deadline) and every number, entry in entries {
+    is_bound(cells, row, sections, entry, number, address, deadline)
   }
 }
 
@@ -204,7 +216,7 @@ proof fn lowest_is_a_bound(
   shipment: Shipment,
   number: Int,
 ) {
-  require is_right_row(cells, row, sections, all.entries, shipment.zone, shipment.deadline)
+  require is_right_row(cells, row, sections, all.entries, shipment.address(), shipment.deadline)
   require shipment.shape.is_in_order()
 
   spec lowest = lowest_in(cells, row, sections, shipment.shape)?.cell else no_offer
@@ -214,13 +226,13 @@ proof fn lowest_is_a_bound(
 
   if all.offer(number, shipment) is some(other) {
     entry = all.entries[number]
-    unfold is_bound(cells, row, sections, entry, number, shipment.zone, shipment.deadline)
+    unfold is_bound(cells, row, sections, entry, number, shipment.address(), shipment.deadline)
   }
 }
 
 // Under its service's ceilings, a whole cell is just what that service offers.
 proof fn Chart.lowest_is_an_offer(self, row: Position, all: Terms, shipment: Shipment, pick: Pick) {
-  require is_right_row(@cells, row, @sections, all.entries, shipment.zone, shipment.deadline)
+  require is_right_row(@cells, row, @sections, all.entries, shipment.address(), shipment.deadline)
   require are_ceilings_for(@ceilings, all.entries, all.entries.size)
   require @is_settled(row, shipment.shape, pick), picks.cell_of(pick) != no_offer
   require shipment.shape.is_in_order()
@@ -233,7 +245,7 @@ proof fn Chart.lowest_is_an_offer(self, row: Position, all: Terms, shipment: Shi
     section => cell == section.cell_in(@cells, row, shape)
       and picks.step_of(pick) == section.step_for(shape)
   ) is some(section) {
-    prove is_listed(cell, all.entries, section, shipment.zone, section.step_for(shape))
+    prove is_listed(cell, all.entries, section, shipment.address(), section.step_for(shape))
     entry = all.entries[number]
     prove @ceilings.admit(number % ceiling_count, shape)
     prove is_plain_for(entry, shape)

@@ -4,7 +4,9 @@ part of chart
 
 spec fn are_members(members: [Member], entries: [Entry]) -> Bool {
   members.size == entries.size and every number, member in members {
-    member.card == entries[number].card and member.service == entries[number].service
+    member.card == entries[number].card
+      and member.service == entries[number].service
+      and member.flat_fees.are_for(member.card)
   }
 }
 
@@ -36,12 +38,12 @@ spec fn is_lowered(row: [u32], before: [u32]) -> Bool {
   row.size == before.size and every i, cell in row { cell <= before[i] }
 }
 
-spec fn Plan.is_right(self, cells: [u32], row: Int, zone: u8, deadline: Int) -> Bool {
-  is_right_row(cells, row, @sections, @entries, zone, deadline)
+spec fn Plan.is_right(self, cells: [u32], row: Int, address: Address, deadline: Int) -> Bool {
+  is_right_row(cells, row, @sections, @entries, address, deadline)
 }
 
-spec fn Plan.is_charted(self, cells: [u32], zone: u8, starts: [Position; 256]) -> Bool {
-  every deadline in 0..256 { @is_right(cells, starts[deadline], zone, deadline) }
+spec fn Plan.is_charted(self, cells: [u32], address: Address, starts: [Position; 256]) -> Bool {
+  every deadline in 0..256 { @is_right(cells, starts[deadline], address, deadline) }
 }
 
 // Whether every service that goes to the zone takes one of these numbers of days.
@@ -56,14 +58,14 @@ proof fn unknown_row_is_right(cells: [u32], sections: [Section], entries: [Entry
     sections.size == 1,
     sections[0].start == 0,
     sections[0].last_step == 0
-  claim every zone: u8 {
-    every deadline: u8 { is_right_row(cells, 0, sections, entries, zone, deadline) }
+  claim every address: Address {
+    every deadline: u8 { is_right_row(cells, 0, sections, entries, address, deadline) }
   }
 }
 
-proof fn Plan.blank_rows_are_right(self, cells: [u32], zone: u8, days: [Bool; 256]) {
-  require @blank.is_prefix_of(cells), @has_only(zone, days), not days.has(true)
-  claim every deadline in 0..256 { @is_right(cells, 0, zone, deadline) }
+proof fn Plan.blank_rows_are_right(self, cells: [u32], address: Address, days: [Bool; 256]) {
+  require @blank.is_prefix_of(cells), @has_only(address.zone, days), not days.has(true)
+  claim every deadline in 0..256 { @is_right(cells, 0, address, deadline) }
 
   claim row_count_of(days) == 0
 }
@@ -80,10 +82,10 @@ proof fn rows_move(
     offset + cells.size <= copied.size,
     every i, cell in cells { copied[offset + i] == cell }
   claim every row: Position {
-    every zone: u8 {
+    every address: Address {
       every deadline in -1..256 {
-        if is_right_row(cells, row, sections, entries, zone, deadline) {
-          is_right_row(copied, offset + row, sections, entries, zone, deadline)
+        if is_right_row(cells, row, sections, entries, address, deadline) {
+          is_right_row(copied, offset + row, sections, entries, address, deadline)
         }
       }
     }
@@ -92,9 +94,9 @@ proof fn rows_move(
 
 proof fn Plan.zones_are_kept(self, cells: [u32], longer: [u32]) {
   require cells.is_prefix_of(longer)
-  claim every zone: u8 {
+  claim every address: Address {
     every starts: [Position; 256] {
-      if @is_charted(cells, zone, starts) { @is_charted(longer, zone, starts) }
+      if @is_charted(cells, address, starts) { @is_charted(longer, address, starts) }
     }
   }
 
@@ -102,25 +104,26 @@ proof fn Plan.zones_are_kept(self, cells: [u32], longer: [u32]) {
 }
 
 // A row will do for the next deadline too, if no service takes just that long.
-proof fn Plan.row_lasts(self, cells: [u32], row: Int, zone: u8, day: Int) {
-  require @is_right(cells, row, zone, day - 1)
+proof fn Plan.row_lasts(self, cells: [u32], row: Int, address: Address, day: Int) {
+  require @is_right(cells, row, address, day - 1)
   require every entry in @entries {
-    if rules.rate_for(entry.service, zone) is some(rate) { rate.days != day }
+    if rules.rate_for(entry.service, address.zone) is some(rate) { rate.days != day }
   }
 
-  claim @is_right(cells, row, zone, day)
+  claim @is_right(cells, row, address, day)
 }
 
-proof fn Plan.prices_make_a_bound(self, row: [u32], number: Int, rate: ZoneRate) {
+proof fn Plan.prices_make_a_bound(self, row: [u32], number: Int, address: Address, rate: ZoneRate) {
   require 0 <= number < @entries.size, is_lowered(row, @blank)
 
   spec entry = @entries[number]
   spec section = @sections[@members[number].group]
 
-  require rules.rate_for(entry.service, rate.zone) == rate
+  require rules.rate_for(entry.service, address.zone) == rate
   require every step in 0..min(rate.prices.size, section.last_step) {
-    row[section.start + step] <= picks.highest_cell(bare_total(entry, rate.prices[step]), number)
+    row[section.start + step]
+      <= picks.highest_cell(bare_total(entry, address, rate.prices[step]), number)
   }
 
-  claim is_bound(row, 0, @sections, entry, number, rate.zone, rate.days)
+  claim is_bound(row, 0, @sections, entry, number, address, rate.days)
 }

@@ -184,3 +184,19 @@ test "the terms work together, on the sides as the card rounds them" {
   expect invoice(rounding, box(1_201)) == "800: " and weight(rounding, box(1_201)) == "3000"
   expect invoice(rounding, box(1_200, to_home: true)) == "800: "
 }
+
+test "a flat fee can differ by zone, share a group and have a minimum" {
+  varied = grouped(at_least(by_zone(home, [(2, 1_000)]), 2_000))
+  both = card([grouped(long), varied])
+  expect invoice(both, box(cube, 2_000, zone: 2, to_home: true)) == "1700: Home 1000"
+  expect invoice(both, box(cube, zone: 3, to_home: true)) == "1000: Home 300"
+  expect weight(both, box(cube, to_home: true)) == "2000 by Home"
+  expect invoice(both, box(pole, to_home: true)) == "1700: Long 900 narrow"
+  expect invoice(both, box(pole, zone: 2, to_home: true)) == "1800: Home 1000"
+  expect invoice(both, box(cube, zone: 2)) == "600: "
+}
+
+test "a home fee is listed wherever it is on its card" {
+  last = card(List.filled(each(7, 8, 31), heavy) + [home])
+  expect invoice(last, box(cube, to_home: true)) == "900: Home 300"
+}
