@@ -175,9 +175,7 @@ inline fn read_chart(
   if group.size == lanes {
     // The processor is quicker with stores that are side by side, so this fills a row at a time.
     block.load_boxes(group)
-    for k in 0..lanes {
-      reader.rows[k] = chart.row_start(group[k].address(), group[k].deadline)
-    }
+    chart.find_rows(group, edit reader.rows)
   } else {
     for k, parcel in group {
       invariant every j in 0..k { block.shipment(j) == shipment_of(group[j]) }

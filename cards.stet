@@ -23,8 +23,8 @@ pub data Parcel {
   sides: [Side; 3],  // In any order.
   grams: Grams,
   zone: u8,
-  deadline: u8,  // The most days that it may take.
   to_home: Bool = false,
+  deadline: u8,  // The most days that it may take.
 }
 
 // All that a surcharge asks about where a parcel is going.

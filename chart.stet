@@ -12,7 +12,7 @@
 part charting, proofs/chart, proofs/charting
 
 import ./blocks { Block, Ceilings, Scale, Step, fits_a_lane }
-import ./cards { Address, Divisor, Grams, RateCard, Service, Side, ZoneRate, are_usable }
+import ./cards { Address, Divisor, Grams, Parcel, RateCard, Service, Side, ZoneRate, are_usable }
 import ./fees
 import ./flats { Flats }
 import ./picks { Pick, no_offer }
@@ -42,6 +42,7 @@ inline fn address_at(number: Int) -> Address {
 }
 
 pub type Chart {
+  has_home_rows: Bool = false,  // If not, a home has the rows of any other address in its zone.
   slots: [u16; address_count] = [0; address_count],  // By an address's number.
   // By an address's slot and a deadline. The first row has no offers, and slot 0 always leads to
   // it.
@@ -65,7 +66,30 @@ type Section { ruler: Ruler, scale: Scale, start: Position, last_step: Step }
 pub inline fn Chart.row_start(self, address: Address, deadline: u8) -> Position {
   claim @has_row(result) and @has_row(0)
 
-  @row_starts[@slots[number_of(address)]][deadline]
+  @row_starts[@slot_for(address)][deadline]
+}
+
+inline fn Chart.slot_for(self, address: Address) -> u16 {
+  @slots[if @has_home_rows { number_of(address) } else { address.zone }]
+}
+
+// Sets each lane's `row_start`.
+pub inline fn Chart.find_rows<n>(self, parcels: [Parcel], edit rows: [Position; n]) {
+  require parcels.size == n
+  claim every k in 0..n {
+    rows[k] == @row_start(parcels[k].address(), parcels[k].deadline)
+  }
+
+  // Each branch gets its own copy of the code, so that a chart with no home rows isn't slowed.
+  if @has_home_rows {
+    for k in 0..n {
+      rows[k] = @row_start(parcels[k].address(), parcels[k].deadline)
+    }
+  } else {
+    for k in 0..n {
+      rows[k] = @row_start(parcels[k].address(), parcels[k].deadline)
+    }
+  }
 }
 
 // Whether every lookup finds a row that's right for these services.
@@ -73,10 +97,10 @@ pub spec fn Chart.is_for(self, entries: [Entry]) -> Bool {
   opaque
 
   are_ceilings_for(@ceilings, entries, entries.size) and every address: Address {
-    @slots[number_of(address)] < @row_starts.size and every deadline: u8 {
+    @slot_for(address) < @row_starts.size and every deadline: u8 {
       is_right_row(
         @cells,
-        @row_starts[@slots[number_of(address)]][deadline],
+        @row_starts[@slot_for(address)][deadline],
         @sections,
         entries,
         address,

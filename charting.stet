@@ -33,7 +33,7 @@ pub fn Chart.new(cards: [RateCard], room: Position = max_cells) -> Chart {
   has_home_rows = cards.any(card => has_home_fee(card))
   speeds = if has_home_rows { speeds_of(members) + speeds_of(members) } else { speeds_of(members) }
   row_count = 1 + speeds.sum(days => row_count_of(days))
-  var chart = Chart { ceilings: ceilings_for(members, proof_only(entries)) }
+  var chart = Chart { has_home_rows, ceilings: ceilings_for(members, proof_only(entries)) }
   if groups.is_empty() { return chart }
 
   widest = Int(room) / row_count / groups.size
@@ -77,10 +77,6 @@ pub fn Chart.new(cards: [RateCard], room: Position = max_cells) -> Chart {
     proof plan.zones_are_kept(before, chart.cells)
     chart.slots[number] = u16(chart.row_starts.size)
     chart.row_starts.push(starts)
-  }
-
-  if not has_home_rows {
-    for zone in 0..256 { chart.slots[256 + zone] = chart.slots[zone] }
   }
 
   chart

@@ -190,7 +190,32 @@ pub inline fn FeeTable.extras<n>(self, block: Block<n>, trimmed: Block<n>) -> Ex
     triggered[k] = if block.to_home[k] { over[k] } else { over[k] & ~@home_bits }
   }
 
-  var charged = [u32(0); n], cents = [u32(0); n], narrow = [u32(0); n]
+  (charged, cents) = if @has_terms {
+    @paid_of(triggered, block)
+  } else {
+    (over, @sum_of(over, block))
+  }
+
+  // Trimming triggers no new rival, so a fee that's paid is escaped only by passing its limits.
+  var narrow = [u32(0); n]
+  for k in 0..n { narrow[k] = charged[k] & ~clear[k] }
+  billed = @weigher.weigh(block, triggered)
+  Extras { charged, narrow, cents, step: billed.step, raised_by: billed.raised_by }
+}
+
+// The bits and the cents of those triggered fees that no triggered rival is paid in place of.
+inline fn FeeTable.paid_of<n>(self, triggered: [u32; n], block: Block<n>) -> ([u32; n], [u32; n]) {
+  spec surcharges = @card.surcharges
+  proved require every k in 0..n {
+    weights.are_triggers(triggered[k], surcharges, block.shape(k), block.address(k))
+  }
+
+  claim every k in 0..n {
+    result.0[k] == bits_paid(block.shape(k), surcharges, block.address(k), surcharges.size)
+      and result.1[k] == block.shape(k).extra_cents(surcharges, block.address(k))
+  }
+
+  var charged = [u32(0); n], cents = [u32(0); n]
   for index, fee in @fees {
     invariant every k in 0..n {
       charged[k] == bits_paid(block.shape(k), surcharges, block.address(k), index)
@@ -205,10 +230,33 @@ pub inline fn FeeTable.extras<n>(self, block: Block<n>, trimmed: Block<n>) -> Ex
     }
   }
 
-  // Trimming triggers no new rival, so a fee that's paid is escaped only by passing its limits.
-  for k in 0..n { narrow[k] = charged[k] & ~clear[k] }
-  billed = @weigher.weigh(block, triggered)
-  Extras { charged, narrow, cents, step: billed.step, raised_by: billed.raised_by }
+  (charged, cents)
+}
+
+// The same cents for a card with no terms, which pays each fee that it's over, at one amount.
+inline fn FeeTable.sum_of<n>(self, over: [u32; n], block: Block<n>) -> [u32; n] {
+  spec surcharges = @card.surcharges
+  proved require not @has_terms and every k in 0..n {
+    over[k] == bits_paid(block.shape(k), surcharges, block.address(k), surcharges.size)
+  }
+
+  claim every k in 0..n {
+    result[k] == block.shape(k).extra_cents(surcharges, block.address(k))
+  }
+
+  var cents = [u32(0); n]
+  for index, fee in @fees {
+    invariant every k in 0..n {
+      cents[k] == block.shape(k).first_cents(surcharges, block.address(k), index)
+    }
+
+    amount = fee.cents.at(0)
+    for k in 0..n {
+      cents[k] = if (over[k] & fee.bit) != 0 { cents[k] +% amount } else { cents[k] }
+    }
+  }
+
+  cents
 }
 
 // Sets the fee's bit in `over` for the lanes that are over one of its limits, and in `clear` for

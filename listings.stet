@@ -3,7 +3,9 @@
 part proofs/listings
 
 import masks
-import ./cards { Cents, Grams, Margin, RateCard, Surcharge, are_usable, max_cents, max_surcharges }
+import ./cards {
+  Address, Cents, Grams, Margin, RateCard, Surcharge, are_usable, max_cents, max_surcharges,
+}
 import ./fees
 import ./flats { Flats }
 import ./picks { FuelRemover }
@@ -124,8 +126,17 @@ fn sums_of(surcharges: [Item]) -> [u32; 256] {
   sums
 }
 
+// For a pick with these bits, the surcharges that are paid, their cents, and the zone whose amounts
+// those are. With no address, the card doesn't need one, so any zone will do.
+pub inline fn Listing.paid_in(self, bits: u8, destination: Address?) -> (u32, Int, u8) {
+  address = destination else return (bits, @surcharge_sums[bits], 0)
+  if bits != 0 { return (bits, @cents_for(bits, address.zone), address.zone) }
+  flat = @flat_fees.at(address)
+  (flat.charged, flat.cents, address.zone)
+}
+
 // The cents in this zone for the surcharges whose bits are set.
-pub inline fn Listing.cents_for(self, charged: u8, zone: u8) -> Int {
+inline fn Listing.cents_for(self, charged: u8, zone: u8) -> Int {
   proved require every i in @surcharges.size..8 { not has_bit(charged, i) }
   claim result == marked_cents(@surcharges, charged, zone, @surcharges.size)
 

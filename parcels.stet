@@ -114,9 +114,6 @@ pub type Quotes {
   claim @size == @parcels.size and @answers.are_right(terms_of(@cards, @margin), @parcels)
   claim cards.are_usable(@cards) and are_listings_for(@listings, terms.lineup(@cards))
 
-// Any address will do if no card needs it.
-const nowhere = Address { zone: 0, is_home: false }
-
 // The quote for the parcel at this position in the batch, or none if no service can deliver it in
 // time.
 pub inline fn Quotes.for_parcel(self, index: Size) -> Quote? {
@@ -133,23 +130,13 @@ pub inline fn Quotes.for_parcel(self, index: Size) -> Quote? {
   spec all = terms_of(@cards, @margin)
   pick = @answers.picks[index]
   cell = picks.cell_of(pick)
-  address = if @addresses.is_empty() { nowhere } else { @addresses[index] }
   proof @pick_is_best(index)
   if picks.is_whole(cell) {
     listing = @listings[picks.service_in(cell)]
     subtotal = listing.fuel_remover.subtotal_in(cell)
     spec offer = all.offer(picks.service_in(cell), shipment) else never
     proof offer_is_quoted(@cards, @margin, listing, offer, shipment)
-    bits = picks.charged_in(pick)
-    (charged, extra) = if @addresses.is_empty() {
-      (u32(bits), Int(listing.surcharge_sums[bits]))
-    } else if bits == 0 {
-      flat = listing.flat_fees.at(address)
-      (flat.charged, Int(flat.cents))
-    } else {
-      (u32(bits), listing.cents_for(bits, address.zone))
-    }
-
+    (charged, extra, zone) = listing.paid_in(picks.charged_in(pick), @addresses.get(index))
     return Quote {
       card_index: listing.card_index,
       service_index: listing.service_index,
@@ -163,7 +150,7 @@ pub inline fn Quotes.for_parcel(self, index: Size) -> Quote? {
       listing,
       charged,
       narrow: picks.narrow_in(pick),
-      zone: address.zone,
+      zone,
       raised_by: u8(not_raised),
     }
   }
@@ -184,7 +171,7 @@ pub inline fn Quotes.for_parcel(self, index: Size) -> Quote? {
     listing,
     charged: winner.charged,
     narrow: winner.narrow,
-    zone: address.zone,
+    zone: @addresses.get(index)?.zone else 0,
     raised_by: winner.raised_by,
   }
 }

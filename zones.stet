@@ -1,5 +1,6 @@
 // Tables of what differs from one zone to another.
 
+import cpu/simd
 import ./cards { Cents, Surcharge }
 import ./rules
 
@@ -21,9 +22,13 @@ pub inline fn ByZone.at(self, zone: u8) -> T { @values[min(Int(zone), @values.si
 pub inline fn ByZone.fetch<T: Plain, n>(self, zones: [u8; n]) -> [T; n] {
   claim every k in 0..n { result[k] == @at(zones[k]) }
 
+  simd.enable_gathers()
   var found = [@values[0]; n]
   if @values.size > 1 {
-    for k in 0..n { found[k] = @at(zones[k]) }
+    (values, last) = (@values[..], u32(@values.size - 1))
+    var at = [u32(0); n]
+    for k in 0..n { at[k] = min(u32(zones[k]), last) }
+    for k in 0..n { found[k] = values[at[k]] }
   }
 
   found
