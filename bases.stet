@@ -93,6 +93,8 @@ pub data Bases<n> { cell: [u32; n], service: [u32; n] }
 pub spec fn BaseTable.offer(self, index: Int, shipment: Shipment) -> u32 {
   opaque
 
+  claim result == refused or @step_for(shipment) < max_prices
+
   if not 0 <= index < @services.size { return refused }
   grids.cell_of(rules.fare(@card, @services[index], shipment))
 }

@@ -12,14 +12,15 @@
 part charting, proofs/chart, proofs/charting
 
 import ./blocks { Block, Ceilings, Scale, Step, fits_a_lane }
-import ./cards { Address, Divisor, Grams, Parcel, RateCard, Service, Side, ZoneRate, are_usable }
+import ./cards {
+  Address, Divisor, Grams, Parcel, RateCard, Service, Side, Surcharge, ZoneRate, are_usable,
+}
 import ./fees
 import ./flats { Flats }
 import ./picks { Pick, no_offer }
 import ./rulers { Ruler }
 import ./rules { Shape, Shipment }
 import ./terms { Entry, Terms }
-import ./weights
 import ./winners
 
 // The chart leaves out the heaviest steps to stay within this many cells, which are 4 MB.
@@ -119,7 +120,7 @@ pub spec fn Chart.is_settled(self, row: Position, shape: Shape, pick: Pick) -> B
 
 // The argument at the top of this file.
 pub proof fn Chart.settles_rightly(self, all: Terms, shipment: Shipment, pick: Pick) {
-  require @is_for(all.entries), fits_a_lane(shipment.shape), shipment.shape.is_in_order()
+  require @is_for(all.entries), fits_a_lane(shipment.shape), shipment.shape.is_real()
   require @is_settled(@row_start(shipment.address(), shipment.deadline), shipment.shape, pick)
   claim winners.settles(pick, all, shipment)
 

@@ -1,5 +1,5 @@
 import sim
-import ./cards { Cents, Limit, Service, Side, Surcharge, ZoneRate }
+import ./cards { Cents, Limit, Service, Side, ZoneRate }
 import ./tests/trials { Trial }
 
 fn card(days: u8, take prices: List<Cents>, take limits: List<Limit> = []) -> RateCard {

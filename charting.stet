@@ -79,11 +79,48 @@ pub fn Chart.new(cards: [RateCard], room: Position = max_cells) -> Chart {
     chart.row_starts.push(starts)
   }
 
+  prove every address: Address {
+    every deadline: u8 {
+      plan.is_right(
+        chart.cells,
+        chart.row_starts[chart.slot_for(address)][deadline],
+        address,
+        deadline,
+      )
+    }
+  } by {
+    number = if has_home_rows { number_of(address) } else { Int(address.zone) }
+    start = chart.row_starts[chart.slots[number]][deadline]
+    prove plan.is_right(chart.cells, start, address_at(number), deadline)
+    if not has_home_rows {
+      homes_share_rows(cards, chart.cells, start, plan.sections, address, deadline)
+    }
+  }
+
+  prove every n in 0..address_count {
+    every deadline: u8 {
+      row_fits(chart.row_starts[chart.slots[n]][deadline], chart.sections, chart.cells.size)
+    }
+  } by {
+    if n < speeds.size {
+      unfold is_right_row(
+        chart.cells,
+        chart.row_starts[chart.slots[n]][deadline],
+        plan.sections,
+        entries,
+        address_at(n),
+        deadline,
+      )
+    }
+  }
+
   chart
 }
 
 // Homes need rows of their own only if a card has a flat fee for them.
 fn has_home_fee(card: RateCard) -> Bool {
+  claim result or treats_homes_alike(card)
+
   card.surcharges.any(surcharge => surcharge.homes_only and flats.is_flat(surcharge))
 }
 
@@ -186,7 +223,7 @@ fn ceilings_for(members: [Member], entries: ProofOnly<List<Entry>>) -> Ceilings<
           rounded = shape.rounded(ruler.step)
           ruler.can_measure(shape)
             and rounded.is_within(member.service.limits)
-            and every j in 0..at { is_foreseen(member.card.surcharges[j], rounded) }
+            and every j in 0..at { flats.is_foreseen(member.card.surcharges[j], rounded) }
         }
       }
 
@@ -321,16 +358,43 @@ fn Plan.add_offer(self, edit row: List<u32>, number: Size, address: Address, rat
     row[section.start + step] = min(row[section.start + step], cell)
   }
 
-  for surcharge in member.card.surcharges {
-    least = weights.step_for(surcharge.minimum_grams, member.card.weight_step)
-    cents = rate.prices.get(least) else continue
-    cell = picks.bound_for(u32(fees.with_fuel(cents + flat.cents, member.card.fuel)), u32(number))
-    for step in 0..min(least, section.last_step) {
-      if cents < rate.prices[step] {
-        row[section.start + step] = min(row[section.start + step], cell)
-      }
+  spec listed = row
+  for at, surcharge in member.card.surcharges {
+    invariant is_undercut(row, listed)
+    invariant every i in 0..at {
+      @allows_for(row, number, address, rate, member.card.surcharges[i])
     }
+
+    @allow_for(edit row, number, address, rate, surcharge)
   }
 
   proof @prices_make_a_bound(row, number, address, rate)
+}
+
+// Lowers the cells of the lighter steps that cost more than this surcharge's minimum weight does.
+fn Plan.allow_for(
+  self,
+  edit row: List<u32>,
+  number: Size,
+  address: Address,
+  rate: ZoneRate,
+  surcharge: Surcharge,
+) {
+  proved require number < @entries.size and row.size == @blank.size
+  claim is_undercut(row, old row) and @allows_for(row, number, address, rate, surcharge)
+
+  member = @members[number]
+  section = @sections[member.group]
+  least = Int(surcharge.minimum_grams).ceil_div(member.card.weight_step) - 1
+  cents = rate.prices.get(least) else return
+  total = fees.with_fuel(cents + member.flat_fees.at(address).cents, member.card.fuel)
+  cell = picks.bound_for(u32(total), u32(number))
+  for step in 0..min(least, section.last_step) {
+    invariant is_undercut(row, old row)
+    invariant every s in 0..step { cents >= rate.prices[s] or row[section.start + s] <= cell }
+
+    if cents < rate.prices[step] {
+      row[section.start + step] = min(row[section.start + step], cell)
+    }
+  }
 }

@@ -2,6 +2,7 @@
 
 part proofs/fees
 
+import lemmas
 import ./blocks { Block, Bound, Ceilings, Step, fits_a_lane, with_bit_if }
 import ./cards {
   Address, BasisPoints, Cents, Limit, Margin, RateCard, Surcharge, max_cents, max_prices,
@@ -131,9 +132,29 @@ pub spec fn narrow_bits(card: RateCard, margin: Margin, shape: Shape, address: A
     & ~over_bits(card, shape.trimmed(margin).rounded(card.side_step))
 }
 
-pub proof fn nothing_is_charged(card: RateCard, shape: Shape, address: Address) {
-  require every surcharge in card.surcharges { shape.is_within(surcharge.over) }
-  claim charged_bits(card, shape, address) == 0 and shape.extra_cents(card.surcharges, address) == 0
+// Parcels that trigger the same surcharges, at the same amounts, are billed alike for them.
+pub proof fn same_triggers_are_charged_alike(
+  card: RateCard,
+  a: Shape,
+  a_address: Address,
+  b: Shape,
+  b_address: Address,
+) {
+  require every surcharge in card.surcharges {
+    a.triggers(surcharge, a_address) == b.triggers(surcharge, b_address)
+      and rules.amount_in(surcharge, a_address.zone) == rules.amount_in(surcharge, b_address.zone)
+  }
+
+  spec size = card.surcharges.size
+  claim charged_bits(card, a, a_address) == charged_bits(card, b, b_address)
+  claim a.extra_cents(card.surcharges, a_address) == b.extra_cents(card.surcharges, b_address)
+  claim a.strictest(card.surcharges, a_address, size)
+    == b.strictest(card.surcharges, b_address, size)
+
+  rules.same_triggers_cost_the_same(
+    card.surcharges, a, a_address, b, b_address, card.surcharges.size,
+  )
+  lemmas.same_bits_are_equal(charged_bits(card, a, a_address), charged_bits(card, b, b_address))
 }
 
 // What a card's surcharges come to, and the weight that they leave to be billed.
@@ -224,7 +245,21 @@ inline fn FeeTable.paid_of<n>(self, triggered: [u32; n], block: Block<n>) -> ([u
 
     (amount, rivals) = (fee.cents.fetch(block.zone), fee.rivals.fetch(block.zone))
     for k in 0..n {
+      invariant every j in 0..n {
+        count = if j < k { index + 1 } else { index }
+        charged[j] == bits_paid(block.shape(j), surcharges, block.address(j), count)
+          and cents[j] == block.shape(j).first_cents(surcharges, block.address(j), count)
+      }
+
       is_paid = (triggered[k] & (rivals[k] | fee.bit)) == fee.bit
+      proof unrivaled_is_paid(
+        triggered[k],
+        rivals[k],
+        surcharges,
+        index,
+        block.shape(k),
+        block.address(k),
+      )
       charged[k] = with_bit_if(charged[k], fee.bit, is_paid)
       cents[k] = if is_paid { cents[k] +% amount[k] } else { cents[k] }
     }

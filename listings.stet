@@ -9,7 +9,8 @@ import ./cards {
 import ./fees
 import ./flats { Flats }
 import ./picks { FuelRemover }
-import ./rules { Line, Shipment }
+import ./rulers
+import ./rules { Line, Shape, Shipment }
 import ./terms { Entry }
 import ./zones { ByZone }
 
@@ -61,8 +62,16 @@ pub spec fn marked_lines(items: [Item], charged: u32, narrow: u32, zone: u8, cou
 
 pub spec fn name_at(items: [Item], position: Int?) -> [u8]? { (try items.get(try position)).name }
 
+pub spec fn ignores_address(card: RateCard) -> Bool {
+  every surcharge in card.surcharges {
+    flats.smallest().is_within(surcharge.over) and surcharge.zone_amounts.is_empty()
+  }
+}
+
 // Whether a quote from this card can't be itemized without its parcel's address.
 pub fn needs_address(card: RateCard) -> Bool {
+  claim result or ignores_address(card)
+
   card.surcharges.any(
     surcharge => flats.is_flat(surcharge) or not surcharge.zone_amounts.is_empty()
   )
@@ -129,6 +138,8 @@ fn sums_of(surcharges: [Item]) -> [u32; 256] {
 // For a pick with these bits, the surcharges that are paid, their cents, and the zone whose amounts
 // those are. With no address, the card doesn't need one, so any zone will do.
 pub inline fn Listing.paid_in(self, bits: u8, destination: Address?) -> (u32, Int, u8) {
+  proved require every i in 0..8 { i < @surcharges.size or not has_bit(bits, i) }
+
   address = destination else return (bits, @surcharge_sums[bits], 0)
   if bits != 0 { return (bits, @cents_for(bits, address.zone), address.zone) }
   flat = @flat_fees.at(address)
@@ -137,35 +148,87 @@ pub inline fn Listing.paid_in(self, bits: u8, destination: Address?) -> (u32, In
 
 // The cents in this zone for the surcharges whose bits are set.
 inline fn Listing.cents_for(self, charged: u8, zone: u8) -> Int {
-  proved require every i in @surcharges.size..8 { not has_bit(charged, i) }
+  proved require every i in 0..8 { i < @surcharges.size or not has_bit(charged, i) }
   claim result == marked_cents(@surcharges, charged, zone, @surcharges.size)
 
   var cents = 0, left = u64(charged)
+  spec var done = 0
   while left != 0 {
-    cents += @surcharges[masks.first_set_bit(left)].cents.at(zone)
+    invariant 0 <= done <= min(@surcharges.size, 8)
+      and cents == marked_cents(@surcharges, charged, zone, done) <= max_cents * done
+    invariant every i in 0..64 { has_bit(left, i) == (i >= done and has_bit(charged, i)) }
+
+    index = masks.first_set_bit(left)
     left = masks.clear_first_set_bit(left)
+    cents += @surcharges[index].cents.at(zone)
+    proof clear_bits_add_nothing(@surcharges, charged, zone, done, index)
+    spec done = index + 1
   }
 
+  proof clear_bits_add_nothing(@surcharges, charged, zone, done, @surcharges.size)
   cents
 }
 
+// Whether this is the parcel's address, or is none and the card doesn't need one.
+pub spec fn will_do(destination: Address?, card: RateCard, shipment: Shipment) -> Bool {
+  if destination is some(address) { address == shipment.address() } else { ignores_address(card) }
+}
+
 // A parcel's bits stand for just the surcharges that it pays.
-pub proof fn Listing.itemizes(self, entry: Entry, margin: Margin, shipment: Shipment) {
+pub proof fn Listing.itemizes(
+  self,
+  entry: Entry,
+  margin: Margin,
+  shipment: Shipment,
+  destination: Address?,
+) {
   require @stands_for(entry), entry.card.surcharges.size <= max_surcharges
+  require shipment.shape.is_real(), will_do(destination, entry.card, shipment)
 
-  spec (shape, address, size) = (shipment.shape, shipment.address(), @surcharges.size)
-  spec rounded = shape.rounded(entry.card.side_step)
-  spec charged = fees.charged_bits(entry.card, rounded, address)
-  spec narrow = fees.narrow_bits(entry.card, margin, shape, address)
-  spec cents = rounded.extra_cents(entry.card.surcharges, address)
-  claim marked_lines(@surcharges, charged, narrow, address.zone, size)
+  spec address = shipment.address()
+  spec charged =
+    fees.charged_bits(entry.card, shipment.shape.rounded(entry.card.side_step), address)
+  spec narrow = fees.narrow_bits(entry.card, margin, shipment.shape, address)
+  spec zone = destination?.zone else 0
+  claim marked_lines(@surcharges, charged, narrow, zone, @surcharges.size)
     == shipment.lines(entry.card, margin)
-  claim marked_cents(@surcharges, charged, address.zone, size) == cents
-  claim if charged <= 0xff and address.zone == 0 { @surcharge_sums[charged] == cents }
 
-  marks_match(@surcharges, entry.card, margin, shipment, size)
-  if charged <= 0xff {
+  lines_match(@surcharges, entry.card, margin, shipment, zone, @surcharges.size)
+}
+
+// `paid_in` finds those bits and their cents, from a pick that has them or leaves the flat fees
+// out.
+pub proof fn Listing.finds_paid(
+  self,
+  entry: Entry,
+  shape: Shape,
+  shipment: Shipment,
+  bits: u8,
+  destination: Address?,
+) {
+  spec card = entry.card
+  spec address = shipment.address()
+  spec charged = fees.charged_bits(card, shape, address)
+  spec zone = destination?.zone else 0
+
+  require @stands_for(entry), card.surcharges.size <= max_surcharges
+  require flats.smallest().fits_in(shape), will_do(destination, card, shipment)
+  require bits == charged
+    or (bits == 0 and charged == fees.charged_bits(card, flats.smallest(), address))
+
+  claim every i in 0..8 { i < @surcharges.size or not has_bit(bits, i) }
+  claim @paid_in(bits, destination).0 == charged and @paid_in(bits, destination).2 == zone
+  claim @paid_in(bits, destination).1 == shape.extra_cents(card.surcharges, address)
+
+  size = @surcharges.size
+  cents_match(@surcharges, card, shape, address, zone, size)
+  cents_match(@surcharges, card, flats.smallest(), address, zone, size)
+  if charged == 0 or destination is none { flats.none_is_charged(card, shape, address) }
+
+  if destination is none {
     prove charged < 1 << min(size, 8)
     clear_bits_add_nothing(@surcharges, charged, 0, min(size, 8), size)
+  } else {
+    prove @flat_fees.at(address).is_for(card, address)
   }
 }

@@ -57,6 +57,7 @@ pub type Chooser {
 }
   claim cards.are_usable(@cards) and @tariffs.terms == terms_of(@cards, @margin)
   claim @chart.is_for(terms.lineup(@cards)) and are_listings_for(@listings, terms.lineup(@cards))
+  claim @needs_addresses or every card in @cards { listings.ignores_address(card) }
   claim @chart.cell_bytes() <= 4 << 20  // The README's figure, and not the chart's own constant.
 
 // Fails if a card can't be used. Services are "listed" card by card, in the order given here.
@@ -113,6 +114,7 @@ pub type Quotes {
 }
   claim @size == @parcels.size and @answers.are_right(terms_of(@cards, @margin), @parcels)
   claim cards.are_usable(@cards) and are_listings_for(@listings, terms.lineup(@cards))
+  claim are_addresses_for(@addresses, @parcels, @cards)
 
 // The quote for the parcel at this position in the batch, or none if no service can deliver it in
 // time.
@@ -135,7 +137,8 @@ pub inline fn Quotes.for_parcel(self, index: Size) -> Quote? {
     listing = @listings[picks.service_in(cell)]
     subtotal = listing.fuel_remover.subtotal_in(cell)
     spec offer = all.offer(picks.service_in(cell), shipment) else never
-    proof offer_is_quoted(@cards, @margin, listing, offer, shipment)
+    proof offer_is_quoted(@cards, @margin, listing, offer, shipment, @addresses.get(index))
+    proof pick_is_itemized(@cards, @margin, listing, offer, shipment, @addresses.get(index), pick)
     (charged, extra, zone) = listing.paid_in(picks.charged_in(pick), @addresses.get(index))
     return Quote {
       card_index: listing.card_index,
@@ -157,7 +160,7 @@ pub inline fn Quotes.for_parcel(self, index: Size) -> Quote? {
 
   winner = try @answers.winner_for(index)
   listing = @listings[winner.service]
-  proof offer_is_quoted(@cards, @margin, listing, winner.offer(), shipment)
+  proof offer_is_quoted(@cards, @margin, listing, winner.offer(), shipment, @addresses.get(index))
   Quote {
     card_index: listing.card_index,
     service_index: listing.service_index,

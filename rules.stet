@@ -1,5 +1,7 @@
 // What a right quote is, in exact numbers. Only claims use this file, and it's never compiled.
 
+part proofs/rules
+
 import ./cards {
   Address, Cents, Divisor, Grams, Limit, Margin, Parcel, RateCard, Service, Side, Surcharge,
   ZoneRate, max_cents, max_side,
@@ -17,6 +19,9 @@ pub spec fn shape_of(a: Int, b: Int, c: Int, grams: Int) -> Shape {
 }
 
 pub spec fn Shape.is_in_order(self) -> Bool { @longest >= @middle >= @shortest >= 0 }
+
+// Whether a parcel could have this shape. An empty lane's is all zeros.
+pub spec fn Shape.is_real(self) -> Bool { @is_in_order() and @shortest >= 1 and @grams >= 1 }
 
 pub spec fn Shape.girth(self) -> Int { 2 * (@middle + @shortest) }
 
@@ -196,6 +201,7 @@ pub spec fn Shape.billed_steps(self, card: RateCard, address: Address) -> Int {
   opaque
 
   claim result >= @steps(card.weight_step, card.divisor)
+  claim @is_covered_by(result * card.weight_step, card.divisor)
 
   minimum = minimum_at(card.surcharges, @strictest(card.surcharges, address, card.surcharges.size))
   max(@steps(card.weight_step, card.divisor), minimum.ceil_div(card.weight_step))
@@ -308,6 +314,9 @@ pub spec fn Shipment.first_lines(self, card: RateCard, margin: Margin, count: In
   require 0 <= count <= card.surcharges.size
   claim result.sum(line => line.cents)
     == @shape.rounded(card.side_step).first_cents(card.surcharges, @address(), count)
+  claim result.is_empty() == every i in 0..count {
+    not @shape.rounded(card.side_step).pays(card.surcharges, i, @address())
+  }
 
   if count == 0 { return [] }
   (earlier, index) = (@first_lines(card, margin, count - 1), count - 1)

@@ -38,7 +38,7 @@ pub fn Weigher.new(card: RateCard) -> Weigher {
 }
 
 // The position in a price list for this minimum, or `max_prices` if no list is that long.
-pub fn step_for(grams: u32, weight_step: Grams) -> Step {
+fn step_for(grams: u32, weight_step: Grams) -> Step {
   Step((Int(grams).ceil_div(weight_step) - 1).clamp(0, max_prices))
 }
 
@@ -88,25 +88,98 @@ pub inline fn Weigher.weigh<n>(self, block: Block<n>, triggered: [u32; n]) -> We
   }
 
   var step = [Step(0); n], raised_by = [not_raised; n]
-  for k in 0..n { step[k] = block.step_on(k, @scale) }
+  for k in 0..n {
+    invariant every j in 0..k { step[j] == min(@scale.steps(block.shape(j)) - 1, max_prices) }
+
+    step[k] = block.step_on(k, @scale)
+  }
+
   if @minimums.is_empty() { return Weights { step, raised_by } }
 
   // Two minimums may round to the same step, so it's their grams that are compared.
   var grams = [u32(0); n], least = [Step(0); n]
   for index, minimum in @minimums {
+    invariant every k in 0..n {
+      @is_strictest(grams[k], least[k], raised_by[k], block.shape(k), block.address(k), index)
+    }
+
     if minimum.grams == 0 { continue }
     for k in 0..n {
-      is_stricter = ((triggered[k] & (u32(1) << index)) != 0) & (minimum.grams > grams[k])
+      invariant every j in 0..n {
+        count = if j < k { index + 1 } else { index }
+        @is_strictest(grams[j], least[j], raised_by[j], block.shape(j), block.address(j), count)
+      }
+
+      is_triggered = (triggered[k] & (u32(1) << index)) != 0
+      prove is_triggered == has_bit(triggered[k], index)
+      prove is_triggered == block.shape(k).triggers(@card.surcharges[index], block.address(k))
+      is_stricter = is_triggered & (minimum.grams > grams[k])
       grams[k] = if is_stricter { minimum.grams } else { grams[k] }
       least[k] = if is_stricter { minimum.step } else { least[k] }
       raised_by[k] = if is_stricter { Raiser(index) } else { raised_by[k] }
     }
   }
 
+  var billed = Weights { step, raised_by }
   for k in 0..n {
-    raised_by[k] = if least[k] > step[k] { raised_by[k] } else { not_raised }
-    step[k] = max(step[k], least[k])
+    invariant every j in 0..k {
+      are_billed(billed.step[j], billed.raised_by[j], @card, block.shape(j), block.address(j))
+    }
+
+    billed.raised_by[k] = if least[k] > step[k] { raised_by[k] } else { not_raised }
+    billed.step[k] = max(step[k], least[k])
+    proof @greater_is_billed(
+      step[k],
+      grams[k],
+      least[k],
+      raised_by[k],
+      block.shape(k),
+      block.address(k),
+    )
   }
 
-  Weights { step, raised_by }
+  billed
+}
+
+// Whether these are the grams, the step and the position of the greatest minimum that the parcel
+// triggers among the first `count` surcharges.
+spec fn Weigher.is_strictest(
+  self,
+  grams: u32,
+  step: Step,
+  raiser: Raiser,
+  shape: Shape,
+  address: Address,
+  count: Int,
+) -> Bool {
+  require 0 <= count <= @card.surcharges.size
+
+  position_of(raiser) == shape.strictest(@card.surcharges, address, count)
+    and grams == rules.minimum_at(@card.surcharges, position_of(raiser))
+    and step == step_for(grams, @card.weight_step)
+}
+
+proof fn Weigher.greater_is_billed(
+  self,
+  own: Step,
+  grams: u32,
+  least: Step,
+  raiser: Raiser,
+  shape: Shape,
+  address: Address,
+) {
+  require own == min(@scale.steps(shape) - 1, max_prices)
+  require @is_strictest(grams, least, raiser, shape, address, @card.surcharges.size)
+  claim are_billed(
+    max(own, least),
+    if least > own { raiser } else { not_raised },
+    @card,
+    shape,
+    address,
+  )
+
+  prove shape.billed_steps(@card, address)
+    == max(@scale.steps(shape), Int(grams).ceil_div(@card.weight_step))
+
+  unfold shape.raised_by(@card, address)
 }

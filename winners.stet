@@ -6,6 +6,7 @@ import ./bases { BaseTable, Bases }
 import ./blocks { Block, Step }
 import ./cards { Margin, Parcel, RateCard, Service, are_usable, max_prices }
 import ./fees { Extras, FeeTable }
+import ./flats
 import ./grids { max_services, refused }
 import ./picks { Pick }
 import ./rulers { Ruler }
@@ -101,6 +102,13 @@ pub spec fn is_packed(pick: Pick, offer: Offer) -> Bool {
     and picks.narrow_in(pick) == offer.narrow
 }
 
+// Whether a whole pick has this offer, or has all but its surcharges, which are the flat fees.
+pub spec fn holds(pick: Pick, offer: Offer, card: RateCard, shipment: Shipment) -> Bool {
+  is_packed(pick, offer)
+    or (is_packed(pick, Offer { ..offer, charged: 0 })
+      and offer.charged == fees.charged_bits(card, flats.smallest(), shipment.address()))
+}
+
 // Whether the pick settles the parcel rightly, with no Winner.
 pub spec fn settles(pick: Pick, all: Terms, shipment: Shipment) -> Bool {
   opaque
@@ -111,7 +119,7 @@ pub spec fn settles(pick: Pick, all: Terms, shipment: Shipment) -> Bool {
   }
 
   all.offer(picks.service_in(cell), shipment) is some(offer)
-    and is_packed(pick, offer)
+    and holds(pick, offer, all.entries[offer.service].card, shipment)
     and all.is_answer(offer, shipment)
 }
 
@@ -269,6 +277,11 @@ pub inline fn price_alone(parcel: Block<1>, tariffs: Tariffs, edit overflow: Lis
   offers = tariff.bases.cheapest_alone(block, extras.step[0])
   var winners = Winners<1> {}
   winners.consider(tariff, offers, extras, parcel)
+  prove block.shipment(0) == tariff.measured(shipment)
+  prove tariff.is_lowest(shipment, offers.cell[0], offers.service[0])
+  prove offers.cell[0] != refused
+    and leader == tariff.offer(shipment, offers.cell[0], offers.service[0])
+  prove winners.best(0) == leader
 
   winners.pick(0, winners.packed()[0], edit overflow, tariffs.terms, proof_only(shipment))
 }
@@ -277,7 +290,7 @@ pub inline fn price_alone(parcel: Block<1>, tariffs: Tariffs, edit overflow: Lis
 // none.
 inline fn Tariff.search_alone(self, entered: Block<1>, block: Block<1>) -> (Bases<1>, Int) {
   proved require entered.is_measured() and block.is_measured() and block.shape(0).grams > 0
-  proved require block.shipment(0) == @measured(entered.shipment(0))
+  proved require block.shipment(0) == @measured(entered.shipment(0)) and @fees.card == @bases.card
   claim @is_lowest(entered.shipment(0), result.0.cell[0], result.0.service[0])
   claim if result.0.cell[0] != refused and @ruler.can_measure(entered.shape(0)) {
     result.1
@@ -332,7 +345,8 @@ inline fn Winners.consider(
     and tariff.has_found(extras, entered)
     and tariff.end() <= 1 << 32
   proved require every k in 0..n {
-    offers.cell[k] == refused or offers.service[k] < tariff.bases.services.size
+    offers.cell[k] == refused
+      or (offers.service[k] < tariff.bases.services.size and extras.step[k] < max_prices)
   }
 
   claim every k in 0..n {
@@ -342,6 +356,11 @@ inline fn Winners.consider(
 
   var fuel = [u32(0); n], total = [u32(0); n]
   for k in 0..n {
+    invariant every j in 0..k {
+      sum = grids.cents_in(offers.cell[j]) + extras.cents[j]
+      fuel[j] == rules.fuel_on(sum, tariff.fees.card.fuel) and total[j] == sum + fuel[j] < no_total
+    }
+
     subtotal = grids.cents_in(offers.cell[k]) +% extras.cents[k]
     fuel[k] = tariff.fees.fuel_on(subtotal)
     total[k] = subtotal +% fuel[k]

@@ -90,17 +90,12 @@ spec fn Chart.is_final(self, cell: u32, shape: Shape) -> Bool {
   cell == no_offer or @is_under(cell, shape, 6)
 }
 
-// Whether the surcharge is a flat fee, or this shape is within its limits.
-spec fn is_foreseen(surcharge: cards.Surcharge, shape: Shape) -> Bool {
-  not flats.smallest().is_within(surcharge.over) or shape.is_within(surcharge.over)
-}
-
 // Whether the service would take this shape, and add no surcharge but the flat fees.
 spec fn is_plain_for(entry: Entry, shape: Shape) -> Bool {
   rounded = shape.rounded(entry.card.side_step)
   rounded.longest <= cards.max_side
     and rounded.is_within(entry.service.limits)
-    and every surcharge in entry.card.surcharges { is_foreseen(surcharge, rounded) }
+    and every surcharge in entry.card.surcharges { flats.is_foreseen(surcharge, rounded) }
 }
 
 spec fn are_ceilings_for(ceilings: Ceilings<ceiling_count>, entries: [Entry], count: Int) -> Bool {
@@ -178,18 +173,31 @@ spec fn is_bound(
   opaque
 
   every shape: Shape {
-    rounded = shape.rounded(entry.card.side_step)
-    steps = rounded.steps(entry.card.weight_step, entry.card.divisor)
-    fits = shape.is_in_order() and rounded.longest <= cards.max_side
-    if fits
-        and rules.listed_fare(entry.service, address.zone, steps) is some(fare)
-        and fare.days <= deadline {
-      any section in sections {
-        section.cell_in(cells, row, shape)
-          <= picks.highest_cell(bare_total(entry, address, fare.cents), number)
+    every steps: Int {
+      if may_bill(entry.card, shape, steps)
+          and rules.listed_fare(entry.service, address.zone, steps) is some(fare)
+          and fare.days <= deadline {
+        any section in sections {
+          section.cell_in(cells, row, shape)
+            <= picks.highest_cell(bare_total(entry, address, fare.cents), number)
+        }
       }
     }
   }
+}
+
+// Whether the card takes this shape, and these are its own steps or those of a greater minimum.
+spec fn may_bill(card: RateCard, shape: Shape, steps: Int) -> Bool {
+  opaque
+
+  rounded = shape.rounded(card.side_step)
+  own = rounded.steps(card.weight_step, card.divisor)
+  shape.is_in_order()
+    and rounded.longest <= cards.max_side
+    and steps >= own
+    and (steps == own or any surcharge in card.surcharges {
+      steps == Int(surcharge.minimum_grams).ceil_div(card.weight_step)
+    })
 }
 
 spec fn is_right_row(
@@ -207,7 +215,7 @@ spec fn is_right_row(
   }
 }
 
-// A limit can only remove an offer, and a surcharge can only make it dearer.
+// A limit can only remove an offer, and a surcharge can only add to the flat fees.
 proof fn lowest_is_a_bound(
   cells: [u32],
   row: Int,
@@ -217,7 +225,7 @@ proof fn lowest_is_a_bound(
   number: Int,
 ) {
   require is_right_row(cells, row, sections, all.entries, shipment.address(), shipment.deadline)
-  require shipment.shape.is_in_order()
+  require shipment.shape.is_real()
 
   spec lowest = lowest_in(cells, row, sections, shipment.shape)?.cell else no_offer
   claim if all.offer(number, shipment) is some(other) {
@@ -226,6 +234,13 @@ proof fn lowest_is_a_bound(
 
   if all.offer(number, shipment) is some(other) {
     entry = all.entries[number]
+    rounded = shipment.shape.rounded(entry.card.side_step)
+    steps = rounded.billed_steps(entry.card, shipment.address())
+    prove may_bill(entry.card, shipment.shape, steps)
+    rules.smaller_pays_no_more(flats.smallest(), rounded, entry.card.surcharges, shipment.address())
+    prove rules.listed_fare(entry.service, shipment.zone, steps) is some(fare)
+      and fare.days <= shipment.deadline
+      and 0 <= bare_total(entry, shipment.address(), fare.cents) <= other.total
     unfold is_bound(cells, row, sections, entry, number, shipment.address(), shipment.deadline)
   }
 }
@@ -235,9 +250,9 @@ proof fn Chart.lowest_is_an_offer(self, row: Position, all: Terms, shipment: Shi
   require is_right_row(@cells, row, @sections, all.entries, shipment.address(), shipment.deadline)
   require are_ceilings_for(@ceilings, all.entries, all.entries.size)
   require @is_settled(row, shipment.shape, pick), picks.cell_of(pick) != no_offer
-  require shipment.shape.is_in_order()
+  require shipment.shape.is_real()
   claim all.offer(picks.service_in(picks.cell_of(pick)), shipment) is some(offer)
-    and winners.is_packed(pick, offer)
+    and winners.holds(pick, offer, all.entries[offer.service].card, shipment)
 
   (cell, shape) = (picks.cell_of(pick), shipment.shape)
   number = picks.service_in(cell)
@@ -250,6 +265,6 @@ proof fn Chart.lowest_is_an_offer(self, row: Position, all: Terms, shipment: Shi
     prove @ceilings.admit(number % ceiling_count, shape)
     prove is_plain_for(entry, shape)
 
-    fees.nothing_is_charged(entry.card, shape.rounded(entry.card.side_step), shipment.address())
+    flats.flat_fees_are_all(entry.card, all.margin, shape, shipment.address())
   }
 }

@@ -125,5 +125,107 @@ proof fn Plan.prices_make_a_bound(self, row: [u32], number: Int, address: Addres
       <= picks.highest_cell(bare_total(entry, address, rate.prices[step]), number)
   }
 
+  require every surcharge in entry.card.surcharges {
+    @allows_for(row, number, address, rate, surcharge)
+  }
+
   claim is_bound(row, 0, @sections, entry, number, address, rate.days)
+
+  prove every shape: Shape {
+    every steps in 1..rate.prices.size + 1 {
+      if may_bill(entry.card, shape, steps) {
+        section.cell_in(row, 0, shape)
+          <= picks.highest_cell(bare_total(entry, address, rate.prices[steps - 1]), number)
+      }
+    }
+  } by {
+    own = shape.rounded(entry.card.side_step).steps(entry.card.weight_step, entry.card.divisor)
+    prove section.step_for(shape) == min(own - 1, section.last_step)
+    if may_bill(entry.card, shape, steps) and own <= section.last_step {
+      prove own <= steps
+      prove row[section.start + own - 1]
+        <= picks.highest_cell(bare_total(entry, address, rate.prices[own - 1]), number)
+      if rate.prices[steps - 1] >= rate.prices[own - 1] {
+        prove bare_total(entry, address, rate.prices[steps - 1])
+          >= bare_total(entry, address, rate.prices[own - 1])
+      } else {
+        prove any surcharge in entry.card.surcharges {
+          Int(surcharge.minimum_grams).ceil_div(entry.card.weight_step) - 1 == steps - 1
+        }
+      }
+    }
+  }
+}
+
+// Whether the only change is that some cells are lower, and those aren't whole.
+spec fn is_undercut(row: [u32], before: [u32]) -> Bool {
+  is_lowered(row, before) and every i, cell in row { cell == before[i] or not picks.is_whole(cell) }
+}
+
+// Whether each step that's lighter and dearer than the surcharge's minimum has a cell that's no
+// higher than the minimum's would be.
+spec fn Plan.allows_for(
+  self,
+  row: [u32],
+  number: Int,
+  address: Address,
+  rate: ZoneRate,
+  surcharge: Surcharge,
+) -> Bool {
+  require 0 <= number < @entries.size, row.size == @blank.size
+
+  (entry, section) = (@entries[number], @sections[@members[number].group])
+  least = Int(surcharge.minimum_grams).ceil_div(entry.card.weight_step) - 1
+  cents = rate.prices.get(least) else return true
+  every step in 0..min(least, section.last_step) {
+    cents >= rate.prices[step]
+      or row[section.start + step] <= picks.highest_cell(bare_total(entry, address, cents), number)
+  }
+}
+
+spec fn treats_homes_alike(card: RateCard) -> Bool {
+  every surcharge in card.surcharges {
+    not surcharge.homes_only or flats.smallest().is_within(surcharge.over)
+  }
+}
+
+// With no flat fee for homes, a row for other addresses is right for them too.
+proof fn homes_share_rows(
+  rate_cards: [RateCard],
+  cells: [u32],
+  row: Int,
+  sections: [Section],
+  address: Address,
+  deadline: Int,
+) {
+  spec entries = terms.lineup(rate_cards)
+  spec other = Address { ..address, is_home: false }
+
+  require every card in rate_cards { treats_homes_alike(card) }
+  require is_right_row(cells, row, sections, entries, other, deadline)
+
+  claim is_right_row(cells, row, sections, entries, address, deadline)
+
+  prove every number, entry in entries {
+    flats.smallest().extra_cents(entry.card.surcharges, address)
+        == flats.smallest().extra_cents(entry.card.surcharges, other)
+      and flats.smallest().billed_steps(entry.card, address)
+        == flats.smallest().billed_steps(entry.card, other)
+  } by {
+    terms.place_entry(rate_cards, number)
+    fees.same_triggers_are_charged_alike(
+      entry.card,
+      flats.smallest(),
+      address,
+      flats.smallest(),
+      other,
+    )
+  }
+
+  prove is_sound(cells, row, sections, entries, address, deadline)
+  prove every number, entry in entries {
+    is_bound(cells, row, sections, entry, number, address, deadline)
+  } by {
+    prove is_bound(cells, row, sections, entry, number, other, deadline)
+  }
 }

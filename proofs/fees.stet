@@ -109,3 +109,25 @@ proof fn plain_fees_add_up(shape: Shape, surcharges: [Surcharge], address: Addre
 
   if count > 0 { plain_fees_add_up(shape, surcharges, address, count - 1) }
 }
+
+proof fn unrivaled_is_paid(
+  triggered: u32,
+  rivals: u32,
+  surcharges: [Surcharge],
+  index: Int,
+  shape: Shape,
+  address: Address,
+) {
+  require 0 <= index < surcharges.size <= max_surcharges
+  require weights.are_triggers(triggered, surcharges, shape, address)
+  require groups.are_rivals(rivals, surcharges, index, address.zone)
+
+  spec bit = u32(1) << index
+  claim ((triggered & (rivals | bit)) == bit) == shape.pays(surcharges, index, address)
+
+  prove not has_bit(rivals, index)
+  prove ((triggered & (rivals | (u32(1) << index))) == u32(1) << index)
+    == (has_bit(triggered, index) and (triggered & rivals) == 0)
+  prove ((triggered & rivals) == 0)
+    == every i in 0..max_surcharges { not (has_bit(triggered, i) and has_bit(rivals, i)) }
+}

@@ -10,7 +10,7 @@ spec fn are_items_for(items: [Item], surcharges: [Surcharge]) -> Bool {
 }
 
 // The cents for those of the first `count` items whose bits are set.
-pub spec fn marked_cents(items: [Item], bits: Int, zone: u8, count: Int) -> Int {
+spec fn marked_cents(items: [Item], bits: Int, zone: u8, count: Int) -> Int {
   require 0 <= count <= items.size, 0 <= bits < 1 << 32
 
   if count == 0 { return 0 }
@@ -48,24 +48,60 @@ proof fn clear_bits_add_nothing(items: [Item], bits: u32, zone: u8, start: Int, 
   claim marked_cents(items, bits, zone, count) == marked_cents(items, bits, zone, start)
 }
 
-proof fn marks_match(
+// Whether each surcharge has the same amount in both zones.
+spec fn are_alike(card: RateCard, zone: u8, other: u8) -> Bool {
+  every surcharge in card.surcharges {
+    rules.amount_in(surcharge, zone) == rules.amount_in(surcharge, other)
+  }
+}
+
+proof fn lines_match(
   items: [Item],
   card: RateCard,
   margin: Margin,
   shipment: Shipment,
+  zone: u8,
   count: Int,
 ) {
   require are_items_for(items, card.surcharges), 0 <= count <= items.size <= max_surcharges
+  require shipment.shape.is_real(), are_alike(card, zone, shipment.zone)
 
-  spec (rounded, address) = (shipment.shape.rounded(card.side_step), shipment.address())
+  spec rounded = shipment.shape.rounded(card.side_step)
+  spec trimmed = shipment.shape.trimmed(margin).rounded(card.side_step)
+  spec address = shipment.address()
   spec charged = fees.charged_bits(card, rounded, address)
   spec narrow = fees.narrow_bits(card, margin, shipment.shape, address)
-  claim marked_lines(items, charged, narrow, address.zone, count)
+  claim marked_lines(items, charged, narrow, zone, count)
     == shipment.first_lines(card, margin, count)
-  claim marked_cents(items, charged, address.zone, count)
-    == rounded.first_cents(card.surcharges, address, count)
 
-  if count > 0 { marks_match(items, card, margin, shipment, count - 1) }
+  if count == 0 { return }
+  lines_match(items, card, margin, shipment, zone, count - 1)
+  prove has_bit(narrow, count - 1) == shipment.shape.narrowly_pays(
+    card.surcharges,
+    count - 1,
+    address,
+    card.side_step,
+    margin,
+  ) by {
+    rulers.trimming_only_shrinks(shipment.shape, card.side_step, margin)
+    rules.smaller_keeps_paying(trimmed, rounded, card.surcharges, count - 1, address)
+  }
+}
+
+proof fn cents_match(
+  items: [Item],
+  card: RateCard,
+  shape: Shape,
+  address: Address,
+  zone: u8,
+  count: Int,
+) {
+  require are_items_for(items, card.surcharges), 0 <= count <= items.size <= max_surcharges
+  require are_alike(card, zone, address.zone)
+  claim marked_cents(items, fees.charged_bits(card, shape, address), zone, count)
+    == shape.first_cents(card.surcharges, address, count)
+
+  if count > 0 { cents_match(items, card, shape, address, zone, count - 1) }
 }
 
 // Bits that aren't set add no lines.

@@ -13,6 +13,14 @@ spec fn are_marks(charged: u32, narrow: u32, count: Int) -> Bool {
   }
 }
 
+spec fn are_addresses_for(addresses: [Address], parcels: [Parcel], rate_cards: [RateCard]) -> Bool {
+  opaque
+
+  (addresses.size == parcels.size
+      and every i, parcel in parcels { addresses[i] == parcel.address() })
+    or (addresses.is_empty() and every card in rate_cards { listings.ignores_address(card) })
+}
+
 proof fn Quotes.pick_is_best(self, index: Int) {
   require 0 <= index < @size
 
@@ -20,9 +28,13 @@ proof fn Quotes.pick_is_best(self, index: Int) {
   spec shipment = rules.shipment_of(@parcels[index])
   spec pick = @answers.picks[index]
   spec cell = picks.cell_of(pick)
+  claim every entry in all.entries {
+    listings.will_do(@addresses.get(index), entry.card, shipment)
+  }
+
   claim if picks.is_whole(cell) {
     all.offer(picks.service_in(cell), shipment) is some(offer)
-      and winners.is_packed(pick, offer)
+      and winners.holds(pick, offer, all.entries[offer.service].card, shipment)
       and all.is_answer(offer, shipment)
   } else if picks.position_of(pick) is some(at) {
     at < @answers.overflow_for(index).size
@@ -30,6 +42,12 @@ proof fn Quotes.pick_is_best(self, index: Int) {
       and @answers.overflow_for(index)[at].service < all.entries.size
   } else {
     rules.nobody_delivers(@cards, shipment)
+  }
+
+  prove every number, entry in all.entries {
+    listings.will_do(@addresses.get(index), entry.card, shipment)
+  } by {
+    terms.place_entry(@cards, number)
   }
 
   if all.is_answer(none, shipment) { terms.answer_keeps_rules(@cards, all, none, shipment) }
@@ -41,11 +59,14 @@ proof fn offer_is_quoted(
   listing: Listing,
   offer: Offer,
   shipment: Shipment,
+  destination: Address?,
 ) {
   spec all = terms_of(rate_cards, margin)
 
   require cards.are_usable(rate_cards), all.is_answer(offer, shipment)
   require 0 <= offer.service < all.entries.size, listing.stands_for(all.entries[offer.service])
+  require shipment.shape.is_real(),
+    listings.will_do(destination, all.entries[offer.service].card, shipment)
 
   spec card = all.entries[offer.service].card
   spec items = listing.surcharges
@@ -64,19 +85,50 @@ proof fn offer_is_quoted(
   claim card == rate_cards[listing.card_index] and listing.carrier == card.carrier
   claim listing.service == card.services[listing.service_index].name
   claim are_marks(offer.charged, offer.narrow, items.size)
-  claim marked_lines(items, offer.charged, offer.narrow, shipment.zone, items.size)
+  claim marked_lines(items, offer.charged, offer.narrow, destination?.zone else 0, items.size)
     == shipment.lines(card, margin)
   claim offer.total >= offer.fuel >= 0
     and offer.fuel == rules.fuel_on(offer.total - offer.fuel, listing.fuel_remover.fuel)
-  claim if offer.charged <= 0xff {
-    offer.base + listing.surcharge_sums[offer.charged] + offer.fuel == offer.total
-  }
 
   entry = all.entries[offer.service]
   terms.place_entry(rate_cards, offer.service)
   terms.answer_keeps_rules(rate_cards, all, offer, shipment)
-  listing.itemizes(entry, margin, shipment)
+  listing.itemizes(entry, margin, shipment, destination)
   unfold all.offer(offer.service, shipment)
+}
+
+proof fn pick_is_itemized(
+  rate_cards: [RateCard],
+  margin: Margin,
+  listing: Listing,
+  offer: Offer,
+  shipment: Shipment,
+  destination: Address?,
+  pick: picks.Pick,
+) {
+  spec all = terms_of(rate_cards, margin)
+
+  require cards.are_usable(rate_cards), all.offer(offer.service, shipment) == offer
+
+  spec entry = all.entries[offer.service]
+  spec bits = picks.charged_in(pick)
+
+  require listing.stands_for(entry), winners.holds(pick, offer, entry.card, shipment)
+  require shipment.shape.is_real(), listings.will_do(destination, entry.card, shipment)
+
+  claim every i in 0..8 { i < listing.surcharges.size or not has_bit(bits, i) }
+  claim listing.paid_in(bits, destination).0 == offer.charged
+  claim offer.base + listing.paid_in(bits, destination).1 + offer.fuel == offer.total
+
+  terms.place_entry(rate_cards, offer.service)
+  unfold all.offer(offer.service, shipment)
+  listing.finds_paid(
+    entry,
+    shipment.shape.rounded(entry.card.side_step),
+    shipment,
+    bits,
+    destination,
+  )
 }
 
 proof fn narrow_bits_are_listed(

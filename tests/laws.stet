@@ -148,6 +148,21 @@ proof fn items_add_up(cards: [RateCard], margin: Margin, shipment: Shipment, cho
   claim (choice.offer.fuel * 10_000 - subtotal * cards[choice.card].fuel).abs() <= 5_000
 }
 
+proof fn bulk_is_billed(cards: [RateCard], margin: Margin, parcel: Parcel, choice: Choice) {
+  require plain.is_offered(cards, margin, rules.shipment_of(parcel), choice)
+
+  spec card = cards[choice.card]
+  spec sides = taped(parcel, card.side_step)
+  claim if card.divisor is some(bulk) {
+    choice.offer.billed_grams * bulk >= sides.0 * sides.1 * sides.2
+  }
+
+  shape = rules.shipment_of(parcel).shape.rounded(card.side_step)
+  tape_shows_rounded_shape(parcel, card.side_step)
+  prove shape.volume() == sides.0 * sides.1 * sides.2
+  prove choice.offer.billed_grams == shape.billed_steps(card, parcel.address()) * card.weight_step
+}
+
 // The harms that a quote must never do, in the shipper's terms.
 pub fn does_no_harm(cards: [RateCard], margin: Margin, batch: [Parcel], index: Size) -> Choice? {
   require index < batch.size
@@ -197,6 +212,7 @@ pub fn does_no_harm(cards: [RateCard], margin: Margin, batch: [Parcel], index: S
   found = answer(cards, margin, batch, index)
   proof if found is some(choice) {
     items_add_up(cards, margin, rules.shipment_of(batch[index]), choice)
+    bulk_is_billed(cards, margin, parcel, choice)
     tape_shows_rounded_shape(parcel, cards[choice.card].side_step)
     tape_agrees(parcel, cards[choice.card].side_step)
   }
