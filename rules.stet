@@ -181,7 +181,12 @@ pub spec fn Shape.strictest(self, surcharges: [Surcharge], address: Address, cou
 
   claim every i in 0..count {
     if @triggers(surcharges[i], address) {
-      surcharges[i].minimum_grams <= minimum_at(surcharges, result)
+      greatest = minimum_at(surcharges, result)
+      if i < (result else 0) {
+        surcharges[i].minimum_grams < greatest
+      } else {
+        surcharges[i].minimum_grams <= greatest
+      }
     }
   }
 

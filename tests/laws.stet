@@ -1,6 +1,8 @@
 // What's proved of whole uses of the package, from the cards to the quote. Nothing calls these.
 
-import ../parcels { Chooser, Grams, Limit, Margin, Parcel, Quote, RateCard, Side, Surcharge }
+import ../parcels {
+  Chooser, Grams, Limit, Margin, Parcel, Quote, RateCard, Service, Side, Surcharge,
+}
 import ../rulers
 import ../rules { Line, Price, Shipment }
 import ./plain { Choice }
@@ -345,6 +347,162 @@ pub fn misses_no_saving(
   proof if found is some(choice) {
     card = cards[choice.card]
     lines_are_taped(batch[index], card, margin, card.surcharges.size)
+  }
+
+  found
+}
+
+spec fn is_listed(name: Str, choice: Choice) -> Bool {
+  any charge in choice.offer.surcharges { charge.name == name }
+}
+
+// A quote only has names, so they have to differ for it to tell the surcharges apart.
+spec fn has_distinct_names(card: RateCard) -> Bool {
+  every i, surcharge in card.surcharges {
+    every j in 0..i { card.surcharges[j].name != surcharge.name }
+  }
+}
+
+// Nobody pays a home fee for another address, or two surcharges of one group.
+pub fn never_overcharges(
+  cards: [RateCard],
+  margin: Margin,
+  batch: [Parcel],
+  index: Size,
+) -> Choice? {
+  require index < batch.size
+  claim if succeeds and result is some(choice) and not batch[index].to_home {
+    every charge in choice.offer.surcharges {
+      any surcharge in cards[choice.card].surcharges {
+        surcharge.name == charge.name and not surcharge.homes_only
+      }
+    }
+  }
+
+  claim if succeeds and result is some(choice) and has_distinct_names(cards[choice.card]) {
+    surcharges = cards[choice.card].surcharges
+    every j, second in surcharges {
+      every i in 0..j {
+        if is_listed(surcharges[i].name, choice) and is_listed(second.name, choice) {
+          second.group is none or second.group != surcharges[i].group
+        }
+      }
+    }
+  }
+
+  found = misses_no_saving(cards, margin, batch, index)
+  proof if found is some(choice) {
+    card = cards[choice.card]
+    prove every charge in choice.offer.surcharges {
+      any at, surcharge in card.surcharges {
+        surcharge.name == charge.name and is_invoiced(batch[index], card, at)
+      }
+    }
+
+    if has_distinct_names(card) {
+      prove every at, surcharge in card.surcharges {
+        if is_listed(surcharge.name, choice) { is_invoiced(batch[index], card, at) }
+      }
+    }
+  }
+
+  found
+}
+
+// Whether this many grams would cover the parcel's real weight, and its bulk by the card's tape.
+spec fn covers(grams: Int, parcel: Parcel, card: RateCard) -> Bool {
+  (a, b, c) = taped(parcel, card.side_step)
+  grams >= parcel.grams
+    and if card.divisor is some(bulk) { grams * bulk >= a * b * c } else { true }
+}
+
+// Whether the parcel triggers this surcharge, and none with a greater minimum, or an equal one
+// that's listed before it.
+spec fn has_greatest_minimum(parcel: Parcel, card: RateCard, index: Int) -> Bool {
+  ours = card.surcharges.get(index) else return false
+  sets_off(parcel, card.side_step, ours) and every at, other in card.surcharges {
+    if sets_off(parcel, card.side_step, other) {
+      if at < index {
+        other.minimum_grams < ours.minimum_grams
+      } else {
+        other.minimum_grams <= ours.minimum_grams
+      }
+    }
+  }
+}
+
+// Whether the quote accounts for its last weight step. Either the parcel needs it and no surcharge
+// is named, or it doesn't, and the named surcharge's minimum does.
+spec fn explains_weight(parcel: Parcel, card: RateCard, price: Price) -> Bool {
+  lighter = price.billed_grams - card.weight_step
+  name = price.minimum_from else return not covers(lighter, parcel, card)
+  covers(lighter, parcel, card) and any at, surcharge in card.surcharges {
+    surcharge.name.bytes == name
+      and surcharge.minimum_grams > lighter
+      and has_greatest_minimum(parcel, card, at)
+  }
+}
+
+proof fn minimums_are_billed(parcel: Parcel, card: RateCard, service: Service, price: Price) {
+  require rules.price(card, service, rules.shipment_of(parcel)) == price
+  claim every surcharge in card.surcharges {
+    if sets_off(parcel, card.side_step, surcharge) { price.billed_grams >= surcharge.minimum_grams }
+  }
+
+  claim explains_weight(parcel, card, price)
+
+  (shape, address) = (rules.shipment_of(parcel).shape.rounded(card.side_step), parcel.address())
+  strictest = shape.strictest(card.surcharges, address, card.surcharges.size)
+  (own, billed) = (shape.steps(card.weight_step, card.divisor), shape.billed_steps(card, address))
+  minimum = rules.minimum_at(card.surcharges, strictest)
+  lighter = (billed - 1) * card.weight_step
+  prove every surcharge in card.surcharges {
+    sets_off(parcel, card.side_step, surcharge) == shape.triggers(surcharge, address)
+  } by {
+    tape_agrees(parcel, card.side_step)
+  }
+
+  prove covers(lighter, parcel, card) == shape.is_covered_by(lighter, card.divisor) by {
+    tape_shows_rounded_shape(parcel, card.side_step)
+  }
+
+  prove price.billed_grams == billed * card.weight_step
+    and price.minimum_from == rules.name_at(card.surcharges, shape.raised_by(card, address))
+  prove billed == max(own, minimum.ceil_div(card.weight_step))
+  prove price.billed_grams >= minimum
+  if billed == own {
+    prove price.minimum_from is none and not shape.is_covered_by(lighter, card.divisor)
+  } else {
+    prove minimum > lighter and shape.is_covered_by(lighter, card.divisor)
+    at = strictest else never
+    prove price.minimum_from == card.surcharges[at].name.bytes
+      and has_greatest_minimum(parcel, card, at)
+  }
+}
+
+// The carrier won't raise the billed weight to a minimum that was missed, and the shipper can
+// always say why it's no lower.
+pub fn bills_every_minimum(
+  cards: [RateCard],
+  margin: Margin,
+  batch: [Parcel],
+  index: Size,
+) -> Choice? {
+  require index < batch.size
+  claim if succeeds and result is some(choice) {
+    card = cards[choice.card]
+    explains_weight(batch[index], card, choice.offer.price())
+      and every surcharge in card.surcharges {
+        if sets_off(batch[index], card.side_step, surcharge) {
+          choice.offer.billed_grams >= surcharge.minimum_grams
+        }
+      }
+  }
+
+  found = answer(cards, margin, batch, index)
+  proof if found is some(choice) {
+    card = cards[choice.card]
+    minimums_are_billed(batch[index], card, card.services[choice.service], choice.offer.price())
   }
 
   found

@@ -72,3 +72,29 @@ test "the trials reach refusals, later cards and both kinds of surcharge" {
 
   expect [refused, later, narrow, clear].all(count => count >= 200)
 }
+
+// And on trials in which no term made a difference.
+test "each of a surcharge's four terms changes many of the trials' answers" {
+  term = each(0..4)
+  var changed = 0
+  for seed in 0..100 {
+    trial = Trial(u64(seed))
+    var without = copy trial.cards
+    for edit card in without {
+      for edit surcharge in card.surcharges {
+        match term {
+          0 => surcharge.homes_only = false
+          1 => surcharge.zone_amounts = []
+          2 => surcharge.group = none
+          else => surcharge.minimum_grams = 0
+        }
+      }
+    }
+
+    before = answers(Chooser(trial.cards, trial.margin), trial.batch)
+    after = answers(Chooser(without, trial.margin), trial.batch)
+    for index, answer in before { changed += Int(answer != after[index]) }
+  }
+
+  expect changed >= 100
+}
