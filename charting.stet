@@ -121,7 +121,7 @@ pub fn Chart.new(cards: [RateCard], room: Position = max_cells) -> Chart {
 fn has_home_fee(card: RateCard) -> Bool {
   claim result or treats_homes_alike(card)
 
-  card.surcharges.any(surcharge => surcharge.homes_only and flats.is_flat(surcharge))
+  card.surcharges.any(surcharge => surcharge.homes_only and flats.is_flat(card, surcharge))
 }
 
 // Lists the services by number, and adds their cards' groups to `groups`.
@@ -223,11 +223,15 @@ fn ceilings_for(members: [Member], entries: ProofOnly<List<Entry>>) -> Ceilings<
           rounded = shape.rounded(ruler.step)
           ruler.can_measure(shape)
             and rounded.is_within(member.service.limits)
-            and every j in 0..at { flats.is_foreseen(member.card.surcharges[j], rounded) }
+            and every j in 0..at {
+              flats.is_foreseen(member.card, member.card.surcharges[j], rounded)
+            }
         }
       }
 
-      if not flats.is_flat(surcharge) { ceilings.add(lane, ruler.safe_limits(surcharge.over)) }
+      if not flats.is_flat(member.card, surcharge) {
+        ceilings.add(lane, ruler.safe_limits(surcharge.over))
+      }
     }
   }
 

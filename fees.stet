@@ -68,12 +68,15 @@ pub fn FeeTable.new(card: RateCard) -> FeeTable {
     bundles,
     weigher: Weigher(card),
     home_bits,
-    has_terms: card.surcharges.any(surcharge => has_terms(surcharge)),
+    has_terms: uses_terms(card),
     fuel: card.fuel,
     fuel_rate: F64(card.fuel) / 10_000.0,
     card: proof_only(card),
   }
 }
+
+// Whether a surcharge on the card has any term but its limits.
+pub fn uses_terms(card: RateCard) -> Bool { card.surcharges.any(surcharge => has_terms(surcharge)) }
 
 fn has_terms(surcharge: Surcharge) -> Bool {
   surcharge.homes_only

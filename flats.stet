@@ -1,5 +1,10 @@
 // A card's flat fees, which are the surcharges that even the smallest parcel triggers. They depend
 // only on the address, so they can be worked out in advance.
+//
+// That's only done for a card that uses a surcharge's other terms. It makes each batch keep its
+// addresses, which would slow a caller who uses none, and whose flat fee is seldom chosen.
+
+part proofs/flats
 
 import lemmas
 import ./blocks { Block, Step }
@@ -8,7 +13,20 @@ import ./fees { FeeTable, max_extra }
 import ./rules { Shape }
 import ./zones { ByZone }
 
-pub spec fn smallest() -> Shape { Shape { longest: 1, middle: 1, shortest: 1, grams: 1 } }
+spec fn smallest() -> Shape { Shape { longest: 1, middle: 1, shortest: 1, grams: 1 } }
+
+// The shape whose surcharges are worked out in advance. One of all zeros triggers none.
+pub spec fn probe(card: RateCard) -> Shape {
+  opaque
+
+  claim result.fits_in(smallest())
+
+  if fees.uses_terms(card) {
+    smallest()
+  } else {
+    Shape { longest: 0, middle: 0, shortest: 0, grams: 0 }
+  }
+}
 
 inline fn smallest_to(address: Address) -> Block<1> {
   claim result.is_measured() and result.shape(0) == smallest() and result.address(0) == address
@@ -26,10 +44,11 @@ inline fn smallest_to(address: Address) -> Block<1> {
   block
 }
 
-pub fn is_flat(surcharge: Surcharge) -> Bool {
-  claim result == not smallest().is_within(surcharge.over)
+// Whether this surcharge of the card's is worked out in advance.
+pub fn is_flat(card: RateCard, surcharge: Surcharge) -> Bool {
+  claim result == not probe(card).is_within(surcharge.over)
 
-  surcharge.over.any(limit => is_always_broken(limit))
+  surcharge.over.any(limit => is_always_broken(limit)) and fees.uses_terms(card)
 }
 
 fn is_always_broken(limit: Limit) -> Bool {
@@ -47,9 +66,9 @@ fn is_always_broken(limit: Limit) -> Bool {
 pub data Flat { charged: u32, cents: u32, step: Step }
 
 pub spec fn Flat.is_for(self, card: RateCard, address: Address) -> Bool {
-  @charged == fees.charged_bits(card, smallest(), address)
-    and @cents == smallest().extra_cents(card.surcharges, address) <= max_extra
-    and @step == min(smallest().billed_steps(card, address) - 1, max_prices)
+  @charged == fees.charged_bits(card, probe(card), address)
+    and @cents == probe(card).extra_cents(card.surcharges, address) <= max_extra
+    and @step == min(probe(card).billed_steps(card, address) - 1, max_prices)
 }
 
 // Each zone has a Flat for other addresses, and then one for homes.
@@ -69,6 +88,15 @@ pub fn Flats.new(card: RateCard) -> Flats {
   proved require card.surcharges.size <= max_surcharges
   claim result.are_for(card)
 
+  if not fees.uses_terms(card) {
+    nothing = Flat { charged: 0, cents: 0, step: 0 }
+    prove every address: Address { nothing.is_for(card, address) } by {
+      zeros_pay_nothing(card, address, card.surcharges.size)
+    }
+
+    return Flats { table: ByZone([[nothing, nothing]]) }
+  }
+
   fee_table = FeeTable(card)
   count = zones.count_for(card.surcharges)
   rows = List.filled_by(count, zone => [
@@ -85,13 +113,14 @@ pub fn Flats.new(card: RateCard) -> Flats {
       rules.amount_in(surcharge, listed.zone) == rules.amount_in(surcharge, address.zone)
     }
 
-    fees.same_triggers_are_charged_alike(card, smallest(), listed, smallest(), address)
+    fees.same_triggers_are_charged_alike(card, probe(card), listed, probe(card), address)
   }
 
   flats
 }
 
 fn flat_for(fee_table: FeeTable, address: Address) -> Flat {
+  proved require fees.uses_terms(fee_table.card)
   claim result.is_for(fee_table.card, address)
 
   block = smallest_to(address)
@@ -100,54 +129,6 @@ fn flat_for(fee_table: FeeTable, address: Address) -> Flat {
 }
 
 // Whether the surcharge is a flat fee, or this shape is within its limits.
-pub spec fn is_foreseen(surcharge: Surcharge, shape: Shape) -> Bool {
-  not smallest().is_within(surcharge.over) or shape.is_within(surcharge.over)
-}
-
-// A parcel that triggers only flat fees pays what the smallest does, and none of it narrowly. It's
-// billed by its own weight and size if those meet their minimums.
-pub proof fn flat_fees_are_all(card: RateCard, margin: Margin, shape: Shape, address: Address) {
-  spec rounded = shape.rounded(card.side_step)
-  spec steps = rounded.steps(card.weight_step, card.divisor)
-
-  require shape.is_real(), smallest().billed_steps(card, address) <= steps
-  require every surcharge in card.surcharges { is_foreseen(surcharge, rounded) }
-
-  claim fees.charged_bits(card, rounded, address) == fees.charged_bits(card, smallest(), address)
-  claim rounded.extra_cents(card.surcharges, address)
-    == smallest().extra_cents(card.surcharges, address)
-  claim fees.narrow_bits(card, margin, shape, address) == 0
-  claim rounded.billed_steps(card, address) == steps and rounded.raised_by(card, address) is none
-
-  rules.smaller_passes_more(smallest(), shape.rounded(card.side_step), card.surcharges)
-  rules.smaller_passes_more(
-    smallest(),
-    shape.trimmed(margin).rounded(card.side_step),
-    card.surcharges,
-  )
-  fees.same_triggers_are_charged_alike(
-    card,
-    shape.rounded(card.side_step),
-    address,
-    smallest(),
-    address,
-  )
-  lemmas.same_bits_are_equal(fees.narrow_bits(card, margin, shape, address), u32(0))
-}
-
-// There are no flat fees to pay if a parcel pays nothing, or if the card has none.
-pub proof fn none_is_charged(card: RateCard, shape: Shape, address: Address) {
-  require smallest().fits_in(shape), card.surcharges.size <= max_surcharges
-  require fees.charged_bits(card, shape, address) == 0
-    or every surcharge in card.surcharges { smallest().is_within(surcharge.over) }
-  claim fees.charged_bits(card, smallest(), address) == 0
-
-  rules.smaller_passes_more(smallest(), shape, card.surcharges)
-  prove every i in 0..card.surcharges.size { not smallest().pays(card.surcharges, i, address) } by {
-    paid = shape.paid_for(card.surcharges, i, address)
-    prove has_bit(fees.charged_bits(card, shape, address), paid)
-      == shape.pays(card.surcharges, paid, address)
-  }
-
-  lemmas.same_bits_are_equal(fees.charged_bits(card, smallest(), address), u32(0))
+pub spec fn is_foreseen(card: RateCard, surcharge: Surcharge, shape: Shape) -> Bool {
+  not probe(card).is_within(surcharge.over) or shape.is_within(surcharge.over)
 }

@@ -64,7 +64,7 @@ pub spec fn name_at(items: [Item], position: Int?) -> [u8]? { (try items.get(try
 
 pub spec fn ignores_address(card: RateCard) -> Bool {
   every surcharge in card.surcharges {
-    flats.smallest().is_within(surcharge.over) and surcharge.zone_amounts.is_empty()
+    flats.probe(card).is_within(surcharge.over) and surcharge.zone_amounts.is_empty()
   }
 }
 
@@ -73,7 +73,7 @@ pub fn needs_address(card: RateCard) -> Bool {
   claim result or ignores_address(card)
 
   card.surcharges.any(
-    surcharge => flats.is_flat(surcharge) or not surcharge.zone_amounts.is_empty()
+    surcharge => flats.is_flat(card, surcharge) or not surcharge.zone_amounts.is_empty()
   )
 }
 
@@ -212,9 +212,9 @@ pub proof fn Listing.finds_paid(
   spec zone = destination?.zone else 0
 
   require @stands_for(entry), card.surcharges.size <= max_surcharges
-  require flats.smallest().fits_in(shape), will_do(destination, card, shipment)
+  require flats.probe(card).fits_in(shape), will_do(destination, card, shipment)
   require bits == charged
-    or (bits == 0 and charged == fees.charged_bits(card, flats.smallest(), address))
+    or (bits == 0 and charged == fees.charged_bits(card, flats.probe(card), address))
 
   claim every i in 0..8 { i < @surcharges.size or not has_bit(bits, i) }
   claim @paid_in(bits, destination).0 == charged and @paid_in(bits, destination).2 == zone
@@ -222,7 +222,7 @@ pub proof fn Listing.finds_paid(
 
   size = @surcharges.size
   cents_match(@surcharges, card, shape, address, zone, size)
-  cents_match(@surcharges, card, flats.smallest(), address, zone, size)
+  cents_match(@surcharges, card, flats.probe(card), address, zone, size)
   if charged == 0 or destination is none { flats.none_is_charged(card, shape, address) }
 
   if destination is none {

@@ -96,6 +96,13 @@ test "a chooser's chart settles most of a shipper's day" {
   expect unsettled <= 300
 }
 
+test "a batch keeps no addresses unless a card's terms need them" {
+  flat = Surcharge { name: "Peak", cents: 150, over: [:weight(0)] }
+  (surcharge, kept) = each((flat, 0), (Surcharge { ..flat, homes_only: true }, 1))
+  chooser = Chooser([card("Heron", 500, [surcharge])])
+  expect chooser.choose([tube]).addresses.size == kept
+}
+
 test "the first of the cheapest wins among more services than the chart can name" {
   cheapest = each(31, 32, 126, 127, 128, 129)
   chooser = Chooser(List.filled_by(140, n => card("{n}", if n < cheapest { 501 } else { 500 })))

@@ -1,5 +1,7 @@
 // Works out one card's billed weights for a block of parcels, with its surcharges' minimums.
 
+part proofs/weights
+
 import ./blocks { Block, Scale, Step }
 import ./cards { Address, Grams, RateCard, Surcharge, max_prices, max_surcharges }
 import ./rules { Shape }
@@ -139,47 +141,4 @@ pub inline fn Weigher.weigh<n>(self, block: Block<n>, triggered: [u32; n]) -> We
   }
 
   billed
-}
-
-// Whether these are the grams, the step and the position of the greatest minimum that the parcel
-// triggers among the first `count` surcharges.
-spec fn Weigher.is_strictest(
-  self,
-  grams: u32,
-  step: Step,
-  raiser: Raiser,
-  shape: Shape,
-  address: Address,
-  count: Int,
-) -> Bool {
-  require 0 <= count <= @card.surcharges.size
-
-  position_of(raiser) == shape.strictest(@card.surcharges, address, count)
-    and grams == rules.minimum_at(@card.surcharges, position_of(raiser))
-    and step == step_for(grams, @card.weight_step)
-}
-
-proof fn Weigher.greater_is_billed(
-  self,
-  own: Step,
-  grams: u32,
-  least: Step,
-  raiser: Raiser,
-  shape: Shape,
-  address: Address,
-) {
-  require own == min(@scale.steps(shape) - 1, max_prices)
-  require @is_strictest(grams, least, raiser, shape, address, @card.surcharges.size)
-  claim are_billed(
-    max(own, least),
-    if least > own { raiser } else { not_raised },
-    @card,
-    shape,
-    address,
-  )
-
-  prove shape.billed_steps(@card, address)
-    == max(@scale.steps(shape), Int(grams).ceil_div(@card.weight_step))
-
-  unfold shape.raised_by(@card, address)
 }

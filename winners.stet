@@ -106,7 +106,7 @@ pub spec fn is_packed(pick: Pick, offer: Offer) -> Bool {
 pub spec fn holds(pick: Pick, offer: Offer, card: RateCard, shipment: Shipment) -> Bool {
   is_packed(pick, offer)
     or (is_packed(pick, Offer { ..offer, charged: 0 })
-      and offer.charged == fees.charged_bits(card, flats.smallest(), shipment.address()))
+      and offer.charged == fees.charged_bits(card, flats.probe(card), shipment.address()))
 }
 
 // Whether the pick settles the parcel rightly, with no Winner.

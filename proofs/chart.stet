@@ -95,7 +95,9 @@ spec fn is_plain_for(entry: Entry, shape: Shape) -> Bool {
   rounded = shape.rounded(entry.card.side_step)
   rounded.longest <= cards.max_side
     and rounded.is_within(entry.service.limits)
-    and every surcharge in entry.card.surcharges { flats.is_foreseen(surcharge, rounded) }
+    and every surcharge in entry.card.surcharges {
+      flats.is_foreseen(entry.card, surcharge, rounded)
+    }
 }
 
 spec fn are_ceilings_for(ceilings: Ceilings<ceiling_count>, entries: [Entry], count: Int) -> Bool {
@@ -116,7 +118,7 @@ spec fn are_ceilings_for(ceilings: Ceilings<ceiling_count>, entries: [Entry], co
 spec fn bare_total(entry: Entry, address: Address, cents: Int) -> Int {
   claim if cents >= 0 { result >= 0 }
 
-  flats.smallest().total(entry.card, address, cents)
+  flats.probe(entry.card).total(entry.card, address, cents)
 }
 
 // Whether a whole cell has its service's listed fare for this zone and step, in this section.
@@ -132,7 +134,7 @@ spec fn is_listed(
   entry = entries.get(picks.service_in(cell)) else return false
   section.is_for(entry.card)
     and rules.listed_fare(entry.service, address.zone, step + 1) is some(fare)
-    and flats.smallest().billed_steps(entry.card, address) <= step + 1
+    and flats.probe(entry.card).billed_steps(entry.card, address) <= step + 1
     and picks.days_in(cell) == fare.days
     and picks.total_in(cell) == bare_total(entry, address, fare.cents)
 }
@@ -237,7 +239,12 @@ proof fn lowest_is_a_bound(
     rounded = shipment.shape.rounded(entry.card.side_step)
     steps = rounded.billed_steps(entry.card, shipment.address())
     prove may_bill(entry.card, shipment.shape, steps)
-    rules.smaller_pays_no_more(flats.smallest(), rounded, entry.card.surcharges, shipment.address())
+    rules.smaller_pays_no_more(
+      flats.probe(entry.card),
+      rounded,
+      entry.card.surcharges,
+      shipment.address(),
+    )
     prove rules.listed_fare(entry.service, shipment.zone, steps) is some(fare)
       and fare.days <= shipment.deadline
       and 0 <= bare_total(entry, shipment.address(), fare.cents) <= other.total

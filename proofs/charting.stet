@@ -185,7 +185,7 @@ spec fn Plan.allows_for(
 
 spec fn treats_homes_alike(card: RateCard) -> Bool {
   every surcharge in card.surcharges {
-    not surcharge.homes_only or flats.smallest().is_within(surcharge.over)
+    not surcharge.homes_only or flats.probe(card).is_within(surcharge.over)
   }
 }
 
@@ -207,17 +207,17 @@ proof fn homes_share_rows(
   claim is_right_row(cells, row, sections, entries, address, deadline)
 
   prove every number, entry in entries {
-    flats.smallest().extra_cents(entry.card.surcharges, address)
-        == flats.smallest().extra_cents(entry.card.surcharges, other)
-      and flats.smallest().billed_steps(entry.card, address)
-        == flats.smallest().billed_steps(entry.card, other)
+    flats.probe(entry.card).extra_cents(entry.card.surcharges, address)
+        == flats.probe(entry.card).extra_cents(entry.card.surcharges, other)
+      and flats.probe(entry.card).billed_steps(entry.card, address)
+        == flats.probe(entry.card).billed_steps(entry.card, other)
   } by {
     terms.place_entry(rate_cards, number)
     fees.same_triggers_are_charged_alike(
       entry.card,
-      flats.smallest(),
+      flats.probe(entry.card),
       address,
-      flats.smallest(),
+      flats.probe(entry.card),
       other,
     )
   }
