@@ -137,6 +137,7 @@ pub inline fn BaseTable.cheapest<n>(self, block: Block<n>, step: [Step; n]) -> B
 
   var best = [refused; n], service = [u32(0); n]
   for index in 0..max_services {
+    // Each lane has the first of the cheapest services so far.
     invariant every k in 0..n {
       @is_lowest(min(index, @services.size), block.shipment(k), best[k], service[k])
     }

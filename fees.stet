@@ -2,7 +2,6 @@
 
 part proofs/fees
 
-import lemmas
 import ./blocks { Block, Bound, Ceilings, Step, fits_a_lane, with_bit_if }
 import ./cards {
   Address, BasisPoints, Cents, Limit, Margin, RateCard, Surcharge, max_cents, max_prices,
@@ -157,7 +156,6 @@ pub proof fn same_triggers_are_charged_alike(
   rules.same_triggers_cost_the_same(
     card.surcharges, a, a_address, b, b_address, card.surcharges.size,
   )
-  lemmas.same_bits_are_equal(charged_bits(card, a, a_address), charged_bits(card, b, b_address))
 }
 
 // What a card's surcharges come to, and the weight that they leave to be billed.

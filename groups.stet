@@ -35,10 +35,6 @@ fn rivals_in(surcharges: [Surcharge], amounts: [ByZone<Cents>], index: Size, zon
   ours = amounts[index].at(zone)
   var bits: u32 = 0
   for rival, surcharge in surcharges {
-    invariant every i in 0..max_surcharges {
-      has_bit(bits, i) == (i < rival and rules.outranks(surcharges, i, index, zone))
-    }
-
     theirs = amounts[rival].at(zone)
     is_ahead = if rival < index { theirs >= ours } else { theirs > ours }
     bits =

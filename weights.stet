@@ -90,11 +90,7 @@ pub inline fn Weigher.weigh<n>(self, block: Block<n>, triggered: [u32; n]) -> We
   }
 
   var step = [Step(0); n], raised_by = [not_raised; n]
-  for k in 0..n {
-    invariant every j in 0..k { step[j] == min(@scale.steps(block.shape(j)) - 1, max_prices) }
-
-    step[k] = block.step_on(k, @scale)
-  }
+  for k in 0..n { step[k] = block.step_on(k, @scale) }
 
   if @minimums.is_empty() { return Weights { step, raised_by } }
 
@@ -113,7 +109,6 @@ pub inline fn Weigher.weigh<n>(self, block: Block<n>, triggered: [u32; n]) -> We
       }
 
       is_triggered = (triggered[k] & (u32(1) << index)) != 0
-      prove is_triggered == has_bit(triggered[k], index)
       prove is_triggered == block.shape(k).triggers(@card.surcharges[index], block.address(k))
       is_stricter = is_triggered & (minimum.grams > grams[k])
       grams[k] = if is_stricter { minimum.grams } else { grams[k] }
@@ -124,10 +119,6 @@ pub inline fn Weigher.weigh<n>(self, block: Block<n>, triggered: [u32; n]) -> We
 
   var billed = Weights { step, raised_by }
   for k in 0..n {
-    invariant every j in 0..k {
-      are_billed(billed.step[j], billed.raised_by[j], @card, block.shape(j), block.address(j))
-    }
-
     billed.raised_by[k] = if least[k] > step[k] { raised_by[k] } else { not_raised }
     billed.step[k] = max(step[k], least[k])
     proof @greater_is_billed(

@@ -279,9 +279,6 @@ pub inline fn price_alone(parcel: Block<1>, tariffs: Tariffs, edit overflow: Lis
   winners.consider(tariff, offers, extras, parcel)
   prove block.shipment(0) == tariff.measured(shipment)
   prove tariff.is_lowest(shipment, offers.cell[0], offers.service[0])
-  prove offers.cell[0] != refused
-    and leader == tariff.offer(shipment, offers.cell[0], offers.service[0])
-  prove winners.best(0) == leader
 
   winners.pick(0, winners.packed()[0], edit overflow, tariffs.terms, proof_only(shipment))
 }

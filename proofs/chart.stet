@@ -269,7 +269,6 @@ proof fn Chart.lowest_is_an_offer(self, row: Position, all: Terms, shipment: Shi
   ) is some(section) {
     prove is_listed(cell, all.entries, section, shipment.address(), section.step_for(shape))
     entry = all.entries[number]
-    prove @ceilings.admit(number % ceiling_count, shape)
     prove is_plain_for(entry, shape)
 
     flats.flat_fees_are_all(entry.card, all.margin, shape, shipment.address())

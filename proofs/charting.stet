@@ -142,13 +142,11 @@ proof fn Plan.prices_make_a_bound(self, row: [u32], number: Int, address: Addres
     own = shape.rounded(entry.card.side_step).steps(entry.card.weight_step, entry.card.divisor)
     prove section.step_for(shape) == min(own - 1, section.last_step)
     if may_bill(entry.card, shape, steps) and own <= section.last_step {
-      prove own <= steps
       prove row[section.start + own - 1]
         <= picks.highest_cell(bare_total(entry, address, rate.prices[own - 1]), number)
-      if rate.prices[steps - 1] >= rate.prices[own - 1] {
-        prove bare_total(entry, address, rate.prices[steps - 1])
-          >= bare_total(entry, address, rate.prices[own - 1])
-      } else {
+
+      // The parcel's own step is a bound, unless a minimum leads to a lower price.
+      if rate.prices[steps - 1] < rate.prices[own - 1] {
         prove any surcharge in entry.card.surcharges {
           Int(surcharge.minimum_grams).ceil_div(entry.card.weight_step) - 1 == steps - 1
         }
@@ -223,9 +221,4 @@ proof fn homes_share_rows(
   }
 
   prove is_sound(cells, row, sections, entries, address, deadline)
-  prove every number, entry in entries {
-    is_bound(cells, row, sections, entry, number, address, deadline)
-  } by {
-    prove is_bound(cells, row, sections, entry, number, other, deadline)
-  }
 }

@@ -124,10 +124,4 @@ proof fn unrivaled_is_paid(
 
   spec bit = u32(1) << index
   claim ((triggered & (rivals | bit)) == bit) == shape.pays(surcharges, index, address)
-
-  prove not has_bit(rivals, index)
-  prove ((triggered & (rivals | (u32(1) << index))) == u32(1) << index)
-    == (has_bit(triggered, index) and (triggered & rivals) == 0)
-  prove ((triggered & rivals) == 0)
-    == every i in 0..max_surcharges { not (has_bit(triggered, i) and has_bit(rivals, i)) }
 }

@@ -17,7 +17,6 @@ pub proof fn flat_fees_are_all(card: RateCard, margin: Margin, shape: Shape, add
   claim fees.narrow_bits(card, margin, shape, address) == 0
   claim rounded.billed_steps(card, address) == steps and rounded.raised_by(card, address) is none
 
-  rules.smaller_passes_more(probe(card), shape.rounded(card.side_step), card.surcharges)
   rules.smaller_passes_more(
     probe(card),
     shape.trimmed(margin).rounded(card.side_step),
@@ -58,8 +57,5 @@ proof fn zeros_pay_nothing(card: RateCard, address: Address, count: Int) {
   claim fees.charged_bits(card, probe(card), address) == 0
   claim probe(card).billed_steps(card, address) == 1
 
-  prove every surcharge in card.surcharges { probe(card).is_within(surcharge.over) }
-
-  lemmas.same_bits_are_equal(fees.charged_bits(card, probe(card), address), u32(0))
   if count > 0 { zeros_pay_nothing(card, address, count - 1) }
 }

@@ -44,12 +44,6 @@ proof fn Quotes.pick_is_best(self, index: Int) {
     rules.nobody_delivers(@cards, shipment)
   }
 
-  prove every number, entry in all.entries {
-    listings.will_do(@addresses.get(index), entry.card, shipment)
-  } by {
-    terms.place_entry(@cards, number)
-  }
-
   if all.is_answer(none, shipment) { terms.answer_keeps_rules(@cards, all, none, shipment) }
 }
 

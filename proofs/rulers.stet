@@ -37,9 +37,4 @@ proof fn Ruler.quotient_is_close(self, side: u16) {
 pub proof fn trimming_only_shrinks(shape: Shape, step: Side, margin: Margin) {
   require shape.is_real()
   claim shape.trimmed(margin).rounded(step).fits_in(shape.rounded(step))
-
-  trimmed = shape.trimmed(margin)
-  rounding_keeps_order(trimmed.longest, shape.longest, step)
-  rounding_keeps_order(trimmed.middle, shape.middle, step)
-  rounding_keeps_order(trimmed.shortest, shape.shortest, step)
 }

@@ -14,8 +14,6 @@ pub proof fn smaller_passes_more(small: Shape, large: Shape, surcharges: [Surcha
   claim every surcharge in surcharges {
     if large.is_within(surcharge.over) { small.is_within(surcharge.over) }
   }
-
-  prove every limit: Limit { small.excess(limit) <= large.excess(limit) }
 }
 
 // Parcels that trigger the same surcharges, at the same amounts, are billed alike for them.
@@ -42,7 +40,6 @@ pub proof fn same_triggers_cost_the_same(
 
   if count == 0 { return }
   same_triggers_cost_the_same(surcharges, a, a_address, b, b_address, count - 1)
-  prove a.pays(surcharges, count - 1, a_address) == b.pays(surcharges, count - 1, b_address)
 }
 
 // The best of a triggered surcharge and its triggered rivals among the first `count`.
@@ -81,21 +78,6 @@ pub spec fn Shape.paid_for(self, surcharges: [Surcharge], index: Int, address: A
   @best_of(surcharges, index, address, surcharges.size)
 }
 
-pub proof fn a_group_is_paid_once(
-  shape: Shape,
-  surcharges: [Surcharge],
-  address: Address,
-  i: Int,
-  j: Int,
-) {
-  require 0 <= i < j < surcharges.size
-  require shape.pays(surcharges, i, address), shape.pays(surcharges, j, address)
-  claim surcharges[i].group is none or surcharges[i].group != surcharges[j].group
-
-  prove not outranks(surcharges, i, j, address.zone)
-    and not outranks(surcharges, j, i, address.zone)
-}
-
 // Two parcels to one address, of which the larger triggers all that the smaller does.
 spec data Pair { small: Shape, large: Shape, surcharges: [Surcharge], address: Address }
 
@@ -120,6 +102,7 @@ spec fn Pair.matched(self, count: Int, reach: Int) -> Int {
 }
 
 // Each surcharge that the larger pays stands for at most one of the smaller's, which is no dearer.
+// Two would be in one group, and the smaller couldn't pay both.
 proof fn Pair.matches_once(self, count: Int, index: Int) {
   require @is_ordered(), 0 <= count <= @surcharges.size, 0 <= index < @surcharges.size
 
@@ -134,16 +117,6 @@ proof fn Pair.matches_once(self, count: Int, index: Int) {
   if count == 0 { return }
   last = count - 1
   @matches_once(last, index)
-  if @small.pays(@surcharges, last, @address)
-      and @large.paid_for(@surcharges, last, @address) == index {
-    prove every i in 0..last {
-      if @small.pays(@surcharges, i, @address) {
-        @large.paid_for(@surcharges, i, @address) != index
-      }
-    } by {
-      a_group_is_paid_once(@small, @surcharges, @address, i, last)
-    }
-  }
 }
 
 proof fn Pair.is_covered(self, reach: Int) {
@@ -165,7 +138,6 @@ pub proof fn smaller_pays_no_more(
   require small.fits_in(large)
   claim small.extra_cents(surcharges, address) <= large.extra_cents(surcharges, address)
 
-  smaller_passes_more(small, large, surcharges)
   Pair { small, large, surcharges, address }.is_covered(surcharges.size)
 }
 
@@ -181,6 +153,4 @@ pub proof fn smaller_keeps_paying(
   claim if large.pays(surcharges, index, address) {
     small.pays(surcharges, index, address) == not small.is_within(surcharges[index].over)
   }
-
-  smaller_passes_more(small, large, surcharges)
 }

@@ -38,9 +38,4 @@ proof fn Weigher.greater_is_billed(
     shape,
     address,
   )
-
-  prove shape.billed_steps(@card, address)
-    == max(@scale.steps(shape), Int(grams).ceil_div(@card.weight_step))
-
-  unfold shape.raised_by(@card, address)
 }

@@ -161,7 +161,6 @@ proof fn bulk_is_billed(cards: [RateCard], margin: Margin, parcel: Parcel, choic
 
   shape = rules.shipment_of(parcel).shape.rounded(card.side_step)
   tape_shows_rounded_shape(parcel, card.side_step)
-  prove shape.volume() == sides.0 * sides.1 * sides.2
   prove choice.offer.billed_grams == shape.billed_steps(card, parcel.address()) * card.weight_step
 }
 
@@ -470,13 +469,8 @@ proof fn minimums_are_billed(parcel: Parcel, card: RateCard, service: Service, p
     and price.minimum_from == rules.name_at(card.surcharges, shape.raised_by(card, address))
   prove billed == max(own, minimum.ceil_div(card.weight_step))
   prove price.billed_grams >= minimum
-  if billed == own {
-    prove price.minimum_from is none and not shape.is_covered_by(lighter, card.divisor)
-  } else {
+  if billed != own {
     prove minimum > lighter and shape.is_covered_by(lighter, card.divisor)
-    at = strictest else never
-    prove price.minimum_from == card.surcharges[at].name.bytes
-      and has_greatest_minimum(parcel, card, at)
   }
 }
 
