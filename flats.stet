@@ -6,7 +6,6 @@
 
 part proofs/flats
 
-import lemmas
 import ./blocks { Block, Step }
 import ./cards { Address, Limit, Margin, Parcel, RateCard, Surcharge, max_prices, max_surcharges }
 import ./fees { FeeTable, max_extra }

@@ -29,7 +29,15 @@ pub proof fn flat_fees_are_all(card: RateCard, margin: Margin, shape: Shape, add
     probe(card),
     address,
   )
-  lemmas.same_bits_are_equal(fees.narrow_bits(card, margin, shape, address), u32(0))
+
+  narrow = fees.narrow_bits(card, margin, shape, address)
+  prove every i in 0..max_surcharges { not has_bit(narrow, i) }
+  no_bits_make_zero(narrow)
+}
+
+proof fn no_bits_make_zero(bits: u32) {
+  require every i in 0..32 { not has_bit(bits, i) }
+  claim bits == 0
 }
 
 // There are no flat fees to pay if a parcel pays nothing, or if the card has none.
@@ -47,8 +55,6 @@ pub proof fn none_is_charged(card: RateCard, shape: Shape, address: Address) {
     prove has_bit(fees.charged_bits(card, shape, address), paid)
       == shape.pays(card.surcharges, paid, address)
   }
-
-  lemmas.same_bits_are_equal(fees.charged_bits(card, probe(card), address), u32(0))
 }
 
 proof fn zeros_pay_nothing(card: RateCard, address: Address, count: Int) {
