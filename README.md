@@ -45,6 +45,50 @@ Repack it to save the Long surcharge
 A quote also has `base`, `fuel`, `days`, `billed_grams`, `card_index` and `service_index`. For a longer
 example, see demo/main.stet, which `stet build demo/main.stet -o tmp/demo && tmp/demo` runs.
 
+## A carrier's own terms
+A surcharge can be for homes only, have its own amounts by zone, belong to a group and set a minimum
+billed weight, in any combination. This card uses all four:
+
+```stet
+import shipping/parcels { Cents, Chooser, Parcel, RateCard, Service, Surcharge, ZoneAmount, ZoneRate }
+
+fn main() {
+  prices = List.filled_by(60, step => Cents(600 + 100 * step))
+  otter = RateCard {
+    carrier: "Otter",
+    divisor: 5_000,
+    weight_step: 1_000,
+    surcharges: [
+      Surcharge { name: "Home", cents: 300, over: [:weight(0)], homes_only: true },
+      Surcharge {
+        name: "Long",
+        cents: 900,
+        over: [:longest_side(1_200)],
+        zone_amounts: [ZoneAmount { zone: 2, cents: 1_400 }],
+        group: "Handling",
+        minimum_grams: 18_000,
+      },
+      Surcharge { name: "Wide", cents: 1_200, over: [:middle_side(90)], group: "Handling" },
+    ],
+    services: [Service { name: "Ground", rates: [ZoneRate { zone: 2, days: 3, prices }] }],
+  }
+
+  chooser = Chooser([otter])
+  pole = Parcel { sides: [1_210, 100, 100], grams: 1_000, zone: 2, to_home: true, deadline: 3 }
+  quotes = chooser.choose([pole])
+  quote = quotes.for_parcel(0) else return
+  Console.print("{quote.total} cents, billed as {quote.billed_grams} g")
+  if quote.minimum_from() is some(name) { Console.print("That's the minimum for {name}") }
+  for charge in quote.surcharges() { Console.print("{charge.name}: {charge.cents} cents") }
+}
+```
+```text
+4000 cents, billed as 18000 g
+That's the minimum for Long
+Home: 300 cents
+Long: 1400 cents
+```
+
 ## How a parcel is priced
 Lengths are in millimeters, weights in grams, prices in cents and deadlines in days, all in whole numbers.
 So a card in pounds or inches is only approximated, and can be a step out near a step's edge.
@@ -55,17 +99,27 @@ So a card in pounds or inches is only approximated, and can be a step out near a
   and the real weight aren't rounded.
 - **Limits** can be on `:longest_side`, `:middle_side`, `:shortest_side`, `:girth` (the distance around
   the two shorter sides), `:length_plus_girth` or the real `:weight`. Exactly at a limit is within it.
-- **The billed weight** is the greater of the real weight and the volume over the card's `divisor`,
-  rounded up to a whole `weight_step`. With `divisor: none`, only the real weight counts.
+- **The billed weight** is the greatest of the real weight, the volume over the card's `divisor` and the
+  `minimum_grams` of every triggered surcharge, paid or not, rounded up to a whole `weight_step`. With
+  `divisor: none`, the volume doesn't count. The base price is the one for that weight, even if a lighter
+  one costs more. If a minimum made it greater, `quote.minimum_from()` names the surcharge with the
+  greatest, and the first of equals. Limits and surcharges still go by the real weight.
 - **A service accepts a parcel** that's within all of its limits, if it has a price for that zone and
   billed weight. It's in time if its `days` are no more than the `deadline`.
-- **A surcharge** is charged once if the parcel is over any of its limits. It's **narrow** if the parcel
-  pays it, and wouldn't with the margin taken off each side and off its weight, stopping at 1 mm and 1 g.
+- **A surcharge is triggered** if the parcel is over any of its limits, and, if it's `homes_only`, the
+  parcel is marked `to_home`. Its amount is the zone's in `zone_amounts`, or else its `cents`.
+- **A triggered surcharge is paid** once, unless it has a `group`. Of a card's triggered surcharges in one
+  group, only the dearest for the zone is paid, and the first of equals. A quote lists those that are
+  paid, in the card's order, even at 0 cents.
+- **A surcharge is narrow** if the parcel pays it, and wouldn't with the margin taken off each side and off
+  its weight, stopping at 1 mm and 1 g. It might then pay another of the group, or lose a minimum's lower
+  price, so repacking doesn't always save the whole amount.
   The margin comes off the sides as entered, and the card then rounds them. It's 20 mm and 500 g, unless
   you pass another, as in `Chooser(cards, Margin { millimeters: 5, grams: 100 })`.
   A quote only has the chosen service's surcharges.
-- **A flat fee** is a surcharge that's over `:weight(0)`. One that every parcel pays is never narrow.
-- **Fuel** is a percentage of the base price and the surcharges, to the nearest cent. A half rounds up.
+- **A flat fee** is a surcharge that's over `:weight(0)`. It's never narrow, even for homes only.
+- **Fuel** is a percentage of the base price and the paid surcharges, to the nearest cent. A half
+  rounds up.
 - **The lowest total wins.** A tie goes to the earlier card, and then to the earlier service on it.
 
 A card's services share its divisor, steps, surcharges and fuel. If a carrier's services differ in
@@ -79,18 +133,26 @@ like, which return none if it's out of range.
 |-|-|
 | `Side`, for a side or a side step | 1 to 65,535 mm |
 | `Grams` | 1 to 4,294,967,295 |
+| `minimum_grams` | 0, for none, to 4,294,967,295 |
 | `Cents`, for one price or surcharge | 0 to 16,777,214 |
 | `Divisor` | 1 to 65,535 |
 | `BasisPoints`, for fuel | 0 to 10,000, which is 100% |
 | `u8`, for zones, days and deadlines | 0 to 255 |
 
 `Chooser(…)` fails with a `BadCard` if a card has more than 32 surcharges, a surcharge with no limits,
-a zone that one service lists twice, or more than 65,535 prices for a zone.
+a zone that one service or one surcharge lists twice, or more than 65,535 prices for a zone.
 
 ## Speed
 A Chooser works out in advance a chart of the cheapest offer for each zone, deadline and weight step.
 If that service accepts a parcel and adds no surcharge, nothing can beat it. The other parcels are
 priced in full on every card.
+
+If a card uses any of the four terms, its flat fees are in the chart too, and homes get rows of their own
+if they need them. So a flat home fee doesn't make a parcel be priced in full, whatever its amounts, group
+or place on the card. These do, where that card would be the chart's choice:
+- being over the limit of any other surcharge, even one that's for homes only
+- a flat fee on a card that uses none of the terms
+- being raised by a flat fee's minimum, or being lighter than a minimum whose price is lower
 
 bench/day.stet is a large shipper's day: five cards of three to six services, and a million parcels,
 one in ten with a surcharge and one in twenty in an order of 1 to 4. It reads every quote in full.
@@ -118,19 +180,37 @@ On one core, rounding adds about 15% to the CPU time, or 18% with AVX2. If the c
 card that rounds, a parcel is also priced in full when it's within about four side steps of a limit on
 girth, or five of one on length plus girth.
 
+With `--terms`, every card has a home fee and a group of three handling fees, all with amounts by zone, and
+two minimum weights. 70% of the parcels go to homes. These are medians of seven runs on a shared Xeon:
+
+| Nanoseconds a parcel | AVX-512 | AVX2 |
+|-|-:|-:|
+| The day with no terms, on four cores | 15 | 17 |
+| The day with all four terms, on four cores | 33 | 37 |
+| The day with no terms, on one core | 25 | 29 |
+| The day with all four terms, on one core | 43 | 51 |
+
+Most of the difference is in reading the quotes, since `surcharges()` makes a list for each that has any,
+and most now do. Choosing and reading only the totals takes about 20 ns on one core, against 14.
+
+The first two tables were timed before there were terms. Since then a caller who uses none takes 3 to 7%
+more CPU time, partly because a `Parcel` is now 16 bytes and not 12. The plain version is slower too.
+
 A batch of over 1,024 parcels is shared among the cores that are idle. That changes no answer, but on
 the day above it takes about 1.5 times the CPU time. Run with `STET_CORES=1` to keep to one. The
 runtime for threads adds about 2 MB to the day's memory either way.
 
-Answers take 8 bytes a parcel. An offer takes 28 more, and is always priced in full, if its total is
-over $5,242.86, it takes over 62 days, its service isn't among the first 128, or it has a surcharge
-that isn't among its card's first eight.
+Answers take 8 bytes a parcel, or 10 if a card has amounts by zone, or flat fees in the chart. An offer
+takes 28 more, and is always priced in full, if its total is over $5,242.86, it takes over 62 days, its
+service isn't among the first 128, or a minimum raised its weight. So does one that the chart doesn't
+settle, if it has a surcharge that isn't among its card's first eight.
 
 Each service takes 1 KB, and 4 bytes for each zone from its card's lowest to its highest, times the
 length of that card's longest price list. So number your zones close together: eight services with
-30,000 prices take 230 MB for zones 1 and 250, and under 13 MB for zones 1 and 2. The chart is a little
-over 100 KB for the day's cards, and its cells never pass 4 MB. Parcels too heavy for it are priced in
-full.
+30,000 prices take 230 MB for zones 1 and 250, and under 13 MB for zones 1 and 2. Amounts by zone add
+up to 40 KB a service, if 32 surcharges list zone 255. The chart is a little over 100 KB for the day's
+cards, or twice that with a home fee, and its cells never pass 4 MB. Parcels too heavy for it are priced
+in full.
 
 ## What's proved, and what's tested
 rules.stet says in exact numbers what a right quote is. The proofs tie the code to it, so it's the file
@@ -140,16 +220,17 @@ A program that imports the package proves some of these claims again, which adds
 to its first `stet prove`.
 
 ### Proved
-These hold of the code that you call, for all cards, side steps, margins and batches, on every call that
-returns:
+These hold of the code that you call, for all cards, terms, side steps, margins and batches, on every call
+that returns:
 - **The choice.** A parcel has a quote exactly when some service accepts it and is in time. The quote
   is from the cheapest of those, and the first of equals.
-- **The price.** The carrier's and service's names, the days, billed weight, base price, surcharges,
-  narrow marks, fuel and total are those of "How a parcel is priced". The items add up to the total.
+- **The price.** The carrier's and service's names, the days, billed weight and the surcharge that's named
+  for it, base price, surcharges, narrow marks, fuel and total are those of "How a parcel is priced". The
+  items add up to the total.
 - **The plain version** (tests/plain.stet) picks the same service, with the same items to the cent.
 - **The order of the sides changes nothing,** and nor do the other parcels in the batch.
 - **The margin changes no price or choice.**
-- **Bad cards.** `Chooser(…)` fails exactly when a card has one of the four faults under "Ranges".
+- **Bad cards.** `Chooser(…)` fails exactly when a card has one of the faults under "Ranges".
 - **The chart's cells** never pass 4 MB.
 - **No index, sum or conversion in the package can panic.** Two things still can, and are checked as it
   runs: giving `for_parcel` an index that isn't in the batch, and a Chooser with 2^32 services or more.
@@ -158,7 +239,13 @@ That includes the chart, the floats and the packing of answers into bits. The ma
 `Quotes.for_parcel`, and tests/laws.stet has those about whole uses of the package. It also proves, in
 terms that don't use rules.stet and with the sides as the card rounds them, that a quoted parcel is
 within its service's limits, isn't late, and isn't billed at less than its weight or its bulk, and that
-a surcharge is narrow exactly when the parcel pays it and taking the margin off would escape it.
+a surcharge is narrow exactly when the parcel pays it and taking the margin off would escape it. In the
+same terms, it proves that:
+- **A parcel that isn't going to a home never pays a surcharge that's for homes only.**
+- **A quote never lists two surcharges of one group.** That's stated by their names, for a card whose
+  surcharges' names differ. Any card's quote is proved to list just the first of each group's dearest.
+- **The billed weight is never below the minimum of a triggered surcharge,** and a surcharge is named
+  exactly when the parcel's own weight and bulk would fit in a step less.
 
 ### Where the proofs stop
 - They're about the source, and trust Stet's compiler and standard library. They take the parts of a
@@ -172,8 +259,9 @@ a surcharge is narrow exactly when the parcel pays it and taking the margin off 
   and without AVX-512, on one core, three and all of them, and with several threads using one Chooser.
   They run generated cards full of ties and near misses, the largest card allowed and days like the
   shipper's.
-- **That the chart settles most parcels,** which is what makes the package fast, and that it holds no
-  spare room for more cells.
-- **That the default margin** is 20 mm and 500 g, and the default side step 1 mm.
+- **That the chart settles most parcels,** home fees included, which is what makes the package fast, and
+  that it holds no spare room for more cells.
+- **That the default margin** is 20 mm and 500 g, the default side step 1 mm, and that a parcel goes to
+  a home, or a surcharge has a term, only if it says so.
 - **Which fault a `BadCard` names,** and its message. That it points to the first bad card, and names
   that card's carrier, is proved.
