@@ -1,7 +1,10 @@
 # Notes
 
 ## Open questions
-None.
+- **Should items with fuel included add up to the total?** The ticket rounds each "to a whole cent", and
+  doesn't say which way. Rounding each to the nearest can miss the total: at 10%, two items of 605 would
+  be 666 each, on a quote of 1,331. Your bills have no fuel line to take up the difference, so rule 4 is
+  kept, and they're 666 and 665. The cost is that one surcharge can differ by a cent between two quotes.
 
 ## Rules that must always hold
 1. My parcel is never given to a service that would refuse it, or that would deliver it late.
@@ -9,7 +12,8 @@ None.
    home fees, amounts by zone, groups and minimums all counted. Each card measures the parcel by its own
    side step, for its volume, its limits and its surcharges alike.
 3. Entering the sides in another order changes nothing.
-4. Every price matches the plain version to the cent, and its items add up to its total.
+4. Every price matches the plain version to the cent, and its items add up to its total. So do its items
+   with fuel included, with no line for fuel.
 5. I'm told that a surcharge is narrow exactly when I pay it, and taking the margin off my parcel would
    escape it, even if I'd then pay another of its group. The margin comes off each side as entered and
    off the weight, stopping at 1 mm and 1 g, and the card then rounds the sides. It never changes the
@@ -21,6 +25,9 @@ None.
 9. I'm never billed below the minimum of a surcharge that my parcel triggers, even if I pay another of
    its group. If a minimum raised the billed weight, the quote names the surcharge with the greatest,
    and of equals the one listed first.
+10. An item with fuel included is always less than a cent from its exact figure, which is the amount
+    that the quote lists plus the chosen card's fuel percentage of it.
+11. The figures with fuel included change no choice, price or narrow mark.
 
 ## Other rules
 - One bad card fails the whole Chooser, since leaving it out could quietly raise prices.
