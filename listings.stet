@@ -4,7 +4,8 @@ part proofs/listings
 
 import masks
 import ./cards {
-  Address, Cents, Grams, Margin, RateCard, Surcharge, are_usable, max_cents, max_surcharges,
+  Address, BasisPoints, Cents, Grams, Margin, RateCard, Surcharge, are_usable, max_cents,
+  max_surcharges,
 }
 import ./fees
 import ./flats { Flats }
@@ -22,6 +23,7 @@ pub data Listing {
   carrier: Text,
   service: Text,
   weight_step: Grams,
+  fuel: BasisPoints,
   fuel_remover: FuelRemover,
   surcharges: List<Item>,
   flat_fees: Flats,
@@ -38,6 +40,7 @@ pub spec fn Listing.stands_for(self, entry: Entry) -> Bool {
     and @carrier == entry.card.carrier
     and @service == entry.service.name
     and @weight_step == entry.card.weight_step
+    and @fuel == entry.card.fuel
     and @fuel_remover.fuel == entry.card.fuel
     and are_items_for(@surcharges, entry.card.surcharges)
     and @flat_fees.are_for(entry.card)
@@ -102,6 +105,7 @@ pub fn listings_of(cards: [RateCard]) -> List<Listing> {
         carrier: card.carrier,
         service: service.name,
         weight_step: card.weight_step,
+        fuel: card.fuel,
         fuel_remover: FuelRemover(card.fuel),
         surcharges,
         flat_fees,

@@ -16,6 +16,7 @@ import ./grids
 import ./listings { Listing, are_listings_for, listings_of, marked_lines }
 import ./picks
 import ./rules
+import ./shares
 import ./terms { Offer, Terms }
 import ./weights { not_raised }
 import ./winners { Tariffs }
@@ -292,4 +293,21 @@ pub fn Quote.has_narrow_surcharge(self) -> Bool {
     @listing.surcharges, @charged, @narrow, @zone, @listing.surcharges.size,
   )
   @narrow != 0
+}
+
+// A quote's items with their fuel included, in cents. They add up to its total.
+pub data WithFuel { base: Int, surcharges: List<Charge> }
+
+// The base price and the same surcharges as `surcharges()`, for a bill that has no line for fuel.
+// Each is less than a cent from its exact figure, and is the nearest cent if those would add up.
+pub fn Quote.with_fuel(self) -> WithFuel {
+  charges = @surcharges()
+  amounts = [Cents(@base)] + charges.map(charge => Cents(charge.cents))
+  WithFuel {
+    base: shares.with_fuel(amounts, @listing.fuel, 0),
+    surcharges: List.filled_by(charges.size, index => Charge {
+      ..charges[index],
+      cents: shares.with_fuel(amounts, @listing.fuel, index + 1),
+    }),
+  }
 }
