@@ -251,6 +251,26 @@ pub fn offer(card: RateCard, service: Service, margin: Margin, parcel: Measured)
   }
 }
 
+// The offer's base price and then its surcharges, with fuel included. They start rounded down, and
+// until they reach the total, a cent goes to the first that's furthest below its exact figure.
+pub fn with_fuel(card: RateCard, found: Offer) -> List<Int> {
+  amounts = [found.base] + found.surcharges.map(charge => charge.cents)
+  exact = amounts.map(cents => cents * (10_000 + Int(card.fuel)))
+  var items = exact.map(figure => figure / 10_000)
+  for _ in 0..found.total - items.sum() {
+    var furthest = 0
+    for at in 1..items.size {
+      if exact[at] - 10_000 * items[at] > exact[furthest] - 10_000 * items[furthest] {
+        furthest = at
+      }
+    }
+
+    items[furthest] += 1
+  }
+
+  items
+}
+
 pub fn choose(cards: [RateCard], margin: Margin, parcel: Parcel) -> Choice? {
   spec shipment = rules.shipment_of(parcel)
 

@@ -99,5 +99,10 @@ fn main() -> u8 {
   }
 
   if not agrees("largest with terms", with_terms(largest_trial(10))) { return 1 }
+
+  // At 100% no item has a fraction of a cent, so nothing would be shared out.
+  var uneven = largest_trial(1)
+  uneven.cards[0].fuel = 9_999
+  if not agrees("largest at 99.99% fuel", uneven) { return 1 }
   0
 }

@@ -20,9 +20,18 @@ pub fn Trial.first_difference_with(self, chooser: Chooser) -> Int? {
     alone = chooser.choose([parcel])
     if quotes.for_parcel(index).map(quote => as_plain(quote)) != expected { return index }
     if alone.for_parcel(0).map(quote => as_plain(quote)) != expected { return index }
+
+    items = expected.map(choice => plain.with_fuel(@cards[choice.card], choice.offer))
+    if quotes.for_parcel(index).map(quote => items_with_fuel(quote)) != items { return index }
+    if alone.for_parcel(0).map(quote => items_with_fuel(quote)) != items { return index }
   }
 
   none
+}
+
+pub fn items_with_fuel(quote: Quote) -> List<Int> {
+  items = quote.with_fuel()
+  [items.base] + items.surcharges.map(charge => charge.cents)
 }
 
 pub fn as_plain(quote: Quote) -> plain.Choice {

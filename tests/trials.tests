@@ -44,6 +44,27 @@ test "a price's items add up, and it covers the parcel's real weight" (seed: u64
   }
 }
 
+test "items with fuel are at their nearest cents, unless those would miss the total" {
+  var nearest_do = 0, too_low = 0, too_high = 0
+  for seed in 0..100 {
+    trial = Trial(u64(seed))
+    chooser = Chooser(trial.cards, trial.margin)
+    quotes = chooser.choose(trial.batch)
+    for index in 0..quotes.size {
+      quote = quotes.for_parcel(index) else continue
+      rate = 10_000 + Int(trial.cards[quote.card_index].fuel)
+      amounts = [quote.base] + quote.surcharges().map(charge => charge.cents)
+      nearest = amounts.map(cents => (cents * rate + 5_000) / 10_000)
+      (items, gap) = (items_with_fuel(quote), quote.total - nearest.sum())
+      expect items.sum() == quote.total
+      expect List.filled_by(items.size, at => (items[at] - nearest[at]).abs()).sum() == gap.abs()
+      if gap == 0 { nearest_do += 1 } else if gap > 0 { too_low += 1 } else { too_high += 1 }
+    }
+  }
+
+  expect [nearest_do, too_low, too_high].all(count => count >= 50)
+}
+
 test "a quote's names are those of the service that it points to" (seed: u64) {
   trial = Trial(seed)
   chooser = Chooser(trial.cards, trial.margin)
