@@ -55,6 +55,7 @@ pub spec fn are_listings_for(listings: [Listing], entries: [Entry]) -> Bool {
 // The lines for those of the first `count` items whose bits are set in `charged`.
 pub spec fn marked_lines(items: [Item], charged: u32, narrow: u32, zone: u8, count: Int) -> [Line] {
   require 0 <= count <= items.size
+  claim result.size <= count and every line in result { 0 <= line.cents <= max_cents }
 
   if count == 0 { return [] }
   earlier = marked_lines(items, charged, narrow, zone, count - 1)

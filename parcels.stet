@@ -197,6 +197,7 @@ pub type Quote {
   zone: u8,  // The one to look their amounts up by.
   raised_by: u8,
 }
+  claim 0 <= @base <= cards.max_cents
   claim are_marks(@charged, @narrow, @listing.surcharges.size)
   claim @raised_by == not_raised or @raised_by < @listing.surcharges.size
 
@@ -215,7 +216,13 @@ pub spec fn Quote.lines(self) -> [Line] {
   marked_lines(@listing.surcharges, @charged, @narrow, @zone, @listing.surcharges.size)
 }
 
-// Whether the quote has its service's names, and the price and surcharges that the rules give.
+// The base price, and then each surcharge's amount.
+pub spec fn Quote.amounts(self) -> [Int] { [@base] + @lines().map(line => line.cents) }
+
+pub spec fn Quote.fuel_rate(self) -> Int { @listing.fuel }
+
+// Whether the quote has its service's names, its card's fuel rate, and the price and surcharges
+// that the rules give.
 pub spec fn Quote.is_offered(
   self,
   rate_cards: [RateCard],
@@ -226,6 +233,7 @@ pub spec fn Quote.is_offered(
   card = rate_cards[@card_index]
   @carrier == card.carrier
     and @service == card.services[@service_index].name
+    and @fuel_rate() == card.fuel
     and @lines() == shipment.lines(card, margin)
 }
 
@@ -301,8 +309,15 @@ pub data WithFuel { base: Int, surcharges: List<Charge> }
 // The base price and the same surcharges as `surcharges()`, for a bill that has no line for fuel.
 // Each is less than a cent from its exact figure, and is the nearest cent if those would add up.
 pub fn Quote.with_fuel(self) -> WithFuel {
+  claim [result.base] + result.surcharges.map(charge => charge.cents)
+    == rules.with_fuel(@amounts(), @fuel_rate())
+  claim result.surcharges.size == @lines().size and every i, line in @lines() {
+    result.surcharges[i].name == line.name and result.surcharges[i].is_narrow == line.is_narrow
+  }
+
   charges = @surcharges()
-  amounts = [Cents(@base)] + charges.map(charge => Cents(charge.cents))
+  amounts = [@base] + charges.map(charge => charge.cents)
+  prove amounts == @amounts()
   WithFuel {
     base: shares.with_fuel(amounts, @listing.fuel, 0),
     surcharges: List.filled_by(charges.size, index => Charge {

@@ -1,6 +1,6 @@
 // What a right quote is, in exact numbers. Only claims use this file, and it's never compiled.
 
-part proofs/rules
+part proofs/rules, proofs/sharing
 
 import ./cards {
   Address, Cents, Divisor, Grams, Limit, Margin, Parcel, RateCard, Service, Side, Surcharge,
@@ -338,6 +338,46 @@ pub spec fn Shipment.first_lines(self, card: RateCard, margin: Margin, count: In
 // The surcharges that the parcel pays, in the card's order.
 pub spec fn Shipment.lines(self, card: RateCard, margin: Margin) -> [Line] {
   @first_lines(card, margin, card.surcharges.size)
+}
+
+// An amount with its fuel included, in ten-thousandths of a cent.
+pub spec fn exact_figure(amount: Int, basis_points: Int) -> Int { amount * (10_000 + basis_points) }
+
+pub spec fn whole_cents(figure: Int) -> Int { figure.floor_div(10_000) }
+
+pub spec fn fraction(figure: Int) -> Int { figure.floor_mod(10_000) }
+
+// How many of the first `count` figures have a greater fraction of a cent than this one, or an
+// equal one and are listed before it.
+pub spec fn ahead_of(figures: [Int], index: Int, count: Int) -> Int {
+  require 0 <= index < figures.size, 0 <= count <= figures.size
+  claim 0 <= result <= count
+
+  if count == 0 { return 0 }
+  (theirs, ours) = (fraction(figures[count - 1]), fraction(figures[index]))
+  is_ahead = theirs > ours or (theirs == ours and count - 1 < index)
+  ahead_of(figures, index, count - 1) + Int(is_ahead)
+}
+
+// How far the figures' whole cents fall short of their sum, once that's rounded as a total is.
+pub spec fn spare_cents(figures: [Int]) -> Int {
+  whole_cents(figures.sum() + 5_000) - figures.sum(figure => whole_cents(figure))
+}
+
+// Each figure is rounded down, and a spare cent goes to each of those that are furthest ahead.
+pub spec fn share(figures: [Int], index: Int) -> Int {
+  require 0 <= index < figures.size
+
+  whole_cents(figures[index]) + Int(ahead_of(figures, index, figures.size) < spare_cents(figures))
+}
+
+pub spec fn exact_figures(amounts: [Int], basis_points: Int) -> [Int] {
+  amounts.map(amount => exact_figure(amount, basis_points))
+}
+
+// A price's items with their fuel included, given its base price and then its surcharges.
+pub spec fn with_fuel(amounts: [Int], basis_points: Int) -> [Int] {
+  range_list(0, amounts.size).map(index => share(exact_figures(amounts, basis_points), index))
 }
 
 // A card's services share its surcharges and fuel, so their base prices decide which is cheapest.

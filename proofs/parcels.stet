@@ -75,6 +75,7 @@ proof fn offer_is_quoted(
     total: offer.total,
   }
 
+  claim 0 <= offer.base <= cards.max_cents and listing.fuel == card.fuel
   claim if offer.raised_by is some(at) { 0 <= at < items.size }
   claim card == rate_cards[listing.card_index] and listing.carrier == card.carrier
   claim listing.service == card.services[listing.service_index].name
