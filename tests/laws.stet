@@ -6,7 +6,7 @@ import ../parcels {
 import ../rulers
 import ../rules { Line, Price, Shipment }
 import ./plain { Choice }
-import ./trials { as_plain }
+import ./trials { as_plain, items_with_fuel }
 
 // All that the package says about one parcel of a batch.
 pub fn answer(cards: [RateCard], margin: Margin, batch: [Parcel], index: Size) -> Choice? {
@@ -497,6 +497,81 @@ pub fn bills_every_minimum(
   proof if found is some(choice) {
     card = cards[choice.card]
     minimums_are_billed(batch[index], card, card.services[choice.service], choice.offer.price())
+  }
+
+  found
+}
+
+// The answer, and its base price and surcharges with fuel included.
+pub fn answer_with_fuel(
+  cards: [RateCard],
+  margin: Margin,
+  batch: [Parcel],
+  index: Size,
+) -> (Choice, List<Int>)? {
+  require index < batch.size
+  claim if succeeds {
+    is_right(result?.0, cards, margin, rules.shipment_of(batch[index]))
+  }
+
+  claim if succeeds and result is some((choice, items)) {
+    items == rules.with_fuel(choice.offer.amounts(), cards[choice.card].fuel)
+      and every amount in choice.offer.amounts() { amount >= 0 }
+  }
+
+  chooser = Chooser(cards, margin)
+  quotes = chooser.choose(batch)
+  quote = try quotes.for_parcel(index)
+  choice = as_plain(quote)
+  prove choice.offer.amounts() == quote.amounts()
+  (choice, items_with_fuel(quote))
+}
+
+proof fn amounts_make_total(cards: [RateCard], margin: Margin, shipment: Shipment, choice: Choice) {
+  require plain.is_offered(cards, margin, shipment, choice)
+
+  spec subtotal = choice.offer.amounts().sum()
+  claim choice.offer.total == subtotal + rules.fuel_on(subtotal, cards[choice.card].fuel)
+
+  prove subtotal == choice.offer.base + choice.offer.surcharges.sum(charge => charge.cents)
+}
+
+// A bill with no line for fuel passes on just what the shipper pays, and no line is a cent out.
+pub fn passes_on_the_cost(
+  cards: [RateCard],
+  margin: Margin,
+  batch: [Parcel],
+  index: Size,
+) -> (Choice, List<Int>)? {
+  require index < batch.size
+  claim if succeeds and result is some((choice, items)) { items.sum() == choice.offer.total }
+  claim if succeeds and result is some((choice, items)) {
+    (amounts, fuel) = (choice.offer.amounts(), cards[choice.card].fuel)
+    items.size == amounts.size and every i, amount in amounts {
+      (10_000 * (items[i] - amount) - amount * fuel).abs() < 10_000
+        and if amount == 0 or fuel == 0 { items[i] == amount } else { true }
+    }
+  }
+
+  // Nor is any line moved from its nearest cent if it needn't be.
+  claim if succeeds and result is some((choice, items)) {
+    fuel = cards[choice.card].fuel
+    nearest = choice.offer.amounts().map(amount => amount + rules.fuel_on(amount, fuel))
+    if nearest.sum() == choice.offer.total { items == nearest }
+  }
+
+  found = answer_with_fuel(cards, margin, batch, index)
+  proof if found is some((choice, items)) {
+    (amounts, fuel) = (choice.offer.amounts(), cards[choice.card].fuel)
+    amounts_make_total(cards, margin, rules.shipment_of(batch[index]), choice)
+    rules.shares_make_total(amounts, fuel)
+    nearest = amounts.map(amount => amount + rules.fuel_on(amount, fuel))
+    if nearest.sum() == choice.offer.total { rules.nearest_is_kept(amounts, fuel, nearest) }
+    prove every i, amount in amounts {
+      (10_000 * (items[i] - amount) - amount * fuel).abs() < 10_000
+    } by {
+      rules.share_is_close(rules.exact_figures(amounts, fuel), i)
+    }
   }
 
   found

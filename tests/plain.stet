@@ -27,6 +27,8 @@ pub spec fn Offer.price(self) -> Price {
   }
 }
 
+pub spec fn Offer.amounts(self) -> [Int] { [@base] + @surcharges.map(charge => charge.cents) }
+
 pub spec fn lines_of(charges: [Charge]) -> [Line] {
   charges.map(charge => Line {
     name: charge.name,

@@ -5,6 +5,7 @@ import ../parcels {
   BasisPoints, Cents, Chooser, Divisor, Grams, Limit, Margin, Parcel, Quote, RateCard, Service,
   Side, Surcharge, ZoneAmount, ZoneRate,
 }
+import ../rules
 import ./plain
 
 pub data Trial { cards: List<RateCard>, margin: Margin, batch: List<Parcel> }
@@ -30,6 +31,8 @@ pub fn Trial.first_difference_with(self, chooser: Chooser) -> Int? {
 }
 
 pub fn items_with_fuel(quote: Quote) -> List<Int> {
+  claim result == rules.with_fuel(quote.amounts(), quote.fuel_rate())
+
   items = quote.with_fuel()
   [items.base] + items.surcharges.map(charge => charge.cents)
 }
