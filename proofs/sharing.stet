@@ -60,6 +60,41 @@ pub proof fn every_cent_is_taken(figures: [Int], size: Int, cents: Int) {
   every_cent_is_taken(figures, last, cents - Int(ahead_of(figures, last, last) < cents))
 }
 
+proof fn some_figure_takes_the_next(figures: [Int], place: Int, count: Int) {
+  require 0 <= count <= figures.size
+
+  spec size = figures.size
+  claim takers(figures, size, place + 1, count) == takers(figures, size, place, count)
+    or any i in 0..count { ahead_of(figures, i, size) == place }
+
+  if count > 0 { some_figure_takes_the_next(figures, place, count - 1) }
+}
+
+// Once `given` cents have been shared out, just one figure is next, and it goes before the rest.
+pub proof fn one_is_next(figures: [Int], given: Int) {
+  require 0 <= given < figures.size
+
+  spec size = figures.size
+  claim any next in 0..size {
+    ahead_of(figures, next, size) == given and every i in 0..size {
+      i == next
+        or ahead_of(figures, i, size) < given
+        or (ahead_of(figures, i, size) > given and goes_before(figures, next, i))
+    }
+  }
+
+  every_cent_is_taken(figures, size, given)
+  every_cent_is_taken(figures, size, given + 1)
+  some_figure_takes_the_next(figures, given, size)
+  prove every a in 0..size {
+    every b in 0..size {
+      if goes_before(figures, a, b) { ahead_of(figures, a, size) < ahead_of(figures, b, size) }
+    }
+  } by {
+    order_is_kept(figures, a, b, size)
+  }
+}
+
 // Every figure with a fraction is ahead of one that has none, and makes less than a spare cent.
 proof fn whole_figure_waits(figures: [Int], index: Int, count: Int) {
   require 0 <= index < figures.size, 0 <= count <= figures.size, fraction(figures[index]) == 0

@@ -576,3 +576,13 @@ pub fn passes_on_the_cost(
 
   found
 }
+
+// The items with fuel included are the plain version's too.
+pub fn fuel_matches_plain(cards: [RateCard], margin: Margin, batch: [Parcel], index: Size) -> Bool {
+  require index < batch.size
+  claim if succeeds { result }
+
+  (choice, items) = answer_with_fuel(cards, margin, batch, index) else return true
+  proof amounts_make_total(cards, margin, rules.shipment_of(batch[index]), choice)
+  items == plain.with_fuel(cards[choice.card], choice.offer)
+}

@@ -256,17 +256,42 @@ pub fn offer(card: RateCard, service: Service, margin: Margin, parcel: Measured)
 // The offer's base price and then its surcharges, with fuel included. They start rounded down, and
 // until they reach the total, a cent goes to the first that's furthest below its exact figure.
 pub fn with_fuel(card: RateCard, found: Offer) -> List<Int> {
+  spec subtotal = found.amounts().sum()
+  spec is_priced = found.total == subtotal + rules.fuel_on(subtotal, card.fuel)
+    and every cents in found.amounts() { cents >= 0 }
+  claim if is_priced { result == rules.with_fuel(found.amounts(), card.fuel) }
+
   amounts = [found.base] + found.surcharges.map(charge => charge.cents)
   exact = amounts.map(cents => cents * (10_000 + Int(card.fuel)))
   var items = exact.map(figure => figure / 10_000)
-  for _ in 0..found.total - items.sum() {
+  proof if is_priced {
+    rules.figures_make_total(amounts, card.fuel)
+    prove exact == rules.exact_figures(found.amounts(), card.fuel)
+    prove items == exact.map(figure => rules.whole_cents(figure))
+    prove found.total - items.sum() == rules.spare_cents(exact)
+  }
+
+  for given in 0..found.total - items.sum() {
+    invariant items.size == exact.size
+    invariant if is_priced {
+      every i, figure in exact {
+        items[i] == rules.whole_cents(figure) + Int(rules.ahead_of(exact, i, exact.size) < given)
+      }
+    }
+
     var furthest = 0
     for at in 1..items.size {
+      invariant 0 <= furthest < at and every i in 0..at {
+        exact[i] - 10_000 * items[i] + Int(i < furthest)
+          <= exact[furthest] - 10_000 * items[furthest]
+      }
+
       if exact[at] - 10_000 * items[at] > exact[furthest] - 10_000 * items[furthest] {
         furthest = at
       }
     }
 
+    proof if is_priced { rules.one_is_next(exact, given) }
     items[furthest] += 1
   }
 
