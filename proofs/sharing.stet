@@ -21,7 +21,7 @@ pub spec fn goes_before(figures: [Int], first: Int, second: Int) -> Bool {
 }
 
 // Whatever is ahead of a figure is also ahead of those that it goes before, and so is the figure.
-pub proof fn order_is_kept(figures: [Int], first: Int, second: Int, count: Int) {
+proof fn order_is_kept(figures: [Int], first: Int, second: Int, count: Int) {
   require 0 <= first < figures.size, 0 <= second < figures.size, 0 <= count <= figures.size
   claim if goes_before(figures, first, second) {
     ahead_of(figures, first, count) + Int(first < count) <= ahead_of(figures, second, count)
@@ -31,7 +31,7 @@ pub proof fn order_is_kept(figures: [Int], first: Int, second: Int, count: Int) 
 }
 
 // How many of the first `count` figures get a cent, if `cents` are shared among the first `size`.
-pub spec fn takers(figures: [Int], size: Int, cents: Int, count: Int) -> Int {
+spec fn takers(figures: [Int], size: Int, cents: Int, count: Int) -> Int {
   require 0 <= count <= size <= figures.size
 
   if count == 0 { return 0 }
@@ -46,11 +46,13 @@ proof fn newcomer_takes_its_cent(figures: [Int], last: Int, cents: Int, count: I
 
   if count == 0 { return }
   newcomer_takes_its_cent(figures, last, cents, count - 1)
+
+  // The newcomer pushes back just the figures that were at its place or behind it.
   order_is_kept(figures, last, count - 1, last)
   order_is_kept(figures, count - 1, last, last)
 }
 
-pub proof fn every_cent_is_taken(figures: [Int], size: Int, cents: Int) {
+proof fn every_cent_is_taken(figures: [Int], size: Int, cents: Int) {
   require 0 <= cents <= size <= figures.size
   claim takers(figures, size, cents, size) == cents
 
@@ -58,16 +60,6 @@ pub proof fn every_cent_is_taken(figures: [Int], size: Int, cents: Int) {
   last = size - 1
   newcomer_takes_its_cent(figures, last, cents, last)
   every_cent_is_taken(figures, last, cents - Int(ahead_of(figures, last, last) < cents))
-}
-
-proof fn some_figure_takes_the_next(figures: [Int], place: Int, count: Int) {
-  require 0 <= count <= figures.size
-
-  spec size = figures.size
-  claim takers(figures, size, place + 1, count) == takers(figures, size, place, count)
-    or any i in 0..count { ahead_of(figures, i, size) == place }
-
-  if count > 0 { some_figure_takes_the_next(figures, place, count - 1) }
 }
 
 // Once `given` cents have been shared out, just one figure is next, and it goes before the rest.
@@ -85,13 +77,10 @@ pub proof fn one_is_next(figures: [Int], given: Int) {
 
   every_cent_is_taken(figures, size, given)
   every_cent_is_taken(figures, size, given + 1)
-  some_figure_takes_the_next(figures, given, size)
   prove every a in 0..size {
     every b in 0..size {
       if goes_before(figures, a, b) { ahead_of(figures, a, size) < ahead_of(figures, b, size) }
     }
-  } by {
-    order_is_kept(figures, a, b, size)
   }
 }
 
@@ -129,8 +118,6 @@ proof fn figures_add_up(amounts: [Int], basis_points: Int, count: Int) {
   if count == 0 { return }
   (figures, last) = (exact_figures(amounts, basis_points), count - 1)
   figures_add_up(amounts, basis_points, last)
-  prove figures[..count].sum() == figures[..last].sum() + exact_figure(amounts[last], basis_points)
-  prove amounts[..count].sum() == amounts[..last].sum() + amounts[last]
 }
 
 pub proof fn figures_make_total(amounts: [Int], basis_points: Int) {
