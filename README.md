@@ -45,6 +45,21 @@ Repack it to save the Long surcharge
 A quote also has `base`, `fuel`, `days`, `billed_grams`, `card_index` and `service_index`. For a longer
 example, see demo/main.stet, which `stet build demo/main.stet -o tmp/demo && tmp/demo` runs.
 
+## Items with fuel included
+For a bill with no line for fuel, `quote.with_fuel()` gives the base price and each paid surcharge with
+its fuel included. They add up to the quote's total. In the loop above:
+
+```stet
+items = quote.with_fuel()
+Console.print("Base: {items.base} cents")
+for charge in items.surcharges { Console.print("{charge.name}: {charge.cents} cents") }
+```
+```text
+Base: 675 cents
+Long: 1013 cents
+```
+`items.surcharges` has the same names, order and narrow marks as `quote.surcharges()`.
+
 ## A carrier's own terms
 A surcharge can be for homes only, have its own amounts by zone, belong to a group and set a minimum
 billed weight, in any combination. This card uses all four:
@@ -120,6 +135,11 @@ So a card in pounds or inches is only approximated, and can be a step out near a
 - **A flat fee** is a surcharge that's over `:weight(0)`. It's never narrow, even for homes only.
 - **Fuel** is a percentage of the base price and the paid surcharges, to the nearest cent. A half
   rounds up.
+- **An item with fuel included** is its amount plus the card's fuel percentage of it, rounded up or down to
+  a whole cent so that the items add up to the total. Each is rounded down, and the cents left over go one
+  each to those with the greatest fractions. Of equals, the base price is first, and then the card's order.
+  That gives each item its nearest cent whenever those add up. Where they don't, an item can be a cent
+  from what it is on another quote: at 10%, a base price and a fee of 605 each come to 666 and 665.
 - **The lowest total wins.** A tie goes to the earlier card, and then to the earlier service on it.
 
 A card's services share its divisor, steps, surcharges and fuel. If a carrier's services differ in
@@ -196,6 +216,9 @@ and most now do. Choosing and reading only the totals takes about 20 ns on one c
 The first two tables were timed before there were terms. Since then a caller who uses none takes 3 to 7%
 more CPU time, partly because a `Parcel` is now 16 bytes and not 12. The plain version is slower too.
 
+The items with fuel included are worked out when you call `with_fuel()`, which adds about 30 ns a parcel
+to the day on one core. A caller who doesn't call it runs as many instructions as before it was added.
+
 A batch of over 1,024 parcels is shared among the cores that are idle. That changes no answer, but on
 the day above it takes about 1.5 times the CPU time. Run with `STET_CORES=1` to keep to one. The
 runtime for threads adds about 2 MB to the day's memory either way.
@@ -227,7 +250,11 @@ that returns:
 - **The price.** The carrier's and service's names, the days, billed weight and the surcharge that's named
   for it, base price, surcharges, narrow marks, fuel and total are those of "How a parcel is priced". The
   items add up to the total.
-- **The plain version** (tests/plain.stet) picks the same service, with the same items to the cent.
+- **The items with fuel included** are those of "How a parcel is priced", at the chosen card's percentage.
+  They add up to the total, each is less than a cent from its exact figure, and each is its nearest cent
+  whenever those add up. An item of 0 cents, or on a card with no fuel, is just its amount.
+- **The plain version** (tests/plain.stet) picks the same service, with the same items to the cent, both
+  with fuel and without.
 - **The order of the sides changes nothing,** and nor do the other parcels in the batch.
 - **The margin changes no price or choice.**
 - **Bad cards.** `Chooser(…)` fails exactly when a card has one of the faults under "Ranges".
