@@ -247,32 +247,35 @@ These hold of the code that you call, for all cards, terms, side steps, margins 
 that returns:
 - **The choice.** A parcel has a quote exactly when some service accepts it and is in time. The quote
   is from the cheapest of those, and the first of equals.
-- **The price.** The carrier's and service's names, the days, billed weight and the surcharge that's named
-  for it, base price, surcharges, narrow marks, fuel and total are those of "How a parcel is priced". The
-  items add up to the total.
+- **The price.** A quote follows "How a parcel is priced" in its billed weight, `minimum_from()`, base
+  price, surcharges, narrow marks, fuel and total, and its items add up to the total. It has the chosen
+  service's name, carrier and days.
 - **The items with fuel included** are those of "How a parcel is priced", at the chosen card's percentage.
   They add up to the total, each is less than a cent from its exact figure, and each is its nearest cent
   whenever those add up. An item of 0 cents, or on a card with no fuel, is just its amount.
-- **The plain version** (tests/plain.stet) picks the same service, with the same items to the cent, both
-  with fuel and without.
+- **The plain version,** which prices one parcel at a time with no SIMD (tests/plain.stet), picks the same
+  service. It has the same items to the cent, both with fuel and without.
 - **The order of the sides changes nothing,** and nor do the other parcels in the batch.
 - **The margin changes no price or choice.**
-- **Bad cards.** `Chooser(…)` fails exactly when a card has one of the faults under "Ranges".
-- **The chart's cells** never pass 4 MB.
+- **Bad cards.** `Chooser(…)` fails exactly when a card has one of the faults under "Ranges". That
+  the limits there are 32 surcharges and 65,535 prices is only tested.
+- **The chart of cheapest offers** (see "Speed") never has more than 4 MB of cells.
 - **No index, sum or conversion in the package can panic.** Two things still can, and are checked as it
   runs: giving `for_parcel` an index that isn't in the batch, and a Chooser with 2^32 services or more.
 
-That includes the chart, the floats and the packing of answers into bits. The main claim is on
-`Quotes.for_parcel`, and tests/laws.stet has those about whole uses of the package. It also proves, in
-terms that don't use rules.stet and with the sides as the card rounds them, that a quoted parcel is
-within its service's limits, isn't late, and isn't billed at less than its weight or its bulk, and that
-a surcharge is narrow exactly when the parcel pays it and taking the margin off would escape it. In the
-same terms, it proves that:
+The proofs cover the shortcuts that make it fast: the chart, the floats and the packing of answers into
+bits. The main claim is on `Quotes.for_parcel`.
+
+In case rules.stet has a slip, tests/laws.stet states these rules again without it, and proves them too.
+They go by the sides as the card rounds them:
+- **A quoted parcel is within its service's limits, and isn't late.**
+- **It's never billed below** its real weight, its size-based weight, or the minimum of a surcharge that
+  it triggers.
+- **`minimum_from()` names a surcharge** exactly when a minimum raised the billed weight.
+- **A surcharge is narrow** exactly when the parcel pays it, and taking the margin off would escape it.
 - **A parcel that isn't going to a home never pays a surcharge that's for homes only.**
-- **A quote never lists two surcharges of one group.** That's stated by their names, for a card whose
-  surcharges' names differ. Any card's quote is proved to list just the first of each group's dearest.
-- **The billed weight is never below the minimum of a triggered surcharge,** and a surcharge is named
-  exactly when the parcel's own weight and bulk would fit in a step less.
+- **A quote never lists two surcharges of one group.** Of those that the parcel triggers, it lists the
+  dearest, and the first of equals.
 
 ### Where the proofs stop
 - They're about the source, and trust Stet's compiler and standard library. They take the parts of a
