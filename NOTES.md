@@ -1,10 +1,7 @@
 # Notes
 
 ## Open questions
-- **Should items with fuel included add up to the total?** The ticket rounds each "to a whole cent", and
-  doesn't say which way. Rounding each to the nearest can miss the total: at 10%, two items of 605 would
-  be 666 each, on a quote of 1,331. Your bills have no fuel line to take up the difference, so rule 4 is
-  kept, and they're 666 and 665. The cost is that one surcharge can differ by a cent between two quotes.
+None.
 
 ## Rules that must always hold
 1. My parcel is never given to a service that would refuse it, or that would deliver it late.
@@ -13,7 +10,7 @@
    side step, for its volume, its limits and its surcharges alike.
 3. Entering the sides in another order changes nothing.
 4. Every price matches the plain version to the cent, and its items add up to its total. So do its items
-   with fuel included, with no line for fuel.
+   with fuel included, with no line for fuel, even if one then differs by a cent between two quotes.
 5. I'm told that a surcharge is narrow exactly when I pay it, and taking the margin off my parcel would
    escape it, even if I'd then pay another of its group. The margin comes off each side as entered and
    off the weight, stopping at 1 mm and 1 g, and the card then rounds the sides. It never changes the
