@@ -122,6 +122,32 @@ test "only the dearest of a group is paid, and it's narrow even if another would
   expect invoice(card([long, heavy]), parcel) == both
 }
 
+// Why a Chooser can't be made from these cards, or none if it can.
+fn refusal(take cards: List<RateCard>) -> Text? {
+  _ = Chooser(cards) catch e { return "{e}" }
+  none
+}
+
+test "a blank or padded group makes a bad card, and the first surcharge with one is named" {
+  group = each("", " ", "Handling ", "\tHandling", "Handling\r", "Handling\n")
+  (first, name) = each((grouped(long, group), "Long"), (long, "Home"))
+  expect refusal([card([]), card([first, grouped(home, group)])])
+    == "rate card 1 (Heron): the surcharge {name} has a group whose name is empty, "
+      + "or begins or ends with white space"
+}
+
+test "two fees are in one group only if its name is spelled exactly the same" {
+  parcel = box(pole, to_home: true)
+  var level = card([])
+  for edit rate in level.services[0].rates { rate.prices = List.filled(60, Cents(1_800)) }
+  expect winner([card([long, home])], parcel) == (0, 2_000)
+  expect winner([card([long, home]), level], parcel) == (1, 1_800)
+
+  extra = "Extra handling"
+  expect winner([card([grouped(long, extra), grouped(home, extra)])], parcel) == (0, 1_700)
+  expect winner([card([grouped(long), grouped(home, "handling")])], parcel) == (0, 2_000)
+}
+
 test "the dearest of a group depends on the zone, and a tie goes to the first" {
   zoned = card([grouped(by_zone(long, [(2, 1_500), (3, 1_600)])), grouped(heavy)])
   expect invoice(zoned, box(1_300, 20_400)) == "4100: Heavy 1500 narrow"
