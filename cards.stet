@@ -104,10 +104,19 @@ BadCard is Shown {
   }
 }
 
-pub spec fn Surcharge.is_usable(self) -> Bool {
-  not @over.is_empty() and every i, amount in @zone_amounts {
-    every j in 0..i { @zone_amounts[j].zone != amount.zone }
+// Whether the name starts and ends with something other than white space.
+spec fn is_group_name(name: [u8]) -> Bool {
+  name.size > 0 and every byte in [name[0], name[name.size - 1]] {
+    byte != ' ' and byte != '\t' and byte != '\r' and byte != '\n'
   }
+}
+
+pub spec fn Surcharge.is_usable(self) -> Bool {
+  not @over.is_empty()
+    and (if @group is some(name) { is_group_name(name) } else { true })
+    and every i, amount in @zone_amounts {
+      every j in 0..i { @zone_amounts[j].zone != amount.zone }
+    }
 }
 
 pub spec fn Service.is_usable(self) -> Bool {

@@ -48,3 +48,19 @@ test "a surcharge may list every zone, but none twice" {
   check([card_with([rate(1)], [remote])]) catch e { message = "{e}" }
   expect message == "rate card 0 (Heron): Remote lists zone 200 twice"
 }
+
+fn in_group(group: Str) -> RateCard {
+  card_with([], [Surcharge { name: "Long", cents: 900, over: [:weight(0)], group }])
+}
+
+// A slip in copying a name mustn't make it another group's, and no other name may be turned away.
+test "a group's name may have anything in it, but no white space at either end" (middle: Text) {
+  edges = List.filled_by(128, code => "{Char(u8(code))}") + ["\u{85}", "\u{a0}", "\u{3000}"]
+  for edge in edges {
+    for group in [edge, "{edge}{middle}x", "x{middle}{edge}"] {
+      expect (problem_with(in_group(group)) is not none) == (edge is " " | "\t" | "\r" | "\n")
+    }
+
+    expect problem_with(in_group("x{middle}{edge}x")) is none
+  }
+}
