@@ -25,12 +25,15 @@ None.
 10. An item with fuel included is always less than a cent from its exact figure, which is the amount
     that the quote lists plus the chosen card's fuel percentage of it.
 11. The figures with fuel included change no choice, price or narrow mark.
+12. I'm never quoted from a card with a group whose name is empty, or begins or ends with a space, a tab,
+    a carriage return or a line feed.
 
 ## Other rules
 - One bad card fails the whole Chooser, since leaving it out could quietly raise prices.
 - A surcharge of 0 cents is still listed when it's paid, and can be narrow.
 - A parcel with no quote isn't told why: too large, too heavy, too far and too urgent look the same.
-- Two surcharges are in one group only if its name is spelled exactly the same. An empty name is a name
-  like any other.
+- A card with a bad group name and another fault fails for the other fault. The failure is still for the
+  first bad card, so a group's name can be reported ahead of a later card's fault.
+- Other white space, such as a form feed or a no-break space, is part of a group's name like any letter.
 - A surcharge that lists a zone twice fails as `:repeated_zone`, as a service does, even if no service
   goes to that zone.

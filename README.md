@@ -126,6 +126,9 @@ So a card in pounds or inches is only approximated, and can be a step out near a
 - **A triggered surcharge is paid** once, unless it has a `group`. Of a card's triggered surcharges in one
   group, only the dearest for the zone is paid, and the first of equals. A quote lists those that are
   paid, in the card's order, even at 0 cents.
+- **A group's name** matches another only if it's spelled exactly the same, so "Handling" and "handling"
+  are two groups. For no group, leave `group` out or give `none`. A blank name makes a bad card, as does
+  a padded one (see "Ranges"), so turn an empty column into `none`.
 - **A surcharge is narrow** if the parcel pays it, and wouldn't with the margin taken off each side and off
   its weight, stopping at 1 mm and 1 g. It might then pay another of the group, or lose a minimum's lower
   price, so repacking doesn't always save the whole amount.
@@ -161,6 +164,10 @@ like, which return none if it's out of range.
 
 `Chooser(…)` fails with a `BadCard` if a card has more than 32 surcharges, a surcharge with no limits,
 a zone that one service or one surcharge lists twice, or more than 65,535 prices for a zone.
+
+It also fails if a group's name is empty, or begins or ends with a space, a tab, a carriage return or a
+line feed. The problem is then `:bad_group_name`, with the name of the first such surcharge, unless the
+card has one of the other faults too.
 
 ## Speed
 A Chooser works out in advance a chart of the cheapest offer for each zone, deadline and weight step.

@@ -51,7 +51,8 @@ pub data Surcharge {
   over: List<Limit>,
   homes_only: Bool = false,             // If so, only a parcel that goes to a home can trigger it.
   zone_amounts: List<ZoneAmount> = [],  // Other zones pay `cents`.
-  // Of the card's triggered surcharges in one group, only the first of the dearest is paid.
+  // Of the card's triggered surcharges in one group, only the first of the dearest is paid. Its
+  // name can't be empty, or have white space at either end.
   group: Text? = none,
   // A parcel that triggers it is billed at no less, even if it pays another of the group instead.
   minimum_grams: u32 = 0,
@@ -90,6 +91,7 @@ pub type Problem =
   | surcharge_without_limits(Text)
   | repeated_zone(Text, u8)  // With the name of the service or the surcharge that lists it twice.
   | too_many_prices(Text, u8)
+  | bad_group_name(Text)  // With the name of the first surcharge that has one.
 
 BadCard is Shown {
   fn text(self) -> Text {
@@ -98,6 +100,8 @@ BadCard is Shown {
       :surcharge_without_limits(name) => "the surcharge {name} has no limit to trigger it"
       :repeated_zone(name, zone) => "{name} lists zone {zone} twice"
       :too_many_prices(name, zone) => "{name} has more than {max_prices} prices for zone {zone}"
+      :bad_group_name(name) => "the surcharge {name} has a group whose name is empty, "
+        + "or begins or ends with white space"
     }
 
     "rate card {@card} ({@carrier}): {reason}"
@@ -112,11 +116,9 @@ spec fn is_group_name(name: [u8]) -> Bool {
 }
 
 pub spec fn Surcharge.is_usable(self) -> Bool {
-  not @over.is_empty()
-    and (if @group is some(name) { is_group_name(name) } else { true })
-    and every i, amount in @zone_amounts {
-      every j in 0..i { @zone_amounts[j].zone != amount.zone }
-    }
+  not @over.is_empty() and every i, amount in @zone_amounts {
+    every j in 0..i { @zone_amounts[j].zone != amount.zone }
+  }
 }
 
 pub spec fn Service.is_usable(self) -> Bool {
@@ -128,7 +130,10 @@ pub spec fn Service.is_usable(self) -> Bool {
 pub spec fn RateCard.is_usable(self) -> Bool {
   @surcharges.size <= max_surcharges
     and (every surcharge in @surcharges { surcharge.is_usable() })
-    and every service in @services { service.is_usable() }
+    and (every service in @services { service.is_usable() })
+    and every surcharge in @surcharges {
+      if surcharge.group is some(name) { is_group_name(name) }
+    }
 }
 
 pub spec fn are_usable(cards: [RateCard]) -> Bool {
@@ -178,5 +183,19 @@ fn problem_with(card: RateCard) -> Problem? {
     }
   }
 
+  // A blank name would join fees that are billed apart, and a padded one would split a group.
+  if card.surcharges.first_where(surcharge => has_bad_group(surcharge)) is some(surcharge) {
+    return :bad_group_name(surcharge.name)
+  }
+
   none
+}
+
+const white_space = ascii_set(" \t\r\n")
+
+fn has_bad_group(surcharge: Surcharge) -> Bool {
+  claim result == (surcharge.group is some(name) and not is_group_name(name))
+
+  name = surcharge.group else return false
+  name.is_empty() or white_space.has(name[0]) or white_space.has(name[name.size - 1])
 }

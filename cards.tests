@@ -64,3 +64,16 @@ test "a group's name may have anything in it, but no white space at either end" 
     expect problem_with(in_group("x{middle}{edge}x")) is none
   }
 }
+
+test "a card with another fault is refused for that, and not for its group" {
+  blank = in_group("").surcharges
+  peak = Surcharge { name: "Peak", cents: 100, over: [] }
+  zone_amounts = List.filled(2, ZoneAmount { zone: 4, cents: 5 })
+  remote = Surcharge { ..peak, over: [:weight(0)], zone_amounts }
+  expect problem_with(card_with([], blank)) == :bad_group_name("Long")
+  expect problem_with(card_with([], blank + fees(32))) == :too_many_surcharges
+  expect problem_with(card_with([], blank + [peak])) == :surcharge_without_limits("Peak")
+  expect problem_with(card_with([], blank + [remote])) == :repeated_zone("Peak", 4)
+  expect problem_with(card_with([rate(1), rate(1)], blank)) == :repeated_zone("Ground", 1)
+  expect problem_with(card_with([rate(3, 65_536)], blank)) == :too_many_prices("Ground", 3)
+}

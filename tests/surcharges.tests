@@ -118,7 +118,7 @@ test "only the dearest of a group is paid, and it's narrow even if another would
   both = "5000: Long 900 narrow, Heavy 1500 narrow"
   expect invoice(card([grouped(long), grouped(heavy)]), parcel) == "4100: Heavy 1500 narrow"
   expect invoice(card([grouped(long), grouped(heavy, "handling")]), parcel) == both
-  expect invoice(card([grouped(long, ""), heavy]), parcel) == both
+  expect invoice(card([grouped(long), heavy]), parcel) == both
   expect invoice(card([long, heavy]), parcel) == both
 }
 

@@ -2,7 +2,15 @@ test "every quote matches the plain version" (seed: u64) {
   expect Trial(seed).first_difference() is none
 }
 
-test "so do those for any cards at all" (trial: Trial) {
+test "so do those for any cards at all" (drawn: Trial) {
+  // A drawn name is often blank, which would leave fewer cards to compare.
+  var trial = copy drawn
+  for edit card in trial.cards {
+    for edit surcharge in card.surcharges {
+      surcharge.group = surcharge.group.map(name => "({name})")
+    }
+  }
+
   difference = trial.first_difference() catch _ { return }  // The cards were refused.
   expect difference is none
 }
