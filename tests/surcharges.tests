@@ -226,3 +226,19 @@ test "a home fee is listed wherever it is on its card" {
   last = card(List.filled(each(7, 8, 31), heavy) + [home])
   expect invoice(last, box(cube, to_home: true)) == "900: Home 300"
 }
+
+const wide = Surcharge { name: "Wide", cents: 1_200, over: [:middle_side(50)] }
+const long_or_wide = card([grouped(at_least(long, 18_000)), grouped(wide)])
+
+fn has_narrow(take only: RateCard, parcel: Parcel) -> Bool? {
+  chooser = Chooser([only])
+  quotes = chooser.choose([parcel])
+  quotes.for_parcel(0)?.has_narrow_surcharge()
+}
+
+test "a near miss that raises the billed weight is narrow, even if another of its group is paid" {
+  (length, is_narrow) = each((Side(pole), true), (Side(1_220), true), (Side(1_221), false))
+  expect invoice(long_or_wide, box(length)) == "3500: Wide 1200"
+  expect weight(long_or_wide, box(length)) == "18000 by Long"
+  expect has_narrow(long_or_wide, box(length)) == is_narrow
+}
