@@ -502,6 +502,35 @@ pub fn bills_every_minimum(
   found
 }
 
+// Whether a surcharge is named for the billed weight, and repacking would stop triggering it.
+spec fn repacking_lifts_minimum(parcel: Parcel, card: RateCard, margin: Margin, price: Price) -> Bool {
+  price.minimum_from is not none and any at, surcharge in card.surcharges {
+    has_greatest_minimum(parcel, card, at)
+      and not sets_off(repacked(parcel, margin), card.side_step, surcharge)
+  }
+}
+
+// The shipper is told of every near miss that's in the price, whether as a fee or as its weight.
+// This returns the answer, and whether its quote says that anything is narrow.
+pub fn hides_no_near_miss(
+  cards: [RateCard],
+  margin: Margin,
+  batch: [Parcel],
+  index: Size,
+) -> (Choice, Bool)? {
+  require index < batch.size
+  claim if succeeds and result is some((choice, has_narrow)) {
+    has_narrow
+      == (choice.offer.surcharges.any(charge => charge.is_narrow)
+        or repacking_lifts_minimum(batch[index], cards[choice.card], margin, choice.offer.price()))
+  }
+
+  chooser = Chooser(cards, margin)
+  quotes = chooser.choose(batch)
+  quote = try quotes.for_parcel(index)
+  (as_plain(quote), quote.has_narrow_surcharge())
+}
+
 // The answer, and its base price and surcharges with fuel included.
 pub fn answer_with_fuel(
   cards: [RateCard],

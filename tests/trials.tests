@@ -52,6 +52,36 @@ test "a price's items add up, and it covers the parcel's real weight" (seed: u64
   }
 }
 
+fn repacked(parcel: Parcel, margin: Margin) -> Parcel {
+  var smaller = Parcel { ..parcel, grams: Grams(max(Int(parcel.grams) - margin.grams, 1)) }
+  for edit side in smaller.sides { side = Side(max(Int(side) - margin.millimeters, 1)) }
+  smaller
+}
+
+// This doesn't look at any narrow mark, but quotes the parcel again on the same service.
+test "a quote has something narrow just if repacking would escape a surcharge that it names" {
+  var only_by_weight = 0
+  for seed in 0..300 {
+    trial = Trial(u64(seed))
+    chooser = Chooser(trial.cards, trial.margin)
+    quotes = chooser.choose(trial.batch)
+    for index, parcel in trial.batch {
+      quote = quotes.for_parcel(index) else continue
+      card = trial.cards[quote.card_index]
+      smaller = plain.measure(repacked(parcel, trial.margin))
+      again = plain.offer(card, card.services[quote.service_index], trial.margin, smaller)
+        else panic("a smaller parcel was refused")
+
+      by_fee = quote.surcharges().any(ours => again.surcharges.all(each => each.name != ours.name))
+      by_weight = quote.minimum_from() is some(name) and again.minimum_from != name
+      expect quote.has_narrow_surcharge() == (by_fee or by_weight)
+      only_by_weight += Int(by_weight and not by_fee)
+    }
+  }
+
+  expect only_by_weight >= 10
+}
+
 test "items with fuel are at their nearest cents, unless those would miss the total" {
   var nearest_do = 0, too_low = 0, too_high = 0
   for seed in 0..100 {
