@@ -11,7 +11,7 @@ None.
 3. Entering the sides in another order changes nothing.
 4. Every price matches the plain version to the cent, and its items add up to its total. So do its items
    with fuel included, with no line for fuel, even if one then differs by a cent between two quotes.
-5. I'm told that a surcharge is narrow exactly when I pay it, and taking the margin off my parcel would
+5. I'm told that a listed surcharge is narrow exactly when I pay it, and taking the margin off my parcel would
    escape it, even if I'd then pay another of its group. The margin comes off each side as entered and
    off the weight, stopping at 1 mm and 1 g, and the card then rounds the sides. It never changes the
    address or the zone, and it changes no price or choice.
@@ -27,6 +27,9 @@ None.
 11. The figures with fuel included change no choice, price or narrow mark.
 12. I'm never quoted from a card with a group whose name is empty, or begins or ends with a space, a tab,
     a carriage return or a line feed.
+13. If a surcharge is named for my billed weight, I'm told that it's narrow exactly when taking the margin
+    off my parcel would stop triggering it, whether or not I pay it. A quote has something narrow exactly
+    when that one is, or a listed one is.
 
 ## Other rules
 - One bad card fails the whole Chooser, since leaving it out could quietly raise prices.

@@ -159,7 +159,8 @@ pub proof fn same_triggers_are_charged_alike(
 }
 
 // What a card's surcharges come to, and the weight that they leave to be billed.
-// In `charged` and `narrow`, bit n stands for surcharge n.
+// In `charged` and `narrow`, bit n stands for surcharge n. One that isn't charged can be narrow
+// only if it raised the weight.
 pub data Extras<n> {
   charged: [u32; n],
   narrow: [u32; n],
@@ -219,9 +220,12 @@ pub inline fn FeeTable.extras<n>(self, block: Block<n>, trimmed: Block<n>) -> Ex
   }
 
   // Trimming triggers no new rival, so a fee that's paid is escaped only by passing its limits.
-  var narrow = [u32(0); n]
-  for k in 0..n { narrow[k] = charged[k] & ~clear[k] }
   billed = @weigher.weigh(block, triggered)
+  var narrow = [u32(0); n]
+  for k in 0..n {
+    narrow[k] = (charged[k] | weights.bit_of(billed.raised_by[k])) & ~clear[k]
+  }
+
   Extras { charged, narrow, cents, step: billed.step, raised_by: billed.raised_by }
 }
 

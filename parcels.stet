@@ -250,6 +250,10 @@ pub inline fn Quote.minimum_from(self) -> Str? {
   @listing.surcharges[@raised_by].name
 }
 
+// Whether taking the Margin off the parcel would stop it triggering the surcharge that
+// `minimum_from()` names, whether or not it pays that one. It's false if none is named.
+pub inline fn Quote.is_minimum_narrow(self) -> Bool { (@narrow & weights.bit_of(@raised_by)) != 0 }
+
 // A surcharge that a parcel pays. It's narrow if taking the Margin off the parcel would escape it.
 pub data Charge { name: Str, cents: Int, is_narrow: Bool }
 
@@ -293,9 +297,10 @@ pub inline fn Quote.surcharges(self) -> List<Charge> {
   charges
 }
 
-// Whether any of the surcharges is narrow, so that repacking the parcel may be worthwhile.
+// Whether any of the surcharges is narrow, or the one that raised the billed weight is, so that
+// repacking the parcel may be worthwhile.
 pub fn Quote.has_narrow_surcharge(self) -> Bool {
-  claim result == @lines().any(line => line.is_narrow)
+  claim result == (@lines().any(line => line.is_narrow) or @is_minimum_narrow())
 
   proof narrow_bits_are_listed(
     @listing.surcharges, @charged, @narrow, @zone, @listing.surcharges.size,

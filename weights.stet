@@ -14,6 +14,11 @@ pub spec fn position_of(raiser: Int) -> Int? {
   if raiser == not_raised { none } else { raiser }
 }
 
+// The raiser's bit among its card's surcharges, or 0 if nothing raised the weight.
+pub inline fn bit_of(raiser: Raiser) -> u32 {
+  if raiser == not_raised { 0 } else { u32(1) << raiser }
+}
+
 // There's a minimum for each surcharge, or none at all if no surcharge has one.
 pub type Weigher { scale: Scale, minimums: List<Minimum>, pub readonly card: ProofOnly<RateCard> }
   claim @scale.is_for(@card) and @card.surcharges.size <= max_surcharges

@@ -503,7 +503,12 @@ pub fn bills_every_minimum(
 }
 
 // Whether a surcharge is named for the billed weight, and repacking would stop triggering it.
-spec fn repacking_lifts_minimum(parcel: Parcel, card: RateCard, margin: Margin, price: Price) -> Bool {
+spec fn repacking_lifts_minimum(
+  parcel: Parcel,
+  card: RateCard,
+  margin: Margin,
+  price: Price,
+) -> Bool {
   price.minimum_from is not none and any at, surcharge in card.surcharges {
     has_greatest_minimum(parcel, card, at)
       and not sets_off(repacked(parcel, margin), card.side_step, surcharge)

@@ -10,6 +10,7 @@ pub data Offer {
   days: Int,
   billed_grams: Int,
   minimum_from: Text? = none,
+  is_minimum_narrow: Bool = false,
   base: Int,
   surcharges: List<Charge>,
   fuel: Int,
@@ -214,6 +215,12 @@ fn billed_steps(card: RateCard, box: Measured) -> (Int, Text?) {
   if least > steps { (least, card.surcharges[index].name) } else { (steps, none) }
 }
 
+// Whether the parcel has a strictest surcharge, and wouldn't trigger it with the margin taken off.
+fn escapes_strictest(card: RateCard, margin: Margin, parcel: Measured) -> Bool {
+  index = strictest(card, rounded(parcel, card.side_step)) else return false
+  not triggers(rounded(trimmed(parcel, margin), card.side_step), card.surcharges[index])
+}
+
 // What the service would charge, or none if it would refuse the parcel or deliver it late.
 pub fn offer(card: RateCard, service: Service, margin: Margin, parcel: Measured) -> Offer? {
   // A service never offers to take a parcel that it would refuse or deliver late.
@@ -246,6 +253,7 @@ pub fn offer(card: RateCard, service: Service, margin: Margin, parcel: Measured)
     days: rate.days,
     billed_grams,
     minimum_from,
+    is_minimum_narrow: minimum_from is not none and escapes_strictest(card, margin, parcel),
     base,
     surcharges,
     fuel,

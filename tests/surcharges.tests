@@ -40,15 +40,18 @@ fn by_zone(take surcharge: Surcharge, amounts: [(u8, Cents)]) -> Surcharge {
   }
 }
 
-// The answer, which has to be the same alone, in a large mixed batch and in the plain version.
-fn answer(take cards: List<RateCard>, parcel: Parcel) -> Choice? {
-  batch = List.filled_by(1_100, n => {
+// A large batch that starts with this parcel.
+fn mixed_batch(parcel: Parcel) -> List<Parcel> {
+  List.filled_by(1_100, n => {
     other = box(Side(1_100 + n % 201), Grams(1 + 23 * n), u8(n % 5), n % 7 < 4)
     if n % 3 == 0 { parcel } else { other }
   })
+}
 
-  expect Trial { cards, margin: Margin {}, batch }.first_difference() is none
-  plain.choose(cards, Margin {}, parcel)
+// The answer, which has to be the same alone, in a large mixed batch and in the plain version.
+fn answer(take cards: List<RateCard>, parcel: Parcel, margin: Margin = Margin {}) -> Choice? {
+  expect Trial { cards, margin, batch: mixed_batch(parcel) }.first_difference() is none
+  plain.choose(cards, margin, parcel)
 }
 
 fn winner(take cards: List<RateCard>, parcel: Parcel) -> (Int, Int)? {
@@ -230,15 +233,69 @@ test "a home fee is listed wherever it is on its card" {
 const wide = Surcharge { name: "Wide", cents: 1_200, over: [:middle_side(50)] }
 const long_or_wide = card([grouped(at_least(long, 18_000)), grouped(wide)])
 
-fn has_narrow(take only: RateCard, parcel: Parcel) -> Bool? {
-  chooser = Chooser([only])
-  quotes = chooser.choose([parcel])
-  quotes.for_parcel(0)?.has_narrow_surcharge()
+// The total, the surcharge that's named for the billed weight, and whether anything is narrow.
+fn warning(take only: RateCard, parcel: Parcel, margin: Margin = Margin {}) -> Text {
+  offer = answer([only], parcel, margin)?.offer else return "no quote"
+  chooser = Chooser([only], margin)
+  (alone, among_many) = (chooser.choose([parcel]), chooser.choose(mixed_batch(parcel)))
+  has_narrow = alone.for_parcel(0)?.has_narrow_surcharge() == true
+  expect among_many.for_parcel(0)?.has_narrow_surcharge() == has_narrow
+
+  named = "{offer.minimum_from else "none"}{if offer.is_minimum_narrow { " narrow" } else { "" }}"
+  "{offer.total} by {named}, {if has_narrow { "something" } else { "nothing" }} narrow"
 }
 
 test "a near miss that raises the billed weight is narrow, even if another of its group is paid" {
-  (length, is_narrow) = each((Side(pole), true), (Side(1_220), true), (Side(1_221), false))
-  expect invoice(long_or_wide, box(length)) == "3500: Wide 1200"
-  expect weight(long_or_wide, box(length)) == "18000 by Long"
-  expect has_narrow(long_or_wide, box(length)) == is_narrow
+  expect invoice(long_or_wide, box(each(pole, 1_220, 1_221))) == "3500: Wide 1200"
+  expect warning(long_or_wide, box(pole)) == "3500 by Long narrow, something narrow"
+  expect warning(long_or_wide, box(1_220)) == "3500 by Long narrow, something narrow"
+  expect warning(long_or_wide, box(1_221)) == "3500 by Long, nothing narrow"
+  expect warning(long_or_wide, box(1_200)) == "2000 by none, nothing narrow"
+}
+
+test "the margin comes off before the card rounds, for the surcharge that's named too" {
+  rounding = RateCard { ..long_or_wide, side_step: 10 }
+  margin = Margin { millimeters: 5, grams: 0 }
+  expect warning(rounding, box(1_205), margin) == "3500 by Long narrow, something narrow"
+  expect warning(rounding, box(1_206), margin) == "3500 by Long, nothing narrow"
+}
+
+test "an unpaid near miss isn't narrow unless its minimum raised the billed weight" {
+  expect warning(long_or_wide, box(pole, 17_000)) == "3500 by Long narrow, something narrow"
+  expect warning(long_or_wide, box(pole, 17_001)) == "3500 by none, nothing narrow"
+}
+
+test "of equal minimums, only the one that's named can be narrow" {
+  (first, second) = (grouped(at_least(long, 18_000)), grouped(at_least(wide, 18_000)))
+  expect warning(card([first, second]), box(pole)) == "3500 by Long narrow, something narrow"
+  expect warning(card([second, first]), box(pole)) == "3500 by Wide, nothing narrow"
+}
+
+test "a paid surcharge keeps its own mark, whichever is named for the billed weight" {
+  alone = card([at_least(long, 18_000)])
+  expect invoice(alone, box(pole)) == "3200: Long 900 narrow"
+  expect warning(alone, box(pole)) == "3200 by Long narrow, something narrow"
+
+  flat = Surcharge { name: "Flat", cents: 0, over: [:weight(0)], minimum_grams: 20_000 }
+  both = card([at_least(long, 18_000), flat])
+  expect invoice(both, box(pole)) == "3400: Long 900 narrow, Flat 0"
+  expect warning(both, box(pole)) == "3400 by Flat, something narrow"
+}
+
+test "the surcharge that's named can be narrow wherever it is on its card" {
+  last = card([grouped(wide)] + List.filled(each(6, 7, 30), heavy) + [long_or_wide.surcharges[0]])
+  expect invoice(last, box(pole)) == "3500: Wide 1200"
+  expect warning(last, box(pole)) == "3500 by Long narrow, something narrow"
+}
+
+test "repacking for a narrow surcharge may save none of it, or cost more" {
+  repacked = Parcel { ..box(pole, 500), sides: [1_190, 80, 80] }
+  either = card([grouped(long), grouped(Surcharge { ..wide, cents: 900 })])
+  expect invoice(either, box(pole)) == "1700: Long 900 narrow"
+  expect invoice(either, repacked) == "1600: Wide 900"
+
+  var cut = card([at_least(Surcharge { ..long, cents: 0 }, 18_000)])
+  for edit rate in cut.services[0].rates { rate.prices[17] = 500 }
+  expect invoice(cut, box(pole)) == "500: Long 0 narrow"
+  expect invoice(cut, repacked) == "700: "
 }

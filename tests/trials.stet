@@ -50,6 +50,7 @@ pub fn as_plain(quote: Quote) -> plain.Choice {
     days: quote.days,
     billed_grams: quote.billed_grams,
     minimum_from: quote.minimum_from().map(name => copy name),
+    is_minimum_narrow: quote.is_minimum_narrow(),
     base: quote.base,
     surcharges,
     fuel: quote.fuel,

@@ -47,7 +47,8 @@ test "a price's items add up, and it covers the parcel's real weight" (seed: u64
     quote = quotes.for_parcel(index) else continue
     surcharges = quote.surcharges()
     expect quote.total == quote.base + surcharges.sum(charge => charge.cents) + quote.fuel
-    expect quote.has_narrow_surcharge() == surcharges.any(charge => charge.is_narrow)
+    expect quote.has_narrow_surcharge()
+      == (surcharges.any(charge => charge.is_narrow) or quote.is_minimum_narrow())
     expect quote.billed_grams >= parcel.grams and quote.days <= parcel.deadline
   }
 }
@@ -75,6 +76,7 @@ test "a quote has something narrow just if repacking would escape a surcharge th
       by_fee = quote.surcharges().any(ours => again.surcharges.all(each => each.name != ours.name))
       by_weight = quote.minimum_from() is some(name) and again.minimum_from != name
       expect quote.has_narrow_surcharge() == (by_fee or by_weight)
+      expect quote.is_minimum_narrow() == by_weight
       only_by_weight += Int(by_weight and not by_fee)
     }
   }
