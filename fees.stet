@@ -128,10 +128,16 @@ pub spec fn charged_bits(card: RateCard, shape: Shape, address: Address) -> u32 
   bits_paid(shape, card.surcharges, address, card.surcharges.size)
 }
 
+// Of the surcharges that it pays and the one that raised its weight, those that `trimmed` escapes.
+pub spec fn escaped_bits(card: RateCard, shape: Shape, trimmed: Shape, address: Address) -> u32 {
+  (charged_bits(card, shape, address) | weights.bit_at(shape.raised_by(card, address)))
+    & ~over_bits(card, trimmed)
+}
+
 // For a shape as it was entered.
 pub spec fn narrow_bits(card: RateCard, margin: Margin, shape: Shape, address: Address) -> u32 {
-  charged_bits(card, shape.rounded(card.side_step), address)
-    & ~over_bits(card, shape.trimmed(margin).rounded(card.side_step))
+  trimmed = shape.trimmed(margin).rounded(card.side_step)
+  escaped_bits(card, shape.rounded(card.side_step), trimmed, address)
 }
 
 // Parcels that trigger the same surcharges, at the same amounts, are billed alike for them.
@@ -185,7 +191,7 @@ pub spec fn Extras.is_right(
   require 0 <= k < n
 
   @charged[k] == charged_bits(card, shape, address)
-    and @narrow[k] == charged_bits(card, shape, address) & ~over_bits(card, trimmed)
+    and (@step[k] == max_prices or @narrow[k] == escaped_bits(card, shape, trimmed, address))
     and @cents[k] == shape.extra_cents(card.surcharges, address) <= max_extra
     and weights.are_billed(@step[k], @raised_by[k], card, shape, address)
 }

@@ -198,8 +198,8 @@ pub type Quote {
   raised_by: u8,
 }
   claim 0 <= @base <= cards.max_cents
-  claim are_marks(@charged, @narrow, @listing.surcharges.size)
-  claim @raised_by == not_raised or @raised_by < @listing.surcharges.size
+  claim are_marks(@charged, @narrow, weights.position_of(@raised_by), @listing.surcharges.size)
+  claim @raised_by == not_raised or @raised_by < min(@listing.surcharges.size, cards.max_surcharges)
 
 pub spec fn Quote.price(self) -> Price {
   Price {
@@ -221,8 +221,8 @@ pub spec fn Quote.amounts(self) -> [Int] { [@base] + @lines().map(line => line.c
 
 pub spec fn Quote.fuel_rate(self) -> Int { @listing.fuel }
 
-// Whether the quote has its service's names, its card's fuel rate, and the price and surcharges
-// that the rules give.
+// Whether the quote has its service's names, its card's fuel rate, and the price, surcharges and
+// narrow marks that the rules give.
 pub spec fn Quote.is_offered(
   self,
   rate_cards: [RateCard],
@@ -235,6 +235,7 @@ pub spec fn Quote.is_offered(
     and @service == card.services[@service_index].name
     and @fuel_rate() == card.fuel
     and @lines() == shipment.lines(card, margin)
+    and @is_minimum_narrow() == shipment.is_minimum_narrow(card, margin)
 }
 
 // The name of the surcharge whose minimum made `billed_grams` greater than it would have been, or
@@ -252,7 +253,11 @@ pub inline fn Quote.minimum_from(self) -> Str? {
 
 // Whether taking the Margin off the parcel would stop it triggering the surcharge that
 // `minimum_from()` names, whether or not it pays that one. It's false if none is named.
-pub inline fn Quote.is_minimum_narrow(self) -> Bool { (@narrow & weights.bit_of(@raised_by)) != 0 }
+pub inline fn Quote.is_minimum_narrow(self) -> Bool {
+  claim result == (@raised_by != not_raised and has_bit(@narrow, @raised_by))
+
+  (@narrow & weights.bit_of(@raised_by)) != 0
+}
 
 // A surcharge that a parcel pays. It's narrow if taking the Margin off the parcel would escape it.
 pub data Charge { name: Str, cents: Int, is_narrow: Bool }

@@ -216,7 +216,9 @@ pub spec fn Shape.billed_steps(self, card: RateCard, address: Address) -> Int {
 pub spec fn Shape.raised_by(self, card: RateCard, address: Address) -> Int? {
   opaque
 
-  claim if result is some(at) { 0 <= at < card.surcharges.size }
+  claim if result is some(at) {
+    0 <= at < card.surcharges.size and @triggers(card.surcharges[at], address)
+  }
 
   if @billed_steps(card, address) == @steps(card.weight_step, card.divisor) { return none }
   @strictest(card.surcharges, address, card.surcharges.size)
@@ -338,6 +340,13 @@ pub spec fn Shipment.first_lines(self, card: RateCard, margin: Margin, count: In
 // The surcharges that the parcel pays, in the card's order.
 pub spec fn Shipment.lines(self, card: RateCard, margin: Margin) -> [Line] {
   @first_lines(card, margin, card.surcharges.size)
+}
+
+// Whether a surcharge's minimum raised the billed weight, and the parcel wouldn't trigger that one
+// with the margin taken off. It needn't be one that the parcel pays.
+pub spec fn Shipment.is_minimum_narrow(self, card: RateCard, margin: Margin) -> Bool {
+  at = @shape.rounded(card.side_step).raised_by(card, @address()) else return false
+  not @shape.trimmed(margin).rounded(card.side_step).triggers(card.surcharges[at], @address())
 }
 
 // An amount with its fuel included, in ten-thousandths of a cent.

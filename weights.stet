@@ -14,8 +14,19 @@ pub spec fn position_of(raiser: Int) -> Int? {
   if raiser == not_raised { none } else { raiser }
 }
 
+pub spec fn bit_at(position: Int?) -> u32 {
+  opaque
+
+  claim every i in 0..max_surcharges { has_bit(result, i) == (position == i) }
+  claim if position is none { result == 0 }
+
+  if position is some(at) and 0 <= at < max_surcharges { u32(1) << at } else { 0 }
+}
+
 // The raiser's bit among its card's surcharges, or 0 if nothing raised the weight.
 pub inline fn bit_of(raiser: Raiser) -> u32 {
+  claim result == bit_at(position_of(raiser))
+
   if raiser == not_raised { 0 } else { u32(1) << raiser }
 }
 

@@ -76,13 +76,14 @@ proof fn lines_match(
 
   if count == 0 { return }
   lines_match(items, card, margin, shipment, zone, count - 1)
-  prove has_bit(narrow, count - 1) == shipment.shape.narrowly_pays(
-    card.surcharges,
-    count - 1,
-    address,
-    card.side_step,
-    margin,
-  ) by {
+  prove (has_bit(charged, count - 1) and has_bit(narrow, count - 1))
+      == shipment.shape.narrowly_pays(
+        card.surcharges,
+        count - 1,
+        address,
+        card.side_step,
+        margin,
+      ) by {
     rulers.trimming_only_shrinks(shipment.shape, card.side_step, margin)
     rules.smaller_keeps_paying(trimmed, rounded, card.surcharges, count - 1, address)
   }

@@ -6,10 +6,12 @@ spec fn terms_of(rate_cards: [RateCard], margin: Margin) -> Terms {
   Terms { entries: terms.lineup(rate_cards), margin }
 }
 
-// Whether each charged bit is one of the card's surcharges, and each narrow one is charged.
-spec fn are_marks(charged: u32, narrow: u32, count: Int) -> Bool {
+// Whether each charged bit is one of the card's surcharges, and each narrow one is charged or
+// raised the weight.
+spec fn are_marks(charged: u32, narrow: u32, raised_by: Int?, count: Int) -> Bool {
   every i in 0..32 {
-    (i < count or not has_bit(charged, i)) and (has_bit(charged, i) or not has_bit(narrow, i))
+    (i < count or not has_bit(charged, i))
+      and (has_bit(charged, i) or raised_by == i or not has_bit(narrow, i))
   }
 }
 
@@ -79,7 +81,9 @@ proof fn offer_is_quoted(
   claim if offer.raised_by is some(at) { 0 <= at < items.size }
   claim card == rate_cards[listing.card_index] and listing.carrier == card.carrier
   claim listing.service == card.services[listing.service_index].name
-  claim are_marks(offer.charged, offer.narrow, items.size)
+  claim are_marks(offer.charged, offer.narrow, offer.raised_by, items.size)
+  claim (offer.raised_by is some(at) and has_bit(offer.narrow, at))
+    == shipment.is_minimum_narrow(card, margin)
   claim marked_lines(items, offer.charged, offer.narrow, destination?.zone else 0, items.size)
     == shipment.lines(card, margin)
   claim offer.total >= offer.fuel >= 0

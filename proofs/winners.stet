@@ -51,7 +51,7 @@ spec fn Tariff.offer(self, shipment: Shipment, cell: u32, index: Int) -> Offer {
     raised_by: rounded.raised_by(card, address),
     base,
     charged: fees.charged_bits(card, rounded, address),
-    narrow: fees.charged_bits(card, rounded, address) & ~fees.over_bits(card, trimmed),
+    narrow: fees.escaped_bits(card, rounded, trimmed, address),
     fuel: rules.fuel_on(base + rounded.extra_cents(card.surcharges, address), card.fuel),
     total: rounded.total(card, address, base),
   }

@@ -78,7 +78,7 @@ pub fn ignores_order_and_batch(
   first == second
 }
 
-// All of an answer but its list of surcharges, which has the narrow marks.
+// All of an answer but its list of surcharges and its narrow marks.
 spec fn deal(answer: Choice?) -> (Int, Int, Price)? {
   choice = try answer
   (choice.card, choice.service, choice.offer.price())
@@ -515,6 +515,43 @@ spec fn repacking_lifts_minimum(
   }
 }
 
+proof fn minimum_marks_agree(
+  parcel: Parcel,
+  card: RateCard,
+  service: Service,
+  margin: Margin,
+  price: Price,
+) {
+  require rules.price(card, service, rules.shipment_of(parcel)) == price
+  claim rules.shipment_of(parcel).is_minimum_narrow(card, margin)
+    == repacking_lifts_minimum(parcel, card, margin, price)
+
+  (shape, address) = (rules.shipment_of(parcel).shape, parcel.address())
+  (box, smaller) = (shape.rounded(card.side_step), shape.trimmed(margin).rounded(card.side_step))
+  prove every surcharge in card.surcharges {
+    sets_off(parcel, card.side_step, surcharge) == box.triggers(surcharge, address)
+  } by {
+    tape_agrees(parcel, card.side_step)
+  }
+
+  prove every surcharge in card.surcharges {
+    sets_off(repacked(parcel, margin), card.side_step, surcharge)
+      == smaller.triggers(surcharge, address)
+  } by {
+    prove rules.shipment_of(repacked(parcel, margin)).shape == shape.trimmed(margin)
+    tape_agrees(repacked(parcel, margin), card.side_step)
+  }
+
+  prove price.minimum_from == rules.name_at(card.surcharges, box.raised_by(card, address))
+  if box.raised_by(card, address) is some(named) {
+    prove box.strictest(card.surcharges, address, card.surcharges.size) == named
+    prove has_greatest_minimum(parcel, card, named)
+    prove every at in 0..card.surcharges.size {
+      at == named or not has_greatest_minimum(parcel, card, at)
+    }
+  }
+}
+
 // The shipper is told of every near miss that's in the price, whether as a fee or as its weight.
 // This returns the answer, and whether its quote says that anything is narrow.
 pub fn hides_no_near_miss(
@@ -525,15 +562,25 @@ pub fn hides_no_near_miss(
 ) -> (Choice, Bool)? {
   require index < batch.size
   claim if succeeds and result is some((choice, has_narrow)) {
-    has_narrow
-      == (choice.offer.surcharges.any(charge => charge.is_narrow)
-        or repacking_lifts_minimum(batch[index], cards[choice.card], margin, choice.offer.price()))
+    by_weight =
+      repacking_lifts_minimum(batch[index], cards[choice.card], margin, choice.offer.price())
+    choice.offer.is_minimum_narrow == by_weight
+      and has_narrow == (choice.offer.surcharges.any(charge => charge.is_narrow) or by_weight)
   }
 
   chooser = Chooser(cards, margin)
   quotes = chooser.choose(batch)
   quote = try quotes.for_parcel(index)
-  (as_plain(quote), quote.has_narrow_surcharge())
+  choice = as_plain(quote)
+  spec card = cards[choice.card]
+  proof minimum_marks_agree(
+    batch[index],
+    card,
+    card.services[choice.service],
+    margin,
+    choice.offer.price(),
+  )
+  (choice, quote.has_narrow_surcharge())
 }
 
 // The answer, and its base price and surcharges with fuel included.

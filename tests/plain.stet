@@ -235,6 +235,7 @@ pub fn offer(card: RateCard, service: Service, margin: Margin, parcel: Measured)
   claim if result is some(found) {
     rules.price(card, service, parcel.shipment()) == found.price()
       and lines_of(found.surcharges) == parcel.shipment().lines(card, margin)
+      and found.is_minimum_narrow == parcel.shipment().is_minimum_narrow(card, margin)
   }
 
   box = rounded(parcel, card.side_step)
@@ -359,6 +360,7 @@ pub spec fn is_offered(
 ) -> Bool {
   rules.price_at(cards, choice.card, choice.service, shipment) == choice.offer.price()
     and lines_of(choice.offer.surcharges) == shipment.lines(cards[choice.card], margin)
+    and choice.offer.is_minimum_narrow == shipment.is_minimum_narrow(cards[choice.card], margin)
 }
 
 spec fn beats(best: Choice?, card: Int, service: Int, other: Price?) -> Bool {

@@ -41,6 +41,7 @@ pub fn as_plain(quote: Quote) -> plain.Choice {
   claim result.card == quote.card_index and result.service == quote.service_index
   claim result.offer.price() == quote.price()
     and plain.lines_of(result.offer.surcharges) == quote.lines()
+    and result.offer.is_minimum_narrow == quote.is_minimum_narrow()
 
   surcharges = quote.surcharges().map(charge => {
     plain.Charge { name: charge.name, cents: charge.cents, is_narrow: charge.is_narrow }
