@@ -267,10 +267,44 @@ proof fn Chart.lowest_is_an_offer(self, row: Position, all: Terms, shipment: Shi
     section => cell == section.cell_in(@cells, row, shape)
       and picks.step_of(pick) == section.step_for(shape)
   ) is some(section) {
-    prove is_listed(cell, all.entries, section, shipment.address(), section.step_for(shape))
+    // The search is too long to rely on without these steps.
+    prove is_sound(@cells, row, @sections, all.entries, shipment.address(), shipment.deadline)
+    prove cell == @cells[row + section.start + section.step_for(shape)]
+    prove section.step_for(shape) < section.last_step
+      and picks.days_in(cell) <= shipment.deadline
+      and is_listed(cell, all.entries, section, shipment.address(), section.step_for(shape))
     entry = all.entries[number]
     prove is_plain_for(entry, shape)
 
-    flats.flat_fees_are_all(entry.card, all.margin, shape, shipment.address())
+    steps = shape.rounded(entry.card.side_step).steps(entry.card.weight_step, entry.card.divisor)
+    prove section.is_for(entry.card)
+    prove section.ruler.reading(shape) == shape.rounded(entry.card.side_step)
+    prove section.step_for(shape) + 1 == steps
+    plain_parcel_gets_bare_offer(all, shipment, number, steps)
   }
+}
+
+// A parcel that's plain for a service is offered its listed fare and the flat fees, and no more.
+proof fn plain_parcel_gets_bare_offer(all: Terms, shipment: Shipment, number: Int, steps: Int) {
+  require 0 <= number < all.entries.size, shipment.shape.is_real()
+
+  spec entry = all.entries[number]
+  spec (card, address) = (entry.card, shipment.address())
+
+  require is_plain_for(entry, shipment.shape)
+  require steps == shipment.shape.rounded(card.side_step).steps(card.weight_step, card.divisor)
+  require flats.probe(card).billed_steps(card, address) <= steps
+
+  claim if rules.listed_fare(entry.service, shipment.zone, steps) is some(fare)
+      and fare.days <= shipment.deadline {
+    all.offer(number, shipment) is some(offer)
+      and offer.days == fare.days
+      and offer.step == steps - 1
+      and offer.total == bare_total(entry, address, fare.cents)
+      and offer.charged == fees.charged_bits(card, flats.probe(card), address)
+      and offer.narrow == 0
+      and offer.raised_by is none
+  }
+
+  flats.flat_fees_are_all(card, all.margin, shipment.shape, address)
 }
