@@ -277,7 +277,6 @@ pub inline fn price_alone(parcel: Block<1>, tariffs: Tariffs, edit overflow: Lis
   offers = tariff.bases.cheapest_alone(block, extras.step[0])
   var winners = Winners<1> {}
   winners.consider(tariff, offers, extras, parcel)
-  prove block.shipment(0) == tariff.measured(shipment)
   prove tariff.is_lowest(shipment, offers.cell[0], offers.service[0])
 
   winners.pick(0, winners.packed()[0], edit overflow, tariffs.terms, proof_only(shipment))

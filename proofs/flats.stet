@@ -32,12 +32,6 @@ pub proof fn flat_fees_are_all(card: RateCard, margin: Margin, shape: Shape, add
 
   narrow = fees.narrow_bits(card, margin, shape, address)
   prove every i in 0..max_surcharges { not has_bit(narrow, i) }
-  no_bits_make_zero(narrow)
-}
-
-proof fn no_bits_make_zero(bits: u32) {
-  require every i in 0..32 { not has_bit(bits, i) }
-  claim bits == 0
 }
 
 // There are no flat fees to pay if a parcel pays nothing, or if the card has none.

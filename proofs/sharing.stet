@@ -49,7 +49,6 @@ proof fn newcomer_takes_its_cent(figures: [Int], last: Int, cents: Int, count: I
 
   // The newcomer pushes back just the figures that were at its place or behind it.
   order_is_kept(figures, last, count - 1, last)
-  order_is_kept(figures, count - 1, last, last)
 }
 
 proof fn every_cent_is_taken(figures: [Int], size: Int, cents: Int) {

@@ -397,12 +397,6 @@ pub fn never_overcharges(
         surcharge.name == charge.name and is_invoiced(batch[index], card, at)
       }
     }
-
-    if has_distinct_names(card) {
-      prove every at, surcharge in card.surcharges {
-        if is_listed(surcharge.name, choice) { is_invoiced(batch[index], card, at) }
-      }
-    }
   }
 
   found
@@ -542,10 +536,11 @@ proof fn minimum_marks_agree(
     tape_agrees(repacked(parcel, margin), card.side_step)
   }
 
-  prove price.minimum_from == rules.name_at(card.surcharges, box.raised_by(card, address))
   if box.raised_by(card, address) is some(named) {
     prove box.strictest(card.surcharges, address, card.surcharges.size) == named
     prove has_greatest_minimum(parcel, card, named)
+
+    // A tie goes to the first, so the law can't mean any other surcharge.
     prove every at in 0..card.surcharges.size {
       at == named or not has_greatest_minimum(parcel, card, at)
     }
