@@ -32,16 +32,18 @@ fn main() {
     }
 
     Console.print("{quote.carrier} {quote.service}: {quote.total} cents")
-    for charge in quote.surcharges() {
-      if charge.is_narrow { Console.print("Repack it to save the {charge.name} surcharge") }
-    }
+    for charge in quote.surcharges() { Console.print("{charge.name}: {charge.cents} cents") }
+    if quote.has_narrow_surcharge() { Console.print("That's a near miss, so quote it repacked too") }
   }
 }
 ```
 ```text
 Heron Ground: 1688 cents
-Repack it to save the Long surcharge
+Long: 900 cents
+That's a near miss, so quote it repacked too
 ```
+A near miss promises no saving. Quoting the repacked parcel gives the real one.
+
 A quote also has `base`, `fuel`, `days`, `billed_grams`, `card_index` and `service_index`. For a longer
 example, see demo/main.stet, which `stet build demo/main.stet -o tmp/demo && tmp/demo` runs.
 
@@ -131,7 +133,7 @@ So a card in pounds or inches is only approximated, and can be a step out near a
   a padded one (see "Ranges"), so turn an empty column into `none`.
 - **A surcharge is narrow** if the parcel pays it, and wouldn't with the margin taken off each side and off
   its weight, stopping at 1 mm and 1 g. It might then pay another of the group, or lose a minimum's lower
-  price, so repacking doesn't always save the whole amount.
+  price, so repacking may save less than its amount, or even cost more.
   The margin comes off the sides as entered, and the card then rounds them. It's 20 mm and 500 g, unless
   you pass another, as in `Chooser(cards, Margin { millimeters: 5, grams: 100 })`.
   A quote only has the chosen service's surcharges.
