@@ -42,7 +42,7 @@ Heron Ground: 1688 cents
 Long: 900 cents
 That's a near miss, so quote it repacked too
 ```
-A near miss promises no saving. Quoting the repacked parcel gives the real one.
+A near miss promises no saving. Quoting the repacked parcel gives the real one (see "Near misses").
 
 A quote also has `base`, `fuel`, `days`, `billed_grams`, `card_index` and `service_index`. For a longer
 example, see demo/main.stet, which `stet build demo/main.stet -o tmp/demo && tmp/demo` runs.
@@ -106,6 +106,55 @@ Home: 300 cents
 Long: 1400 cents
 ```
 
+## Near misses
+A surcharge that a parcel only just triggers is *narrow*. There are three ways to ask:
+- `charge.is_narrow` is for a surcharge that the quote lists.
+- `quote.is_minimum_narrow()` is for the one that `quote.minimum_from()` names, which may not be listed.
+- `quote.has_narrow_surcharge()` is whether the quote has anything narrow, of either kind.
+
+None of them says what repacking would save. The parcel might pay another of the group instead, or lose a
+minimum's lower price and cost more. For the real saving, quote the repacked parcel:
+
+```stet
+import shipping/parcels { Cents, Chooser, Parcel, RateCard, Service, Surcharge, ZoneRate }
+
+fn main() {
+  prices = List.filled_by(60, step => Cents(600 + 100 * step))
+  long = Surcharge { name: "Long", cents: 900, over: [:longest_side(1_200)], group: "Handling" }
+  wide = Surcharge { name: "Wide", cents: 1_200, over: [:middle_side(50)], group: "Handling" }
+  otter = RateCard {
+    carrier: "Otter",
+    divisor: 5_000,
+    weight_step: 1_000,
+    surcharges: [Surcharge { ..long, minimum_grams: 18_000 }, wide],
+    services: [Service { name: "Ground", rates: [ZoneRate { zone: 1, days: 1, prices }] }],
+  }
+
+  chooser = Chooser([otter])
+  pole = Parcel { sides: [1_210, 100, 100], grams: 1_000, zone: 1, deadline: 1 }
+  quotes = chooser.choose([pole])
+  quote = quotes.for_parcel(0) else return
+  if not quote.has_narrow_surcharge() { return }
+
+  for charge in quote.surcharges() {
+    if charge.is_narrow { Console.print("It only just pays {charge.name}") }
+  }
+
+  if quote.minimum_from() is some(name) and quote.is_minimum_narrow() {
+    Console.print("It's billed as {quote.billed_grams} g because it only just triggers {name}")
+  }
+
+  requotes = chooser.choose([Parcel { ..pole, sides: [1_190, 80, 80] }])
+  if requotes.for_parcel(0) is some(repacked) and repacked.total < quote.total {
+    Console.print("Repacking it saves {quote.total - repacked.total} cents")
+  }
+}
+```
+```text
+It's billed as 18000 g because it only just triggers Long
+Repacking it saves 1600 cents
+```
+
 ## How a parcel is priced
 Lengths are in millimeters, weights in grams, prices in cents and deadlines in days, all in whole numbers.
 So a card in pounds or inches is only approximated, and can be a step out near a step's edge.
@@ -131,12 +180,14 @@ So a card in pounds or inches is only approximated, and can be a step out near a
 - **A group's name** matches another only if it's spelled exactly the same, so "Handling" and "handling"
   are two groups. For no group, leave `group` out or give `none`. A blank name makes a bad card, as does
   a padded one (see "Ranges"), so turn an empty column into `none`.
-- **A surcharge is narrow** if the parcel pays it, and wouldn't with the margin taken off each side and off
+- **A listed surcharge is narrow** if the parcel wouldn't pay it with the margin taken off each side and off
   its weight, stopping at 1 mm and 1 g. It might then pay another of the group, or lose a minimum's lower
   price, so repacking may save less than its amount, or even cost more.
   The margin comes off the sides as entered, and the card then rounds them. It's 20 mm and 500 g, unless
   you pass another, as in `Chooser(cards, Margin { millimeters: 5, grams: 100 })`.
   A quote only has the chosen service's surcharges.
+- **The surcharge that's named for the billed weight is narrow** if the parcel wouldn't trigger it with the
+  margin taken off, whether or not it pays it. No other unpaid surcharge is ever narrow.
 - **A flat fee** is a surcharge that's over `:weight(0)`. It's never narrow, even for homes only.
 - **Fuel** is a percentage of the base price and the paid surcharges, to the nearest cent. A half
   rounds up.
@@ -281,7 +332,9 @@ They go by the sides as the card rounds them:
 - **It's never billed below** its real weight, its size-based weight, or the minimum of a surcharge that
   it triggers.
 - **`minimum_from()` names a surcharge** exactly when a minimum raised the billed weight.
-- **A surcharge is narrow** exactly when the parcel pays it, and taking the margin off would escape it.
+- **A listed surcharge is narrow** exactly when taking the margin off would escape it.
+- **The one that's named for the billed weight is narrow** exactly when taking the margin off would stop
+  triggering it. A quote has something narrow exactly when that one is, or a listed one is.
 - **A parcel that isn't going to a home never pays a surcharge that's for homes only.**
 - **A quote never lists two surcharges of one group.** Of those that the parcel triggers, it lists the
   dearest, and the first of equals.
@@ -302,5 +355,6 @@ They go by the sides as the card rounds them:
   that it holds no spare room for more cells.
 - **That the default margin** is 20 mm and 500 g, the default side step 1 mm, and that a parcel goes to
   a home, or a surcharge has a term, only if it says so.
-- **Which fault a `BadCard` names,** and its message. That it points to the first bad card, and names
-  that card's carrier, is proved.
+- **That the whole programs on this page** print what it says.
+- **Which fault a `BadCard` names,** which surcharge or service it blames, and its message.
+  That it points to the first bad card, and names that card's carrier, is proved.

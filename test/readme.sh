@@ -6,11 +6,18 @@ dir=tmp/readme
 rm -rf $dir
 mkdir -p $dir
 
-# Each block of Stet goes in N.stet, counting from 1.
+# Each block of Stet goes in N.stet, counting from 1, and the text that follows it in N.txt.
 awk -v dir=$dir '
-  /^```/ { file = $0 == "```stet" ? dir "/" ++n ".stet" : ""; next }
+  /^```stet$/ { n += 1; file = dir "/" n ".stet"; next }
+  /^```text$/ { file = dir "/" n ".txt"; next }
+  /^```/ { file = ""; next }
   file { sub("import shipping/parcels", "import parcels"); print > file }
 ' README.md
+
+for program in $(grep -l '^fn main' $dir/*.stet); do
+  stet run "$program" > $dir/printed
+  diff "${program%.stet}.txt" $dir/printed
+done
 
 # Runs the first example on a card where Long is narrow, and repacking saves nothing.
 promises_no_saving() {
