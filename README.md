@@ -155,6 +155,35 @@ It's billed as 18000 g because it only just triggers Long
 Repacking it saves 1600 cents
 ```
 
+## Reading cards from JSON
+**A card with no `divisor` in its JSON is read as `divisor: none`,** so size doesn't count, and a bulky box
+is quoted too little. `json.decode` also skips a field that it doesn't know, so `"Divisor"` has the same
+effect. Read cards with `json.decode_strict`, which refuses a misspelled field at any depth. Even that
+takes a divisor that's simply left out as none, so check for it if your carriers all bill by size:
+
+```stet
+import json { Json }
+import shipping/parcels { RateCard }
+
+data CardFile is Json { cards: List<RateCard> }
+
+fn check(text: Str) {
+  file = json.decode_strict<CardFile>(text) catch e { return Console.print("Refused: {e}") }
+  for card in file.cards {
+    if card.divisor is none { Console.print("{card.carrier} has no divisor") }
+  }
+}
+
+fn main() {
+  check(`{"cards": [{"carrier": "Heron", "Divisor": 5000, "weight_step": 1000, "services": []}]}`)
+  check(`{"cards": [{"carrier": "Heron", "weight_step": 1000, "services": []}]}`)
+}
+```
+```text
+Refused: "cards[0]": line 1: Divisor isn't allowed here. Did you mean divisor?
+Heron has no divisor
+```
+
 ## How a parcel is priced
 Lengths are in millimeters, weights in grams, prices in cents and deadlines in days, all in whole numbers.
 So a card in pounds or inches is only approximated, and can be a step out near a step's edge.
