@@ -317,12 +317,26 @@ takes 28 more, and is always priced in full, if its total is over $5,242.86, it 
 service isn't among the first 128, or a minimum raised its weight. So does one that the chart doesn't
 settle, if it has a surcharge that isn't among its card's first eight.
 
-Each service takes 1 KB, and 4 bytes for each zone from its card's lowest to its highest, times the
-length of that card's longest price list. So number your zones close together: eight services with
-30,000 prices take 230 MB for zones 1 and 250, and under 13 MB for zones 1 and 2. Amounts by zone add
-up to 40 KB a service, if 32 surcharges list zone 255. The chart is a little over 100 KB for the day's
-cards, or twice that with a home fee, and its cells never pass 4 MB. Parcels too heavy for it are priced
-in full.
+Besides its prices, a service takes the memory below. The measured figures are the growth in resident memory
+across `Chooser(…)`, from bench/memory.stet. That has 1,000 cards of one service each, which is the worst
+case, since a card's services share some of it.
+
+| KB a service | Measured | Allow |
+|-|-:|-:|
+| With no surcharges | 2.4 | 4 |
+| With 32 surcharges, and no amounts by zone | 10 | 15 |
+| With 32 surcharges that list zone 255 | 88 | 100 |
+| The same, in one group | 121 | 135 |
+
+Amounts by zone take less if the highest zone that they list is lower. The last column leaves room for
+names of 32 bytes, and six limits on each service and surcharge. However few the services, allow 2 MB
+more for the Chooser itself, besides the chart's cells.
+
+A service's prices take 4 bytes for each zone from its card's lowest to its highest, times the length of
+that card's longest price list, and up to a quarter more as that's rounded up. So number your zones close
+together: eight services with 30,000 prices take 230 MB for zones 1 and 250, and under 13 MB for zones
+1 and 2. The chart is a little over 100 KB for the day's cards, or twice that with a home fee, and its
+cells never pass 4 MB. Parcels too heavy for it are priced in full.
 
 ## What's proved, and what's tested
 rules.stet says in exact numbers what a right quote is. The proofs tie the code to it, so it's the file
@@ -382,6 +396,7 @@ They go by the sides as the card rounds them:
   shipper's.
 - **That the chart settles most parcels,** home fees included, which is what makes the package fast, and
   that it holds no spare room for more cells.
+- **The memory that a service takes,** which is measured by hand.
 - **That the default margin** is 20 mm and 500 g, the default side step 1 mm, and that a parcel goes to
   a home, or a surcharge has a term, only if it says so.
 - **That the whole programs on this page** print what it says.

@@ -6,12 +6,12 @@ import parcels { Chooser, RateCard, Service, Surcharge, ZoneAmount, ZoneRate }
 
 const count = 1_000
 
-// `most` is README.md's figure, in KB a service.
+// `most` is what README.md says to allow, in KB a service.
 table Kind   | fee_count: Size | has_amounts: Bool | has_group: Bool | most: Int {
-  bare       | 0               | false             | false           | 1
-  surcharges | 32              | false             | false           | 1
-  amounts    | 32              | true              | false           | 41
-  grouped    | 32              | true              | true            | 41
+  bare       | 0               | false             | false           | 4
+  surcharges | 32              | false             | false           | 15
+  amounts    | 32              | true              | false           | 100
+  grouped    | 32              | true              | true            | 135
 }
 
 fn card(kind: Kind) -> RateCard {
