@@ -11,9 +11,9 @@ None.
 3. Entering the sides in another order changes nothing.
 4. Every price matches the plain version to the cent, and its items add up to its total. So do its items
    with fuel included, with no line for fuel, even if one then differs by a cent between two quotes.
-5. I'm told that a listed surcharge is narrow exactly when I pay it, and taking the margin off my parcel would
-   escape it, even if I'd then pay another of its group. The margin comes off each side as entered and
-   off the weight, stopping at 1 mm and 1 g, and the card then rounds the sides. It never changes the
+5. I'm told that a listed surcharge is narrow exactly when I pay it, and taking the margin off my parcel
+   would escape it, even if I'd then pay another of its group. The margin comes off each side as entered
+   and off the weight, stopping at 1 mm and 1 g, and the card then rounds the sides. It never changes the
    address or the zone, and it changes no price or choice.
 6. A parcel's answer doesn't depend on the other parcels in its batch, or on the number of cores.
 7. I never pay two surcharges of one group. Of those that my parcel triggers, I pay the dearest for its
