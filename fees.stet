@@ -190,8 +190,9 @@ pub spec fn Extras.is_right(
 ) -> Bool {
   require 0 <= k < n
 
+  raiser = weights.bit_at(weights.position_of(@raised_by[k]))
   @charged[k] == charged_bits(card, shape, address)
-    and (@step[k] == max_prices or @narrow[k] == escaped_bits(card, shape, trimmed, address))
+    and @narrow[k] == (charged_bits(card, shape, address) | raiser) & ~over_bits(card, trimmed)
     and @cents[k] == shape.extra_cents(card.surcharges, address) <= max_extra
     and weights.are_billed(@step[k], @raised_by[k], card, shape, address)
 }
