@@ -1,91 +1,17 @@
 // Surcharges on a carrier's own terms. The answers were worked out by hand.
 
-import ../parcels {
-  BadCard, Cents, Chooser, Grams, Margin, Parcel, RateCard, Service, Side, Surcharge, ZoneAmount,
-  ZoneRate,
-}
-import ./plain { Charge, Choice }
-import ./trials { Trial }
-
-// Its one service costs `first` for a kilogram and a dollar for each further one, up to 60 kg.
-fn card(take surcharges: List<Surcharge>, first: u16 = 600) -> RateCard {
-  prices = List.filled_by(60, step => Cents(first + 100 * step))
-  rates = List.filled_by(3, n => ZoneRate { zone: u8(n + 1), days: 1, prices })
-  services: List<Service> = [Service { name: "Ground", rates }]
-  RateCard { carrier: "Heron", divisor: 5_000, weight_step: 1_000, surcharges, services }
-}
-
-fn box(length: Side, grams: Grams = 1_000, zone: u8 = 1, to_home: Bool = false) -> Parcel {
-  Parcel { sides: [length, 100, 100], grams, zone, deadline: 1, to_home }
-}
-
-const cube = 100
-const pole = 1_210
-const home = Surcharge { name: "Home", cents: 300, over: [:weight(0)], homes_only: true }
-const long = Surcharge { name: "Long", cents: 900, over: [:longest_side(1_200)] }
-const heavy = Surcharge { name: "Heavy", cents: 1_500, over: [:weight(20_000)] }
-
-fn grouped(take surcharge: Surcharge, group: Str = "Handling") -> Surcharge {
-  Surcharge { ..surcharge, group }
-}
-
-fn at_least(take surcharge: Surcharge, minimum_grams: u32) -> Surcharge {
-  Surcharge { ..surcharge, minimum_grams }
-}
-
-fn by_zone(take surcharge: Surcharge, amounts: [(u8, Cents)]) -> Surcharge {
-  Surcharge {
-    ..surcharge,
-    zone_amounts: amounts.map(((zone, cents)) => ZoneAmount { zone, cents }),
-  }
-}
-
-// A large batch that starts with this parcel.
-fn mixed_batch(parcel: Parcel) -> List<Parcel> {
-  List.filled_by(1_100, n => {
-    other = box(Side(1_100 + n % 201), Grams(1 + 23 * n), u8(n % 5), n % 7 < 4)
-    if n % 3 == 0 { parcel } else { other }
-  })
-}
-
-// The answer, which has to be the same alone, in a large mixed batch and in the plain version.
-fn answer(take cards: List<RateCard>, parcel: Parcel, margin: Margin = Margin {}) -> Choice? {
-  expect Trial { cards, margin, batch: mixed_batch(parcel) }.first_difference() is none
-  plain.choose(cards, margin, parcel)
-}
-
-fn winner(take cards: List<RateCard>, parcel: Parcel) -> (Int, Int)? {
-  choice = try answer(cards, parcel)
-  (choice.card, choice.offer.total)
-}
-
-// The total and the surcharges, as in "1700: Long 900 narrow".
-fn invoice(take only: RateCard, parcel: Parcel) -> Text {
-  offer = answer([only], parcel)?.offer else return "no quote"
-  lines = offer.surcharges.map(charge => line(charge))
-  "{offer.total}: {lines.join(", ")}"
-}
-
-// The billed grams, and the surcharge that's named for them.
-fn weight(take only: RateCard, parcel: Parcel) -> Text {
-  offer = answer([only], parcel)?.offer else return "no quote"
-  if offer.minimum_from is some(name) {
-    "{offer.billed_grams} by {name}"
-  } else {
-    "{offer.billed_grams}"
-  }
-}
-
-fn line(charge: Charge) -> Text {
-  "{charge.name} {charge.cents}{if charge.is_narrow { " narrow" } else { "" }}"
+import ../parcels { BadCard, Cents, Chooser, Margin, Parcel, RateCard, Surcharge }
+import ./helpers {
+  answer, at_least, box, by_zone, card, cube, ground, grouped, heavy, home, invoice, long, pole,
+  weight, wide, winner,
 }
 
 test "a home fee is paid only for a home, and can change the choice" {
-  cards: List<RateCard> = [card([home]), card([], 800)]
-  expect winner(cards, box(cube)) == (0, 600)
-  expect winner(cards, box(cube, to_home: true)) == (1, 800)
+  cards: List<RateCard> = [card([home]), card([], ground(800))]
+  expect winner(cards, cube()) == (0, 600)
+  expect winner(cards, cube(to_home: true)) == (1, 800)
   with_fuel = RateCard { ..card([home]), fuel: 1_000 }
-  expect invoice(with_fuel, box(cube, to_home: true)) == "990: Home 300"
+  expect invoice(with_fuel, cube(to_home: true)) == "990: Home 300"
 }
 
 test "a parcel doesn't go to a home unless it says so" {
@@ -95,16 +21,16 @@ test "a parcel doesn't go to a home unless it says so" {
 
 test "a surcharge for homes still needs the parcel to be over a limit" {
   for_homes = card([Surcharge { ..long, homes_only: true }])
-  expect invoice(for_homes, box(pole, to_home: true)) == "1700: Long 900 narrow"
+  expect invoice(for_homes, pole(to_home: true)) == "1700: Long 900 narrow"
   expect invoice(for_homes, box(1_200, to_home: true)) == "800: "
-  expect invoice(for_homes, box(pole)) == "800: "
+  expect invoice(for_homes, pole()) == "800: "
 }
 
 test "a zone pays its own amount if it has one, and is told of it even if that's 0" {
   zoned = card([by_zone(long, [(2, 1_400), (3, 0), (255, 7)])])
-  expect invoice(zoned, box(pole)) == "1700: Long 900 narrow"
-  expect invoice(zoned, box(pole, zone: 2)) == "2200: Long 1400 narrow"
-  expect invoice(zoned, box(pole, zone: 3)) == "800: Long 0 narrow"
+  expect invoice(zoned, pole()) == "1700: Long 900 narrow"
+  expect invoice(zoned, pole(zone: 2)) == "2200: Long 1400 narrow"
+  expect invoice(zoned, pole(zone: 3)) == "800: Long 0 narrow"
 }
 
 test "a surcharge that lists a zone twice makes a bad card, even at the same amount" {
@@ -117,7 +43,7 @@ test "a surcharge that lists a zone twice makes a bad card, even at the same amo
 }
 
 test "only the dearest of a group is paid, and it's narrow even if another would take its place" {
-  parcel = box(pole, 20_400)
+  parcel = pole(20_400)
   both = "5000: Long 900 narrow, Heavy 1500 narrow"
   expect invoice(card([grouped(long), grouped(heavy)]), parcel) == "4100: Heavy 1500 narrow"
   expect invoice(card([grouped(long), grouped(heavy, "handling")]), parcel) == both
@@ -140,9 +66,8 @@ test "a blank or padded group makes a bad card, and the first surcharge with one
 }
 
 test "two fees are in one group only if its name is spelled exactly the same" {
-  parcel = box(pole, to_home: true)
-  var level = card([])
-  for edit rate in level.services[0].rates { rate.prices = List.filled(60, Cents(1_800)) }
+  parcel = pole(to_home: true)
+  level = card([], ground(1_800, further: 0))
   expect winner([card([long, home])], parcel) == (0, 2_000)
   expect winner([card([long, home]), level], parcel) == (1, 1_800)
 
@@ -160,26 +85,26 @@ test "the dearest of a group depends on the zone, and a tie goes to the first" {
 
 test "a surcharge that isn't triggered doesn't stand in for its group" {
   for_homes = card([grouped(long), grouped(Surcharge { ..heavy, homes_only: true })])
-  expect invoice(for_homes, box(pole, 20_400)) == "3500: Long 900 narrow"
-  expect invoice(for_homes, box(pole, to_home: true)) == "1700: Long 900 narrow"
+  expect invoice(for_homes, pole(20_400)) == "3500: Long 900 narrow"
+  expect invoice(for_homes, pole(to_home: true)) == "1700: Long 900 narrow"
 }
 
 test "a group reaches no further than its card" {
-  expect winner([card([grouped(heavy)]), card([grouped(long)])], box(pole, 20_400)) == (1, 3_500)
+  expect winner([card([grouped(heavy)]), card([grouped(long)])], pole(20_400)) == (1, 3_500)
 }
 
 test "a minimum raises the billed weight, but limits and surcharges go by the real one" {
   var limited = card([at_least(long, 24_500), heavy])
   limited.services[0].limits = [:weight(24_400)]
-  expect invoice(limited, box(pole)) == "3900: Long 900 narrow"
-  expect weight(limited, box(pole)) == "25000 by Long"
-  expect invoice(limited, box(pole, 24_100)) == "5400: Long 900 narrow, Heavy 1500"
-  expect weight(limited, box(pole, 24_100)) == "25000"
-  expect invoice(limited, box(cube)) == "600: "
+  expect invoice(limited, pole()) == "3900: Long 900 narrow"
+  expect weight(limited, pole()) == "25000 by Long"
+  expect invoice(limited, pole(24_100)) == "5400: Long 900 narrow, Heavy 1500"
+  expect weight(limited, pole(24_100)) == "25000"
+  expect invoice(limited, cube()) == "600: "
 }
 
 test "a minimum counts even if another of its group is paid" {
-  parcel = box(pole, 20_400)
+  parcel = pole(20_400)
   heavy_minimum: u32 = each(0, 30_000)
   both = card([grouped(at_least(long, 30_000)), grouped(at_least(heavy, heavy_minimum))])
   expect invoice(both, parcel) == "5000: Heavy 1500 narrow"
@@ -188,21 +113,21 @@ test "a minimum counts even if another of its group is paid" {
 
 test "the greatest minimum is named, even if a lesser one rounds to the same step" {
   both = card([at_least(long, 29_001), at_least(heavy, 29_002)])
-  expect weight(both, box(pole, 20_400)) == "30000 by Heavy"
+  expect weight(both, pole(20_400)) == "30000 by Heavy"
 }
 
 test "a service with no price for the minimum refuses the parcel" {
   past_the_list = card([grouped(at_least(long, each(60_001, 0xffff_ffff))), grouped(heavy)])
-  expect invoice(past_the_list, box(pole, 20_400)) == "no quote"
-  expect winner([past_the_list, card([], 5_000)], box(pole)) == (1, 5_200)
-  expect weight(card([at_least(long, 60_000)]), box(pole)) == "60000 by Long"
+  expect invoice(past_the_list, pole(20_400)) == "no quote"
+  expect winner([past_the_list, card([], ground(5_000))], pole()) == (1, 5_200)
+  expect weight(card([at_least(long, 60_000)]), pole()) == "60000 by Long"
 }
 
 test "a minimum's price counts even if it's lower" {
   var cut = card([at_least(Surcharge { ..long, cents: 0 }, 18_000)])
   for edit rate in cut.services[0].rates { rate.prices[17] = 500 }
-  expect winner([cut, card([], 550)], box(pole)) == (0, 500)
-  expect winner([cut, card([], 550)], box(cube)) == (1, 550)
+  expect winner([cut, card([], ground(550))], pole()) == (0, 500)
+  expect winner([cut, card([], ground(550))], cube()) == (1, 550)
 }
 
 test "the terms work together, on the sides as the card rounds them" {
@@ -217,37 +142,32 @@ test "the terms work together, on the sides as the card rounds them" {
 test "a flat fee can differ by zone, share a group and have a minimum" {
   varied = grouped(at_least(by_zone(home, [(2, 1_000)]), 2_000))
   both = card([grouped(long), varied])
-  expect invoice(both, box(cube, 2_000, zone: 2, to_home: true)) == "1700: Home 1000"
-  expect invoice(both, box(cube, zone: 3, to_home: true)) == "1000: Home 300"
-  expect weight(both, box(cube, to_home: true)) == "2000 by Home"
-  expect invoice(both, box(pole, to_home: true)) == "1700: Long 900 narrow"
-  expect invoice(both, box(pole, zone: 2, to_home: true)) == "1800: Home 1000"
-  expect invoice(both, box(cube, zone: 2)) == "600: "
+  expect invoice(both, cube(2_000, zone: 2, to_home: true)) == "1700: Home 1000"
+  expect invoice(both, cube(zone: 3, to_home: true)) == "1000: Home 300"
+  expect weight(both, cube(to_home: true)) == "2000 by Home"
+  expect invoice(both, pole(to_home: true)) == "1700: Long 900 narrow"
+  expect invoice(both, pole(zone: 2, to_home: true)) == "1800: Home 1000"
+  expect invoice(both, cube(zone: 2)) == "600: "
 }
 
 test "a home fee is listed wherever it is on its card" {
   last = card(List.filled(each(7, 8, 31), heavy) + [home])
-  expect invoice(last, box(cube, to_home: true)) == "900: Home 300"
+  expect invoice(last, cube(to_home: true)) == "900: Home 300"
 }
 
-const wide = Surcharge { name: "Wide", cents: 1_200, over: [:middle_side(50)] }
 const long_or_wide = card([grouped(at_least(long, 18_000)), grouped(wide)])
 
 // The total, the surcharge that's named for the billed weight, and whether anything is narrow.
 fn warning(take only: RateCard, parcel: Parcel, margin: Margin = Margin {}) -> Text {
-  offer = answer([only], parcel, margin)?.offer else return "no quote"
-  chooser = Chooser([only], margin)
-  (alone, among_many) = (chooser.choose([parcel]), chooser.choose(mixed_batch(parcel)))
-  has_narrow = alone.for_parcel(0)?.has_narrow_surcharge() == true
-  expect among_many.for_parcel(0)?.has_narrow_surcharge() == has_narrow
-
+  found = answer([only], parcel, margin) else return "no quote"
+  offer = found.offer
   named = "{offer.minimum_from else "none"}{if offer.is_minimum_narrow { " narrow" } else { "" }}"
-  "{offer.total} by {named}, {if has_narrow { "something" } else { "nothing" }} narrow"
+  "{offer.total} by {named}, {if found.has_narrow { "something" } else { "nothing" }} narrow"
 }
 
 test "a near miss that raises the billed weight is narrow, even if another of its group is paid" {
-  expect invoice(long_or_wide, box(each(pole, 1_220, 1_221))) == "3500: Wide 1200"
-  expect warning(long_or_wide, box(pole)) == "3500 by Long narrow, something narrow"
+  expect invoice(long_or_wide, box(each(1_210, 1_220, 1_221))) == "3500: Wide 1200"
+  expect warning(long_or_wide, pole()) == "3500 by Long narrow, something narrow"
   expect warning(long_or_wide, box(1_220)) == "3500 by Long narrow, something narrow"
   expect warning(long_or_wide, box(1_221)) == "3500 by Long, nothing narrow"
   expect warning(long_or_wide, box(1_200)) == "2000 by none, nothing narrow"
@@ -261,41 +181,41 @@ test "the margin comes off before the card rounds, for the surcharge that's name
 }
 
 test "an unpaid near miss isn't narrow unless its minimum raised the billed weight" {
-  expect warning(long_or_wide, box(pole, 17_000)) == "3500 by Long narrow, something narrow"
-  expect warning(long_or_wide, box(pole, 17_001)) == "3500 by none, nothing narrow"
+  expect warning(long_or_wide, pole(17_000)) == "3500 by Long narrow, something narrow"
+  expect warning(long_or_wide, pole(17_001)) == "3500 by none, nothing narrow"
 }
 
 test "of equal minimums, only the one that's named can be narrow" {
   (first, second) = (grouped(at_least(long, 18_000)), grouped(at_least(wide, 18_000)))
-  expect warning(card([first, second]), box(pole)) == "3500 by Long narrow, something narrow"
-  expect warning(card([second, first]), box(pole)) == "3500 by Wide, nothing narrow"
+  expect warning(card([first, second]), pole()) == "3500 by Long narrow, something narrow"
+  expect warning(card([second, first]), pole()) == "3500 by Wide, nothing narrow"
 }
 
 test "a paid surcharge keeps its own mark, whichever is named for the billed weight" {
   alone = card([at_least(long, 18_000)])
-  expect invoice(alone, box(pole)) == "3200: Long 900 narrow"
-  expect warning(alone, box(pole)) == "3200 by Long narrow, something narrow"
+  expect invoice(alone, pole()) == "3200: Long 900 narrow"
+  expect warning(alone, pole()) == "3200 by Long narrow, something narrow"
 
   flat = Surcharge { name: "Flat", cents: 0, over: [:weight(0)], minimum_grams: 20_000 }
   both = card([at_least(long, 18_000), flat])
-  expect invoice(both, box(pole)) == "3400: Long 900 narrow, Flat 0"
-  expect warning(both, box(pole)) == "3400 by Flat, something narrow"
+  expect invoice(both, pole()) == "3400: Long 900 narrow, Flat 0"
+  expect warning(both, pole()) == "3400 by Flat, something narrow"
 }
 
 test "the surcharge that's named can be narrow wherever it is on its card" {
   last = card([grouped(wide)] + List.filled(each(6, 7, 30), heavy) + [long_or_wide.surcharges[0]])
-  expect invoice(last, box(pole)) == "3500: Wide 1200"
-  expect warning(last, box(pole)) == "3500 by Long narrow, something narrow"
+  expect invoice(last, pole()) == "3500: Wide 1200"
+  expect warning(last, pole()) == "3500 by Long narrow, something narrow"
 }
 
 test "repacking for a narrow surcharge may save none of it, or cost more" {
-  repacked = Parcel { ..box(pole, 500), sides: [1_190, 80, 80] }
+  repacked = Parcel { ..pole(500), sides: [1_190, 80, 80] }
   either = card([grouped(long), grouped(Surcharge { ..wide, cents: 900 })])
-  expect invoice(either, box(pole)) == "1700: Long 900 narrow"
+  expect invoice(either, pole()) == "1700: Long 900 narrow"
   expect invoice(either, repacked) == "1600: Wide 900"
 
   var cut = card([at_least(Surcharge { ..long, cents: 0 }, 18_000)])
   for edit rate in cut.services[0].rates { rate.prices[17] = 500 }
-  expect invoice(cut, box(pole)) == "500: Long 0 narrow"
+  expect invoice(cut, pole()) == "500: Long 0 narrow"
   expect invoice(cut, repacked) == "700: "
 }
