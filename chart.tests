@@ -1,5 +1,6 @@
 import sim
 import ./cards { Cents, Limit, Service, Side, ZoneRate }
+import ./tests/helpers { home }
 import ./tests/trials { Trial }
 
 fn card(days: u8, take prices: List<Cents>, take limits: List<Limit> = []) -> RateCard {
@@ -57,8 +58,6 @@ test "a minimum weight unsettles only the lighter steps that it could make cheap
   expect reading(chart, parcel(100, grams: 3_000)) == :unsettled
   expect reading(chart, parcel(100, grams: 5_000)) == :service(0)
 }
-
-const home = Surcharge { name: "Home", cents: 300, over: [:weight(0)], homes_only: true }
 
 test "a flat fee is in the chart, for just the addresses that pay it" {
   var with_fee = card(1, [400])

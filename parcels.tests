@@ -1,78 +1,53 @@
 import ./bench/shipper { Day }
 import ./blocks { Block }
 import ./chart { Reader }
+import ./tests/helpers { box, card, flat, ground, home, long, pole, winner }
 import ./tests/trials { Trial }
 
-// A card with one service, which takes two days to zone 1 and costs a dollar more for each
-// kilogram.
-fn card(
-  carrier: Str,
-  first: u16,
-  take surcharges: List<Surcharge> = [],
-  fuel: BasisPoints = 0,
-) -> RateCard {
-  prices = List.filled_by(40, step => Cents(first + 100 * step))
-  services: List<Service> = [
-    Service { name: "Ground", rates: [ZoneRate { zone: 1, days: 2, prices }] },
-  ]
-  RateCard { carrier, divisor: 5_000, weight_step: 1_000, surcharges, fuel, services }
-}
-
-const tube = Parcel { sides: [100, 1_210, 100], grams: 900, zone: 1, deadline: 2 }
-const long = Surcharge { name: "Long", cents: 1_000, over: [:longest_side(1_200)] }
-
-fn carrier_for(parcel: Parcel, take rate_cards: List<RateCard>) -> Text? {
-  chooser = Chooser(rate_cards)
-  quotes = chooser.choose([parcel])
-  "{(try quotes.for_parcel(0)).carrier}"
-}
-
 test "a quote names the service and itemizes the price" {
-  heavy = Surcharge { name: "Heavy", cents: 700, over: [:weight(900)] }
-  wide = Surcharge { name: "Wide", cents: 200, over: [:girth(300)] }
-  chooser = Chooser([card("Otter", 5_000), card("Heron", 500, [long, heavy, wide], 1_250)])
-  quotes = chooser.choose([tube])
+  unmet = Surcharge { name: "Heavy", cents: 700, over: [:weight(900)] }
+  bulky = Surcharge { name: "Bulky", cents: 200, over: [:girth(300)] }
+  dear = card([], ground(5_000), carrier: "Otter")
+  chooser = Chooser([dear, card([long, unmet, bulky], ground(days: 2), 1_250)])
+  quotes = chooser.choose([Parcel { sides: [100, 1_210, 100], grams: 900, zone: 1, deadline: 2 }])
   quote = quotes.for_parcel(0) else panic("the parcel was refused")
 
   expect (quote.card_index, quote.service_index) == (1, 0)
   expect quote.carrier == "Heron" and quote.service == "Ground"
   expect (quote.days, quote.billed_grams) == (2, 3_000)
-  expect (quote.base, quote.fuel, quote.total) == (700, 238, 2_138)
+  expect (quote.base, quote.fuel, quote.total) == (800, 238, 2_138)
   expect quote.has_narrow_surcharge()
   expect quote.surcharges() == [
-    Charge { name: "Long", cents: 1_000, is_narrow: true },
-    Charge { name: "Wide", cents: 200, is_narrow: false },
+    Charge { name: "Long", cents: 900, is_narrow: true },
+    Charge { name: "Bulky", cents: 200, is_narrow: false },
   ]
 }
 
 test "cards are compared by their totals, and a tie goes to the first" {
-  expect carrier_for(tube, [card("Heron", 500, [long]), card("Otter", 1_499)]) == "Otter"
-  expect carrier_for(tube, [card("Heron", 500, [long]), card("Otter", 1_500)]) == "Heron"
-  expect carrier_for(tube, [card("Otter", 1_500), card("Heron", 500, [long])]) == "Otter"
-  expect carrier_for(tube, [card("Heron", 500, fuel: 1_000), card("Otter", 569)]) == "Otter"
+  expect winner([card([long]), card([], ground(1_499))], pole()) == (1, 1_699)
+  expect winner([card([long]), card([], ground(1_500))], pole()) == (0, 1_700)
+  expect winner([card([], ground(1_500)), card([long])], pole()) == (0, 1_700)
+  expect winner([card(fuel: 1_000), card([], ground(679))], pole()) == (1, 879)
 }
 
 test "a parcel that nobody can deliver in time has no quote" {
-  expect carrier_for(Parcel { ..tube, deadline: 1 }, [card("Heron", 500)]) is none
-  expect carrier_for(tube, []) is none
-  expect carrier_for(tube, [RateCard { ..card("Heron", 500), services: [] }]) is none
+  expect winner([card([], ground(days: 2))], pole()) is none
+  expect winner([], pole()) is none
+  expect winner([RateCard { ..card(), services: [] }], pole()) is none
 }
 
 test "each parcel gets its own answer, whatever the size of the batch" {
   size = each(0, 1, 8, 9, 31, 32, 33, 63, 64, 65, 95, 128, 1_024, 1_025, 2_100)
-  chooser = Chooser([card("Heron", 500)])
-  quotes = chooser.choose(List.filled_by(size, n => Parcel {
-    ..tube,
-    grams: Grams(3_000 + n % 37 * 1_000),
-  }))
+  chooser = Chooser([card()])
+  quotes = chooser.choose(List.filled_by(size, n => pole(Grams(3_000 + n % 37 * 1_000))))
 
   expect quotes.size == size
-  for n in 0..size { expect quotes.for_parcel(n)?.total == 700 + n % 37 * 100 }
+  for n in 0..size { expect quotes.for_parcel(n)?.total == 800 + n % 37 * 100 }
 }
 
 test "a chooser can't be made from a bad card" {
-  bad = card("Otter", 500, List.filled(33, long))
-  expect Chooser([card("Heron", 500), bad]) fails BadCard { card: 1, .. }
+  bad = card(List.filled(33, long))
+  expect Chooser([card(), bad]) fails BadCard { card: 1, .. }
 }
 
 test "a chart that's short of room changes no quote" (seed: u64, room: u8) {
@@ -97,28 +72,22 @@ test "a chooser's chart settles most of a shipper's day" {
 }
 
 test "a batch keeps no addresses unless a card's terms need them" {
-  flat = Surcharge { name: "Peak", cents: 150, over: [:weight(0)] }
-  (surcharge, kept) = each((flat, 0), (Surcharge { ..flat, homes_only: true }, 1))
-  chooser = Chooser([card("Heron", 500, [surcharge])])
-  expect chooser.choose([tube]).addresses.size == kept
+  (surcharge, kept) = each((flat(150), 0), (home, 1))
+  chooser = Chooser([card([surcharge])])
+  expect chooser.choose([pole()]).addresses.size == kept
 }
 
 test "the first of the cheapest wins among more services than the chart can name" {
   cheapest = each(31, 32, 126, 127, 128, 129)
-  chooser = Chooser(List.filled_by(140, n => card("{n}", if n < cheapest { 501 } else { 500 })))
-  quotes = chooser.choose([tube])
+  chooser = Chooser(List.filled_by(140, n => card([], ground(600 + Int(n < cheapest)))))
+  quotes = chooser.choose([pole()])
   expect quotes.for_parcel(0)?.card_index == cheapest
 }
 
 test "offers that are too dear for a pick are found again in every part of a large batch" {
   dear = Surcharge { ..long, cents: 1_000_000 }
-  rate_cards: List<RateCard> = [card("Heron", 500, [dear])]
-  batch = List.filled_by(2_100, n => Parcel {
-    ..tube,
-    sides: [100, Side(1_198 + n % 5), 100],
-    grams: Grams(3_000 + n % 37 * 1_000),
-  })
-
+  rate_cards: List<RateCard> = [card([dear])]
+  batch = List.filled_by(2_100, n => box(Side(1_198 + n % 5), Grams(3_000 + n % 37 * 1_000)))
   expect Trial { cards: rate_cards, margin: Margin {}, batch }.first_difference() is none
 }
 
@@ -127,11 +96,11 @@ test "any one of 32 surcharges is charged when it's the only one" {
   position = each(0..32)
   unmet = Surcharge { name: "Heavy", cents: 7, over: [:weight(900)] }
   surcharges = List.filled_by(32, n => if n == position { long } else { unmet })
-  chooser = Chooser([card("Heron", 500, surcharges)])
-  quotes = chooser.choose(List.filled(each(1, 64), tube))
+  chooser = Chooser([card(surcharges)])
+  quotes = chooser.choose(List.filled(each(1, 64), pole(900)))
   quote = quotes.for_parcel(0) else panic("the parcel was refused")
-  expect (quote.base, quote.total) == (700, 1_700)
-  expect quote.surcharges() == [Charge { name: "Long", cents: 1_000, is_narrow: true }]
+  expect (quote.base, quote.total) == (800, 1_700)
+  expect quote.surcharges() == [Charge { name: "Long", cents: 900, is_narrow: true }]
 }
 
 // A surcharge has to have a limit, so a flat fee is written with one that every parcel is over.
@@ -152,18 +121,18 @@ test "a surcharge is narrow only if the smallest parcel would escape it" {
   )
 
   peak = Surcharge { name: "Peak", cents: 150, over: [:longest_side(1_200), limit] }
-  chooser = Chooser([card("Heron", 500, [peak])])
-  bead = Parcel { ..tube, sides: [4, 3, 2], grams: 300 }
+  chooser = Chooser([card([peak])])
+  bead = Parcel { ..pole(300), sides: [4, 3, 2] }
   quotes = chooser.choose(List.filled(each(1, 64), bead))
   quote = quotes.for_parcel(0) else panic("the parcel was refused")
-  expect quote.total == 650
+  expect quote.total == 750
   expect quote.surcharges() == [Charge { name: "Peak", cents: 150, is_narrow }]
   expect quote.has_narrow_surcharge() == is_narrow
 }
 
-const fixed: Chooser = Chooser([card("Heron", 500, [long])]) catch _ { panic("a bad card") }
+const fixed: Chooser = Chooser([card([long])]) catch _ { panic("a bad card") }
 
 test "a chooser can be a constant" {
-  quotes = fixed.choose([tube])
+  quotes = fixed.choose([pole()])
   expect quotes.for_parcel(0)?.total == 1_700
 }
