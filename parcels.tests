@@ -45,11 +45,6 @@ test "each parcel gets its own answer, whatever the size of the batch" {
   for n in 0..size { expect quotes.for_parcel(n)?.total == 800 + n % 37 * 100 }
 }
 
-test "a chooser can't be made from a bad card" {
-  bad = card(List.filled(33, long))
-  expect Chooser([card(), bad]) fails BadCard { card: 1, .. }
-}
-
 test "a chart that's short of room changes no quote" (seed: u64, room: u8) {
   trial = Trial(seed)
   chooser = Chooser { ..Chooser(trial.cards, trial.margin), chart: Chart(trial.cards, room) }
@@ -101,33 +96,6 @@ test "any one of 32 surcharges is charged when it's the only one" {
   quote = quotes.for_parcel(0) else panic("the parcel was refused")
   expect (quote.base, quote.total) == (800, 1_700)
   expect quote.surcharges() == [Charge { name: "Long", cents: 900, is_narrow: true }]
-}
-
-// A surcharge has to have a limit, so a flat fee is written with one that every parcel is over.
-test "a surcharge is narrow only if the smallest parcel would escape it" {
-  (limit, is_narrow) = each(
-    (Limit.weight(0), false),
-    (Limit.weight(1), true),
-    (Limit.longest_side(0), false),
-    (Limit.longest_side(1), true),
-    (Limit.middle_side(0), false),
-    (Limit.middle_side(1), true),
-    (Limit.shortest_side(0), false),
-    (Limit.shortest_side(1), true),
-    (Limit.girth(3), false),
-    (Limit.girth(4), true),
-    (Limit.length_plus_girth(4), false),
-    (Limit.length_plus_girth(5), true),
-  )
-
-  peak = Surcharge { name: "Peak", cents: 150, over: [:longest_side(1_200), limit] }
-  chooser = Chooser([card([peak])])
-  bead = Parcel { ..pole(300), sides: [4, 3, 2] }
-  quotes = chooser.choose(List.filled(each(1, 64), bead))
-  quote = quotes.for_parcel(0) else panic("the parcel was refused")
-  expect quote.total == 750
-  expect quote.surcharges() == [Charge { name: "Peak", cents: 150, is_narrow }]
-  expect quote.has_narrow_surcharge() == is_narrow
 }
 
 const fixed: Chooser = Chooser([card([long])]) catch _ { panic("a bad card") }

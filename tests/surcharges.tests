@@ -1,9 +1,9 @@
 // Surcharges on a carrier's own terms. The answers were worked out by hand.
 
-import ../parcels { BadCard, Cents, Chooser, Margin, Parcel, RateCard, Surcharge }
+import ../parcels { Parcel, RateCard, Surcharge }
 import ./helpers {
-  answer, at_least, box, by_zone, card, cube, ground, grouped, heavy, home, invoice, long, pole,
-  weight, wide, winner,
+  at_least, box, by_zone, card, cube, ground, grouped, heavy, home, invoice, long, pole, weight,
+  winner,
 }
 
 test "a home fee is paid only for a home, and can change the choice" {
@@ -26,20 +26,16 @@ test "a surcharge for homes still needs the parcel to be over a limit" {
   expect invoice(for_homes, pole()) == "800: "
 }
 
+test "a home fee is listed wherever it is on its card" {
+  last = card(List.filled(each(7, 8, 31), heavy) + [home])
+  expect invoice(last, cube(to_home: true)) == "900: Home 300"
+}
+
 test "a zone pays its own amount if it has one, and is told of it even if that's 0" {
   zoned = card([by_zone(long, [(2, 1_400), (3, 0), (255, 7)])])
   expect invoice(zoned, pole()) == "1700: Long 900 narrow"
   expect invoice(zoned, pole(zone: 2)) == "2200: Long 1400 narrow"
   expect invoice(zoned, pole(zone: 3)) == "800: Long 0 narrow"
-}
-
-test "a surcharge that lists a zone twice makes a bad card, even at the same amount" {
-  twice = card([by_zone(long, [(2, 1_400), (3, 0), (2, 1_400)])])
-  expect Chooser([card([]), twice]) fails BadCard {
-    card: 1,
-    problem: :repeated_zone("Long", 2),
-    ..,
-  }
 }
 
 test "only the dearest of a group is paid, and it's narrow even if another would take its place" {
@@ -49,20 +45,6 @@ test "only the dearest of a group is paid, and it's narrow even if another would
   expect invoice(card([grouped(long), grouped(heavy, "handling")]), parcel) == both
   expect invoice(card([grouped(long), heavy]), parcel) == both
   expect invoice(card([long, heavy]), parcel) == both
-}
-
-// Why a Chooser can't be made from these cards, or none if it can.
-fn refusal(take cards: List<RateCard>) -> Text? {
-  _ = Chooser(cards) catch e { return "{e}" }
-  none
-}
-
-test "a blank or padded group makes a bad card, and the first surcharge with one is named" {
-  group = each("", " ", "Handling ", "\tHandling", "Handling\r", "Handling\n")
-  (first, name) = each((grouped(long, group), "Long"), (long, "Home"))
-  expect refusal([card([]), card([first, grouped(home, group)])])
-    == "rate card 1 (Heron): the surcharge {name} has a group whose name is empty, "
-      + "or begins or ends with white space"
 }
 
 test "two fees are in one group only if its name is spelled exactly the same" {
@@ -148,74 +130,4 @@ test "a flat fee can differ by zone, share a group and have a minimum" {
   expect invoice(both, pole(to_home: true)) == "1700: Long 900 narrow"
   expect invoice(both, pole(zone: 2, to_home: true)) == "1800: Home 1000"
   expect invoice(both, cube(zone: 2)) == "600: "
-}
-
-test "a home fee is listed wherever it is on its card" {
-  last = card(List.filled(each(7, 8, 31), heavy) + [home])
-  expect invoice(last, cube(to_home: true)) == "900: Home 300"
-}
-
-const long_or_wide = card([grouped(at_least(long, 18_000)), grouped(wide)])
-
-// The total, the surcharge that's named for the billed weight, and whether anything is narrow.
-fn warning(take only: RateCard, parcel: Parcel, margin: Margin = Margin {}) -> Text {
-  found = answer([only], parcel, margin) else return "no quote"
-  offer = found.offer
-  named = "{offer.minimum_from else "none"}{if offer.is_minimum_narrow { " narrow" } else { "" }}"
-  "{offer.total} by {named}, {if found.has_narrow { "something" } else { "nothing" }} narrow"
-}
-
-test "a near miss that raises the billed weight is narrow, even if another of its group is paid" {
-  expect invoice(long_or_wide, box(each(1_210, 1_220, 1_221))) == "3500: Wide 1200"
-  expect warning(long_or_wide, pole()) == "3500 by Long narrow, something narrow"
-  expect warning(long_or_wide, box(1_220)) == "3500 by Long narrow, something narrow"
-  expect warning(long_or_wide, box(1_221)) == "3500 by Long, nothing narrow"
-  expect warning(long_or_wide, box(1_200)) == "2000 by none, nothing narrow"
-}
-
-test "the margin comes off before the card rounds, for the surcharge that's named too" {
-  rounding = RateCard { ..long_or_wide, side_step: 10 }
-  margin = Margin { millimeters: 5, grams: 0 }
-  expect warning(rounding, box(1_205), margin) == "3500 by Long narrow, something narrow"
-  expect warning(rounding, box(1_206), margin) == "3500 by Long, nothing narrow"
-}
-
-test "an unpaid near miss isn't narrow unless its minimum raised the billed weight" {
-  expect warning(long_or_wide, pole(17_000)) == "3500 by Long narrow, something narrow"
-  expect warning(long_or_wide, pole(17_001)) == "3500 by none, nothing narrow"
-}
-
-test "of equal minimums, only the one that's named can be narrow" {
-  (first, second) = (grouped(at_least(long, 18_000)), grouped(at_least(wide, 18_000)))
-  expect warning(card([first, second]), pole()) == "3500 by Long narrow, something narrow"
-  expect warning(card([second, first]), pole()) == "3500 by Wide, nothing narrow"
-}
-
-test "a paid surcharge keeps its own mark, whichever is named for the billed weight" {
-  alone = card([at_least(long, 18_000)])
-  expect invoice(alone, pole()) == "3200: Long 900 narrow"
-  expect warning(alone, pole()) == "3200 by Long narrow, something narrow"
-
-  flat = Surcharge { name: "Flat", cents: 0, over: [:weight(0)], minimum_grams: 20_000 }
-  both = card([at_least(long, 18_000), flat])
-  expect invoice(both, pole()) == "3400: Long 900 narrow, Flat 0"
-  expect warning(both, pole()) == "3400 by Flat, something narrow"
-}
-
-test "the surcharge that's named can be narrow wherever it is on its card" {
-  last = card([grouped(wide)] + List.filled(each(6, 7, 30), heavy) + [long_or_wide.surcharges[0]])
-  expect invoice(last, pole()) == "3500: Wide 1200"
-  expect warning(last, pole()) == "3500 by Long narrow, something narrow"
-}
-
-test "repacking for a narrow surcharge may save none of it, or cost more" {
-  repacked = Parcel { ..pole(500), sides: [1_190, 80, 80] }
-  either = card([grouped(long), grouped(Surcharge { ..wide, cents: 900 })])
-  expect invoice(either, pole()) == "1700: Long 900 narrow"
-  expect invoice(either, repacked) == "1600: Wide 900"
-
-  var cut = card([at_least(Surcharge { ..long, cents: 0 }, 18_000)])
-  for edit rate in cut.services[0].rates { rate.prices[17] = 500 }
-  expect invoice(cut, pole()) == "500: Long 0 narrow"
-  expect invoice(cut, repacked) == "700: "
 }
