@@ -1,8 +1,7 @@
-// Cards that a Chooser can't be made from, as a caller sees them. cards.tests has each fault's
-// edges.
+// Cards that a Chooser refuses, as a caller sees them. cards.tests has the edges of each fault.
 
 import ../parcels { BadCard, Chooser, RateCard }
-import ./helpers { by_zone, card, grouped, home, long }
+import ./helpers { by_zone, card, grouped, heavy, home, long }
 
 // Why a Chooser can't be made from these cards, or none if it can.
 fn refusal(take cards: List<RateCard>) -> Text? {
@@ -26,4 +25,10 @@ test "a blank or padded group makes a bad card, and the first surcharge with one
   expect refusal([card(), card([first, grouped(home, group)])])
     == "rate card 1 (Heron): the surcharge {name} has a group whose name is empty, "
       + "or begins or ends with white space"
+}
+
+test "the failure is for the first bad card, whatever its fault" {
+  (blank, crowded) = (card([grouped(long, "")]), card(List.filled(33, heavy)))
+  expect Chooser([blank, crowded]) fails BadCard { card: 0, problem: :bad_group_name("Long"), .. }
+  expect Chooser([crowded, blank]) fails BadCard { card: 0, problem: :too_many_surcharges, .. }
 }

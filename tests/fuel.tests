@@ -46,6 +46,15 @@ test "the amounts are those that the quote lists, on the carrier's own terms" {
   expect bill(cards, pole()) == "2530, Wide 1320"
 }
 
+test "a near miss that's only named for the billed weight has no item" {
+  either = card([grouped(at_least(long, 18_000)), grouped(wide)], fuel: 1_250)
+  found = answer([either], pole()) else panic("the parcel was refused")
+  expect found.offer.total == 3_938
+  expect found.offer.minimum_from == "Long" and found.offer.is_minimum_narrow
+  expect bill([either], pole()) == "2588, Wide 1350"
+  expect not found.surcharges_with_fuel[0].is_narrow
+}
+
 test "the fuel is the chosen card's" {
   expect bill([card(fuel: 2_500), card([], ground(700), 500)], cube()) == "735"
 }

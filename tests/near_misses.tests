@@ -1,7 +1,9 @@
 // Which surcharges a quote marks as narrow. The answers were worked out by hand.
 
-import ../parcels { Charge, Chooser, Limit, Margin, Parcel, RateCard, Surcharge }
-import ./helpers { answer, at_least, box, card, grouped, heavy, invoice, long, pole, wide }
+import ../parcels { Charge, Chooser, Grams, Limit, Margin, Parcel, RateCard, Surcharge }
+import ./helpers {
+  answer, at_least, box, card, cube, flat, grouped, heavy, invoice, long, pole, weight, wide,
+}
 
 const long_or_wide = card([grouped(at_least(long, 18_000)), grouped(wide)])
 
@@ -46,6 +48,20 @@ test "a near miss that raises the billed weight is narrow, even if another of it
   expect warning(long_or_wide, box(1_220)) == "3500 by Long narrow, something narrow"
   expect warning(long_or_wide, box(1_221)) == "3500 by Long, nothing narrow"
   expect warning(long_or_wide, box(1_200)) == "2000 by none, nothing narrow"
+}
+
+test "the surcharge that's named can be narrow by weight, while a flat fee is paid in its place" {
+  both = card([grouped(at_least(heavy, 30_000)), grouped(flat(2_000))])
+  expect invoice(both, cube(20_000)) == "4500: Flat 2000"
+  expect warning(both, cube(20_000)) == "4500 by none, nothing narrow"
+  for grams in [Grams(20_001), 20_500, 20_501] {
+    expect invoice(both, cube(grams)) == "5500: Flat 2000"
+    expect weight(both, cube(grams)) == "30000 by Heavy"
+  }
+
+  expect warning(both, cube(20_001)) == "5500 by Heavy narrow, something narrow"
+  expect warning(both, cube(20_500)) == "5500 by Heavy narrow, something narrow"
+  expect warning(both, cube(20_501)) == "5500 by Heavy, nothing narrow"
 }
 
 test "the margin comes off before the card rounds, for the surcharge that's named too" {

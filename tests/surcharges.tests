@@ -2,8 +2,8 @@
 
 import ../parcels { Parcel, RateCard, Surcharge }
 import ./helpers {
-  at_least, box, by_zone, card, cube, ground, grouped, heavy, home, invoice, long, pole, weight,
-  winner,
+  at_least, box, by_zone, card, cube, flat, ground, grouped, heavy, home, invoice, long, pole,
+  weight, winner,
 }
 
 test "a home fee is paid only for a home, and can change the choice" {
@@ -119,6 +119,14 @@ test "the terms work together, on the sides as the card rounds them" {
   expect weight(rounding, box(1_201, to_home: true)) == "18000 by Long"
   expect invoice(rounding, box(1_201)) == "800: " and weight(rounding, box(1_201)) == "3000"
   expect invoice(rounding, box(1_200, to_home: true)) == "800: "
+}
+
+test "a flat fee is paid and can decide the choice, whether or not its card uses a term" {
+  others: List<Surcharge> = each([], [at_least(long, 18_000)])
+  first = card([flat(150)] + others, fuel: 1_000)
+  expect invoice(first, cube()) == "825: Flat 150"
+  expect winner([first, card([], ground(825, further: 0))], cube()) == (0, 825)
+  expect winner([first, card([], ground(824, further: 0))], cube()) == (1, 824)
 }
 
 test "a flat fee can differ by zone, share a group and have a minimum" {
