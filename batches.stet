@@ -5,9 +5,9 @@ import parallel
 import ./blocks { Block }
 import ./cards { Parcel }
 import ./chart { Chart, Reader }
+import ./markets { Market }
 import ./picks { Pick }
 import ./rules { shipment_of }
-import ./terms { Terms }
 import ./winners { Queue, Tariffs, Winner, is_right }
 
 // The chart is read for this many parcels at once.
@@ -27,9 +27,9 @@ pub spec fn Answers.overflow_for(self, index: Int) -> [Winner] {
   @overflow.get(index / part_size) else []
 }
 
-pub spec fn Answers.are_right(self, all: Terms, parcels: [Parcel]) -> Bool {
+pub spec fn Answers.are_right(self, market: Market, parcels: [Parcel]) -> Bool {
   @picks.size == parcels.size and every i, parcel in parcels {
-    is_right(@picks[i], @overflow_for(i), all, shipment_of(parcel))
+    is_right(@picks[i], @overflow_for(i), market, shipment_of(parcel))
   }
 }
 
@@ -48,8 +48,8 @@ pub inline fn Answers.winner_for(self, index: Size) -> read Winner? {
 }
 
 pub inline fn answer(chart: Chart, tariffs: Tariffs, parcels: [Parcel]) -> Answers {
-  proved require chart.is_for(tariffs.terms.entries)
-  claim result.are_right(tariffs.terms, parcels)
+  proved require chart.is_for(tariffs.market.entries)
+  claim result.are_right(tariffs.market, parcels)
 
   if parcels.size <= max_order {
     one_by_one(chart, tariffs, parcels)
@@ -60,15 +60,15 @@ pub inline fn answer(chart: Chart, tariffs: Tariffs, parcels: [Parcel]) -> Answe
 
 simd fn one_by_one(chart: Chart, tariffs: Tariffs, parcels: [Parcel]) -> Answers {
   proved require parcels.size <= part_size
-  proved require chart.is_for(tariffs.terms.entries)
-  claim result.are_right(tariffs.terms, parcels)
+  proved require chart.is_for(tariffs.market.entries)
+  claim result.are_right(tariffs.market, parcels)
 
   var chosen = List<Pick>(), overflow = List<Winner>()
   chosen.reserve(parcels.size)
   for index, parcel in parcels {
     invariant chosen.size == index
     invariant every i in 0..index {
-      is_right(chosen[i], overflow, tariffs.terms, shipment_of(parcels[i]))
+      is_right(chosen[i], overflow, tariffs.market, shipment_of(parcels[i]))
     }
 
     chosen.push(alone(chart, tariffs, parcel, edit overflow))
@@ -83,8 +83,8 @@ inline fn alone(
   parcel: Parcel,
   edit overflow: List<Winner>,
 ) -> Pick {
-  proved require chart.is_for(tariffs.terms.entries)
-  claim is_right(result, overflow, tariffs.terms, shipment_of(parcel))
+  proved require chart.is_for(tariffs.market.entries)
+  claim is_right(result, overflow, tariffs.market, shipment_of(parcel))
   claim (old overflow).is_prefix_of(overflow)
 
   var block = Block<1> {}, reader = Reader<1>()
@@ -94,13 +94,13 @@ inline fn alone(
     return winners.price_alone(block, tariffs, edit overflow)
   }
 
-  proof chart.settles_rightly(tariffs.terms, block.shipment(0), reader.picks[0])
+  proof chart.settles_rightly(tariffs.market, block.shipment(0), reader.picks[0])
   reader.picks[0]
 }
 
 fn by_parts(chart: Chart, tariffs: Tariffs, parcels: [Parcel]) -> Answers {
-  proved require chart.is_for(tariffs.terms.entries)
-  claim result.are_right(tariffs.terms, parcels)
+  proved require chart.is_for(tariffs.market.entries)
+  claim result.are_right(tariffs.market, parcels)
 
   var chosen = List.filled(parcels.size, Pick(0))
   var overflow = List.filled(parcels.size.ceil_div(part_size), List<Winner>())
@@ -120,28 +120,28 @@ fn by_blocks(
   edit chosen: [Pick],
 ) -> List<Winner> {
   require chosen.size == parcels.size
-  proved require chart.is_for(tariffs.terms.entries)
+  proved require chart.is_for(tariffs.market.entries)
   claim every i, parcel in parcels {
-    is_right(chosen[i], result, tariffs.terms, shipment_of(parcel))
+    is_right(chosen[i], result, tariffs.market, shipment_of(parcel))
   }
 
-  spec all = tariffs.terms
+  spec market = tariffs.market
   var block = Block<lanes> {}, reader = Reader<lanes>()
   var queue = Queue(proof_only(parcels)), overflow = List<Winner>()
   for number in 0..parcels.size.ceil_div(lanes) {
     invariant every i in 0..min(number * lanes, parcels.size) {
-      queue.has(i) or is_right(chosen[i], overflow, all, shipment_of(parcels[i]))
+      queue.has(i) or is_right(chosen[i], overflow, market, shipment_of(parcels[i]))
     }
 
     start = number * lanes
     group = parcels[start..].first_items(lanes)
-    var unsettled = read_chart(chart, group, edit block, edit reader, tariffs.terms)
+    var unsettled = read_chart(chart, group, edit block, edit reader, tariffs.market)
     chosen[start..start + group.size].copy_from(reader.picks[..group.size])
     while unsettled != 0 {
       invariant every i in 0..start + group.size {
         has_bit(unsettled, i - start)
           or queue.has(i)
-          or is_right(chosen[i], overflow, all, shipment_of(parcels[i]))
+          or is_right(chosen[i], overflow, market, shipment_of(parcels[i]))
       }
 
       k = masks.first_set_bit(unsettled)
@@ -162,14 +162,14 @@ inline fn read_chart(
   group: [Parcel],
   edit block: Block<lanes>,
   edit reader: Reader<lanes>,
-  all: ProofOnly<Terms>,
+  market: ProofOnly<Market>,
 ) -> u64 {
-  proved require 1 <= group.size <= lanes and chart.is_for(all.entries)
+  proved require 1 <= group.size <= lanes and chart.is_for(market.entries)
   proved require every k in 0..lanes { chart.has_row(reader.rows[k]) }
   claim every k in 0..lanes { chart.has_row(reader.rows[k]) }
   claim every k in group.size..lanes { not has_bit(result, k) }
   claim every k, parcel in group {
-    has_bit(result, k) or winners.settles(reader.picks[k], all, shipment_of(parcel))
+    has_bit(result, k) or winners.settles(reader.picks[k], market, shipment_of(parcel))
   }
 
   if group.size == lanes {
@@ -188,10 +188,10 @@ inline fn read_chart(
   unsettled = reader.look_up(chart, edit block)
 
   prove every k, parcel in group {
-    has_bit(unsettled, k) or winners.settles(reader.picks[k], all, shipment_of(parcel))
+    has_bit(unsettled, k) or winners.settles(reader.picks[k], market, shipment_of(parcel))
   } by {
     if not has_bit(unsettled, k) {
-      chart.settles_rightly(all, shipment_of(parcel), reader.picks[k])
+      chart.settles_rightly(market, shipment_of(parcel), reader.picks[k])
     }
   }
 

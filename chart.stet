@@ -17,10 +17,10 @@ import ./cards {
 }
 import ./fees
 import ./flats { Flats }
+import ./markets { Entry, Market }
 import ./picks { Pick, no_offer }
 import ./rulers { Ruler }
 import ./rules { Shape, Shipment }
-import ./terms { Entry, Terms }
 import ./winners
 
 // The chart leaves out the heaviest steps to stay within this many cells, which are 4 MB.
@@ -119,28 +119,28 @@ pub spec fn Chart.is_settled(self, row: Position, shape: Shape, pick: Pick) -> B
 }
 
 // The argument at the top of this file.
-pub proof fn Chart.settles_rightly(self, all: Terms, shipment: Shipment, pick: Pick) {
-  require @is_for(all.entries), fits_a_lane(shipment.shape), shipment.shape.is_real()
+pub proof fn Chart.settles_rightly(self, market: Market, shipment: Shipment, pick: Pick) {
+  require @is_for(market.entries), fits_a_lane(shipment.shape), shipment.shape.is_real()
   require @is_settled(@row_start(shipment.address(), shipment.deadline), shipment.shape, pick)
-  claim winners.settles(pick, all, shipment)
+  claim winners.settles(pick, market, shipment)
 
   row = @row_start(shipment.address(), shipment.deadline)
   cell = picks.cell_of(pick)
-  prove every number in 0..all.entries.size {
-    if all.offer(number, shipment) is some(other) {
+  prove every number in 0..market.entries.size {
+    if market.offer(number, shipment) is some(other) {
       other.total >= 0 and cell <= picks.highest_cell(other.total, number)
     }
   } by {
-    lowest_is_a_bound(@cells, row, @sections, all, shipment, number)
+    lowest_is_a_bound(@cells, row, @sections, market, shipment, number)
   }
 
-  if cell != no_offer { @lowest_is_an_offer(row, all, shipment, pick) }
+  if cell != no_offer { @lowest_is_an_offer(row, market, shipment, pick) }
 
   // So the cell is a real offer, and no other offer's cell is lower.
-  prove every number in 0..all.entries.size {
-    if all.offer(number, shipment) is some(other) { picks.total_in(cell) <= other.total }
+  prove every number in 0..market.entries.size {
+    if market.offer(number, shipment) is some(other) { picks.total_in(cell) <= other.total }
   } by {
-    if all.offer(number, shipment) is some(other) {
+    if market.offer(number, shipment) is some(other) {
       // A cell has the total in its top bits, so a lower cell is no dearer.
       picks.lower_cell_wins(cell, other.total, number)
     }

@@ -24,7 +24,7 @@ type Plan {
 // With too little room for a cell in each section of each row, the chart is a single cell, which
 // settles no parcel.
 pub fn Chart.new(cards: [RateCard], room: Position = max_cells) -> Chart {
-  spec entries = terms.lineup(cards)
+  spec entries = markets.lineup(cards)
   proved require are_usable(cards) and entries.size < 1 << 32
   claim result.is_for(entries) and result.cells.size <= max_cells
 
@@ -129,13 +129,13 @@ fn members_of(cards: [RateCard], edit groups: List<Group>) -> List<Member> {
   from cards
 
   proved require are_usable(cards)
-  claim are_members(result, terms.lineup(cards))
+  claim are_members(result, markets.lineup(cards))
   claim every member in result { member.is_in(groups) }
 
-  spec entries = terms.lineup(cards)
+  spec entries = markets.lineup(cards)
   var members = List<Member>(), positions = Map<(Grams, Divisor?, Side), Size>()
   for card_index, card in cards {
-    invariant members.size == terms.first_number(cards, card_index) <= entries.size
+    invariant members.size == markets.first_number(cards, card_index) <= entries.size
     invariant every key, at in positions {
       at < groups.size
         and groups[at].scale.weight_step == key.0
@@ -146,7 +146,7 @@ fn members_of(cards: [RateCard], edit groups: List<Group>) -> List<Member> {
     flat_fees = Flats(card)
     for service_index, service in card.services {
       invariant members.size
-        == terms.first_number(cards, card_index) + service_index
+        == markets.first_number(cards, card_index) + service_index
         <= entries.size
       invariant are_members(members, entries[..members.size])
       invariant every member in members { member.is_in(groups) }

@@ -9,10 +9,10 @@ import ./cards {
 }
 import ./fees
 import ./flats { Flats }
+import ./markets { Entry }
 import ./picks { FuelRemover }
 import ./rulers
 import ./rules { Line, Shape, Shipment }
-import ./terms { Entry }
 import ./zones { ByZone }
 
 // Each service has its own copy of its card's details. A second lookup would slow every quote, and
@@ -84,19 +84,19 @@ pub fn needs_address(card: RateCard) -> Bool {
 // A Listing for each service, by its number.
 pub fn listings_of(cards: [RateCard]) -> List<Listing> {
   proved require are_usable(cards)
-  claim are_listings_for(result, terms.lineup(cards))
+  claim are_listings_for(result, markets.lineup(cards))
 
-  spec entries = terms.lineup(cards)
+  spec entries = markets.lineup(cards)
   var listings = List<Listing>()
   for card_index, card in cards {
-    invariant listings.size == terms.first_number(cards, card_index) <= entries.size
+    invariant listings.size == markets.first_number(cards, card_index) <= entries.size
 
     surcharges =
       card.surcharges.map(each => Item { name: each.name, cents: zones.amounts_of(each) })
     flat_fees = Flats(card)
     for service_index, service in card.services {
       invariant listings.size
-        == terms.first_number(cards, card_index) + service_index
+        == markets.first_number(cards, card_index) + service_index
         <= entries.size
       invariant every number, listing in listings { listing.stands_for(entries[number]) }
 

@@ -14,10 +14,10 @@ import ./cards
 import ./chart { Chart }
 import ./grids
 import ./listings { Listing, are_listings_for, listings_of, marked_lines }
+import ./markets { Market, Offer }
 import ./picks
 import ./rules
 import ./shares
-import ./terms { Offer, Terms }
 import ./weights { not_raised }
 import ./winners { Tariffs }
 
@@ -56,8 +56,9 @@ pub type Chooser {
   pub readonly cards: ProofOnly<List<RateCard>>,
   pub readonly margin: ProofOnly<Margin>,
 }
-  claim cards.are_usable(@cards) and @tariffs.terms == terms_of(@cards, @margin)
-  claim @chart.is_for(terms.lineup(@cards)) and are_listings_for(@listings, terms.lineup(@cards))
+  claim cards.are_usable(@cards) and @tariffs.market == market_of(@cards, @margin)
+  claim @chart.is_for(markets.lineup(@cards))
+    and are_listings_for(@listings, markets.lineup(@cards))
   claim @needs_addresses or every card in @cards { listings.ignores_address(card) }
   claim @chart.cell_bytes() <= 4 << 20  // The README's figure, and not the chart's own constant.
 
@@ -113,8 +114,8 @@ pub type Quotes {
   pub readonly margin: ProofOnly<Margin>,
   pub readonly parcels: ProofOnly<List<Parcel>>,
 }
-  claim @size == @parcels.size and @answers.are_right(terms_of(@cards, @margin), @parcels)
-  claim cards.are_usable(@cards) and are_listings_for(@listings, terms.lineup(@cards))
+  claim @size == @parcels.size and @answers.are_right(market_of(@cards, @margin), @parcels)
+  claim cards.are_usable(@cards) and are_listings_for(@listings, markets.lineup(@cards))
   claim are_addresses_for(@addresses, @parcels, @cards)
 
 // The quote for the parcel at this position in the batch, or none if no service can deliver it in
@@ -130,14 +131,14 @@ pub inline fn Quotes.for_parcel(self, index: Size) -> Quote? {
       and quote.is_offered(@cards, @margin, shipment)
   }
 
-  spec all = terms_of(@cards, @margin)
+  spec market = market_of(@cards, @margin)
   pick = @answers.picks[index]
   cell = picks.cell_of(pick)
   proof @pick_is_best(index)
   if picks.is_whole(cell) {
     listing = @listings[picks.service_in(cell)]
     subtotal = listing.fuel_remover.subtotal_in(cell)
-    spec offer = all.offer(picks.service_in(cell), shipment) else never
+    spec offer = market.offer(picks.service_in(cell), shipment) else never
     proof offer_is_quoted(@cards, @margin, listing, offer, shipment, @addresses.get(index))
     proof pick_is_itemized(@cards, @margin, listing, offer, shipment, @addresses.get(index), pick)
     (charged, extra, zone) = listing.paid_in(picks.charged_in(pick), @addresses.get(index))

@@ -8,10 +8,10 @@ import ./cards { Margin, Parcel, RateCard, Service, are_usable, max_prices }
 import ./fees { Extras, FeeTable }
 import ./flats
 import ./grids { max_services, refused }
+import ./markets { Market, Offer }
 import ./picks { Pick }
 import ./rulers { Ruler }
 import ./rules { Shape, Shipment }
-import ./terms { Offer, Terms }
 import ./weights { Raiser, not_raised }
 
 const lanes = 32
@@ -27,25 +27,25 @@ type Tariff {
 }
 
 // All of the services, in order.
-pub type Tariffs { list: List<Tariff>, margin: Margin, pub readonly terms: ProofOnly<Terms> }
-  claim are_in_order(@list, @terms) and end_of(@list, @list.size) == @terms.entries.size
-  claim @margin == @terms.margin
+pub type Tariffs { list: List<Tariff>, margin: Margin, pub readonly market: ProofOnly<Market> }
+  claim are_in_order(@list, @market) and end_of(@list, @list.size) == @market.entries.size
+  claim @margin == @market.margin
 
 pub fn Tariffs.new(cards: [RateCard], margin: Margin) -> Tariffs {
   proved require are_usable(cards)
-  claim result.terms == Terms { entries: terms.lineup(cards), margin }
-  claim result.terms.entries.size < 1 << 32
+  claim result.market == Market { entries: markets.lineup(cards), margin }
+  claim result.market.entries.size < 1 << 32
 
-  spec all = Terms { entries: terms.lineup(cards), margin }
+  spec market = Market { entries: markets.lineup(cards), margin }
   var list = List<Tariff>(), count: u32 = 0
   for card_index, card in cards {
-    invariant are_in_order(list, all) and end_of(list, list.size) == count
-    invariant count == terms.first_number(cards, card_index)
+    invariant are_in_order(list, market) and end_of(list, list.size) == count
+    invariant count == markets.first_number(cards, card_index)
 
     for number in 0..card.services.size.ceil_div(max_services) {
-      invariant are_in_order(list, all) and end_of(list, list.size) == count
+      invariant are_in_order(list, market) and end_of(list, list.size) == count
       invariant count
-        == terms.first_number(cards, card_index) + min(number * max_services, card.services.size)
+        == markets.first_number(cards, card_index) + min(number * max_services, card.services.size)
 
       services = card.services.chunk_up_to(number, max_services)
       tariff = Tariff {
@@ -61,7 +61,7 @@ pub fn Tariffs.new(cards: [RateCard], margin: Margin) -> Tariffs {
     }
   }
 
-  Tariffs { list, margin, terms: proof_only(all) }
+  Tariffs { list, margin, market: proof_only(market) }
 }
 
 // A parcel's best offer, in a form that holds any. `cell` is one of a BaseTable's.
@@ -110,26 +110,26 @@ pub spec fn holds(pick: Pick, offer: Offer, card: RateCard, shipment: Shipment) 
 }
 
 // Whether the pick settles the parcel rightly, with no Winner.
-pub spec fn settles(pick: Pick, all: Terms, shipment: Shipment) -> Bool {
+pub spec fn settles(pick: Pick, market: Market, shipment: Shipment) -> Bool {
   opaque
 
   cell = picks.cell_of(pick)
   if not picks.is_whole(cell) {
-    return picks.position_of(pick) is none and all.is_answer(none, shipment)
+    return picks.position_of(pick) is none and market.is_answer(none, shipment)
   }
 
-  all.offer(picks.service_in(cell), shipment) is some(offer)
-    and holds(pick, offer, all.entries[offer.service].card, shipment)
-    and all.is_answer(offer, shipment)
+  market.offer(picks.service_in(cell), shipment) is some(offer)
+    and holds(pick, offer, market.entries[offer.service].card, shipment)
+    and market.is_answer(offer, shipment)
 }
 
 // Whether the pick, or the Winner that it points to, has the right answer for the parcel.
-pub spec fn is_right(pick: Pick, overflow: [Winner], all: Terms, shipment: Shipment) -> Bool {
-  settles(pick, all, shipment)
+pub spec fn is_right(pick: Pick, overflow: [Winner], market: Market, shipment: Shipment) -> Bool {
+  settles(pick, market, shipment)
     or (not picks.is_whole(picks.cell_of(pick))
       and picks.position_of(pick) is some(position)
       and position < overflow.size
-      and all.is_answer(overflow[position].offer(), shipment))
+      and market.is_answer(overflow[position].offer(), shipment))
 }
 
 const no_total: u32 = 0xffff_ffff  // Dearer than any offer.
@@ -190,12 +190,13 @@ pub simd fn Queue.price(
   edit chosen: [Pick],
   edit overflow: List<Winner>,
 ) {
-  spec all = tariffs.terms
+  spec market = tariffs.market
   proved require chosen.size == @parcels.size
   claim @size == 0 and @parcels == old @parcels and chosen.size == old chosen.size
   claim every i, parcel in @parcels {
-    if (old self).has(i) or is_right(old chosen[i], old overflow, all, rules.shipment_of(parcel)) {
-      is_right(chosen[i], overflow, all, rules.shipment_of(parcel))
+    if (old self).has(i)
+        or is_right(old chosen[i], old overflow, market, rules.shipment_of(parcel)) {
+      is_right(chosen[i], overflow, market, rules.shipment_of(parcel))
     }
   }
 
@@ -206,30 +207,30 @@ pub simd fn Queue.price(
   var winners = Winners<lanes> {}
   for index, tariff in tariffs.list {
     invariant every k in 0..lanes {
-      all.is_best(winners.best(k), end_of(tariffs.list, index), @block.shipment(k))
+      market.is_best(winners.best(k), end_of(tariffs.list, index), @block.shipment(k))
     }
 
-    prove tariff.stands_for(all) and tariff.end() <= 1 << 32
+    prove tariff.stands_for(market) and tariff.end() <= 1 << 32
     prove tariff.margin == tariffs.margin
 
     // Each branch gets its own copy of the code, so that a card that doesn't round isn't slowed.
     ruler = tariff.ruler
     if ruler.step == 1 {
-      winners.search(tariff, @block, @block, trimmed, tariffs.terms)
+      winners.search(tariff, @block, @block, trimmed, tariffs.market)
     } else {
       rounded = ruler.measure(@block)
       repacked = ruler.measure(trimmed)
-      winners.search(tariff, @block, rounded, repacked, tariffs.terms)
+      winners.search(tariff, @block, rounded, repacked, tariffs.market)
     }
   }
 
   packed = winners.packed()
   for k in 0..@size {
     invariant every j in 0..k {
-      is_right(chosen[@places[j]], overflow, all, rules.shipment_of(@parcels[@places[j]]))
+      is_right(chosen[@places[j]], overflow, market, rules.shipment_of(@parcels[@places[j]]))
     }
 
-    pick = winners.pick(k, packed[k], edit overflow, tariffs.terms, proof_only(@block.shipment(k)))
+    pick = winners.pick(k, packed[k], edit overflow, tariffs.market, proof_only(@block.shipment(k)))
     chosen[@places[k]] = pick
   }
 
@@ -238,15 +239,15 @@ pub simd fn Queue.price(
 
 // Like `Queue.price`, for a single parcel that has been measured. It only itemizes the cheapest.
 pub inline fn price_alone(parcel: Block<1>, tariffs: Tariffs, edit overflow: List<Winner>) -> Pick {
-  spec all = tariffs.terms
+  spec market = tariffs.market
   spec shipment = parcel.shipment(0)
   proved require parcel.is_measured() and parcel.shape(0).grams > 0
-  claim is_right(result, overflow, all, shipment) and (old overflow).is_prefix_of(overflow)
+  claim is_right(result, overflow, market, shipment) and (old overflow).is_prefix_of(overflow)
 
   var lowest: Int = no_total, best: Size = 0
   spec var leader: Offer? = none
   for index, tariff in tariffs.list {
-    invariant all.is_best(leader, end_of(tariffs.list, index), shipment)
+    invariant market.is_best(leader, end_of(tariffs.list, index), shipment)
     invariant lowest == (leader?.total else no_total) and (leader is none or lowest < no_total)
     invariant if leader is some(offer) {
       best < index and tariffs.list[best].leads_with(offer, shipment)
@@ -262,7 +263,7 @@ pub inline fn price_alone(parcel: Block<1>, tariffs: Tariffs, edit overflow: Lis
     wins = total < lowest
     lowest = if wins { total } else { lowest }
     best = if wins { index } else { best }
-    proof tariff.extends_best(all, shipment, leader, cell, offers.service[0])
+    proof tariff.extends_best(market, shipment, leader, cell, offers.service[0])
     spec leader = tariff.better(leader, shipment, cell, offers.service[0])
   }
 
@@ -279,7 +280,7 @@ pub inline fn price_alone(parcel: Block<1>, tariffs: Tariffs, edit overflow: Lis
   winners.consider(tariff, offers, extras, parcel)
   prove tariff.is_lowest(shipment, offers.cell[0], offers.service[0])
 
-  winners.pick(0, winners.packed()[0], edit overflow, tariffs.terms, proof_only(shipment))
+  winners.pick(0, winners.packed()[0], edit overflow, tariffs.market, proof_only(shipment))
 }
 
 // The cheapest of the services for a single parcel, and its total, which is `no_total` if there's
@@ -310,23 +311,29 @@ inline fn Winners.search(
   entered: Block<n>,
   block: Block<n>,
   trimmed: Block<n>,
-  all: ProofOnly<Terms>,
+  market: ProofOnly<Market>,
 ) {
-  proved require tariff.stands_for(all)
+  proved require tariff.stands_for(market)
     and tariff.end() <= 1 << 32
     and tariff.has_measured(entered, block, trimmed)
   proved require every k in 0..n {
-    all.is_best(@best(k), tariff.first_service, entered.shipment(k))
+    market.is_best(@best(k), tariff.first_service, entered.shipment(k))
   }
 
-  claim every k in 0..n { all.is_best(@best(k), tariff.end(), entered.shipment(k)) }
+  claim every k in 0..n { market.is_best(@best(k), tariff.end(), entered.shipment(k)) }
 
   extras = tariff.fees.extras(block, trimmed)
   offers = tariff.bases.cheapest(block, extras.step)
   spec before = self
   @consider(tariff, offers, extras, entered)
-  prove every k in 0..n { all.is_best(@best(k), tariff.end(), entered.shipment(k)) } by {
-    tariff.extends_best(all, entered.shipment(k), before.best(k), offers.cell[k], offers.service[k])
+  prove every k in 0..n { market.is_best(@best(k), tariff.end(), entered.shipment(k)) } by {
+    tariff.extends_best(
+      market,
+      entered.shipment(k),
+      before.best(k),
+      offers.cell[k],
+      offers.service[k],
+    )
   }
 }
 
@@ -409,11 +416,11 @@ inline fn Winners.pick(
   k: Size,
   packed: Pick,
   edit overflow: List<Winner>,
-  all: ProofOnly<Terms>,
+  market: ProofOnly<Market>,
   shipment: ProofOnly<Shipment>,
 ) -> Pick {
-  proved require k < n and is_pick_for(packed, @lane(k)) and all.is_answer(@best(k), shipment)
-  claim is_right(result, overflow, all, shipment) and (old overflow).is_prefix_of(overflow)
+  proved require k < n and is_pick_for(packed, @lane(k)) and market.is_answer(@best(k), shipment)
+  claim is_right(result, overflow, market, shipment) and (old overflow).is_prefix_of(overflow)
 
   if packed != picks.unknown { return packed }
   overflow.push(@lane(k))

@@ -222,20 +222,20 @@ proof fn lowest_is_a_bound(
   cells: [u32],
   row: Int,
   sections: [Section],
-  all: Terms,
+  market: Market,
   shipment: Shipment,
   number: Int,
 ) {
-  require is_right_row(cells, row, sections, all.entries, shipment.address(), shipment.deadline)
+  require is_right_row(cells, row, sections, market.entries, shipment.address(), shipment.deadline)
   require shipment.shape.is_real()
 
   spec lowest = lowest_in(cells, row, sections, shipment.shape)?.cell else no_offer
-  claim if all.offer(number, shipment) is some(other) {
+  claim if market.offer(number, shipment) is some(other) {
     other.total >= 0 and lowest <= picks.highest_cell(other.total, number)
   }
 
-  if all.offer(number, shipment) is some(other) {
-    entry = all.entries[number]
+  if market.offer(number, shipment) is some(other) {
+    entry = market.entries[number]
     rounded = shipment.shape.rounded(entry.card.side_step)
     steps = rounded.billed_steps(entry.card, shipment.address())
     prove may_bill(entry.card, shipment.shape, steps)
@@ -253,13 +253,26 @@ proof fn lowest_is_a_bound(
 }
 
 // Under its service's ceilings, a whole cell is just what that service offers.
-proof fn Chart.lowest_is_an_offer(self, row: Position, all: Terms, shipment: Shipment, pick: Pick) {
-  require is_right_row(@cells, row, @sections, all.entries, shipment.address(), shipment.deadline)
-  require are_ceilings_for(@ceilings, all.entries, all.entries.size)
+proof fn Chart.lowest_is_an_offer(
+  self,
+  row: Position,
+  market: Market,
+  shipment: Shipment,
+  pick: Pick,
+) {
+  require is_right_row(
+    @cells,
+    row,
+    @sections,
+    market.entries,
+    shipment.address(),
+    shipment.deadline,
+  )
+  require are_ceilings_for(@ceilings, market.entries, market.entries.size)
   require @is_settled(row, shipment.shape, pick), picks.cell_of(pick) != no_offer
   require shipment.shape.is_real()
-  claim all.offer(picks.service_in(picks.cell_of(pick)), shipment) is some(offer)
-    and winners.holds(pick, offer, all.entries[offer.service].card, shipment)
+  claim market.offer(picks.service_in(picks.cell_of(pick)), shipment) is some(offer)
+    and winners.holds(pick, offer, market.entries[offer.service].card, shipment)
 
   (cell, shape) = (picks.cell_of(pick), shipment.shape)
   number = picks.service_in(cell)
@@ -268,27 +281,27 @@ proof fn Chart.lowest_is_an_offer(self, row: Position, all: Terms, shipment: Shi
       and picks.step_of(pick) == section.step_for(shape)
   ) is some(section) {
     // The search is too long to rely on without these steps.
-    prove is_sound(@cells, row, @sections, all.entries, shipment.address(), shipment.deadline)
+    prove is_sound(@cells, row, @sections, market.entries, shipment.address(), shipment.deadline)
     prove cell == @cells[row + section.start + section.step_for(shape)]
     prove section.step_for(shape) < section.last_step
       and picks.days_in(cell) <= shipment.deadline
-      and is_listed(cell, all.entries, section, shipment.address(), section.step_for(shape))
-    entry = all.entries[number]
+      and is_listed(cell, market.entries, section, shipment.address(), section.step_for(shape))
+    entry = market.entries[number]
     prove is_plain_for(entry, shape)
 
     steps = shape.rounded(entry.card.side_step).steps(entry.card.weight_step, entry.card.divisor)
     prove section.is_for(entry.card)
     prove section.ruler.reading(shape) == shape.rounded(entry.card.side_step)
     prove section.step_for(shape) + 1 == steps
-    plain_parcel_gets_bare_offer(all, shipment, number, steps)
+    plain_parcel_gets_bare_offer(market, shipment, number, steps)
   }
 }
 
 // A parcel that's plain for a service is offered its listed fare and the flat fees, and no more.
-proof fn plain_parcel_gets_bare_offer(all: Terms, shipment: Shipment, number: Int, steps: Int) {
-  require 0 <= number < all.entries.size, shipment.shape.is_real()
+proof fn plain_parcel_gets_bare_offer(market: Market, shipment: Shipment, number: Int, steps: Int) {
+  require 0 <= number < market.entries.size, shipment.shape.is_real()
 
-  spec entry = all.entries[number]
+  spec entry = market.entries[number]
   spec (card, address) = (entry.card, shipment.address())
 
   require is_plain_for(entry, shipment.shape)
@@ -297,7 +310,7 @@ proof fn plain_parcel_gets_bare_offer(all: Terms, shipment: Shipment, number: In
 
   claim if rules.listed_fare(entry.service, shipment.zone, steps) is some(fare)
       and fare.days <= shipment.deadline {
-    all.offer(number, shipment) is some(offer)
+    market.offer(number, shipment) is some(offer)
       and offer.days == fare.days
       and offer.step == steps - 1
       and offer.total == bare_total(entry, address, fare.cents)
@@ -306,5 +319,5 @@ proof fn plain_parcel_gets_bare_offer(all: Terms, shipment: Shipment, number: In
       and offer.raised_by is none
   }
 
-  flats.flat_fees_are_all(card, all.margin, shipment.shape, address)
+  flats.flat_fees_are_all(card, market.margin, shipment.shape, address)
 }

@@ -196,7 +196,7 @@ proof fn homes_share_rows(
   address: Address,
   deadline: Int,
 ) {
-  spec entries = terms.lineup(rate_cards)
+  spec entries = markets.lineup(rate_cards)
   spec other = Address { ..address, is_home: false }
 
   require every card in rate_cards { treats_homes_alike(card) }
@@ -210,7 +210,7 @@ proof fn homes_share_rows(
       and flats.probe(entry.card).billed_steps(entry.card, address)
         == flats.probe(entry.card).billed_steps(entry.card, other)
   } by {
-    terms.place_entry(rate_cards, number)
+    markets.place_entry(rate_cards, number)
     fees.same_triggers_are_charged_alike(
       entry.card,
       flats.probe(entry.card),

@@ -2,8 +2,8 @@
 
 part of parcels
 
-spec fn terms_of(rate_cards: [RateCard], margin: Margin) -> Terms {
-  Terms { entries: terms.lineup(rate_cards), margin }
+spec fn market_of(rate_cards: [RateCard], margin: Margin) -> Market {
+  Market { entries: markets.lineup(rate_cards), margin }
 }
 
 // Whether each charged bit is one of the card's surcharges, and each narrow one is charged or
@@ -26,27 +26,27 @@ spec fn are_addresses_for(addresses: [Address], parcels: [Parcel], rate_cards: [
 proof fn Quotes.pick_is_best(self, index: Int) {
   require 0 <= index < @size
 
-  spec all = terms_of(@cards, @margin)
+  spec market = market_of(@cards, @margin)
   spec shipment = rules.shipment_of(@parcels[index])
   spec pick = @answers.picks[index]
   spec cell = picks.cell_of(pick)
-  claim every entry in all.entries {
+  claim every entry in market.entries {
     listings.will_do(@addresses.get(index), entry.card, shipment)
   }
 
   claim if picks.is_whole(cell) {
-    all.offer(picks.service_in(cell), shipment) is some(offer)
-      and winners.holds(pick, offer, all.entries[offer.service].card, shipment)
-      and all.is_answer(offer, shipment)
+    market.offer(picks.service_in(cell), shipment) is some(offer)
+      and winners.holds(pick, offer, market.entries[offer.service].card, shipment)
+      and market.is_answer(offer, shipment)
   } else if picks.position_of(pick) is some(at) {
     at < @answers.overflow_for(index).size
-      and all.is_answer(@answers.overflow_for(index)[at].offer(), shipment)
-      and @answers.overflow_for(index)[at].service < all.entries.size
+      and market.is_answer(@answers.overflow_for(index)[at].offer(), shipment)
+      and @answers.overflow_for(index)[at].service < market.entries.size
   } else {
     rules.nobody_delivers(@cards, shipment)
   }
 
-  if all.is_answer(none, shipment) { terms.answer_keeps_rules(@cards, all, none, shipment) }
+  if market.is_answer(none, shipment) { markets.answer_keeps_rules(@cards, market, none, shipment) }
 }
 
 proof fn offer_is_quoted(
@@ -57,14 +57,15 @@ proof fn offer_is_quoted(
   shipment: Shipment,
   destination: Address?,
 ) {
-  spec all = terms_of(rate_cards, margin)
+  spec market = market_of(rate_cards, margin)
 
-  require cards.are_usable(rate_cards), all.is_answer(offer, shipment)
-  require 0 <= offer.service < all.entries.size, listing.stands_for(all.entries[offer.service])
+  require cards.are_usable(rate_cards), market.is_answer(offer, shipment)
+  require 0 <= offer.service < market.entries.size,
+    listing.stands_for(market.entries[offer.service])
   require shipment.shape.is_real(),
-    listings.will_do(destination, all.entries[offer.service].card, shipment)
+    listings.will_do(destination, market.entries[offer.service].card, shipment)
 
-  spec card = all.entries[offer.service].card
+  spec card = market.entries[offer.service].card
   spec items = listing.surcharges
   claim rules.is_best(rate_cards, listing.card_index, listing.service_index, shipment)
   claim not rules.nobody_delivers(rate_cards, shipment)
@@ -89,11 +90,11 @@ proof fn offer_is_quoted(
   claim offer.total >= offer.fuel >= 0
     and offer.fuel == rules.fuel_on(offer.total - offer.fuel, listing.fuel_remover.fuel)
 
-  entry = all.entries[offer.service]
-  terms.place_entry(rate_cards, offer.service)
-  terms.answer_keeps_rules(rate_cards, all, offer, shipment)
+  entry = market.entries[offer.service]
+  markets.place_entry(rate_cards, offer.service)
+  markets.answer_keeps_rules(rate_cards, market, offer, shipment)
   listing.itemizes(entry, margin, shipment, destination)
-  unfold all.offer(offer.service, shipment)
+  unfold market.offer(offer.service, shipment)
 }
 
 proof fn pick_is_itemized(
@@ -105,11 +106,11 @@ proof fn pick_is_itemized(
   destination: Address?,
   pick: picks.Pick,
 ) {
-  spec all = terms_of(rate_cards, margin)
+  spec market = market_of(rate_cards, margin)
 
-  require cards.are_usable(rate_cards), all.offer(offer.service, shipment) == offer
+  require cards.are_usable(rate_cards), market.offer(offer.service, shipment) == offer
 
-  spec entry = all.entries[offer.service]
+  spec entry = market.entries[offer.service]
   spec bits = picks.charged_in(pick)
 
   require listing.stands_for(entry), winners.holds(pick, offer, entry.card, shipment)
@@ -119,8 +120,8 @@ proof fn pick_is_itemized(
   claim listing.paid_in(bits, destination).0 == offer.charged
   claim offer.base + listing.paid_in(bits, destination).1 + offer.fuel == offer.total
 
-  terms.place_entry(rate_cards, offer.service)
-  unfold all.offer(offer.service, shipment)
+  markets.place_entry(rate_cards, offer.service)
+  unfold market.offer(offer.service, shipment)
   listing.finds_paid(
     entry,
     shipment.shape.rounded(entry.card.side_step),

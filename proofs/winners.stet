@@ -11,22 +11,24 @@ spec fn end_of(list: [Tariff], count: Int) -> Int {
   if count == 0 { 0 } else { list[count - 1].end() }
 }
 
-spec fn Tariff.stands_for(self, all: Terms) -> Bool {
+spec fn Tariff.stands_for(self, market: Market) -> Bool {
   opaque
 
-  @end() <= all.entries.size
+  @end() <= market.entries.size
     and @fees.card == @bases.card
     and @ruler.step == @bases.card.side_step
-    and @margin == all.margin
+    and @margin == market.margin
     and every i, service in @bases.services {
-      all.entries[@first_service + i].card == @bases.card
-        and all.entries[@first_service + i].service == service
+      market.entries[@first_service + i].card == @bases.card
+        and market.entries[@first_service + i].service == service
     }
 }
 
-spec fn are_in_order(list: [Tariff], all: Terms) -> Bool {
+spec fn are_in_order(list: [Tariff], market: Market) -> Bool {
   every i, tariff in list {
-    tariff.first_service == end_of(list, i) and tariff.end() <= 1 << 32 and tariff.stands_for(all)
+    tariff.first_service == end_of(list, i)
+      and tariff.end() <= 1 << 32
+      and tariff.stands_for(market)
   }
 }
 
@@ -108,15 +110,15 @@ spec fn Tariff.leads_with(self, offer: Offer, shipment: Shipment) -> Bool {
   }
 }
 
-// A table's cell stands for the same service's offer in the terms.
-proof fn Tariff.offer_is_listed(self, all: Terms, shipment: Shipment, index: Int) {
-  require @stands_for(all), 0 <= index < @bases.services.size, shipment.shape.is_in_order()
+// A table's cell stands for the same service's offer in the market.
+proof fn Tariff.offer_is_listed(self, market: Market, shipment: Shipment, index: Int) {
+  require @stands_for(market), 0 <= index < @bases.services.size, shipment.shape.is_in_order()
 
   spec cell = @bases.offer(index, @measured(shipment))
   claim if cell == refused or not @ruler.can_measure(shipment.shape) {
-    all.offer(@first_service + index, shipment) is none
+    market.offer(@first_service + index, shipment) is none
   } else {
-    all.offer(@first_service + index, shipment) == @offer(shipment, cell, index)
+    market.offer(@first_service + index, shipment) == @offer(shipment, cell, index)
       and grids.cents_in(cell) <= cards.max_cents
   }
 
@@ -125,29 +127,29 @@ proof fn Tariff.offer_is_listed(self, all: Terms, shipment: Shipment, index: Int
 
 proof fn Tariff.extends_best(
   self,
-  all: Terms,
+  market: Market,
   shipment: Shipment,
   best: Offer?,
   cell: u32,
   index: u32,
 ) {
-  require @stands_for(all),
-    all.is_best(best, @first_service, shipment),
+  require @stands_for(market),
+    market.is_best(best, @first_service, shipment),
     shipment.shape.is_in_order()
   require @is_lowest(shipment, cell, index)
-  claim all.is_best(@better(best, shipment, cell, index), @end(), shipment)
+  claim market.is_best(@better(best, shipment, cell, index), @end(), shipment)
 
   measured = @measured(shipment)
   total = measured.shape.total(@fees.card, shipment.address(), grids.cents_in(cell))
   prove every number in Int(@first_service)..@end() {
-    if all.offer(number, shipment) is some(other) {
+    if market.offer(number, shipment) is some(other) {
       cell != refused
         and @ruler.can_measure(shipment.shape)
         and if number < @first_service + index { total < other.total } else { total <= other.total }
     }
   } by {
     // Each of this tariff's offers is one of the table's cells.
-    @offer_is_listed(all, shipment, number - @first_service)
+    @offer_is_listed(market, shipment, number - @first_service)
 
     // The table compared base prices, and that's the order of the totals too.
     rules.lower_base_wins(
@@ -159,7 +161,7 @@ proof fn Tariff.extends_best(
     )
   }
 
-  if cell != refused { @offer_is_listed(all, shipment, index) }
+  if cell != refused { @offer_is_listed(market, shipment, index) }
 }
 
 spec fn is_pick_for(pick: Pick, winner: Winner) -> Bool {

@@ -74,8 +74,8 @@ pub proof fn place_entry(cards: [RateCard], number: Int) {
   claim number == first_number(cards, entry.card_index) + entry.service_index
 }
 
-// What a Chooser was made from.
-pub spec data Terms { entries: List<Entry>, margin: Margin }
+// What a Chooser was made from: every service by its number, and the margin.
+pub spec data Market { entries: List<Entry>, margin: Margin }
 
 // A service's offer. `step` is one less than the number of weight steps.
 pub spec data Offer {
@@ -90,7 +90,7 @@ pub spec data Offer {
   total: Int,
 }
 
-pub spec fn Terms.offer(self, service: Int, shipment: Shipment) -> Offer? {
+pub spec fn Market.offer(self, service: Int, shipment: Shipment) -> Offer? {
   opaque
 
   claim if result is some(offer) { offer.service == service and 0 <= service < @entries.size }
@@ -114,7 +114,7 @@ pub spec fn Terms.offer(self, service: Int, shipment: Shipment) -> Offer? {
 
 // Whether this is the first of the cheapest offers from the first `count` services, or is none
 // because they make none.
-pub spec fn Terms.is_best(self, best: Offer?, count: Int, shipment: Shipment) -> Bool {
+pub spec fn Market.is_best(self, best: Offer?, count: Int, shipment: Shipment) -> Bool {
   opaque
 
   chosen = best else return every number in 0..count { @offer(number, shipment) is none }
@@ -131,19 +131,24 @@ pub spec fn Terms.is_best(self, best: Offer?, count: Int, shipment: Shipment) ->
     }
 }
 
-pub spec fn Terms.is_answer(self, best: Offer?, shipment: Shipment) -> Bool {
+pub spec fn Market.is_answer(self, best: Offer?, shipment: Shipment) -> Bool {
   @is_best(best, @entries.size, shipment)
 }
 
 // The best by number is the best by card and service.
-pub proof fn answer_keeps_rules(cards: [RateCard], terms: Terms, best: Offer?, shipment: Shipment) {
-  require terms.entries == lineup(cards), terms.is_answer(best, shipment)
+pub proof fn answer_keeps_rules(
+  cards: [RateCard],
+  market: Market,
+  best: Offer?,
+  shipment: Shipment,
+) {
+  require market.entries == lineup(cards), market.is_answer(best, shipment)
   claim if best is some(offer) {
-    0 <= offer.service < terms.entries.size
+    0 <= offer.service < market.entries.size
       and rules.is_best(
         cards,
-        terms.entries[offer.service].card_index,
-        terms.entries[offer.service].service_index,
+        market.entries[offer.service].card_index,
+        market.entries[offer.service].service_index,
         shipment,
       )
   } else {
@@ -152,9 +157,9 @@ pub proof fn answer_keeps_rules(cards: [RateCard], terms: Terms, best: Offer?, s
 
   prove every c in 0..cards.size {
     every s in 0..cards[c].services.size {
-      first_number(cards, c) + s < terms.entries.size
+      first_number(cards, c) + s < market.entries.size
         and rules.price_at(cards, c, s, shipment)?.total
-          == terms.offer(first_number(cards, c) + s, shipment)?.total
+          == market.offer(first_number(cards, c) + s, shipment)?.total
     }
   }
 }
