@@ -6,7 +6,7 @@ part proofs/bases
 
 import ./blocks { Block, Bound, Ceilings, Step, fits_a_lane, with_bit_if }
 import ./cards { RateCard, Service, max_cents, max_prices }
-import ./grids { Grid, cents_in, day_mask, days_in, max_services, refused }
+import ./grids { Grid, fare_cents, fare_day_mask, fare_days, max_services, refused }
 import ./rules { Shape, Shipment }
 
 pub type BaseTable {
@@ -85,18 +85,18 @@ fn ceilings_for(services: [Service]) -> Ceilings<max_services> {
   ceilings
 }
 
-// For each lane, the winning service's cell and its position in the table, which means nothing if
-// the cell is `refused`.
-pub data Bases<n> { cell: [u32; n], service: [u32; n] }
+// For each lane, the winning service's packed fare and its position in the table, which means
+// nothing if the fare is `refused`.
+pub data Bases<n> { fare: [u32; n], service: [u32; n] }
 
-// The cell of this service's fare, or `refused` if it would refuse the parcel or deliver it late.
+// This service's packed fare, or `refused` if it would refuse the parcel or deliver it late.
 pub spec fn BaseTable.offer(self, index: Int, shipment: Shipment) -> u32 {
   opaque
 
   claim result == refused or @step_for(shipment) < max_prices
 
   if not 0 <= index < @services.size { return refused }
-  grids.cell_of(rules.fare(@card, @services[index], shipment))
+  grids.packed_fare(rules.fare(@card, @services[index], shipment))
 }
 
 // Whether this is the first of the lowest offers among the first `count` services.
@@ -104,22 +104,26 @@ pub spec fn BaseTable.is_lowest(
   self,
   count: Int,
   shipment: Shipment,
-  cell: u32,
+  fare: u32,
   service: Int,
 ) -> Bool {
-  (cell == refused
+  (fare == refused
       or (0 <= service < count
-        and cell == @offer(service, shipment)
-        and cents_in(cell) <= max_cents))
+        and fare == @offer(service, shipment)
+        and fare_cents(fare) <= max_cents))
     and every i in 0..count {
-      other = cents_in(@offer(i, shipment))
-      if cell != refused and i < service { cents_in(cell) < other } else { cents_in(cell) <= other }
+      other = fare_cents(@offer(i, shipment))
+      if fare != refused and i < service {
+        fare_cents(fare) < other
+      } else {
+        fare_cents(fare) <= other
+      }
     }
 }
 
 pub spec fn BaseTable.is_answered_by<n>(self, bases: Bases<n>, block: Block<n>) -> Bool {
   every k in 0..n {
-    @is_lowest(@services.size, block.shipment(k), bases.cell[k], bases.service[k])
+    @is_lowest(@services.size, block.shipment(k), bases.fare[k], bases.service[k])
   }
 }
 
@@ -149,18 +153,18 @@ pub inline fn BaseTable.cheapest<n>(self, block: Block<n>, step: [Step; n]) -> B
       }
 
       // The days are masked out of the comparison, so that a tie stays with the earlier service.
-      cell = by_service[index][k]
-      is_cheaper = (cell | day_mask) < (best[k] | day_mask)
+      fare = by_service[index][k]
+      is_cheaper = (fare | fare_day_mask) < (best[k] | fare_day_mask)
       is_allowed = (ruled_out[k] & (u32(1) << index)) == 0
-      wins = is_cheaper & is_allowed & (days_in(cell) <= block.deadline[k])
+      wins = is_cheaper & is_allowed & (fare_days(fare) <= block.deadline[k])
       proof @offer_is_filtered(index, block.shipment(k), step[k])
-      prove is_cheaper == (cents_in(cell) < cents_in(best[k]))
-      best[k] = if wins { cell } else { best[k] }
+      prove is_cheaper == (fare_cents(fare) < fare_cents(best[k]))
+      best[k] = if wins { fare } else { best[k] }
       service[k] = if wins { u32(index) } else { service[k] }
     }
   }
 
-  Bases { cell: best, service }
+  Bases { fare: best, service }
 }
 
 // For each lane, a bit for each service whose limits the parcel is over.
@@ -199,12 +203,12 @@ pub inline fn BaseTable.cheapest_alone(self, parcel: Block<1>, step: Step) -> Ba
   for k in 0..max_services {
     invariant every j in 0..k { is_rank(ranks[j], j, row[j], @offer(j, shipment)) }
 
-    is_allowed = (excess[k] == 0) & (days_in(row[k]) <= parcel.deadline[0])
+    is_allowed = (excess[k] == 0) & (fare_days(row[k]) <= parcel.deadline[0])
     proof if k < @services.size { @offer_is_filtered(k, shipment, step) }
     prove is_allowed or @offer(k, shipment) == refused
     prove if is_allowed { @offer(k, shipment) == row[k] }
-    prove ((row[k] & ~day_mask) | u32(k)) == cents_in(row[k]) * 256 + k
-    ranks[k] = if is_allowed { (row[k] & ~day_mask) | u32(k) } else { refused }
+    prove ((row[k] & ~fare_day_mask) | u32(k)) == fare_cents(row[k]) * 256 + k
+    ranks[k] = if is_allowed { (row[k] & ~fare_day_mask) | u32(k) } else { refused }
   }
 
   var best = refused
@@ -216,6 +220,6 @@ pub inline fn BaseTable.cheapest_alone(self, parcel: Block<1>, step: Step) -> Ba
   }
 
   service = best % max_services
-  cell = row[service]
-  Bases { cell: [if best == refused { refused } else { cell }], service: [service] }
+  fare = row[service]
+  Bases { fare: [if best == refused { refused } else { fare }], service: [service] }
 }

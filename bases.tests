@@ -22,10 +22,10 @@ fn winner(take services: List<Service>, parcel: Parcel = cube) -> (u32, u32, u32
   step = block.step_on(0, blocks.Scale(card_with([])))
   bases = table.cheapest(block, [step; 4])
   single = table.cheapest_alone(alone, step)
-  expect (single.cell[0] == refused) == (bases.cell[0] == refused)
-  if bases.cell[0] == refused { return none }
-  expect (single.service[0], single.cell[0]) == (bases.service[0], bases.cell[0])
-  (bases.service[0], cents_in(bases.cell[0]), days_in(bases.cell[0]))
+  expect (single.fare[0] == refused) == (bases.fare[0] == refused)
+  if bases.fare[0] == refused { return none }
+  expect (single.service[0], single.fare[0]) == (bases.service[0], bases.fare[0])
+  (bases.service[0], fare_cents(bases.fare[0]), fare_days(bases.fare[0]))
 }
 
 test "the cheapest service that's in time and accepts the parcel wins" {

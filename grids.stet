@@ -9,45 +9,45 @@ import ./rules { Fare }
 // A parcel's prices for this many services are fetched by one vector load.
 pub const max_services = 8
 
-// A cell has a price in its upper 24 bits and the days in its lower 8.
-const day_bits = 8
-pub const day_mask: u32 = 0xff
-pub const refused: u32 = 0xffff_ffff  // The cell with no price. It's dearer than every other.
+// A packed fare has a price in its upper 24 bits and the days in its lower 8.
+const fare_day_bits = 8
+pub const fare_day_mask: u32 = 0xff
+pub const refused: u32 = 0xffff_ffff  // This stands for no fare, and is dearer than any.
 
-pub inline fn cents_in(cell: u32) -> u32 { cell >> day_bits }
+pub inline fn fare_cents(fare: u32) -> u32 { fare >> fare_day_bits }
 
-pub inline fn days_in(cell: u32) -> u32 { cell & day_mask }
+pub inline fn fare_days(fare: u32) -> u32 { fare & fare_day_mask }
 
-pub spec fn cell_of(fare: Fare?) -> u32 {
+pub spec fn packed_fare(listed: Fare?) -> u32 {
   opaque
 
-  claim if fare is some(found) {
-    cents_in(result) == found.cents and days_in(result) == found.days and result != refused
+  claim if listed is some(found) {
+    fare_cents(result) == found.cents and fare_days(result) == found.days and result != refused
   } else {
     result == refused
   }
 
-  found = fare else return refused
-  u32((Int(found.cents) << day_bits) + found.days)
+  found = listed else return refused
+  u32((Int(found.cents) << fare_day_bits) + found.days)
 }
 
-// Cells by zone, then by weight step and then by service. Those from `refusals` on stand for every
+// Fares by zone, then by weight step and then by service. Those from `refusals` on stand for every
 // other zone and every heavier parcel.
 pub type Grid {
   first_zone: u8,
   zones: u16,
   steps: u16,
   pub readonly services: u8,
-  cells: List<u32>,
+  fares: List<u32>,
   refusals: u32,
 }
   claim @zones <= 256 and @services <= max_services
-  claim @refusals == @zones * @steps * @services and @cells.size == @refusals + max_services
+  claim @refusals == @zones * @steps * @services and @fares.size == @refusals + max_services
 
 pub spec fn Grid.at(self, zone: u8, step: Step, index: Int) -> u32 {
   opaque
 
-  @cells.get(@start_of(zone, step) + index) else refused
+  @fares.get(@start_of(zone, step) + index) else refused
 }
 
 pub spec fn Grid.holds(self, services: [Service]) -> Bool {
@@ -56,7 +56,7 @@ pub spec fn Grid.holds(self, services: [Service]) -> Bool {
   (every service in services { service.is_usable() }) and every i, service in services {
     every zone: u8 {
       every step: Step {
-        @at(zone, step, i) == cell_of(rules.listed_fare(service, zone, step + 1))
+        @at(zone, step, i) == packed_fare(rules.listed_fare(service, zone, step + 1))
       }
     }
   }
@@ -74,7 +74,7 @@ pub fn Grid.new(services: [Service]) -> Grid {
         every step: Step {
           grid.at(zone, step, i)
             == if i < index {
-              cell_of(rules.listed_fare(services[i], zone, step + 1))
+              packed_fare(rules.listed_fare(services[i], zone, step + 1))
             } else {
               refused
             }
@@ -114,7 +114,7 @@ fn Grid.empty(services: [Service]) -> Grid {
     zones: u16(zones),
     steps,
     services: u8(services.size),
-    cells: List.filled(refusals + max_services, refused),
+    fares: List.filled(refusals + max_services, refused),
     refusals: u32(refusals),
   }
 }
@@ -135,7 +135,7 @@ fn Grid.add(edit self, index: Size, service: Service) {
       every i in 0..Int(@services) {
         @at(zone, step, i)
           == if i == index {
-            cell_of(rules.listed_fare(service, zone, step + 1))
+            packed_fare(rules.listed_fare(service, zone, step + 1))
           } else {
             (old self).at(zone, step, i)
           }
@@ -150,7 +150,7 @@ fn Grid.add(edit self, index: Size, service: Service) {
           is_done = i == index and any j in 0..done { service.rates[j].zone == zone }
           @at(zone, step, i)
             == if is_done {
-              cell_of(rules.listed_fare(service, zone, step + 1))
+              packed_fare(rules.listed_fare(service, zone, step + 1))
             } else {
               (old self).at(zone, step, i)
             }
@@ -166,7 +166,7 @@ fn Grid.add(edit self, index: Size, service: Service) {
             is_done = i == index and zone == rate.zone and step < at
             @at(zone, step, i)
               == if is_done {
-                cell_of(rules.listed_fare(service, zone, step + 1))
+                packed_fare(rules.listed_fare(service, zone, step + 1))
               } else {
                 before.at(zone, step, i)
               }
@@ -174,29 +174,29 @@ fn Grid.add(edit self, index: Size, service: Service) {
         }
       }
 
-      cell = (cents << day_bits) | rate.days
-      prove cell == cell_of(Fare { cents, days: rate.days })
-      @set(rate.zone, Step(at), index, cell)
+      fare = (cents << fare_day_bits) | rate.days
+      prove fare == packed_fare(Fare { cents, days: rate.days })
+      @set(rate.zone, Step(at), index, fare)
     }
   }
 }
 
-inline fn Grid.set(edit self, zone: u8, step: Step, index: Size, cell: u32) {
+inline fn Grid.set(edit self, zone: u8, step: Step, index: Size, fare: u32) {
   proved require @has_room_for(zone, step) and index < @services
   claim @is_laid_out_like(old self)
   claim every z: u8 {
     every s: Step {
       every i in 0..Int(@services) {
         @at(z, s, i)
-          == if z == zone and s == step and i == index { cell } else { (old self).at(z, s, i) }
+          == if z == zone and s == step and i == index { fare } else { (old self).at(z, s, i) }
       }
     }
   }
 
-  @cells[Int(@start_of(zone, step)) + index] = cell
+  @fares[Int(@start_of(zone, step)) + index] = fare
 }
 
-// The position of the first service's cell.
+// The position of the first service's fare.
 inline fn Grid.start_of(self, zone: u8, step: Step) -> u32 {
   claim if @has_room_for(zone, step) {
     result + @services <= @refusals
@@ -210,14 +210,14 @@ inline fn Grid.start_of(self, zone: u8, step: Step) -> u32 {
   if is_priced { position } else { @refusals }
 }
 
-// A parcel's cell for each service. With fewer than `max_services`, this runs on into the next
-// step's cells, which have to be skipped.
+// A parcel's fare for each service. With fewer than `max_services`, this runs on into the next
+// step's fares, which have to be skipped.
 pub inline fn Grid.row(self, zone: u8, step: Step) -> [u32] {
   claim result.size == max_services
     and every i in 0..max_services { result[i] == @at(zone, step, i) }
 
   start = Int(@start_of(zone, step))
-  @cells[start..start + max_services]
+  @fares[start..start + max_services]
 }
 
 // Like `row` for each lane, but by service and then by lane.
@@ -229,14 +229,14 @@ pub inline fn Grid.fetch<n>(self, zone: [u8; n], step: [Step; n]) -> [[u32; n]; 
   var start = [u32(0); n]
   for k in 0..n { start[k] = @start_of(zone[k], step[k]) }
 
-  cells = @cells[..]
+  fares = @fares[..]
   var loaded = [[u32(0); max_services]; n]
   for k in 0..n {
     invariant every j in 0..k {
       every i in 0..max_services { loaded[j][i] == @at(zone[j], step[j], i) }
     }
 
-    row = cells[Int(start[k])..Int(start[k]) + max_services]
+    row = fares[Int(start[k])..Int(start[k]) + max_services]
     for index in 0..max_services { loaded[k][index] = row[index] }
   }
 

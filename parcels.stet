@@ -168,9 +168,9 @@ pub inline fn Quotes.for_parcel(self, index: Size) -> Quote? {
     service_index: listing.service_index,
     carrier: listing.carrier,
     service: listing.service,
-    days: grids.days_in(winner.cell),
+    days: grids.fare_days(winner.fare),
     billed_grams: (Int(winner.step) + 1) * listing.weight_step,
-    base: grids.cents_in(winner.cell),
+    base: grids.fare_cents(winner.fare),
     fuel: winner.fuel,
     total: winner.total,
     listing,

@@ -4,8 +4,9 @@ import ./blocks { Step }
 import ./cards { BasisPoints }
 import ./rules
 
-// From the top, a cell has the total in cents, the service's number and the days. So the lowest
-// cell is the cheapest offer, and the first of equals.
+// A cell is one offer, in the form that the chart holds it. From the top, it has the total in
+// cents, the service's number and the days. So the lowest cell is the cheapest offer, and the first
+// of equals.
 const day_bits = 6
 const service_bits = 7
 const total_shift = service_bits + day_bits

@@ -64,10 +64,10 @@ pub fn Tariffs.new(cards: [RateCard], margin: Margin) -> Tariffs {
   Tariffs { list, margin, market: proof_only(market) }
 }
 
-// A parcel's best offer, in a form that holds any. `cell` is one of a BaseTable's.
+// A parcel's best offer, in a form that holds any. `fare` is packed, as in a Grid.
 pub data Winner {
   service: u32,
-  cell: u32,
+  fare: u32,
   step: u16,
   raised_by: u8,  // A Raiser.
   charged: u32,
@@ -79,10 +79,10 @@ pub data Winner {
 pub spec fn Winner.offer(self) -> Offer {
   Offer {
     service: @service,
-    days: grids.days_in(@cell),
+    days: grids.fare_days(@fare),
     step: @step,
     raised_by: weights.position_of(@raised_by),
-    base: grids.cents_in(@cell),
+    base: grids.fare_cents(@fare),
     charged: @charged,
     narrow: @narrow,
     fuel: @fuel,
@@ -137,7 +137,7 @@ const no_total: u32 = 0xffff_ffff  // Dearer than any offer.
 // The best offers so far for one block, with a row for each of a Winner's fields.
 type Winners<n> {
   service: [u32; n] = [0; n],
-  cell: [u32; n] = [refused; n],
+  fare: [u32; n] = [refused; n],
   step: [Step; n] = [0; n],
   raised_by: [Raiser; n] = [not_raised; n],
   charged: [u32; n] = [0; n],
@@ -259,12 +259,12 @@ pub inline fn price_alone(parcel: Block<1>, tariffs: Tariffs, edit overflow: Lis
       tariff.search_alone(parcel, tariff.ruler.measure(parcel))
     }
 
-    spec cell = offers.cell[0]
+    spec fare = offers.fare[0]
     wins = total < lowest
     lowest = if wins { total } else { lowest }
     best = if wins { index } else { best }
-    proof tariff.extends_best(market, shipment, leader, cell, offers.service[0])
-    spec leader = tariff.better(leader, shipment, cell, offers.service[0])
+    proof tariff.extends_best(market, shipment, leader, fare, offers.service[0])
+    spec leader = tariff.better(leader, shipment, fare, offers.service[0])
   }
 
   if lowest == no_total { return picks.no_offer }
@@ -278,7 +278,7 @@ pub inline fn price_alone(parcel: Block<1>, tariffs: Tariffs, edit overflow: Lis
   offers = tariff.bases.cheapest_alone(block, extras.step[0])
   var winners = Winners<1> {}
   winners.consider(tariff, offers, extras, parcel)
-  prove tariff.is_lowest(shipment, offers.cell[0], offers.service[0])
+  prove tariff.is_lowest(shipment, offers.fare[0], offers.service[0])
 
   winners.pick(0, winners.packed()[0], edit overflow, tariffs.market, proof_only(shipment))
 }
@@ -288,10 +288,10 @@ pub inline fn price_alone(parcel: Block<1>, tariffs: Tariffs, edit overflow: Lis
 inline fn Tariff.search_alone(self, entered: Block<1>, block: Block<1>) -> (Bases<1>, Int) {
   proved require entered.is_measured() and block.is_measured() and block.shape(0).grams > 0
   proved require block.shipment(0) == @measured(entered.shipment(0)) and @fees.card == @bases.card
-  claim @is_lowest(entered.shipment(0), result.0.cell[0], result.0.service[0])
-  claim if result.0.cell[0] != refused and @ruler.can_measure(entered.shape(0)) {
+  claim @is_lowest(entered.shipment(0), result.0.fare[0], result.0.service[0])
+  claim if result.0.fare[0] != refused and @ruler.can_measure(entered.shape(0)) {
     result.1
-      == block.shape(0).total(@fees.card, block.address(0), grids.cents_in(result.0.cell[0]))
+      == block.shape(0).total(@fees.card, block.address(0), grids.fare_cents(result.0.fare[0]))
       < no_total
   } else {
     result.1 == no_total
@@ -299,8 +299,8 @@ inline fn Tariff.search_alone(self, entered: Block<1>, block: Block<1>) -> (Base
 
   (step, cents) = @fees.extras_alone(block)
   offers = @bases.cheapest_alone(block, step)
-  total = fees.with_fuel(grids.cents_in(offers.cell[0]) + cents, @fees.fuel)
-  (offers, if (offers.cell[0] != refused) & @ruler.reaches(entered, 0) { total } else { no_total })
+  total = fees.with_fuel(grids.fare_cents(offers.fare[0]) + cents, @fees.fuel)
+  (offers, if (offers.fare[0] != refused) & @ruler.reaches(entered, 0) { total } else { no_total })
 }
 
 // Keeps the tariff's offer in each lane where it's the cheapest so far. `block` has the entered
@@ -331,7 +331,7 @@ inline fn Winners.search(
       market,
       entered.shipment(k),
       before.best(k),
-      offers.cell[k],
+      offers.fare[k],
       offers.service[k],
     )
   }
@@ -348,23 +348,23 @@ inline fn Winners.consider(
     and tariff.has_found(extras, entered)
     and tariff.end() <= 1 << 32
   proved require every k in 0..n {
-    offers.cell[k] == refused
+    offers.fare[k] == refused
       or (offers.service[k] < tariff.bases.services.size and extras.step[k] < max_prices)
   }
 
   claim every k in 0..n {
     @best(k)
-      == tariff.better((old self).best(k), entered.shipment(k), offers.cell[k], offers.service[k])
+      == tariff.better((old self).best(k), entered.shipment(k), offers.fare[k], offers.service[k])
   }
 
   var fuel = [u32(0); n], total = [u32(0); n]
   for k in 0..n {
     invariant every j in 0..k {
-      sum = grids.cents_in(offers.cell[j]) + extras.cents[j]
+      sum = grids.fare_cents(offers.fare[j]) + extras.cents[j]
       fuel[j] == rules.fuel_on(sum, tariff.fees.card.fuel) and total[j] == sum + fuel[j] < no_total
     }
 
-    subtotal = grids.cents_in(offers.cell[k]) +% extras.cents[k]
+    subtotal = grids.fare_cents(offers.fare[k]) +% extras.cents[k]
     fuel[k] = tariff.fees.fuel_on(subtotal)
     total[k] = subtotal +% fuel[k]
   }
@@ -373,14 +373,14 @@ inline fn Winners.consider(
     invariant every j in k..n { @lane(j) == (old self).lane(j) }
     invariant every j in 0..k {
       @best(j)
-        == tariff.better((old self).best(j), entered.shipment(j), offers.cell[j], offers.service[j])
+        == tariff.better((old self).best(j), entered.shipment(j), offers.fare[j], offers.service[j])
     }
 
     // A tie stays with the earlier tariff.
-    is_offered = (offers.cell[k] != refused) & tariff.ruler.reaches(entered, k)
+    is_offered = (offers.fare[k] != refused) & tariff.ruler.reaches(entered, k)
     wins = is_offered & (total[k] < @total[k])
     @service[k] = if wins { tariff.first_service + offers.service[k] } else { @service[k] }
-    @cell[k] = if wins { offers.cell[k] } else { @cell[k] }
+    @fare[k] = if wins { offers.fare[k] } else { @fare[k] }
     @step[k] = if wins { extras.step[k] } else { @step[k] }
     @raised_by[k] = if wins { extras.raised_by[k] } else { @raised_by[k] }
     @charged[k] = if wins { extras.charged[k] } else { @charged[k] }
@@ -397,7 +397,7 @@ inline fn Winners.packed(self) -> [Pick; n] {
   var cell = [u32(0); n], packed = [Pick(0); n]
   for k in 0..n {
     // A pick has no room to say which surcharge raised the billed weight.
-    offer = picks.cell_for(@total[k], @service[k], grids.days_in(@cell[k]))
+    offer = picks.cell_for(@total[k], @service[k], grids.fare_days(@fare[k]))
     cell[k] = if @raised_by[k] == not_raised { offer } else { picks.unknown }
   }
 
@@ -432,7 +432,7 @@ inline fn Winners.lane(self, k: Size) -> Winner {
 
   Winner {
     service: @service[k],
-    cell: @cell[k],
+    fare: @fare[k],
     step: u16(@step[k]),
     raised_by: u8(@raised_by[k]),
     charged: @charged[k],

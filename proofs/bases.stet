@@ -31,20 +31,20 @@ spec fn are_ceilings_for(ceilings: Ceilings<max_services>, services: [Service]) 
   }
 }
 
-// An offer is the grid's cell, unless the parcel is over a limit or due sooner.
+// An offer is the grid's fare, unless the parcel is over a limit or due sooner.
 proof fn BaseTable.offer_is_filtered(self, index: Int, shipment: Shipment, step: Step) {
   require 0 <= index < @services.size
   require step == @step_for(shipment)
 
-  spec cell = @grid.at(shipment.zone, step, index)
+  spec fare = @grid.at(shipment.zone, step, index)
   spec is_allowed =
-    shipment.shape.is_within(@services[index].limits) and days_in(cell) <= shipment.deadline
-  claim @offer(index, shipment) == if is_allowed { cell } else { refused }
-  claim cell == refused or cents_in(cell) <= max_cents
+    shipment.shape.is_within(@services[index].limits) and fare_days(fare) <= shipment.deadline
+  claim @offer(index, shipment) == if is_allowed { fare } else { refused }
+  claim fare == refused or fare_cents(fare) <= max_cents
 }
 
-spec fn is_rank(rank: u32, index: Int, cell: u32, offer: u32) -> Bool {
-  (offer == refused or cents_in(offer) <= max_cents)
+spec fn is_rank(rank: u32, index: Int, fare: u32, offer: u32) -> Bool {
+  (offer == refused or fare_cents(offer) <= max_cents)
     and ((offer == refused and rank == refused)
-      or (offer == cell and rank == cents_in(cell) * 256 + index))
+      or (offer == fare and rank == fare_cents(fare) * 256 + index))
 }

@@ -42,13 +42,13 @@ spec fn Winners.best(self, k: Size) -> Offer? {
   @lane(k).best()
 }
 
-spec fn Tariff.offer(self, shipment: Shipment, cell: u32, index: Int) -> Offer {
-  (card, base) = (@fees.card, grids.cents_in(cell))
+spec fn Tariff.offer(self, shipment: Shipment, fare: u32, index: Int) -> Offer {
+  (card, base) = (@fees.card, grids.fare_cents(fare))
   (shape, address) = (shipment.shape, shipment.address())
   (rounded, trimmed) = (@ruler.reading(shape), @ruler.reading(shape.trimmed(@margin)))
   Offer {
     service: @first_service + index,
-    days: grids.days_in(cell),
+    days: grids.fare_days(fare),
     step: rounded.billed_steps(card, address) - 1,
     raised_by: rounded.raised_by(card, address),
     base,
@@ -60,10 +60,10 @@ spec fn Tariff.offer(self, shipment: Shipment, cell: u32, index: Int) -> Offer {
 }
 
 // This tariff's offer if that's cheaper than the best so far.
-spec fn Tariff.better(self, best: Offer?, shipment: Shipment, cell: u32, index: Int) -> Offer? {
-  offer = @offer(shipment, cell, index)
+spec fn Tariff.better(self, best: Offer?, shipment: Shipment, fare: u32, index: Int) -> Offer? {
+  offer = @offer(shipment, fare, index)
   is_cheaper = if best is some(other) { offer.total < other.total } else { true }
-  if cell != refused and @ruler.can_measure(shipment.shape) and is_cheaper { offer } else { best }
+  if fare != refused and @ruler.can_measure(shipment.shape) and is_cheaper { offer } else { best }
 }
 
 // Whether these are the extras for the entered parcels, as this tariff measures them.
@@ -75,8 +75,8 @@ spec fn Tariff.has_found<n>(self, extras: Extras<n>, entered: Block<n>) -> Bool 
   }
 }
 
-spec fn Tariff.is_lowest(self, shipment: Shipment, cell: u32, index: Int) -> Bool {
-  @bases.is_lowest(@bases.services.size, @measured(shipment), cell, index)
+spec fn Tariff.is_lowest(self, shipment: Shipment, fare: u32, index: Int) -> Bool {
+  @bases.is_lowest(@bases.services.size, @measured(shipment), fare, index)
 }
 
 spec fn Tariff.measured(self, shipment: Shipment) -> Shipment {
@@ -101,25 +101,25 @@ spec fn Tariff.has_measured<n>(
 spec fn Tariff.leads_with(self, offer: Offer, shipment: Shipment) -> Bool {
   opaque
 
-  @ruler.can_measure(shipment.shape) and every cell: u32 {
+  @ruler.can_measure(shipment.shape) and every fare: u32 {
     every index: u32 {
-      if @is_lowest(shipment, cell, index) {
-        cell != refused and offer == @offer(shipment, cell, index)
+      if @is_lowest(shipment, fare, index) {
+        fare != refused and offer == @offer(shipment, fare, index)
       }
     }
   }
 }
 
-// A table's cell stands for the same service's offer in the market.
+// A table's fare stands for the same service's offer in the market.
 proof fn Tariff.offer_is_listed(self, market: Market, shipment: Shipment, index: Int) {
   require @stands_for(market), 0 <= index < @bases.services.size, shipment.shape.is_in_order()
 
-  spec cell = @bases.offer(index, @measured(shipment))
-  claim if cell == refused or not @ruler.can_measure(shipment.shape) {
+  spec fare = @bases.offer(index, @measured(shipment))
+  claim if fare == refused or not @ruler.can_measure(shipment.shape) {
     market.offer(@first_service + index, shipment) is none
   } else {
-    market.offer(@first_service + index, shipment) == @offer(shipment, cell, index)
-      and grids.cents_in(cell) <= cards.max_cents
+    market.offer(@first_service + index, shipment) == @offer(shipment, fare, index)
+      and grids.fare_cents(fare) <= cards.max_cents
   }
 
   if @ruler.can_measure(shipment.shape) { @ruler.readings_are_exact(shipment.shape, @margin) }
@@ -130,25 +130,25 @@ proof fn Tariff.extends_best(
   market: Market,
   shipment: Shipment,
   best: Offer?,
-  cell: u32,
+  fare: u32,
   index: u32,
 ) {
   require @stands_for(market),
     market.is_best(best, @first_service, shipment),
     shipment.shape.is_in_order()
-  require @is_lowest(shipment, cell, index)
-  claim market.is_best(@better(best, shipment, cell, index), @end(), shipment)
+  require @is_lowest(shipment, fare, index)
+  claim market.is_best(@better(best, shipment, fare, index), @end(), shipment)
 
   measured = @measured(shipment)
-  total = measured.shape.total(@fees.card, shipment.address(), grids.cents_in(cell))
+  total = measured.shape.total(@fees.card, shipment.address(), grids.fare_cents(fare))
   prove every number in Int(@first_service)..@end() {
     if market.offer(number, shipment) is some(other) {
-      cell != refused
+      fare != refused
         and @ruler.can_measure(shipment.shape)
         and if number < @first_service + index { total < other.total } else { total <= other.total }
     }
   } by {
-    // Each of this tariff's offers is one of the table's cells.
+    // Each of this tariff's offers is one of the table's fares.
     @offer_is_listed(market, shipment, number - @first_service)
 
     // The table compared base prices, and that's the order of the totals too.
@@ -156,12 +156,12 @@ proof fn Tariff.extends_best(
       @fees.card,
       measured.shape,
       shipment.address(),
-      grids.cents_in(cell),
-      grids.cents_in(@bases.offer(number - @first_service, measured)),
+      grids.fare_cents(fare),
+      grids.fare_cents(@bases.offer(number - @first_service, measured)),
     )
   }
 
-  if cell != refused { @offer_is_listed(market, shipment, index) }
+  if fare != refused { @offer_is_listed(market, shipment, index) }
 }
 
 spec fn is_pick_for(pick: Pick, winner: Winner) -> Bool {
