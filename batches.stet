@@ -36,14 +36,17 @@ pub spec fn Answers.are_right(self, market: Market, parcels: [Parcel]) -> Bool {
 // For a parcel whose pick isn't whole, its offer, or none if it has none.
 pub inline fn Answers.winner_for(self, index: Size) -> read Winner? {
   proved require index < @picks.size
-  proved require if picks.position_of(@picks[index]) is some(at) { at < @overflow_for(index).size }
-  claim if picks.position_of(@picks[index]) is some(at) {
+  proved require if picks.winner_position(@picks[index]) is some(at) {
+    at < @overflow_for(index).size
+  }
+
+  claim if picks.winner_position(@picks[index]) is some(at) {
     result == @overflow_for(index)[at]
   } else {
     result is none
   }
 
-  position = try picks.position_of(@picks[index])
+  position = try picks.winner_position(@picks[index])
   @overflow[index / part_size][position]
 }
 
@@ -134,11 +137,11 @@ fn by_blocks(
     }
 
     start = number * lanes
-    group = parcels[start..].first_items(lanes)
-    var unsettled = read_chart(chart, group, edit block, edit reader, tariffs.market)
-    chosen[start..start + group.size].copy_from(reader.picks[..group.size])
+    blockful = parcels[start..].first_items(lanes)
+    var unsettled = read_chart(chart, blockful, edit block, edit reader, tariffs.market)
+    chosen[start..start + blockful.size].copy_from(reader.picks[..blockful.size])
     while unsettled != 0 {
-      invariant every i in 0..start + group.size {
+      invariant every i in 0..start + blockful.size {
         has_bit(unsettled, i - start)
           or queue.has(i)
           or is_right(chosen[i], overflow, market, shipment_of(parcels[i]))
@@ -146,7 +149,7 @@ fn by_blocks(
 
       k = masks.first_set_bit(unsettled)
       unsettled = masks.clear_first_set_bit(unsettled)
-      queue.push(group[k], start + k)
+      queue.push(blockful[k], start + k)
       if queue.is_full() { queue.price(tariffs, edit chosen, edit overflow) }
     }
   }
@@ -159,26 +162,26 @@ fn by_blocks(
 // unsettled.
 inline fn read_chart(
   chart: Chart,
-  group: [Parcel],
+  parcels: [Parcel],
   edit block: Block<lanes>,
   edit reader: Reader<lanes>,
   market: ProofOnly<Market>,
 ) -> u64 {
-  proved require 1 <= group.size <= lanes and chart.is_for(market.entries)
+  proved require 1 <= parcels.size <= lanes and chart.is_for(market.entries)
   proved require every k in 0..lanes { chart.has_row(reader.rows[k]) }
   claim every k in 0..lanes { chart.has_row(reader.rows[k]) }
-  claim every k in group.size..lanes { not has_bit(result, k) }
-  claim every k, parcel in group {
+  claim every k in parcels.size..lanes { not has_bit(result, k) }
+  claim every k, parcel in parcels {
     has_bit(result, k) or winners.settles(reader.picks[k], market, shipment_of(parcel))
   }
 
-  if group.size == lanes {
+  if parcels.size == lanes {
     // The processor is quicker with stores that are side by side, so this fills a row at a time.
-    block.load_boxes(group)
-    chart.find_rows(group, edit reader.rows)
+    block.load_boxes(parcels)
+    chart.find_rows(parcels, edit reader.rows)
   } else {
-    for k, parcel in group {
-      invariant every j in 0..k { block.shipment(j) == shipment_of(group[j]) }
+    for k, parcel in parcels {
+      invariant every j in 0..k { block.shipment(j) == shipment_of(parcels[j]) }
 
       block.load(k, parcel)
       reader.rows[k] = chart.row_start(parcel.address(), parcel.deadline)
@@ -187,7 +190,7 @@ inline fn read_chart(
 
   unsettled = reader.look_up(chart, edit block)
 
-  prove every k, parcel in group {
+  prove every k, parcel in parcels {
     has_bit(unsettled, k) or winners.settles(reader.picks[k], market, shipment_of(parcel))
   } by {
     if not has_bit(unsettled, k) {
@@ -195,5 +198,5 @@ inline fn read_chart(
     }
   }
 
-  unsettled & (u64.max_value() >> (64 - group.size))
+  unsettled & (u64.max_value() >> (64 - parcels.size))
 }

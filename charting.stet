@@ -2,11 +2,12 @@
 
 part of chart
 
-// Cards that have the same side step, weight step and divisor share a section.
-data Group { ruler: Ruler, scale: Scale, steps: Step = 0 }
+// One way of measuring: a side step, a weight step and a divisor. The cards that have it share a
+// section, and `steps` is the length of their longest price list.
+data Gauge { ruler: Ruler, scale: Scale, steps: Step = 0 }
 
-// A service, and the position of its card's group.
-data Member { card: read RateCard, service: read Service, flat_fees: Flats, group: Size }
+// A service, and the position of its card's gauge.
+data Member { card: read RateCard, service: read Service, flat_fees: Flats, gauge: Size }
 
 // What all of the rows share. `blank` is a row with no offers.
 type Plan {
@@ -18,7 +19,7 @@ type Plan {
   claim @entries.size < 1 << 32
   claim are_members(@members, @entries) and are_laid_out(@sections, @blank)
   claim every member in @members {
-    member.group < @sections.size and @sections[member.group].suits(member, @blank)
+    member.gauge < @sections.size and @sections[member.gauge].suits(member, @blank)
   }
 
 // With too little room for a cell in each section of each row, the chart is a single cell, which
@@ -28,26 +29,26 @@ pub fn Chart.new(cards: [RateCard], room: Position = max_cells) -> Chart {
   proved require are_usable(cards) and entries.size < 1 << 32
   claim result.is_for(entries) and result.cells.size <= max_cells
 
-  var groups = List<Group>()
-  members = members_of(cards, edit groups)
+  var gauges = List<Gauge>()
+  members = members_of(cards, edit gauges)
   has_home_rows = cards.any(card => has_home_fee(card))
   speeds = if has_home_rows { speeds_of(members) + speeds_of(members) } else { speeds_of(members) }
   row_count = 1 + speeds.sum(days => row_count_of(days))
   var chart = Chart { has_home_rows, ceilings: ceilings_for(members, proof_only(entries)) }
-  if groups.is_empty() { return chart }
+  if gauges.is_empty() { return chart }
 
-  widest = Int(room) / row_count / groups.size
+  widest = Int(room) / row_count / gauges.size
   if widest == 0 {
     chart.sections = [
-      Section { ruler: groups[0].ruler, scale: groups[0].scale, start: 0, last_step: 0 },
+      Section { ruler: gauges[0].ruler, scale: gauges[0].scale, start: 0, last_step: 0 },
     ]
     chart.cells = [picks.unknown]
     proof unknown_row_is_right(chart.cells, chart.sections, entries)
     return chart
   }
 
-  prove widest * groups.size <= room / row_count
-  plan = Plan(members, groups, widest, proof_only(entries))
+  prove widest * gauges.size <= room / row_count
+  plan = Plan(members, gauges, widest, proof_only(entries))
   prove plan.blank.size * row_count <= max_cells
   chart.sections = plan.sections
   chart.cells = plan.blank
@@ -124,23 +125,23 @@ fn has_home_fee(card: RateCard) -> Bool {
   card.surcharges.any(surcharge => surcharge.homes_only and flats.is_flat(card, surcharge))
 }
 
-// Lists the services by number, and adds their cards' groups to `groups`.
-fn members_of(cards: [RateCard], edit groups: List<Group>) -> List<Member> {
+// Lists the services by number, and adds their cards' gauges to `gauges`.
+fn members_of(cards: [RateCard], edit gauges: List<Gauge>) -> List<Member> {
   from cards
 
   proved require are_usable(cards)
   claim are_members(result, markets.lineup(cards))
-  claim every member in result { member.is_in(groups) }
+  claim every member in result { member.is_in(gauges) }
 
   spec entries = markets.lineup(cards)
   var members = List<Member>(), positions = Map<(Grams, Divisor?, Side), Size>()
   for card_index, card in cards {
     invariant members.size == markets.first_number(cards, card_index) <= entries.size
     invariant every key, at in positions {
-      at < groups.size
-        and groups[at].scale.weight_step == key.0
-        and groups[at].scale.divisor == key.1
-        and groups[at].ruler.step == key.2
+      at < gauges.size
+        and gauges[at].scale.weight_step == key.0
+        and gauges[at].scale.divisor == key.1
+        and gauges[at].ruler.step == key.2
     }
 
     flat_fees = Flats(card)
@@ -149,21 +150,21 @@ fn members_of(cards: [RateCard], edit groups: List<Group>) -> List<Member> {
         == markets.first_number(cards, card_index) + service_index
         <= entries.size
       invariant are_members(members, entries[..members.size])
-      invariant every member in members { member.is_in(groups) }
+      invariant every member in members { member.is_in(gauges) }
       invariant every key, at in positions {
-        at < groups.size
-          and groups[at].scale.weight_step == key.0
-          and groups[at].scale.divisor == key.1
-          and groups[at].ruler.step == key.2
+        at < gauges.size
+          and gauges[at].scale.weight_step == key.0
+          and gauges[at].scale.divisor == key.1
+          and gauges[at].ruler.step == key.2
       }
 
-      group = positions.get_or_insert((card.weight_step, card.divisor, card.side_step), groups.size)
-      if group == groups.size {
-        groups.push(Group { ruler: Ruler(card.side_step), scale: Scale(card) })
+      gauge = positions.get_or_insert((card.weight_step, card.divisor, card.side_step), gauges.size)
+      if gauge == gauges.size {
+        gauges.push(Gauge { ruler: Ruler(card.side_step), scale: Scale(card) })
       }
 
-      groups[group].steps = max(groups[group].steps, most_prices(service))
-      members.push(Member { card, service, flat_fees, group })
+      gauges[gauge].steps = max(gauges[gauge].steps, most_prices(service))
+      members.push(Member { card, service, flat_fees, gauge })
     }
   }
 
@@ -238,41 +239,41 @@ fn ceilings_for(members: [Member], entries: ProofOnly<List<Entry>>) -> Ceilings<
   ceilings
 }
 
-// Gives each group a section of at most `widest` cells.
+// Gives each gauge a section of at most `widest` cells.
 fn Plan.new(
   members: [Member],
-  groups: [Group],
+  gauges: [Gauge],
   widest: Int,
   entries: ProofOnly<List<Entry>>,
 ) -> Plan {
   from members
 
-  proved require are_members(members, entries) and every member in members { member.is_in(groups) }
-  proved require widest >= 1 and widest * groups.size <= max_cells and entries.size < 1 << 32
-  claim result.entries == entries and result.blank.size <= widest * groups.size
+  proved require are_members(members, entries) and every member in members { member.is_in(gauges) }
+  proved require widest >= 1 and widest * gauges.size <= max_cells and entries.size < 1 << 32
+  claim result.entries == entries and result.blank.size <= widest * gauges.size
 
   var sections = List<Section>(), blank = List<u32>()
-  for index, group in groups {
+  for index, gauge in gauges {
     invariant sections.size == index
       and blank.size <= widest * index
       and are_laid_out(sections, blank)
     invariant every i, section in sections {
-      section.ruler.step == groups[i].ruler.step
-        and identical(section.scale, groups[i].scale)
-        and (section.last_step == groups[i].steps
+      section.ruler.step == gauges[i].ruler.step
+        and identical(section.scale, gauges[i].scale)
+        and (section.last_step == gauges[i].steps
           or blank[section.start + section.last_step] == picks.unknown)
     }
 
-    last_step = Step(min(Int(group.steps), widest - 1))
+    last_step = Step(min(Int(gauge.steps), widest - 1))
     sections.push(Section {
-      ruler: group.ruler,
-      scale: group.scale,
+      ruler: gauge.ruler,
+      scale: gauge.scale,
       start: Position(blank.size),
       last_step,
     })
 
     blank.grow_by(last_step, no_offer)
-    blank.push(if last_step < group.steps { picks.unknown } else { no_offer })
+    blank.push(if last_step < gauge.steps { picks.unknown } else { no_offer })
   }
 
   Plan { members, sections, blank, entries }
@@ -347,10 +348,10 @@ fn Plan.add_offer(self, edit row: List<u32>, number: Size, address: Address, rat
   claim is_bound(row, 0, @sections, @entries[number], number, address, rate.days)
 
   member = @members[number]
-  section = @sections[member.group]
+  section = @sections[member.gauge]
   flat = member.flat_fees.at(address)
   for step, cents in rate.prices.first_items(section.last_step) {
-    total = u32(fees.with_fuel(cents + flat.cents, member.card.fuel))
+    total = u32(fees.total_with_fuel(cents + flat.cents, member.card.fuel))
 
     // A parcel that a flat fee's minimum raises isn't billed at this step.
     cell = if step < flat.step {
@@ -388,10 +389,10 @@ fn Plan.allow_for(
   claim is_undercut(row, old row) and @allows_for(row, number, address, rate, surcharge)
 
   member = @members[number]
-  section = @sections[member.group]
+  section = @sections[member.gauge]
   least = Int(surcharge.minimum_grams).ceil_div(member.card.weight_step) - 1
   cents = rate.prices.get(least) else return
-  total = fees.with_fuel(cents + member.flat_fees.at(address).cents, member.card.fuel)
+  total = fees.total_with_fuel(cents + member.flat_fees.at(address).cents, member.card.fuel)
   cell = picks.bound_for(u32(total), u32(number))
   for step in 0..min(least, section.last_step) {
     invariant is_undercut(row, old row)

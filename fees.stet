@@ -190,7 +190,7 @@ pub spec fn Extras.is_right(
 ) -> Bool {
   require 0 <= k < n
 
-  raiser = weights.bit_at(weights.position_of(@raised_by[k]))
+  raiser = weights.bit_at(weights.raiser_position(@raised_by[k]))
   @charged[k] == charged_bits(card, shape, address)
     and @narrow[k] == (charged_bits(card, shape, address) | raiser) & ~over_bits(card, trimmed)
     and @cents[k] == shape.extra_cents(card.surcharges, address) <= max_extra
@@ -204,15 +204,16 @@ pub inline fn FeeTable.extras<n>(self, block: Block<n>, trimmed: Block<n>) -> Ex
     result.is_right(k, @card, block.shape(k), trimmed.shape(k), block.address(k))
   }
 
+  // The fees whose limits each parcel is over, and those that it's still over once it's trimmed.
   spec surcharges = @card.surcharges
-  var over = [u32(0); n], clear = [u32(0); n]
+  var over = [u32(0); n], still_over = [u32(0); n]
   for index, fee in @fees {
     invariant every k in 0..n {
       over[k] == bits_past(block.shape(k), surcharges, index)
-        and clear[k] == bits_past(trimmed.shape(k), surcharges, index)
+        and still_over[k] == bits_past(trimmed.shape(k), surcharges, index)
     }
 
-    fee.mark(block, trimmed, edit over, edit clear, proof_only(surcharges[index].over))
+    fee.mark(block, trimmed, edit over, edit still_over, proof_only(surcharges[index].over))
   }
 
   var triggered = [u32(0); n]
@@ -230,7 +231,7 @@ pub inline fn FeeTable.extras<n>(self, block: Block<n>, trimmed: Block<n>) -> Ex
   billed = @weigher.weigh(block, triggered)
   var narrow = [u32(0); n]
   for k in 0..n {
-    narrow[k] = (charged[k] | weights.bit_of(billed.raised_by[k])) & ~clear[k]
+    narrow[k] = (charged[k] | weights.bit_of(billed.raised_by[k])) & ~still_over[k]
   }
 
   Extras { charged, narrow, cents, step: billed.step, raised_by: billed.raised_by }
@@ -306,32 +307,32 @@ inline fn FeeTable.sum_of<n>(self, over: [u32; n], block: Block<n>) -> [u32; n] 
   cents
 }
 
-// Sets the fee's bit in `over` for the lanes that are over one of its limits, and in `clear` for
-// those that still are when they're trimmed.
+// Sets the fee's bit in `over` for the lanes that are over one of its limits, and in `still_over`
+// for those that still are when they're trimmed.
 inline fn Fee.mark<n>(
   self,
   block: Block<n>,
   trimmed: Block<n>,
   edit over: [u32; n],
-  edit clear: [u32; n],
+  edit still_over: [u32; n],
   limits: ProofOnly<List<Limit>>,
 ) {
   proved require block.is_measured() and trimmed.is_measured() and @triggers.size == limits.size
   proved require every i, trigger in @triggers { is_bound_for(trigger, limits[i]) }
   claim every k in 0..n {
     over[k] == @marked(old over[k], block.shape(k), limits, limits.size)
-      and clear[k] == @marked(old clear[k], trimmed.shape(k), limits, limits.size)
+      and still_over[k] == @marked(old still_over[k], trimmed.shape(k), limits, limits.size)
   }
 
   for at, trigger in @triggers {
     invariant every k in 0..n {
       over[k] == @marked(old over[k], block.shape(k), limits, at)
-        and clear[k] == @marked(old clear[k], trimmed.shape(k), limits, at)
+        and still_over[k] == @marked(old still_over[k], trimmed.shape(k), limits, at)
     }
 
     for k in 0..n {
       over[k] = with_bit_if(over[k], @bit, block.is_over(k, trigger))
-      clear[k] = with_bit_if(clear[k], @bit, trimmed.is_over(k, trigger))
+      still_over[k] = with_bit_if(still_over[k], @bit, trimmed.is_over(k, trigger))
     }
   }
 }
@@ -375,7 +376,7 @@ inline fn FeeTable.cents_alone(self, parcel: Block<1>) -> u32 {
   cents
 }
 
-pub inline fn with_fuel(subtotal: u32, fuel: BasisPoints) -> Int {
+pub inline fn total_with_fuel(subtotal: u32, fuel: BasisPoints) -> Int {
   claim result == subtotal + rules.fuel_on(subtotal, fuel)
 
   (Int(subtotal) * (10_000 + Int(fuel)) + 5_000) / 10_000

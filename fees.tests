@@ -28,7 +28,7 @@ fn bill(
   expect fees.extras_alone(block) == (extras.step[0], extras.cents[0])
   subtotal = base + extras.cents[0]
   total = subtotal + fees.fuel_on(subtotal)
-  expect with_fuel(subtotal, fees.fuel) == total
+  expect total_with_fuel(subtotal, fees.fuel) == total
   (extras.charged[0], extras.narrow[0], total)
 }
 

@@ -199,14 +199,14 @@ pub type Quote {
   raised_by: u8,
 }
   claim 0 <= @base <= cards.max_cents
-  claim are_marks(@charged, @narrow, weights.position_of(@raised_by), @listing.surcharges.size)
+  claim are_marks(@charged, @narrow, weights.raiser_position(@raised_by), @listing.surcharges.size)
   claim @raised_by == not_raised or @raised_by < min(@listing.surcharges.size, cards.max_surcharges)
 
 pub spec fn Quote.price(self) -> Price {
   Price {
     days: @days,
     billed_grams: @billed_grams,
-    minimum_from: listings.name_at(@listing.surcharges, weights.position_of(@raised_by)),
+    minimum_from: listings.name_at(@listing.surcharges, weights.raiser_position(@raised_by)),
     base: @base,
     fuel: @fuel,
     total: @total,
@@ -330,10 +330,10 @@ pub fn Quote.with_fuel(self) -> WithFuel {
   amounts = [@base] + charges.map(charge => charge.cents)
   prove amounts == @amounts()
   WithFuel {
-    base: shares.with_fuel(amounts, @listing.fuel, 0),
+    base: shares.item_with_fuel(amounts, @listing.fuel, 0),
     surcharges: List.filled_by(charges.size, index => Charge {
       ..charges[index],
-      cents: shares.with_fuel(amounts, @listing.fuel, index + 1),
+      cents: shares.item_with_fuel(amounts, @listing.fuel, index + 1),
     }),
   }
 }

@@ -111,7 +111,7 @@ pub type Pick = u64
 pub inline fn charted(cell: u32, step: Step) -> Pick {
   claim cell_of(result) == cell and step_of(result) == step
   claim charged_in(result) == 0 and narrow_in(result) == 0
-  claim if cell == no_offer { position_of(result) is none }
+  claim if cell == no_offer { winner_position(result) is none }
 
   (u64(step) << 32) | cell
 }
@@ -133,7 +133,7 @@ pub inline fn priced(cell: u32, step: Step, charged: u32, narrow: u32) -> Pick {
 
 pub inline fn pointing_to(position: Size) -> Pick {
   proved require position < 1 << 56
-  claim not is_whole(cell_of(result)) and position_of(result) == position
+  claim not is_whole(cell_of(result)) and winner_position(result) == position
 
   (u64(position) << 8) | unknown
 }
@@ -147,6 +147,6 @@ pub inline fn charged_in(pick: Pick) -> u8 { u8.wrap(pick >> 48) }
 pub inline fn narrow_in(pick: Pick) -> u8 { u8(pick >> 56) }
 
 // For a pick whose cell isn't whole, the position of its Winner, or none if there's no offer.
-pub inline fn position_of(pick: Pick) -> Size? {
+pub inline fn winner_position(pick: Pick) -> Size? {
   if u8.wrap(pick) == unknown { Size(pick >> 8) } else { none }
 }

@@ -3,7 +3,7 @@ import ./fees
 test "a whole cell gives back its offer" (fuel: BasisPoints, cents: u16) {
   highest = Int(max_total) * 10_000 / (10_000 + Int(fuel))
   for subtotal in [Int(cents), highest - cents] {
-    cell = cell_for(u32(fees.with_fuel(u32(subtotal), fuel)), 127, 62)
+    cell = cell_for(u32(fees.total_with_fuel(u32(subtotal), fuel)), 127, 62)
     expect is_whole(cell) and service_in(cell) == 127 and days_in(cell) == 62
     expect total_in(cell) == subtotal + (subtotal * fuel + 5_000) / 10_000
     expect FuelRemover(fuel).subtotal_in(cell) == subtotal
@@ -32,6 +32,6 @@ test "a pick holds the first eight surcharges, and no more" (step: Step, charged
 
 test "a pick that points to a Winner isn't taken for one with no offer" (position: u32, step: u16) {
   pick = pointing_to(position)
-  expect not is_whole(cell_of(pick)) and position_of(pick) == position
-  expect position_of(charted(no_offer, step)) is none
+  expect not is_whole(cell_of(pick)) and winner_position(pick) == position
+  expect winner_position(charted(no_offer, step)) is none
 }

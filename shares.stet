@@ -6,7 +6,7 @@ import ./rules
 
 // The item at this position with its fuel included. Each is rounded down, and the cents that the
 // total has left over go to those that lost the most, and to the first of equals.
-pub fn with_fuel(amounts: [Int], fuel: BasisPoints, index: Size) -> Int {
+pub fn item_with_fuel(amounts: [Int], fuel: BasisPoints, index: Size) -> Int {
   proved require index < amounts.size and every amount in amounts { 0 <= amount <= max_cents }
   spec figures = rules.exact_figures(amounts, fuel)
   claim result == rules.share(figures, index)

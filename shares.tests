@@ -3,7 +3,10 @@
 import ./cards { Cents }
 
 fn shared_out(amounts: [Cents], fuel: BasisPoints) -> List<Int> {
-  List.filled_by(amounts.size, index => with_fuel(amounts.map(cents => Int(cents)), fuel, index))
+  List.filled_by(
+    amounts.size,
+    index => item_with_fuel(amounts.map(cents => Int(cents)), fuel, index),
+  )
 }
 
 test "each item goes to its nearest cent if they then add up" {

@@ -10,7 +10,7 @@ import ./rules { Shape }
 pub type Raiser = u32 where it <= max_surcharges
 pub const not_raised: Raiser = max_surcharges
 
-pub spec fn position_of(raiser: Int) -> Int? {
+pub spec fn raiser_position(raiser: Int) -> Int? {
   if raiser == not_raised { none } else { raiser }
 }
 
@@ -25,7 +25,7 @@ pub spec fn bit_at(position: Int?) -> u32 {
 
 // The raiser's bit among its card's surcharges, or 0 if nothing raised the weight.
 pub inline fn bit_of(raiser: Raiser) -> u32 {
-  claim result == bit_at(position_of(raiser))
+  claim result == bit_at(raiser_position(raiser))
 
   if raiser == not_raised { 0 } else { u32(1) << raiser }
 }
@@ -71,7 +71,7 @@ pub spec fn are_billed(
   address: Address,
 ) -> Bool {
   step == min(shape.billed_steps(card, address) - 1, max_prices)
-    and (step == max_prices or position_of(raised_by) == shape.raised_by(card, address))
+    and (step == max_prices or raiser_position(raised_by) == shape.raised_by(card, address))
 }
 
 // Whether bit n is set just if the parcel triggers surcharge n.

@@ -81,7 +81,7 @@ pub spec fn Winner.offer(self) -> Offer {
     service: @service,
     days: grids.fare_days(@fare),
     step: @step,
-    raised_by: weights.position_of(@raised_by),
+    raised_by: weights.raiser_position(@raised_by),
     base: grids.fare_cents(@fare),
     charged: @charged,
     narrow: @narrow,
@@ -115,7 +115,7 @@ pub spec fn settles(pick: Pick, market: Market, shipment: Shipment) -> Bool {
 
   cell = picks.cell_of(pick)
   if not picks.is_whole(cell) {
-    return picks.position_of(pick) is none and market.is_answer(none, shipment)
+    return picks.winner_position(pick) is none and market.is_answer(none, shipment)
   }
 
   market.offer(picks.service_in(cell), shipment) is some(offer)
@@ -127,7 +127,7 @@ pub spec fn settles(pick: Pick, market: Market, shipment: Shipment) -> Bool {
 pub spec fn is_right(pick: Pick, overflow: [Winner], market: Market, shipment: Shipment) -> Bool {
   settles(pick, market, shipment)
     or (not picks.is_whole(picks.cell_of(pick))
-      and picks.position_of(pick) is some(position)
+      and picks.winner_position(pick) is some(position)
       and position < overflow.size
       and market.is_answer(overflow[position].offer(), shipment))
 }
@@ -299,7 +299,7 @@ inline fn Tariff.search_alone(self, entered: Block<1>, block: Block<1>) -> (Base
 
   (step, cents) = @fees.extras_alone(block)
   offers = @bases.cheapest_alone(block, step)
-  total = fees.with_fuel(grids.fare_cents(offers.fare[0]) + cents, @fees.fuel)
+  total = fees.total_with_fuel(grids.fare_cents(offers.fare[0]) + cents, @fees.fuel)
   (offers, if (offers.fare[0] != refused) & @ruler.reaches(entered, 0) { total } else { no_total })
 }
 

@@ -43,7 +43,7 @@ spec fn found_in(pick: Pick) -> Found? { found(picks.cell_of(pick), picks.step_o
 spec fn is_charted(pick: Pick) -> Bool {
   picks.charged_in(pick) == 0
     and picks.narrow_in(pick) == 0
-    and (picks.cell_of(pick) != no_offer or picks.position_of(pick) is none)
+    and (picks.cell_of(pick) != no_offer or picks.winner_position(pick) is none)
 }
 
 // A shape's lowest cell in these sections of a row.

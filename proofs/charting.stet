@@ -10,11 +10,11 @@ spec fn are_members(members: [Member], entries: [Entry]) -> Bool {
   }
 }
 
-spec fn Member.is_in(self, groups: [Group]) -> Bool {
-  @group < groups.size
-    and groups[@group].ruler.step == @card.side_step
-    and groups[@group].scale.is_for(@card)
-    and every rate in @service.rates { rate.prices.size <= groups[@group].steps }
+spec fn Member.is_in(self, gauges: [Gauge]) -> Bool {
+  @gauge < gauges.size
+    and gauges[@gauge].ruler.step == @card.side_step
+    and gauges[@gauge].scale.is_for(@card)
+    and every rate in @service.rates { rate.prices.size <= gauges[@gauge].steps }
 }
 
 // Whether the sections are side by side in a row that has no offers.
@@ -117,7 +117,7 @@ proof fn Plan.prices_make_a_bound(self, row: [u32], number: Int, address: Addres
   require 0 <= number < @entries.size, is_lowered(row, @blank)
 
   spec entry = @entries[number]
-  spec section = @sections[@members[number].group]
+  spec section = @sections[@members[number].gauge]
 
   require rules.rate_for(entry.service, address.zone) == rate
   require every step in 0..min(rate.prices.size, section.last_step) {
@@ -172,7 +172,7 @@ spec fn Plan.allows_for(
 ) -> Bool {
   require 0 <= number < @entries.size, row.size == @blank.size
 
-  (entry, section) = (@entries[number], @sections[@members[number].group])
+  (entry, section) = (@entries[number], @sections[@members[number].gauge])
   least = Int(surcharge.minimum_grams).ceil_div(entry.card.weight_step) - 1
   cents = rate.prices.get(least) else return true
   every step in 0..min(least, section.last_step) {

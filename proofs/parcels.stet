@@ -38,7 +38,7 @@ proof fn Quotes.pick_is_best(self, index: Int) {
     market.offer(picks.service_in(cell), shipment) is some(offer)
       and winners.holds(pick, offer, market.entries[offer.service].card, shipment)
       and market.is_answer(offer, shipment)
-  } else if picks.position_of(pick) is some(at) {
+  } else if picks.winner_position(pick) is some(at) {
     at < @answers.overflow_for(index).size
       and market.is_answer(@answers.overflow_for(index)[at].offer(), shipment)
       and @answers.overflow_for(index)[at].service < market.entries.size

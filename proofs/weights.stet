@@ -15,8 +15,8 @@ spec fn Weigher.is_strictest(
 ) -> Bool {
   require 0 <= count <= @card.surcharges.size
 
-  position_of(raiser) == shape.strictest(@card.surcharges, address, count)
-    and grams == rules.minimum_at(@card.surcharges, position_of(raiser))
+  raiser_position(raiser) == shape.strictest(@card.surcharges, address, count)
+    and grams == rules.minimum_at(@card.surcharges, raiser_position(raiser))
     and step == step_for(grams, @card.weight_step)
 }
 
