@@ -1,5 +1,5 @@
 // A chart of the cheapest offer for each address, deadline and weight step, worked out in advance
-// as if there were no limits, and no surcharges but the flat fees.
+// as if there were no limits, and no surcharges but the charted fees, which flats.stet picks.
 //
 // A limit can only remove an offer, and another surcharge can only make it dearer. So if the
 // chart's service accepts a parcel that triggers no other, nothing can beat it or tie ahead of it.
@@ -51,7 +51,7 @@ pub type Chart {
   sections: List<Section> = [],
   cells: List<u32> = [],
   // By service, the most that a parcel as entered can be, and be sure of no refusal, and of no
-  // surcharge but the flat fees.
+  // surcharge but the charted fees.
   ceilings: Ceilings<ceiling_count> = Ceilings(),
 }
   claim are_in_bounds(@slots, @row_starts, @sections, @cells.size)

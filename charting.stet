@@ -118,11 +118,11 @@ pub fn Chart.new(cards: [RateCard], room: Position = max_cells) -> Chart {
   chart
 }
 
-// Homes need rows of their own only if a card has a flat fee for them.
+// Homes need rows of their own only if a card has a charted fee for them.
 fn has_home_fee(card: RateCard) -> Bool {
   claim result or treats_homes_alike(card)
 
-  card.surcharges.any(surcharge => surcharge.homes_only and flats.is_flat(card, surcharge))
+  card.surcharges.any(surcharge => surcharge.homes_only and flats.is_charted_fee(card, surcharge))
 }
 
 // Lists the services by number, and adds their cards' gauges to `gauges`.
@@ -230,7 +230,7 @@ fn ceilings_for(members: [Member], entries: ProofOnly<List<Entry>>) -> Ceilings<
         }
       }
 
-      if not flats.is_flat(member.card, surcharge) {
+      if not flats.is_charted_fee(member.card, surcharge) {
         ceilings.add(lane, ruler.safe_limits(surcharge.over))
       }
     }
@@ -353,7 +353,7 @@ fn Plan.add_offer(self, edit row: List<u32>, number: Size, address: Address, rat
   for step, cents in rate.prices.first_items(section.last_step) {
     total = u32(fees.total_with_fuel(cents + flat.cents, member.card.fuel))
 
-    // A parcel that a flat fee's minimum raises isn't billed at this step.
+    // A parcel that a charted fee's minimum raises isn't billed at this step.
     cell = if step < flat.step {
       picks.bound_for(total, u32(number))
     } else {

@@ -1,8 +1,6 @@
-// A card's flat fees, which are the surcharges that even the smallest parcel triggers. They depend
-// only on the address, so they can be worked out in advance.
-//
-// That's only done for a card that uses a surcharge's other terms. It makes each batch keep its
-// addresses, which would slow a caller who uses none, and whose flat fee is seldom chosen.
+// The fees that are charted, and what they come to at each address. A flat fee is a surcharge that
+// even the smallest parcel is over a limit of. It depends only on the address, so the chart can
+// hold it.
 
 part proofs/flats
 
@@ -12,42 +10,21 @@ import ./fees { FeeTable, max_extra }
 import ./rules { Shape }
 import ./zones { ByZone }
 
-spec fn smallest() -> Shape { Shape { longest: 1, middle: 1, shortest: 1, grams: 1 } }
-
-// The shape whose surcharges are worked out in advance. One of all zeros triggers none.
-pub spec fn probe(card: RateCard) -> Shape {
-  opaque
-
-  claim result.fits_in(smallest())
-
-  if fees.uses_terms(card) {
-    smallest()
-  } else {
-    Shape { longest: 0, middle: 0, shortest: 0, grams: 0 }
-  }
+// This alone decides which fees are charted. Charting one makes each batch keep its addresses.
+// That slowed a caller who uses no terms by up to a quarter, when its flat fee was seldom chosen.
+// So such a card's flat fees are left out, and are priced in full like its other surcharges.
+pub fn is_charted_fee(card: RateCard, surcharge: Surcharge) -> Bool {
+  is_flat(surcharge) and fees.uses_terms(card)
 }
 
-inline fn smallest_to(address: Address) -> Block<1> {
-  claim result.is_measured() and result.shape(0) == smallest() and result.address(0) == address
-
-  var block = Block<1> {}
-  block.load(0, Parcel {
-    sides: [1; 3],
-    grams: 1,
-    zone: address.zone,
-    deadline: 0,
-    to_home: address.is_home,
-  })
-
-  block.measure()
-  block
+fn has_charted_fee(card: RateCard) -> Bool {
+  card.surcharges.any(surcharge => is_charted_fee(card, surcharge))
 }
 
-// Whether this surcharge of the card's is worked out in advance.
-pub fn is_flat(card: RateCard, surcharge: Surcharge) -> Bool {
-  claim result == not probe(card).is_within(surcharge.over)
+fn is_flat(surcharge: Surcharge) -> Bool {
+  claim result == not smallest().is_within(surcharge.over)
 
-  surcharge.over.any(limit => is_always_broken(limit)) and fees.uses_terms(card)
+  surcharge.over.any(limit => is_always_broken(limit))
 }
 
 fn is_always_broken(limit: Limit) -> Bool {
@@ -60,7 +37,24 @@ fn is_always_broken(limit: Limit) -> Bool {
   }
 }
 
-// The bits and the cents of the flat fees that are paid at one address, and the step that their
+spec fn smallest() -> Shape { Shape { longest: 1, middle: 1, shortest: 1, grams: 1 } }
+
+spec fn nothing() -> Shape { Shape { longest: 0, middle: 0, shortest: 0, grams: 0 } }
+
+// For the claims, a shape that's over the limits of just the charted fees. So the chart's prices
+// are those that the rules give it.
+pub spec fn probe(card: RateCard) -> Shape {
+  opaque
+
+  claim result.fits_in(smallest())
+  claim every surcharge in card.surcharges {
+    is_charted_fee(card, surcharge) == not result.is_within(surcharge.over)
+  }
+
+  if has_charted_fee(card) { smallest() } else { nothing() }
+}
+
+// The bits and the cents of the charted fees that are paid at one address, and the step that their
 // minimums raise a lighter parcel to.
 pub data Flat { charged: u32, cents: u32, step: Step }
 
@@ -87,13 +81,14 @@ pub fn Flats.new(card: RateCard) -> Flats {
   proved require card.surcharges.size <= max_surcharges
   claim result.are_for(card)
 
-  if not fees.uses_terms(card) {
-    nothing = Flat { charged: 0, cents: 0, step: 0 }
-    prove every address: Address { nothing.is_for(card, address) } by {
-      zeros_pay_nothing(card, address, card.surcharges.size)
+  // A quick path, since there's no need to build a FeeTable to find that nothing is paid.
+  if not has_charted_fee(card) {
+    unpaid = Flat { charged: 0, cents: 0, step: 0 }
+    prove every address: Address { unpaid.is_for(card, address) } by {
+      probe_pays_nothing(card, address, card.surcharges.size)
     }
 
-    return Flats { table: ByZone([[nothing, nothing]]) }
+    return Flats { table: ByZone([[unpaid, unpaid]]) }
   }
 
   fee_table = FeeTable(card)
@@ -119,7 +114,7 @@ pub fn Flats.new(card: RateCard) -> Flats {
 }
 
 fn flat_for(fee_table: FeeTable, address: Address) -> Flat {
-  proved require fees.uses_terms(fee_table.card)
+  proved require has_charted_fee(fee_table.card)
   claim result.is_for(fee_table.card, address)
 
   block = smallest_to(address)
@@ -127,7 +122,23 @@ fn flat_for(fee_table: FeeTable, address: Address) -> Flat {
   Flat { charged: extras.charged[0], cents: extras.cents[0], step: extras.step[0] }
 }
 
-// Whether the surcharge is a flat fee, or this shape is within its limits.
+inline fn smallest_to(address: Address) -> Block<1> {
+  claim result.is_measured() and result.shape(0) == smallest() and result.address(0) == address
+
+  var block = Block<1> {}
+  block.load(0, Parcel {
+    sides: [1; 3],
+    grams: 1,
+    zone: address.zone,
+    deadline: 0,
+    to_home: address.is_home,
+  })
+
+  block.measure()
+  block
+}
+
+// Whether the surcharge is charted, or this shape is within its limits.
 pub spec fn is_foreseen(card: RateCard, surcharge: Surcharge, shape: Shape) -> Bool {
   not probe(card).is_within(surcharge.over) or shape.is_within(surcharge.over)
 }

@@ -77,7 +77,7 @@ pub fn needs_address(card: RateCard) -> Bool {
   claim result or ignores_address(card)
 
   card.surcharges.any(
-    surcharge => flats.is_flat(card, surcharge) or not surcharge.zone_amounts.is_empty()
+    surcharge => flats.is_charted_fee(card, surcharge) or not surcharge.zone_amounts.is_empty()
   )
 }
 
@@ -201,7 +201,7 @@ pub proof fn Listing.itemizes(
   lines_match(@surcharges, entry.card, margin, shipment, zone, @surcharges.size)
 }
 
-// `paid_in` finds those bits and their cents, from a pick that has them or leaves the flat fees
+// `paid_in` finds those bits and their cents, from a pick that has them or leaves the charted fees
 // out.
 pub proof fn Listing.finds_paid(
   self,

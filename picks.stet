@@ -105,7 +105,7 @@ proof fn fuel_comes_off(total: Int, subtotal: Int, fuel: BasisPoints, ratio: Int
 // From the bottom, a pick has a cell, 16 bits for the step, and a byte each for the surcharges that
 // were charged and that were narrow. An offer that doesn't fit in that is kept as a Winner, and its
 // pick has the Winner's position, above the lowest byte of `unknown`. A pick with no surcharges in
-// it stands for just its card's flat fees, so that the chart needn't hold them.
+// it stands for just its card's charted fees, so that the chart needn't hold them.
 pub type Pick = u64
 
 pub inline fn charted(cell: u32, step: Step) -> Pick {

@@ -102,7 +102,7 @@ pub spec fn is_packed(pick: Pick, offer: Offer) -> Bool {
     and picks.narrow_in(pick) == offer.narrow
 }
 
-// Whether a whole pick has this offer, or has all but its surcharges, which are the flat fees.
+// Whether a whole pick has this offer, or has all but its surcharges, which are the charted fees.
 pub spec fn holds(pick: Pick, offer: Offer, card: RateCard, shipment: Shipment) -> Bool {
   is_packed(pick, offer)
     or (is_packed(pick, Offer { ..offer, charged: 0 })

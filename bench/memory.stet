@@ -23,11 +23,15 @@ fn card(kind: Kind) -> RateCard {
     group: if kind.has_group { "Handling" } else { none },
   }
 
+  // A flat fee takes a further table by zone, so the worst case has one.
+  var surcharges = List.filled(kind.fee_count, long)
+  if kind.has_amounts { surcharges[0].over = [:weight(0)] }
+
   RateCard {
     carrier: "Heron",
     divisor: 5_000,
     weight_step: 1_000,
-    surcharges: List.filled(kind.fee_count, long),
+    surcharges,
     services: [Service { name: "Ground", rates: [ZoneRate { zone: 1, days: 1, prices: [600] }] }],
   }
 }

@@ -90,7 +90,7 @@ spec fn Chart.is_final(self, cell: u32, shape: Shape) -> Bool {
   cell == no_offer or @is_under(cell, shape, 6)
 }
 
-// Whether the service would take this shape, and add no surcharge but the flat fees.
+// Whether the service would take this shape, and add no surcharge but the charted fees.
 spec fn is_plain_for(entry: Entry, shape: Shape) -> Bool {
   rounded = shape.rounded(entry.card.side_step)
   rounded.longest <= cards.max_side
@@ -114,7 +114,7 @@ spec fn are_ceilings_for(ceilings: Ceilings<ceiling_count>, entries: [Entry], co
   }
 }
 
-// The total with no surcharges but the flat fees.
+// The total with no surcharges but the charted fees.
 spec fn bare_total(entry: Entry, address: Address, cents: Int) -> Int {
   claim if cents >= 0 { result >= 0 }
 
@@ -217,7 +217,7 @@ spec fn is_right_row(
   }
 }
 
-// A limit can only remove an offer, and a surcharge can only add to the flat fees.
+// A limit can only remove an offer, and a surcharge can only add to the charted fees.
 proof fn lowest_is_a_bound(
   cells: [u32],
   row: Int,
@@ -297,7 +297,7 @@ proof fn Chart.lowest_is_an_offer(
   }
 }
 
-// A parcel that's plain for a service is offered its listed fare and the flat fees, and no more.
+// A parcel that's plain for a service is offered its listed fare and the charted fees, and no more.
 proof fn plain_parcel_gets_bare_offer(market: Market, shipment: Shipment, number: Int, steps: Int) {
   require 0 <= number < market.entries.size, shipment.shape.is_real()
 

@@ -187,7 +187,7 @@ spec fn treats_homes_alike(card: RateCard) -> Bool {
   }
 }
 
-// With no flat fee for homes, a row for other addresses is right for them too.
+// With no charted fee for homes, a row for other addresses is right for them too.
 proof fn homes_share_rows(
   rate_cards: [RateCard],
   cells: [u32],

@@ -1,8 +1,8 @@
-// How a parcel's surcharges compare with its card's flat fees.
+// How a parcel's surcharges compare with its card's charted fees.
 
 part of flats
 
-// A parcel that triggers only flat fees pays what the smallest does, and none of it narrowly. It's
+// A parcel that triggers only charted fees pays what the probe does, and none of it narrowly. It's
 // billed by its own weight and size if those meet their minimums.
 pub proof fn flat_fees_are_all(card: RateCard, margin: Margin, shape: Shape, address: Address) {
   spec rounded = shape.rounded(card.side_step)
@@ -34,7 +34,7 @@ pub proof fn flat_fees_are_all(card: RateCard, margin: Margin, shape: Shape, add
   prove every i in 0..max_surcharges { not has_bit(narrow, i) }
 }
 
-// There are no flat fees to pay if a parcel pays nothing, or if the card has none.
+// There are no charted fees to pay if a parcel pays nothing, or if the card has none.
 pub proof fn none_is_charged(card: RateCard, shape: Shape, address: Address) {
   require probe(card).fits_in(shape), card.surcharges.size <= max_surcharges
   require fees.charged_bits(card, shape, address) == 0
@@ -51,11 +51,11 @@ pub proof fn none_is_charged(card: RateCard, shape: Shape, address: Address) {
   }
 }
 
-proof fn zeros_pay_nothing(card: RateCard, address: Address, count: Int) {
-  require not fees.uses_terms(card), 0 <= count <= card.surcharges.size
+proof fn probe_pays_nothing(card: RateCard, address: Address, count: Int) {
+  require not has_charted_fee(card), 0 <= count <= card.surcharges.size
   claim probe(card).first_cents(card.surcharges, address, count) == 0
   claim fees.charged_bits(card, probe(card), address) == 0
   claim probe(card).billed_steps(card, address) == 1
 
-  if count > 0 { zeros_pay_nothing(card, address, count - 1) }
+  if count > 0 { probe_pays_nothing(card, address, count - 1) }
 }
