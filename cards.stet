@@ -58,6 +58,14 @@ pub data Surcharge {
   minimum_grams: u32 = 0,
 }
 
+// A surcharge's four *terms* are `homes_only`, `zone_amounts`, `group` and `minimum_grams`.
+pub fn has_terms(surcharge: Surcharge) -> Bool {
+  surcharge.homes_only
+    or not surcharge.zone_amounts.is_empty()
+    or surcharge.group is not none
+    or surcharge.minimum_grams > 0
+}
+
 pub data ZoneAmount { zone: u8, cents: Cents }
 
 // `prices[0]` is for a billed weight of one step, `prices[1]` is for two steps, and so on. A parcel
@@ -77,6 +85,8 @@ pub data RateCard {
   fuel: BasisPoints = 0,  // Charged on the base price and the surcharges. Half a cent rounds up.
   services: List<Service>,
 }
+
+pub fn uses_terms(card: RateCard) -> Bool { card.surcharges.any(surcharge => has_terms(surcharge)) }
 
 // A surcharge is narrow if the parcel would escape it with this much taken off each side and off
 // its weight, stopping at 1 mm and 1 g, before the card rounds its sides. So one that every parcel

@@ -9,17 +9,15 @@ import ./cards {
 }
 import ./groups
 import ./rules { Shape }
+import ./shortcuts { Shortcut }
 import ./weights { Raiser, Weigher }
 import ./zones { ByZone }
 
-// `fees` and `bundles` are the same surcharges, in the forms for a block and for a single parcel.
-// The second only serves a card whose surcharges have no terms but their limits.
 pub type FeeTable {
   fees: List<Fee>,
-  bundles: List<Bundle>,
   weigher: Weigher,
-  home_bits: u32,  // The fees that are for homes only.
-  has_terms: Bool,
+  home_bits: u32,       // The fees that are for homes only.
+  shortcut: Shortcut?,  // A card has one if it uses no terms.
   pub readonly fuel: BasisPoints,
   fuel_rate: F64,
   pub readonly card: ProofOnly<RateCard>,
@@ -28,13 +26,7 @@ pub type FeeTable {
   claim @fees.size == @card.surcharges.size <= max_surcharges
   claim every i, fee in @fees { fee.stands_for(@card.surcharges, i) }
   claim @weigher.card == @card and are_home_bits(@home_bits, @card.surcharges, @fees.size)
-  claim @has_terms or every surcharge in @card.surcharges { not has_terms(surcharge) }
-  claim @bundles.size == @fees.size.ceil_div(bundle_size)
-  claim every i, bundle in @bundles { bundle.stands_for(bundle_of(@card.surcharges, i)) }
-
-const bundle_size = 8
-
-type Bundle { ceilings: Ceilings<bundle_size>, cents: [Cents; bundle_size] }
+  claim if @shortcut is some(quick) { quick.card == @card }
 
 // `rivals` has the bits of the fees that would be paid in its place.
 type Fee { bit: u32, cents: ByZone<Cents>, rivals: ByZone<u32>, triggers: List<Bound> }
@@ -51,10 +43,6 @@ pub fn FeeTable.new(card: RateCard) -> FeeTable {
     triggers: card.surcharges[index].over.map(limit => Bound(limit)),
   })
 
-  bundles = List.filled_by(card.surcharges.size.ceil_div(bundle_size), number => {
-    Bundle(card.surcharges.chunk_up_to(number, bundle_size))
-  })
-
   var home_bits: u32 = 0
   for index, surcharge in card.surcharges {
     invariant are_home_bits(home_bits, card.surcharges, index)
@@ -64,45 +52,13 @@ pub fn FeeTable.new(card: RateCard) -> FeeTable {
 
   FeeTable {
     fees,
-    bundles,
     weigher: Weigher(card),
     home_bits,
-    has_terms: uses_terms(card),
+    shortcut: shortcuts.for_card(card),
     fuel: card.fuel,
     fuel_rate: F64(card.fuel) / 10_000.0,
     card: proof_only(card),
   }
-}
-
-// Whether a surcharge on the card has any term but its limits.
-pub fn uses_terms(card: RateCard) -> Bool { card.surcharges.any(surcharge => has_terms(surcharge)) }
-
-fn has_terms(surcharge: Surcharge) -> Bool {
-  surcharge.homes_only
-    or not surcharge.zone_amounts.is_empty()
-    or surcharge.group is not none
-    or surcharge.minimum_grams > 0
-}
-
-fn Bundle.new(surcharges: [Surcharge]) -> Bundle {
-  proved require surcharges.size <= bundle_size
-  claim result.stands_for(surcharges)
-
-  var bundle = Bundle { ceilings: Ceilings(), cents: [0; bundle_size] }
-  for k, surcharge in surcharges {
-    invariant every j in 0..bundle_size {
-      every shape: Shape {
-        if fits_a_lane(shape) {
-          bundle.ceilings.admit(j, shape) == (j >= k or shape.is_within(surcharges[j].over))
-        }
-      }
-    }
-
-    bundle.ceilings.add(k, surcharge.over)
-    bundle.cents[k] = surcharge.cents
-  }
-
-  bundle
 }
 
 // The surcharges that a shape is over a limit of, once the card has measured it.
@@ -221,10 +177,16 @@ pub inline fn FeeTable.extras<n>(self, block: Block<n>, trimmed: Block<n>) -> Ex
     triggered[k] = if block.to_home[k] { over[k] } else { over[k] & ~@home_bits }
   }
 
-  (charged, cents) = if @has_terms {
-    @paid_of(triggered, block)
+  (charged, cents) = if @shortcut is some(quick) {
+    prove every k in 0..n {
+      over[k] == bits_paid(block.shape(k), surcharges, block.address(k), surcharges.size)
+    } by {
+      termless_pays_all(block.shape(k), surcharges, block.address(k), surcharges.size)
+    }
+
+    (over, quick.cents_for(over, block))
   } else {
-    (over, @sum_of(over, block))
+    @paid_of(triggered, block)
   }
 
   // Trimming triggers no new rival, so a fee that's paid is escaped only by passing its limits.
@@ -281,32 +243,6 @@ inline fn FeeTable.paid_of<n>(self, triggered: [u32; n], block: Block<n>) -> ([u
   (charged, cents)
 }
 
-// The same cents for a card with no terms, which pays each fee that it's over, at one amount.
-inline fn FeeTable.sum_of<n>(self, over: [u32; n], block: Block<n>) -> [u32; n] {
-  spec surcharges = @card.surcharges
-  proved require not @has_terms and every k in 0..n {
-    over[k] == bits_paid(block.shape(k), surcharges, block.address(k), surcharges.size)
-  }
-
-  claim every k in 0..n {
-    result[k] == block.shape(k).extra_cents(surcharges, block.address(k))
-  }
-
-  var cents = [u32(0); n]
-  for index, fee in @fees {
-    invariant every k in 0..n {
-      cents[k] == block.shape(k).first_cents(surcharges, block.address(k), index)
-    }
-
-    amount = fee.cents.at(0)
-    for k in 0..n {
-      cents[k] = if (over[k] & fee.bit) != 0 { cents[k] +% amount } else { cents[k] }
-    }
-  }
-
-  cents
-}
-
 // Sets the fee's bit in `over` for the lanes that are over one of its limits, and in `still_over`
 // for those that still are when they're trimmed.
 inline fn Fee.mark<n>(
@@ -345,35 +281,12 @@ pub inline fn FeeTable.extras_alone(self, parcel: Block<1>) -> (Step, u32) {
   claim result.0 == min(shape.billed_steps(@card, address) - 1, max_prices)
   claim result.1 == shape.extra_cents(@card.surcharges, address) <= max_extra
 
-  if not @has_terms { return (@weigher.step_alone(parcel), @cents_alone(parcel)) }
-  extras = @extras(parcel, parcel)
-  (extras.step[0], extras.cents[0])
-}
-
-// This has a surcharge in each lane.
-inline fn FeeTable.cents_alone(self, parcel: Block<1>) -> u32 {
-  proved require parcel.is_measured() and not @has_terms
-  claim result == parcel.shape(0).extra_cents(@card.surcharges, parcel.address(0)) <= max_extra
-
-  spec (surcharges, shape, address) = (@card.surcharges, parcel.shape(0), parcel.address(0))
-  var cents: u32 = 0
-  for number, bundle in @bundles {
-    invariant cents == plain_cents(shape, surcharges[..min(number * bundle_size, surcharges.size)])
-
-    spec members = bundle_of(surcharges, number)
-    excess = bundle.ceilings.excess(parcel)
-    var sum: u32 = 0
-    for k in 0..bundle_size {
-      invariant sum == plain_cents(shape, members[..min(k, members.size)])
-
-      sum += if excess[k] != 0 { bundle.cents[k] } else { 0 }
-    }
-
-    cents += sum
+  if @shortcut is some(quick) {
+    return (@weigher.step_alone(parcel), quick.cents_alone(parcel))
   }
 
-  proof plain_fees_add_up(shape, surcharges, address, surcharges.size)
-  cents
+  extras = @extras(parcel, parcel)
+  (extras.step[0], extras.cents[0])
 }
 
 pub inline fn total_with_fuel(subtotal: u32, fuel: BasisPoints) -> Int {

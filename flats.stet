@@ -14,7 +14,7 @@ import ./zones { ByZone }
 // That slowed a caller who uses no terms by up to a quarter, when its flat fee was seldom chosen.
 // So such a card's flat fees are left out, and are priced in full like its other surcharges.
 pub fn is_charted_fee(card: RateCard, surcharge: Surcharge) -> Bool {
-  is_flat(surcharge) and fees.uses_terms(card)
+  is_flat(surcharge) and cards.uses_terms(card)
 }
 
 fn has_charted_fee(card: RateCard) -> Bool {

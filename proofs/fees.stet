@@ -17,28 +17,6 @@ spec fn is_bound_for(bound: Bound, limit: Limit) -> Bool {
   every shape: Shape { bound.excess(shape) == shape.excess(limit) }
 }
 
-spec fn bundle_of(surcharges: [Surcharge], number: Int) -> [Surcharge] {
-  require 0 <= number * bundle_size <= surcharges.size
-
-  surcharges[number * bundle_size..min((number + 1) * bundle_size, surcharges.size)]
-}
-
-spec fn Bundle.stands_for(self, surcharges: [Surcharge]) -> Bool {
-  opaque
-
-  every k in 0..bundle_size {
-    if k < surcharges.size {
-      @cents[k] == surcharges[k].cents and every shape: Shape {
-        if fits_a_lane(shape) {
-          @ceilings.admit(k, shape) == shape.is_within(surcharges[k].over)
-        }
-      }
-    } else {
-      @cents[k] == 0
-    }
-  }
-}
-
 spec fn is_past(shape: Shape, limits: [Limit], count: Int) -> Bool {
   require 0 <= count <= limits.size
 
@@ -94,20 +72,13 @@ spec fn are_home_bits(bits: u32, surcharges: [Surcharge], count: Int) -> Bool {
   every i in 0..max_surcharges { has_bit(bits, i) == (i < count and surcharges[i].homes_only) }
 }
 
-// What the parcel pays if the surcharges have no terms but their limits.
-spec fn plain_cents(shape: Shape, surcharges: [Surcharge]) -> Int {
-  surcharges.sum(surcharge => if shape.is_within(surcharge.over) {
-    0
-  } else {
-    Int(surcharge.cents)
-  })
-}
+// With no terms, a parcel pays every surcharge that it's over a limit of.
+proof fn termless_pays_all(shape: Shape, surcharges: [Surcharge], address: Address, count: Int) {
+  require 0 <= count <= surcharges.size
+  require every surcharge in surcharges { not cards.has_terms(surcharge) }
+  claim bits_past(shape, surcharges, count) == bits_paid(shape, surcharges, address, count)
 
-proof fn plain_fees_add_up(shape: Shape, surcharges: [Surcharge], address: Address, count: Int) {
-  require 0 <= count <= surcharges.size, every surcharge in surcharges { not has_terms(surcharge) }
-  claim shape.first_cents(surcharges, address, count) == plain_cents(shape, surcharges[..count])
-
-  if count > 0 { plain_fees_add_up(shape, surcharges, address, count - 1) }
+  if count > 0 { termless_pays_all(shape, surcharges, address, count - 1) }
 }
 
 proof fn unrivaled_is_paid(
