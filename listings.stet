@@ -10,7 +10,7 @@ import ./cards {
 import ./fees
 import ./flats { Flats }
 import ./markets { Entry }
-import ./picks { FuelRemover }
+import ./picks { FuelRemover, Marks, mark_count, mark_sets }
 import ./rulers
 import ./rules { Line, Shape, Shipment }
 import ./zones { ByZone }
@@ -27,7 +27,7 @@ pub data Listing {
   fuel_remover: FuelRemover,
   surcharges: List<Item>,
   flat_fees: Flats,
-  surcharge_sums: [u32; 256],  // The cents in zone 0 for each set of the first eight, by its bits.
+  surcharge_sums: [u32; mark_sets],  // The cents in zone 0 for each set of Marks.
 }
 
 pub data Item { name: Text, cents: ByZone<Cents> }
@@ -118,11 +118,11 @@ pub fn listings_of(cards: [RateCard]) -> List<Listing> {
   listings
 }
 
-fn sums_of(surcharges: [Item]) -> [u32; 256] {
+fn sums_of(surcharges: [Item]) -> [u32; mark_sets] {
   claim are_sums_for(result, surcharges)
 
-  var sums = [u32(0); 256]
-  for index, item in surcharges.first_items(8) {
+  var sums = [u32(0); mark_sets]
+  for index, item in surcharges.first_items(mark_count) {
     invariant every bits in 0..1 << index {
       sums[bits] == marked_cents(surcharges, bits, 0, index) <= max_cents * index
     }
@@ -142,8 +142,8 @@ fn sums_of(surcharges: [Item]) -> [u32; 256] {
 
 // For a pick with these bits, the surcharges that are paid, their cents, and the zone whose amounts
 // those are. With no address, the card doesn't need one, so any zone will do.
-pub inline fn Listing.paid_in(self, bits: u8, destination: Address?) -> (u32, Int, u8) {
-  proved require every i in 0..8 { i < @surcharges.size or not has_bit(bits, i) }
+pub inline fn Listing.paid_in(self, bits: Marks, destination: Address?) -> (u32, Int, u8) {
+  proved require every i in 0..mark_count { i < @surcharges.size or not has_bit(bits, i) }
 
   address = destination else return (bits, @surcharge_sums[bits], 0)
   if bits != 0 { return (bits, @cents_for(bits, address.zone), address.zone) }
@@ -152,14 +152,14 @@ pub inline fn Listing.paid_in(self, bits: u8, destination: Address?) -> (u32, In
 }
 
 // The cents in this zone for the surcharges whose bits are set.
-inline fn Listing.cents_for(self, charged: u8, zone: u8) -> Int {
-  proved require every i in 0..8 { i < @surcharges.size or not has_bit(charged, i) }
+inline fn Listing.cents_for(self, charged: Marks, zone: u8) -> Int {
+  proved require every i in 0..mark_count { i < @surcharges.size or not has_bit(charged, i) }
   claim result == marked_cents(@surcharges, charged, zone, @surcharges.size)
 
   var cents = 0, left = u64(charged)
   spec var done = 0
   while left != 0 {
-    invariant 0 <= done <= min(@surcharges.size, 8)
+    invariant 0 <= done <= min(@surcharges.size, mark_count)
       and cents == marked_cents(@surcharges, charged, zone, done) <= max_cents * done
     invariant every i in 0..64 { has_bit(left, i) == (i >= done and has_bit(charged, i)) }
 
@@ -208,7 +208,7 @@ pub proof fn Listing.finds_paid(
   entry: Entry,
   shape: Shape,
   shipment: Shipment,
-  bits: u8,
+  bits: Marks,
   destination: Address?,
 ) {
   spec card = entry.card
@@ -221,7 +221,7 @@ pub proof fn Listing.finds_paid(
   require bits == charged
     or (bits == 0 and charged == fees.charged_bits(card, flats.probe(card), address))
 
-  claim every i in 0..8 { i < @surcharges.size or not has_bit(bits, i) }
+  claim every i in 0..mark_count { i < @surcharges.size or not has_bit(bits, i) }
   claim @paid_in(bits, destination).0 == charged and @paid_in(bits, destination).2 == zone
   claim @paid_in(bits, destination).1 == shape.extra_cents(card.surcharges, address)
 
@@ -231,8 +231,8 @@ pub proof fn Listing.finds_paid(
   if charged == 0 or destination is none { flats.none_is_charged(card, shape, address) }
 
   if destination is none {
-    prove charged < 1 << min(size, 8)
-    clear_bits_add_nothing(@surcharges, charged, 0, min(size, 8), size)
+    prove charged < 1 << min(size, mark_count)
+    clear_bits_add_nothing(@surcharges, charged, 0, min(size, mark_count), size)
   } else {
     prove @flat_fees.at(address).is_for(card, address)
   }

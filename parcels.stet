@@ -21,16 +21,7 @@ import ./shares
 import ./weights { not_raised }
 import ./winners { Tariffs }
 
-pub type Address = cards.Address
-
-pub type Shape = rules.Shape
-
-pub type Shipment = rules.Shipment
-
-pub type Line = rules.Line
-
-pub type Price = rules.Price
-
+// What a caller describes, and why a card may be refused. cards.stet explains each.
 pub type Side = cards.Side
 pub type Grams = cards.Grams
 pub type Cents = cards.Cents
@@ -46,6 +37,15 @@ pub type RateCard = cards.RateCard
 pub type Margin = cards.Margin
 pub type BadCard = cards.BadCard
 pub type Problem = cards.Problem
+
+// A caller needs none of these to get a quote. They're public because the package's claims are
+// stated in them, for a caller who builds proofs on those. An Address is also what
+// `Parcel.address()` returns, and the other four exist only in proofs.
+pub type Address = cards.Address
+pub type Shape = rules.Shape
+pub type Shipment = rules.Shipment
+pub type Line = rules.Line
+pub type Price = rules.Price
 
 // Rate cards that have been checked and laid out for speed. Make one, and use it for many batches.
 pub type Chooser {

@@ -102,51 +102,66 @@ proof fn fuel_comes_off(total: Int, subtotal: Int, fuel: BasisPoints, ratio: Int
   prove -(1 << 39) <= error < 1 << 39
 }
 
-// From the bottom, a pick has a cell, 16 bits for the step, and a byte each for the surcharges that
-// were charged and that were narrow. An offer that doesn't fit in that is kept as a Winner, and its
-// pick has the Winner's position, above the lowest byte of `unknown`. A pick with no surcharges in
-// it stands for just its card's charted fees, so that the chart needn't hold them.
+// From the bottom, a pick has a cell, 16 bits for the step, and the Marks for the surcharges that
+// were charged and that were narrow. A pick with none charged stands for just its card's charted
+// fees, so that the chart needn't hold them.
+//
+// An offer that doesn't fit in that is kept as a Winner. Its pick has `unknown` in the lowest byte,
+// and the Winner's position above that.
 pub type Pick = u64
+
+// A pick has room for only the first few of a card's surcharges. Bit n stands for surcharge n.
+pub type Marks = u8
+pub const mark_count = 8
+pub const mark_sets = 1 << mark_count
+pub const all_marks: u32 = mark_sets - 1
+
+const step_bits = 16
+const step_shift = 32
+const charged_shift = step_shift + step_bits
+const narrow_shift = charged_shift + mark_count
+const position_shift = 8
 
 pub inline fn charted(cell: u32, step: Step) -> Pick {
   claim cell_of(result) == cell and step_of(result) == step
   claim charged_in(result) == 0 and narrow_in(result) == 0
   claim if cell == no_offer { winner_position(result) is none }
 
-  (u64(step) << 32) | cell
+  (u64(step) << step_shift) | cell
 }
 
 // The pick for an offer that was priced in full, or `unknown` if it doesn't fit in one.
 pub inline fn priced(cell: u32, step: Step, charged: u32, narrow: u32) -> Pick {
-  claim (result == unknown) == (not is_whole(cell) or charged > 0xff)
+  claim (result == unknown) == (not is_whole(cell) or charged > all_marks)
   claim if result != unknown {
     cell_of(result) == cell
       and step_of(result) == step
       and charged_in(result) == charged
-      and narrow_in(result) == narrow & 0xff
+      and narrow_in(result) == narrow & all_marks
   }
 
-  fits = is_whole(cell) & (charged <= 0xff)
-  details = u32(step) | (u32(u8.wrap(charged)) << 16) | (u32(u8.wrap(narrow)) << 24)
-  (u64(if fits { details } else { 0 }) << 32) | (if fits { cell } else { unknown })
+  fits = is_whole(cell) & (charged <= all_marks)
+  marks = u32(Marks.wrap(charged)) | (u32(Marks.wrap(narrow)) << mark_count)
+  details = u32(step) | (marks << step_bits)
+  (u64(if fits { details } else { 0 }) << step_shift) | (if fits { cell } else { unknown })
 }
 
 pub inline fn pointing_to(position: Size) -> Pick {
   proved require position < 1 << 56
   claim not is_whole(cell_of(result)) and winner_position(result) == position
 
-  (u64(position) << 8) | unknown
+  (u64(position) << position_shift) | unknown
 }
 
 pub inline fn cell_of(pick: Pick) -> u32 { u32.wrap(pick) }
 
-pub inline fn step_of(pick: Pick) -> Int { u16.wrap(pick >> 32) }
+pub inline fn step_of(pick: Pick) -> Int { u16.wrap(pick >> step_shift) }
 
-pub inline fn charged_in(pick: Pick) -> u8 { u8.wrap(pick >> 48) }
+pub inline fn charged_in(pick: Pick) -> Marks { Marks.wrap(pick >> charged_shift) }
 
-pub inline fn narrow_in(pick: Pick) -> u8 { u8(pick >> 56) }
+pub inline fn narrow_in(pick: Pick) -> Marks { Marks(pick >> narrow_shift) }
 
 // For a pick whose cell isn't whole, the position of its Winner, or none if there's no offer.
 pub inline fn winner_position(pick: Pick) -> Size? {
-  if u8.wrap(pick) == unknown { Size(pick >> 8) } else { none }
+  if u8.wrap(pick) == unknown { Size(pick >> position_shift) } else { none }
 }

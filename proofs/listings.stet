@@ -18,13 +18,13 @@ spec fn marked_cents(items: [Item], bits: Int, zone: u8, count: Int) -> Int {
     + if has_bit(u64(bits), count - 1) { Int(items[count - 1].cents.at(zone)) } else { 0 }
 }
 
-spec fn are_sums_for(sums: [u32; 256], items: [Item]) -> Bool {
-  count = min(items.size, 8)
+spec fn are_sums_for(sums: [u32; mark_sets], items: [Item]) -> Bool {
+  count = min(items.size, mark_count)
   every bits in 0..1 << count { sums[bits] == marked_cents(items, bits, 0, count) }
 }
 
 proof fn top_bit_adds_its_item(items: [Item], bits: Int, index: Int) {
-  require 0 <= index < min(items.size, 8), 0 <= bits < 2 << index
+  require 0 <= index < min(items.size, mark_count), 0 <= bits < 2 << index
   claim marked_cents(items, bits, 0, index + 1)
     == if bits < 1 << index {
       marked_cents(items, bits, 0, index)

@@ -116,7 +116,7 @@ proof fn pick_is_itemized(
   require listing.stands_for(entry), winners.holds(pick, offer, entry.card, shipment)
   require shipment.shape.is_real(), listings.will_do(destination, entry.card, shipment)
 
-  claim every i in 0..8 { i < listing.surcharges.size or not has_bit(bits, i) }
+  claim every i in 0..picks.mark_count { i < listing.surcharges.size or not has_bit(bits, i) }
   claim listing.paid_in(bits, destination).0 == offer.charged
   claim offer.base + listing.paid_in(bits, destination).1 + offer.fuel == offer.total
 

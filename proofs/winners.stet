@@ -168,6 +168,6 @@ spec fn is_pick_for(pick: Pick, winner: Winner) -> Bool {
   if winner.total == no_total { return pick == picks.no_offer }
   pick == picks.unknown
     or (picks.is_whole(picks.cell_of(pick))
-      and winner.charged <= 0xff
-      and is_packed(pick, Offer { ..winner.offer(), narrow: winner.narrow & 0xff }))
+      and winner.charged <= picks.all_marks
+      and is_packed(pick, Offer { ..winner.offer(), narrow: winner.narrow & picks.all_marks }))
 }
