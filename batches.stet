@@ -34,7 +34,7 @@ pub spec fn Answers.are_right(self, market: Market, parcels: [Parcel]) -> Bool {
 }
 
 // For a parcel whose pick isn't whole, its offer, or none if it has none.
-pub inline fn Answers.winner_for(self, index: Size) -> read Winner? {
+pub inline fn Answers.overflow_winner(self, index: Size) -> read Winner? {
   proved require index < @picks.size
   proved require if picks.winner_position(@picks[index]) is some(at) {
     at < @overflow_for(index).size

@@ -9,10 +9,13 @@ import ./cards {
 }
 import ./fees
 import ./flats { Flats }
-import ./markets { Entry }
-import ./picks { FuelRemover, Marks, mark_count, mark_sets }
+import ./grids
+import ./markets { Entry, Market, Offer }
+import ./picks { FuelRemover, Marks, Pick, mark_count, mark_sets }
 import ./rulers
 import ./rules { Line, Shape, Shipment }
+import ./weights { not_raised }
+import ./winners { Winner }
 import ./zones { ByZone }
 
 // Each service has its own copy of its card's details. A second lookup would slow every quote, and
@@ -140,20 +143,100 @@ fn sums_of(surcharges: [Item]) -> [u32; mark_sets] {
   sums
 }
 
-// For a pick with these bits, the surcharges that are paid, their cents, and the zone whose amounts
-// those are. With no address, the card doesn't need one, so any zone will do.
-pub inline fn Listing.paid_in(self, bits: Marks, destination: Address?) -> (u32, Int, u8) {
-  proved require every i in 0..mark_count { i < @surcharges.size or not has_bit(bits, i) }
+// A parcel's best offer, unpacked from its pick or from its Winner.
+pub data Figures {
+  listing: read Listing,
+  service: Int,
+  zone: u8,  // The one to look the surcharges' amounts up by. With no address, any will do.
+  days: Int,
+  step: Int,
+  raised_by: u8,  // A Raiser.
+  base: Int,
+  charged: u32,
+  narrow: u32,
+  fuel: Int,
+  total: Int,
+}
 
-  address = destination else return (bits, @surcharge_sums[bits], 0)
-  if bits != 0 { return (bits, @cents_for(bits, address.zone), address.zone) }
+pub spec fn Figures.offer(self) -> Offer {
+  Offer {
+    service: @service,
+    days: @days,
+    step: @step,
+    raised_by: weights.raiser_position(@raised_by),
+    base: @base,
+    charged: @charged,
+    narrow: @narrow,
+    fuel: @fuel,
+    total: @total,
+  }
+}
+
+// For a Winner of this service's.
+pub inline fn Listing.unpack_winner(self, winner: Winner, destination: Address?) -> Figures {
+  from self
+
+  Figures {
+    listing: self,
+    service: winner.service,
+    zone: destination?.zone else 0,
+    days: grids.fare_days(winner.fare),
+    step: winner.step,
+    raised_by: winner.raised_by,
+    base: grids.fare_cents(winner.fare),
+    charged: winner.charged,
+    narrow: winner.narrow,
+    fuel: winner.fuel,
+    total: winner.total,
+  }
+}
+
+// For a whole pick of this service's. It has only the total, so the fuel and the surcharges are
+// taken off that to find the base price.
+pub inline fn Listing.unpack_pick(self, pick: Pick, destination: Address?) -> Figures {
+  from self
+
+  proved require @has_items_for(picks.charged_in(pick))
+
+  cell = picks.cell_of(pick)
+  subtotal = @fuel_remover.subtotal_in(cell)
+  paid = @paid_in(picks.charged_in(pick), destination)
+  Figures {
+    listing: self,
+    service: picks.service_in(cell),
+    zone: destination?.zone else 0,
+    days: picks.days_in(cell),
+    step: picks.step_of(pick),
+    raised_by: u8(not_raised),
+    base: subtotal - paid.cents,
+    charged: paid.charged,
+    narrow: picks.narrow_in(pick),
+    fuel: Int(picks.total_in(cell)) - subtotal,
+    total: picks.total_in(cell),
+  }
+}
+
+// The surcharges that a parcel pays, as a bit for each, and what they come to.
+data Paid { charged: u32, cents: Int }
+
+// What's paid for a pick with these marks.
+inline fn Listing.paid_in(self, marks: Marks, destination: Address?) -> Paid {
+  proved require @has_items_for(marks)
+
+  // A quick path: a batch keeps no addresses if no card needs them, and then one table has the sum.
+  address = destination else return Paid { charged: marks, cents: @surcharge_sums[marks] }
+
+  if marks != 0 {
+    return Paid { charged: marks, cents: @cents_for(marks, address.zone) }
+  }
+
   flat = @flat_fees.at(address)
-  (flat.charged, flat.cents, address.zone)
+  Paid { charged: flat.charged, cents: flat.cents }
 }
 
 // The cents in this zone for the surcharges whose bits are set.
 inline fn Listing.cents_for(self, charged: Marks, zone: u8) -> Int {
-  proved require every i in 0..mark_count { i < @surcharges.size or not has_bit(charged, i) }
+  proved require @has_items_for(charged)
   claim result == marked_cents(@surcharges, charged, zone, @surcharges.size)
 
   var cents = 0, left = u64(charged)
@@ -201,39 +284,28 @@ pub proof fn Listing.itemizes(
   lines_match(@surcharges, entry.card, margin, shipment, zone, @surcharges.size)
 }
 
-// `paid_in` finds those bits and their cents, from a pick that has them or leaves the charted fees
-// out.
-pub proof fn Listing.finds_paid(
+// `unpack_pick` gives back just the offer that a pick holds.
+pub proof fn Listing.unpacks(
   self,
-  entry: Entry,
-  shape: Shape,
+  market: Market,
+  offer: Offer,
   shipment: Shipment,
-  bits: Marks,
+  pick: Pick,
   destination: Address?,
 ) {
-  spec card = entry.card
-  spec address = shipment.address()
-  spec charged = fees.charged_bits(card, shape, address)
-  spec zone = destination?.zone else 0
+  require market.offer(offer.service, shipment) == offer
 
-  require @stands_for(entry), card.surcharges.size <= max_surcharges
-  require flats.probe(card).fits_in(shape), will_do(destination, card, shipment)
-  require bits == charged
-    or (bits == 0 and charged == fees.charged_bits(card, flats.probe(card), address))
+  spec entry = market.entries[offer.service]
 
-  claim every i in 0..mark_count { i < @surcharges.size or not has_bit(bits, i) }
-  claim @paid_in(bits, destination).0 == charged and @paid_in(bits, destination).2 == zone
-  claim @paid_in(bits, destination).1 == shape.extra_cents(card.surcharges, address)
+  require @stands_for(entry), entry.card.surcharges.size <= max_surcharges
+  require winners.holds(pick, offer, entry.card, shipment)
+  require shipment.shape.is_real(), will_do(destination, entry.card, shipment)
 
-  size = @surcharges.size
-  cents_match(@surcharges, card, shape, address, zone, size)
-  cents_match(@surcharges, card, flats.probe(card), address, zone, size)
-  if charged == 0 or destination is none { flats.none_is_charged(card, shape, address) }
+  claim @has_items_for(picks.charged_in(pick))
+  claim @unpack_pick(pick, destination).offer() == offer
 
-  if destination is none {
-    prove charged < 1 << min(size, mark_count)
-    clear_bits_add_nothing(@surcharges, charged, 0, min(size, mark_count), size)
-  } else {
-    prove @flat_fees.at(address).is_for(card, address)
-  }
+  rounded = shipment.shape.rounded(entry.card.side_step)
+  unfold market.offer(offer.service, shipment)
+  @finds_paid(entry, rounded, shipment, picks.charged_in(pick), destination)
+  prove @fuel_remover.subtotal_in(picks.cell_of(pick)) == offer.total - offer.fuel
 }

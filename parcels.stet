@@ -12,8 +12,7 @@ import masks
 import ./batches { Answers }
 import ./cards
 import ./chart { Chart }
-import ./grids
-import ./listings { Listing, are_listings_for, listings_of, marked_lines }
+import ./listings { Figures, Listing, are_listings_for, listings_of, marked_lines }
 import ./markets { Market, Offer }
 import ./picks
 import ./rules
@@ -131,54 +130,57 @@ pub inline fn Quotes.for_parcel(self, index: Size) -> Quote? {
       and quote.is_offered(@cards, @margin, shipment)
   }
 
-  spec market = market_of(@cards, @margin)
-  pick = @answers.picks[index]
-  cell = picks.cell_of(pick)
-  proof @pick_is_best(index)
-  if picks.is_whole(cell) {
-    listing = @listings[picks.service_in(cell)]
-    subtotal = listing.fuel_remover.subtotal_in(cell)
-    spec offer = market.offer(picks.service_in(cell), shipment) else never
-    proof offer_is_quoted(@cards, @margin, listing, offer, shipment, @addresses.get(index))
-    proof pick_is_itemized(@cards, @margin, listing, offer, shipment, @addresses.get(index), pick)
-    (charged, extra, zone) = listing.paid_in(picks.charged_in(pick), @addresses.get(index))
-    return Quote {
-      card_index: listing.card_index,
-      service_index: listing.service_index,
-      carrier: listing.carrier,
-      service: listing.service,
-      days: picks.days_in(cell),
-      billed_grams: (picks.step_of(pick) + 1) * listing.weight_step,
-      base: subtotal - extra,
-      fuel: Int(picks.total_in(cell)) - subtotal,
-      total: picks.total_in(cell),
-      listing,
-      charged,
-      narrow: picks.narrow_in(pick),
-      zone,
-      raised_by: u8(not_raised),
-    }
-  }
-
-  winner = try @answers.winner_for(index)
-  listing = @listings[winner.service]
-  proof offer_is_quoted(@cards, @margin, listing, winner.offer(), shipment, @addresses.get(index))
+  figures = try @figures_for(index)
+  listing = figures.listing
+  proof offer_is_quoted(@cards, @margin, listing, figures.offer(), shipment, @addresses.get(index))
   Quote {
     card_index: listing.card_index,
     service_index: listing.service_index,
     carrier: listing.carrier,
     service: listing.service,
-    days: grids.fare_days(winner.fare),
-    billed_grams: (Int(winner.step) + 1) * listing.weight_step,
-    base: grids.fare_cents(winner.fare),
-    fuel: winner.fuel,
-    total: winner.total,
+    days: figures.days,
+    billed_grams: (figures.step + 1) * listing.weight_step,
+    base: figures.base,
+    fuel: figures.fuel,
+    total: figures.total,
     listing,
-    charged: winner.charged,
-    narrow: winner.narrow,
-    zone: @addresses.get(index)?.zone else 0,
-    raised_by: winner.raised_by,
+    charged: figures.charged,
+    narrow: figures.narrow,
+    zone: figures.zone,
+    raised_by: figures.raised_by,
   }
+}
+
+// The parcel's best offer. Most are packed in their picks, and the rest are kept as Winners.
+inline fn Quotes.figures_for(self, index: Size) -> Figures? {
+  proved require index < @size
+  spec destination = @addresses.get(index)
+  spec market = market_of(@cards, @margin)
+  spec shipment = rules.shipment_of(@parcels[index])
+  claim if result is some(figures) {
+    market.entries.get(figures.service) is some(entry)
+      and market.is_answer(figures.offer(), shipment)
+      and figures.listing.stands_for(entry)
+      and listings.will_do(destination, entry.card, shipment)
+      and figures.zone == (destination?.zone else 0)
+  } else {
+    rules.nobody_delivers(@cards, shipment)
+  }
+
+  // Each branch looks the address up for itself, which is quicker than doing it once before them.
+  pick = @answers.picks[index]
+  cell = picks.cell_of(pick)
+  proof @pick_is_best(index)
+  if picks.is_whole(cell) {
+    listing = @listings[picks.service_in(cell)]
+    spec offer = market.offer(picks.service_in(cell), shipment) else never
+    proof markets.place_entry(@cards, offer.service)
+    proof listing.unpacks(market, offer, shipment, pick, destination)
+    return listing.unpack_pick(pick, @addresses.get(index))
+  }
+
+  winner = try @answers.overflow_winner(index)
+  @listings[winner.service].unpack_winner(winner, @addresses.get(index))
 }
 
 // A parcel's best service, and its price in cents: `total` is `base`, the surcharges and `fuel`.

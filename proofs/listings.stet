@@ -9,6 +9,10 @@ spec fn are_items_for(items: [Item], surcharges: [Surcharge]) -> Bool {
   }
 }
 
+pub spec fn Listing.has_items_for(self, marks: Marks) -> Bool {
+  every i in 0..mark_count { i < @surcharges.size or not has_bit(marks, i) }
+}
+
 // The cents for those of the first `count` items whose bits are set.
 spec fn marked_cents(items: [Item], bits: Int, zone: u8, count: Int) -> Int {
   require 0 <= count <= items.size, 0 <= bits < 1 << 32
@@ -117,4 +121,41 @@ pub proof fn clear_bits_add_no_lines(
   require 0 <= start <= count <= items.size, every i in start..count { not has_bit(charged, i) }
   claim marked_lines(items, charged, narrow, zone, count)
     == marked_lines(items, charged, narrow, zone, start)
+}
+
+// `paid_in` finds what a parcel pays, from a pick that has its marks or leaves the charted fees
+// out.
+proof fn Listing.finds_paid(
+  self,
+  entry: Entry,
+  shape: Shape,
+  shipment: Shipment,
+  marks: Marks,
+  destination: Address?,
+) {
+  spec card = entry.card
+  spec address = shipment.address()
+  spec charged = fees.charged_bits(card, shape, address)
+  spec zone = destination?.zone else 0
+
+  require @stands_for(entry), card.surcharges.size <= max_surcharges
+  require flats.probe(card).fits_in(shape), will_do(destination, card, shipment)
+  require marks == charged
+    or (marks == 0 and charged == fees.charged_bits(card, flats.probe(card), address))
+
+  claim @has_items_for(marks)
+  claim @paid_in(marks, destination).charged == charged
+  claim @paid_in(marks, destination).cents == shape.extra_cents(card.surcharges, address)
+
+  size = @surcharges.size
+  cents_match(@surcharges, card, shape, address, zone, size)
+  cents_match(@surcharges, card, flats.probe(card), address, zone, size)
+  if charged == 0 or destination is none { flats.none_is_charged(card, shape, address) }
+
+  if destination is none {
+    prove charged < 1 << min(size, mark_count)
+    clear_bits_add_nothing(@surcharges, charged, 0, min(size, mark_count), size)
+  } else {
+    prove @flat_fees.at(address).is_for(card, address)
+  }
 }

@@ -97,40 +97,6 @@ proof fn offer_is_quoted(
   unfold market.offer(offer.service, shipment)
 }
 
-proof fn pick_is_itemized(
-  rate_cards: [RateCard],
-  margin: Margin,
-  listing: Listing,
-  offer: Offer,
-  shipment: Shipment,
-  destination: Address?,
-  pick: picks.Pick,
-) {
-  spec market = market_of(rate_cards, margin)
-
-  require cards.are_usable(rate_cards), market.offer(offer.service, shipment) == offer
-
-  spec entry = market.entries[offer.service]
-  spec bits = picks.charged_in(pick)
-
-  require listing.stands_for(entry), winners.holds(pick, offer, entry.card, shipment)
-  require shipment.shape.is_real(), listings.will_do(destination, entry.card, shipment)
-
-  claim every i in 0..picks.mark_count { i < listing.surcharges.size or not has_bit(bits, i) }
-  claim listing.paid_in(bits, destination).0 == offer.charged
-  claim offer.base + listing.paid_in(bits, destination).1 + offer.fuel == offer.total
-
-  markets.place_entry(rate_cards, offer.service)
-  unfold market.offer(offer.service, shipment)
-  listing.finds_paid(
-    entry,
-    shipment.shape.rounded(entry.card.side_step),
-    shipment,
-    bits,
-    destination,
-  )
-}
-
 proof fn narrow_bits_are_listed(
   items: [listings.Item],
   charged: u32,
