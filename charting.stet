@@ -22,8 +22,10 @@ type Plan {
     member.gauge < @sections.size and @sections[member.gauge].suits(member, @blank)
   }
 
-// With too little room for a cell in each section of each row, the chart is a single cell, which
-// settles no parcel.
+// A chart's rows, and the tables that lead to them. These become its fields of the same names.
+data Rows { slots: [u16; address_count], row_starts: List<[Position; 256]>, cells: List<u32> }
+
+// The chart has at most `room` cells, and leaves out the heaviest steps if it has to.
 pub fn Chart.new(cards: [RateCard], room: Position = max_cells) -> Chart {
   spec entries = markets.lineup(cards)
   proved require are_usable(cards) and entries.size < 1 << 32
@@ -31,90 +33,40 @@ pub fn Chart.new(cards: [RateCard], room: Position = max_cells) -> Chart {
 
   var gauges = List<Gauge>()
   members = members_of(cards, edit gauges)
-  has_home_rows = cards.any(card => has_home_fee(card))
-  speeds = if has_home_rows { speeds_of(members) + speeds_of(members) } else { speeds_of(members) }
-  row_count = 1 + speeds.sum(days => row_count_of(days))
-  var chart = Chart { has_home_rows, ceilings: ceilings_for(members, proof_only(entries)) }
-  if gauges.is_empty() { return chart }
+  ceilings = ceilings_for(members, proof_only(entries))
+  if gauges.is_empty() { return Chart { ceilings } }
 
+  has_home_rows = cards.any(card => has_home_fee(card))
+  speeds = speeds_by_address(members, has_home_rows)
+  row_count = rows_needed(speeds)
   widest = Int(room) / row_count / gauges.size
   if widest == 0 {
-    chart.sections = [
-      Section { ruler: gauges[0].ruler, scale: gauges[0].scale, start: 0, last_step: 0 },
-    ]
-    chart.cells = [picks.unknown]
-    proof unknown_row_is_right(chart.cells, chart.sections, entries)
-    return chart
+    return Chart.undecided(gauges[0], ceilings, proof_only(entries))
   }
 
   prove widest * gauges.size <= room / row_count
   plan = Plan(members, gauges, widest, proof_only(entries))
   prove plan.blank.size * row_count <= max_cells
-  chart.sections = plan.sections
-  chart.cells = plan.blank
-  chart.cells.reserve_exact(plan.blank.size * (row_count - 1))
-  for number, days in speeds {
-    invariant chart.cells.size
-      == plan.blank.size * (1 + speeds[..number].sum(each => row_count_of(each)))
-    invariant plan.blank.is_prefix_of(chart.cells) and 1 <= chart.row_starts.size <= number + 1
-    invariant chart.row_starts[0] == [Position(0); 256]
-    invariant every n in 0..address_count {
-      chart.slots[n] < chart.row_starts.size and (n < number or chart.slots[n] == 0)
-    }
+  rows = plan.rows_for(speeds)
+  proof plan.rows_are_in_bounds(rows, speeds.size)
+  proof plan.every_address_has_rows(rows, cards, has_home_rows)
+  Rows { slots, row_starts, cells } = take rows
+  Chart { has_home_rows, slots, row_starts, sections: plan.sections, cells, ceilings }
+}
 
-    invariant every n in 0..number {
-      plan.is_charted(chart.cells, address_at(n), chart.row_starts[chart.slots[n]])
-    }
+// The chart for when there's no room for a cell in each section of each row. It's a single cell,
+// which settles no parcel, so any gauge will do for reading it.
+fn Chart.undecided(
+  gauge: Gauge,
+  ceilings: Ceilings<ceiling_count>,
+  entries: ProofOnly<List<Entry>>,
+) -> Chart {
+  proved require are_ceilings_for(ceilings, entries, entries.size)
+  claim result.is_for(entries) and result.cells.size == 1
 
-    prove 1 + speeds[..number].sum(each => row_count_of(each)) + row_count_of(days) <= row_count
-    prove chart.cells.size + plan.blank.size * row_count_of(days) <= plan.blank.size * row_count
-    if not days.has(true) {
-      proof plan.blank_rows_are_right(chart.cells, address_at(number), days)
-      continue
-    }
-
-    spec before = chart.cells
-    starts = plan.add_rows(edit chart.cells, address_at(number), days)
-    proof plan.zones_are_kept(before, chart.cells)
-    chart.slots[number] = u16(chart.row_starts.size)
-    chart.row_starts.push(starts)
-  }
-
-  prove every address: Address {
-    every deadline: u8 {
-      plan.is_right(
-        chart.cells,
-        chart.row_starts[chart.slot_for(address)][deadline],
-        address,
-        deadline,
-      )
-    }
-  } by {
-    number = if has_home_rows { number_of(address) } else { Int(address.zone) }
-    start = chart.row_starts[chart.slots[number]][deadline]
-    prove plan.is_right(chart.cells, start, address_at(number), deadline)
-    if not has_home_rows {
-      homes_share_rows(cards, chart.cells, start, plan.sections, address, deadline)
-    }
-  }
-
-  prove every n in 0..address_count {
-    every deadline: u8 {
-      row_fits(chart.row_starts[chart.slots[n]][deadline], chart.sections, chart.cells.size)
-    }
-  } by {
-    if n < speeds.size {
-      unfold is_right_row(
-        chart.cells,
-        chart.row_starts[chart.slots[n]][deadline],
-        plan.sections,
-        entries,
-        address_at(n),
-        deadline,
-      )
-    }
-  }
-
+  section = Section { ruler: gauge.ruler, scale: gauge.scale, start: 0, last_step: 0 }
+  chart = Chart { sections: [section], cells: [picks.unknown], ceilings }
+  proof unknown_row_is_right(chart.cells, chart.sections, entries)
   chart
 }
 
@@ -194,6 +146,28 @@ fn speeds_of(members: [Member]) -> List<[Bool; 256]> {
   }
 
   speeds
+}
+
+// The speeds for each address that has rows of its own, by its number.
+fn speeds_by_address(members: [Member], has_home_rows: Bool) -> List<[Bool; 256]> {
+  claim result.size == if has_home_rows { address_count } else { 256 }
+  claim every number, days in result {
+    every member in members {
+      every rate in member.service.rates { rate.zone != address_at(number).zone or days[rate.days] }
+    }
+  }
+
+  // Homes are numbered after the other addresses, and a service takes as long to reach either.
+  by_zone = speeds_of(members)
+  if has_home_rows { by_zone + by_zone } else { by_zone }
+}
+
+// There's a blank row, and then one for each speed to each address.
+fn rows_needed(speeds: [[Bool; 256]]) -> Int {
+  proved require speeds.size <= address_count
+  claim result == 1 + speeds.sum(days => row_count_of(days)) >= 1
+
+  1 + speeds.sum(days => row_count_of(days))
 }
 
 fn row_count_of(days: [Bool; 256]) -> Int {
@@ -277,6 +251,38 @@ fn Plan.new(
   }
 
   Plan { members, sections, blank, entries }
+}
+
+// Fills in the rows for each address that `speeds` has. One that no service goes to keeps slot 0,
+// which leads to the blank row.
+fn Plan.rows_for(self, speeds: [[Bool; 256]]) -> Rows {
+  proved require speeds.size <= address_count and @blank.size * rows_needed(speeds) <= max_cells
+  proved require every number, days in speeds { @has_only(address_at(number).zone, days) }
+  claim @has_filled(result, speeds.size) and result.cells.size <= max_cells
+
+  row_count = rows_needed(speeds)
+  var rows = Rows { slots: [0; address_count], row_starts: [[0; 256]], cells: @blank }
+  rows.cells.reserve_exact(@blank.size * (row_count - 1))
+  for number, days in speeds {
+    invariant rows.cells.size
+      == @blank.size * (1 + speeds[..number].sum(each => row_count_of(each)))
+    invariant @has_filled(rows, number)
+
+    prove 1 + speeds[..number].sum(each => row_count_of(each)) + row_count_of(days) <= row_count
+    prove rows.cells.size + @blank.size * row_count_of(days) <= @blank.size * row_count
+    if not days.has(true) {
+      proof @blank_rows_are_right(rows.cells, address_at(number), days)
+      continue
+    }
+
+    spec before = rows.cells
+    starts = @add_rows(edit rows.cells, address_at(number), days)
+    proof @addresses_stay_charted(before, rows.cells)
+    rows.slots[number] = u16(rows.row_starts.size)
+    rows.row_starts.push(starts)
+  }
+
+  rows
 }
 
 // Adds an address's rows to the cells, and returns where the row for each deadline starts. An offer

@@ -46,6 +46,21 @@ spec fn Plan.is_charted(self, cells: [u32], address: Address, starts: [Position;
   every deadline in 0..256 { @is_right(cells, starts[deadline], address, deadline) }
 }
 
+// Whether the first `count` addresses have the right rows, and the rest have the blank one.
+spec fn Plan.has_filled(self, rows: Rows, count: Int) -> Bool {
+  require 0 <= count <= address_count
+
+  @blank.is_prefix_of(rows.cells)
+    and 1 <= rows.row_starts.size <= count + 1
+    and rows.row_starts[0] == [Position(0); 256]
+    and (every n in 0..address_count {
+      rows.slots[n] < rows.row_starts.size and (n < count or rows.slots[n] == 0)
+    })
+    and every n in 0..count {
+      @is_charted(rows.cells, address_at(n), rows.row_starts[rows.slots[n]])
+    }
+}
+
 // Whether every service that goes to the zone takes one of these numbers of days.
 spec fn Plan.has_only(self, zone: u8, days: [Bool; 256]) -> Bool {
   every entry in @entries {
@@ -92,7 +107,8 @@ proof fn rows_move(
   }
 }
 
-proof fn Plan.zones_are_kept(self, cells: [u32], longer: [u32]) {
+// Adding cells spoils no rows that an address already has.
+proof fn Plan.addresses_stay_charted(self, cells: [u32], longer: [u32]) {
   require cells.is_prefix_of(longer)
   claim every address: Address {
     every starts: [Position; 256] {
@@ -221,4 +237,47 @@ proof fn homes_share_rows(
   }
 
   prove is_sound(cells, row, sections, entries, address, deadline)
+}
+
+// Whichever slot an address is looked up by, it leads to rows that are right for it.
+proof fn Plan.every_address_has_rows(
+  self,
+  rows: Rows,
+  rate_cards: [RateCard],
+  has_home_rows: Bool,
+) {
+  require @entries == markets.lineup(rate_cards)
+  require has_home_rows or every card in rate_cards { treats_homes_alike(card) }
+  require @has_filled(rows, if has_home_rows { address_count } else { 256 })
+
+  claim every address: Address {
+    every deadline: u8 {
+      slot = rows.slots[if has_home_rows { number_of(address) } else { Int(address.zone) }]
+      @is_right(rows.cells, rows.row_starts[slot][deadline], address, deadline)
+    }
+  } by {
+    number = if has_home_rows { number_of(address) } else { Int(address.zone) }
+    start = rows.row_starts[rows.slots[number]][deadline]
+    prove @is_right(rows.cells, start, address_at(number), deadline)
+    if not has_home_rows {
+      homes_share_rows(rate_cards, rows.cells, start, @sections, address, deadline)
+    }
+  }
+}
+
+// No slot leads to a row that runs past the last cell.
+proof fn Plan.rows_are_in_bounds(self, rows: Rows, count: Int) {
+  require 0 <= count <= address_count, @has_filled(rows, count)
+  claim are_in_bounds(rows.slots, rows.row_starts, @sections, rows.cells.size)
+
+  prove every n in 0..address_count {
+    every deadline: u8 {
+      row_fits(rows.row_starts[rows.slots[n]][deadline], @sections, rows.cells.size)
+    }
+  } by {
+    start = rows.row_starts[rows.slots[n]][deadline]
+    if n < count {
+      unfold is_right_row(rows.cells, start, @sections, @entries, address_at(n), deadline)
+    }
+  }
 }
