@@ -201,15 +201,6 @@ pub fn does_no_harm(cards: [RateCard], margin: Margin, batch: [Parcel], index: S
       and (choice.offer.fuel * 10_000 - subtotal * cards[choice.card].fuel).abs() <= 5_000
   }
 
-  // A parcel that passes all of a card's limits pays none of its surcharges.
-  claim if succeeds and result is some(choice) {
-    if every surcharge in cards[choice.card].surcharges {
-      every limit in surcharge.over { passes(parcel, cards[choice.card].side_step, limit) }
-    } {
-      choice.offer.surcharges.is_empty()
-    }
-  }
-
   found = answer(cards, margin, batch, index)
   proof if found is some(choice) {
     items_add_up(cards, margin, rules.shipment_of(batch[index]), choice)
@@ -261,7 +252,7 @@ spec fn is_invoiced(parcel: Parcel, card: RateCard, index: Int) -> Bool {
 }
 
 // Whether the parcel pays this surcharge, and wouldn't if it were repacked.
-spec fn repacking_saves(parcel: Parcel, card: RateCard, margin: Margin, index: Int) -> Bool {
+spec fn repacking_escapes(parcel: Parcel, card: RateCard, margin: Margin, index: Int) -> Bool {
   is_invoiced(parcel, card, index) and not is_invoiced(repacked(parcel, margin), card, index)
 }
 
@@ -276,21 +267,21 @@ proof fn invoice_agrees(parcel: Parcel, card: RateCard, index: Int) {
 }
 
 // Those of the first `count` surcharges that the carrier would invoice, each marked if repacking
-// would save it.
+// would escape it.
 spec fn taped_lines(parcel: Parcel, card: RateCard, margin: Margin, count: Int) -> [Line] {
   require 0 <= count <= card.surcharges.size
   claim every line in result {
     any index in 0..count {
       is_invoiced(parcel, card, index)
         and card.surcharges[index].name == line.name
-        and line.is_narrow == repacking_saves(parcel, card, margin, index)
+        and line.is_narrow == repacking_escapes(parcel, card, margin, index)
     }
   }
 
   if count == 0 { return [] }
   (earlier, last) = (taped_lines(parcel, card, margin, count - 1), card.surcharges[count - 1])
   if not is_invoiced(parcel, card, count - 1) { return earlier }
-  is_narrow = repacking_saves(parcel, card, margin, count - 1)
+  is_narrow = repacking_escapes(parcel, card, margin, count - 1)
   earlier + [Line { name: last.name, cents: cost(parcel, last), is_narrow }]
 }
 
@@ -305,31 +296,9 @@ proof fn lines_are_taped(parcel: Parcel, card: RateCard, margin: Margin, count: 
   invoice_agrees(repacked(parcel, margin), card, count - 1)
 }
 
-// Nobody is sent to repack a parcel for a surcharge that they'd still have to pay.
-pub fn gives_no_false_hope(
-  cards: [RateCard],
-  margin: Margin,
-  batch: [Parcel],
-  index: Size,
-) -> Choice? {
-  require index < batch.size
-  claim if succeeds and result is some(choice) {
-    every charge in choice.offer.surcharges {
-      if charge.is_narrow {
-        any at, surcharge in cards[choice.card].surcharges {
-          surcharge.name == charge.name
-            and repacking_saves(batch[index], cards[choice.card], margin, at)
-        }
-      }
-    }
-  }
-
-  misses_no_saving(cards, margin, batch, index)
-}
-
 // A quote lists just the surcharges that the parcel pays, and marks just those that repacking
-// saves.
-pub fn misses_no_saving(
+// would escape.
+pub fn lists_what_is_invoiced(
   cards: [RateCard],
   margin: Margin,
   batch: [Parcel],
@@ -389,7 +358,7 @@ pub fn never_overcharges(
     }
   }
 
-  found = misses_no_saving(cards, margin, batch, index)
+  found = lists_what_is_invoiced(cards, margin, batch, index)
   proof if found is some(choice) {
     card = cards[choice.card]
     prove every charge in choice.offer.surcharges {

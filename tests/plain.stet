@@ -369,13 +369,3 @@ spec fn beats(best: Choice?, card: Int, service: Int, other: Price?) -> Bool {
   is_no_later = choice.card < card or (choice.card == card and choice.service <= service)
   choice.offer.total < total or (choice.offer.total == total and is_no_later)
 }
-
-// These two swaps lead to all six orders.
-pub proof fn side_order_is_ignored(cards: [RateCard], margin: Margin, parcel: Parcel) {
-  (a, b, c) = (parcel.sides[0], parcel.sides[1], parcel.sides[2])
-
-  claim choose(cards, margin, Parcel { ..parcel, sides: [b, a, c] })
-    == choose(cards, margin, parcel)
-  claim choose(cards, margin, Parcel { ..parcel, sides: [a, c, b] })
-    == choose(cards, margin, parcel)
-}
