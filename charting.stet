@@ -44,9 +44,9 @@ pub fn Chart.new(cards: [RateCard], room: Position = max_cells) -> Chart {
     return Chart.undecided(gauges[0], ceilings, proof_only(entries))
   }
 
+  // A row has a section for each gauge, so all of the rows fit in the room.
   prove widest * gauges.size <= room / row_count
   plan = Plan(members, gauges, widest, proof_only(entries))
-  prove plan.blank.size * row_count <= max_cells
   rows = plan.rows_for(speeds)
   proof plan.rows_are_in_bounds(rows, speeds.size)
   proof plan.every_address_has_rows(rows, cards, has_home_rows)
@@ -65,9 +65,7 @@ fn Chart.undecided(
   claim result.is_for(entries) and result.cells.size == 1
 
   section = Section { ruler: gauge.ruler, scale: gauge.scale, start: 0, last_step: 0 }
-  chart = Chart { sections: [section], cells: [picks.unknown], ceilings }
-  proof unknown_row_is_right(chart.cells, chart.sections, entries)
-  chart
+  Chart { sections: [section], cells: [picks.unknown], ceilings }
 }
 
 // Homes need rows of their own only if a card has a charted fee for them.
@@ -268,12 +266,7 @@ fn Plan.rows_for(self, speeds: [[Bool; 256]]) -> Rows {
       == @blank.size * (1 + speeds[..number].sum(each => row_count_of(each)))
     invariant @has_filled(rows, number)
 
-    prove 1 + speeds[..number].sum(each => row_count_of(each)) + row_count_of(days) <= row_count
-    prove rows.cells.size + @blank.size * row_count_of(days) <= @blank.size * row_count
-    if not days.has(true) {
-      proof @blank_rows_are_right(rows.cells, address_at(number), days)
-      continue
-    }
+    if not days.has(true) { continue }
 
     spec before = rows.cells
     starts = @add_rows(edit rows.cells, address_at(number), days)

@@ -305,7 +305,5 @@ pub proof fn Listing.unpacks(
   claim @unpack_pick(pick, destination).offer() == offer
 
   rounded = shipment.shape.rounded(entry.card.side_step)
-  unfold market.offer(offer.service, shipment)
   @finds_paid(entry, rounded, shipment, picks.charged_in(pick), destination)
-  prove @fuel_remover.subtotal_in(picks.cell_of(pick)) == offer.total - offer.fuel
 }

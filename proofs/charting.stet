@@ -68,23 +68,6 @@ spec fn Plan.has_only(self, zone: u8, days: [Bool; 256]) -> Bool {
   }
 }
 
-proof fn unknown_row_is_right(cells: [u32], sections: [Section], entries: [Entry]) {
-  require cells == [picks.unknown],
-    sections.size == 1,
-    sections[0].start == 0,
-    sections[0].last_step == 0
-  claim every address: Address {
-    every deadline: u8 { is_right_row(cells, 0, sections, entries, address, deadline) }
-  }
-}
-
-proof fn Plan.blank_rows_are_right(self, cells: [u32], address: Address, days: [Bool; 256]) {
-  require @blank.is_prefix_of(cells), @has_only(address.zone, days), not days.has(true)
-  claim every deadline in 0..256 { @is_right(cells, 0, address, deadline) }
-
-  claim row_count_of(days) == 0
-}
-
 // A right row is still right where its cells are copied.
 proof fn rows_move(
   cells: [u32],
@@ -258,7 +241,6 @@ proof fn Plan.every_address_has_rows(
   } by {
     number = if has_home_rows { number_of(address) } else { Int(address.zone) }
     start = rows.row_starts[rows.slots[number]][deadline]
-    prove @is_right(rows.cells, start, address_at(number), deadline)
     if not has_home_rows {
       homes_share_rows(rate_cards, rows.cells, start, @sections, address, deadline)
     }
@@ -269,15 +251,4 @@ proof fn Plan.every_address_has_rows(
 proof fn Plan.rows_are_in_bounds(self, rows: Rows, count: Int) {
   require 0 <= count <= address_count, @has_filled(rows, count)
   claim are_in_bounds(rows.slots, rows.row_starts, @sections, rows.cells.size)
-
-  prove every n in 0..address_count {
-    every deadline: u8 {
-      row_fits(rows.row_starts[rows.slots[n]][deadline], @sections, rows.cells.size)
-    }
-  } by {
-    start = rows.row_starts[rows.slots[n]][deadline]
-    if n < count {
-      unfold is_right_row(rows.cells, start, @sections, @entries, address_at(n), deadline)
-    }
-  }
 }

@@ -156,6 +156,7 @@ proof fn Listing.finds_paid(
     prove charged < 1 << min(size, mark_count)
     clear_bits_add_nothing(@surcharges, charged, 0, min(size, mark_count), size)
   } else {
+    // A pick with no marks stands for the charted fees, which this table has.
     prove @flat_fees.at(address).is_for(card, address)
   }
 }
