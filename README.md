@@ -1,8 +1,16 @@
 # parcels
-A Stet package that checks batches of parcels against carriers' size limits and surcharges, and picks
-for each parcel the cheapest service that arrives in time. It works on 64 parcels at once, with SIMD.
+This Stet package picks a shipping service for each parcel in a batch. You give it your carriers' rate
+cards, and each parcel's three sides, weight, zone and deadline. It finds the cheapest service that accepts
+the parcel and arrives in time, and itemizes the price. It also tells you of a near miss, by marking as
+*narrow* a surcharge that the parcel would escape if it were smaller and lighter by a small *margin*.
 
-Add it with `stet add PATH/TO/THIS/FOLDER shipping/parcels`, and then:
+It's meant for shipping software that quotes many parcels. It works on 64 at once with the processor's
+vector instructions (SIMD), and quotes tens of millions a second.
+
+## Quoting a batch
+Add the package to your project with `stet add PATH/TO/THIS/FOLDER shipping/parcels`. Make a `Chooser` from
+your rate cards, pass a batch to `choose`, and read each parcel's quote by its position in the batch.
+Lengths are in millimeters, weights in grams, prices in cents and deadlines in days.
 
 ```stet
 import shipping/parcels { Chooser, Parcel, RateCard, Service, Surcharge, ZoneRate }
@@ -24,32 +32,111 @@ fn main() {
   }
 
   chooser = Chooser([heron])  // Make this once, and use it for every batch.
-  quotes = chooser.choose([Parcel { sides: [150, 100, 1_210], grams: 900, zone: 1, deadline: 4 }])
+  batch = [
+    Parcel { sides: [150, 100, 1_210], grams: 900, zone: 1, deadline: 4 },
+    Parcel { sides: [300, 200, 100], grams: 1_500, zone: 1, deadline: 3 },
+    Parcel { sides: [300, 200, 100], grams: 1_500, zone: 1, deadline: 1 },
+  ]
+
+  quotes = chooser.choose(batch)
   for index in 0..quotes.size {
     quote = quotes.for_parcel(index) else {
       Console.print("No service can deliver parcel {index} in time")
       continue
     }
 
-    Console.print("{quote.carrier} {quote.service}: {quote.total} cents")
-    for charge in quote.surcharges() { Console.print("{charge.name}: {charge.cents} cents") }
-    if quote.has_narrow_surcharge() { Console.print("That's a near miss, so quote it repacked too") }
+    Console.print("Parcel {index} goes by {quote.carrier} {quote.service}: {quote.total} cents")
+    for charge in quote.surcharges() { Console.print("  {charge.name}: {charge.cents} cents") }
+    if quote.has_narrow_surcharge() { Console.print("  That's a near miss, so quote it repacked too") }
   }
 }
 ```
 ```text
-Heron Ground: 1688 cents
-Long: 900 cents
-That's a near miss, so quote it repacked too
+Parcel 0 goes by Heron Ground: 1688 cents
+  Long: 900 cents
+  That's a near miss, so quote it repacked too
+Parcel 1 goes by Heron Ground: 585 cents
+No service can deliver parcel 2 in time
 ```
-A near miss promises no saving. Quoting the repacked parcel gives the real one (see "Near misses").
+A near miss promises no saving. Quoting the repacked parcel gives the real one, as "Near misses" shows.
+
+Neither a Chooser nor a batch can be changed while its quotes are in use, because the quotes borrow from
+both. The compiler refuses a program that tries, so copy out what you need before you change either.
 
 A quote also has `base`, `fuel`, `days`, `billed_grams`, `card_index` and `service_index`. For a longer
-example, see demo/main.stet, which `stet build demo/main.stet -o tmp/demo && tmp/demo` runs.
+example, see demo/main.stet, which `stet build demo/main.stet -o tmp/demo && tmp/demo` runs. If your cards
+come from JSON, read "Reading cards from JSON" first, since a missing divisor makes quotes too low.
+
+## What's proved, and what's tested
+The package is proved to choose the right service and to price it to the cent. The file rules.stet says
+in exact numbers what a right quote is, and the proofs tie the code to it. "How a parcel is priced", below,
+says the same in words. Speed, memory and the processor's real instructions are only tested or measured.
+
+A program that imports the package proves some of these claims again, which adds up to a minute
+to its first `stet prove`.
+
+### Proved
+These hold of the code that you call, for all cards, terms, side steps, margins and batches, on every call
+that returns:
+- **The choice.** A parcel has a quote exactly when some service accepts it and is in time. The quote
+  is from the cheapest of those, and the first of equals.
+- **The price.** A quote follows "How a parcel is priced" in its billed weight, `minimum_from()`, base
+  price, surcharges, narrow marks, fuel and total, and its items add up to the total. It has the chosen
+  service's name, carrier and days.
+- **The items with fuel included** are those of "How a parcel is priced", at the chosen card's percentage.
+  They add up to the total, each is less than a cent from its exact figure, and each is its nearest cent
+  whenever those add up. An item of 0 cents, or on a card with no fuel, is just its amount.
+- **The plain version,** which prices one parcel at a time with no SIMD (tests/plain.stet), picks the same
+  service. It has the same items to the cent, both with fuel and without.
+- **The order of the sides changes nothing,** and nor do the other parcels in the batch.
+- **The margin changes no price or choice.**
+- **Bad cards.** `Chooser(…)` fails exactly when a card has one of the faults under "Ranges". That
+  the limits there are 32 surcharges and 65,535 prices is only tested.
+- **The chart of cheapest offers,** which is described under "Speed", never has more than 4 MB of cells.
+- **No index, sum or conversion in the package can panic.** Two things still can, and are checked as it
+  runs: giving `for_parcel` an index that isn't in the batch, and a Chooser with 2^32 services or more.
+
+The proofs cover the things that make it fast: the chart, the floats and the packing of answers into
+bits. The main claim is on `Quotes.for_parcel`.
+
+In case rules.stet has a slip, tests/laws.stet states these rules again without it, and proves them too.
+They go by the sides as the card rounds them:
+- **A quoted parcel is within its service's limits, and isn't late.**
+- **It's never billed below** its real weight, its size-based weight, or the minimum of a surcharge that
+  it triggers.
+- **`minimum_from()` names a surcharge** exactly when a minimum raised the billed weight.
+- **A listed surcharge is narrow** exactly when taking the margin off would escape it.
+- **The one that's named for the billed weight is narrow** exactly when taking the margin off would stop
+  triggering it. A quote has something narrow exactly when that one is, or a listed one is.
+- **A parcel that isn't going to a home never pays a surcharge that's for homes only.**
+- **A quote never lists two surcharges of one group.** Of those that the parcel triggers, it lists the
+  dearest, and the first of equals.
+
+### Where the proofs stop
+- They're about the source, and trust Stet's compiler and standard library. They take the parts of a
+  large batch in order, and rely on Stet for the cores giving that same result.
+- They say nothing about time, or about memory other than the cells that the chart uses.
+- They can't show that rules.stet is what a carrier means.
+
+### Only tested
+- **The rules themselves** are checked against prices and limits that were worked out by hand.
+- **The real vector instructions and threads** are checked by comparing builds with the plain version, with
+  and without AVX-512, on one core, three and all of them, and with several threads using one Chooser.
+  They run generated cards full of ties and near misses, the largest card allowed and days like the
+  shipper's.
+- **The chart settles most parcels,** home fees included, which is what makes the package fast. It holds
+  no spare room for more cells.
+- **The memory that a service takes** is measured by hand.
+- **The defaults** are a margin of 20 mm and 500 g, and a side step of 1 mm. A parcel goes to a home, or a
+  surcharge has a term, only if it says so.
+- **The whole programs on this page** print what it says.
+- **A `BadCard` names the right fault,** blames the right surcharge or service, and has the right message.
+  That it points to the first bad card, and names that card's carrier, is proved.
 
 ## Items with fuel included
 For a bill with no line for fuel, `quote.with_fuel()` gives the base price and each paid surcharge with
-its fuel included. They add up to the quote's total. In the loop above:
+its fuel included. They add up to the quote's total. In the first example's loop, parcel 0
+prints this:
 
 ```stet
 items = quote.with_fuel()
@@ -63,8 +150,8 @@ Long: 1013 cents
 `items.surcharges` has the same names, order and narrow marks as `quote.surcharges()`.
 
 ## A carrier's own terms
-A surcharge can be for homes only, have its own amounts by zone, belong to a group and set a minimum
-billed weight, in any combination. This card uses all four:
+A surcharge has four optional *terms*. It can be for homes only, have its own amounts by zone, belong to
+a group and set a minimum billed weight, in any combination. This card uses all four:
 
 ```stet
 import shipping/parcels { Cents, Chooser, Parcel, RateCard, Service, Surcharge, ZoneAmount, ZoneRate }
@@ -185,8 +272,8 @@ Heron has no divisor
 ```
 
 ## How a parcel is priced
-Lengths are in millimeters, weights in grams, prices in cents and deadlines in days, all in whole numbers.
-So a card in pounds or inches is only approximated, and can be a step out near a step's edge.
+Millimeters, grams, cents and days are all whole numbers. So a card in pounds or inches is only
+approximated, and can be a step out near a step's edge.
 
 - **Each side is rounded up** to a multiple of the card's `side_step`. That's 1 mm unless you give
   another, as in `side_step: 10` for whole centimeters. The card uses the rounded sides for volume,
@@ -245,72 +332,55 @@ like, which return none if it's out of range.
 | `u8`, for zones, days and deadlines | 0 to 255 |
 
 `Chooser(…)` fails with a `BadCard` if a card has more than 32 surcharges, a surcharge with no limits,
-a zone that one service or one surcharge lists twice, or more than 65,535 prices for a zone.
+a zone that one service or one surcharge lists twice, or more than 65,535 prices for a zone. One bad card
+fails the whole Chooser, since leaving it out could quietly raise prices.
 
 It also fails if a group's name is empty, or begins or ends with a space, a tab, a carriage return or a
 line feed. The problem is then `:bad_group_name`, with the name of the first such surcharge, unless the
 card has one of the other faults too.
 
 ## Speed
-A Chooser works out in advance a chart of the cheapest offer for each zone, deadline and weight step.
-If that service accepts a parcel and adds no surcharge, nothing can beat it. The other parcels are
-priced in full on every card.
+These times are from one shared AMD EPYC machine with four cores. Each is the median of seven runs, and
+single runs differed from it by up to a third.
+
+| Nanoseconds a parcel | AVX-512, four cores | AVX-512, one core | AVX2, four cores | AVX2, one core |
+|-|-:|-:|-:|-:|
+| The day | 10 | 14 | 11 | 17 |
+| The day with `--rounding` | 11 | 15 | 12 | 19 |
+| The day with `--terms` | 22 | 26 | 24 | 31 |
+| Large parcels in batches of 1 | 67 | 66 | 66 | 68 |
+| Large parcels in batches of 1,000 | 11 | 12 | 17 | 17 |
+| Large parcels in one batch of a million, reading every total | 4 | 13 | 5 | 18 |
+| Large parcels in the plain version, which uses one core | 592 | 569 | 562 | 573 |
+
+The day is bench/day.stet, which is a large shipper's day. It has five cards of three to six services, and
+a million parcels, one in ten with a surcharge and one in twenty in an order of 1 to 4. It reads every
+quote in full. With `--rounding`, two of the cards have a side step of 10 mm. With `--terms`, every card
+uses all four terms, and 70% of the parcels go to homes. Most quotes then have a surcharge, and
+`surcharges()` makes a list for each of those. The large parcels are those of bench/main.stet.
+
+To time your own machine, run `stet build bench/day.stet -o tmp/day && tmp/day`. Add `--no-avx512` to the
+build for AVX2.
+
+A batch of over 1,024 parcels is shared among the cores that are idle. That changes no answer, but on
+the day it takes about 1.5 times the CPU time. Run with `STET_CORES=1` to keep to one. The items with fuel
+included are only worked out when you call `with_fuel()`.
+
+The package is fast because a Chooser works out in advance a *chart* of the cheapest offer for each zone,
+deadline and weight step. If that service accepts a parcel and adds no surcharge, nothing can beat it. The
+other parcels are priced in full on every card.
 
 If a card uses any of the four terms, its flat fees are in the chart too, and homes get rows of their own
 if they need them. So a flat home fee doesn't make a parcel be priced in full, whatever its amounts, group
-or place on the card. These do, where that card would be the chart's choice:
-- being over the limit of any other surcharge, even one that's for homes only
-- a flat fee on a card that uses none of the terms
-- being raised by a flat fee's minimum, or being lighter than a minimum whose price is lower
+or place on the card. Where a card would be the chart's choice, a parcel is priced in full in these cases:
+- It's over the limit of any other surcharge, even one that's for homes only.
+- The card has a flat fee, and uses none of the terms.
+- A flat fee's minimum raises it, or it's lighter than a minimum whose price is lower.
+- The card rounds its sides, and it's within about four side steps of a limit on girth, or five of one on
+  length plus girth.
 
-bench/day.stet is a large shipper's day: five cards of three to six services, and a million parcels,
-one in ten with a surcharge and one in twenty in an order of 1 to 4. It reads every quote in full.
-bench/main.stet has larger and heavier parcels, so the chart settles fewer. On a recent Xeon:
-
-| Nanoseconds a parcel | AVX-512 | AVX2 |
-|-|-:|-:|
-| The day, on four cores | 14 | 16 |
-| The day, on one core | 17 | 19 |
-| bench/main.stet: the plain version | 430 | 411 |
-| Batches of 1 | 84 | 79 |
-| Batches of 1,000 | 11 | 17 |
-| One batch of a million and reading every total, on four cores | 6 | 7 |
-| The same on one core | 13 | 19 |
-
-With `--rounding`, bench/day.stet gives two of its five cards a side step of 10 mm. These times are from
-a slower, shared Xeon, so compare them only with each other. Each is the median of seven runs:
-
-| Nanoseconds a parcel | AVX-512 | AVX2 |
-|-|-:|-:|
-| The day with no rounding, on four cores | 26 | 30 |
-| The day with two cards at 10 mm, on four cores | 30 | 34 |
-
-On one core, rounding adds about 15% to the CPU time, or 18% with AVX2. If the chart's service is on a
-card that rounds, a parcel is also priced in full when it's within about four side steps of a limit on
-girth, or five of one on length plus girth.
-
-With `--terms`, every card has a home fee and a group of three handling fees, all with amounts by zone, and
-two minimum weights. 70% of the parcels go to homes. These are medians of seven runs on a shared Xeon:
-
-| Nanoseconds a parcel | AVX-512 | AVX2 |
-|-|-:|-:|
-| The day with no terms, on four cores | 15 | 17 |
-| The day with all four terms, on four cores | 33 | 37 |
-| The day with no terms, on one core | 25 | 29 |
-| The day with all four terms, on one core | 43 | 51 |
-
-Most of the difference is in reading the quotes, since `surcharges()` makes a list for each that has any,
-and most now do. Choosing and reading only the totals takes about 20 ns on one core, against 14.
-
-The first two tables were timed before there were terms. Since then a caller who uses none takes 3 to 7%
-more CPU time, partly because a `Parcel` is now 16 bytes and not 12. The plain version is slower too.
-
-The items with fuel included are worked out when you call `with_fuel()`, which adds about 30 ns a parcel
-to the day on one core. A caller who doesn't call it runs as many instructions as before it was added.
-
-A batch of over 1,024 parcels is shared among the cores that are idle. That changes no answer, but on
-the day above it takes about 1.5 times the CPU time. Run with `STET_CORES=1` to keep to one. The
-runtime for threads adds about 2 MB to the day's memory either way.
+## Memory
+The runtime for threads takes about 2 MB, even on one core.
 
 Answers take 8 bytes a parcel, or 10 if a card has amounts by zone, or flat fees in the chart. An offer
 takes 28 more, and is always priced in full, if its total is over $5,242.86, it takes over 62 days, its
@@ -338,67 +408,27 @@ together: eight services with 30,000 prices take 230 MB for zones 1 and 250, and
 1 and 2. The chart is a little over 100 KB for the day's cards, or twice that with a home fee, and its
 cells never pass 4 MB. Parcels too heavy for it are priced in full.
 
-## What's proved, and what's tested
-rules.stet says in exact numbers what a right quote is. The proofs tie the code to it, so it's the file
-to read, and to change first.
+## A guide to the files
+To change a rule, change rules.stet first, and then the code. `stet test` runs the tests, and `--scripts`
+adds those in test/, which run built programs. `stet prove` proves the claims. NOTES.md lists the rules
+that must always hold.
 
-A program that imports the package proves some of these claims again, which adds up to a minute
-to its first `stet prove`.
+| Files | What they do |
+|-|-|
+| parcels.stet, cards.stet | These have all that a caller uses: the Chooser, its quotes, and the cards and parcels. |
+| batches.stet | This runs a batch through the chart, and queues the parcels that it doesn't settle. |
+| chart.stet, charting.stet, flats.stet | These read the chart, build it, and decide which fees are in it. |
+| winners.stet | This prices the queued parcels in full, and keeps the cheapest offer for each. |
+| bases.stet, grids.stet | These find a card's cheapest base price. |
+| fees.stet, groups.stet, weights.stet, zones.stet | These work out a card's surcharges, billed weight and fuel. |
+| shortcuts.stet | This adds up surcharges more quickly for a card with no terms. |
+| blocks.stet, rulers.stet | These measure many parcels at once, and round their sides. |
+| picks.stet, listings.stet, shares.stet | These pack an answer into 64 bits, unpack it, and share out its fuel. |
+| rules.stet, markets.stet, proofs/ | These say what a right quote is, and why the code gives it. They're never compiled. |
+| tests/laws.stet, tests/tape.stet | These state the promises again, with their own way of measuring. |
+| tests/plain.stet, tests/trials.stet | These are the plain version, and the made-up cards that it's compared on. |
+| The .tests files | These are the tests. The hand-worked ones share tests/helpers.tests. |
+| demo/, bench/ | These are a longer example, and the programs that measure time and memory. |
 
-### Proved
-These hold of the code that you call, for all cards, terms, side steps, margins and batches, on every call
-that returns:
-- **The choice.** A parcel has a quote exactly when some service accepts it and is in time. The quote
-  is from the cheapest of those, and the first of equals.
-- **The price.** A quote follows "How a parcel is priced" in its billed weight, `minimum_from()`, base
-  price, surcharges, narrow marks, fuel and total, and its items add up to the total. It has the chosen
-  service's name, carrier and days.
-- **The items with fuel included** are those of "How a parcel is priced", at the chosen card's percentage.
-  They add up to the total, each is less than a cent from its exact figure, and each is its nearest cent
-  whenever those add up. An item of 0 cents, or on a card with no fuel, is just its amount.
-- **The plain version,** which prices one parcel at a time with no SIMD (tests/plain.stet), picks the same
-  service. It has the same items to the cent, both with fuel and without.
-- **The order of the sides changes nothing,** and nor do the other parcels in the batch.
-- **The margin changes no price or choice.**
-- **Bad cards.** `Chooser(…)` fails exactly when a card has one of the faults under "Ranges". That
-  the limits there are 32 surcharges and 65,535 prices is only tested.
-- **The chart of cheapest offers** (see "Speed") never has more than 4 MB of cells.
-- **No index, sum or conversion in the package can panic.** Two things still can, and are checked as it
-  runs: giving `for_parcel` an index that isn't in the batch, and a Chooser with 2^32 services or more.
-
-The proofs cover the shortcuts that make it fast: the chart, the floats and the packing of answers into
-bits. The main claim is on `Quotes.for_parcel`.
-
-In case rules.stet has a slip, tests/laws.stet states these rules again without it, and proves them too.
-They go by the sides as the card rounds them:
-- **A quoted parcel is within its service's limits, and isn't late.**
-- **It's never billed below** its real weight, its size-based weight, or the minimum of a surcharge that
-  it triggers.
-- **`minimum_from()` names a surcharge** exactly when a minimum raised the billed weight.
-- **A listed surcharge is narrow** exactly when taking the margin off would escape it.
-- **The one that's named for the billed weight is narrow** exactly when taking the margin off would stop
-  triggering it. A quote has something narrow exactly when that one is, or a listed one is.
-- **A parcel that isn't going to a home never pays a surcharge that's for homes only.**
-- **A quote never lists two surcharges of one group.** Of those that the parcel triggers, it lists the
-  dearest, and the first of equals.
-
-### Where the proofs stop
-- They're about the source, and trust Stet's compiler and standard library. They take the parts of a
-  large batch in order, and rely on Stet for the cores giving that same result.
-- They say nothing about time, or about memory other than the cells that the chart uses.
-- They can't show that rules.stet is what a carrier means.
-
-### Only tested
-- **That rules.stet is right,** by prices and limits that were worked out by hand.
-- **The real vector instructions and threads.** Built programs are compared with the plain version, with
-  and without AVX-512, on one core, three and all of them, and with several threads using one Chooser.
-  They run generated cards full of ties and near misses, the largest card allowed and days like the
-  shipper's.
-- **That the chart settles most parcels,** home fees included, which is what makes the package fast, and
-  that it holds no spare room for more cells.
-- **The memory that a service takes,** which is measured by hand.
-- **That the default margin** is 20 mm and 500 g, the default side step 1 mm, and that a parcel goes to
-  a home, or a surcharge has a term, only if it says so.
-- **That the whole programs on this page** print what it says.
-- **Which fault a `BadCard` names,** which surcharge or service it blames, and its message.
-  That it points to the first bad card, and names that card's carrier, is proved.
+The rules, the tape, the plain version and the spec functions are checks on the code. Keep them separate
+from it, however alike they look, or one slip would change both.

@@ -103,7 +103,7 @@ pub fn Chooser.choose(self, parcels: [Parcel]) -> Quotes {
   }
 }
 
-// The answers for a batch, which borrow their names from the Chooser.
+// The answers for a batch. Neither the Chooser nor the batch can change while they're in use.
 pub type Quotes {
   listings: [Listing],
   answers: Answers,
